@@ -1,0 +1,33 @@
+import ./problem { Problem }
+
+test "tonnes are read with or without commas, spaces and capitals" {
+  expect read_tonnes(each("5,000 MT", "5000mt", "5000.000  Mt")) == 5000
+  expect read_tonnes("1,234,567.891 MT") == 1_234_567.891
+}
+
+test "a tonnage that could be misread is refused" {
+  number = each("5,00", "0,500", "5000,000", "1.000,5", "1.0005", "-1", "5 000", "", "5.", ".5")
+  expect read_tonnes("{number} MT") fails Problem { .. }
+}
+
+test "a tonnage has to be in tonnes, and within the limit" {
+  text = each("5000", "5000 bu", "5e3 MT", "5000 MT +/- 10%", "1,000,000,000.001 MT")
+  expect read_tonnes(text) fails Problem { .. }
+}
+
+test "a price may be in cents or dollars, but has to say which" {
+  expect read_price(each("1025.25 c/bu", "1,025.25c/bu", "10.2525 USD/bu")) == 1025.25
+  expect read_price(each("1025.25", "0 c/bu", "-3 c/bu", "376 USD/MT")) fails Problem { .. }
+}
+
+test "a premium may be negative, and per bushel or per tonne" {
+  expect read_premium(each("+85 c/bu", "85 c/bu", "0.85 USD/bu")) == :per_bushel(85)
+  expect read_premium("-12.5 c/bu") == :per_bushel(-12.5)
+  expect read_premium("+31.25 USD/MT") == :per_tonne(31.25)
+  expect read_premium(each("85", "+-85 c/bu", "85 c/bu under")) fails Problem { .. }
+}
+
+test "what's written reads back the same" (tonnes: Tonnes, price: MarketPrice) {
+  expect read_tonnes(show_tonnes(tonnes)) == tonnes
+  expect read_price(show_cents(price)) == price
+}
