@@ -1,0 +1,57 @@
+// A fixing, and the file that lists the day's.
+import time { Date, YearMonth }
+import ./amounts { MarketPrice, Tonnes }
+import ./dates
+import ./factors { Factors }
+import ./names { Name }
+import ./problem { Problem, expected }
+import ./rows { Row }
+
+pub data Fixing {
+  id: Text,
+  date: Date,
+  buyer: Name,
+  month: YearMonth,
+  quantity: Text,  // as it was given, such as "20 lots"
+  tonnes: Tonnes,
+  price: MarketPrice,
+}
+
+// An id is put in capitals, so that retyping one can't make it look new.
+pub fn read_id(text: Str) -> Text {
+  if text.is_empty() or not text.bytes.all(b => b.is_letter() or b.is_digit() or "-_./#".has(b)) {
+    fail expected("a fixing's id, made of letters, digits and - _ . / #", text)
+  }
+
+  text.upper_ascii()
+}
+
+pub fn from_row(row: Row, tonnes: Tonnes) -> Fixing {
+  Fixing {
+    id: read_id(row.cell("id")),
+    date: dates.read_date(row.cell("date")),
+    buyer: names.read(row.cell("buyer"), "a buyer's name"),
+    month: dates.read_month(row.cell("month")),
+    quantity: row.cell("quantity"),
+    tonnes,
+    price: amounts.read_price(row.cell("price")),
+  }
+}
+
+// Returns the fixings oldest first, and those of one day in the file's order.
+pub fn read(text: Str, factors: Factors) -> List<Fixing> {
+  var fixings = List<Fixing>(), ids = Set<Text>()
+  for row in rows.read(text, ["id", "date", "buyer", "month", "quantity", "price"]) {
+    fixing = from_row(row, factors.to_tonnes(row.cell("quantity"))) catch e {
+      fail e.at_line(row.line)
+    }
+
+    if not ids.add(fixing.id) {
+      fail Problem { message: "{fixing.id} is listed twice" }.at_line(row.line)
+    }
+
+    fixings.push(fixing)
+  }
+
+  fixings.sorted_by(fixing => fixing.date)
+}

@@ -1,0 +1,34 @@
+import ./samples { fixings_header }
+
+fn read_rows(lines: Str) -> List<Fixing> { read(fixings_header + lines, samples.factors()) }
+
+fn refusal(lines: Str) -> Text {
+  _ = read_rows(lines) catch e { return e.message }
+  "accepted"
+}
+
+test "a spreadsheet's export is read, whatever the order of its columns" {
+  text = "\u{feff}Price,ID,Broker,Date,Buyer,Month,Quantity\r\n"
+    + "1025.25 c/bu, f-1 ,JB,7 Jan 2027,Golden Mills,Mar 2027,\"1,000 MT\"\r\n,,,,,,\r\n"
+  expect read(text, samples.factors())
+    == [Fixing { ..samples.fixing("F-1", 1000), quantity: "1,000 MT" }]
+}
+
+test "fixings are taken oldest first, and then in the file's order" {
+  listed = [("C", 7), ("B", 7), ("A", 6)]
+  lines = listed.map(((id, day)) => "{id},2027-01-0{day},X,2027-03,1 lot,1000 c/bu\n")
+  expect read_rows(lines.join("")).map(fixing => fixing.id).join("") == "ACB"
+}
+
+test "a mistake is refused with its line" {
+  row = "F-1,2027-01-07,X,2027-03,1 lot,1000 c/bu\n"
+  expect refusal(row + row.replace("F-1", "f-1")) == "line 3: F-1 is listed twice"
+  expect refusal(row.replace("lot", "bag")) == "line 2: there's no factor for the unit \"bag\""
+  expect refusal(row.replace("F-1", "F;1")).starts_with("line 2: expected a fixing's id")
+  expect refusal(row.replace("X", " ")).starts_with("line 2: expected a buyer's name")
+  expect refusal(row.replace("1 lot", "1,000 MT")).starts_with("line 2: ")
+}
+
+test "a file without the columns is refused" {
+  expect read(each("", "id,date,buyer,month,quantity\n"), samples.factors()) fails Problem { .. }
+}
