@@ -1,9 +1,10 @@
 // Values that several modules' tests share.
 import time { Date, YearMonth }
-import ./amounts { Tonnes }
+import ./amounts { MarketPrice, Tonnes }
 import ./factors as conversion { Factors }
 import ./fixings { Fixing }
 import ./names { Name }
+import ./shipments { Entry, Shipment, Terms }
 
 pub const factors_file = "unit,bushels\nMT,36.7437\nlot,5000\nlots,5000\n"
 pub const fixings_header = "id,date,buyer,month,quantity,price\n"
@@ -26,4 +27,30 @@ pub fn fixing(id: Str, tonnes: Tonnes) -> Fixing {
     tonnes,
     price: 1025.25,
   }
+}
+
+pub fn terms(contract: Str, quantity: Tonnes, deadline: Int = 20) -> Terms {
+  Terms {
+    contract: name(contract),
+    name: name("A"),
+    buyer: name("Golden Mills"),
+    month: march,
+    deadline: january(deadline),
+    quantity,
+    premium: :per_bushel(85),
+  }
+}
+
+pub fn entry(id: Str, tonnes: Tonnes, price: MarketPrice = 1025.25) -> Entry {
+  Entry { id, date: january(7), month: march, tonnes, price }
+}
+
+pub fn shipment(agreed: Terms, entries: [Entry] = []) -> Shipment {
+  var made = Shipment(agreed)
+  for entered in entries {
+    if made.misfit(entered) is some(misfit) { panic("a sample entry {misfit.reason}") }
+    made.add(entered)
+  }
+
+  made
 }

@@ -1,0 +1,91 @@
+// Divides a fixing among shipments.
+import ./amounts { Tonnes }
+import ./fixings { Fixing }
+import ./shipments { Shipment, Terms }
+
+// What each shipment gets, in the shipments' order, and what's left over.
+pub data Shares { taken: List<Tonnes>, unassigned: Tonnes }
+
+pub fn is_eligible(terms: Terms, fixing: Fixing) -> Bool {
+  terms.month == fixing.month
+    and fixing.date <= terms.deadline
+    and terms.buyer.key == fixing.buyer.key
+}
+
+// This is `is_eligible` for the claims, which mustn't share a slip with it.
+pub spec fn may_take(terms: Terms, fixing: Fixing) -> Bool {
+  terms.buyer.key == fixing.buyer.key
+    and terms.month == fixing.month
+    and not (terms.deadline < fixing.date)
+}
+
+pub spec fn is_by_deadline(queue: [Shipment]) -> Bool {
+  every i in 0..queue.size {
+    every j in 0..i { queue[j].terms.deadline <= queue[i].terms.deadline }
+  }
+}
+
+// Puts the earliest deadline first. A tie goes by contract number, and then by the order given.
+pub fn by_deadline(all: [Shipment]) -> List<Shipment> {
+  claim is_by_deadline(result)
+
+  all
+    .sorted_by(shipment => shipment.terms.contract.key)
+    .sorted_by(shipment => shipment.terms.deadline)
+}
+
+pub fn shares(queue: [Shipment], fixing: Fixing) -> Shares {
+  proved require is_by_deadline(queue)
+  claim result.taken.size == queue.size
+
+  // Assigned and unassigned amounts add up exactly to the fixing.
+  claim result.taken.sum(share => share.units) + result.unassigned.units == fixing.tonnes.units
+
+  // A share goes only to an eligible shipment that has room for it.
+  claim every i in 0..queue.size {
+    result.taken[i] <= queue[i].open and (result.taken[i] == 0 or may_take(queue[i].terms, fixing))
+  }
+
+  // No shipment gets anything while an eligible one with an earlier deadline is left open.
+  claim every i in 0..queue.size {
+    every j in 0..queue.size {
+      if result.taken[i] > 0
+          and may_take(queue[j].terms, fixing)
+          and queue[j].terms.deadline < queue[i].terms.deadline {
+        result.taken[j] == queue[j].open
+      }
+    }
+  }
+
+  // Nothing is unassigned while an eligible shipment is left open.
+  claim every i in 0..queue.size {
+    if result.unassigned > 0 and may_take(queue[i].terms, fixing) {
+      result.taken[i] == queue[i].open
+    }
+  }
+
+  var taken = List<Tonnes>(), left = fixing.tonnes
+  for at, shipment in queue {
+    invariant taken.size == at
+    invariant taken.sum(share => share.units) + left.units == fixing.tonnes.units
+    invariant every i in 0..at {
+      taken[i] <= queue[i].open and (taken[i] == 0 or may_take(queue[i].terms, fixing))
+    }
+
+    invariant every i in 0..at {
+      if left > 0 and may_take(queue[i].terms, fixing) { taken[i] == queue[i].open }
+    }
+
+    invariant every i in 0..at {
+      every j in 0..i {
+        if taken[i] > 0 and may_take(queue[j].terms, fixing) { taken[j] == queue[j].open }
+      }
+    }
+
+    share: Tonnes = if is_eligible(shipment.terms, fixing) { min(left, shipment.open) } else { 0 }
+    taken.push(share)
+    left -= share
+  }
+
+  Shares { taken, unassigned: left }
+}

@@ -1,0 +1,42 @@
+import time { Date, YearMonth }
+import ./samples { fixing, terms }
+
+// Returns each share with its contract, and last what's unassigned.
+fn divide(all: [Terms], given: Fixing) -> Text {
+  queue = by_deadline(all.map(agreed => Shipment(agreed)))
+  divided = shares(queue, given)
+  var out = ""
+  for at, share in divided.taken {
+    if share > 0 { out.add("{queue[at].terms.contract.text}={share} ") }
+  }
+
+  "{out}left={divided.unassigned}"
+}
+
+test "the earliest deadline is filled first" {
+  all = [terms("S-1", 100, 25), terms("S-2", 100, 10), terms("S-3", 100, 15)]
+  expect divide(all, fixing("F", 150.5)) == "S-2=100.000 S-3=50.500 left=0.000"
+  expect divide(all, fixing("F", 300.001)) == "S-2=100.000 S-3=100.000 S-1=100.000 left=0.001"
+}
+
+test "a tie goes by contract number" {
+  expect divide([terms("S-2", 9), terms("S-1", 9)], fixing("F", 10))
+    == "S-1=9.000 S-2=1.000 left=0.000"
+}
+
+test "a fixing on the day of the deadline is in time, and one after it isn't" {
+  expect divide([terms("S-1", 9, 6), terms("S-2", 9, 7)], fixing("F", 10)) == "S-2=9.000 left=1.000"
+  mistyped = Fixing { ..fixing("F", 1), date: Date { year: 2072, month: 1, day: 7 } }
+  expect divide([terms("S-1", 9)], mistyped) == "left=1.000"
+}
+
+test "another buyer's shipment, or another month's, gets nothing" {
+  usual = terms("S-1", 9)
+  others = [
+    Terms { ..usual, buyer: samples.name("Golden Mills II") },
+    Terms { ..usual, month: samples.may },
+    Terms { ..usual, month: YearMonth { year: 2028, month: 3 } },
+  ]
+  expect divide(others, fixing("F", 1)) == "left=1.000"
+  expect divide([], fixing("F", 1)) == "left=1.000"
+}

@@ -1,0 +1,72 @@
+// A shipment, and the parts of fixings that have been entered against it.
+import time { Date, YearMonth }
+import ./amounts { MarketPrice, Premium, Tonnes }
+import ./fixings { Fixing }
+import ./names { Name }
+
+pub data Terms {
+  contract: Name,
+  name: Name,
+  buyer: Name,
+  month: YearMonth,
+  deadline: Date,
+  quantity: Tonnes,
+  premium: Premium,
+}
+
+// The part of one fixing that went to one shipment.
+pub data Entry { id: Text, date: Date, month: YearMonth, tonnes: Tonnes, price: MarketPrice }
+
+pub fn entry_for(fixing: Fixing, tonnes: Tonnes) -> Entry {
+  Entry { id: fixing.id, date: fixing.date, month: fixing.month, tonnes, price: fixing.price }
+}
+
+pub type Shipment {
+  pub readonly terms: Terms,
+  pub readonly entries: List<Entry>,
+  pub readonly open: Tonnes,
+}
+  // No shipment is fixed beyond its quantity, and what isn't fixed is open.
+  claim @entries.sum(entry => entry.tonnes.units) <= @terms.quantity.units
+  claim @entries.sum(entry => entry.tonnes.units) + @open.units == @terms.quantity.units
+  // No shipment is fixed against the wrong market month.
+  claim every entry in @entries { entry.month == @terms.month }
+  // No fixing is entered twice on a shipment.
+  claim every i in 0..@entries.size {
+    every j in 0..i { @entries[i].id != @entries[j].id }
+  }
+
+pub table Misfit | reason: Str {
+  wrong_month    | "is against another market month than the shipment"
+  repeated       | "is on the shipment twice"
+  too_much       | "takes the shipment beyond its quantity"
+}
+
+pub fn Shipment.new(terms: Terms) -> Shipment {
+  Shipment { terms, entries: [], open: terms.quantity }
+}
+
+pub fn Shipment.has(self, id: Str) -> Bool {
+  claim result == any entry in @entries { entry.id == id }
+
+  @entries.any(entry => entry.id == id)
+}
+
+pub fn Shipment.misfit(self, entry: Entry) -> Misfit? {
+  if entry.month != @terms.month { return :wrong_month }
+  if @has(entry.id) { return :repeated }
+  if entry.tonnes > @open { return :too_much }
+  none
+}
+
+pub fn Shipment.add(edit self, entry: Entry) {
+  proved require @misfit(entry) is none
+  claim @terms == old @terms
+  claim @entries == old @entries + [entry]
+  claim @open == old @open - entry.tonnes
+
+  @entries.push(entry)
+  @open -= entry.tonnes
+}
+
+pub fn Terms.title(self) -> Text { "{@contract.text} shipment {@name.text}" }
