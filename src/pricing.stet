@@ -1,0 +1,97 @@
+// A shipment's weighted average, and its final price.
+import ./amounts { Cents, Dollars, MarketPrice, Premium }
+import ./factors { Bushels }
+import ./problem { Problem }
+import ./shipments { Entry, Shipment }
+
+spec fn weight(entries: [Entry]) -> Int { entries.sum(entry => entry.tonnes.units) }
+
+spec fn worth(entries: [Entry]) -> Int {
+  entries.sum(entry => entry.tonnes.units * entry.price.units)
+}
+
+// Whether `rounded` is the whole number nearest to the fraction, with a half going up.
+spec fn is_nearest(rounded: Int, numerator: Int, denominator: Int) -> Bool {
+  -denominator <= 2 * (numerator - rounded * denominator) < denominator
+}
+
+fn nearest(numerator: i128, denominator: Int) -> Int {
+  require denominator > 0
+  claim is_nearest(result, numerator, denominator)
+
+  Int((2 * numerator + denominator).floor_div(2 * i128(denominator)))
+}
+
+// Returns the average of the fixed prices, weighted by tonnage, or none if nothing is fixed.
+pub fn average(shipment: Shipment) -> MarketPrice? {
+  claim (result is none) == (shipment.open == shipment.terms.quantity)
+  claim if result is some(price) {
+    is_nearest(price.units, worth(shipment.entries), weight(shipment.entries))
+  }
+
+  fixed = shipment.terms.quantity - shipment.open
+  if fixed == 0 { return none }
+
+  var total: i128 = 0
+  for at, entry in shipment.entries {
+    invariant total == worth(shipment.entries[..at])
+
+    total += i128(entry.tonnes.units) * entry.price.units
+  }
+
+  Cents.units(nearest(total, fixed.units))
+}
+
+// Cents have four places and Bushels eight, so this many units of their product make one cent.
+const units_per_cent = 1_000_000_000_000
+
+// The price of a tonne before it's rounded, in those units.
+spec fn exact_price(market: MarketPrice, premium: Premium, per_tonne: Bushels) -> Int {
+  market.units * per_tonne.units + match premium {
+    :per_bushel(cents) => cents.units * per_tonne.units
+    :per_tonne(dollars) => dollars.units * 1_000_000_000_000
+  }
+}
+
+fn price_of_a_tonne(market: MarketPrice, premium: Premium, per_tonne: Bushels) -> Dollars {
+  claim is_nearest(result.units, exact_price(market, premium, per_tonne), 1_000_000_000_000)
+
+  match premium {
+    :per_bushel(cents) =>
+      Dollars.units(nearest(i128(market.units + cents.units) * per_tonne.units, units_per_cent))
+    :per_tonne(dollars) =>
+      Dollars.units(nearest(i128(market.units) * per_tonne.units, units_per_cent)) + dollars
+  }
+}
+
+pub data FinalPrice { average: MarketPrice, premium: Premium, per_tonne: Bushels, price: Dollars }
+
+// Returns none while anything is open. It starts from the average as the sheet shows it, so that
+// the buyer can check the clause from its own figures.
+pub fn final_price(shipment: Shipment, per_tonne: Bushels) -> FinalPrice? {
+  claim if shipment.open > 0 { succeeds and result is none }
+  claim if succeeds and shipment.open == 0 and shipment.terms.quantity > 0 { result is not none }
+  claim if succeeds and result is some(final) {
+    is_nearest(final.average.units, worth(shipment.entries), shipment.terms.quantity.units)
+      and is_nearest(
+        final.price.units,
+        exact_price(final.average, shipment.terms.premium, per_tonne),
+        1_000_000_000_000,
+      )
+  }
+
+  // The exporter never gives the cargo away, however large a discount the sheet has.
+  claim if succeeds and result is some(final) { final.price > 0 }
+
+  if shipment.open > 0 { return none }
+  market = try average(shipment)
+  premium = shipment.terms.premium
+  price = price_of_a_tonne(market, premium, per_tonne)
+  if price <= 0 {
+    fail Problem {
+      message: "{shipment.terms.title()} would be priced at {amounts.show_dollars(price)}",
+    }
+  }
+
+  FinalPrice { average: market, premium, per_tonne, price }
+}
