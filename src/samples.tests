@@ -54,3 +54,22 @@ pub fn shipment(agreed: Terms, entries: [Entry] = []) -> Shipment {
 
   made
 }
+
+pub const sheet = """
+  Contract: S-1
+  Buyer: Golden Mills
+
+  Shipment: A
+  Quantity: 100 MT
+  Market month: March 2027
+  Premium: +85 c/bu
+  Fix by: 20 Jan 2027
+  Price: [to be fixed], FOB Santos.
+  Open tonnage: 100 MT
+  Average price: -
+
+  Quantity: 10% more or less, at the seller's option.
+  Average: as per the York-Antwerp Rules.
+  Buyer: ________
+
+  """

@@ -1,0 +1,153 @@
+// Reads a contract sheet. Anything doubtful is refused, since a misread sheet gets the wrong price.
+import ./amounts { Tonnes }
+import ./dates
+import ./fixings
+import ./layout { Block, Field, Label, Layout, Span }
+import ./names { Name }
+import ./problem { Problem, expected }
+import ./shipments { Entry, Shipment, Terms }
+
+// A shipment, and the places in the sheet where its figures go.
+pub data Section {
+  shipment: Shipment,
+  open: Field?,
+  average: Field?,
+  last_entry: Field?,
+  wording: Span?,
+  indent: Text,
+  end: Size,
+}
+
+// `wording` is the provisional wording that covers the whole contract.
+pub data Sheet { text: Text, contract: Name, sections: List<Section>, wording: Span? }
+
+fn optional(fields: [Field], label: Label) -> Field? {
+  match fields.filter(field => field.label == label) {
+    [] => none
+    [field] => field
+    [_, second, ..] => fail second.problem("there's a second \"{label.text}:\" line")
+  }
+}
+
+fn parse<T: Owned>(field: Field, read_value: fn(Str) -> T fails Problem) -> T {
+  read_value(field.value) catch e { fail e.at_line(field.line) }
+}
+
+fn required<T: Owned>(block: Block, label: Label, read_value: fn(Str) -> T fails Problem) -> T {
+  field = optional(block.fields, label)
+    else fail block.heading.problem("the shipment has no \"{label.text}:\" line")
+  parse(field, read_value)
+}
+
+fn read_quantity(text: Str) -> Tonnes {
+  tonnes = amounts.read_tonnes(text)
+  if tonnes == 0 { fail expected("more than 0 MT", text) }
+  tonnes
+}
+
+pub fn show_entry(entry: Entry) -> Text {
+  tonnes = amounts.show_tonnes(entry.tonnes)
+  price = amounts.show_cents(entry.price)
+  "{entry.id}; {entry.date}; {tonnes}; {dates.show_month(entry.month)}; {price}"
+}
+
+fn read_entry(text: Str) -> Entry {
+  [id, date, tonnes, month, price] = text.split(';').map(part => part.trim())
+    else fail expected("id; date; tonnes; market month; price", text)
+  Entry {
+    id: fixings.read_id(id),
+    date: dates.read_date(date),
+    month: dates.read_month(month),
+    tonnes: read_quantity(tonnes),
+    price: amounts.read_price(price),
+  }
+}
+
+fn read_shipment(block: Block, contract: Name, buyer: Name) -> Shipment {
+  var shipment = Shipment(Terms {
+    contract,
+    name: parse(block.heading, value => names.read(value, "the shipment's name")),
+    buyer,
+    quantity: required(block, :quantity, read_quantity),
+    month: required(block, :month, dates.read_month),
+    premium: required(block, :premium, amounts.read_premium),
+    deadline: required(block, :deadline, dates.read_date),
+  })
+
+  for field in block.fields {
+    if field.label is :contract | :buyer {
+      fail field.problem("\"{field.label.text}:\" belongs above the shipments")
+    }
+
+    if field.label != :fixed { continue }
+    entry = parse(field, read_entry)
+    if shipment.misfit(entry) is some(misfit) { fail field.problem("{entry.id} {misfit.reason}") }
+    shipment.add(entry)
+  }
+
+  shipment
+}
+
+// Whether the desk has left a figure for the program to fill in.
+pub fn is_unfilled(field: Field) -> Bool {
+  field.value.bytes.all(b => "-_. ".has(b)) or field.value.equals_no_case_ascii("none")
+}
+
+fn read_section(text: Str, block: Block, contract: Name, buyer: Name) -> Section {
+  shipment = read_shipment(block, contract, buyer)
+
+  // A lower figure may stand for a fixing that nobody wrote down, so it mustn't be overwritten.
+  open = optional(block.fields, :open)
+  if open is some(field) and not is_unfilled(field) {
+    if parse(field, amounts.read_tonnes) != shipment.open {
+      fail field.problem(
+        "the open tonnage is {field.value}, but the quantity less the \"Fixed:\" lines is "
+          + amounts.show_tonnes(shipment.open)
+      )
+    }
+  }
+
+  // This value will be overwritten, so it has to be a price and nothing more.
+  average = optional(block.fields, :average)
+  if average is some(field) and not is_unfilled(field) { _ = parse(field, amounts.read_price) }
+
+  Section {
+    shipment,
+    open,
+    average,
+    last_entry: block.fields.last_where(field => field.label == :fixed),
+    wording: layout.provisional_wording(text, block.fields),
+    indent: (block.fields.first() else block.heading).indent,
+    end: block.end,
+  }
+}
+
+fn read_heading(fields: [Field], label: Label) -> Name {
+  field = optional(fields, label) else fail Problem { message: "there's no \"{label.text}:\" line" }
+  parse(field, value => names.read(value, "a name"))
+}
+
+pub fn read(text: Str) -> Sheet {
+  Layout { blocks, outside } = layout.scan(text)
+  last = blocks.last() else fail Problem { message: "there's no \"Shipment:\" line" }
+  if outside.first_where(field => field.label is :fixed | :open | :average) is some(stray) {
+    fail stray.problem("\"{stray.label.text}:\" belongs to a shipment, with no blank line above it")
+  }
+
+  // Below the shipments, "Buyer:" is where the buyer signs.
+  headings = outside.filter(field => field.line < last.heading.line)
+  contract = read_heading(headings, :contract)
+  buyer = read_heading(headings, :buyer)
+
+  var sections = List<Section>(), seen = Set<Text>()
+  for block in blocks {
+    section = read_section(text, block, contract, buyer)
+    if not seen.add(section.shipment.terms.name.key) {
+      fail block.heading.problem("another shipment has the same name")
+    }
+
+    sections.push(section)
+  }
+
+  Sheet { text, contract, sections, wording: layout.provisional_wording(text, outside) }
+}

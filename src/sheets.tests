@@ -1,0 +1,64 @@
+import ./samples
+
+fn refusal(original: Str, changed: Str) -> Text {
+  _ = read(samples.sheet.replace(original, changed)) catch e { return e.message }
+  "accepted"
+}
+
+const open_line = "Open tonnage: 100 MT"
+const entry_line = "Fixed: F-1; 2027-01-07; 60 MT; March 2027; 1025.25 c/bu"
+
+test "a sheet's terms are read, and its free wording is passed over" {
+  [section] = read(samples.sheet).sections else panic("there's one shipment")
+  expect section.shipment == Shipment(samples.terms("S-1", 100))
+}
+
+test "fixings on the sheet count against the quantity" {
+  open = each("Open tonnage: 40 MT", "Open tonnage:", "Open tonnage: ____", "Note: none")
+  sheet = read(samples.sheet.replace(open_line, "{open}\n{entry_line}"))
+  expect sheet.sections[0].shipment
+    == samples.shipment(samples.terms("S-1", 100), [samples.entry("F-1", 60)])
+}
+
+test "an entry reads back the same" (entry: Entry) {
+  if entry.tonnes == 0 { return }
+  named = Entry { ..entry, id: "F-1" }
+  expect read_entry(show_entry(named)) == named
+}
+
+test "fixings that break the rules are refused" {
+  expect refusal(open_line, "{entry_line}\n{entry_line.replace("F-1", "F-2")}")
+    == "line 11: F-2 takes the shipment beyond its quantity"
+  expect refusal(open_line, "{entry_line}\n{entry_line}") == "line 11: F-1 is on the shipment twice"
+  expect refusal(open_line, entry_line.replace("March", "May"))
+    == "line 10: F-1 is against another market month than the shipment"
+}
+
+test "an open tonnage that the fixings don't explain is refused" {
+  expect refusal(open_line, "Open tonnage: 40 MT")
+    == `line 10: the open tonnage is 40 MT, but the quantity less the "Fixed:" lines is 100.000 MT`
+}
+
+test "a remark in place of a figure is refused, so that it isn't overwritten" {
+  expect refusal("price: -", "price: see clause 7").starts_with("line 11: expected a market price")
+  expect refusal(open_line, "{open_line} (JB)").starts_with("line 10: expected tonnes")
+}
+
+test "a line that's missing, repeated or out of place is refused" {
+  expect refusal("Fix by", "Fix bye") == `line 4: the shipment has no "Fix by:" line`
+  expect refusal("Contract:", "Contract") == `there's no "Contract:" line`
+  expect refusal("Shipment:", "Lot:") == `there's no "Shipment:" line`
+  expect refusal(open_line, "Quantity: 5 MT") == `line 10: there's a second "Quantity:" line`
+  expect refusal(open_line, "Buyer: Other") == `line 10: "Buyer:" belongs above the shipments`
+  expect refusal("Buyer: ________", entry_line)
+    == `line 15: "Fixed:" belongs to a shipment, with no blank line above it`
+}
+
+test "two shipments of a sheet have one buyer, and different names" {
+  second = "Quantity: 1 MT\nMarket month: 2027-05\nPremium: 0 c/bu\nFix by: 2027-04-01"
+  expect refusal("Buyer: ________", "Shipment: B\n{second}") == "accepted"
+  expect refusal("Buyer: ________", "Shipment: a\n{second}")
+    == "line 15: another shipment has the same name"
+  expect refusal("________", "Other\nShipment: B\n{second}")
+    == `line 15: there's a second "Buyer:" line`
+}
