@@ -1,0 +1,91 @@
+import ./samples { entry }
+import ./shipments { Entry }
+
+// Adds each list of entries to the shipment in the same position.
+fn filled(text: Str, added: [List<Entry>]) -> Text {
+  sheet = sheets.read(text)
+  var now = sheet.sections.map(section => section.shipment)
+  for at, entries in added {
+    now[at] = samples.shipment(now[at].terms, now[at].entries + entries)
+  }
+
+  fill(sheet, now, 36.7437)
+}
+
+const heading = "Contract: S-1\nBuyer: X\n"
+const terms = "Quantity: 100 MT\nMarket month: Mar 2027\nPremium: -5 c/bu\nFix by: 2027-01-20"
+const bare = heading + "Shipment: A\n" + terms
+const first_line = "Fixed: F-1; 2027-01-07; 60.000 MT; March 2027; 1000 c/bu"
+
+test "a part fixing updates the figures, and leaves the clause provisional" {
+  expect filled(samples.sheet, [[entry("F-1", 60, 1000)]]) == samples.sheet.replace(
+    "Open tonnage: 100 MT\nAverage price: -",
+    "Open tonnage: 40.000 MT\nAverage price: 1000 c/bu\n{first_line}",
+  )
+}
+
+test "the last fixing replaces the provisional wording, and nothing around it" {
+  text = filled(filled(samples.sheet, [[entry("F-1", 60, 1000)]]), [[entry("F-2", 40, 1010)]])
+  expect text
+    == samples.sheet
+      .replace(
+        "[to be fixed]",
+        "400.14 USD/MT (March 2027 fixed at 1004 c/bu plus 85 c/bu, at 36.7437 bu/MT)",
+      )
+      .replace(
+        "Open tonnage: 100 MT\nAverage price: -",
+        "Open tonnage: 0.000 MT\nAverage price: 1004 c/bu\n{first_line}\n"
+          + "Fixed: F-2; 2027-01-07; 40.000 MT; March 2027; 1010 c/bu",
+      )
+  expect filled(text, []) == text
+}
+
+test "a sheet with nothing new is left exactly as it is" {
+  by_hand = "{bare}\n{first_line}\nOpen tonnage: 40mt\nAverage price: 10.00 USD/bu"
+  text = each(samples.sheet, bare, by_hand)
+  expect filled(text, []) == text
+}
+
+test "missing lines are added in the sheet's own indentation and line endings" {
+  line_break = each("\n", "\r\n", "\n\t")
+  ending = each("", line_break)
+  expected = "{bare}\n{first_line}\nOpen tonnage: 40.000 MT\nAverage price: 1000 c/bu"
+  expect filled(bare.replace("\n", line_break) + ending, [[entry("F-1", 60, 1000)]])
+    == expected.replace("\n", line_break) + ending
+}
+
+test "an empty figure on the last line is filled before lines are added" {
+  expect filled("{bare}\nAverage price:{each("", " ")}", [[entry("F-1", 60, 1000)]])
+    == "{bare}\nAverage price: 1000 c/bu\n{first_line}\nOpen tonnage: 40.000 MT"
+}
+
+test "a new fixing goes below the last one and its remark" {
+  text = filled("{bare}\n{first_line}\n  by phone\nLoading: 8,000 a day", [[entry("F-2", 1)]])
+  expect text.contains("{first_line}\n  by phone\nFixed: F-2; ")
+}
+
+test "a clause for the whole contract waits for every shipment" {
+  start = "{heading}Price: [to be fixed].\nShipment: A\n{terms}\nShipment: B\n{terms}\n"
+  half = filled(start, [[entry("F-1", 100, 1005)]])
+  expect half.contains("Price: [to be fixed].")
+  expect filled(half, [[], [entry("F-2", 100, 1105)]]).contains(
+    "Price: 367.44 USD/MT for shipment A (March 2027 fixed at 1005 c/bu less 5 c/bu, "
+      + "at 36.7437 bu/MT) and 404.18 USD/MT for shipment B (March 2027 fixed at 1105 c/bu "
+      + "less 5 c/bu, at 36.7437 bu/MT).\n"
+  )
+}
+
+test "a negotiated price clause stays as written" {
+  clause = "Price: to be fixed, but never above 400 USD/MT [agreed 3 Jan]"
+  expect filled("{bare}\n{clause}\n", [[entry("F-1", 100)]]).contains("\n{clause}\nFixed: ")
+}
+
+test "a damaged sheet is refused or filled, without a panic" (position: u16, new_byte: u8?) {
+  var bytes = copy samples.sheet.bytes
+  index = Int(position) % bytes.size
+  if new_byte is some(byte) { bytes[index] = byte } else { bytes.truncate(index) }
+  sheet = sheets.read(bytes.utf8_lossy()) catch _ { return }
+  terms_now = sheet.sections[0].shipment.terms
+  whole = Entry { ..entry("F-1", terms_now.quantity), month: terms_now.month }
+  expect filled(sheet.text, [[whole]]).contains("Open tonnage: 0.000 MT")
+}
