@@ -56,6 +56,12 @@ pub fn read_tonnes(text: Str) -> Tonnes {
   fail expected("tonnes such as 5,000 MT, with at most 3 decimals and up to a billion", text)
 }
 
+pub fn read_quantity(text: Str) -> Tonnes {
+  tonnes = read_tonnes(text)
+  if tonnes == 0 { fail expected("more than 0 MT", text) }
+  tonnes
+}
+
 fn read_cents(text: Str) -> Cents? {
   (number, unit) = split_unit(text)
   match unit {

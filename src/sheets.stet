@@ -1,5 +1,5 @@
 // Reads a contract sheet. Anything doubtful is refused, since a misread sheet gets the wrong price.
-import ./amounts { Tonnes }
+import ./amounts
 import ./dates
 import ./fixings
 import ./layout { Block, Field, Label, Layout, Span }
@@ -39,12 +39,6 @@ fn required<T: Owned>(block: Block, label: Label, read_value: fn(Str) -> T fails
   parse(field, read_value)
 }
 
-fn read_quantity(text: Str) -> Tonnes {
-  tonnes = amounts.read_tonnes(text)
-  if tonnes == 0 { fail expected("more than 0 MT", text) }
-  tonnes
-}
-
 pub fn show_entry(entry: Entry) -> Text {
   tonnes = amounts.show_tonnes(entry.tonnes)
   price = amounts.show_cents(entry.price)
@@ -58,7 +52,7 @@ fn read_entry(text: Str) -> Entry {
     id: fixings.read_id(id),
     date: dates.read_date(date),
     month: dates.read_month(month),
-    tonnes: read_quantity(tonnes),
+    tonnes: amounts.read_quantity(tonnes),
     price: amounts.read_price(price),
   }
 }
@@ -68,7 +62,7 @@ fn read_shipment(block: Block, contract: Name, buyer: Name) -> Shipment {
     contract,
     name: parse(block.heading, value => names.read(value, "the shipment's name")),
     buyer,
-    quantity: required(block, :quantity, read_quantity),
+    quantity: required(block, :quantity, amounts.read_quantity),
     month: required(block, :month, dates.read_month),
     premium: required(block, :premium, amounts.read_premium),
     deadline: required(block, :deadline, dates.read_date),

@@ -70,3 +70,6 @@ pub fn Shipment.add(edit self, entry: Entry) {
 }
 
 pub fn Terms.title(self) -> Text { "{@contract.text} shipment {@name.text}" }
+
+// What tells this shipment from every other.
+pub fn Terms.place(self) -> (Text, Text) { (@contract.key, @name.key) }

@@ -1,0 +1,95 @@
+// The register lists every recorded fixing, with a row for each part and one for any remainder.
+// It outlasts the sheets, so a fixing is still known after its contract has been filed away.
+import csv
+import ./amounts
+import ./fixings
+import ./names
+import ./problem { Problem, expected }
+import ./records { Part, Record }
+import ./rows { Row }
+
+type Status = entered | pending | unassigned
+
+const columns: [Str] = [
+  "id", "date", "buyer", "month", "quantity", "price", "tonnes", "contract", "shipment", "part",
+  "status",
+]
+
+fn cells(record: Record, part: Part?) -> List<Text> {
+  fixing = record.fixing
+  status: Status = match part {
+    some(assigned) => if assigned.is_pending { :pending } else { :entered }
+    none => :unassigned
+  }
+
+  [
+    fixing.id,
+    "{fixing.date}",
+    fixing.buyer.text,
+    "{fixing.month}",
+    fixing.quantity,
+    amounts.show_cents(fixing.price),
+    "{fixing.tonnes} MT",
+    part?.contract.text else "",
+    part?.shipment.text else "",
+    "{part?.tonnes else record.unassigned} MT",
+    status.name,
+  ]
+}
+
+pub fn write(all: [Record]) -> Text {
+  var out = csv.Writer.for_programs(',', line_ending: :lf)
+  out.write_row(columns.map(name => Text(name)))
+  for record in all {
+    for part in record.parts { out.write_row(cells(record, part)) }
+    if record.unassigned > 0 { out.write_row(cells(record, none)) }
+  }
+
+  out.take_text()
+}
+
+// A record, and how much its rows have called unassigned.
+data Draft { record: Record, stated_unassigned: i128 = 0 }
+
+fn add_row(edit drafts: Map<Text, Draft>, row: Row) {
+  fixing = fixings.from_row(row, amounts.read_tonnes(row.cell("tonnes")))
+  tonnes = amounts.read_quantity(row.cell("part"))
+  status = Status.from_name(row.cell("status"))
+    else fail expected("entered, pending or unassigned", row.cell("status"))
+
+  edit draft = drafts.get_or_insert(fixing.id, Draft { record: Record(fixing) })
+  if draft.record.fixing != fixing { fail Problem { message: "the rows of {fixing.id} disagree" } }
+  if status == :unassigned {
+    draft.stated_unassigned += tonnes.units
+    return
+  }
+
+  part = Part {
+    contract: names.read(row.cell("contract"), "a contract"),
+    shipment: names.read(row.cell("shipment"), "a shipment"),
+    tonnes,
+    is_pending: status == :pending,
+  }
+
+  if draft.record.parts.any(other => other.place() == part.place()) {
+    fail Problem { message: "{fixing.id} has two rows for {part.title()}" }
+  }
+
+  if tonnes > draft.record.unassigned { fail unbalanced(fixing.id) }
+  draft.record.add(part)
+}
+
+fn unbalanced(id: Str) -> Problem { Problem { message: "the parts of {id} don't add up to it" } }
+
+pub fn read(text: Str) -> List<Record> {
+  var drafts = Map<Text, Draft>()
+  for row in rows.read(text, columns) {
+    add_row(edit drafts, row) catch e { fail e.at_line(row.line) }
+  }
+
+  for id, draft in drafts {
+    if draft.stated_unassigned != draft.record.unassigned.units { fail unbalanced(id) }
+  }
+
+  drafts.values().map(draft => draft.record)
+}
