@@ -1,7 +1,8 @@
 // Divides a fixing among shipments.
 import ./amounts { Tonnes }
 import ./fixings { Fixing }
-import ./shipments { Shipment, Terms }
+import ./records { Record, part_for }
+import ./shipments { Shipment, Terms, entry_for }
 
 // What each shipment gets, in the shipments' order, and what's left over.
 pub data Shares { taken: List<Tonnes>, unassigned: Tonnes }
@@ -88,4 +89,42 @@ pub fn shares(queue: [Shipment], fixing: Fixing) -> Shares {
   }
 
   Shares { taken, unassigned: left }
+}
+
+// Enters each share on its shipment, and returns the record of them.
+pub fn assign(edit queue: List<Shipment>, fixing: Fixing) -> Record {
+  proved require is_by_deadline(queue)
+  proved require every shipment in queue { not shipment.has(fixing.id) }
+  claim queue.size == (old queue).size and result.fixing == fixing
+  claim every i in 0..queue.size {
+    is_given((old queue)[i], queue[i], fixing, shares(old queue, fixing).taken[i])
+  }
+
+  claim result.unassigned == shares(old queue, fixing).unassigned
+  claim if result.parts.is_empty() { queue == old queue }
+
+  divided = shares(queue, fixing)
+  var record = Record(fixing)
+  for at, share in divided.taken {
+    invariant queue.size == (old queue).size and record.fixing == fixing
+    invariant every i in 0..at { is_given((old queue)[i], queue[i], fixing, divided.taken[i]) }
+    invariant every i in at..queue.size { queue[i] == (old queue)[i] }
+    invariant record.unassigned.units
+      == divided.taken[at..].sum(rest => rest.units) + divided.unassigned.units
+    invariant if record.parts.is_empty() { queue == old queue }
+
+    if share == 0 { continue }
+    queue[at].add(entry_for(fixing, share))
+    record.add(part_for(queue[at].terms, share, is_pending: true))
+  }
+
+  record
+}
+
+// Whether a shipment has gained just this share of the fixing, and is otherwise as it was.
+pub spec fn is_given(was: Shipment, now: Shipment, fixing: Fixing, share: Tonnes) -> Bool {
+  now.terms == was.terms
+    and now.open.units == was.open.units - share.units
+    and now.entries
+      == if share == 0 { was.entries } else { was.entries + [entry_for(fixing, share)] }
 }

@@ -55,3 +55,10 @@ pub fn read(text: Str, factors: Factors) -> List<Fixing> {
 
   fixings.sorted_by(fixing => fixing.date)
 }
+
+// Whether two rows describe one trade. The tonnes may differ if a factor was changed in between.
+pub fn Fixing.is_same_trade(self, other: Fixing) -> Bool {
+  (@id, @date, @month, @price) == (other.id, other.date, other.month, other.price)
+    and @buyer.key == other.buyer.key
+    and (@tonnes == other.tonnes or @quantity.equals_no_case_ascii(other.quantity))
+}

@@ -2,7 +2,8 @@
 import ./amounts { Tonnes }
 import ./fixings { Fixing }
 import ./names { Name }
-import ./shipments { Terms }
+import ./problem { Problem }
+import ./shipments { Entry, Terms, entry_for }
 
 // A part is pending from when it's assigned until its sheet is known to have been saved.
 pub data Part { contract: Name, shipment: Name, tonnes: Tonnes, is_pending: Bool }
@@ -35,6 +36,22 @@ pub fn Record.add(edit self, part: Part) {
 
   @parts.push(part)
   @unassigned -= part.tonnes
+}
+
+// Counts an entry that the desk wrote by hand as one of the fixing's parts.
+pub fn Record.adopt(edit self, terms: Terms, entry: Entry) {
+  claim @fixing == old @fixing
+
+  line = "{entry.id} on {terms.title()}"
+  if entry != entry_for(@fixing, entry.tonnes) or terms.buyer.key != @fixing.buyer.key {
+    fail Problem { message: "{line} differs from that fixing in its buyer, date, month or price" }
+  }
+
+  if entry.tonnes > @unassigned {
+    fail Problem { message: "{line} makes the fixing's parts come to more than the fixing" }
+  }
+
+  @add(part_for(terms, entry.tonnes, is_pending: false))
 }
 
 pub fn Record.is_pending(self) -> Bool { @parts.any(part => part.is_pending) }

@@ -1,0 +1,72 @@
+// All the shipments, and all the fixings that have been recorded against them.
+import ./apportion { is_by_deadline, is_given, shares }
+import ./fixings { Fixing }
+import ./problem { Problem }
+import ./records { Record }
+import ./shipments { Shipment }
+
+pub type Book { pub readonly queue: List<Shipment>, pub readonly records: Map<Text, Record> }
+  claim is_by_deadline(@queue)
+
+pub data Outcome { record: Record, was_recorded: Bool }
+
+pub fn Book.new(all: [Shipment]) -> Book {
+  Book { queue: apportion.by_deadline(all), records: Map() }
+}
+
+spec fn is_recorded(book: Book, id: Text) -> Bool {
+  book.records.has(id) or any shipment in book.queue {
+    any entry in shipment.entries { entry.id == id }
+  }
+}
+
+// Returns the record of a fixing that's on the sheets, but not in the register.
+fn entered_by_hand(queue: [Shipment], fixing: Fixing) -> Record {
+  var record = Record(fixing)
+  for shipment in queue {
+    for entry in shipment.entries {
+      if entry.id == fixing.id { record.adopt(shipment.terms, entry) }
+    }
+  }
+
+  record
+}
+
+pub fn Book.enter(edit self, fixing: Fixing) -> Outcome {
+  // A fixing that's in the register or on any sheet is never entered again.
+  claim if is_recorded(old self, fixing.id) { @queue == old @queue }
+
+  // Any other is entered, as `shares` divides it.
+  claim if not is_recorded(old self, fixing.id) {
+    succeeds
+      and result.record.fixing == fixing
+      and result.record.unassigned == shares(old @queue, fixing).unassigned
+      and @queue.size == (old @queue).size
+      and every i in 0..@queue.size {
+        is_given((old @queue)[i], @queue[i], fixing, shares(old @queue, fixing).taken[i])
+      }
+  }
+
+  // Whatever is entered goes into the register, and nothing there is changed or dropped.
+  claim @queue == old @queue or (succeeds and @records.get(fixing.id) == result.record)
+  claim every id, record in old @records { @records.get(id) == record }
+
+  if @records.get(fixing.id) is some(record) {
+    if not record.fixing.is_same_trade(fixing) {
+      fail Problem { message: "{fixing.id} is already in the register, with other details" }
+    }
+
+    return Outcome { record, was_recorded: true }
+  }
+
+  was_recorded = @queue.any(shipment => shipment.has(fixing.id))
+  record = if was_recorded {
+    entered_by_hand(@queue, fixing)
+  } else {
+    apportion.assign(edit @queue, fixing)
+  }
+
+  // A fixing that found no shipment stays unrecorded, so that it can be given again.
+  if not record.parts.is_empty() { @records[fixing.id] = record }
+  Outcome { record, was_recorded }
+}
