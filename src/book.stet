@@ -2,6 +2,7 @@
 import ./apportion { is_by_deadline, is_given, shares }
 import ./fixings { Fixing }
 import ./problem { Problem }
+import ./reconcile { reconcile }
 import ./records { Record }
 import ./shipments { Shipment }
 
@@ -10,8 +11,10 @@ pub type Book { pub readonly queue: List<Shipment>, pub readonly records: Map<Te
 
 pub data Outcome { record: Record, was_recorded: Bool }
 
-pub fn Book.new(all: [Shipment]) -> Book {
-  Book { queue: apportion.by_deadline(all), records: Map() }
+// Fails if the sheets and the register contradict each other.
+pub fn Book.new(take all: List<Shipment>, register: [Record] = []) -> Book {
+  by_id = reconcile(edit all, register)
+  Book { queue: apportion.by_deadline(all), records: by_id }
 }
 
 spec fn is_recorded(book: Book, id: Text) -> Bool {

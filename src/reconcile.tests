@@ -1,0 +1,51 @@
+import ./samples { entry, shipment, terms }
+import ./shipments { Terms }
+
+// F-1 is for 100 MT, of which 60 went to S-1.
+fn register(is_pending: Bool) -> List<Record> {
+  var record = Record(samples.fixing("F-1", 100))
+  record.add(records.part_for(terms("S-1", 80), 60, is_pending))
+  [record]
+}
+
+fn refusal(take all: List<Shipment>, is_pending: Bool) -> Text {
+  _ = reconcile(edit all, register(is_pending)) catch e { return e.message }
+  "accepted"
+}
+
+fn entered() -> Shipment { shipment(terms("S-1", 80), [entry("F-1", 60)]) }
+
+test "a pending part ends up on its sheet once, whether or not the sheet was saved" {
+  var all: List<Shipment> = [each(entered(), shipment(terms("S-1", 80)))]
+  _ = reconcile(edit all, register(true))
+  expect all == [entered()]
+}
+
+test "a pending part that no longer fits is refused" {
+  usual = terms("S-1", 80)
+  expect refusal([shipment(terms("S-1", 59))], true).ends_with("beyond its quantity")
+  expect refusal([shipment(Terms { ..usual, month: samples.may })], true)
+    .ends_with("another market month than the shipment")
+  expect refusal([shipment(Terms { ..usual, buyer: samples.name("Other") })], true)
+    .ends_with("it now has another buyer")
+  expect refusal([], true).ends_with("no sheet has that shipment")
+}
+
+test "a sheet that has lost or changed an entered line is refused" {
+  expect refusal([shipment(terms("S-1", 80))], false)
+    == "S-1 shipment A should have \"Fixed: F-1; 2027-01-07; 60.000 MT; March 2027; "
+      + "1025.25 c/bu\", but that line is missing"
+  expect refusal([shipment(terms("S-1", 80), [entry("F-1", 50)])], each(true, false))
+    .ends_with("its line differs")
+  expect refusal([shipment(Terms { ..terms("S-1", 80), name: samples.name("B") })], false)
+    .ends_with("no sheet has that shipment")
+}
+
+test "a contract may be filed away" { expect refusal([], false) == "accepted" }
+
+test "a remainder that's placed by hand is counted, up to the fixing's size" {
+  var all: List<Shipment> = [entered(), shipment(terms("S-2", 80), [entry("F-1", 30)])]
+  expect reconcile(edit all, register(false)).get("F-1")?.unassigned == 10
+  expect refusal([entered(), shipment(terms("S-2", 80), [entry("F-1", 60)])], false)
+    == "F-1 on S-2 shipment A makes the fixing's parts come to more than the fixing"
+}
