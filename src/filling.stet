@@ -80,6 +80,11 @@ fn final_wording(shipment: Shipment, final: FinalPrice, is_named: Bool) -> Text 
     + "{amounts.show_cents(final.average)} {show_premium(final.premium)}, at {factor} bu/MT)"
 }
 
+// Whether a sheet's text has the wording that completes this shipment's price.
+pub fn states(text: Str, shipment: Shipment, final: FinalPrice) -> Bool {
+  [false, true].any(is_named => text.contains(final_wording(shipment, final, is_named)))
+}
+
 // Completes a clause that covers these shipments, if none of them has anything open.
 fn completion(wording: Span?, covered: [Shipment], per_tonne: Bushels) -> Edit? {
   claim if succeeds and result is not none {

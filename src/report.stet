@@ -1,0 +1,98 @@
+// What a run tells the desk.
+import printf
+import ./amounts { show_cents, show_dollars, show_tonnes }
+import ./book { Outcome }
+import ./dates
+import ./day { Plan, Position, Update }
+import ./filling
+import ./fixings { Fixing }
+import ./pricing
+import ./shipments { Shipment }
+
+pub data Report { text: Text = "", needs_attention: Bool = false }
+
+fn Report.add(edit self, line: Str) { @text.add("{line}\n") }
+
+fn Report.flag(edit self, line: Str) {
+  @add(line)
+  @needs_attention = true
+}
+
+fn why_unassigned(queue: [Shipment], fixing: Fixing) -> Str {
+  var is_buyer_known = false, is_month_known = false
+  for shipment in queue {
+    if shipment.terms.buyer.key != fixing.buyer.key { continue }
+    is_buyer_known = true
+    if shipment.terms.month != fixing.month { continue }
+    is_month_known = true
+    if shipment.open > 0 { return "the deadline has passed for what's still open" }
+  }
+
+  if is_month_known { return "nothing more is open against that month" }
+  if is_buyer_known {
+    "the buyer has no shipment against that month"
+  } else {
+    "no sheet has that buyer"
+  }
+}
+
+fn Report.add_fixing(edit self, outcome: Outcome, queue: [Shipment]) {
+  record = outcome.record
+  fixing = record.fixing
+  remark = if outcome.was_recorded { " (already recorded)" } else { "" }
+  @add(
+    "{fixing.id}{remark}: {fixing.buyer.text}, {fixing.quantity} of "
+      + "{dates.show_month(fixing.month)} at {show_cents(fixing.price)} = {show_tonnes(fixing.tonnes)}"
+  )
+
+  for part in record.parts {
+    @add("{show_tonnes(part.tonnes).pad_start(16)}  {part.title()}")
+  }
+
+  if record.unassigned > 0 {
+    reason = if outcome.was_recorded {
+      "the rest has to be placed by hand"
+    } else {
+      why_unassigned(queue, fixing)
+    }
+
+    @flag("{show_tonnes(record.unassigned).pad_start(16)}  UNASSIGNED: {reason}")
+  }
+}
+
+fn describe(position: Position) -> Text {
+  shipment = position.shipment
+  state = if position.final is some(final) {
+    "fully fixed at {show_dollars(final.price)}"
+  } else if shipment.open == 0 {
+    "fully fixed"
+  } else {
+    "{show_tonnes(shipment.open)} open"
+  }
+
+  average = pricing.average(shipment) else return state
+  "{state}, average {show_cents(average)}"
+}
+
+fn Report.add_update(edit self, update: Update) {
+  @add("{printf.replace_control_chars(update.file.name)}:")
+  for position in update.positions {
+    @add("  shipment {position.shipment.terms.name.text}: {describe(position)}")
+
+    // The contract's own clause gets the price later, when its other shipments are fixed.
+    final = position.final else continue
+    if update.file.sheet.wording is none
+        and not filling.states(update.text, position.shipment, final) {
+      @flag("    PRICE NOT WRITTEN: there's no [to be fixed] wording, so the clause is as it was")
+    }
+  }
+}
+
+pub fn of(plan: Plan) -> Report {
+  var report = Report {}
+  for outcome in plan.outcomes { report.add_fixing(outcome, plan.book.queue) }
+  if not plan.outcomes.is_empty() { report.add("") }
+  for update in plan.updates { report.add_update(update) }
+  if plan.updates.is_empty() { report.add("No sheet needed changing.") }
+  report
+}

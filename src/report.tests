@@ -1,0 +1,56 @@
+import ./day { SheetFile }
+import ./problem { Problem }
+import ./samples { fixing }
+import ./sheets
+
+fn file(name: Str, text: Str) -> SheetFile { SheetFile { name, sheet: sheets.read(text) } }
+
+fn report(text: Str, given: [Fixing]) -> Report {
+  of(day.plan([file("a.txt", text)], [], given, 36.7437))
+}
+
+test "the report shows where each fixing went, and how each changed sheet stands" {
+  expected = """
+    F-1: Golden Mills, 60.000 MT of March 2027 at 1025.25 c/bu = 60.000 MT
+           60.000 MT  S-1 shipment A
+
+    a.txt:
+      shipment A: 40.000 MT open, average 1025.25 c/bu
+
+    """
+  expect report(samples.sheet, [fixing("F-1", 60)]) == Report { text: expected }
+  expect report(samples.sheet, []) == Report { text: "No sheet needed changing.\n" }
+}
+
+test "what's unassigned needs attention, and has its reason" {
+  usual = fixing("F-1", 5)
+  (given, reason) = each(
+    (fixing("F-1", 105), "nothing more is open against that month"),
+    (
+      Fixing { ..usual, date: samples.january(21) },
+      "the deadline has passed for what's still open",
+    ),
+    (Fixing { ..usual, month: samples.may }, "the buyer has no shipment against that month"),
+    (Fixing { ..usual, buyer: samples.name("Golden Mill") }, "no sheet has that buyer"),
+  )
+  made = report(samples.sheet, [given])
+  expect made.needs_attention and made.text.contains(" 5.000 MT  UNASSIGNED: {reason}\n")
+}
+
+test "a final price with nowhere to go needs attention" {
+  expect not report(samples.sheet, [fixing("F-1", 100)]).needs_attention
+  made = report(samples.sheet.replace("[to be fixed]", "to be fixed"), [fixing("F-1", 100)])
+  expect made.needs_attention
+  expect made.text.contains(
+    "fully fixed at 407.95 USD/MT, average 1025.25 c/bu\n    PRICE NOT WRITTEN"
+  )
+}
+
+test "two sheets for one contract are refused" {
+  expect day.plan(
+    [file("a.txt", samples.sheet), file("b.txt", samples.sheet)],
+    [],
+    [],
+    36.7437,
+  ) fails Problem { message: "b.txt: contract S-1 is also in a.txt" }
+}
