@@ -1,0 +1,89 @@
+// The desk's folder, which holds the sheets and the register.
+import file_changes { Snapshot }
+import io
+import ./day { Plan, SheetFile, Update }
+import ./problem { Problem }
+import ./records { Record }
+import ./register
+import ./sheets
+
+const register_name = "register.csv"
+
+// `register_text` is none until a first fixing has been recorded.
+pub data Desk { files: List<SheetFile>, records: List<Record>, register_text: Text? }
+
+// Editors keep their own working files under names that begin with . or ~.
+fn is_sheet(entry: io.Entry) -> Bool {
+  entry.name.lower_ascii().ends_with(".txt")
+    and not entry.name.starts_with(".")
+    and not entry.name.starts_with("~")
+    and entry.stat.kind != :folder
+}
+
+fn read_sheet(folder: Path, entry: io.Entry) -> SheetFile {
+  if entry.stat.kind != :file {
+    fail Problem { message: "a sheet has to be an ordinary file" }
+  }
+
+  SheetFile { name: entry.name, sheet: sheets.read(io.read_text("{folder}/{entry.name}")) }
+}
+
+// One bad sheet stops the run, since it may have the earliest deadline, or a fixing's only record.
+fn read_sheets(folder: Path) -> List<SheetFile> {
+  var files = List<SheetFile>(), problems = List<Text>()
+  for entry in io.list(folder) {
+    if not is_sheet(entry) { continue }
+    file = read_sheet(folder, entry) catch Problem(e) {
+      problems.push(e.at(entry.name).message)
+      continue
+    }
+
+    files.push(file)
+  }
+
+  if not problems.is_empty() { fail Problem { message: problems.join("\n") } }
+  files
+}
+
+pub fn read(folder: Path) -> Desk {
+  files = read_sheets(folder)
+  text = io.read_text("{folder}/{register_name}") catch io.Error { reason: :missing, .. } {
+    return Desk { files, records: [], register_text: none }
+  }
+
+  Desk {
+    files,
+    records: register.read(text) catch e { fail e.at(register_name) },
+    register_text: text,
+  }
+}
+
+// Fails if someone has edited the file since it was read, so that their edit isn't lost.
+fn replace(folder: Path, name: Str, was: Text?, now: Str) {
+  snapshot = Snapshot { bytes: was.map(text => copy text.bytes) }
+  snapshot.replace_if_unchanged("{folder}/{name}", now)
+}
+
+fn save_register(folder: Path, edit saved: Text?, all: [Record]) {
+  text = register.write(all)
+  replace(folder, register_name, saved, text)
+  saved = text
+}
+
+// Several files can't be replaced at once. So the register first lists the new parts as pending,
+// and if this run stops before it has marked them as entered, the next one finishes the work.
+pub fn save(folder: Path, desk: Desk, plan: Plan) {
+  var saved = desk.register_text
+  all = plan.book.records.values()
+  has_pending = all.any(record => record.is_pending())
+  if has_pending { save_register(folder, edit saved, all) }
+
+  for update in plan.updates {
+    was = update.file.sheet.text
+    if update.text != was { replace(folder, update.file.name, was, update.text) }
+  }
+
+  if has_pending or all != desk.records {
+    save_register(folder, edit saved, all.map(record => record.settled()))
+  }
+}
