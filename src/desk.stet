@@ -85,5 +85,8 @@ pub fn save(folder: Path, desk: Desk, plan: Plan) {
 
   if has_pending or all != desk.records {
     save_register(folder, edit saved, all.map(record => record.settled()))
+  } else {
+    // An earlier run may have stopped after its last rename, but before that was made durable.
+    io.sync(folder)
   }
 }

@@ -1,6 +1,8 @@
 // These tests run the real main on a simulated machine.
+import sim
 import server/scenarios {
-  CommandResult, read_file, remove_file, run_command, start_command, write_file,
+  check_concurrent, power_loss, CommandResult, read_file, remove_file, run_command, start_command,
+  write_file,
 }
 import ./samples { fixings_header }
 
@@ -130,5 +132,83 @@ test "a report that can't be printed is an error" with scenarios {
     process.close_output()
     expect process.wait_for_exit(1m) == 3
     expect text_of("a.txt").contains("Open tonnage: 0.000 MT")
+  })
+}
+
+// Returns the files as a run leaves them when nothing goes wrong, and then puts the old ones back.
+fn undisturbed_result() -> List<Text?> {
+  expect run_command(today).exit_code == 0
+  finished = saved()
+  write_file("desk/a.txt", first_sheet)
+  write_file("desk/b.txt", second_sheet)
+  remove_file("desk/register.csv")
+  finished
+}
+
+test "after a kill, a power cut or a failing disk, a second run finishes the work" with scenarios {
+  with_desk(() => {
+    finished = undisturbed_result()
+    first = simulate(() => run_command(today))
+    if first.exit_code == 0 { expect saved() == finished }
+    if first.exit_code == 2 { expect saved() == [first_sheet, second_sheet, none] }
+    expect text_of("a.txt") == first_sheet or text_of("a.txt") == finished[0]
+    expect text_of("b.txt") == second_sheet or text_of("b.txt") == finished[1]
+
+    expect run_command(today).exit_code == 0
+    expect saved() == finished
+  })
+}
+
+test "a run that finishes interrupted work may be interrupted too" with scenarios {
+  with_desk(() => {
+    expect run_command(today).exit_code == 0
+    finished = saved()
+    write_file("desk/b.txt", second_sheet)
+    write_file("desk/register.csv", text_of("register.csv").replace("entered", "pending"))
+
+    // The work is finished from the register, even if the next day's file doesn't list the fixing.
+    write_file("today.csv", fixings_header)
+    _ = simulate(() => run_command(today))
+    expect run_command(today).exit_code == 0
+    expect saved() == finished
+  })
+}
+
+test "what a run reports as done survives a power cut" with scenarios {
+  with_desk(() => {
+    expect run_command(today).exit_code == 0
+    finished = saved()
+    power_loss()
+    expect saved() == finished
+  })
+}
+
+test "two runs at once act as if one ran after the other" with scenarios {
+  with_desk(() => {
+    write_file("more.csv", one_lot.replace("F-1", "F-2"))
+    check_concurrent(today, each(today, "{today} --dry-run", today.replace("today", "more")))
+  })
+}
+
+test "a clause that's added while a run saves other files is kept" with scenarios {
+  with_desk(() => {
+    clause = "Demurrage: as agreed today.\n"
+    operation = each(1..=120)
+    (_, edited) = sim.pause_at_file_operation(
+      operation,
+      1m,
+      () => run_command(today),
+      _ => {
+        // The sheet's own save checks it just before the rename, and can't see an edit after that.
+        is_early = text_of("a.txt") == first_sheet
+        if is_early { write_file("desk/b.txt", second_sheet + clause) }
+        is_early
+      },
+    )
+
+    if operation == 120 { expect edited is none }  // So no operation was left out.
+    expect run_command(today).exit_code == 0
+    expect text_of("b.txt").count("Fixed: F-1") == 1
+    expect text_of("b.txt").ends_with(clause) == (edited == true)
   })
 }
