@@ -57,10 +57,16 @@ fn read_entry(text: Str) -> Entry {
   }
 }
 
+// The name may be written into a price clause, where brackets could pass for provisional wording.
+fn read_shipment_name(text: Str) -> Name {
+  if text.has('[') { fail expected("a shipment's name without brackets", text) }
+  names.read(text, "the shipment's name")
+}
+
 fn read_shipment(block: Block, contract: Name, buyer: Name) -> Shipment {
   var shipment = Shipment(Terms {
     contract,
-    name: parse(block.heading, value => names.read(value, "the shipment's name")),
+    name: parse(block.heading, read_shipment_name),
     buyer,
     quantity: required(block, :quantity, amounts.read_quantity),
     month: required(block, :month, dates.read_month),

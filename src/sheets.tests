@@ -62,3 +62,8 @@ test "two shipments of a sheet have one buyer, and different names" {
   expect refusal("________", "Other\nShipment: B\n{second}")
     == `line 15: there's a second "Buyer:" line`
 }
+
+test "a shipment needs a name, which can't look provisional" {
+  expect refusal("Shipment: A", each("Shipment:", "Shipment: [to be fixed]"))
+    .starts_with("line 4: expected ")
+}
