@@ -24,3 +24,30 @@ SPEC.md is a brief, so these were decided without the desk.
 6. Negotiated clauses stay as written.
 7. A price clause is completed only when nothing remains open, at the weighted average plus the
    premium.
+
+## Other rules
+- Fixings are taken oldest first, and in the file's order within a day.
+- Equal deadlines go by contract number, compared as text, and then by order in the sheet.
+- Names, ids, labels and units match whatever their capitals. Names and labels also ignore extra
+  spaces, but nothing else: "Golden Mills" isn't "Golden Mills Ltd".
+- A point is always the decimal mark, and commas only separate thousands. Dates are written as
+  2027-02-25 or 25 Feb 2027. Halves round up.
+- So that the arithmetic fits, tonnages go up to a billion, and prices, premiums and factors up to
+  a million. A number with too many decimals is refused: tonnes on a sheet have 3, cents 4, dollars
+  per tonne 2, and factors and a fixing's quantity 8.
+- A shipment's quantity is exact. No tolerance is applied, so one open kilogram keeps the clause
+  provisional.
+- The final price uses the factor that's supplied on the run that completes the clause. A completed
+  clause is never rewritten, even if the shipment is reopened by hand.
+- A price clause with no provisional wording is left alone, and the report gives the final price.
+- Any mistake in any input refuses the whole run. That includes an id that's listed twice or is
+  recorded with other details, two sheets for one contract, a final price that isn't above zero,
+  and an open tonnage that isn't the quantity less the `Fixed:` lines.
+- A `Fixed:` line that's written by hand counts, even if it's dated after the deadline. It reaches
+  the register once a fixings file lists its id, so until then only its sheet remembers it.
+- A fixing that's given again is reported again, and its remainder still gives exit code 1.
+- Subfolders, and files whose names begin with `.` or `~`, are ignored. A sheet that's a link is
+  refused.
+- A second run on the same folder waits for the first. If a person saves a sheet that a run is
+  about to change, the run stops with exit code 3 and keeps their edit. An edit in the instant
+  before the sheet is replaced can't be seen.

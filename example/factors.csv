@@ -1,0 +1,4 @@
+unit,bushels
+MT,36.7437
+lot,5000
+lots,5000
