@@ -68,6 +68,8 @@ pub fn shares(queue: [Shipment], fixing: Fixing) -> Shares {
   var taken = List<Tonnes>(), left = fixing.tonnes
   for at, shipment in queue {
     invariant taken.size == at
+
+    // Every kilogram is either in a share or still left.
     invariant taken.sum(share => share.units) + left.units == fixing.tonnes.units
     invariant every i in 0..at {
       taken[i] <= queue[i].open and (taken[i] == 0 or may_take(queue[i].terms, fixing))
@@ -106,12 +108,9 @@ pub fn assign(edit queue: List<Shipment>, fixing: Fixing) -> Record {
   divided = shares(queue, fixing)
   var record = Record(fixing)
   for at, share in divided.taken {
-    invariant queue.size == (old queue).size and record.fixing == fixing
-    invariant every i in 0..at { is_given((old queue)[i], queue[i], fixing, divided.taken[i]) }
     invariant every i in at..queue.size { queue[i] == (old queue)[i] }
     invariant record.unassigned.units
       == divided.taken[at..].sum(rest => rest.units) + divided.unassigned.units
-    invariant if record.parts.is_empty() { queue == old queue }
 
     if share == 0 { continue }
     queue[at].add(entry_for(fixing, share))

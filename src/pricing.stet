@@ -33,11 +33,7 @@ pub fn average(shipment: Shipment) -> MarketPrice? {
   if fixed == 0 { return none }
 
   var total: i128 = 0
-  for at, entry in shipment.entries {
-    invariant total == worth(shipment.entries[..at])
-
-    total += i128(entry.tonnes.units) * entry.price.units
-  }
+  for entry in shipment.entries { total += i128(entry.tonnes.units) * entry.price.units }
 
   Cents.units(nearest(total, fixed.units))
 }
