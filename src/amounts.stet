@@ -18,6 +18,11 @@ pub type Premium = per_bushel(CentsPremium) | per_tonne(DollarsPremium)
 
 type DollarsPerBushel = Decimal(6)
 
+// Whether `rounded` is the whole number nearest to the fraction, with a half going up.
+pub spec fn is_nearest(rounded: Int, numerator: Int, denominator: Int) -> Bool {
+  -denominator <= 2 * (numerator - rounded * denominator) < denominator
+}
+
 // Commas have to separate thousands, so that a decimal comma, as in 10,25, is never misread.
 fn is_whole_number(text: Str) -> Bool {
   groups = text.split(',').list()

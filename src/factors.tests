@@ -26,3 +26,15 @@ test "factors that are missing, repeated or impossible are refused" {
   lines = each("lot,5000", "MT,36\nmt,37", "MT,0", "MT,-1", "MT,x", "MT,36\nbu,2", "MT,36\n,2")
   expect read("unit,bushels\n{lines}") fails Problem { .. }
 }
+
+test "half a kilogram goes up, and a billion tonnes is the most" {
+  factors = samples.factors()
+  expect factors.to_tonnes("1.00049999 MT") == 1 and factors.to_tonnes("1.0005 MT") == 1.001
+  expect factors.to_tonnes("1,000,000,000.0004 MT") == 1_000_000_000
+  expect factors.to_tonnes("1,000,000,000.0005 MT") fails Problem { .. }
+  expect factors.to_tonnes("1,5 lots") fails Problem { .. }
+
+  // This many kilograms don't fit in 64 bits.
+  extreme = read("unit,bushels\nMT,0.00000001\nship,1000000")
+  expect extreme.to_tonnes("90,000,000,000 ship") fails Problem { .. }
+}

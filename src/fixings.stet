@@ -27,6 +27,10 @@ pub fn read_id(text: Str) -> Text {
 }
 
 pub fn from_row(row: Row, tonnes: Tonnes) -> Fixing {
+  claim if succeeds {
+    result.tonnes == tonnes and result.id == row.cell("id").upper_ascii()
+  }
+
   Fixing {
     id: read_id(row.cell("id")),
     date: dates.read_date(row.cell("date")),
@@ -40,8 +44,33 @@ pub fn from_row(row: Row, tonnes: Tonnes) -> Fixing {
 
 // Returns the fixings oldest first, and those of one day in the file's order.
 pub fn read(text: Str, factors: Factors) -> List<Fixing> {
+  from_rows(rows.read(text, ["id", "date", "buyer", "month", "quantity", "price"]), factors)
+}
+
+spec fn is_from(fixing: Fixing, row: Row, factors: Factors) -> Bool {
+  factors.to_tonnes(row.cell("quantity")) returns tonnes
+    and fixing.tonnes == tonnes
+    and fixing.id == row.cell("id").upper_ascii()
+}
+
+fn from_rows(listed: [Row], factors: Factors) -> List<Fixing> {
+  // Each row gives one fixing, whose tonnes are the row's quantity as the factors convert it.
+  claim if succeeds {
+    result.size == listed.size and result.all_distinct(fixing => fixing.id)
+  }
+
+  claim if succeeds {
+    every row in listed {
+      any fixing in result { is_from(fixing, row, factors) }
+    }
+  }
+
   var fixings = List<Fixing>(), ids = Set<Text>()
-  for row in rows.read(text, ["id", "date", "buyer", "month", "quantity", "price"]) {
+  for at, row in listed {
+    invariant fixings.size == at and fixings.all_distinct(fixing => fixing.id)
+    invariant every fixing in fixings { ids.has(fixing.id) }
+    invariant every i in 0..at { is_from(fixings[i], listed[i], factors) }
+
     fixing = from_row(row, factors.to_tonnes(row.cell("quantity"))) catch e {
       fail e.at_line(row.line)
     }

@@ -1,5 +1,5 @@
 // A shipment's weighted average, and its final price.
-import ./amounts { Cents, Dollars, MarketPrice, Premium }
+import ./amounts { Cents, Dollars, MarketPrice, Premium, is_nearest }
 import ./factors { Bushels }
 import ./problem { Problem }
 import ./shipments { Entry, Shipment }
@@ -8,11 +8,6 @@ spec fn weight(entries: [Entry]) -> Int { entries.sum(entry => entry.tonnes.unit
 
 spec fn worth(entries: [Entry]) -> Int {
   entries.sum(entry => entry.tonnes.units * entry.price.units)
-}
-
-// Whether `rounded` is the whole number nearest to the fraction, with a half going up.
-spec fn is_nearest(rounded: Int, numerator: Int, denominator: Int) -> Bool {
-  -denominator <= 2 * (numerator - rounded * denominator) < denominator
 }
 
 fn nearest(numerator: i128, denominator: Int) -> Int {
