@@ -1,7 +1,7 @@
 // Divides a fixing among shipments.
 import ./amounts { Tonnes }
 import ./fixings { Fixing }
-import ./records { Record, part_for }
+import ./records { Record, part_for, parts_among, parts_on }
 import ./shipments { Shipment, Terms, entry_for }
 
 // What each shipment gets, in the shipments' order, and what's left over.
@@ -105,6 +105,9 @@ pub fn assign(edit queue: List<Shipment>, fixing: Fixing) -> Record {
   claim result.unassigned == shares(old queue, fixing).unassigned
   claim if result.parts.is_empty() { queue == old queue }
 
+  // The record names just the shipments that got a share, each with its own tonnes.
+  claim result.parts == parts_among(queue, fixing.id, is_pending: true)
+
   divided = shares(queue, fixing)
   var record = Record(fixing)
   for at, share in divided.taken {
@@ -112,8 +115,14 @@ pub fn assign(edit queue: List<Shipment>, fixing: Fixing) -> Record {
     invariant record.unassigned.units
       == divided.taken[at..].sum(rest => rest.units) + divided.unassigned.units
 
+    invariant record.parts == parts_among(queue[..at], fixing.id, is_pending: true)
+
+    prove parts_on(queue[at], fixing.id, true) == []
     if share == 0 { continue }
+    spec done = queue[..at]
     queue[at].add(entry_for(fixing, share))
+    prove parts_on(queue[at], fixing.id, true) == [part_for(queue[at].terms, share, true)]
+    prove queue[..at + 1] == done + [queue[at]]
     record.add(part_for(queue[at].terms, share, is_pending: true))
   }
 

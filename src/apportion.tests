@@ -40,3 +40,11 @@ test "another buyer's shipment, or another month's, gets nothing" {
   expect divide(others, fixing("F", 1)) == "left=1.000"
   expect divide([], fixing("F", 1)) == "left=1.000"
 }
+
+test "each part is recorded under the shipment that got it" {
+  full = samples.shipment(terms("S-1", 5, 10), [samples.entry("F-0", 5)])
+  var queue = by_deadline([full, Shipment(terms("S-2", 9, 12)), Shipment(terms("S-3", 4, 11))])
+  record = assign(edit queue, fixing("F-1", 10))
+  expect record.parts.map(part => "{part.title()}: {part.tonnes}")
+    == ["S-3 shipment A: 4.000", "S-2 shipment A: 6.000"]
+}

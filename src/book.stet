@@ -3,7 +3,7 @@ import ./apportion { is_by_deadline, is_given, shares }
 import ./fixings { Fixing }
 import ./problem { Problem }
 import ./reconcile { reconcile }
-import ./records { Record }
+import ./records { Record, parts_among, parts_on }
 import ./shipments { Shipment }
 
 pub type Book { pub readonly queue: List<Shipment>, pub readonly records: Map<Text, Record> }
@@ -25,6 +25,10 @@ spec fn is_recorded(book: Book, id: Text) -> Bool {
 
 // Returns the record of a fixing that's on the sheets, but not in the register.
 fn entered_by_hand(queue: [Shipment], fixing: Fixing) -> Record {
+  claim if succeeds {
+    result.fixing == fixing and result.parts == parts_among(queue, fixing.id, is_pending: false)
+  }
+
   var record = Record(fixing)
   for shipment in queue {
     for entry in shipment.entries {
@@ -48,6 +52,18 @@ pub fn Book.enter(edit self, fixing: Fixing) -> Outcome {
       and every i in 0..@queue.size {
         is_given((old @queue)[i], @queue[i], fixing, shares(old @queue, fixing).taken[i])
       }
+  }
+
+  // The outcome is the register's record of this trade, or else says what the shipments now have.
+  claim if succeeds { result.was_recorded == is_recorded(old self, fixing.id) }
+  claim if succeeds {
+    if (old @records).get(fixing.id) is some(record) {
+      result.record == record and record.fixing.is_same_trade(fixing)
+    } else {
+      result.record.fixing == fixing
+        and result.record.parts
+          == parts_among(@queue, fixing.id, is_pending: not result.was_recorded)
+    }
   }
 
   // Whatever is entered goes into the register, and nothing there is changed or dropped.

@@ -18,6 +18,10 @@ pub data Terms {
 pub data Entry { id: Text, date: Date, month: YearMonth, tonnes: Tonnes, price: MarketPrice }
 
 pub fn entry_for(fixing: Fixing, tonnes: Tonnes) -> Entry {
+  // Other claims name this function, so it has one of its own.
+  claim (result.id, result.date, result.month, result.price, result.tonnes)
+    == (fixing.id, fixing.date, fixing.month, fixing.price, tonnes)
+
   Entry { id: fixing.id, date: fixing.date, month: fixing.month, tonnes, price: fixing.price }
 }
 
