@@ -29,6 +29,7 @@ pub spec fn is_by_deadline(queue: [Shipment]) -> Bool {
 // Puts the earliest deadline first. A tie goes by contract number, and then by the order given.
 pub fn by_deadline(all: [Shipment]) -> List<Shipment> {
   claim is_by_deadline(result)
+  claim is_permutation(result, all)
 
   all
     .sorted_by(shipment => shipment.terms.contract.key)

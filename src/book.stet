@@ -2,17 +2,51 @@
 import ./apportion { is_by_deadline, is_given, shares }
 import ./fixings { Fixing }
 import ./problem { Problem }
-import ./reconcile { reconcile }
+import ./reconcile { has_distinct_ids, is_in_place, is_restored, keeps, reconcile }
 import ./records { Record, parts_among, parts_on }
-import ./shipments { Shipment }
+import ./shipments { Shipment, has_distinct_places }
 
 pub type Book { pub readonly queue: List<Shipment>, pub readonly records: Map<Text, Record> }
-  claim is_by_deadline(@queue)
+  claim is_by_deadline(@queue) and has_distinct_places(@queue)
+  claim every id, record in @records { record.fixing.id == id }
 
 pub data Outcome { record: Record, was_recorded: Bool }
 
 // Fails if the sheets and the register contradict each other.
 pub fn Book.new(take all: List<Shipment>, register: [Record] = []) -> Book {
+  proved require has_distinct_ids(register) and has_distinct_places(all)
+
+  // The queue has just the shipments given, once each, with all that they had or were owed.
+  claim if succeeds { result.queue.size == (old all).size }
+  claim if succeeds {
+    every was in old all {
+      any now in result.queue { is_restored(was, now, register) }
+    }
+  }
+
+  claim if succeeds {
+    every now in result.queue {
+      any was in old all { is_restored(was, now, register) }
+    }
+  }
+
+  claim if succeeds {
+    every record in register {
+      every part in record.parts { is_in_place(result.queue, record.fixing, part) }
+    }
+  }
+
+  // The book knows all that the register did, and nothing else.
+  claim if succeeds {
+    every record in register { keeps(result.records, record) }
+  }
+
+  claim if succeeds {
+    every id, _ in result.records {
+      any record in register { record.fixing.id == id }
+    }
+  }
+
   by_id = reconcile(edit all, register)
   Book { queue: apportion.by_deadline(all), records: by_id }
 }

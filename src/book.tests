@@ -44,3 +44,13 @@ test "a changed factor doesn't make a recorded fixing a different one" {
   again = book.enter(Fixing { ..fixing("F-1", 136.079), quantity: "1 lot" })
   expect again.was_recorded and again.record.fixing.tonnes == 136.078
 }
+
+test "every fixing in the register is known, though its sheet has been filed away" {
+  ids: List<Text> = ["F-1", "F-2", "F-3"]
+  var earlier = Book([shipment(terms("S-1", 100))])
+  for id in ids { _ = earlier.enter(fixing(id, 40)) }
+
+  var book = Book([shipment(terms("S-2", 100))], earlier.records.values().map(r => r.settled()))
+  for id in ids { expect book.enter(fixing(id, 40)).was_recorded }
+  expect open_tonnages(book) == "100.000" and book.records.keys() == ids
+}

@@ -5,9 +5,10 @@ import ./filling
 import ./fixings { Fixing }
 import ./pricing { FinalPrice }
 import ./problem { Problem }
+import ./reconcile { has_distinct_ids }
 import ./records { Record }
 import ./sheets { Sheet }
-import ./shipments { Shipment }
+import ./shipments { Shipment, has_distinct_places }
 
 pub data SheetFile { name: Text, sheet: Sheet }
 
@@ -18,9 +19,18 @@ pub data Update { file: SheetFile, text: Text, positions: List<Position> }
 
 pub data Plan { book: Book, outcomes: List<Outcome>, updates: List<Update> }
 
+spec fn on_sheets(files: [SheetFile]) -> [Shipment] {
+  files.flat_map(file => file.sheet.sections.map(section => section.shipment))
+}
+
 fn all_shipments(files: [SheetFile]) -> List<Shipment> {
+  claim if succeeds { result == on_sheets(files) and has_distinct_places(result) }
+
   var all = List<Shipment>(), file_of = Map<Text, Text>()
-  for file in files {
+  for at, file in files {
+    invariant all == on_sheets(files[..at]) and has_distinct_places(all)
+    invariant every shipment in all { file_of.has(shipment.terms.contract.key) }
+
     contract = file.sheet.contract
     if file_of.get(contract.key) is some(other) {
       fail Problem { message: "contract {contract.text} is also in {other}" }.at(file.name)
@@ -69,6 +79,8 @@ fn updates(files: [SheetFile], book: Book, per_tonne: Bushels) -> List<Update> {
 }
 
 pub fn plan(files: [SheetFile], register: [Record], given: [Fixing], per_tonne: Bushels) -> Plan {
+  proved require has_distinct_ids(register)
+
   var book = Book(all_shipments(files), register), outcomes = List<Outcome>()
   for fixing in given { outcomes.push(book.enter(fixing)) }
   Plan { updates: updates(files, book, per_tonne), book, outcomes }

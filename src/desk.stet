@@ -3,6 +3,7 @@ import file_changes { Snapshot }
 import io
 import ./day { Plan, SheetFile, Update }
 import ./problem { Problem }
+import ./reconcile { has_distinct_ids }
 import ./records { Record }
 import ./register
 import ./sheets
@@ -10,7 +11,12 @@ import ./sheets
 const register_name = "register.csv"
 
 // `register_text` is none until a first fixing has been recorded.
-pub data Desk { files: List<SheetFile>, records: List<Record>, register_text: Text? }
+pub type Desk {
+  pub readonly files: List<SheetFile>,
+  pub readonly records: List<Record>,
+  register_text: Text?,
+}
+  claim has_distinct_ids(@records)
 
 // Editors keep their own working files under names that begin with . or ~.
 fn is_sheet(entry: io.Entry) -> Bool {

@@ -3,11 +3,53 @@ import ./fixings { Fixing }
 import ./problem { Problem }
 import ./records { Part, Record }
 import ./sheets
-import ./shipments { Shipment, entry_for }
+import ./shipments { Entry, Shipment, Terms, entry_for }
 
 fn mismatch(fixing: Fixing, part: Part, trouble: Str) -> Problem {
   line = sheets.show_entry(entry_for(fixing, part.tonnes))
   Problem { message: "{part.title()} should have \"Fixed: {line}\", but {trouble}" }
+}
+
+pub spec fn has_distinct_ids(register: [Record]) -> Bool {
+  register.all_distinct(record => record.fixing.id)
+}
+
+// Whether an interrupted run had assigned this entry to the shipment, for the same buyer.
+pub spec fn is_owed(register: [Record], terms: Terms, entry: Entry) -> Bool {
+  any record in register {
+    record.fixing.buyer.key == terms.buyer.key and any part in record.parts {
+      part.is_pending
+        and part.place() == terms.place()
+        and entry == entry_for(record.fixing, part.tonnes)
+    }
+  }
+}
+
+// Whether a shipment is as its sheet had it, apart from entries that it was owed.
+pub spec fn is_restored(was: Shipment, now: Shipment, register: [Record]) -> Bool {
+  was.grew_into(now) and every entry in now.entries {
+    was.entries.has(entry) or is_owed(register, was.terms, entry)
+  }
+}
+
+pub spec fn has_part(all: [Shipment], fixing: Fixing, part: Part) -> Bool {
+  any shipment in all {
+    shipment.terms.place() == part.place() and shipment.entries.has(entry_for(fixing, part.tonnes))
+  }
+}
+
+// Whether a part is on its shipment, or else was entered and its contract has been filed away.
+pub spec fn is_in_place(all: [Shipment], fixing: Fixing, part: Part) -> Bool {
+  has_part(all, fixing, part)
+    or (not part.is_pending
+      and every shipment in all { shipment.terms.contract.key != part.contract.key })
+}
+
+// Whether the record is still there, with all its parts.
+pub spec fn keeps(by_id: Map<Text, Record>, record: Record) -> Bool {
+  by_id.get(record.fixing.id) is some(kept)
+    and kept.fixing == record.fixing
+    and record.parts.is_prefix_of(kept.parts)
 }
 
 // A line that has gone from its sheet, as when an older copy is saved over it, would let the same
@@ -15,6 +57,11 @@ fn mismatch(fixing: Fixing, part: Part, trouble: Str) -> Problem {
 fn check_part(edit shipment: Shipment, fixing: Fixing, part: Part) {
   // Only a part that an interrupted run left pending is ever entered from the register.
   claim part.is_pending or shipment == old shipment
+  claim shipment == old shipment
+    or (shipment.terms == (old shipment).terms
+      and shipment.terms.buyer.key == fixing.buyer.key
+      and shipment.entries == (old shipment).entries + [entry_for(fixing, part.tonnes)])
+  claim if succeeds { shipment.entries.has(entry_for(fixing, part.tonnes)) }
 
   entry = entry_for(fixing, part.tonnes)
   if shipment.entries.has(entry) { return }
@@ -30,14 +77,37 @@ fn check_part(edit shipment: Shipment, fixing: Fixing, part: Part) {
 
 // Enters the parts that an interrupted run left pending, and checks that the rest are there.
 fn check_parts(edit all: List<Shipment>, register: [Record]) {
+  claim all.size == (old all).size
+  claim every i in 0..all.size { is_restored((old all)[i], all[i], register) }
+  claim if succeeds {
+    every record in register {
+      every part in record.parts { is_in_place(all, record.fixing, part) }
+    }
+  }
+
   var positions = Map<(Text, Text), Int>(), contracts = Set<Text>()
   for at, shipment in all {
+    invariant every place, i in positions { 0 <= i < at and all[i].terms.place() == place }
+    invariant every i in 0..at { contracts.has(all[i].terms.contract.key) }
+
     positions[shipment.terms.place()] = at
     contracts.add(shipment.terms.contract.key)
   }
 
-  for record in register {
-    for part in record.parts {
+  for done, record in register {
+    invariant every i in 0..all.size { is_restored((old all)[i], all[i], register) }
+    invariant every r in 0..done {
+      every part in register[r].parts { is_in_place(all, register[r].fixing, part) }
+    }
+
+    for checked, part in record.parts {
+      invariant every i in 0..all.size { is_restored((old all)[i], all[i], register) }
+      invariant every r in 0..done {
+        every other in register[r].parts { is_in_place(all, register[r].fixing, other) }
+      }
+
+      invariant every p in 0..checked { is_in_place(all, record.fixing, record.parts[p]) }
+
       if positions.get(part.place()) is some(at) {
         check_part(edit all[at], record.fixing, part)
       } else if part.is_pending or contracts.has(part.contract.key) {
@@ -47,9 +117,18 @@ fn check_parts(edit all: List<Shipment>, register: [Record]) {
   }
 }
 
-// Brings each up to date with the other, or fails if they contradict each other.
-pub fn reconcile(edit all: List<Shipment>, register: [Record]) -> Map<Text, Record> {
-  check_parts(edit all, register)
+// Returns the register by id, with any parts that the desk has placed by hand.
+fn with_placed_parts(all: [Shipment], register: [Record]) -> Map<Text, Record> {
+  proved require has_distinct_ids(register)
+  claim if succeeds {
+    every record in register { keeps(result, record) }
+  }
+
+  claim if succeeds {
+    every id, kept in result {
+      kept.fixing.id == id and any record in register { record.fixing.id == id }
+    }
+  }
 
   var by_id = Map.of(register, record => (record.fixing.id, record))
   for shipment in all {
@@ -61,4 +140,32 @@ pub fn reconcile(edit all: List<Shipment>, register: [Record]) -> Map<Text, Reco
   }
 
   by_id
+}
+
+// Brings each up to date with the other, or fails if they contradict each other.
+pub fn reconcile(edit all: List<Shipment>, register: [Record]) -> Map<Text, Record> {
+  proved require has_distinct_ids(register)
+
+  // No record is dropped or made up, and none loses a part.
+  claim if succeeds {
+    every record in register { keeps(result, record) }
+  }
+
+  claim if succeeds {
+    every id, kept in result {
+      kept.fixing.id == id and any record in register { record.fixing.id == id }
+    }
+  }
+
+  // The shipments gain only what an interrupted run left pending, and they gain all of that.
+  claim all.size == (old all).size
+  claim every i in 0..all.size { is_restored((old all)[i], all[i], register) }
+  claim if succeeds {
+    every record in register {
+      every part in record.parts { is_in_place(all, record.fixing, part) }
+    }
+  }
+
+  check_parts(edit all, register)
+  with_placed_parts(all, register)
 }

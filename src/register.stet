@@ -5,6 +5,7 @@ import ./amounts
 import ./fixings
 import ./names
 import ./problem { Problem, expected }
+import ./reconcile { has_distinct_ids }
 import ./records { Part, Record }
 import ./rows { Row }
 
@@ -52,6 +53,10 @@ pub fn write(all: [Record]) -> Text {
 data Draft { record: Record, stated_unassigned: i128 = 0 }
 
 fn add_row(edit drafts: Map<Text, Draft>, row: Row) {
+  claim if is_keyed_by_id(old drafts) { is_keyed_by_id(drafts) }
+  claim every id, _ in old drafts { drafts.has(id) }
+  claim if succeeds { drafts.has(row.cell("id").upper_ascii()) }
+
   fixing = fixings.from_row(row, amounts.read_tonnes(row.cell("tonnes")))
   tonnes = amounts.read_quantity(row.cell("part"))
   status = Status.from_name(row.cell("status"))
@@ -82,8 +87,29 @@ fn add_row(edit drafts: Map<Text, Draft>, row: Row) {
 fn unbalanced(id: Str) -> Problem { Problem { message: "the parts of {id} don't add up to it" } }
 
 pub fn read(text: Str) -> List<Record> {
+  claim if succeeds { has_distinct_ids(result) }
+
+  from_rows(rows.read(text, columns))
+}
+
+spec fn is_keyed_by_id(drafts: Map<Text, Draft>) -> Bool {
+  every id, draft in drafts { draft.record.fixing.id == id }
+}
+
+fn from_rows(listed: [Row]) -> List<Record> {
+  // Every id that a row has gets one record.
+  claim if succeeds { has_distinct_ids(result) }
+  claim if succeeds {
+    every row in listed {
+      any record in result { record.fixing.id == row.cell("id").upper_ascii() }
+    }
+  }
+
   var drafts = Map<Text, Draft>()
-  for row in rows.read(text, columns) {
+  for at, row in listed {
+    invariant is_keyed_by_id(drafts)
+    invariant every i in 0..at { drafts.has(listed[i].cell("id").upper_ascii()) }
+
     add_row(edit drafts, row) catch e { fail e.at_line(row.line) }
   }
 

@@ -19,7 +19,14 @@ pub data Section {
 }
 
 // `wording` is the provisional wording that covers the whole contract.
-pub data Sheet { text: Text, contract: Name, sections: List<Section>, wording: Span? }
+pub type Sheet {
+  pub readonly text: Text,
+  pub readonly contract: Name,
+  pub readonly sections: List<Section>,
+  pub readonly wording: Span?,
+}
+  claim every section in @sections { section.shipment.terms.contract == @contract }
+  claim @sections.all_distinct(section => section.shipment.terms.name.key)
 
 fn optional(fields: [Field], label: Label) -> Field? {
   match fields.filter(field => field.label == label) {
@@ -64,6 +71,8 @@ fn read_shipment_name(text: Str) -> Name {
 }
 
 fn read_shipment(block: Block, contract: Name, buyer: Name) -> Shipment {
+  claim if succeeds { result.terms.contract == contract }
+
   var shipment = Shipment(Terms {
     contract,
     name: parse(block.heading, read_shipment_name),
@@ -94,6 +103,8 @@ pub fn is_unfilled(field: Field) -> Bool {
 }
 
 fn read_section(text: Str, block: Block, contract: Name, buyer: Name) -> Section {
+  claim if succeeds { result.shipment.terms.contract == contract }
+
   shipment = read_shipment(block, contract, buyer)
 
   // A lower figure may stand for a fixing that nobody wrote down, so it mustn't be overwritten.

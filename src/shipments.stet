@@ -73,7 +73,16 @@ pub fn Shipment.add(edit self, entry: Entry) {
   @open -= entry.tonnes
 }
 
+// Whether `now` is this shipment, with its terms and its entries, and perhaps with more after them.
+pub spec fn Shipment.grew_into(self, now: Shipment) -> Bool {
+  now.terms == @terms and @entries.is_prefix_of(now.entries)
+}
+
 pub fn Terms.title(self) -> Text { "{@contract.text} shipment {@name.text}" }
 
 // What tells this shipment from every other.
 pub fn Terms.place(self) -> (Text, Text) { (@contract.key, @name.key) }
+
+pub spec fn has_distinct_places(all: [Shipment]) -> Bool {
+  all.all_distinct(shipment => shipment.terms.place())
+}
