@@ -1,10 +1,11 @@
 // All the shipments, and all the fixings that have been recorded against them.
-import ./apportion { is_by_deadline, is_given, shares }
+import ./amounts { Tonnes }
+import ./apportion { is_by_deadline, is_given, may_take, shares }
 import ./fixings { Fixing }
 import ./problem { Problem }
 import ./reconcile { has_distinct_ids, is_in_place, is_restored, keeps, reconcile }
 import ./records { Record, parts_among, parts_on }
-import ./shipments { Shipment, has_distinct_places }
+import ./shipments { Entry, Shipment, entry_for, has_distinct_places }
 
 pub type Book { pub readonly queue: List<Shipment>, pub readonly records: Map<Text, Record> }
   claim is_by_deadline(@queue) and has_distinct_places(@queue)
@@ -51,7 +52,7 @@ pub fn Book.new(take all: List<Shipment>, register: [Record] = []) -> Book {
   Book { queue: apportion.by_deadline(all), records: by_id }
 }
 
-spec fn is_recorded(book: Book, id: Text) -> Bool {
+pub spec fn is_recorded(book: Book, id: Text) -> Bool {
   book.records.has(id) or any shipment in book.queue {
     any entry in shipment.entries { entry.id == id }
   }
@@ -100,6 +101,11 @@ pub fn Book.enter(edit self, fixing: Fixing) -> Outcome {
     }
   }
 
+  claim every id, _ in @records { (old @records).has(id) or id == fixing.id }
+  claim if succeeds {
+    result.record.parts.is_empty() or @records.get(fixing.id) == result.record
+  }
+
   // Whatever is entered goes into the register, and nothing there is changed or dropped.
   claim @queue == old @queue or (succeeds and @records.get(fixing.id) == result.record)
   claim every id, record in old @records { @records.get(id) == record }
@@ -122,4 +128,128 @@ pub fn Book.enter(edit self, fixing: Fixing) -> Outcome {
   // A fixing that found no shipment stays unrecorded, so that it can be given again.
   if not record.parts.is_empty() { @records[fixing.id] = record }
   Outcome { record, was_recorded }
+}
+
+pub spec fn has_id(shipment: Shipment, id: Text) -> Bool {
+  any entry in shipment.entries { entry.id == id }
+}
+
+// Whether the record says where a new fixing went, and no eligible shipment was passed over: none
+// is left open if one with a later deadline got a share, or if anything is unassigned.
+pub spec fn is_apportioned(queue: [Shipment], fixing: Fixing, record: Record) -> Bool {
+  record.fixing == fixing
+    and record.parts == parts_among(queue, fixing.id, is_pending: true)
+    and every passed in queue {
+      if passed.open > 0 and may_take(passed.terms, fixing) {
+        record.unassigned == 0 and every served in queue {
+          if has_id(served, fixing.id) { served.terms.deadline <= passed.terms.deadline }
+        }
+      }
+    }
+}
+
+// Whether the book bears out what the outcome says of this fixing.
+pub spec fn is_accounted_for(book: Book, fixing: Fixing, outcome: Outcome) -> Bool {
+  outcome.record.fixing.is_same_trade(fixing)
+    and (outcome.record.parts.is_empty() or book.records.get(fixing.id) == outcome.record)
+    and (outcome.was_recorded or is_apportioned(book.queue, fixing, outcome.record))
+}
+
+// Whether all that a shipment has gained is from given fixings that were new, and that it may take.
+pub spec fn gains_only(book: Book, given: [Fixing], was: Shipment, now: Shipment) -> Bool {
+  was.grew_into(now) and every entry in now.entries {
+    was.entries.has(entry) or any fixing in given {
+      not is_recorded(book, fixing.id)
+        and may_take(was.terms, fixing)
+        and entry == entry_for(fixing, entry.tonnes)
+    }
+  }
+}
+
+pub fn Book.enter_all(edit self, given: [Fixing]) -> List<Outcome> {
+  proved require given.all_distinct(fixing => fixing.id)
+
+  // No fixing is skipped, or called recorded when it's new.
+  claim if succeeds { result.size == given.size }
+  claim if succeeds {
+    every i, fixing in given { is_accounted_for(self, fixing, result[i]) }
+  }
+
+  claim if succeeds {
+    every i, fixing in given { result[i].was_recorded == is_recorded(old self, fixing.id) }
+  }
+
+  // The shipments gain nothing else, and the register loses nothing.
+  claim if succeeds { @queue.size == (old @queue).size }
+  claim if succeeds {
+    every i, was in old @queue { gains_only(old self, given, was, @queue[i]) }
+  }
+
+  claim if succeeds {
+    every id, record in old @records { @records.get(id) == record }
+  }
+
+  // Only a fixing that's already recorded can be refused.
+  claim if fails {
+    any fixing in given { is_recorded(old self, fixing.id) }
+  }
+
+  var outcomes = List<Outcome>()
+  for at, fixing in given {
+    invariant outcomes.size == at and @queue.size == (old @queue).size
+    invariant every id, record in old @records { @records.get(id) == record }
+    invariant every i, was in old @queue { gains_only(old self, given, was, @queue[i]) }
+    invariant every i in at..given.size {
+      is_recorded(self, given[i].id) == is_recorded(old self, given[i].id)
+    }
+
+    invariant every i in 0..at { is_accounted_for(self, given[i], outcomes[i]) }
+
+    invariant every i in 0..at {
+      outcomes[i].was_recorded == is_recorded(old self, given[i].id)
+    }
+
+    spec before = self
+    outcome = @enter(fixing)
+    prove if not outcome.was_recorded { is_apportioned(@queue, fixing, outcome.record) }
+    prove is_accounted_for(self, fixing, outcome)
+    prove every i in 0..at { is_accounted_for(self, given[i], outcomes[i]) } by {
+      if not outcomes[i].was_recorded and not outcome.was_recorded {
+        stays_apportioned(before.queue, @queue, fixing, given[i], outcomes[i].record)
+      }
+    }
+
+    outcomes.push(outcome)
+  }
+
+  outcomes
+}
+
+// Entering one fixing doesn't disturb how another was apportioned.
+proof fn stays_apportioned(
+  was: [Shipment],
+  now: [Shipment],
+  entered: Fixing,
+  other: Fixing,
+  record: Record,
+) {
+  require entered.id != other.id and now.size == was.size
+  require every i in 0..now.size {
+    any share: Tonnes { is_given(was[i], now[i], entered, share) }
+  }
+
+  require is_apportioned(was, other, record)
+  claim is_apportioned(now, other, record)
+
+  prove every i in 0..now.size {
+    parts_on(now[i], other.id, true) == parts_on(was[i], other.id, true)
+  }
+
+  prove every i in 0..now.size {
+    has_id(now[i], other.id) == has_id(was[i], other.id)
+      and now[i].open <= was[i].open
+      and now[i].terms == was[i].terms
+  }
+
+  prove parts_among(now, other.id, true) == parts_among(was, other.id, true)
 }

@@ -1,14 +1,15 @@
 // Works out all that a run will do, before anything is saved.
-import ./book { Book, Outcome }
+import ./apportion { may_take }
+import ./book { Book, Outcome, gains_only, has_id, is_accounted_for, is_recorded }
 import ./factors { Bushels }
 import ./filling
 import ./fixings { Fixing }
 import ./pricing { FinalPrice }
 import ./problem { Problem }
-import ./reconcile { has_distinct_ids }
+import ./reconcile { has_distinct_ids, is_in_place, is_owed, is_restored, keeps }
 import ./records { Record }
 import ./sheets { Sheet }
-import ./shipments { Shipment, has_distinct_places }
+import ./shipments { Entry, Shipment, Terms, entry_for, has_distinct_places }
 
 pub data SheetFile { name: Text, sheet: Sheet }
 
@@ -78,10 +79,74 @@ fn updates(files: [SheetFile], book: Book, per_tonne: Bushels) -> List<Update> {
   found
 }
 
-pub fn plan(files: [SheetFile], register: [Record], given: [Fixing], per_tonne: Bushels) -> Plan {
-  proved require has_distinct_ids(register)
+// Whether a fixing's id was in the register or on a sheet when the run began.
+spec fn is_known(files: [SheetFile], register: [Record], id: Text) -> Bool {
+  (any record in register { record.fixing.id == id })
+    or any shipment in on_sheets(files) { has_id(shipment, id) }
+}
 
-  var book = Book(all_shipments(files), register), outcomes = List<Outcome>()
-  for fixing in given { outcomes.push(book.enter(fixing)) }
+// Whether an entry is part of a given fixing that's new, and for these terms' buyer, month and
+// time.
+spec fn is_new(
+  files: [SheetFile],
+  register: [Record],
+  given: [Fixing],
+  terms: Terms,
+  entry: Entry,
+) -> Bool {
+  not is_known(files, register, entry.id) and any fixing in given {
+    may_take(terms, fixing) and entry == entry_for(fixing, entry.tonnes)
+  }
+}
+
+pub fn plan(files: [SheetFile], register: [Record], given: [Fixing], per_tonne: Bushels) -> Plan {
+  proved require has_distinct_ids(register) and given.all_distinct(fixing => fixing.id)
+
+  // The book has just the sheets' shipments, with their terms and the lines that they had.
+  claim if succeeds { result.book.queue.size == on_sheets(files).size }
+  claim if succeeds {
+    every was in on_sheets(files) {
+      any now in result.book.queue { was.grew_into(now) }
+    }
+  }
+
+  // Each of the day's fixings is either known already, or apportioned among those shipments.
+  claim if succeeds { result.outcomes.size == given.size }
+  claim if succeeds {
+    every i, fixing in given {
+      is_accounted_for(result.book, fixing, result.outcomes[i])
+        and result.outcomes[i].was_recorded == is_known(files, register, fixing.id)
+    }
+  }
+
+  // No line is added for a known fixing, except one that an interrupted run left pending.
+  claim if succeeds {
+    every now in result.book.queue {
+      any was in on_sheets(files) {
+        was.grew_into(now) and every entry in now.entries {
+          was.entries.has(entry)
+            or is_owed(register, now.terms, entry)
+            or is_new(files, register, given, now.terms, entry)
+        }
+      }
+    }
+  }
+
+  // The register forgets nothing, and each of its parts is on its shipment or has been filed away.
+  claim if succeeds {
+    every record in register { keeps(result.book.records, record) }
+  }
+
+  claim if succeeds {
+    every record in register {
+      every part in record.parts { is_in_place(result.book.queue, record.fixing, part) }
+    }
+  }
+
+  var book = Book(all_shipments(files), register)
+  spec opened = book
+  prove every id: Text { is_recorded(opened, id) == is_known(files, register, id) }
+  outcomes = book.enter_all(given)
+  prove every i, was in opened.queue { was.grew_into(book.queue[i]) }
   Plan { updates: updates(files, book, per_tonne), book, outcomes }
 }
