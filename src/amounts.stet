@@ -4,6 +4,7 @@ import ./problem { expected }
 
 pub type Weight = Decimal(3)
 pub type Tonnes = Weight where 0 <= it <= 1_000_000_000
+pub type Quantity = Weight where 0 < it <= 1_000_000_000
 
 // US cents per bushel, which is how the market is quoted.
 pub type Cents = Decimal(4)
@@ -61,10 +62,8 @@ pub fn read_tonnes(text: Str) -> Tonnes {
   fail expected("tonnes such as 5,000 MT, with at most 3 decimals and up to a billion", text)
 }
 
-pub fn read_quantity(text: Str) -> Tonnes {
-  tonnes = read_tonnes(text)
-  if tonnes == 0 { fail expected("more than 0 MT", text) }
-  tonnes
+pub fn read_quantity(text: Str) -> Quantity {
+  Quantity.of(read_tonnes(text)) else fail expected("more than 0 MT", text)
 }
 
 fn read_cents(text: Str) -> Cents? {

@@ -31,3 +31,8 @@ test "what's written reads back the same" (tonnes: Tonnes, price: MarketPrice) {
   expect read_tonnes(show_tonnes(tonnes)) == tonnes
   expect read_price(show_cents(price)) == price
 }
+
+test "a shipment's quantity is at least a kilogram" {
+  expect read_quantity("0.001 MT") == 0.001
+  expect read_quantity("0 MT") fails Problem { .. }
+}

@@ -73,6 +73,8 @@ fn show_premium(premium: Premium) -> Text {
 }
 
 fn final_wording(shipment: Shipment, final: FinalPrice, is_named: Bool) -> Text {
+  claim result.starts_with("{final.price} USD/MT")
+
   subject = if is_named { " for shipment {shipment.terms.name.text}" } else { "" }
   month = dates.show_month(shipment.terms.month)
   factor = final.per_tonne.text().without_trailing_zeros()
@@ -85,35 +87,91 @@ pub fn states(text: Str, shipment: Shipment, final: FinalPrice) -> Bool {
   [false, true].any(is_named => text.contains(final_wording(shipment, final, is_named)))
 }
 
+spec fn is_all_fixed(covered: [Shipment]) -> Bool {
+  every shipment in covered { shipment.open == 0 }
+}
+
+// Whether the words give each of these shipments' final prices.
+spec fn gives_prices(words: Text, covered: [Shipment], per_tonne: Bushels) -> Bool {
+  every shipment in covered {
+    pricing.final_price(shipment, per_tonne) returns some(final)
+      and words.contains("{final.price} USD/MT")
+  }
+}
+
 // Completes a clause that covers these shipments, if none of them has anything open.
 fn completion(wording: Span?, covered: [Shipment], per_tonne: Bushels) -> Edit? {
-  claim if succeeds and result is not none {
-    every shipment in covered { shipment.open == 0 }
+  claim if succeeds {
+    (result is not none) == (wording is not none and is_all_fixed(covered))
+  }
+
+  claim if succeeds and result is some(done) {
+    wording == done.span and gives_prices(done.text, covered, per_tonne)
   }
 
   span = try wording
-  var prices = List<Text>()
-  for shipment in covered {
+  var prices = ""
+  for at, shipment in covered {
+    invariant is_all_fixed(covered[..at]) and gives_prices(prices, covered[..at], per_tonne)
+
     final = try pricing.final_price(shipment, per_tonne)
-    prices.push(final_wording(shipment, final, is_named: covered.size > 1))
+    if at > 0 { prices.add(" and ") }
+    prices.add(final_wording(shipment, final, is_named: covered.size > 1))
   }
 
-  Edit { span, text: prices.join(" and ") }
+  Edit { span, text: prices }
 }
 
-// Returns the sheet's new text. `now` has each of its shipments, in order, with any new entries.
-pub fn fill(sheet: Sheet, now: [Shipment], per_tonne: Bushels) -> Text {
+// Whether a clause's wording is replaced with its prices, if it has any and nothing under it is
+// open.
+spec fn is_completed(
+  edits: [Edit],
+  wording: Span?,
+  covered: [Shipment],
+  per_tonne: Bushels,
+) -> Bool {
+  if wording is some(span) and is_all_fixed(covered) {
+    any change in edits {
+      change.span == span and gives_prices(change.text, covered, per_tonne)
+    }
+  } else {
+    true
+  }
+}
+
+fn edits_for(sheet: Sheet, now: [Shipment], per_tonne: Bushels) -> List<Edit> {
   require now.size == sheet.sections.size
+
+  // No clause is left provisional when nothing under it is open.
+  claim if succeeds { is_completed(result, sheet.wording, now, per_tonne) }
+  claim if succeeds {
+    every i, section in sheet.sections {
+      is_completed(result, section.wording, now[i..i + 1], per_tonne)
+    }
+  }
 
   var edits = List<Edit>()
   for at, section in sheet.sections {
+    invariant every i in 0..at {
+      is_completed(edits, sheet.sections[i].wording, now[i..i + 1], per_tonne)
+    }
+
     edits.append(figure_edits(sheet, section, now[at]))
     if completion(section.wording, now[at..at + 1], per_tonne) is some(done) { edits.push(done) }
   }
 
   if completion(sheet.wording, now, per_tonne) is some(done) { edits.push(done) }
+  edits
+}
 
-  text = apply(sheet.text, edits)
+// Returns the sheet's new text. `now` has each of its shipments, in order, with any new entries.
+pub fn fill(sheet: Sheet, now: [Shipment], per_tonne: Bushels) -> Text {
+  require now.size == sheet.sections.size
+  claim if succeeds {
+    result == apply(sheet.text, edits_for(sheet, now, per_tonne))
+  }
+
+  text = apply(sheet.text, edits_for(sheet, now, per_tonne))
   if not reads_as(text, now) { panic("a filled sheet reads back as what was written") }
   text
 }

@@ -89,3 +89,18 @@ test "a damaged sheet is refused or filled, without a panic" (position: u16, new
   whole = Entry { ..entry("F-1", terms_now.quantity), month: terms_now.month }
   expect filled(sheet.text, [[whole]]).contains("Open tonnage: 0.000 MT")
 }
+
+test "each shipment's own clause is completed by itself, and at its own premium" {
+  dollars = terms.replace("-5 c/bu", "-2.50 USD/MT")
+  start = "{bare}\nPrice: [to be fixed] A.\nShipment: B\n{dollars}\nPrice: [to be fixed] B.\n"
+  text = filled(start, [[entry("F-1", 99.999)], [entry("F-2", 100, 1000)]])
+  expect text.contains("Price: [to be fixed] A.")
+  expect text.contains(
+    "Price: 364.94 USD/MT (March 2027 fixed at 1000 c/bu less 2.50 USD/MT, at 36.7437 bu/MT) B."
+  )
+}
+
+test "a clause is completed if the last fixing was written by hand" {
+  text = filled("{bare}\nPrice: [to be fixed]\n{first_line.replace("60.000", "100")}", [])
+  expect text.contains("Price: 365.60 USD/MT (")
+}

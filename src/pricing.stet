@@ -61,7 +61,7 @@ pub data FinalPrice { average: MarketPrice, premium: Premium, per_tonne: Bushels
 // the buyer can check the clause from its own figures.
 pub fn final_price(shipment: Shipment, per_tonne: Bushels) -> FinalPrice? {
   claim if shipment.open > 0 { succeeds and result is none }
-  claim if succeeds and shipment.open == 0 and shipment.terms.quantity > 0 { result is not none }
+  claim if succeeds and shipment.open == 0 { result is not none }
   claim if succeeds and result is some(final) {
     is_nearest(final.average.units, worth(shipment.entries), shipment.terms.quantity.units)
       and is_nearest(
@@ -69,6 +69,16 @@ pub fn final_price(shipment: Shipment, per_tonne: Bushels) -> FinalPrice? {
         exact_price(final.average, shipment.terms.premium, per_tonne),
         1_000_000_000_000,
       )
+  }
+
+  claim if succeeds and result is some(final) {
+    final.premium == shipment.terms.premium and final.per_tonne == per_tonne
+  }
+
+  // It's refused only if it would round to less than a cent.
+  claim if fails {
+    average(shipment) is some(market)
+      and 2 * exact_price(market, shipment.terms.premium, per_tonne) < 1_000_000_000_000
   }
 
   // The exporter never gives the cargo away, however large a discount the sheet has.

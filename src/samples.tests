@@ -1,6 +1,6 @@
 // Values that several modules' tests share.
 import time { Date, YearMonth }
-import ./amounts { MarketPrice, Tonnes }
+import ./amounts { MarketPrice, Quantity, Tonnes }
 import ./factors as conversion { Factors }
 import ./fixings { Fixing }
 import ./names { Name }
@@ -29,7 +29,7 @@ pub fn fixing(id: Str, tonnes: Tonnes) -> Fixing {
   }
 }
 
-pub fn terms(contract: Str, quantity: Tonnes, deadline: Int = 20) -> Terms {
+pub fn terms(contract: Str, quantity: Quantity, deadline: Int = 20) -> Terms {
   Terms {
     contract: name(contract),
     name: name("A"),

@@ -1,6 +1,6 @@
 // A shipment, and the parts of fixings that have been entered against it.
 import time { Date, YearMonth }
-import ./amounts { MarketPrice, Premium, Tonnes }
+import ./amounts { MarketPrice, Premium, Quantity, Tonnes }
 import ./fixings { Fixing }
 import ./names { Name }
 
@@ -10,7 +10,7 @@ pub data Terms {
   buyer: Name,
   month: YearMonth,
   deadline: Date,
-  quantity: Tonnes,
+  quantity: Quantity,
   premium: Premium,
 }
 
