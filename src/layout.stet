@@ -27,6 +27,31 @@ pub data Block { heading: Field, fields: List<Field>, end: Size }
 
 pub data Layout { blocks: List<Block> = [], outside: List<Field> = [] }
 
+// Whether a line ends here, short of its line ending.
+pub spec fn is_line_end(text: [u8], at: Int) -> Bool {
+  at == text.size or (0 <= at < text.size and text[at] is '\r' | '\n')
+}
+
+// Whether a field's span has just its value, on one line, and its clause ends with a line.
+pub spec fn Field.is_in(self, text: [u8]) -> Bool {
+  @span.start <= @span.end <= text.size
+    and text[@span.start..@span.end] == @value.bytes
+    and is_line_end(text, @clause_end)
+}
+
+pub spec fn Block.is_in(self, text: [u8]) -> Bool {
+  is_line_end(text, @end) and every field in @fields { field.is_in(text) }
+}
+
+// Whether the span is one pair of square brackets, with none inside, that begins "to be fixed".
+pub spec fn is_provisional(text: Str, span: Span) -> Bool {
+  span.start + 2 <= span.end <= text.size
+    and text[span.start] == '['
+    and text[span.end - 1] == ']'
+    and (every at in span.start + 1..span.end - 1 { text[at] is not '[' | ']' })
+    and plain_words(text[span.start + 1..span.end - 1]).starts_with("to be fixed")
+}
+
 pub fn Field.problem(self, message: Str) -> Problem { Problem { message }.at_line(@line) }
 
 fn indent_of(line: Str) -> Str { line[..line.size - line.trim_start().size] }
@@ -35,6 +60,12 @@ fn plain_words(text: Str) -> Text { unicode.trim(text).words().list().join(" ").
 
 // `line` has no line ending, and begins at the byte `start` of the sheet.
 fn field_on(line: Str, number: Int, start: Size) -> Field? {
+  claim if result is some(field) {
+    start <= field.span.start <= field.span.end <= start + line.size
+      and line.bytes[field.span.start - start..field.span.end - start] == field.value.bytes
+      and field.clause_end == start + line.size
+  }
+
   (before, some(after)) = line.cut(':') else return none
   words = plain_words(before)
   position = try Label.all.find_where(label => label.text.equals_no_case_ascii(words))
@@ -52,16 +83,22 @@ fn field_on(line: Str, number: Int, start: Size) -> Field? {
 }
 
 pub fn scan(text: Str) -> Layout {
+  claim every block in result.blocks { block.is_in(text) }
+
   body = text.trim_prefix("\u{feff}")
   var layout = Layout {}
   var next_start = text.size - body.size
   var is_in_block = false
   var is_in_clause = false
-  for index, raw in body.split('\n').list() {
-    line = raw.trim_suffix("\r")
+  for index in 0..body.count("\n") + 1 {
+    invariant every block in layout.blocks { block.is_in(text) }
+
     start = next_start
+    (raw, _) = text[start..].cut('\n')
+    line = raw.trim_suffix("\r")
     end = start + line.size
     next_start += raw.size + 1
+    prove is_line_end(text, end) and text.bytes[start..end] == line.bytes
     if unicode.trim(line).is_empty() {
       (is_in_block, is_in_clause) = (false, false)
       continue
@@ -94,23 +131,80 @@ pub fn scan(text: Str) -> Layout {
   layout
 }
 
+// Whether the span is provisional wording in this field, and the field is a price clause.
+spec fn is_price_wording(text: Str, field: Field, span: Span) -> Bool {
+  field.label == :price
+    and field.span.start <= span.start
+    and span.end <= field.clause_end
+    and is_provisional(text, span)
+}
+
+// Returns the provisional wording that begins at this byte of a price clause, if any does.
+fn wording_at(text: Str, field: Field, start: Size) -> Span? {
+  proved require field.label == :price and field.span.start <= start
+  claim if succeeds and result is some(span) { is_price_wording(text, field, span) }
+  claim if succeeds {
+    every span: Span {
+      if span.start == start and is_price_wording(text, field, span) { result == span }
+    }
+  }
+
+  if text[start] != '[' { return none }
+  (inside, after) = text[start + 1..field.clause_end].cut(']')
+  prove every span: Span {
+    if span.start == start and is_price_wording(text, field, span) {
+      span.end == start + inside.size + 2 and text[span.start + 1..span.end - 1] == inside
+    }
+  }
+
+  if not plain_words(inside).starts_with("to be fixed") { return none }
+  if after is none or inside.has('[') {
+    fail field.problem(
+      "the provisional wording needs one closing ], with any further lines indented"
+    )
+  }
+
+  Span { start, end: start + inside.size + 2 }
+}
+
 // Finds the provisional wording, brackets included, in the price clauses among these fields.
 pub fn provisional_wording(text: Str, fields: [Field]) -> Span? {
+  // Nothing else is taken for it, and none is missed.
+  claim if succeeds and result is some(span) {
+    any field in fields { is_price_wording(text, field, span) }
+  }
+
+  claim if succeeds {
+    every field in fields {
+      every span: Span {
+        if is_price_wording(text, field, span) { result == span }
+      }
+    }
+  }
+
   var found: Span? = none
-  for field in fields {
+  for done, field in fields {
+    invariant every i in 0..done {
+      every span: Span {
+        if is_price_wording(text, fields[i], span) { found == span }
+      }
+    }
+
     if field.label != :price { continue }
     for start in field.span.start..field.clause_end {
-      if text[start] != '[' { continue }
-      (inside, after) = text[start + 1..field.clause_end].cut(']')
-      if not plain_words(inside).starts_with("to be fixed") { continue }
-      if after is none or inside.has('[') {
-        fail field.problem(
-          "the provisional wording needs one closing ], with any further lines indented"
-        )
+      invariant every i in 0..done {
+        every span: Span {
+          if is_price_wording(text, fields[i], span) { found == span }
+        }
       }
 
+      invariant every span: Span {
+        if span.start < start and is_price_wording(text, field, span) { found == span }
+      }
+
+      wording = wording_at(text, field, start) else continue
       if found is not none { fail field.problem("the provisional wording is there twice") }
-      found = Span { start, end: start + inside.size + 2 }
+      found = wording
     }
   }
 

@@ -2,7 +2,7 @@
 import ./amounts
 import ./dates
 import ./fixings
-import ./layout { Block, Field, Label, Layout, Span }
+import ./layout { Block, Field, Label, Layout, Span, is_line_end, is_provisional }
 import ./names { Name }
 import ./problem { Problem, expected }
 import ./shipments { Entry, Shipment, Terms }
@@ -18,6 +18,24 @@ pub data Section {
   end: Size,
 }
 
+// Whether a figure's place holds only a blank for the program to fill, or a number with its unit.
+pub spec fn is_figure(text: Str, field: Field) -> Bool {
+  field.is_in(text) and match field.label {
+    :open => is_unfilled(field) or amounts.read_tonnes(field.value) succeeds
+    :average => is_unfilled(field) or amounts.read_price(field.value) succeeds
+    else => false
+  }
+}
+
+// Whether each place that the program may write in is what it's taken for.
+spec fn Section.is_in(self, text: Str) -> Bool {
+  is_line_end(text, @end)
+    and (if @last_entry is some(field) { is_line_end(text, field.clause_end) } else { true })
+    and (if @open is some(field) { is_figure(text, field) } else { true })
+    and (if @average is some(field) { is_figure(text, field) } else { true })
+    and (if @wording is some(span) { is_provisional(text, span) } else { true })
+}
+
 // `wording` is the provisional wording that covers the whole contract.
 pub type Sheet {
   pub readonly text: Text,
@@ -27,8 +45,12 @@ pub type Sheet {
 }
   claim every section in @sections { section.shipment.terms.contract == @contract }
   claim @sections.all_distinct(section => section.shipment.terms.name.key)
+  claim every section in @sections { section.is_in(@text) }
+  claim if @wording is some(span) { is_provisional(@text, span) }
 
 fn optional(fields: [Field], label: Label) -> Field? {
+  claim if succeeds and result is some(field) { field.label == label and fields.has(field) }
+
   match fields.filter(field => field.label == label) {
     [] => none
     [field] => field
@@ -103,7 +125,10 @@ pub fn is_unfilled(field: Field) -> Bool {
 }
 
 fn read_section(text: Str, block: Block, contract: Name, buyer: Name) -> Section {
-  claim if succeeds { result.shipment.terms.contract == contract }
+  proved require block.is_in(text)
+  claim if succeeds {
+    result.shipment.terms.contract == contract and result.is_in(text)
+  }
 
   shipment = read_shipment(block, contract, buyer)
 
@@ -139,6 +164,8 @@ fn read_heading(fields: [Field], label: Label) -> Name {
 }
 
 pub fn read(text: Str) -> Sheet {
+  claim if succeeds { result.text == text }
+
   Layout { blocks, outside } = layout.scan(text)
   last = blocks.last() else fail Problem { message: "there's no \"Shipment:\" line" }
   if outside.first_where(field => field.label is :fixed | :open | :average) is some(stray) {
