@@ -10,16 +10,99 @@ import ./shipments { Shipment }
 
 data Edit { span: Span, text: Text }
 
-// Edits that begin at the same place are made in the order given.
+// Where the text goes on after the last of these edits.
+spec fn resumes_at(edits: [Edit]) -> Int { edits.last()?.span.end else 0 }
+
+spec fn between(text: [u8], start: Int, end: Int) -> [u8] {
+  if 0 <= start <= end <= text.size { text[start..end] } else { [] }
+}
+
+// The text as far as the last edit, with each edit's words in place of its span.
+spec fn edited(text: [u8], edits: [Edit]) -> [u8] {
+  last = edits.last() else return []
+  earlier = edits[..edits.size - 1]
+  edited(text, earlier) + between(text, resumes_at(earlier), last.span.start) + last.text.bytes
+}
+
+spec fn is_apart(a: Span, b: Span) -> Bool { a.end <= b.start or b.end <= a.start }
+
+// Whether a stretch of the text is clear of every edit, so that none is even inserted inside it.
+spec fn is_untouched(clause: Span, edits: [Edit]) -> Bool {
+  clause.start < clause.end and every change in edits { is_apart(change.span, clause) }
+}
+
+// Copying part of the text onto the end of `out` brings every stretch of that part with it.
+proof fn keeps_stretches(out: [u8], text: [u8], start: Int, end: Int, more: [u8]) {
+  require 0 <= start <= end <= text.size
+  claim every clause: Span {
+    if start <= clause.start and clause.end <= end {
+      (out + text[start..end] + more).contains(text[clause.start..clause.end])
+    }
+  } by {
+    if start <= clause.start and clause.end <= end {
+      prove appears_at(
+        out + text[start..end] + more,
+        text[clause.start..clause.end],
+        out.size + clause.start - start,
+      )
+    }
+  }
+}
+
 fn apply(text: Str, edits: [Edit]) -> Text {
+  claim result.bytes == edited(text, edits) + between(text, resumes_at(edits), text.size)
+  claim every change in edits { result.contains(change.text) }
+  claim every clause: Span {
+    if clause.end <= text.size and is_untouched(clause, edits) {
+      result.bytes.contains(text.bytes[clause.start..clause.end])
+    }
+  }
+
   var out = "", copied: Size = 0
-  for change in edits.sorted_by(change => change.span.start) {
+  for at, change in edits {
+    invariant copied == resumes_at(edits[..at]) and out.bytes == edited(text, edits[..at])
+    invariant every i in 0..at { out.contains(edits[i].text) }
+    invariant every clause: Span {
+      if clause.start < copied and clause.end <= text.size and is_untouched(clause, edits) {
+        out.bytes.contains(text.bytes[clause.start..clause.end])
+      }
+    }
+
+    spec before = out
     out.add(text[copied..change.span.start])
     out.add(change.text)
+    proof keeps_stretches(before, text, copied, change.span.start, change.text)
     copied = change.span.end
   }
 
-  out + text[copied..]
+  rest = text[copied..]
+  proof keeps_stretches(out, text, copied, text.size, "")
+  out + rest
+}
+
+// Whether it's the value of a shipment's open tonnage or average price.
+spec fn is_figure_of(section: Section, span: Span) -> Bool {
+  section.open?.span == span or section.average?.span == span
+}
+
+// Whether it's the point just after a shipment's lines, or after its last fixing.
+spec fn is_gap_in(section: Section, span: Span) -> Bool {
+  span.start == span.end
+    and (span.start == section.end or span.start == section.last_entry?.clause_end)
+}
+
+spec fn is_new_line(change: Edit) -> Bool {
+  change.text.starts_with("\n") or change.text.starts_with("\r\n")
+}
+
+// The only places where a sheet may change. Provisional wording is one when nothing under it is
+// open.
+spec fn may_change(sheet: Sheet, now: [Shipment], span: Span) -> Bool {
+  (sheet.wording == span and is_all_fixed(now)) or any i, section in sheet.sections {
+    is_figure_of(section, span)
+      or is_gap_in(section, span)
+      or (section.wording == span and now.get(i)?.open == 0)
+  }
 }
 
 fn set_value(sheet: Sheet, field: Field, value: Str) -> Edit {
@@ -37,6 +120,14 @@ fn add_line(sheet: Sheet, after: Size, indent: Str, label: Label, value: Str) ->
 }
 
 fn figure_edits(sheet: Sheet, section: Section, shipment: Shipment) -> List<Edit> {
+  // It rewrites the two figures, and otherwise only adds whole lines.
+  claim if succeeds {
+    every change in result {
+      is_figure_of(section, change.span)
+        or (is_gap_in(section, change.span) and is_new_line(change))
+    }
+  }
+
   average = pricing.average(shipment) else return []
   var changed = List<Edit>(), added = List<Edit>()
 
@@ -139,8 +230,13 @@ spec fn is_completed(
   }
 }
 
+// Returns the edits in the order of the text. Those that begin at one place keep their own order.
 fn edits_for(sheet: Sheet, now: [Shipment], per_tonne: Bushels) -> List<Edit> {
   require now.size == sheet.sections.size
+
+  claim if succeeds {
+    every change in result { may_change(sheet, now, change.span) }
+  }
 
   // No clause is left provisional when nothing under it is open.
   claim if succeeds { is_completed(result, sheet.wording, now, per_tonne) }
@@ -152,6 +248,7 @@ fn edits_for(sheet: Sheet, now: [Shipment], per_tonne: Bushels) -> List<Edit> {
 
   var edits = List<Edit>()
   for at, section in sheet.sections {
+    invariant every change in edits { may_change(sheet, now, change.span) }
     invariant every i in 0..at {
       is_completed(edits, sheet.sections[i].wording, now[i..i + 1], per_tonne)
     }
@@ -161,7 +258,7 @@ fn edits_for(sheet: Sheet, now: [Shipment], per_tonne: Bushels) -> List<Edit> {
   }
 
   if completion(sheet.wording, now, per_tonne) is some(done) { edits.push(done) }
-  edits
+  edits.sorted_by(change => change.span.start)
 }
 
 // Returns the sheet's new text. `now` has each of its shipments, in order, with any new entries.
@@ -171,12 +268,38 @@ pub fn fill(sheet: Sheet, now: [Shipment], per_tonne: Bushels) -> Text {
     result == apply(sheet.text, edits_for(sheet, now, per_tonne))
   }
 
+  // Negotiated clauses stay as written: any stretch that's clear of those places is there unbroken.
+  claim if succeeds {
+    every clause: Span {
+      if clause.start < clause.end <= sheet.text.size
+          and every span: Span { not may_change(sheet, now, span) or is_apart(span, clause) } {
+        result.bytes.contains(sheet.text.bytes[clause.start..clause.end])
+      }
+    }
+  }
+
+  // The buyer can read the final price of each shipment whose clause is due to be completed.
+  claim if succeeds and sheet.wording is not none and is_all_fixed(now) {
+    gives_prices(result, now, per_tonne)
+  }
+
+  claim if succeeds {
+    every i, section in sheet.sections {
+      if section.wording is not none and now[i].open == 0 {
+        gives_prices(result, now[i..i + 1], per_tonne)
+      }
+    }
+  }
+
+  // This one holds because it's checked on every call.
+  claim if succeeds { reads_as(result, now) }
+
   text = apply(sheet.text, edits_for(sheet, now, per_tonne))
   if not reads_as(text, now) { panic("a filled sheet reads back as what was written") }
   text
 }
 
-fn reads_as(text: Str, expected: [Shipment]) -> Bool {
+pub fn reads_as(text: Str, expected: [Shipment]) -> Bool {
   sheet = sheets.read(text) catch _ { return false }
   sheet.sections.map(section => section.shipment) == expected
 }

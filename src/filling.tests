@@ -104,3 +104,45 @@ test "a clause is completed if the last fixing was written by hand" {
   text = filled("{bare}\nPrice: [to be fixed]\n{first_line.replace("60.000", "100")}", [])
   expect text.contains("Price: 365.60 USD/MT (")
 }
+
+// Wording that a careless reader could take for a line of the program's, or for provisional
+// wording.
+const lookalikes: List<Text> = [
+  "Price escalation: [to be fixed]",
+  "Washout price: [to be fixed] by arbitration",
+  "Freight: [to be fixed\n  by the buyer]",
+  "[to be fixed]",
+  "Open: 100 MT",
+  "Open tonnage at default: 100 MT",
+  "Average: -",
+  "Average price of freight: 30 c/bu",
+  "Fixed costs: 5 USD/MT",
+  "Price: less 1% [net] if it's still to be fixed on the 20th",
+  "Índice\u{a0}de preço:\t ",
+]
+
+// A sheet that has the clause between every two of its lines.
+fn among_clauses(lines: [Text], clause: Str, ending: Str) -> Text {
+  "{clause}\n{lines.join("\n{clause}\n")}\n\n{clause}".replace("\n", ending)
+}
+
+fn check_clause_stays(clause: Str, ending: Str) {
+  agreed = "{heading}Shipment: A\n{terms}".lines().map(line => Text(line))
+  before = agreed + ["Price: é [to be fixed] é", "Open tonnage: 100 MT", "Average price: -"]
+  after = agreed + [
+    "Price: é 365.60 USD/MT (March 2027 fixed at 1000 c/bu less 5 c/bu, at 36.7437 bu/MT) é",
+    "Open tonnage: 0.000 MT",
+    "Average price: 1000 c/bu\n{first_line.replace("60.000", "100.000")}",
+  ]
+
+  expect filled(among_clauses(before, clause, ending), [[entry("F-1", 100, 1000)]])
+    == among_clauses(after, clause, ending)
+}
+
+test "a clause that looks like the program's business stays as written, wherever it stands" {
+  check_clause_stays(each(lookalikes), each("\n", "\r\n"))
+}
+
+test "any clause stays as written, wherever it stands" (words: Text) {
+  check_clause_stays("7. {words.replace("\n", " ")}", "\r\n")
+}

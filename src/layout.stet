@@ -17,7 +17,7 @@ pub table Label | text: Str {
 }
 
 // A range of the sheet's bytes.
-pub data Span { start: Size, end: Size }
+pub data Span { start: Size, end: Size } where start <= end
 
 // A labelled line. Its clause goes on to `clause_end`, over the lines that are indented under it.
 pub data Field { label: Label, line: Int, indent: Text, value: Text, span: Span, clause_end: Size }
@@ -34,7 +34,7 @@ pub spec fn is_line_end(text: [u8], at: Int) -> Bool {
 
 // Whether a field's span has just its value, on one line, and its clause ends with a line.
 pub spec fn Field.is_in(self, text: [u8]) -> Bool {
-  @span.start <= @span.end <= text.size
+  @span.end <= text.size
     and text[@span.start..@span.end] == @value.bytes
     and is_line_end(text, @clause_end)
 }
