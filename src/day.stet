@@ -55,14 +55,57 @@ fn pending_places(book: Book) -> Set<(Text, Text)> {
   places
 }
 
+// Whether the update's text is its sheet, filled with the book's own shipments for that sheet.
+spec fn is_filled_from(book: Book, update: Update, per_tonne: Bushels) -> Bool {
+  sections = update.file.sheet.sections
+  now = update.positions.map(position => position.shipment)
+  now.size == sections.size
+    and (every i, shipment in now {
+      book.queue.has(shipment) and shipment.terms.place() == sections[i].shipment.terms.place()
+    })
+    and filling.fill(update.file.sheet, now, per_tonne) returns text
+    and text == update.text
+}
+
+// Whether the file is among the updates, unless filling it would leave it as it is.
+spec fn is_seen_to(file: SheetFile, found: [Update], book: Book, per_tonne: Bushels) -> Bool {
+  any update: Update {
+    update.file == file
+      and is_filled_from(book, update, per_tonne)
+      and (found.has(update) or update.text == file.sheet.text)
+  }
+}
+
 // A sheet that an interrupted run has already saved is included, since that run reported nothing.
 fn updates(files: [SheetFile], book: Book, per_tonne: Bushels) -> List<Update> {
+  claim if succeeds {
+    every update in result {
+      files.has(update.file) and is_filled_from(book, update, per_tonne)
+    }
+  }
+
+  claim if succeeds {
+    every file in files { is_seen_to(file, result, book, per_tonne) }
+  }
+
   by_place = Map.of(book.queue, shipment => (shipment.terms.place(), shipment))
   pending = pending_places(book)
   var found = List<Update>()
-  for file in files {
+  for done, file in files {
+    invariant every update in found {
+      files.has(update.file) and is_filled_from(book, update, per_tonne)
+    }
+
+    invariant every i in 0..done { is_seen_to(files[i], found, book, per_tonne) }
+
     var positions = List<Position>(), has_pending = false
-    for section in file.sheet.sections {
+    for at, section in file.sheet.sections {
+      invariant positions.size == at
+      invariant every i, position in positions {
+        book.queue.has(position.shipment)
+          and position.shipment.terms.place() == file.sheet.sections[i].shipment.terms.place()
+      }
+
       place = section.shipment.terms.place()
       shipment = by_place.get(place) else panic("the book has every sheet's shipments")
       if pending.has(place) { has_pending = true }
@@ -73,6 +116,7 @@ fn updates(files: [SheetFile], book: Book, per_tonne: Bushels) -> List<Update> {
     }
 
     text = filling.fill(file.sheet, positions.map(position => position.shipment), per_tonne)
+    prove is_filled_from(book, Update { file, text, positions }, per_tonne)
     if has_pending or text != file.sheet.text { found.push(Update { file, text, positions }) }
   }
 
@@ -141,6 +185,17 @@ pub fn plan(files: [SheetFile], register: [Record], given: [Fixing], per_tonne: 
     every record in register {
       every part in record.parts { is_in_place(result.book.queue, record.fixing, part) }
     }
+  }
+
+  // Every sheet is brought up to date with the book.
+  claim if succeeds {
+    every update in result.updates {
+      files.has(update.file) and is_filled_from(result.book, update, per_tonne)
+    }
+  }
+
+  claim if succeeds {
+    every file in files { is_seen_to(file, result.updates, result.book, per_tonne) }
   }
 
   var book = Book(all_shipments(files), register)

@@ -27,6 +27,10 @@ fn is_sheet(entry: io.Entry) -> Bool {
 }
 
 fn read_sheet(folder: Path, entry: io.Entry) -> SheetFile {
+  claim if succeeds {
+    result.name == entry.name and last io.read_text returned result.sheet.text
+  }
+
   if entry.stat.kind != :file {
     fail Problem { message: "a sheet has to be an ordinary file" }
   }
@@ -36,8 +40,26 @@ fn read_sheet(folder: Path, entry: io.Entry) -> SheetFile {
 
 // One bad sheet stops the run, since it may have the earliest deadline, or a fixing's only record.
 fn read_sheets(folder: Path) -> List<SheetFile> {
+  // No sheet is passed over.
+  claim if succeeds {
+    any io.list(_) returned entries {
+      every entry in entries {
+        if is_sheet(entry) {
+          any file in result { file.name == entry.name }
+        }
+      }
+    }
+  }
+
   var files = List<SheetFile>(), problems = List<Text>()
-  for entry in io.list(folder) {
+  listed = io.list(folder)
+  for at, entry in listed {
+    invariant every i in 0..at {
+      not problems.is_empty()
+        or not is_sheet(listed[i])
+        or any file in files { file.name == listed[i].name }
+    }
+
     if not is_sheet(entry) { continue }
     file = read_sheet(folder, entry) catch Problem(e) {
       problems.push(e.at(entry.name).message)
@@ -52,6 +74,17 @@ fn read_sheets(folder: Path) -> List<SheetFile> {
 }
 
 pub fn read(folder: Path) -> Desk {
+  // The register counts as empty only if there's no such file.
+  claim if succeeds {
+    if result.register_text is some(text) {
+      last io.read_text returned text and last register.read(text) returned result.records
+    } else {
+      io.read_text failed io.Error { reason: :missing, .. }
+    }
+  }
+
+  claim if succeeds { last read_sheets returned result.files }
+
   files = read_sheets(folder)
   text = io.read_text("{folder}/{register_name}") catch io.Error { reason: :missing, .. } {
     return Desk { files, records: [], register_text: none }
@@ -71,23 +104,61 @@ fn replace(folder: Path, name: Str, was: Text?, now: Str) {
 }
 
 fn save_register(folder: Path, edit saved: Text?, all: [Record]) {
+  claim if succeeds {
+    any register.write(listed) returned text {
+      listed == all and replace(name: register_name, now: text) returned _
+    }
+  }
+
   text = register.write(all)
   replace(folder, register_name, saved, text)
   saved = text
 }
 
+fn save_sheet(folder: Path, update: Update) {
+  claim before replace(_, name, was, now) {
+    name == update.file.name and was == update.file.sheet.text and now == update.text
+  }
+
+  claim if succeeds and update.text != update.file.sheet.text { replace returned _ }
+
+  was = update.file.sheet.text
+  if update.text != was { replace(folder, update.file.name, was, update.text) }
+}
+
 // Several files can't be replaced at once. So the register first lists the new parts as pending,
 // and if this run stops before it has marked them as entered, the next one finishes the work.
 pub fn save(folder: Path, desk: Desk, plan: Plan) {
+  spec planned = plan.book.records.values()
+  spec settled = planned.map(record => record.settled())
+  claim never uses files except [save_sheet, save_register, io.sync]
+
+  // A sheet is replaced only with its planned text, and after the register has any pending parts.
+  claim before save_sheet(_, update) {
+    plan.updates.has(update)
+      and (not planned.any(record => record.is_pending()) or save_register(all: planned) returned _)
+  }
+
+  // The register always gets every record, and calls none entered until all the sheets are saved.
+  claim before save_register(_, _, all) {
+    all == planned
+      or (all == settled and every update in plan.updates { save_sheet(_, update) returned _ })
+  }
+
+  claim if succeeds {
+    every update in plan.updates { save_sheet(_, update) returned _ }
+  }
+
+  claim if succeeds {
+    planned == desk.records or last save_register(all: settled) returned _
+  }
+
   var saved = desk.register_text
   all = plan.book.records.values()
   has_pending = all.any(record => record.is_pending())
   if has_pending { save_register(folder, edit saved, all) }
 
-  for update in plan.updates {
-    was = update.file.sheet.text
-    if update.text != was { replace(folder, update.file.name, was, update.text) }
-  }
+  for update in plan.updates { save_sheet(folder, update) }
 
   if has_pending or all != desk.records {
     save_register(folder, edit saved, all.map(record => record.settled()))

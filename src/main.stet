@@ -47,6 +47,21 @@ fn run(options: Options) -> Exit {
   claim if options.dry_run { desk.save never called }
   claim never uses files except [files.read, io.lock, desk.save]
 
+  // The plan is made from all that was read under the lock, and it's what is saved and reported.
+  claim before desk.read(_) { io.lock returned _ }
+  claim before day.plan(files, register, given, per_tonne) {
+    last desk.read returned found
+      and files == found.files
+      and register == found.records
+      and last factors.read returned units
+      and per_tonne == units.per_tonne
+      and last fixings.read(_, units) returned given
+  }
+
+  claim before desk.save(_, _, plan) { last day.plan returned made and identical(made, plan) }
+  claim before report.of(plan) { last day.plan returned made and identical(made, plan) }
+  claim if succeeds and not options.dry_run { desk.save returned _ }
+
   folder = options.sheets.path()
   _lock = io.lock("{folder}/") catch e { fail Stop.refused(e.unquoted()) }
   (found, plan) = {
