@@ -189,6 +189,12 @@ pub fn Book.enter_all(edit self, given: [Fixing]) -> List<Outcome> {
     every id, record in old @records { @records.get(id) == record }
   }
 
+  claim if succeeds {
+    every id, _ in @records {
+      (old @records).has(id) or any fixing in given { fixing.id == id }
+    }
+  }
+
   // Only a fixing that's already recorded can be refused.
   claim if fails {
     any fixing in given { is_recorded(old self, fixing.id) }

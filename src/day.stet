@@ -187,6 +187,13 @@ pub fn plan(files: [SheetFile], register: [Record], given: [Fixing], per_tonne: 
     }
   }
 
+  // It gains no id but the day's, so a later fixing can't be taken for a recorded one.
+  claim if succeeds {
+    every id, _ in result.book.records {
+      is_known(files, register, id) or any fixing in given { fixing.id == id }
+    }
+  }
+
   // Every sheet is brought up to date with the book.
   claim if succeeds {
     every update in result.updates {

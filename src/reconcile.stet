@@ -52,6 +52,12 @@ pub spec fn keeps(by_id: Map<Text, Record>, record: Record) -> Bool {
     and record.parts.is_prefix_of(kept.parts)
 }
 
+// Whether the entry's fixing has a part for this shipment, if it's in the register at all.
+spec fn is_counted(by_id: Map<Text, Record>, shipment: Shipment, entry: Entry) -> Bool {
+  record = by_id.get(entry.id) else return true
+  any part in record.parts { part.place() == shipment.terms.place() }
+}
+
 // A line that has gone from its sheet, as when an older copy is saved over it, would let the same
 // tonnes be fixed twice. Only the desk knows whether it was meant to go.
 fn check_part(edit shipment: Shipment, fixing: Fixing, part: Part) {
@@ -130,6 +136,12 @@ fn with_placed_parts(all: [Shipment], register: [Record]) -> Map<Text, Record> {
     }
   }
 
+  claim if succeeds {
+    every shipment in all {
+      every entry in shipment.entries { is_counted(result, shipment, entry) }
+    }
+  }
+
   var by_id = Map.of(register, record => (record.fixing.id, record))
   for shipment in all {
     place = shipment.terms.place()
@@ -163,6 +175,13 @@ pub fn reconcile(edit all: List<Shipment>, register: [Record]) -> Map<Text, Reco
   claim if succeeds {
     every record in register {
       every part in record.parts { is_in_place(all, record.fixing, part) }
+    }
+  }
+
+  // A line that the desk wrote for a registered fixing is counted among its parts.
+  claim if succeeds {
+    every shipment in all {
+      every entry in shipment.entries { is_counted(result, shipment, entry) }
     }
   }
 
