@@ -24,7 +24,9 @@ test "a premium may be negative, and per bushel or per tonne" {
   expect read_premium(each("+85 c/bu", "85 c/bu", "0.85 USD/bu")) == :per_bushel(85)
   expect read_premium("-12.5 c/bu") == :per_bushel(-12.5)
   expect read_premium("+31.25 USD/MT") == :per_tonne(31.25)
-  expect read_premium(each("85", "+-85 c/bu", "85 c/bu under")) fails Problem { .. }
+  expect read_premium(
+    each("85", "+-85 c/bu", "85 c/bu under", "31 EUR/MT", "85 c/MT")
+  ) fails Problem { .. }
 }
 
 test "what's written reads back the same" (tonnes: Tonnes, price: MarketPrice) {

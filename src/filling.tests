@@ -100,6 +100,19 @@ test "each shipment's own clause is completed by itself, and at its own premium"
   )
 }
 
+test "a premium in dollars is added" {
+  start = "{bare.replace("-5 c/bu", "2.50 USD/MT")}\nPrice: [to be fixed]"
+  expect filled(start, [[entry("F-1", 100, 1000)]])
+    .contains("Price: 369.94 USD/MT (March 2027 fixed at 1000 c/bu plus 2.50 USD/MT, ")
+}
+
+test "the check before saving refuses a text that has lost or changed a fixing" {
+  text = "{bare}\n{first_line}"
+  now = sheets.read(text).sections.map(section => section.shipment)
+  expect reads_as(text, now)
+  expect not reads_as(each(bare, text.replace("60.000", "6.000"), "{text}\n{first_line}"), now)
+}
+
 test "a clause is completed if the last fixing was written by hand" {
   text = filled("{bare}\nPrice: [to be fixed]\n{first_line.replace("60.000", "100")}", [])
   expect text.contains("Price: 365.60 USD/MT (")

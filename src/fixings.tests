@@ -32,3 +32,9 @@ test "a mistake is refused with its line" {
 test "a file without the columns is refused" {
   expect read(each("", "id,date,buyer,month,quantity\n"), samples.factors()) fails Problem { .. }
 }
+
+test "a trade is the same in another unit, but not under another id" {
+  given = samples.fixing("F-1", 1000)
+  expect given.is_same_trade(Fixing { ..given, quantity: "36,743.7 bu" })
+  expect not given.is_same_trade(Fixing { ..given, id: "F-2" })
+}

@@ -118,7 +118,7 @@ test "an input that's missing, damaged or not text is refused by name" with scen
 
 test "other files in the folder are ignored" with scenarios {
   with_desk(() => {
-    for name in ["notes.md", ".a.txt", "~a.txt", "a.txt~", "done/old.txt"] {
+    for name in ["notes.md", ".a.txt", "~a.txt", "a.txt~", "done/old.txt", "old.txt/b.txt"] {
       write_file("desk/{name}", "x")
     }
 
@@ -169,6 +169,31 @@ test "a run that finishes interrupted work may be interrupted too" with scenario
     // The work is finished from the register, even if the next day's file doesn't list the fixing.
     write_file("today.csv", fixings_header)
     _ = simulate(() => run_command(today))
+    expect run_command(today).exit_code == 0
+    expect saved() == finished
+  })
+}
+
+test "the sheets that an interrupted run had saved are reported by the next" with scenarios {
+  with_desk(() => {
+    expect run_command(today).exit_code == 0
+    finished = saved()
+    write_file("desk/register.csv", text_of("register.csv").replace("entered", "pending"))
+    expect run_command(today)
+      == CommandResult { stdout: usual_report.replace("F-1:", "F-1 (already recorded):") }
+    expect saved() == finished
+  })
+}
+
+test "a lost line is refused, and is written again once its row is pending" with scenarios {
+  with_desk(() => {
+    expect run_command(today).exit_code == 0
+    finished = saved()
+    write_file("desk/b.txt", second_sheet)
+    expect run_command(today).exit_code == 2
+
+    register = text_of("register.csv")
+    write_file("desk/register.csv", register.replace("36.078 MT,entered", "36.078 MT,pending"))
     expect run_command(today).exit_code == 0
     expect saved() == finished
   })

@@ -9,6 +9,8 @@ import ./shipments { Entry, Shipment, Terms, entry_for }
 pub data Part { contract: Name, shipment: Name, tonnes: Tonnes, is_pending: Bool }
 
 pub fn part_for(terms: Terms, tonnes: Tonnes, is_pending: Bool) -> Part {
+  claim result.place() == terms.place()
+
   Part { contract: terms.contract, shipment: terms.name, tonnes, is_pending }
 }
 
@@ -79,7 +81,11 @@ pub fn Record.adopt(edit self, terms: Terms, entry: Entry) {
   @add(part_for(terms, entry.tonnes, is_pending: false))
 }
 
-pub fn Record.is_pending(self) -> Bool { @parts.any(part => part.is_pending) }
+pub fn Record.is_pending(self) -> Bool {
+  claim result == any part in @parts { part.is_pending }
+
+  @parts.any(part => part.is_pending)
+}
 
 // Returns the record as it stands once its sheets have been saved.
 pub fn Record.settled(self) -> Record {

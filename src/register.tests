@@ -1,3 +1,4 @@
+import ./amounts { MarketPrice, Quantity }
 import ./samples
 
 const saved = """
@@ -26,6 +27,32 @@ test "any name that a sheet may have reads back the same" (typed: Text) {
   var record = Record(fixings.Fixing { ..samples.fixing("F-1", 5), buyer: name })
   record.add(Part { contract: name, shipment: name, tonnes: 2, is_pending: false })
   expect read(write([record])) == [record]
+}
+
+// A fixing, and the parts to take from it as far as it goes.
+data Division { tonnes: Quantity, price: MarketPrice, parts: List<(Quantity, Bool)> }
+
+test "any register reads back the same" (divisions: List<Division>) {
+  var all = List<Record>()
+  for number, division in divisions {
+    id = "{["#", "-", "F/"][number % 3]}{number}"
+    var record =
+      Record(fixings.Fixing { ..samples.fixing(id, division.tonnes), price: division.price })
+    for at, (tonnes, is_pending) in division.parts {
+      if tonnes <= record.unassigned {
+        record.add(records.part_for(samples.terms("S-{at}", 1), tonnes, is_pending))
+      }
+    }
+
+    all.push(record)
+  }
+
+  expect read(write(all)) == all
+}
+
+test "a remainder of one kilogram has its row" {
+  text = saved.replace("30.000", "36.077").replace(",6.078", ",0.001")
+  expect write(read(text)) == text
 }
 
 test "a register that doesn't hold together is refused" {

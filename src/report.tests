@@ -46,6 +46,25 @@ test "a final price with nowhere to go needs attention" {
   )
 }
 
+test "a single unassigned kilogram needs attention" {
+  made = report(samples.sheet, [fixing("F-1", 100.001)])
+  expect made.needs_attention and made.text.contains(" 0.001 MT  UNASSIGNED")
+}
+
+test "a final price that waits for the contract's own clause needs no attention" {
+  agreed = "Quantity: 100 MT\nMarket month: Mar 2027\nPremium: 85 c/bu\nFix by: 2027-01-20\n"
+  text = "Contract: S-1\nBuyer: Golden Mills\nPrice: [to be fixed]\n"
+    + "Shipment: A\n{agreed}Fixed: F-0; 2027-01-06; 100 MT; Mar 2027; 1000 c/bu\n"
+    + "Shipment: B\n{agreed}Shipment: C\n{agreed}"
+  made = report(text, [fixing("F-1", 100)])
+  expect not made.needs_attention
+  expect made.text.ends_with(
+    "  shipment A: fully fixed, average 1000 c/bu\n"
+      + "  shipment B: fully fixed at 407.95 USD/MT, average 1025.25 c/bu\n"
+      + "  shipment C: 100.000 MT open\n"
+  )
+}
+
 test "two sheets for one contract are refused" {
   expect day.plan(
     [file("a.txt", samples.sheet), file("b.txt", samples.sheet)],

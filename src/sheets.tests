@@ -41,6 +41,8 @@ test "an open tonnage that the fixings don't explain is refused" {
 
 test "a remark in place of a figure is refused, so that it isn't overwritten" {
   expect refusal("price: -", "price: see clause 7").starts_with("line 11: expected a market price")
+  expect refusal("price: -", "price: {each("- as agreed", "none until shipped", "not below 1000")}")
+    .starts_with("line 11: expected a market price")
   expect refusal(open_line, "{open_line} (JB)").starts_with("line 10: expected tonnes")
 }
 
@@ -50,8 +52,20 @@ test "a line that's missing, repeated or out of place is refused" {
   expect refusal("Shipment:", "Lot:") == `there's no "Shipment:" line`
   expect refusal(open_line, "Quantity: 5 MT") == `line 10: there's a second "Quantity:" line`
   expect refusal(open_line, "Buyer: Other") == `line 10: "Buyer:" belongs above the shipments`
+  expect refusal(open_line, "Contract: S-2") == `line 10: "Contract:" belongs above the shipments`
   expect refusal("Buyer: ________", entry_line)
     == `line 15: "Fixed:" belongs to a shipment, with no blank line above it`
+}
+
+test "a figure outside the shipments is refused, since it would never be updated" {
+  label = each("Open tonnage", "Average price")
+  expect refusal("Buyer: ________", "{label}: -")
+    == "line 15: \"{label}:\" belongs to a shipment, with no blank line above it"
+}
+
+test "a fixing's line with a part missing or added is refused" {
+  line = each(entry_line.replace("; March 2027", ""), "{entry_line}; by phone")
+  expect refusal(open_line, line).starts_with("line 10: expected id; date; tonnes;")
 }
 
 test "two shipments of a sheet have one buyer, and different names" {
