@@ -299,7 +299,7 @@ pub fn fill(sheet: Sheet, now: [Shipment], per_tonne: Bushels) -> Text {
   text
 }
 
-pub fn reads_as(text: Str, expected: [Shipment]) -> Bool {
+fn reads_as(text: Str, expected: [Shipment]) -> Bool {
   sheet = sheets.read(text) catch _ { return false }
   sheet.sections.map(section => section.shipment) == expected
 }
