@@ -120,10 +120,8 @@ pub fn assign(edit queue: List<Shipment>, fixing: Fixing) -> Record {
 
     prove parts_on(queue[at], fixing.id, true) == []
     if share == 0 { continue }
-    spec done = queue[..at]
     queue[at].add(entry_for(fixing, share))
     prove parts_on(queue[at], fixing.id, true) == [part_for(queue[at].terms, share, true)]
-    prove queue[..at + 1] == done + [queue[at]]
     record.add(part_for(queue[at].terms, share, is_pending: true))
   }
 

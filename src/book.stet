@@ -211,14 +211,9 @@ pub fn Book.enter_all(edit self, given: [Fixing]) -> List<Outcome> {
 
     invariant every i in 0..at { is_accounted_for(self, given[i], outcomes[i]) }
 
-    invariant every i in 0..at {
-      outcomes[i].was_recorded == is_recorded(old self, given[i].id)
-    }
-
     spec before = self
     outcome = @enter(fixing)
     prove if not outcome.was_recorded { is_apportioned(@queue, fixing, outcome.record) }
-    prove is_accounted_for(self, fixing, outcome)
     prove every i in 0..at { is_accounted_for(self, given[i], outcomes[i]) } by {
       if not outcomes[i].was_recorded and not outcome.was_recorded {
         stays_apportioned(before.queue, @queue, fixing, given[i], outcomes[i].record)
@@ -249,12 +244,6 @@ proof fn stays_apportioned(
 
   prove every i in 0..now.size {
     parts_on(now[i], other.id, true) == parts_on(was[i], other.id, true)
-  }
-
-  prove every i in 0..now.size {
-    has_id(now[i], other.id) == has_id(was[i], other.id)
-      and now[i].open <= was[i].open
-      and now[i].terms == was[i].terms
   }
 
   prove parts_among(now, other.id, true) == parts_among(was, other.id, true)

@@ -28,8 +28,7 @@ fn all_shipments(files: [SheetFile]) -> List<Shipment> {
   claim if succeeds { result == on_sheets(files) and has_distinct_places(result) }
 
   var all = List<Shipment>(), file_of = Map<Text, Text>()
-  for at, file in files {
-    invariant all == on_sheets(files[..at]) and has_distinct_places(all)
+  for file in files {
     invariant every shipment in all { file_of.has(shipment.terms.contract.key) }
 
     contract = file.sheet.contract
@@ -92,10 +91,6 @@ fn updates(files: [SheetFile], book: Book, per_tonne: Bushels) -> List<Update> {
   pending = pending_places(book)
   var found = List<Update>()
   for done, file in files {
-    invariant every update in found {
-      files.has(update.file) and is_filled_from(book, update, per_tonne)
-    }
-
     invariant every i in 0..done { is_seen_to(files[i], found, book, per_tonne) }
 
     var positions = List<Position>(), has_pending = false
@@ -116,7 +111,6 @@ fn updates(files: [SheetFile], book: Book, per_tonne: Bushels) -> List<Update> {
     }
 
     text = filling.fill(file.sheet, positions.map(position => position.shipment), per_tonne)
-    prove is_filled_from(book, Update { file, text, positions }, per_tonne)
     if has_pending or text != file.sheet.text { found.push(Update { file, text, positions }) }
   }
 

@@ -60,6 +60,7 @@ fn apply(text: Str, edits: [Edit]) -> Text {
 
   var out = "", copied: Size = 0
   for at, change in edits {
+    // So far, `out` is the text up to `copied`, with the earlier edits made.
     invariant copied == resumes_at(edits[..at]) and out.bytes == edited(text, edits[..at])
     invariant every i in 0..at { out.contains(edits[i].text) }
     invariant every clause: Span {
@@ -203,8 +204,6 @@ fn completion(wording: Span?, covered: [Shipment], per_tonne: Bushels) -> Edit? 
   span = try wording
   var prices = ""
   for at, shipment in covered {
-    invariant is_all_fixed(covered[..at]) and gives_prices(prices, covered[..at], per_tonne)
-
     final = try pricing.final_price(shipment, per_tonne)
     if at > 0 { prices.add(" and ") }
     prices.add(final_wording(shipment, final, is_named: covered.size > 1))

@@ -151,12 +151,6 @@ fn wording_at(text: Str, field: Field, start: Size) -> Span? {
 
   if text[start] != '[' { return none }
   (inside, after) = text[start + 1..field.clause_end].cut(']')
-  prove every span: Span {
-    if span.start == start and is_price_wording(text, field, span) {
-      span.end == start + inside.size + 2 and text[span.start + 1..span.end - 1] == inside
-    }
-  }
-
   if not plain_words(inside).starts_with("to be fixed") { return none }
   if after is none or inside.has('[') {
     fail field.problem(
@@ -184,12 +178,6 @@ pub fn provisional_wording(text: Str, fields: [Field]) -> Span? {
 
   var found: Span? = none
   for done, field in fields {
-    invariant every i in 0..done {
-      every span: Span {
-        if is_price_wording(text, fields[i], span) { found == span }
-      }
-    }
-
     if field.label != :price { continue }
     for start in field.span.start..field.clause_end {
       invariant every i in 0..done {
