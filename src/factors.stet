@@ -32,7 +32,13 @@ fn add_factor(edit sizes: Map<Text, Bushels>, row: rows.Row) {
   sizes[unit] = size
 }
 
-pub fn read(text: Str) -> Factors { from_rows(rows.read(text, ["unit", "bushels"])) }
+pub fn read(text: Str) -> Factors {
+  claim if succeeds {
+    last rows.read(text, _) returned listed and last from_rows(listed) returned result
+  }
+
+  from_rows(rows.read(text, ["unit", "bushels"]))
+}
 
 fn from_rows(listed: [rows.Row]) -> Factors {
   // The factors are the supplied ones.

@@ -237,6 +237,15 @@ fn edits_for(sheet: Sheet, now: [Shipment], per_tonne: Bushels) -> List<Edit> {
     every change in result { may_change(sheet, now, change.span) }
   }
 
+  // No words are slipped into a line: what's inserted is a line of its own, or an empty figure.
+  claim if succeeds {
+    every change in result {
+      change.span.start < change.span.end
+        or is_new_line(change)
+        or any section in sheet.sections { is_figure_of(section, change.span) }
+    }
+  }
+
   // No clause is left provisional when nothing under it is open.
   claim if succeeds { is_completed(result, sheet.wording, now, per_tonne) }
   claim if succeeds {

@@ -44,6 +44,10 @@ pub fn from_row(row: Row, tonnes: Tonnes) -> Fixing {
 
 // Returns the fixings oldest first, and those of one day in the file's order.
 pub fn read(text: Str, factors: Factors) -> List<Fixing> {
+  claim if succeeds {
+    last rows.read(text, _) returned listed and last from_rows(listed, factors) returned result
+  }
+
   from_rows(rows.read(text, ["id", "date", "buyer", "month", "quantity", "price"]), factors)
 }
 

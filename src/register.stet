@@ -88,6 +88,9 @@ fn unbalanced(id: Str) -> Problem { Problem { message: "the parts of {id} don't 
 
 pub fn read(text: Str) -> List<Record> {
   claim if succeeds { has_distinct_ids(result) }
+  claim if succeeds {
+    last rows.read(text, _) returned listed and last from_rows(listed) returned result
+  }
 
   from_rows(rows.read(text, columns))
 }
