@@ -7,12 +7,18 @@ SPEC.md is a brief, so these were decided without the desk.
   contract to a file, with a few labelled lines among free wording.
 - **Which words of a price clause are provisional?** Only those in square brackets that begin
   `[to be fixed`. Guessing where unmarked wording ends could delete a negotiated term.
+- **Can a negotiated clause have a `Price:` line of its own?** A label counts however far it's
+  indented, so `Price: [to be fixed by arbitration]` under a `Washout:` heading is taken for a price
+  clause, and is completed. Such a term needs another label, such as `Washout price:`.
 - **Which shipments are eligible?** The buyer's own, against the fixing's market month, whose
   deadline is on or after the fixing's date. A late fixing is left unassigned for a person to judge.
 - **In which unit does a fixing add up exactly?** In tonnes. It's converted once, to the nearest
   kilogram, and nothing is rounded when it's divided.
 - **May a later run place the rest of a partly assigned fixing?** No, since that would enter it
   again. A fixing of which nothing was assigned isn't recorded, so it can be given again.
+- **Should a hand-written fixing that no fixings file has listed outlast its sheet?** Today it
+  doesn't, which is an exception to rule 5: a `Fixed:` line doesn't give the whole fixing's size,
+  which the register needs. So list it in a fixings file before its sheet is filed away.
 
 ## Rules that must always hold
 1. No shipment is fixed beyond its quantity.
