@@ -39,6 +39,21 @@ test "an open tonnage that the fixings don't explain is refused" {
     == `line 10: the open tonnage is 40 MT, but the quantity less the "Fixed:" lines is 100.000 MT`
 }
 
+test "an open tonnage of none means that nothing is open" {
+  expect refusal(open_line, "Open tonnage: none")
+    == `line 10: the open tonnage is none, but the quantity less the "Fixed:" lines is 100.000 MT`
+  expect refusal(open_line, "Open tonnage: None\n{entry_line.replace("60", "100")}") == "accepted"
+}
+
+test "a figure on the line below its label isn't taken for a blank" {
+  expect refusal(open_line, "Open tonnage:\n  40 MT").starts_with("line 10: expected tonnes")
+}
+
+test "an average that no fixing explains is refused" {
+  expect refusal("{open_line}\nAverage price: -", "Average price: 1030 c/bu")
+    == `line 10: there's an average price, but no "Fixed:" line`
+}
+
 test "a remark in place of a figure is refused, so that it isn't overwritten" {
   expect refusal("price: -", "price: see clause 7").starts_with("line 11: expected a market price")
   expect refusal("price: -", "price: {each("- as agreed", "none until shipped", "not below 1000")}")
