@@ -45,7 +45,7 @@ pub type Sheet {
 }
   claim every section in @sections { section.shipment.terms.contract == @contract }
   claim @sections.all_distinct(section => section.shipment.terms.name.key)
-  claim every section in @sections { section.is_in(@text) }
+  claim every section in @sections { section.is_in(@text) and section.is_explained() }
   claim if @wording is some(span) { is_provisional(@text, span) }
 
 fn optional(fields: [Field], label: Label) -> Field? {
@@ -124,10 +124,30 @@ pub fn is_unfilled(field: Field) -> Bool {
   field.value.bytes.all(b => "-_. ".has(b)) or field.value.equals_no_case_ascii("none")
 }
 
+spec fn is_wordless(value: Str) -> Bool {
+  every byte in value.bytes { byte is '-' | '_' | '.' | ' ' }
+}
+
+// Whether the "Fixed:" lines account for all that the shipment's figures say has been fixed.
+spec fn Section.is_explained(self) -> Bool {
+  (if @open is some(field) {
+    is_wordless(field.value)
+      or (field.value.equals_no_case_ascii("none") and @shipment.open == 0)
+      or (amounts.read_tonnes(field.value) returns stated and stated == @shipment.open)
+  } else {
+    true
+  })
+    and (if @average is some(field) and @shipment.entries.is_empty() {
+      is_wordless(field.value) or field.value.equals_no_case_ascii("none")
+    } else {
+      true
+    })
+}
+
 fn read_section(text: Str, block: Block, contract: Name, buyer: Name) -> Section {
   proved require block.is_in(text)
   claim if succeeds {
-    result.shipment.terms.contract == contract and result.is_in(text)
+    result.shipment.terms.contract == contract and result.is_in(text) and result.is_explained()
   }
 
   shipment = read_shipment(block, contract, buyer)

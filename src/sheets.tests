@@ -54,6 +54,12 @@ test "an average that no fixing explains is refused" {
     == `line 10: there's an average price, but no "Fixed:" line`
 }
 
+test "words under an empty figure are never passed over" (words: Text) {
+  label = each("Open tonnage", "Average price")
+  figure = "{label}:{each("", " -", " ____")}\n{each("  ", "\t")}4{words.replace("\n", " ")}"
+  expect refusal("{open_line}\nAverage price: -", figure).starts_with("line 10: expected ")
+}
+
 test "a remark in place of a figure is refused, so that it isn't overwritten" {
   expect refusal("price: -", "price: see clause 7").starts_with("line 11: expected a market price")
   expect refusal("price: -", "price: {each("- as agreed", "none until shipped", "not below 1000")}")
