@@ -48,7 +48,10 @@ SPEC.md is a brief, so these were decided without the desk.
 - A price clause with no provisional wording is left alone, and the report gives the final price.
 - Any mistake in any input refuses the whole run. That includes an id that's listed twice or is
   recorded with other details, two sheets for one contract, a final price that isn't above zero,
-  and an open tonnage that isn't the quantity less the `Fixed:` lines.
+  an open tonnage that isn't the quantity less the `Fixed:` lines, and an average price with no
+  `Fixed:` line.
+- A figure is blank if it's empty or just `-`, `_` or `.`, with nothing indented under it. `none`
+  is a blank average, but as an open tonnage it means 0 MT.
 - A `Fixed:` line that's written by hand counts, even if it's dated after the deadline. It reaches
   the register once a fixings file lists its id, so until then only its sheet remembers it.
 - A fixing that's given again is reported again, and its remainder still gives exit code 1.

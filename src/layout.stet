@@ -20,7 +20,15 @@ pub table Label | text: Str {
 pub data Span { start: Size, end: Size } where start <= end
 
 // A labelled line. Its clause goes on to `clause_end`, over the lines that are indented under it.
-pub data Field { label: Label, line: Int, indent: Text, value: Text, span: Span, clause_end: Size }
+pub data Field {
+  label: Label,
+  line: Int,
+  indent: Text,
+  value: Text,
+  span: Span,
+  further_lines: List<Text> = [],
+  clause_end: Size,
+}
 
 // A shipment's lines, from its heading to the next blank line or heading.
 pub data Block { heading: Field, fields: List<Field>, end: Size }
@@ -122,6 +130,7 @@ pub fn scan(text: Str) -> Layout {
       fields.push(field)
       is_in_clause = true
     } else if is_in_clause and indent_of(line).size > fields[fields.size - 1].indent.size {
+      fields[fields.size - 1].further_lines.push(line)
       fields[fields.size - 1].clause_end = end
     } else {
       is_in_clause = false

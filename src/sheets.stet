@@ -1,5 +1,5 @@
 // Reads a contract sheet. Anything doubtful is refused, since a misread sheet gets the wrong price.
-import ./amounts
+import ./amounts { Tonnes }
 import ./dates
 import ./fixings
 import ./layout { Block, Field, Label, Layout, Span, is_line_end, is_provisional }
@@ -21,7 +21,7 @@ pub data Section {
 // Whether a figure's place holds only a blank for the program to fill, or a number with its unit.
 pub spec fn is_figure(text: Str, field: Field) -> Bool {
   field.is_in(text) and match field.label {
-    :open => is_unfilled(field) or amounts.read_tonnes(field.value) succeeds
+    :open => is_unfilled(field) or read_open_tonnage(field.value) succeeds
     :average => is_unfilled(field) or amounts.read_price(field.value) succeeds
     else => false
   }
@@ -119,9 +119,18 @@ fn read_shipment(block: Block, contract: Name, buyer: Name) -> Shipment {
   shipment
 }
 
-// Whether the desk has left a figure for the program to fill in.
+fn is_none(value: Str) -> Bool { value.equals_no_case_ascii("none") }
+
+// Whether the desk has left a figure for the program to fill in. An open tonnage of "none" isn't
+// such a blank, since it says that everything is fixed.
 pub fn is_unfilled(field: Field) -> Bool {
-  field.value.bytes.all(b => "-_. ".has(b)) or field.value.equals_no_case_ascii("none")
+  field.further_lines.is_empty()
+    and (field.value.bytes.all(b => b is '-' | '_' | '.' | ' ')
+      or (field.label == :average and is_none(field.value)))
+}
+
+fn read_open_tonnage(text: Str) -> Tonnes {
+  if is_none(text) { 0 } else { amounts.read_tonnes(text) }
 }
 
 spec fn is_wordless(value: Str) -> Bool {
@@ -155,7 +164,7 @@ fn read_section(text: Str, block: Block, contract: Name, buyer: Name) -> Section
   // A lower figure may stand for a fixing that nobody wrote down, so it mustn't be overwritten.
   open = optional(block.fields, :open)
   if open is some(field) and not is_unfilled(field) {
-    if parse(field, amounts.read_tonnes) != shipment.open {
+    if parse(field, read_open_tonnage) != shipment.open {
       fail field.problem(
         "the open tonnage is {field.value}, but the quantity less the \"Fixed:\" lines is "
           + amounts.show_tonnes(shipment.open)
@@ -165,7 +174,12 @@ fn read_section(text: Str, block: Block, contract: Name, buyer: Name) -> Section
 
   // This value will be overwritten, so it has to be a price and nothing more.
   average = optional(block.fields, :average)
-  if average is some(field) and not is_unfilled(field) { _ = parse(field, amounts.read_price) }
+  if average is some(field) and not is_unfilled(field) {
+    _ = parse(field, amounts.read_price)
+    if shipment.entries.is_empty() {
+      fail field.problem("there's an average price, but no \"Fixed:\" line")
+    }
+  }
 
   Section {
     shipment,
