@@ -7,6 +7,7 @@ fn refusal(original: Str, changed: Str) -> Text {
 
 const open_line = "Open tonnage: 100 MT"
 const entry_line = "Fixed: F-1; 2027-01-07; 60 MT; March 2027; 1025.25 c/bu"
+const second_terms = "Quantity: 1 MT\nMarket month: 2027-05\nPremium: 0 c/bu\nFix by: 2027-04-01"
 
 test "a sheet's terms are read, and its free wording is passed over" {
   [section] = read(samples.sheet).sections else panic("there's one shipment")
@@ -90,15 +91,30 @@ test "a fixing's line with a part missing or added is refused" {
 }
 
 test "two shipments of a sheet have one buyer, and different names" {
-  second = "Quantity: 1 MT\nMarket month: 2027-05\nPremium: 0 c/bu\nFix by: 2027-04-01"
-  expect refusal("Buyer: ________", "Shipment: B\n{second}") == "accepted"
-  expect refusal("Buyer: ________", "Shipment: a\n{second}")
+  expect refusal("Buyer: ________", "Shipment: B\n{second_terms}") == "accepted"
+  expect refusal("Buyer: ________", "Shipment: a\n{second_terms}")
     == "line 15: another shipment has the same name"
-  expect refusal("________", "Other\nShipment: B\n{second}")
+  expect refusal("________", "Other\nShipment: B\n{second_terms}")
     == `line 15: there's a second "Buyer:" line`
 }
 
 test "a shipment needs a name, which can't look provisional" {
   expect refusal("Shipment: A", each("Shipment:", "Shipment: [to be fixed]"))
     .starts_with("line 4: expected ")
+}
+
+test "a shipment whose heading is mistyped is refused" {
+  expect refusal("Buyer: ________", "\nShipment 2: B\n{second_terms}\nPrice: [to be fixed]")
+    == `line 18: "Market month:" belongs to a shipment, with no blank line above it`
+  expect refusal("Buyer: ________", "Fix by: noon, Chicago time") == "accepted"
+}
+
+test "a fixing's line whose label is mistyped is refused" {
+  line = each("- {entry_line}", entry_line.replace(":", ""), entry_line.replace("Fixed:", " "))
+  expect refusal(open_line, line)
+    == `line 10: this looks like a fixing, but isn't labelled "Fixed:"`
+}
+
+test "a label may have a no-break space" {
+  expect refusal(open_line, "Open\u{a0}tonnage: 40 MT").starts_with("line 10: the open tonnage is")
 }
