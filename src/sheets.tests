@@ -118,3 +118,24 @@ test "a fixing's line whose label is mistyped is refused" {
 test "a label may have a no-break space" {
   expect refusal(open_line, "Open\u{a0}tonnage: 40 MT").starts_with("line 10: the open tonnage is")
 }
+
+fn shipments_in(text: Str) -> List<Shipment> {
+  read(text).sections.map(section => section.shipment)
+}
+
+test "no slip in one label changes the shipments that are read" (before: Text, after: Text) {
+  var lines = [
+    "Contract: S-1\nBuyer: X\n",
+    "Shipment: A\n{second_terms}\n",
+    "Shipment: B\n{second_terms.replace("1 MT", "90 MT").replace("05", "03")}\n{entry_line}",
+  ].join("\n")
+    .lines()
+    .map(line => Text(line))
+  meant = shipments_in(lines.join("\n"))
+
+  at = each(0..lines.size)
+  (label, some(value)) = lines[at].cut(':') else return
+  lines[at] = "{before}{label}{after}".replace("\n", " ").replace(":", "") + each(":", "") + value
+  found = shipments_in(lines.join("\n")) catch _ { return }
+  expect found == meant
+}
