@@ -50,6 +50,9 @@ SPEC.md is a brief, so these were decided without the desk.
   recorded with other details, two sheets for one contract, a final price that isn't above zero,
   an open tonnage that isn't the quantity less the `Fixed:` lines, and an average price with no
   `Fixed:` line.
+- So that a mistyped label can't hide a shipment or a fixing, a sheet is refused if it has a
+  `Market month:` with a month or a `Fix by:` with a date outside the shipments, or a fixing's
+  `; date; tonnes; month; price` on a line that isn't labelled `Fixed:`.
 - A figure is blank if it's empty or just `-`, `_` or `.`, with nothing indented under it. `none`
   is a blank average, but as an open tonnage it means 0 MT.
 - A `Fixed:` line that's written by hand counts, even if it's dated after the deadline. It reaches

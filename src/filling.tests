@@ -130,6 +130,8 @@ const lookalikes: List<Text> = [
   "Average: -",
   "Average price of freight: 30 c/bu",
   "Fixed costs: 5 USD/MT",
+  "7. ;2027-01-07;0MT;Mar 2027",
+  "Sample lot; 2027-01-07; 5 MT; Mar 2027; free of charge",
   "Price: less 1% [net] if it's still to be fixed on the 20th",
   "Índice\u{a0}de preço:\t ",
 ]
@@ -157,5 +159,14 @@ test "a clause that looks like the program's business stays as written, wherever
 }
 
 test "any clause stays as written, wherever it stands" (words: Text) {
-  check_clause_stays("7. {words.replace("\n", " ")}", "\r\n")
+  clause = "7. {words.replace("\n", " ")}"
+
+  // A line with all of a fixing's details may be that fixing's only record, so it isn't wording.
+  _ = sheets.read("{clause}\n{bare}") catch e {
+    expect e.message == `line 1: this looks like a fixing, but isn't labelled "Fixed:"`
+    expect clause.count(";") >= 4 and clause.lower_ascii().contains("/bu")
+    return
+  }
+
+  check_clause_stays(clause, "\r\n")
 }

@@ -64,7 +64,7 @@ pub fn Field.problem(self, message: Str) -> Problem { Problem { message }.at_lin
 
 fn indent_of(line: Str) -> Str { line[..line.size - line.trim_start().size] }
 
-fn plain_words(text: Str) -> Text { unicode.trim(text).words().list().join(" ").lower_ascii() }
+fn plain_words(text: Str) -> Text { unicode.words(text).join(" ").lower_ascii() }
 
 // `line` has no line ending, and begins at the byte `start` of the sheet.
 fn field_on(line: Str, number: Int, start: Size) -> Field? {

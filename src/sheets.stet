@@ -197,14 +197,61 @@ fn read_heading(fields: [Field], label: Label) -> Name {
   parse(field, value => names.read(value, "a name"))
 }
 
+fn can_read<T: Owned>(value: Str, read_value: fn(Str) -> T fails Problem) -> Bool {
+  _ = read_value(value) catch _ { return false }
+  true
+}
+
+// Whether a line makes sense only in a shipment. Free wording may have the same label, and a
+// contract may state its whole quantity or one premium.
+fn needs_shipment(field: Field) -> Bool {
+  match field.label {
+    :fixed | :open | :average => true
+    :month => can_read(field.value, dates.read_month)
+    :deadline => can_read(field.value, dates.read_date)
+    :contract | :buyer | :shipment | :quantity | :premium | :price => false
+  }
+}
+
+// Whether a line has all of a fixing's details, whatever stands before them.
+fn looks_like_entry(line: Str) -> Bool {
+  parts = line.split(';').map(part => part.trim())
+  for at in 4..parts.size {
+    if can_read(parts[at - 3], dates.read_date)
+        and can_read(parts[at - 2], amounts.read_quantity)
+        and can_read(parts[at - 1], dates.read_month)
+        and can_read(parts[at], amounts.read_price) {
+      return true
+    }
+  }
+
+  false
+}
+
+// A mistyped label mustn't let a shipment or a fixing pass for free wording.
+fn check_nothing_is_missed(text: Str, found: Layout) {
+  if found.outside.first_where(needs_shipment) is some(stray) {
+    fail stray.problem("\"{stray.label.text}:\" belongs to a shipment, with no blank line above it")
+  }
+
+  entries = found.blocks.flat_map(block => block.fields.filter(field => field.label == :fixed))
+  labelled = Set.of(entries.map(field => field.line))
+  for index, line in text.lines() {
+    if not labelled.has(index + 1) and looks_like_entry(line) {
+      fail Problem { message: "this looks like a fixing, but isn't labelled \"Fixed:\"" }.at_line(
+        index + 1
+      )
+    }
+  }
+}
+
 pub fn read(text: Str) -> Sheet {
   claim if succeeds { result.text == text }
 
-  Layout { blocks, outside } = layout.scan(text)
+  found = layout.scan(text)
+  Layout { blocks, outside } = found
   last = blocks.last() else fail Problem { message: "there's no \"Shipment:\" line" }
-  if outside.first_where(field => field.label is :fixed | :open | :average) is some(stray) {
-    fail stray.problem("\"{stray.label.text}:\" belongs to a shipment, with no blank line above it")
-  }
+  check_nothing_is_missed(text, found)
 
   // Below the shipments, "Buyer:" is where the buyer signs.
   headings = outside.filter(field => field.line < last.heading.line)

@@ -110,7 +110,12 @@ test "a shipment whose heading is mistyped is refused" {
 }
 
 test "a fixing's line whose label is mistyped is refused" {
-  line = each("- {entry_line}", entry_line.replace(":", ""), entry_line.replace("Fixed:", " "))
+  line = each(
+    "- {entry_line}",
+    entry_line.replace(":", ""),
+    entry_line.replace("Fixed:", " "),
+    "7. ;2027-01-07;6MT;Mar 2027;1c/bu",
+  )
   expect refusal(open_line, line)
     == `line 10: this looks like a fixing, but isn't labelled "Fixed:"`
 }
