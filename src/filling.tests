@@ -170,3 +170,8 @@ test "any clause stays as written, wherever it stands" (words: Text) {
 
   check_clause_stays(clause, "\r\n")
 }
+
+test "a price that's indented under another clause stays as written" {
+  clause = "Washout:\n  Price: [to be fixed by arbitration]"
+  expect filled("{bare}\n\n{clause}\n", [[entry("F-1", 100)]]).ends_with("\n\n{clause}\n")
+}
