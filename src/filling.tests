@@ -175,3 +175,22 @@ test "a price that's indented under another clause stays as written" {
   clause = "Washout:\n  Price: [to be fixed by arbitration]"
   expect filled("{bare}\n\n{clause}\n", [[entry("F-1", 100)]]).ends_with("\n\n{clause}\n")
 }
+
+test "any clause's own price stays as written, wherever it stands" (title: u16, depth: u8) {
+  step = each(" ", "\t", "\u{a0}").repeat(1 + Int(depth) % 8)
+  opening = each("{title}. Washout", "Washout:", "Price: at the market, for any excess")
+  lead_in = each("", "{step}if the parties agree\n")
+  check_clause_stays("{opening}\n{lead_in}{step}Price: [to be fixed by arbitration]", "\n")
+}
+
+test "a price clause that lines up with the lines around it is completed" {
+  line_break = each("\n", "\n  ", "\n\t")
+  price = "Price: [to be fixed]"
+  text = each(
+    "SALE{"\n{heading}{price}\n\nShipment: A\n{terms}".replace("\n", line_break)}",
+    "{heading}Shipment: A{"\n{terms}\n{price}".replace("\n", line_break)}",
+    "{heading}Shipment: A{"\n{price}\n{terms}".replace("\n", line_break)}",
+    "{heading}Shipment: A{"\n{terms}".replace("\n", line_break)}\n\n{price}",
+  )
+  expect filled(text, [[entry("F-1", 100, 1000)]]).contains("Price: 365.60 USD/MT (")
+}
