@@ -20,10 +20,12 @@ pub table Label | text: Str {
 pub data Span { start: Size, end: Size } where start <= end
 
 // A labelled line. Its clause goes on to `clause_end`, over the lines that are indented under it.
+// It's nested if it's indented under some line other than a contract's or a shipment's heading.
 pub data Field {
   label: Label,
   line: Int,
   indent: Text,
+  is_nested: Bool,
   value: Text,
   span: Span,
   further_lines: List<Text> = [],
@@ -62,12 +64,15 @@ pub spec fn is_provisional(text: Str, span: Span) -> Bool {
 
 pub fn Field.problem(self, message: Str) -> Problem { Problem { message }.at_line(@line) }
 
-fn indent_of(line: Str) -> Str { line[..line.size - line.trim_start().size] }
+// A nested "Price:" belongs to the clause above it, such as a washout.
+pub fn Field.is_price_clause(self) -> Bool { @label == :price and not @is_nested }
+
+fn indent_of(line: Str) -> Str { unicode.split_prefix_where(line, c => c.is_space()).0 }
 
 fn plain_words(text: Str) -> Text { unicode.words(text).join(" ").lower_ascii() }
 
 // `line` has no line ending, and begins at the byte `start` of the sheet.
-fn field_on(line: Str, number: Int, start: Size) -> Field? {
+fn field_on(line: Str, number: Int, start: Size, is_nested: Bool) -> Field? {
   claim if result is some(field) {
     start <= field.span.start <= field.span.end <= start + line.size
       and line.bytes[field.span.start - start..field.span.end - start] == field.value.bytes
@@ -84,6 +89,7 @@ fn field_on(line: Str, number: Int, start: Size) -> Field? {
     label: Label.all[position],
     line: number,
     indent: indent_of(line),
+    is_nested,
     value,
     span: Span { start: value_start, end: value_start + value.size },
     clause_end: end,
@@ -98,6 +104,7 @@ pub fn scan(text: Str) -> Layout {
   var next_start = text.size - body.size
   var is_in_block = false
   var is_in_clause = false
+  var margin = Int.max_value()  // the least indentation since the last heading
   for index in 0..body.count("\n") + 1 {
     invariant every block in layout.blocks { block.is_in(text) }
 
@@ -112,7 +119,11 @@ pub fn scan(text: Str) -> Layout {
       continue
     }
 
-    found = field_on(line, index + 1, start)
+    depth = indent_of(line).size
+    found = field_on(line, index + 1, start, is_nested: depth > margin)
+    is_heading =
+      found?.label == :shipment or (found?.label == :contract and layout.blocks.is_empty())
+    margin = if is_heading { Int.max_value() } else { min(margin, depth) }
     if found is some(heading) and heading.label == :shipment {
       layout.blocks.push(Block { heading, fields: [], end })
       (is_in_block, is_in_clause) = (true, false)
@@ -129,7 +140,7 @@ pub fn scan(text: Str) -> Layout {
     if found is some(field) {
       fields.push(field)
       is_in_clause = true
-    } else if is_in_clause and indent_of(line).size > fields[fields.size - 1].indent.size {
+    } else if is_in_clause and depth > fields[fields.size - 1].indent.size {
       fields[fields.size - 1].further_lines.push(line)
       fields[fields.size - 1].clause_end = end
     } else {
@@ -143,6 +154,7 @@ pub fn scan(text: Str) -> Layout {
 // Whether the span is provisional wording in this field, and the field is a price clause.
 spec fn is_price_wording(text: Str, field: Field, span: Span) -> Bool {
   field.label == :price
+    and not field.is_nested
     and field.span.start <= span.start
     and span.end <= field.clause_end
     and is_provisional(text, span)
@@ -150,7 +162,7 @@ spec fn is_price_wording(text: Str, field: Field, span: Span) -> Bool {
 
 // Returns the provisional wording that begins at this byte of a price clause, if any does.
 fn wording_at(text: Str, field: Field, start: Size) -> Span? {
-  proved require field.label == :price and field.span.start <= start
+  proved require field.is_price_clause() and field.span.start <= start
   claim if succeeds and result is some(span) { is_price_wording(text, field, span) }
   claim if succeeds {
     every span: Span {
@@ -187,7 +199,7 @@ pub fn provisional_wording(text: Str, fields: [Field]) -> Span? {
 
   var found: Span? = none
   for done, field in fields {
-    if field.label != :price { continue }
+    if not field.is_price_clause() { continue }
     for start in field.span.start..field.clause_end {
       invariant every i in 0..done {
         every span: Span {

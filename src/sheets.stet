@@ -187,7 +187,7 @@ fn read_section(text: Str, block: Block, contract: Name, buyer: Name) -> Section
     average,
     last_entry: block.fields.last_where(field => field.label == :fixed),
     wording: layout.provisional_wording(text, block.fields),
-    indent: (block.fields.first() else block.heading).indent,
+    indent: (block.fields.first_where(field => not field.is_nested) else block.heading).indent,
     end: block.end,
   }
 }
