@@ -73,3 +73,34 @@ test "two sheets for one contract are refused" {
     36.7437,
   ) fails Problem { message: "b.txt: contract S-1 is also in a.txt" }
 }
+
+const contract = "Contract: S-1\nBuyer: Golden Mills\n"
+const terms = "Quantity: 100 MT\nMarket month: Mar 2027\nPremium: 85 c/bu\nFix by: 2027-01-20\n"
+const by_hand = "Fixed: F-0; 2027-01-06; 100 MT; Mar 2027; 1025.25 c/bu\n"
+const not_written = "fully fixed at 407.95 USD/MT, average 1025.25 c/bu\n    PRICE NOT WRITTEN"
+
+// The sheet as a run leaves it.
+fn after_run(text: Str, given: [Fixing]) -> Text {
+  day.plan([file("a.txt", text)], [], given, 36.7437).updates.first()?.text else text
+}
+
+test "one shipment's completed clause doesn't stand in for another's at the same price" {
+  text = "{contract}Shipment: A\n{terms}Price: [to be fixed]\n"
+    + "Shipment: B\n{terms}Price: to be fixed\n"
+  expect report(text, [fixing("F-1", 200)]).text.contains("shipment B: {not_written}")
+}
+
+test "a shipment that was completed by hand is reported if its price has nowhere to go" {
+  expect report("{contract}Shipment: A\n{terms}{by_hand}", []).text.contains(not_written)
+}
+
+test "a missing price is reported again, as the first report may have been lost" {
+  text = after_run("{contract}Shipment: A\n{terms}", [fixing("F-1", 100)])
+  expect report(text, []).text.contains(not_written)
+}
+
+test "a completed clause is reported if a correction has made it wrong" {
+  mistyped = by_hand.replace("1025.25", "1052.25")
+  text = after_run("{contract}Shipment: A\n{terms}Price: [to be fixed]\n{mistyped}", [])
+  expect report(text.replace(mistyped, by_hand), []).text.contains(not_written)
+}
