@@ -52,10 +52,9 @@ test "a single unassigned kilogram needs attention" {
 }
 
 test "a final price that waits for the contract's own clause needs no attention" {
-  agreed = "Quantity: 100 MT\nMarket month: Mar 2027\nPremium: 85 c/bu\nFix by: 2027-01-20\n"
   text = "Contract: S-1\nBuyer: Golden Mills\nPrice: [to be fixed]\n"
-    + "Shipment: A\n{agreed}Fixed: F-0; 2027-01-06; 100 MT; Mar 2027; 1000 c/bu\n"
-    + "Shipment: B\n{agreed}Shipment: C\n{agreed}"
+    + "Shipment: A\n{terms}Fixed: F-0; 2027-01-06; 100 MT; Mar 2027; 1000 c/bu\n"
+    + "Shipment: B\n{terms}Shipment: C\n{terms}"
   made = report(text, [fixing("F-1", 100)])
   expect not made.needs_attention
   expect made.text.ends_with(
@@ -103,4 +102,58 @@ test "a completed clause is reported if a correction has made it wrong" {
   mistyped = by_hand.replace("1025.25", "1052.25")
   text = after_run("{contract}Shipment: A\n{terms}Price: [to be fixed]\n{mistyped}", [])
   expect report(text.replace(mistyped, by_hand), []).text.contains(not_written)
+}
+
+table Clause  | line: Str                              | gets_price: Bool {
+  provisional | "Price: [to be fixed]\n"               | true
+  typed_in    | "Price: FOB, at\n  USD 407.95, net.\n" | true
+  absent      | ""                                     | false
+  unmarked    | "Price: to be fixed\n"                 | false
+  other_price | "Price: 1,407.95 USD/MT\n"             | false
+  washout     | "Washout:\n  Price: 407.95 USD/MT\n"   | false
+}
+
+type Fixer = nobody | desk | program
+
+data Cargo { clause: Clause, fixer: Fixer }
+
+test "each run flags just the fixed shipments that no clause prices" (
+  overall: Clause,
+  cargoes: List<Cargo>,
+  first: Cargo,
+) {
+  all = [first] + cargoes.first_items(3)
+  var text = contract + overall.line, given = List<Fixing>()
+  for at, cargo in all {
+    agreed = if cargo.fixer == :nobody { terms.replace("Mar 2027", "May 2027") } else { terms }
+    text.add("Shipment: {at}\n{agreed}{cargo.clause.line}")
+    if cargo.fixer == :desk { text.add(by_hand) }
+    if cargo.fixer == :program { given.push(fixing("F-{at + 1}", 100)) }
+  }
+
+  due = all.map(cargo => {
+    cargo.fixer != :nobody and not cargo.clause.gets_price and not overall.gets_price
+  })
+
+  for made in [report(text, given), report(after_run(text, given), [])] {
+    expect List.filled_by(all.size, at => made.text.contains("shipment {at}: {not_written}")) == due
+    expect made.needs_attention == due.has(true)
+  }
+}
+
+test "a completed clause stays right if the factor changes, or its lines are wrapped" {
+  start = each(
+    "{contract}Shipment: A\n{terms}Price: [to be fixed]\n{by_hand}",
+    "{contract}Price: [to be fixed]\nShipment: A\n{terms}{by_hand}Shipment: B\n{terms}{by_hand}",
+  )
+  text = after_run(start, []).replace("fixed at", each("fixed at", "fixed\n  at"))
+  expect of(day.plan([file("a.txt", text)], [], [], 36.744))
+    == Report { text: "No sheet needed changing.\n" }
+}
+
+test "a contract's completed clause doesn't price a shipment that was added later" {
+  start =
+    "{contract}Price: [to be fixed]\nShipment: A\n{terms}{by_hand}Shipment: B\n{terms}{by_hand}"
+  made = report("{after_run(start, [])}Shipment: C\n{terms}{by_hand}", [])
+  expect made.text.count("PRICE NOT") == 1 and made.text.contains("shipment C: {not_written}")
 }
