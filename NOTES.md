@@ -45,7 +45,9 @@ SPEC.md is a brief, so these were decided without the desk.
   provisional.
 - The final price uses the factor that's supplied on the run that completes the clause. A completed
   clause is never rewritten, even if the shipment is reopened by hand.
-- A price clause with no provisional wording is left alone, and the report gives the final price.
+- A price clause with no provisional wording is left alone. Every run reports a fully fixed shipment
+  whose clause lacks its final price, or has one that a correction has made wrong. A later change of
+  factor doesn't make the program's own wording wrong.
 - Any mistake in any input refuses the whole run. That includes an id that's listed twice or is
   recorded with other details, two sheets for one contract, a final price that isn't above zero,
   an open tonnage that isn't the quantity less the `Fixed:` lines, and an average price with no

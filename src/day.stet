@@ -13,8 +13,9 @@ import ./shipments { Entry, Shipment, Terms, entry_for, has_distinct_places }
 
 pub data SheetFile { name: Text, sheet: Sheet }
 
-// `final` is there if this run is the one that completes the shipment.
-pub data Position { shipment: Shipment, final: FinalPrice? }
+// `final` is there if this run is the one that completes the shipment, or its sheet lacks that
+// price.
+pub data Position { shipment: Shipment, final: FinalPrice?, lacks_price: Bool }
 
 pub data Update { file: SheetFile, text: Text, positions: List<Position> }
 
@@ -76,6 +77,7 @@ spec fn is_seen_to(file: SheetFile, found: [Update], book: Book, per_tonne: Bush
 }
 
 // A sheet that an interrupted run has already saved is included, since that run reported nothing.
+// So is one that lacks a final price, on every run until the desk has seen to it.
 fn updates(files: [SheetFile], book: Book, per_tonne: Bushels) -> List<Update> {
   claim if succeeds {
     every update in result {
@@ -93,7 +95,7 @@ fn updates(files: [SheetFile], book: Book, per_tonne: Bushels) -> List<Update> {
   for done, file in files {
     invariant every i in 0..done { is_seen_to(files[i], found, book, per_tonne) }
 
-    var positions = List<Position>(), has_pending = false
+    var positions = List<Position>(), is_reported = false
     for at, section in file.sheet.sections {
       invariant positions.size == at
       invariant every i, position in positions {
@@ -103,15 +105,15 @@ fn updates(files: [SheetFile], book: Book, per_tonne: Bushels) -> List<Update> {
 
       place = section.shipment.terms.place()
       shipment = by_place.get(place) else panic("the book has every sheet's shipments")
-      if pending.has(place) { has_pending = true }
-      positions.push(Position {
-        shipment,
-        final: if pending.has(place) { pricing.final_price(shipment, per_tonne) } else { none },
-      })
+      final = pricing.final_price(shipment, per_tonne)
+      lacks_price = final is some(due) and filling.lacks_price(file.sheet, section, shipment, due)
+      is_news = lacks_price or pending.has(place)
+      if is_news { is_reported = true }
+      positions.push(Position { shipment, final: if is_news { final } else { none }, lacks_price })
     }
 
     text = filling.fill(file.sheet, positions.map(position => position.shipment), per_tonne)
-    if has_pending or text != file.sheet.text { found.push(Update { file, text, positions }) }
+    if is_reported or text != file.sheet.text { found.push(Update { file, text, positions }) }
   }
 
   found

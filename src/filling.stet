@@ -1,6 +1,6 @@
 // Writes into a sheet. It changes only the places that the sheet's reader marked, and copies every
 // other byte.
-import ./amounts { Premium }
+import ./amounts { Dollars, Premium }
 import ./dates
 import ./factors { Bushels }
 import ./layout { Field, Label, Span }
@@ -164,19 +164,48 @@ fn show_premium(premium: Premium) -> Text {
   }
 }
 
+// What a final price was worked out from, apart from the factor.
+fn basis(shipment: Shipment, final: FinalPrice) -> Text {
+  month = dates.show_month(shipment.terms.month)
+  "{month} fixed at {amounts.show_cents(final.average)} {show_premium(final.premium)}"
+}
+
+fn subject(shipment: Shipment) -> Text { " for shipment {shipment.terms.name.text}" }
+
 fn final_wording(shipment: Shipment, final: FinalPrice, is_named: Bool) -> Text {
   claim result.starts_with("{final.price} USD/MT")
 
-  subject = if is_named { " for shipment {shipment.terms.name.text}" } else { "" }
-  month = dates.show_month(shipment.terms.month)
+  named = if is_named { subject(shipment) } else { "" }
   factor = final.per_tonne.text().without_trailing_zeros()
-  "{amounts.show_dollars(final.price)}{subject} ({month} fixed at "
-    + "{amounts.show_cents(final.average)} {show_premium(final.premium)}, at {factor} bu/MT)"
+  "{amounts.show_dollars(final.price)}{named} ({basis(shipment, final)}, at {factor} bu/MT)"
 }
 
-// Whether a sheet's text has the wording that completes this shipment's price.
-pub fn states(text: Str, shipment: Shipment, final: FinalPrice) -> Bool {
-  [false, true].any(is_named => text.contains(final_wording(shipment, final, is_named)))
+const not_in_numbers = ascii_set_where(c => c is not '0'..='9' | '.' | ',')
+
+// Whether a clause gives this final price, either as a figure or by its basis. The basis still
+// agrees once the supplied factor has changed.
+fn states(clause: Str, shipment: Shipment, final: FinalPrice) -> Bool {
+  for named in ["", subject(shipment)] {
+    if clause.contains(" USD/MT{named} ({basis(shipment, final)},") { return true }
+  }
+
+  // In wording that was written for several shipments, a figure may be another's.
+  if clause.contains(" USD/MT for shipment ") and clause.contains(" bu/MT) and ") {
+    return clause.contains("{amounts.show_dollars(final.price)}{subject(shipment)}")
+  }
+
+  clause.split_in(not_in_numbers).any(word => {
+    amounts.read_number<Dollars>(word.trim_chars(ascii_set(".,"))) == final.price
+  })
+}
+
+// Whether no clause has this shipment's final price, or has provisional wording that will get it.
+pub fn lacks_price(sheet: Sheet, section: Section, shipment: Shipment, final: FinalPrice) -> Bool {
+  section.wording is none
+    and sheet.wording is none
+    and not (section.price_clauses + sheet.price_clauses).any(
+      clause => states(clause, shipment, final)
+    )
 }
 
 spec fn is_all_fixed(covered: [Shipment]) -> Bool {

@@ -151,6 +151,13 @@ pub fn scan(text: Str) -> Layout {
   layout
 }
 
+// Returns the words of each price clause among these fields, with one space between them.
+pub fn price_clauses(fields: [Field]) -> List<Text> {
+  fields
+    .filter(field => field.is_price_clause())
+    .map(field => unicode.words("{field.value} {field.further_lines.join(" ")}").join(" "))
+}
+
 // Whether the span is provisional wording in this field, and the field is a price clause.
 spec fn is_price_wording(text: Str, field: Field, span: Span) -> Bool {
   field.label == :price

@@ -4,7 +4,6 @@ import ./amounts { show_cents, show_dollars, show_tonnes }
 import ./book { Outcome }
 import ./dates
 import ./day { Plan, Position, Update }
-import ./filling
 import ./fixings { Fixing }
 import ./pricing
 import ./shipments { Shipment }
@@ -78,11 +77,7 @@ fn Report.add_update(edit self, update: Update) {
   @add("{printf.replace_control_chars(update.file.name)}:")
   for position in update.positions {
     @add("  shipment {position.shipment.terms.name.text}: {describe(position)}")
-
-    // The contract's own clause gets the price later, when its other shipments are fixed.
-    final = position.final else continue
-    if update.file.sheet.wording is none
-        and not filling.states(update.text, position.shipment, final) {
+    if position.lacks_price {
       @flag("    PRICE NOT WRITTEN: there's no [to be fixed] wording, so the clause is as it was")
     }
   }

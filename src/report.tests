@@ -144,6 +144,7 @@ test "each run flags just the fixed shipments that no clause prices" (
 test "a completed clause stays right if the factor changes, or its lines are wrapped" {
   start = each(
     "{contract}Shipment: A\n{terms}Price: [to be fixed]\n{by_hand}",
+    "{contract}Shipment: A\n{terms}Price: [to be fixed], less 2 USD/MT for shipment late\n{by_hand}",
     "{contract}Price: [to be fixed]\nShipment: A\n{terms}{by_hand}Shipment: B\n{terms}{by_hand}",
   )
   text = after_run(start, []).replace("fixed at", each("fixed at", "fixed\n  at"))

@@ -13,6 +13,7 @@ pub data Section {
   open: Field?,
   average: Field?,
   last_entry: Field?,
+  price_clauses: List<Text>,
   wording: Span?,
   indent: Text,
   end: Size,
@@ -36,11 +37,12 @@ spec fn Section.is_in(self, text: Str) -> Bool {
     and (if @wording is some(span) { is_provisional(text, span) } else { true })
 }
 
-// `wording` is the provisional wording that covers the whole contract.
+// `price_clauses` and their provisional `wording` are those that cover the whole contract.
 pub type Sheet {
   pub readonly text: Text,
   pub readonly contract: Name,
   pub readonly sections: List<Section>,
+  pub readonly price_clauses: List<Text>,
   pub readonly wording: Span?,
 }
   claim every section in @sections { section.shipment.terms.contract == @contract }
@@ -186,6 +188,7 @@ fn read_section(text: Str, block: Block, contract: Name, buyer: Name) -> Section
     open,
     average,
     last_entry: block.fields.last_where(field => field.label == :fixed),
+    price_clauses: layout.price_clauses(block.fields),
     wording: layout.provisional_wording(text, block.fields),
     indent: (block.fields.first_where(field => not field.is_nested) else block.heading).indent,
     end: block.end,
@@ -268,5 +271,11 @@ pub fn read(text: Str) -> Sheet {
     sections.push(section)
   }
 
-  Sheet { text, contract, sections, wording: layout.provisional_wording(text, outside) }
+  Sheet {
+    text,
+    contract,
+    sections,
+    price_clauses: layout.price_clauses(outside),
+    wording: layout.provisional_wording(text, outside),
+  }
 }
