@@ -185,6 +185,17 @@ test "the sheets that an interrupted run had saved are reported by the next" wit
   })
 }
 
+test "the remainder that an interrupted run left is reported by the next" with scenarios {
+  with_desk(() => {
+    remove_file("desk/b.txt")
+    expect run_command(today).exit_code == 1
+    write_file("desk/register.csv", text_of("register.csv").replace("entered", "pending"))
+    write_file("today.csv", fixings_header)
+    next = run_command(today)
+    expect next.exit_code == 1 and next.stdout.contains("36.078 MT  UNASSIGNED")
+  })
+}
+
 test "a lost line is refused, and is written again once its row is pending" with scenarios {
   with_desk(() => {
     expect run_command(today).exit_code == 0
