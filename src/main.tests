@@ -196,6 +196,21 @@ test "the remainder that an interrupted run left is reported by the next" with s
   })
 }
 
+test "whichever run finishes a fixing gives its whole report" with scenarios {
+  with_desk(() => {
+    write_file("today.csv", one_lot.replace("1 lot", each("1 lot", "2 lots")))
+    planned = run_command("{today} --dry-run")
+    _ = simulate(() => run_command(today))
+    if read_file("desk/register.csv")?.contains("pending") != true { return }
+
+    write_file("today.csv", fixings_header)
+    next = run_command(today)
+    expect next.exit_code == planned.exit_code
+    expect next.stdout.replace(" (already recorded)", "")
+      == planned.stdout.trim_suffix("This was a dry run, so nothing was saved.\n")
+  })
+}
+
 test "a lost line is refused, and is written again once its row is pending" with scenarios {
   with_desk(() => {
     expect run_command(today).exit_code == 0
