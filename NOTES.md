@@ -59,7 +59,8 @@ SPEC.md is a brief, so these were decided without the desk.
   is a blank average, but as an open tonnage it means 0 MT.
 - A `Fixed:` line that's written by hand counts, even if it's dated after the deadline. It reaches
   the register once a fixings file lists its id, so until then only its sheet remembers it.
-- A fixing that's given again is reported again, and its remainder still gives exit code 1.
+- A fixing that's given again is reported again, and its remainder still gives exit code 1. So is
+  one that a run finishes for an interrupted one. Otherwise a remainder is only in the register.
 - Subfolders, and files whose names begin with `.` or `~`, are ignored. A sheet that's a link is
   refused.
 - A second run on the same folder waits for the first. If a person saves a sheet that a run is

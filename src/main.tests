@@ -206,8 +206,10 @@ test "whichever run finishes a fixing gives its whole report" with scenarios {
     write_file("today.csv", fixings_header)
     next = run_command(today)
     expect next.exit_code == planned.exit_code
-    expect next.stdout.replace(" (already recorded)", "")
+    expect next.stdout
       == planned.stdout.trim_suffix("This was a dry run, so nothing was saved.\n")
+        .replace("F-1:", "F-1 (already recorded):")
+        .replace("nothing more is open against that month", "the rest has to be placed by hand")
   })
 }
 

@@ -83,10 +83,23 @@ fn Report.add_update(edit self, update: Update) {
   }
 }
 
+// The fixings that this run finishes for an interrupted one, and that the day's file doesn't list.
+fn left_over(plan: Plan) -> List<Outcome> {
+  listed = Set.of(plan.outcomes.map(outcome => outcome.record.fixing.id))
+  plan.book.records.filter_map((id, record) => {
+    if record.is_pending() and not listed.has(id) {
+      Outcome { record, was_recorded: true }
+    } else {
+      none
+    }
+  })
+}
+
 pub fn of(plan: Plan) -> Report {
   var report = Report {}
-  for outcome in plan.outcomes { report.add_fixing(outcome, plan.book.queue) }
-  if not plan.outcomes.is_empty() { report.add("") }
+  outcomes = left_over(plan) + plan.outcomes
+  for outcome in outcomes { report.add_fixing(outcome, plan.book.queue) }
+  if not outcomes.is_empty() { report.add("") }
   for update in plan.updates { report.add_update(update) }
   if plan.updates.is_empty() { report.add("No sheet needed changing.") }
   report
