@@ -76,6 +76,22 @@ test "a second run changes nothing, even if a sheet or the register has gone" wi
   })
 }
 
+test "a hand-written fixing isn't entered again once its sheet is filed away" with scenarios {
+  with_desk(() => {
+    line = "Fixed: F-1; 2027-01-07; 100 MT; Mar 2027; 1025.25 c/bu"
+    write_file("desk/a.txt", first_sheet.replace("Open tonnage: 100 MT", line))
+    write_file("today.csv", fixings_header)
+    expect run_command(today).exit_code == 0
+
+    remove_file("desk/a.txt")
+    write_file("today.csv", one_lot)
+    late = run_command(today)
+    expect text_of("b.txt") == second_sheet
+    expect late.exit_code == 1 and late.stdout.starts_with("F-1 (already recorded)")
+    expect late.stdout.contains("100.000 MT  S-1 shipment A\n       36.078 MT  UNASSIGNED")
+  })
+}
+
 test "a remainder isn't placed later, but a fixing that found no shipment is" with scenarios {
   with_desk(() => {
     remove_file("desk/b.txt")
