@@ -183,6 +183,13 @@ pub fn plan(files: [SheetFile], register: [Record], given: [Fixing], per_tonne: 
     }
   }
 
+  // It has every fixing that's on a sheet, so any sheet can be filed away.
+  claim if succeeds {
+    every shipment in result.book.queue {
+      every entry in shipment.entries { result.book.records.has(entry.id) }
+    }
+  }
+
   // It gains no id but the day's, so a later fixing can't be taken for a recorded one.
   claim if succeeds {
     every id, _ in result.book.records {
