@@ -16,9 +16,6 @@ SPEC.md is a brief, so these were decided without the desk.
   kilogram, and nothing is rounded when it's divided.
 - **May a later run place the rest of a partly assigned fixing?** No, since that would enter it
   again. A fixing of which nothing was assigned isn't recorded, so it can be given again.
-- **Should a hand-written fixing that no fixings file has listed outlast its sheet?** Today it
-  doesn't, which is an exception to rule 5: a `Fixed:` line doesn't give the whole fixing's size,
-  which the register needs. So list it in a fixings file before its sheet is filed away.
 
 ## Rules that must always hold
 1. No shipment is fixed beyond its quantity.
@@ -57,8 +54,8 @@ SPEC.md is a brief, so these were decided without the desk.
   `; date; tonnes; month; price` on a line that isn't labelled `Fixed:`.
 - A figure is blank if it's empty or just `-`, `_` or `.`, with nothing indented under it. `none`
   is a blank average, but as an open tonnage it means 0 MT.
-- A `Fixed:` line that's written by hand counts, even if it's dated after the deadline. It reaches
-  the register once a fixings file lists its id, so until then only its sheet remembers it.
+- A `Fixed:` line that's written by hand counts, even if it's dated after the deadline. Until a
+  fixings file lists its id, the register has it as `unlisted`, and follows any correction to it.
 - A fixing that's given again is reported again, and its remainder still gives exit code 1. So is
   one that a run finishes for an interrupted one. Otherwise a remainder is only in the register.
 - Subfolders, and files whose names begin with `.` or `~`, are ignored. A sheet that's a link is

@@ -4,7 +4,7 @@ import ./apportion { is_by_deadline, is_given, may_take, shares }
 import ./fixings { Fixing }
 import ./problem { Problem }
 import ./reconcile { has_distinct_ids, is_in_place, is_restored, keeps, reconcile }
-import ./records { Record, parts_among, parts_on }
+import ./records { Record, line_on, parts_among, parts_on }
 import ./shipments { Entry, Shipment, entry_for, has_distinct_places }
 
 pub type Book { pub readonly queue: List<Shipment>, pub readonly records: Map<Text, Record> }
@@ -67,7 +67,7 @@ fn entered_by_hand(queue: [Shipment], fixing: Fixing) -> Record {
   var record = Record(fixing)
   for shipment in queue {
     for entry in shipment.entries {
-      if entry.id == fixing.id { record.adopt(shipment.terms, entry) }
+      if entry.id == fixing.id { record.adopt(line_on(shipment.terms, entry)) }
     }
   }
 

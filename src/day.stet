@@ -7,9 +7,11 @@ import ./fixings { Fixing }
 import ./pricing { FinalPrice }
 import ./problem { Problem }
 import ./reconcile { has_distinct_ids, is_in_place, is_owed, is_restored, keeps }
-import ./records { Record }
+import ./records { Line, line_on }
+import ./register { Register }
 import ./sheets { Sheet }
 import ./shipments { Entry, Shipment, Terms, entry_for, has_distinct_places }
+import ./unlisted { is_filed_away }
 
 pub data SheetFile { name: Text, sheet: Sheet }
 
@@ -19,7 +21,7 @@ pub data Position { shipment: Shipment, final: FinalPrice?, lacks_price: Bool }
 
 pub data Update { file: SheetFile, text: Text, positions: List<Position> }
 
-pub data Plan { book: Book, outcomes: List<Outcome>, updates: List<Update> }
+pub data Plan { book: Book, unlisted: List<Line>, outcomes: List<Outcome>, updates: List<Update> }
 
 spec fn on_sheets(files: [SheetFile]) -> [Shipment] {
   files.flat_map(file => file.sheet.sections.map(section => section.shipment))
@@ -120,8 +122,11 @@ fn updates(files: [SheetFile], book: Book, per_tonne: Bushels) -> List<Update> {
 }
 
 // Whether a fixing's id was in the register or on a sheet when the run began.
-spec fn is_known(files: [SheetFile], register: [Record], id: Text) -> Bool {
-  (any record in register { record.fixing.id == id })
+spec fn is_known(files: [SheetFile], register: Register, id: Text) -> Bool {
+  (any record in register.records { record.fixing.id == id })
+    or (any line in register.unlisted {
+      line.entry.id == id and is_filed_away(line, on_sheets(files))
+    })
     or any shipment in on_sheets(files) { has_id(shipment, id) }
 }
 
@@ -129,7 +134,7 @@ spec fn is_known(files: [SheetFile], register: [Record], id: Text) -> Bool {
 // time.
 spec fn is_new(
   files: [SheetFile],
-  register: [Record],
+  register: Register,
   given: [Fixing],
   terms: Terms,
   entry: Entry,
@@ -139,8 +144,8 @@ spec fn is_new(
   }
 }
 
-pub fn plan(files: [SheetFile], register: [Record], given: [Fixing], per_tonne: Bushels) -> Plan {
-  proved require has_distinct_ids(register) and given.all_distinct(fixing => fixing.id)
+pub fn plan(files: [SheetFile], register: Register, given: [Fixing], per_tonne: Bushels) -> Plan {
+  proved require has_distinct_ids(register.records) and given.all_distinct(fixing => fixing.id)
 
   // The book has just the sheets' shipments, with their terms and the lines that they had.
   claim if succeeds { result.book.queue.size == on_sheets(files).size }
@@ -165,7 +170,7 @@ pub fn plan(files: [SheetFile], register: [Record], given: [Fixing], per_tonne: 
       any was in on_sheets(files) {
         was.grew_into(now) and every entry in now.entries {
           was.entries.has(entry)
-            or is_owed(register, now.terms, entry)
+            or is_owed(register.records, now.terms, entry)
             or is_new(files, register, given, now.terms, entry)
         }
       }
@@ -174,11 +179,11 @@ pub fn plan(files: [SheetFile], register: [Record], given: [Fixing], per_tonne: 
 
   // The register forgets nothing, and each of its parts is on its shipment or has been filed away.
   claim if succeeds {
-    every record in register { keeps(result.book.records, record) }
+    every record in register.records { keeps(result.book.records, record) }
   }
 
   claim if succeeds {
-    every record in register {
+    every record in register.records {
       every part in record.parts { is_in_place(result.book.queue, record.fixing, part) }
     }
   }
@@ -186,7 +191,17 @@ pub fn plan(files: [SheetFile], register: [Record], given: [Fixing], per_tonne: 
   // It has every fixing that's on a sheet, so any sheet can be filed away.
   claim if succeeds {
     every shipment in result.book.queue {
-      every entry in shipment.entries { result.book.records.has(entry.id) }
+      every entry in shipment.entries {
+        result.book.records.has(entry.id) or result.unlisted.has(line_on(shipment.terms, entry))
+      }
+    }
+  }
+
+  claim if succeeds {
+    every line in register.unlisted {
+      if is_filed_away(line, on_sheets(files)) {
+        result.book.records.has(line.entry.id) or result.unlisted.has(line)
+      }
     }
   }
 
@@ -208,10 +223,20 @@ pub fn plan(files: [SheetFile], register: [Record], given: [Fixing], per_tonne: 
     every file in files { is_seen_to(file, result.updates, result.book, per_tonne) }
   }
 
-  var book = Book(all_shipments(files), register)
+  all = all_shipments(files)
+  filed = unlisted.filed_away(register.unlisted, all)
+  var book = Book(all, unlisted.recall(register.records, filed, given))
   spec opened = book
-  prove every id: Text { is_recorded(opened, id) == is_known(files, register, id) }
+  prove every fixing in given {
+    is_recorded(opened, fixing.id) == is_known(files, register, fixing.id)
+  }
+
   outcomes = book.enter_all(given)
   prove every i, was in opened.queue { was.grew_into(book.queue[i]) }
-  Plan { updates: updates(files, book, per_tonne), book, outcomes }
+  Plan {
+    updates: updates(files, book, per_tonne),
+    unlisted: unlisted.remaining(filed, book),
+    book,
+    outcomes,
+  }
 }

@@ -1,7 +1,6 @@
 // Compares several days' runs, from text to text, with a model that's written from the spec. The
 // model places one tonne at a time, and writes each sheet afresh.
 import ./factors
-import ./register
 import ./samples { fixings_header }
 
 type Small = Int where 1 <= it <= 3
@@ -91,7 +90,7 @@ fn trade_row(number: Int, trade: Trade) -> Text {
 test "several days' runs match the model" (cargoes: List<Cargo>, days: List<List<Trade>>) {
   units = factors.read("unit,bushels\nMT,40\n")
   var model = cargoes.first_items(12).map(cargo => Filled { cargo }), trades = List<Trade>()
-  var texts = model_sheets(model, trades), register_text = register.write([])
+  var texts = model_sheets(model, trades), register_text = register.write([], [])
 
   // Each day's file repeats all the earlier fixings.
   for new_trades in days.first_items(4) {
@@ -109,7 +108,8 @@ test "several days' runs match the model" (cargoes: List<Cargo>, days: List<List
       texts[update.file.name.to_int() else panic("it's a number")] = update.text
     }
 
-    register_text = register.write(made.book.records.values().map(record => record.settled()))
+    register_text =
+      register.write(made.book.records.values().map(record => record.settled()), made.unlisted)
 
     expect texts == model_sheets(model, trades)
     expect made.outcomes.map(done => "{done.record.fixing.id}={done.record.unassigned}")

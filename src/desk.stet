@@ -4,8 +4,8 @@ import io
 import ./day { Plan, SheetFile, Update }
 import ./problem { Problem }
 import ./reconcile { has_distinct_ids }
-import ./records { Record }
-import ./register
+import ./records { Line, Record }
+import ./register { Register }
 import ./sheets
 
 const register_name = "register.csv"
@@ -13,10 +13,10 @@ const register_name = "register.csv"
 // `register_text` is none until a first fixing has been recorded.
 pub type Desk {
   pub readonly files: List<SheetFile>,
-  pub readonly records: List<Record>,
+  pub readonly register: Register,
   register_text: Text?,
 }
-  claim has_distinct_ids(@records)
+  claim has_distinct_ids(@register.records)
 
 // Editors keep their own working files under names that begin with . or ~.
 fn is_sheet(entry: io.Entry) -> Bool {
@@ -77,7 +77,7 @@ pub fn read(folder: Path) -> Desk {
   // The register counts as empty only if there's no such file.
   claim if succeeds {
     if result.register_text is some(text) {
-      last io.read_text returned text and last register.read(text) returned result.records
+      last io.read_text returned text and last register.read(text) returned result.register
     } else {
       io.read_text failed io.Error { reason: :missing, .. }
     }
@@ -87,12 +87,12 @@ pub fn read(folder: Path) -> Desk {
 
   files = read_sheets(folder)
   text = io.read_text("{folder}/{register_name}") catch io.Error { reason: :missing, .. } {
-    return Desk { files, records: [], register_text: none }
+    return Desk { files, register: Register {}, register_text: none }
   }
 
   Desk {
     files,
-    records: register.read(text) catch e { fail e.at(register_name) },
+    register: register.read(text) catch e { fail e.at(register_name) },
     register_text: text,
   }
 }
@@ -103,14 +103,14 @@ fn replace(folder: Path, name: Str, was: Text?, now: Str) {
   snapshot.replace_if_unchanged("{folder}/{name}", now)
 }
 
-fn save_register(folder: Path, edit saved: Text?, all: [Record]) {
+fn save_register(folder: Path, edit saved: Text?, all: [Record], unlisted: [Line]) {
   claim if succeeds {
-    any register.write(listed) returned text {
-      listed == all and replace(name: register_name, now: text) returned _
+    any register.write(listed, lines) returned text {
+      listed == all and lines == unlisted and replace(name: register_name, now: text) returned _
     }
   }
 
-  text = register.write(all)
+  text = register.write(all, unlisted)
   replace(folder, register_name, saved, text)
   saved = text
 }
@@ -140,6 +140,7 @@ pub fn save(folder: Path, desk: Desk, plan: Plan) {
   }
 
   // The register always gets every record, and calls none entered until all the sheets are saved.
+  claim before save_register(_, _, _, unlisted) { unlisted == plan.unlisted }
   claim before save_register(_, _, all) {
     all == planned
       or (all == settled and every update in plan.updates { save_sheet(_, update) returned _ })
@@ -150,18 +151,19 @@ pub fn save(folder: Path, desk: Desk, plan: Plan) {
   }
 
   claim if succeeds {
-    planned == desk.records or last save_register(all: settled) returned _
+    (planned == desk.register.records and plan.unlisted == desk.register.unlisted)
+      or last save_register(all: settled) returned _
   }
 
   var saved = desk.register_text
   all = plan.book.records.values()
   has_pending = all.any(record => record.is_pending())
-  if has_pending { save_register(folder, edit saved, all) }
+  if has_pending { save_register(folder, edit saved, all, plan.unlisted) }
 
   for update in plan.updates { save_sheet(folder, update) }
 
-  if has_pending or all != desk.records {
-    save_register(folder, edit saved, all.map(record => record.settled()))
+  if has_pending or all != desk.register.records or plan.unlisted != desk.register.unlisted {
+    save_register(folder, edit saved, all.map(record => record.settled()), plan.unlisted)
   } else {
     // An earlier run may have stopped after its last rename, but before that was made durable.
     io.sync(folder)

@@ -39,7 +39,7 @@ fn plan_day(options: Options, found: Desk) -> Plan {
     fail e.at("{options.fixings}")
   }
 
-  day.plan(found.files, found.records, given, units.per_tonne)
+  day.plan(found.files, found.register, given, units.per_tonne)
 }
 
 fn run(options: Options) -> Exit {
@@ -52,7 +52,7 @@ fn run(options: Options) -> Exit {
   claim before day.plan(files, register, given, per_tonne) {
     last desk.read returned found
       and files == found.files
-      and register == found.records
+      and register == found.register
       and last factors.read returned units
       and per_tonne == units.per_tonne
       and last fixings.read(_, units) returned given

@@ -92,6 +92,34 @@ test "a hand-written fixing isn't entered again once its sheet is filed away" wi
   })
 }
 
+test "an unlisted line can be corrected, and its sheet can come and go" with scenarios {
+  with_desk(() => {
+    line = "Fixed: F-1; 2027-01-07; 100 MT; Mar 2027; 1025.25 c/bu"
+    write_file("today.csv", fixings_header)
+    for typed in [line.replace("F-1", "F-7"), line.replace("100 MT", "10 MT"), line] {
+      write_file("desk/a.txt", first_sheet.replace("Open tonnage: 100 MT", typed))
+      expect run_command(today).exit_code == 0
+    }
+
+    (sheet, register) = (text_of("a.txt"), text_of("register.csv"))
+    expect register.lines().size == 2 and register.ends_with(",S-1,A,100.000 MT,unlisted\n")
+    remove_file("desk/a.txt")
+    expect run_command(today).exit_code == 0
+    write_file("today.csv", one_lot.replace("1025.25", "1000"))
+    expect run_command(today).exit_code == 2 and text_of("register.csv") == register
+
+    // The rest of the fixing is on a sheet that's still in the folder.
+    rest = line.replace("100 MT", "36.078 MT")
+    write_file("desk/b.txt", second_sheet.replace("Open tonnage: 100 MT", rest))
+    write_file("today.csv", one_lot)
+    if each(true, false) { expect run_command(today).exit_code == 0 }
+    write_file("desk/a.txt", sheet)
+    expect run_command(today).exit_code == 0
+    expect text_of("register.csv").count(",entered\n") == 2
+    expect text_of("register.csv").lines().size == 3
+  })
+}
+
 test "a remainder isn't placed later, but a fixing that found no shipment is" with scenarios {
   with_desk(() => {
     remove_file("desk/b.txt")

@@ -1,7 +1,7 @@
 // Compares the register with the sheets, which people edit between runs.
 import ./fixings { Fixing }
 import ./problem { Problem }
-import ./records { Part, Record }
+import ./records { Part, Record, line_on }
 import ./sheets
 import ./shipments { Entry, Shipment, Terms, entry_for }
 
@@ -147,7 +147,9 @@ fn with_placed_parts(all: [Shipment], register: [Record]) -> Map<Text, Record> {
     place = shipment.terms.place()
     for entry in shipment.entries {
       edit record = by_id.get(entry.id) else continue
-      if not record.parts.any(part => part.place() == place) { record.adopt(shipment.terms, entry) }
+      if not record.parts.any(part => part.place() == place) {
+        record.adopt(line_on(shipment.terms, entry))
+      }
     }
   }
 

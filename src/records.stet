@@ -34,6 +34,17 @@ pub fn Part.place(self) -> (Text, Text) { (@contract.key, @shipment.key) }
 
 pub fn Part.title(self) -> Text { "{@contract.text} shipment {@shipment.text}" }
 
+// A "Fixed:" line, with what its sheet says of it.
+pub data Line { contract: Name, shipment: Name, buyer: Name, entry: Entry }
+
+pub fn line_on(terms: Terms, entry: Entry) -> Line {
+  Line { contract: terms.contract, shipment: terms.name, buyer: terms.buyer, entry }
+}
+
+pub fn Line.part(self) -> Part {
+  Part { contract: @contract, shipment: @shipment, tonnes: @entry.tonnes, is_pending: false }
+}
+
 pub type Record {
   pub readonly fixing: Fixing,
   pub readonly parts: List<Part>,
@@ -56,29 +67,29 @@ pub fn Record.add(edit self, part: Part) {
   @unassigned -= part.tonnes
 }
 
-// Counts an entry that the desk wrote by hand as one of the fixing's parts.
-pub fn Record.adopt(edit self, terms: Terms, entry: Entry) {
+// Counts a line that the desk wrote by hand as one of the fixing's parts.
+pub fn Record.adopt(edit self, line: Line) {
   claim @fixing == old @fixing
-  claim @parts
-    == if succeeds { old @parts + [part_for(terms, entry.tonnes, false)] } else { old @parts }
+  claim @parts == if succeeds { old @parts + [line.part()] } else { old @parts }
 
   // A line counts if it's for the same trade and there's enough left of it, and not otherwise.
   claim succeeds
-    == ((entry.id, entry.date, entry.month, entry.price)
+    == ((line.entry.id, line.entry.date, line.entry.month, line.entry.price)
         == (@fixing.id, @fixing.date, @fixing.month, @fixing.price)
-      and terms.buyer.key == @fixing.buyer.key
-      and entry.tonnes <= old @unassigned)
+      and line.buyer.key == @fixing.buyer.key
+      and line.entry.tonnes <= old @unassigned)
 
-  line = "{entry.id} on {terms.title()}"
-  if entry != entry_for(@fixing, entry.tonnes) or terms.buyer.key != @fixing.buyer.key {
-    fail Problem { message: "{line} differs from that fixing in its buyer, date, month or price" }
+  part = line.part()
+  title = "{line.entry.id} on {part.title()}"
+  if line.entry != entry_for(@fixing, part.tonnes) or line.buyer.key != @fixing.buyer.key {
+    fail Problem { message: "{title} differs from that fixing in its buyer, date, month or price" }
   }
 
-  if entry.tonnes > @unassigned {
-    fail Problem { message: "{line} makes the fixing's parts come to more than the fixing" }
+  if part.tonnes > @unassigned {
+    fail Problem { message: "{title} makes the fixing's parts come to more than the fixing" }
   }
 
-  @add(part_for(terms, entry.tonnes, is_pending: false))
+  @add(part)
 }
 
 pub fn Record.is_pending(self) -> Bool {

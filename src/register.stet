@@ -2,14 +2,19 @@
 // It outlasts the sheets, so a fixing is still known after its contract has been filed away.
 import csv
 import ./amounts
+import ./dates
 import ./fixings
 import ./names
 import ./problem { Problem, expected }
 import ./reconcile { has_distinct_ids }
-import ./records { Part, Record }
+import ./records { Line, Part, Record }
 import ./rows { Row }
+import ./shipments { Entry }
 
-type Status = entered | pending | unassigned
+// `unlisted` has the hand-written lines whose fixings have no record yet.
+pub data Register { records: List<Record> = [], unlisted: List<Line> = [] }
+
+type Status = entered | pending | unassigned | unlisted
 
 const columns: [Str] = [
   "id", "date", "buyer", "month", "quantity", "price", "tonnes", "contract", "shipment", "part",
@@ -38,13 +43,32 @@ fn cells(record: Record, part: Part?) -> List<Text> {
   ]
 }
 
-pub fn write(all: [Record]) -> Text {
+fn unlisted_cells(line: Line) -> List<Text> {
+  entry = line.entry
+  [
+    entry.id,
+    "{entry.date}",
+    line.buyer.text,
+    "{entry.month}",
+    "",
+    amounts.show_cents(entry.price),
+    "",
+    line.contract.text,
+    line.shipment.text,
+    "{entry.tonnes} MT",
+    Status.unlisted.name,
+  ]
+}
+
+pub fn write(all: [Record], unlisted: [Line]) -> Text {
   var out = csv.Writer.for_programs(',', line_ending: :lf)
   out.write_row(columns.map(name => Text(name)))
   for record in all {
     for part in record.parts { out.write_row(cells(record, part)) }
     if record.unassigned > 0 { out.write_row(cells(record, none)) }
   }
+
+  for line in unlisted { out.write_row(unlisted_cells(line)) }
 
   out.take_text()
 }
@@ -60,7 +84,7 @@ fn add_row(edit drafts: Map<Text, Draft>, row: Row) {
   fixing = fixings.from_row(row, amounts.read_tonnes(row.cell("tonnes")))
   tonnes = amounts.read_quantity(row.cell("part"))
   status = Status.from_name(row.cell("status"))
-    else fail expected("entered, pending or unassigned", row.cell("status"))
+    else fail expected("entered, pending, unassigned or unlisted", row.cell("status"))
 
   edit draft = drafts.get_or_insert(fixing.id, Draft { record: Record(fixing) })
   if draft.record.fixing != fixing { fail Problem { message: "the rows of {fixing.id} disagree" } }
@@ -86,8 +110,53 @@ fn add_row(edit drafts: Map<Text, Draft>, row: Row) {
 
 fn unbalanced(id: Str) -> Problem { Problem { message: "the parts of {id} don't add up to it" } }
 
-pub fn read(text: Str) -> List<Record> {
-  claim if succeeds { has_distinct_ids(result) }
+fn is_unlisted(row: Row) -> Bool { row.cell("status") == Status.unlisted.name }
+
+fn read_line(row: Row) -> Line {
+  claim if succeeds { result.entry.id == row.cell("id").upper_ascii() }
+
+  Line {
+    contract: names.read(row.cell("contract"), "a contract"),
+    shipment: names.read(row.cell("shipment"), "a shipment"),
+    buyer: names.read(row.cell("buyer"), "a buyer's name"),
+    entry: Entry {
+      id: fixings.read_id(row.cell("id")),
+      date: dates.read_date(row.cell("date")),
+      month: dates.read_month(row.cell("month")),
+      tonnes: amounts.read_quantity(row.cell("part")),
+      price: amounts.read_price(row.cell("price")),
+    },
+  }
+}
+
+fn unlisted_from_rows(listed: [Row], all: [Record]) -> List<Line> {
+  claim if succeeds {
+    every row in listed {
+      any line in result { line.entry.id == row.cell("id").upper_ascii() }
+    }
+  }
+
+  recorded = Set.of(all.map(record => record.fixing.id))
+  var lines = List<Line>(), seen = Set<(Text, (Text, Text))>()
+  for row in listed {
+    line = read_line(row) catch e { fail e.at_line(row.line) }
+    if recorded.has(line.entry.id) or not seen.add((line.entry.id, line.part().place())) {
+      fail Problem { message: "the rows of {line.entry.id} disagree" }.at_line(row.line)
+    }
+
+    lines.push(line)
+  }
+
+  lines
+}
+
+pub spec fn Register.has(self, id: Text) -> Bool {
+  (any record in @records { record.fixing.id == id })
+    or any line in @unlisted { line.entry.id == id }
+}
+
+pub fn read(text: Str) -> Register {
+  claim if succeeds { has_distinct_ids(result.records) }
   claim if succeeds {
     last rows.read(text, _) returned listed and last from_rows(listed) returned result
   }
@@ -95,11 +164,22 @@ pub fn read(text: Str) -> List<Record> {
   from_rows(rows.read(text, columns))
 }
 
+fn from_rows(listed: [Row]) -> Register {
+  // Every id that a row has is remembered.
+  claim if succeeds { has_distinct_ids(result.records) }
+  claim if succeeds {
+    every row in listed { result.has(row.cell("id").upper_ascii()) }
+  }
+
+  all = records_from_rows(listed.filter(row => not is_unlisted(row)))
+  Register { unlisted: unlisted_from_rows(listed.filter(is_unlisted), all), records: all }
+}
+
 spec fn is_keyed_by_id(drafts: Map<Text, Draft>) -> Bool {
   every id, draft in drafts { draft.record.fixing.id == id }
 }
 
-fn from_rows(listed: [Row]) -> List<Record> {
+fn records_from_rows(listed: [Row]) -> List<Record> {
   // Every id that a row has gets one record.
   claim if succeeds { has_distinct_ids(result) }
   claim if succeeds {

@@ -15,18 +15,19 @@ fn refusal(original: Str, changed: Str) -> Text {
 }
 
 test "a register is read, and written again the same" {
-  [record] = read(saved) else panic("there's one fixing")
+  [record] = read(saved).records else panic("there's one fixing")
   expect record.parts.map(part => part.is_pending) == [false, true] and record.unassigned == 6.078
-  expect write([record]) == saved
-  expect write([record.settled()]) == saved.replace("pending", "entered")
-  expect read(write([])).is_empty()
+  expect write([record], []) == saved
+  expect write([record.settled()], []) == saved.replace("pending", "entered")
+  expect read(write([], [])) == Register {}
 }
 
 test "any name that a sheet may have reads back the same" (typed: Text) {
   name = names.read(typed, "a name") catch _ { return }
   var record = Record(fixings.Fixing { ..samples.fixing("F-1", 5), buyer: name })
   record.add(Part { contract: name, shipment: name, tonnes: 2, is_pending: false })
-  expect read(write([record])) == [record]
+  line = Line { contract: name, shipment: name, buyer: name, entry: samples.entry("F-2", 3) }
+  expect read(write([record], [line])) == Register { records: [record], unlisted: [line] }
 }
 
 // A fixing, and the parts to take from it as far as it goes.
@@ -47,12 +48,12 @@ test "any register reads back the same" (divisions: List<Division>) {
     all.push(record)
   }
 
-  expect read(write(all)) == all
+  expect read(write(all, [])) == Register { records: all }
 }
 
 test "a remainder of one kilogram has its row" {
   text = saved.replace("30.000", "36.077").replace(",6.078", ",0.001")
-  expect write(read(text)) == text
+  expect write(read(text).records, []) == text
 }
 
 test "a register that doesn't hold together is refused" {
@@ -60,6 +61,27 @@ test "a register that doesn't hold together is refused" {
   expect refusal("30.000", "37.000") == "line 3: the parts of F-1 don't add up to it"
   expect refusal("S-2", "s-1") == "line 3: F-1 has two rows for s-1 shipment A"
   expect refusal("136.078 MT,S-2", "137 MT,S-2") == "line 3: the rows of F-1 disagree"
-  expect refusal("pending", "done").starts_with("line 3: expected entered, pending or unassigned")
+  expect refusal("pending", "done")
+    .starts_with("line 3: expected entered, pending, unassigned or unlisted")
   expect read("") fails Problem { .. }
+}
+
+const unlisted_row = "F-2,2027-01-06,Mills,2027-03,,1000 c/bu,,S-3,A,40.000 MT,unlisted\n"
+
+test "a hand-written line has a row without the fixing's size" {
+  found = read(saved + unlisted_row)
+  expect found.unlisted.size == 1 and write(found.records, found.unlisted) == saved + unlisted_row
+}
+
+test "an unlisted row is refused if it's repeated, or its fixing has a record" {
+  id = each("F-1", "F-2")
+  expect read(saved + unlisted_row + unlisted_row.replace("F-2", id)) fails Problem {
+    message: "line 6: the rows of {id} disagree",
+  }
+}
+
+test "any hand-written line reads back the same" (entry: Entry) {
+  if entry.tonnes == 0 { return }
+  line = records.line_on(samples.terms("S-1", 1), Entry { ..entry, id: "F-1" })
+  expect read(write([], [line])) == Register { unlisted: [line] }
 }

@@ -1,12 +1,13 @@
 import ./day { SheetFile }
 import ./problem { Problem }
+import ./register { Register }
 import ./samples { fixing }
 import ./sheets
 
 fn file(name: Str, text: Str) -> SheetFile { SheetFile { name, sheet: sheets.read(text) } }
 
 fn report(text: Str, given: [Fixing]) -> Report {
-  of(day.plan([file("a.txt", text)], [], given, 36.7437))
+  of(day.plan([file("a.txt", text)], Register {}, given, 36.7437))
 }
 
 test "the report shows where each fixing went, and how each changed sheet stands" {
@@ -67,7 +68,7 @@ test "a final price that waits for the contract's own clause needs no attention"
 test "two sheets for one contract are refused" {
   expect day.plan(
     [file("a.txt", samples.sheet), file("b.txt", samples.sheet)],
-    [],
+    Register {},
     [],
     36.7437,
   ) fails Problem { message: "b.txt: contract S-1 is also in a.txt" }
@@ -80,7 +81,7 @@ const not_written = "fully fixed at 407.95 USD/MT, average 1025.25 c/bu\n    PRI
 
 // The sheet as a run leaves it.
 fn after_run(text: Str, given: [Fixing]) -> Text {
-  day.plan([file("a.txt", text)], [], given, 36.7437).updates.first()?.text else text
+  day.plan([file("a.txt", text)], Register {}, given, 36.7437).updates.first()?.text else text
 }
 
 test "one shipment's completed clause doesn't stand in for another's at the same price" {
@@ -148,7 +149,7 @@ test "a completed clause stays right if the factor changes, or its lines are wra
     "{contract}Price: [to be fixed]\nShipment: A\n{terms}{by_hand}Shipment: B\n{terms}{by_hand}",
   )
   text = after_run(start, []).replace("fixed at", each("fixed at", "fixed\n  at"))
-  expect of(day.plan([file("a.txt", text)], [], [], 36.744))
+  expect of(day.plan([file("a.txt", text)], Register {}, [], 36.744))
     == Report { text: "No sheet needed changing.\n" }
 }
 

@@ -1,0 +1,83 @@
+// Lines that the desk wrote by hand, for fixings that no fixings file has listed yet. A line
+// doesn't give the whole fixing's size, so it can't make a record. The register keeps the line
+// until then.
+import ./book { Book }
+import ./fixings { Fixing }
+import ./reconcile { has_distinct_ids }
+import ./records { Line, Record, line_on }
+import ./shipments { Shipment }
+
+pub spec fn is_filed_away(line: Line, all: [Shipment]) -> Bool {
+  every shipment in all { shipment.terms.contract.key != line.contract.key }
+}
+
+// While a sheet is in the folder, its own lines are the ones that count, so the desk can correct
+// them.
+pub fn filed_away(lines: [Line], all: [Shipment]) -> List<Line> {
+  claim every line in result { lines.has(line) and is_filed_away(line, all) }
+  claim every line in lines { result.has(line) or not is_filed_away(line, all) }
+
+  contracts = Set.of(all.map(shipment => shipment.terms.contract.key))
+  lines.filter(line => not contracts.has(line.contract.key))
+}
+
+fn record_of(fixing: Fixing, filed: [Line]) -> Record {
+  claim if succeeds {
+    result.fixing == fixing and every part in result.parts { not part.is_pending }
+  }
+
+  var record = Record(fixing)
+  for line in filed {
+    if line.entry.id == fixing.id { record.adopt(line) }
+  }
+
+  record
+}
+
+// Returns the register's records, and one more for each given fixing that has filed lines.
+pub fn recall(register: [Record], filed: [Line], given: [Fixing]) -> List<Record> {
+  proved require has_distinct_ids(register)
+  claim if succeeds {
+    has_distinct_ids(result) and every record in register { result.has(record) }
+  }
+
+  claim if succeeds {
+    every fixing in given {
+      every line in filed {
+        line.entry.id != fixing.id or any record in result { record.fixing.id == fixing.id }
+      }
+    }
+  }
+
+  claim if succeeds {
+    every record in result {
+      register.has(record)
+        or ((any line in filed { line.entry.id == record.fixing.id })
+          and every part in record.parts { not part.is_pending })
+    }
+  }
+
+  ids = Set.of(filed.map(line => line.entry.id))
+  var all = copy register
+  for fixing in given {
+    if ids.has(fixing.id) and not all.any(record => record.fixing.id == fixing.id) {
+      all.push(record_of(fixing, filed))
+    }
+  }
+
+  all
+}
+
+// Returns the lines, filed away or on the book's shipments, whose fixings have no record.
+pub fn remaining(filed: [Line], book: Book) -> List<Line> {
+  claim every line in filed { book.records.has(line.entry.id) or result.has(line) }
+  claim every shipment in book.queue {
+    every entry in shipment.entries {
+      book.records.has(entry.id) or result.has(line_on(shipment.terms, entry))
+    }
+  }
+
+  current =
+    book.queue.flat_map(shipment => shipment.entries.map(entry => line_on(shipment.terms, entry)))
+  (filed + current).filter(line => not book.records.has(line.entry.id))
+}
