@@ -27,11 +27,14 @@ printf '%s\n' unit,bushels MT,36.7437 lot,5000 > factors.csv
 printf '%s\n' id,date,buyer,month,quantity,price \
   'F-1,2027-01-07,Mills,Mar 2027,1 lot,1025.25 c/bu' > today.csv
 
+umask 002
 expect_exit 1 "$PROGRAM" desk today.csv --factors factors.csv
 expect_text out '36.078 MT  UNASSIGNED'
 expect_text desk/a.txt 'Price: 407.95 USD/MT'
 ls -l desk/a.txt > mode
 expect_text mode -rw-r-----
+ls -l desk/register.csv > mode
+expect_text mode -rw-rw-r--
 [ "$(ls -A desk | tr '\n' ' ')" = 'a.txt register.csv ' ]
 
 # A link could bring one sheet in twice, and couldn't be saved through.
