@@ -100,7 +100,9 @@ pub fn read(folder: Path) -> Desk {
 // Fails if someone has edited the file since it was read, so that their edit isn't lost.
 fn replace(folder: Path, name: Str, was: Text?, now: Str) {
   snapshot = Snapshot { bytes: was.map(text => copy text.bytes) }
-  snapshot.replace_if_unchanged("{folder}/{name}", now)
+
+  // Without a mode, a new register would be closed to the rest of the desk.
+  snapshot.replace_if_unchanged("{folder}/{name}", now, mode: 0o666)
 }
 
 fn save_register(folder: Path, edit saved: Text?, all: [Record], unlisted: [Line]) {
