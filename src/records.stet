@@ -38,6 +38,11 @@ pub fn Part.title(self) -> Text { "{@contract.text} shipment {@shipment.text}" }
 pub data Line { contract: Name, shipment: Name, buyer: Name, entry: Entry }
 
 pub fn line_on(terms: Terms, entry: Entry) -> Line {
+  // Other claims name this function, so it has one of its own.
+  claim result.part().place() == terms.place()
+    and result.buyer == terms.buyer
+    and result.entry == entry
+
   Line { contract: terms.contract, shipment: terms.name, buyer: terms.buyer, entry }
 }
 

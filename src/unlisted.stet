@@ -26,6 +26,11 @@ fn record_of(fixing: Fixing, filed: [Line]) -> Record {
     result.fixing == fixing and every part in result.parts { not part.is_pending }
   }
 
+  // Each of its lines is counted, and no other.
+  claim if succeeds {
+    result.parts == filed.filter(line => line.entry.id == fixing.id).map(line => line.part())
+  }
+
   var record = Record(fixing)
   for line in filed {
     if line.entry.id == fixing.id { record.adopt(line) }
