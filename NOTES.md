@@ -16,6 +16,15 @@ SPEC.md is a brief, so these were decided without the desk.
   kilogram, and nothing is rounded when it's divided.
 - **May a later run place the rest of a partly assigned fixing?** No, since that would enter it
   again. A fixing of which nothing was assigned isn't recorded, so it can be given again.
+- **Does the desk renumber contracts?** A sheet with a new number looks like a new contract, and the
+  old one as filed away. Its fixings then count twice: runs are refused, or if a fixing had a large
+  enough remainder, that's taken as placed. So the number has to be changed in the register too.
+- **Does a `Price:` clause that follows a blank line belong to the shipment above?** It's taken to
+  cover the whole contract, so it waits for every shipment, and gets the price of each.
+- **Where should new lines go?** After the last `Fixed:` line, or else just before the shipment's
+  blank line. That separates a closing "as follows:" from the paragraph below it.
+- **Is a shipment open if its clause has no provisional wording?** Yes, so one that has been priced
+  flat has to be taken out of the folder, or it takes fixings.
 
 ## Rules that must always hold
 1. No shipment is fixed beyond its quantity.
