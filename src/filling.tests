@@ -87,7 +87,13 @@ test "a damaged sheet is refused or filled, without a panic" (position: u16, new
   sheet = sheets.read(bytes.utf8_lossy()) catch _ { return }
   terms_now = sheet.sections[0].shipment.terms
   whole = Entry { ..entry("F-1", terms_now.quantity), month: terms_now.month }
-  expect filled(sheet.text, [[whole]]).contains("Open tonnage: 0.000 MT")
+  expect sheets.read(filled(sheet.text, [[whole]])).sections[0].open?.value == "0.000 MT"
+}
+
+test "the space before a figure stays as written" {
+  label = "Open tonnage:{each("\t", "\u{c}")}"
+  expect filled(samples.sheet.replace("Open tonnage: ", label), [[entry("F-1", 100)]])
+    .contains("\n{label}0.000 MT\n")
 }
 
 test "each shipment's own clause is completed by itself, and at its own premium" {
