@@ -309,3 +309,50 @@ test "a clause that's added while a run saves other files is kept" with scenario
     expect text_of("b.txt").ends_with(clause) == (edited == true)
   })
 }
+
+const golden_mills = "Contract: S-1\nBuyer: Golden Mills\n"
+const provisional = "Price: [to be fixed], FOB Santos.\n"
+
+fn cargo(name: Str, quantity: Str, deadline: Str) -> Text {
+  "\nShipment: {name}\nQuantity: {quantity}\nMarket month: March 2027\nPremium: +85 c/bu\n"
+    + "Fix by: {deadline}\n"
+}
+
+const february = cargo("Feb", "5,000 MT", "29 Jan 2027")
+const march = cargo("Mar", "3,000 MT", "25 Feb 2027")
+
+// Starts with one sheet, and a fixing of this quantity and price.
+fn with_sheet(sheet: Str, traded: Str, scene: fn()) {
+  with_desk(() => {
+    write_file("desk/a.txt", sheet)
+    remove_file("desk/b.txt")
+    write_file("today.csv", "{fixings_header}F-1,2027-01-07,Golden Mills,March 2027,{traded}\n")
+    scene()
+  })
+}
+
+const washout = "\nWashout:\nPrice: [to be fixed by arbitration]\n"
+const despatch = "Despatch is payable as follows:\n\n(a) half the demurrage rate.\n"
+const completed = "Price: 398.67 USD/MT (March 2027 fixed at 1000 c/bu plus 85 c/bu, at 36.7437 bu/MT), FOB Santos.\n"
+
+test "a washout's price stays as written, and the real clauses are completed" with scenarios {
+  with_sheet(golden_mills + february + provisional + washout, "8000 MT,1000 c/bu", () => {
+    second = golden_mills.replace("S-1", "S-2")
+    write_file("desk/b.txt", second + provisional + march + despatch + washout)
+    expected = """
+      F-1: Golden Mills, 8000 MT of March 2027 at 1000 c/bu = 8,000.000 MT
+          5,000.000 MT  S-1 shipment Feb
+          3,000.000 MT  S-2 shipment Mar
+
+      a.txt:
+        shipment Feb: fully fixed at 398.67 USD/MT, average 1000 c/bu
+      b.txt:
+        shipment Mar: fully fixed at 398.67 USD/MT, average 1000 c/bu
+
+      """
+    expect run_command(today) == CommandResult { stdout: expected }
+    for name in ["a.txt", "b.txt"] {
+      expect text_of(name).contains(completed) and text_of(name).ends_with(washout)
+    }
+  })
+}
