@@ -200,3 +200,35 @@ test "a price clause that lines up with the lines around it is completed" {
   )
   expect filled(text, [[entry("F-1", 100, 1000)]]).contains("Price: 365.60 USD/MT (")
 }
+
+table OwnClause | line: Str {
+  absent        | ""
+  provisional   | "Price: [to be fixed]\n"
+  typed_in      | "Price: 365.60 USD/MT\n"
+  nested        | "Default:\n  Price: [to be fixed by the court]\n"
+}
+
+fn OwnClause.is_there(self) -> Bool { self is :provisional | :typed_in }
+
+test "a price below the first shipment is completed only if some shipment has no other" (
+  above: OwnClause,
+  first: OwnClause,
+  others: List<OwnClause>,
+  position: u8,
+) {
+  own = [first] + others.first_items(2)
+  lower = "\nWashout:\nPrice: [to be fixed by arbitration]\n\n"
+  var text = heading + above.line
+  for at, clause in own {
+    text.add("Shipment: {at}\n{terms}\n{clause.line}")
+    if at == Int(position) % own.size { text.add(lower) }
+  }
+
+  is_needed = not above.is_there() and own.any(clause => not clause.is_there())
+  done = filled(text, own.map(_ => [entry("F-1", 100, 1000)]))
+  expect done.contains(lower) == not is_needed
+  expect not done.contains("[to be fixed]")
+
+  // Completing the real clauses doesn't make it one.
+  expect filled(done, []) == done
+}
