@@ -7,9 +7,6 @@ SPEC.md is a brief, so these were decided without the desk.
   contract to a file, with a few labelled lines among free wording.
 - **Which words of a price clause are provisional?** Only those in square brackets that begin
   `[to be fixed`. Guessing where unmarked wording ends could delete a negotiated term.
-- **Can a negotiated clause have a `Price:` line of its own?** Only if it's indented under that
-  clause. A `Price: [to be fixed by arbitration]` that's level with its `Washout:` heading can't be
-  told from a price clause, and is overwritten.
 - **Which shipments are eligible?** The buyer's own, against the fixing's market month, whose
   deadline is on or after the fixing's date. A late fixing is left unassigned for a person to judge.
 - **In which unit does a fixing add up exactly?** In tonnes. It's converted once, to the nearest

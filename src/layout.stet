@@ -151,6 +151,16 @@ pub fn scan(text: Str) -> Layout {
   layout
 }
 
+// Returns the price clauses that cover the whole contract. A "Price:" below the first shipment is
+// one only if some shipment would otherwise have none. If not, it's a washout's or the like.
+pub fn Layout.contract_prices(self) -> List<Field> {
+  all = @outside.filter(field => field.is_price_clause())
+  above = all.filter(field => @blocks.all(block => field.line < block.heading.line))
+  is_needed = above.is_empty()
+    and @blocks.any(block => not block.fields.any(field => field.is_price_clause()))
+  if is_needed { all } else { above }
+}
+
 // Returns the words of each price clause among these fields, with one space between them.
 pub fn price_clauses(fields: [Field]) -> List<Text> {
   fields

@@ -159,3 +159,9 @@ test "a contract's completed clause doesn't price a shipment that was added late
   made = report("{after_run(start, [])}Shipment: C\n{terms}{by_hand}", [])
   expect made.text.count("PRICE NOT") == 1 and made.text.contains("shipment C: {not_written}")
 }
+
+test "a washout's figure below the shipments doesn't stand in for the final price" {
+  text = "{contract}Shipment: A\n{terms}Price: to be fixed\n{by_hand}"
+  washout = "\nWashout:\nPrice: {each("407.95 USD/MT", "[to be fixed by arbitration]")}\n"
+  expect report(text + washout, []).text.contains(not_written)
+}

@@ -271,11 +271,12 @@ pub fn read(text: Str) -> Sheet {
     sections.push(section)
   }
 
+  prices = found.contract_prices()
   Sheet {
     text,
     contract,
     sections,
-    price_clauses: layout.price_clauses(outside),
-    wording: layout.provisional_wording(text, outside),
+    price_clauses: layout.price_clauses(prices),
+    wording: layout.provisional_wording(text, prices),
   }
 }
