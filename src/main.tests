@@ -356,3 +356,20 @@ test "a washout's price stays as written, and the real clauses are completed" wi
     }
   })
 }
+
+// Returns the complaint of a run that has to be refused with nothing changed.
+fn refusal() -> Text {
+  before = saved()
+  refused = run_command(today)
+  expect refused.exit_code == 2 and refused.stdout == "" and saved() == before
+  refused.stderr
+}
+
+const by_hand = "Fixed: H-1; 2027-01-05; 1,000 MT; March 2027; 1020 c/bu\n"
+
+test "a floor that's written as an indented average price is refused" with scenarios {
+  clause = "Price: [to be fixed], with a floor of\n    average price: 990 c/bu\n"
+  with_sheet(golden_mills + february + clause + by_hand, "100 MT,1000 c/bu", () => {
+    expect refusal().contains("a.txt: line 10: ")
+  })
+}
