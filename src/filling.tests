@@ -1,3 +1,4 @@
+import random
 import ./samples { entry }
 import ./shipments { Entry }
 
@@ -231,4 +232,46 @@ test "a price below the first shipment is completed only if some shipment has no
 
   // Completing the real clauses doesn't make it one.
   expect filled(done, []) == done
+}
+
+type Depth = Int where 0 <= it <= 2
+
+// A shipment's labelled lines in any order, each with any indentation.
+data Arrangement { seed: u16, depths: [Depth; 8], is_tabbed: Bool }
+
+fn Arrangement.arrange(self, given: Str) -> List<Text> {
+  var lines = given.lines().map(line => Text(line)), rng = random.new(@seed)
+  rng.shuffle(edit lines)
+  step = if @is_tabbed { "\t" } else { "  " }
+  List.filled_by(lines.size, at => step.repeat(@depths[at]) + lines[at])
+}
+
+fn depth_of(line: Str) -> Int { line.size - line.trim_start().size }
+
+fn position_of(lines: [Text], label: Str) -> Int {
+  lines.find_where(line => line.contains(label)) else panic("there's such a line")
+}
+
+test "a figure is refused if, and only if, it's indented past the quantity" (laid: Arrangement) {
+  figure = each("Open tonnage: 40 MT", "open tonnage:", "average price: 990 c/bu", "Average price:")
+  lines = laid.arrange("{terms}\nPrice: [to be fixed]\n{first_line}\n{figure}")
+  at = position_of(lines, figure)
+  is_inside = depth_of(lines[at]) > depth_of(lines[position_of(lines, "Quantity:")])
+  _ = sheets.read("{heading}Shipment: A\n{lines.join("\n")}") catch e {
+    expect is_inside and e.message.starts_with("line {at + 4}: ")
+    return
+  }
+
+  expect not is_inside
+}
+
+test "the program can read its own lines, however a shipment is indented" (laid: Arrangement) {
+  lines = laid.arrange("{terms}\nPrice: [to be fixed]{each("", "\n{first_line}")}")
+  start = "{heading}{each("", "      ")}Shipment: A\n{lines.join("\n")}"
+  written =
+    filled(filled(start, [[entry("F-2", 1)]]), [[entry("F-3", 1)]]).lines().map(line => Text(line))
+  for label in ["Open tonnage:", "Average price:"] {
+    expect depth_of(written[position_of(written, label)])
+      <= depth_of(lines[position_of(lines, "Quantity:")])
+  }
 }
