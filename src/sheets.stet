@@ -64,10 +64,13 @@ fn parse<T: Owned>(field: Field, read_value: fn(Str) -> T fails Problem) -> T {
   read_value(field.value) catch e { fail e.at_line(field.line) }
 }
 
-fn required<T: Owned>(block: Block, label: Label, read_value: fn(Str) -> T fails Problem) -> T {
-  field = optional(block.fields, label)
+fn required_field(block: Block, label: Label) -> Field {
+  optional(block.fields, label)
     else fail block.heading.problem("the shipment has no \"{label.text}:\" line")
-  parse(field, read_value)
+}
+
+fn required<T: Owned>(block: Block, label: Label, read_value: fn(Str) -> T fails Problem) -> T {
+  parse(required_field(block, label), read_value)
 }
 
 pub fn show_entry(entry: Entry) -> Text {
@@ -155,6 +158,23 @@ spec fn Section.is_explained(self) -> Bool {
     })
 }
 
+// A figure that's further in than the quantity may be a negotiated term, such as a floor.
+fn check_figures_line_up(block: Block, quantity: Field) {
+  for field in block.fields {
+    if field.label is :open | :average and field.indent.size > quantity.indent.size {
+      fail field.problem(
+        "\"{field.label.text}:\" is indented further than \"Quantity:\", so it may be part of a "
+          + "clause; line it up, or reword it"
+      )
+    }
+  }
+}
+
+// The indentation for new lines that go with this one. It's never further in than the quantity.
+fn indent_like(field: Field, quantity: Field) -> Text {
+  if field.indent.size > quantity.indent.size { quantity.indent } else { field.indent }
+}
+
 fn read_section(text: Str, block: Block, contract: Name, buyer: Name) -> Section {
   proved require block.is_in(text)
   claim if succeeds {
@@ -162,6 +182,8 @@ fn read_section(text: Str, block: Block, contract: Name, buyer: Name) -> Section
   }
 
   shipment = read_shipment(block, contract, buyer)
+  quantity = required_field(block, :quantity)
+  check_figures_line_up(block, quantity)
 
   // A lower figure may stand for a fixing that nobody wrote down, so it mustn't be overwritten.
   open = optional(block.fields, :open)
@@ -183,6 +205,7 @@ fn read_section(text: Str, block: Block, contract: Name, buyer: Name) -> Section
     }
   }
 
+  first = block.fields.first_where(field => not field.is_nested) else block.heading
   Section {
     shipment,
     open,
@@ -190,7 +213,7 @@ fn read_section(text: Str, block: Block, contract: Name, buyer: Name) -> Section
     last_entry: block.fields.last_where(field => field.label == :fixed),
     price_clauses: layout.price_clauses(block.fields),
     wording: layout.provisional_wording(text, block.fields),
-    indent: (block.fields.first_where(field => not field.is_nested) else block.heading).indent,
+    indent: indent_like(first, quantity),
     end: block.end,
   }
 }
