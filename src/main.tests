@@ -373,3 +373,35 @@ test "a floor that's written as an indented average price is refused" with scena
     expect refusal().contains("a.txt: line 10: ")
   })
 }
+
+const flat = "Price: 400.00 USD/MT flat, FOB Santos.\n"
+
+test "a cargo that's priced flat doesn't take the next cargo's fixing" with scenarios {
+  clause = "Price: [to be fixed for each shipment], FOB Santos.\n"
+  with_sheet(golden_mills + clause + february + flat + march, "4000 MT,1010 c/bu", () => {
+    expected = """
+      F-1: Golden Mills, 4000 MT of March 2027 at 1010 c/bu = 4,000.000 MT
+          3,000.000 MT  S-1 shipment Mar
+          1,000.000 MT  UNASSIGNED: nothing more is open against that month
+
+      a.txt:
+        shipment Feb: priced flat
+        shipment Mar: fully fixed at 402.34 USD/MT, average 1010 c/bu
+
+      """
+    expect run_command(today) == CommandResult { exit_code: 1, stdout: expected }
+    expect text_of("a.txt").contains(
+      "Price: 402.34 USD/MT for shipment Mar (March 2027 fixed at 1010 c/bu plus 85 c/bu, "
+        + "at 36.7437 bu/MT), FOB Santos.\n{february}{flat}{march}"
+    )
+
+    write_file("today.csv", fixings_header)
+    expect run_command(today) == CommandResult { stdout: "No sheet needed changing.\n" }
+  })
+}
+
+test "a cargo that's priced flat and has a fixing is refused" with scenarios {
+  with_sheet(golden_mills + february + flat + by_hand, "100 MT,1000 c/bu", () => {
+    expect refusal().contains("a.txt: line 10: H-1 is on a shipment that's priced flat\n")
+  })
+}
