@@ -6,8 +6,11 @@ import ./samples { fixings_header }
 type Small = Int where 1 <= it <= 3
 type Few = Int where 1 <= it <= 6
 
-data Cargo { contract: Small, is_may: Bool, deadline: Small, tonnes: Few }
+data Cargo { contract: Small, is_may: Bool, deadline: Small, tonnes: Few, pricing: Few }
 data Trade { is_beta: Bool, is_may: Bool, date: Small, tonnes: Few, cents: Few, in_bushels: Bool }
+
+// Only one in six is, so that most fixings have several cargoes to choose from.
+fn Cargo.is_flat(self) -> Bool { @pricing == 2 }
 
 // A cargo, and which trade fixed each of its tonnes, in order.
 data Filled { cargo: Cargo, fixed_by: List<Int> = [] }
@@ -27,6 +30,7 @@ fn model_enter(edit model: List<Filled>, number: Int, trade: Trade) -> Int {
     candidates = List.filled_by(model.size, at => at).filter(at => {
       cargo = model[at].cargo
       (cargo.contract == 2) == trade.is_beta
+        and not cargo.is_flat()
         and cargo.is_may == trade.is_may
         and cargo.deadline >= trade.date
         and model[at].fixed_by.size < cargo.tonnes
@@ -43,13 +47,14 @@ fn model_enter(edit model: List<Filled>, number: Int, trade: Trade) -> Int {
 fn model_shipment(name: Int, filled: Filled, trades: [Trade]) -> Text {
   cargo = filled.cargo
   count = filled.fixed_by.size
-  var price = "[to be fixed\n  at the buyer's call]", open = "-", average = "-", lines = ""
+  var price = "FOB, [to be fixed\n  at the buyer's call]", open = "-", average = "-", lines = ""
+  if cargo.is_flat() { price = "400 USD/MT\n  flat" }
   if count > 0 {
     mean = F64(filled.fixed_by.sum(by => 1000 + trades[by].cents)) / F64(count)
     open = "{cargo.tonnes - count}.000 MT"
     average = "{mean.to_fixed(4).without_trailing_zeros()} c/bu"
     if count == cargo.tonnes {
-      price = "{((mean + 50.0) * 0.4).to_fixed(2)} USD/MT "
+      price = "FOB, {((mean + 50.0) * 0.4).to_fixed(2)} USD/MT "
         + "({month(cargo.is_may)} fixed at {average} plus 50 c/bu, at 40 bu/MT)"
     }
   }
@@ -61,7 +66,7 @@ fn model_shipment(name: Int, filled: Filled, trades: [Trade]) -> Text {
   }
 
   "\nShipment: {name}\nQuantity: {cargo.tonnes} MT\nMarket month: {month(cargo.is_may)}\n"
-    + "Premium: 50 c/bu\nFix by: {cargo.deadline} Jan 2027\nPrice: FOB, {price}, less 1% [net].\n"
+    + "Premium: 50 c/bu\nFix by: {cargo.deadline} Jan 2027\nPrice: {price}, less 1% [net].\n"
     + "Open tonnage: {open}\nAverage price: {average}\nFreight: [to be fixed] by the buyer.\n{lines}"
 }
 

@@ -165,3 +165,36 @@ test "a washout's figure below the shipments doesn't stand in for the final pric
   washout = "\nWashout:\nPrice: {each("407.95 USD/MT", "[to be fixed by arbitration]")}\n"
   expect report(text + washout, []).text.contains(not_written)
 }
+
+const flat = "Price: 400.00 USD/MT flat\n"
+
+test "flat cargoes stay as written, and a contract's clause names just the others" (
+  first: Bool,
+  others: List<Bool>,
+) {
+  are_flat = [first] + others.first_items(3)
+  figures = each("", "Open tonnage:\nAverage price: -\n", "Open tonnage: nil\nAverage price: n/a\n")
+  var text = "{contract}Price: [to be fixed].\n", prices = List<Text>()
+  for at, is_flat in are_flat {
+    text.add("Shipment: {at}\n{terms}{if is_flat { flat + figures } else { "" }}\n")
+    if is_flat { continue }
+    named = if are_flat.size > 1 { " for shipment {at}" } else { "" }
+    prices.push(
+      "407.95 USD/MT{named} (March 2027 fixed at 1025.25 c/bu plus 85 c/bu, at 36.7437 bu/MT)"
+    )
+  }
+
+  given = [fixing("F-1", 500)]
+  (done, made) = (after_run(text, given), report(text, given))
+  expect report(done, []) == Report { text: "No sheet needed changing.\n" }
+  if prices.is_empty() {
+    expect done == text
+    return
+  }
+
+  expect done.contains("Price: {prices.join(" and ")}.\n") and not made.text.contains("PRICE NOT")
+  for at, is_flat in are_flat {
+    expect done.contains("Shipment: {at}\n{terms}{flat}{figures}\n") == is_flat
+    expect made.text.contains("  shipment {at}: priced flat\n") == is_flat
+  }
+}
