@@ -20,8 +20,6 @@ SPEC.md is a brief, so these were decided without the desk.
   cover the whole contract, so it waits for every shipment, and gets the price of each.
 - **Where should new lines go?** After the last `Fixed:` line, or else just before the shipment's
   blank line. That separates a closing "as follows:" from the paragraph below it.
-- **Is a shipment open if its clause has no provisional wording?** Yes, so one that has been priced
-  flat has to be taken out of the folder, or it takes fixings.
 
 ## Rules that must always hold
 1. No shipment is fixed beyond its quantity.
@@ -33,6 +31,7 @@ SPEC.md is a brief, so these were decided without the desk.
 6. Negotiated clauses stay as written.
 7. A price clause is completed only when nothing remains open, at the weighted average plus the
    premium.
+8. No fixing goes to a shipment that's priced flat.
 
 ## Other rules
 - Fixings are taken oldest first, and in the file's order within a day.
@@ -48,6 +47,10 @@ SPEC.md is a brief, so these were decided without the desk.
   provisional.
 - The final price uses the factor that's supplied on the run that completes the clause. A completed
   clause is never rewritten, even if the shipment is reopened by hand.
+- "Flat" has to be the next word after `USD/MT`, though a comma or a `(` may come between. If a
+  shipment has several `Price:` clauses, one flat one is enough, unless another is provisional.
+- A clause such as `400 USD/MT flat for any excess, and otherwise [to be fixed]` isn't flat, and
+  doesn't become so when the program completes it.
 - A price clause with no provisional wording is left alone. Every run reports a fully fixed shipment
   whose clause lacks its final price, or has one that a correction has made wrong. A later change of
   factor doesn't make the program's own wording wrong.

@@ -97,12 +97,14 @@ spec fn is_new_line(change: Edit) -> Bool {
 }
 
 // The only places where a sheet may change. Provisional wording is one when nothing under it is
-// open.
+// open, and a shipment that's priced flat has none.
 spec fn may_change(sheet: Sheet, now: [Shipment], span: Span) -> Bool {
   (sheet.wording == span and is_all_fixed(now)) or any i, section in sheet.sections {
-    is_figure_of(section, span)
-      or is_gap_in(section, span)
-      or (section.wording == span and now.get(i)?.open == 0)
+    now.get(i) is some(shipment)
+      and not shipment.terms.is_flat
+      and (is_figure_of(section, span)
+        or is_gap_in(section, span)
+        or (section.wording == span and shipment.open == 0))
   }
 }
 
@@ -128,6 +130,8 @@ fn figure_edits(sheet: Sheet, section: Section, shipment: Shipment) -> List<Edit
         or (is_gap_in(section, change.span) and is_new_line(change))
     }
   }
+
+  claim if succeeds and shipment.terms.is_flat { result.is_empty() }
 
   average = pricing.average(shipment) else return []
   var changed = List<Edit>(), added = List<Edit>()
@@ -189,8 +193,8 @@ fn states(clause: Str, shipment: Shipment, final: FinalPrice) -> Bool {
     if clause.contains(" USD/MT{named} ({basis(shipment, final)},") { return true }
   }
 
-  // In wording that was written for several shipments, a figure may be another's.
-  if clause.contains(" USD/MT for shipment ") and clause.contains(" bu/MT) and ") {
+  // In wording that was written for named shipments, a figure may be another's.
+  if clause.cut_text(" USD/MT for shipment ").1?.contains(" bu/MT)") == true {
     return clause.contains("{amounts.show_dollars(final.price)}{subject(shipment)}")
   }
 
@@ -208,15 +212,18 @@ pub fn lacks_price(sheet: Sheet, section: Section, shipment: Shipment, final: Fi
     )
 }
 
+// Whether nothing is open, and not just because every shipment is priced flat.
 spec fn is_all_fixed(covered: [Shipment]) -> Bool {
-  every shipment in covered { shipment.open == 0 }
+  (every shipment in covered { shipment.open == 0 })
+    and any shipment in covered { not shipment.terms.is_flat }
 }
 
-// Whether the words give each of these shipments' final prices.
+// Whether the words give the final price of each of these shipments that isn't priced flat.
 spec fn gives_prices(words: Text, covered: [Shipment], per_tonne: Bushels) -> Bool {
   every shipment in covered {
-    pricing.final_price(shipment, per_tonne) returns some(final)
-      and words.contains("{final.price} USD/MT")
+    shipment.terms.is_flat
+      or (pricing.final_price(shipment, per_tonne) returns some(final)
+        and words.contains("{final.price} USD/MT"))
   }
 }
 
@@ -231,10 +238,12 @@ fn completion(wording: Span?, covered: [Shipment], per_tonne: Bushels) -> Edit? 
   }
 
   span = try wording
+  if covered.all(shipment => shipment.terms.is_flat) { return none }
   var prices = ""
-  for at, shipment in covered {
+  for shipment in covered {
+    if shipment.terms.is_flat { continue }
     final = try pricing.final_price(shipment, per_tonne)
-    if at > 0 { prices.add(" and ") }
+    if not prices.is_empty() { prices.add(" and ") }
     prices.add(final_wording(shipment, final, is_named: covered.size > 1))
   }
 

@@ -402,6 +402,6 @@ test "a cargo that's priced flat doesn't take the next cargo's fixing" with scen
 
 test "a cargo that's priced flat and has a fixing is refused" with scenarios {
   with_sheet(golden_mills + february + flat + by_hand, "100 MT,1000 c/bu", () => {
-    expect refusal().contains("a.txt: line 10: H-1 is on a shipment that's priced flat\n")
+    expect refusal().contains("a.txt: line 10: a shipment that's priced flat can't have a fixing\n")
   })
 }

@@ -19,13 +19,13 @@ fn nearest(numerator: i128, denominator: Int) -> Int {
 
 // Returns the average of the fixed prices, weighted by tonnage, or none if nothing is fixed.
 pub fn average(shipment: Shipment) -> MarketPrice? {
-  claim (result is none) == (shipment.open == shipment.terms.quantity)
+  claim (result is none) == (shipment.terms.is_flat or shipment.open == shipment.terms.quantity)
   claim if result is some(price) {
     is_nearest(price.units, worth(shipment.entries), weight(shipment.entries))
   }
 
   fixed = shipment.terms.quantity - shipment.open
-  if fixed == 0 { return none }
+  if shipment.terms.is_flat or fixed == 0 { return none }
 
   var total: i128 = 0
   for entry in shipment.entries { total += i128(entry.tonnes.units) * entry.price.units }
@@ -57,11 +57,11 @@ fn price_of_a_tonne(market: MarketPrice, premium: Premium, per_tonne: Bushels) -
 
 pub data FinalPrice { average: MarketPrice, premium: Premium, per_tonne: Bushels, price: Dollars }
 
-// Returns none while anything is open. It starts from the average as the sheet shows it, so that
-// the buyer can check the clause from its own figures.
+// Returns none while anything is open, or if the shipment is priced flat. It starts from the
+// average as the sheet shows it, so that the buyer can check the clause from its own figures.
 pub fn final_price(shipment: Shipment, per_tonne: Bushels) -> FinalPrice? {
-  claim if shipment.open > 0 { succeeds and result is none }
-  claim if succeeds and shipment.open == 0 { result is not none }
+  claim if shipment.open > 0 or shipment.terms.is_flat { succeeds and result is none }
+  claim if succeeds and shipment.open == 0 and not shipment.terms.is_flat { result is not none }
   claim if succeeds and result is some(final) {
     is_nearest(final.average.units, worth(shipment.entries), shipment.terms.quantity.units)
       and is_nearest(

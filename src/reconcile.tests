@@ -28,6 +28,7 @@ test "a pending part that no longer fits is refused" {
     .ends_with("another market month than the shipment")
   expect refusal([shipment(Terms { ..usual, buyer: samples.name("Other") })], true)
     .ends_with("it now has another buyer")
+  expect refusal([shipment(Terms { ..usual, is_flat: true })], true).ends_with("priced flat")
   expect refusal([], true).ends_with("no sheet has that shipment")
 }
 

@@ -61,6 +61,7 @@ fn Report.add_fixing(edit self, outcome: Outcome, queue: [Shipment]) {
 
 fn describe(position: Position) -> Text {
   shipment = position.shipment
+  if shipment.terms.is_flat { return "priced flat" }
   state = if position.final is some(final) {
     "fully fixed at {show_dollars(final.price)}"
   } else if shipment.open == 0 {

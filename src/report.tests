@@ -198,3 +198,20 @@ test "flat cargoes stay as written, and a contract's clause names just the other
     expect made.text.contains("  shipment {at}: priced flat\n") == is_flat
   }
 }
+
+test "a price that's named for one shipment doesn't stand in for a later one's" {
+  start = "{contract}Price: [to be fixed]\nShipment: A\n{terms}{flat}Shipment: B\n{terms}{by_hand}"
+  made = report("{after_run(start, [])}Shipment: C\n{terms}{by_hand}", [])
+  expect made.text.count("PRICE NOT") == 1 and made.text.contains("shipment C: {not_written}")
+}
+
+test "completing a clause never makes its shipment flat" {
+  clause = each(
+    "Price: [to be fixed] flat\n",
+    "Price: 400 USD/MT flat for any excess, and otherwise [to be fixed]\n",
+    "Price: [to be fixed]\nPrice: 400 USD/MT flat for any excess\n",
+  )
+  done = after_run("{contract}Shipment: A\n{terms}{clause}", [fixing("F-1", 100)])
+  expect done.contains("407.95 USD/MT (")
+  expect report(done, []) == Report { text: "No sheet needed changing.\n" }
+}

@@ -2,12 +2,14 @@
 import ./amounts { Tonnes }
 import ./dates
 import ./fixings
+import ./flat
 import ./layout { Block, Field, Label, Layout, Span, is_line_end, is_provisional }
 import ./names { Name }
 import ./problem { Problem, expected }
 import ./shipments { Entry, Shipment, Terms }
 
-// A shipment, and the places in the sheet where its figures go.
+// A shipment, and the places in the sheet where its figures go. If it's priced flat, its `open` and
+// `average` aren't read.
 pub data Section {
   shipment: Shipment,
   open: Field?,
@@ -97,10 +99,10 @@ fn read_shipment_name(text: Str) -> Name {
   names.read(text, "the shipment's name")
 }
 
-fn read_shipment(block: Block, contract: Name, buyer: Name) -> Shipment {
-  claim if succeeds { result.terms.contract == contract }
+fn read_terms(block: Block, contract: Name, buyer: Name) -> Terms {
+  claim if succeeds { result.contract == contract }
 
-  var shipment = Shipment(Terms {
+  Terms {
     contract,
     name: parse(block.heading, read_shipment_name),
     buyer,
@@ -108,20 +110,38 @@ fn read_shipment(block: Block, contract: Name, buyer: Name) -> Shipment {
     month: required(block, :month, dates.read_month),
     premium: required(block, :premium, amounts.read_premium),
     deadline: required(block, :deadline, dates.read_date),
-  })
+  }
+}
 
+fn read_shipment(block: Block, terms: Terms) -> Shipment {
+  claim if succeeds { result.terms == terms }
+
+  var shipment = Shipment(terms)
   for field in block.fields {
     if field.label is :contract | :buyer {
       fail field.problem("\"{field.label.text}:\" belongs above the shipments")
     }
 
     if field.label != :fixed { continue }
+    if terms.is_flat {
+      fail field.problem("a shipment that's priced flat can't have a fixing")
+    }
+
     entry = parse(field, read_entry)
     if shipment.misfit(entry) is some(misfit) { fail field.problem("{entry.id} {misfit.reason}") }
     shipment.add(entry)
   }
 
   shipment
+}
+
+// `clauses` are the shipment's own, and have no provisional wording. They may have had some, as in
+// "400 USD/MT flat for any excess, and otherwise [to be fixed]". Completing that isn't repricing.
+fn is_priced_flat(block: Block, terms: Terms, clauses: [Text]) -> Bool {
+  if not clauses.any(clause => flat.begins_flat(clause)) { return false }
+  was_completed =
+    clauses.any(clause => clause.contains(" fixed at ") and clause.contains(" bu/MT)"))
+  not (was_completed and read_shipment(block, terms).open == 0)
 }
 
 fn is_none(value: Str) -> Bool { value.equals_no_case_ascii("none") }
@@ -181,12 +201,16 @@ fn read_section(text: Str, block: Block, contract: Name, buyer: Name) -> Section
     result.shipment.terms.contract == contract and result.is_in(text) and result.is_explained()
   }
 
-  shipment = read_shipment(block, contract, buyer)
+  terms = read_terms(block, contract, buyer)
+  price_clauses = layout.price_clauses(block.fields)
+  wording = layout.provisional_wording(text, block.fields)
+  is_flat = wording is none and is_priced_flat(block, terms, price_clauses)
+  shipment = read_shipment(block, Terms { ..terms, is_flat })
   quantity = required_field(block, :quantity)
   check_figures_line_up(block, quantity)
 
   // A lower figure may stand for a fixing that nobody wrote down, so it mustn't be overwritten.
-  open = optional(block.fields, :open)
+  open = if is_flat { none } else { optional(block.fields, :open) }
   if open is some(field) and not is_unfilled(field) {
     if parse(field, read_open_tonnage) != shipment.open {
       fail field.problem(
@@ -197,7 +221,7 @@ fn read_section(text: Str, block: Block, contract: Name, buyer: Name) -> Section
   }
 
   // This value will be overwritten, so it has to be a price and nothing more.
-  average = optional(block.fields, :average)
+  average = if is_flat { none } else { optional(block.fields, :average) }
   if average is some(field) and not is_unfilled(field) {
     _ = parse(field, amounts.read_price)
     if shipment.entries.is_empty() {
@@ -211,8 +235,8 @@ fn read_section(text: Str, block: Block, contract: Name, buyer: Name) -> Section
     open,
     average,
     last_entry: block.fields.last_where(field => field.label == :fixed),
-    price_clauses: layout.price_clauses(block.fields),
-    wording: layout.provisional_wording(text, block.fields),
+    price_clauses,
+    wording,
     indent: indent_like(first, quantity),
     end: block.end,
   }

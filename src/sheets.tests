@@ -144,3 +144,26 @@ test "no slip in one label changes the shipments that are read" (before: Text, a
   found = shipments_in(lines.join("\n")) catch _ { return }
   expect found == meant
 }
+
+test "only a shipment's own clause prices it flat" {
+  flat_price = "Price: 400 USD/MT flat"
+  (original, changed, is_flat) = each(
+    ("Price: [to be fixed]", flat_price, true),
+    ("Price: [to be fixed]", "Price:\n  400\u{a0}USD/MT\n  flat", true),
+    ("Price: [to be fixed]", "{flat_price}, was 398 USD/MT (fixed at 1 c/bu, at 40 bu/MT)", true),
+    ("Price: [to be fixed]", "{flat_price}, or [to be fixed]", false),
+    ("Price: [to be fixed]", "Washout:\n  {flat_price}", false),
+    ("Price: [to be fixed], FOB Santos.\n{open_line}\nAverage price: -", "\n{flat_price}", false),
+  )
+  [shipment] = shipments_in(samples.sheet.replace(original, changed)) else panic("there's one")
+  expect shipment.terms.is_flat == is_flat and shipment.open == if is_flat { 0 } else { 100 }
+}
+
+test "a flat shipment is refused for any fixing, or for a figure inside its clause" {
+  flat_price = "400 USD/MT flat\n"
+  line = each(entry_line, entry_line.replace("60", "100"), "Fixed: by phone")
+  expect refusal("[to be fixed], FOB Santos.", flat_price + line)
+    == "line 10: a shipment that's priced flat can't have a fixing"
+  expect refusal("[to be fixed], FOB Santos.", flat_price + "  average price: 990 c/bu")
+    .starts_with(`line 10: "Average price:" is indented further`)
+}

@@ -12,6 +12,7 @@ pub data Terms {
   deadline: Date,
   quantity: Quantity,
   premium: Premium,
+  is_flat: Bool = false,  // whether its price was agreed outright, and so needs no fixing
 }
 
 // The part of one fixing that went to one shipment.
@@ -32,7 +33,10 @@ pub type Shipment {
 }
   // No shipment is fixed beyond its quantity, and what isn't fixed is open.
   claim @entries.sum(entry => entry.tonnes.units) <= @terms.quantity.units
-  claim @entries.sum(entry => entry.tonnes.units) + @open.units == @terms.quantity.units
+  claim @terms.is_flat
+    or @entries.sum(entry => entry.tonnes.units) + @open.units == @terms.quantity.units
+  // No fixing goes to a shipment that's priced flat.
+  claim if @terms.is_flat { @entries.is_empty() and @open == 0 }
   // No shipment is fixed against the wrong market month.
   claim every entry in @entries { entry.month == @terms.month }
   // No fixing is entered twice on a shipment.
@@ -41,13 +45,14 @@ pub type Shipment {
   }
 
 pub table Misfit | reason: Str {
+  flat           | "is for a shipment that's priced flat"
   wrong_month    | "is against another market month than the shipment"
   repeated       | "is on the shipment twice"
   too_much       | "takes the shipment beyond its quantity"
 }
 
 pub fn Shipment.new(terms: Terms) -> Shipment {
-  Shipment { terms, entries: [], open: terms.quantity }
+  Shipment { terms, entries: [], open: if terms.is_flat { 0 } else { terms.quantity } }
 }
 
 pub fn Shipment.has(self, id: Str) -> Bool {
@@ -57,6 +62,7 @@ pub fn Shipment.has(self, id: Str) -> Bool {
 }
 
 pub fn Shipment.misfit(self, entry: Entry) -> Misfit? {
+  if @terms.is_flat { return :flat }
   if entry.month != @terms.month { return :wrong_month }
   if @has(entry.id) { return :repeated }
   if entry.tonnes > @open { return :too_much }
