@@ -405,3 +405,16 @@ test "a cargo that's priced flat and has a fixing is refused" with scenarios {
     expect refusal().contains("a.txt: line 10: a shipment that's priced flat can't have a fixing\n")
   })
 }
+
+test "a contract that's renumbered on its sheet alone is refused" with scenarios {
+  with_sheet(golden_mills + february + provisional, "10000 MT,1000 c/bu", () => {
+    expect run_command(today).exit_code == 1
+    write_file("desk/a.txt", text_of("a.txt").replace("S-1", "S-9"))
+    complaint = refusal()
+    for word in ["S-1", "S-9", "renumbered"] { expect complaint.contains(word) }
+
+    write_file("desk/register.csv", text_of("register.csv").replace("S-1", "S-9"))
+    mended = run_command(today)
+    expect mended.exit_code == 1 and mended.stdout.contains("5,000.000 MT  UNASSIGNED")
+  })
+}
