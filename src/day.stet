@@ -9,6 +9,7 @@ import ./problem { Problem }
 import ./reconcile { has_distinct_ids, is_in_place, is_owed, is_restored, keeps }
 import ./records { Line, line_on }
 import ./register { Register }
+import ./renumbering { is_renumbered }
 import ./sheets { Sheet }
 import ./shipments { Entry, Shipment, Terms, entry_for, has_distinct_places }
 import ./unlisted { is_filed_away }
@@ -201,6 +202,15 @@ pub fn plan(files: [SheetFile], register: Register, given: [Fixing], per_tonne: 
     every line in register.unlisted {
       if is_filed_away(line, on_sheets(files)) {
         result.book.records.has(line.entry.id) or result.unlisted.has(line)
+      }
+    }
+  }
+
+  // No line is counted both on its sheet and under a number that the sheet used to have.
+  claim if succeeds {
+    every shipment in on_sheets(files) {
+      every entry in shipment.entries {
+        not is_renumbered(line_on(shipment.terms, entry), register, on_sheets(files))
       }
     }
   }
