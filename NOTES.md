@@ -13,9 +13,6 @@ SPEC.md is a brief, so these were decided without the desk.
   kilogram, and nothing is rounded when it's divided.
 - **May a later run place the rest of a partly assigned fixing?** No, since that would enter it
   again. A fixing of which nothing was assigned isn't recorded, so it can be given again.
-- **Does the desk renumber contracts?** A sheet with a new number looks like a new contract, and the
-  old one as filed away. Its fixings then count twice: runs are refused, or if a fixing had a large
-  enough remainder, that's taken as placed. So the number has to be changed in the register too.
 - **Does a `Price:` clause that follows a blank line belong to the shipment above?** It's taken to
   cover the whole contract, so it waits for every shipment, and gets the price of each.
 - **Where should new lines go?** After the last `Fixed:` line, or else just before the shipment's
@@ -32,6 +29,7 @@ SPEC.md is a brief, so these were decided without the desk.
 7. A price clause is completed only when nothing remains open, at the weighted average plus the
    premium.
 8. No fixing goes to a shipment that's priced flat.
+9. Every fixing that a run has seen is remembered in full, and no tonne of it is counted twice.
 
 ## Other rules
 - Fixings are taken oldest first, and in the file's order within a day.

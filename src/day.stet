@@ -234,6 +234,7 @@ pub fn plan(files: [SheetFile], register: Register, given: [Fixing], per_tonne: 
   }
 
   all = all_shipments(files)
+  renumbering.check(register, all)
   filed = unlisted.filed_away(register.unlisted, all)
   var book = Book(all, unlisted.recall(register.records, filed, given))
   spec opened = book

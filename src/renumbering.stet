@@ -1,6 +1,8 @@
 // A sheet with a new number looks like a new contract, and the old one looks filed away. Its
 // fixings would then count under both.
-import ./records { Line, Part }
+import ./names { Name }
+import ./problem { Problem }
+import ./records { Line, Part, line_on }
 import ./register { Register }
 import ./shipments { Shipment }
 
@@ -8,6 +10,10 @@ import ./shipments { Shipment }
 spec fn is_registered(register: Register, id: Text, part: Part) -> Bool {
   (any record in register.records { record.fixing.id == id and record.parts.has(part) })
     or any line in register.unlisted { line.entry.id == id and line.part() == part }
+}
+
+spec fn has_no_sheet(part: Part, all: [Shipment]) -> Bool {
+  every shipment in all { shipment.terms.contract.key != part.contract.key }
 }
 
 // Whether the register lacks a line for its own contract, but has it under one that has no sheet.
@@ -19,6 +25,73 @@ pub spec fn is_renumbered(line: Line, register: Register, all: [Shipment]) -> Bo
       is_registered(register, line.entry.id, other)
         and other.shipment.key == line.shipment.key
         and other.tonnes == line.entry.tonnes
-        and every shipment in all { shipment.terms.contract.key != other.contract.key }
+        and has_no_sheet(other, all)
     }
+}
+
+// Returns each part that the register has, with its fixing's id.
+fn registered_parts(register: Register) -> List<(Text, Part)> {
+  claim every row in result { is_registered(register, row.0, row.1) }
+  claim every id: Text {
+    every part: Part {
+      if is_registered(register, id, part) { result.has((id, part)) }
+    }
+  }
+
+  register.records.flat_map(record => record.parts.map(part => (record.fixing.id, part)))
+    + register.unlisted.map(line => (line.entry.id, line.part()))
+}
+
+// What a line keeps when its contract is renumbered.
+fn likeness(id: Text, part: Part) -> (Text, Text, Int) {
+  (id, part.shipment.key, part.tonnes.units)
+}
+
+// Returns the contract of each part whose sheet isn't in the folder, by the part's likeness.
+fn filed_contracts(rows: [(Text, Part)], all: [Shipment]) -> Map<(Text, Text, Int), Name> {
+  claim every (id, part) in rows {
+    if has_no_sheet(part, all) { result.has(likeness(id, part)) }
+  }
+
+  claim every key, _ in result {
+    any (id, part) in rows { has_no_sheet(part, all) and likeness(id, part) == key }
+  }
+
+  contracts = Set.of(all.map(shipment => shipment.terms.contract.key))
+  filed = rows.filter(((_, part)) => not contracts.has(part.contract.key))
+  Map.of(filed, ((id, part)) => (likeness(id, part), part.contract))
+}
+
+pub fn check(register: Register, all: [Shipment]) {
+  claim succeeds == every shipment in all {
+    every entry in shipment.entries {
+      not is_renumbered(line_on(shipment.terms, entry), register, all)
+    }
+  }
+
+  rows = registered_parts(register)
+  known = Set.of(rows.map(((id, part)) => (id, part.place())))
+  filed = filed_contracts(rows, all)
+  for shipment in all {
+    for entry in shipment.entries {
+      line = line_on(shipment.terms, entry)
+      part = line.part()
+      former = if known.has((entry.id, part.place())) {
+        none
+      } else {
+        filed.get(likeness(entry.id, part))
+      }
+
+      prove (former is not none) == is_renumbered(line, register, all)
+      if former is some(contract) { fail renumbered(line, contract) }
+    }
+  }
+}
+
+fn renumbered(line: Line, former: Name) -> Problem {
+  Problem {
+    message: "{line.entry.id} on {line.part().title()} is in the register under {former.text}, "
+      + "which isn't in the folder\nif {former.text} was renumbered, change its number in the "
+      + "register too; if not, bring its sheet back for one run",
+  }
 }

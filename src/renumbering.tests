@@ -1,0 +1,46 @@
+import ./amounts { Tonnes }
+import ./day { SheetFile }
+import ./fixings { Fixing }
+import ./register as saved
+import ./samples { fixing }
+import ./sheets
+
+// A sheet with one shipment, and a line for this much of a fixing.
+fn sheet(contract: Str, name: Str = "Feb", id: Str = "F-1", tonnes: Int = 40) -> SheetFile {
+  text = "Contract: {contract}\nBuyer: Golden Mills\nShipment: {name}\nQuantity: 100 MT\n"
+    + "Market month: Mar 2027\nPremium: 85 c/bu\nFix by: 2027-01-20\n"
+    + "Fixed: {id}; 2027-01-07; {tonnes} MT; Mar 2027; 1025.25 c/bu\n"
+  SheetFile { name: contract, sheet: sheets.read(text) }
+}
+
+// Returns the register as a run leaves it. If F-1 isn't listed, its lines get unlisted rows.
+fn run(files: [SheetFile], register: Register, is_listed: Bool, traded: Tonnes = 100) -> Register {
+  given: List<Fixing> = if is_listed { [fixing("F-1", traded)] } else { [] }
+  made = day.plan(files, register, given, 36.7437)
+  saved.read(saved.write(made.book.records.values(), made.unlisted))
+}
+
+test "a renumbered sheet is refused, whether its fixing is listed before, now or never" {
+  traded: Tonnes = if each(true, false) { 40 } else { 100 }
+  register = run([sheet("S-1")], Register {}, each(true, false), traded)
+  _ = run([sheet("S-9", each("Feb", "FEB"))], register, each(true, false), traded) catch e {
+    for word in ["S-1", "S-9", "renumbered"] { expect e.message.contains(word) }
+    return
+  }
+
+  panic("the run should have been refused")
+}
+
+test "a line that differs in its id, its shipment or its tonnes is another line" {
+  register = run([sheet("S-1")], Register {}, each(true, false))
+  (other, left) =
+    each((sheet("S-9", id: "F-2"), 60), (sheet("S-9", "Mar"), 20), (sheet("S-9", tonnes: 41), 19))
+  expect run([other], register, true).records[0].unassigned.units == left * 1000
+}
+
+test "a like line can be placed by hand beside the first sheet, and outlasts it" {
+  var register = run([sheet("S-1")], Register {}, each(true, false))
+  register = run([sheet("S-1"), sheet("S-9")], register, each(true, false))
+  register = run([sheet("S-9")], register, each(true, false))
+  expect run([sheet("S-9")], register, true).records[0].unassigned == 20
+}
