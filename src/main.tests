@@ -418,3 +418,12 @@ test "a contract that's renumbered on its sheet alone is refused" with scenarios
     expect mended.exit_code == 1 and mended.stdout.contains("5,000.000 MT  UNASSIGNED")
   })
 }
+
+test "new lines don't come between a clause's opening and its paragraph" with scenarios {
+  with_sheet(golden_mills + provisional + march + despatch + washout, "3000 MT,1000 c/bu", () => {
+    expect run_command(today).exit_code == 0
+    added = "Fixed: F-1; 2027-01-07; 3,000.000 MT; March 2027; 1000 c/bu\n"
+      + "Open tonnage: 0.000 MT\nAverage price: 1000 c/bu\n"
+    expect text_of("a.txt") == golden_mills + completed + march + added + despatch + washout
+  })
+}
