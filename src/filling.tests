@@ -275,3 +275,66 @@ test "the program can read its own lines, however a shipment is indented" (laid:
       <= depth_of(lines[position_of(lines, "Quantity:")])
   }
 }
+
+// What may be indented under a labelled line.
+table Rider | lines: Str {
+  nothing   | ""
+  remark    | "\n  by noon, Chicago time"
+  labelled  | "\n  or else:\n  Price: [to be fixed by arbitration]\n    in London"
+}
+
+table Opening | lines: Str {
+  level       | "\nDespatch is payable as follows:"
+  spaced      | "\nNote: despatch is\npayable as follows: \u{a0}"
+  indented    | "\n  payable as follows:"
+}
+
+const second_line = "Fixed: F-2; 2027-01-07; 1.000 MT; March 2027; 1000 c/bu"
+
+fn without_own_lines(text: Str) -> Text {
+  labels: List<Text> = ["Fixed: F-2", "Fixed: F-3", "Open tonnage:", "Average price:"]
+  text.lines().filter(line => not labels.any(label => line.contains(label))).join("\n")
+}
+
+test "no clause is cut, whichever line of a shipment it hangs from" (
+  seed: u16,
+  riders: [Rider; 6],
+  opening: Opening,
+) {
+  var lines =
+    "{terms}\nPrice: [to be fixed]{each("", "\n{first_line}")}".lines().map(line => Text(line))
+  var rng = random.new(seed)
+  rng.shuffle(edit lines)
+  clauses = List.filled_by(lines.size, at => lines[at] + riders[at].lines)
+  ending = "{opening.lines}\n\n(a) half the demurrage rate."
+  start = "{heading}Shipment: A\n{clauses.join("\n")}{ending}"
+
+  done = filled(filled(start, [[entry("F-2", 1, 1000)]]), [[entry("F-3", 1, 1000)]])
+  expect without_own_lines(done) == start and done.ends_with(ending)
+  expect clauses.all(clause => done.contains(clause))
+}
+
+test "lines that would follow an opening go under the deadline and what's indented under it" {
+  line_break = each("\n", "\r\n", "\n\t")
+  above = bare + each(Rider.all).lines
+  below = "\nPrice: [to be fixed]{each(Opening.all).lines}{each("", "\n\n(a) half")}"
+  added = "\n{first_line}\nOpen tonnage: 40.000 MT\nAverage price: 1000 c/bu"
+  expect filled((above + below).replace("\n", line_break), [[entry("F-1", 60, 1000)]])
+    == (above + added + below).replace("\n", line_break)
+}
+
+test "a new fixing still follows the last one, unless that ends with the opening" {
+  figures = "\nOpen tonnage: 39.000 MT\nAverage price: 1000 c/bu"
+  added = [entry("F-2", 1, 1000)]
+  expect filled("{bare}\n{first_line}\nPay as follows:", [added])
+    == "{bare}{figures}\n{first_line}\n{second_line}\nPay as follows:"
+  expect filled("{bare}\n{first_line}\n  as follows:", [added])
+    == "{bare}\n{second_line}{figures}\n{first_line}\n  as follows:"
+}
+
+test "new lines follow a last line that has a label, or no colon at its end" {
+  start =
+    "{bare}\n{each("Price: as follows:", "Loading: 8,000 a day", "Average price: -\nNote: none")}"
+  expect filled(start, [[entry("F-1", 60, 1000)]])
+    .contains("{start.lines().last() else ""}\n{first_line}")
+}
