@@ -15,8 +15,6 @@ SPEC.md is a brief, so these were decided without the desk.
   again. A fixing of which nothing was assigned isn't recorded, so it can be given again.
 - **Does a `Price:` clause that follows a blank line belong to the shipment above?** It's taken to
   cover the whole contract, so it waits for every shipment, and gets the price of each.
-- **Where should new lines go?** After the last `Fixed:` line, or else just before the shipment's
-  blank line. That separates a closing "as follows:" from the paragraph below it.
 
 ## Rules that must always hold
 1. No shipment is fixed beyond its quantity.
@@ -59,6 +57,8 @@ SPEC.md is a brief, so these were decided without the desk.
 - So that a mistyped label can't hide a shipment or a fixing, a sheet is refused if it has a
   `Market month:` with a month or a `Fix by:` with a date outside the shipments, or a fixing's
   `; date; tonnes; month; price` on a line that isn't labelled `Fixed:`.
+- If a shipment's closing "as follows:" is itself indented under `Fix by:`, new lines go just above
+  `Fix by:`, since going below it would break rule 6.
 - A figure is blank if it's empty or just `-`, `_` or `.`, with nothing indented under it. `none`
   is a blank average, but as an open tonnage it means 0 MT.
 - A `Fixed:` line that's written by hand counts, even if it's dated after the deadline. Until a

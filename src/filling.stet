@@ -3,10 +3,11 @@
 import ./amounts { Dollars, Premium }
 import ./dates
 import ./factors { Bushels }
+import ./gaps { Gap }
 import ./layout { Field, Label, Span }
 import ./pricing { FinalPrice }
 import ./sheets { Section, Sheet }
-import ./shipments { Shipment }
+import ./shipments { Entry, Shipment, Terms }
 
 data Edit { span: Span, text: Text }
 
@@ -86,10 +87,10 @@ spec fn is_figure_of(section: Section, span: Span) -> Bool {
   section.open?.span == span or section.average?.span == span
 }
 
-// Whether it's the point just after a shipment's lines, or after its last fixing.
+// Whether it's a point where a shipment's new lines go.
 spec fn is_gap_in(section: Section, span: Span) -> Bool {
   span.start == span.end
-    and (span.start == section.end or span.start == section.last_entry?.clause_end)
+    and (span.start == section.gaps.entries.at or span.start == section.gaps.figures.at)
 }
 
 spec fn is_new_line(change: Edit) -> Bool {
@@ -113,12 +114,12 @@ fn set_value(sheet: Sheet, field: Field, value: Str) -> Edit {
   Edit { span: field.span, text: "{gap}{value}" }
 }
 
-// `after` is the end of a line, short of its line ending, which the last line may lack.
-fn add_line(sheet: Sheet, after: Size, indent: Str, label: Label, value: Str) -> Edit {
+// A gap is at the end of a line, short of its line ending, which the last line may lack.
+fn add_line(sheet: Sheet, gap: Gap, label: Label, value: Str) -> Edit {
   line_ending = if sheet.text.contains("\r\n") { "\r\n" } else { "\n" }
   Edit {
-    span: Span { start: after, end: after },
-    text: "{line_ending}{indent}{label.text}: {value}",
+    span: Span { start: gap.at, end: gap.at },
+    text: "{line_ending}{gap.indent}{label.text}: {value}",
   }
 }
 
@@ -136,22 +137,20 @@ fn figure_edits(sheet: Sheet, section: Section, shipment: Shipment) -> List<Edit
   average = pricing.average(shipment) else return []
   var changed = List<Edit>(), added = List<Edit>()
 
-  after = section.last_entry?.clause_end else section.end
-  indent = section.last_entry?.indent else section.indent
   for entry in shipment.entries[section.shipment.entries.size..] {
-    added.push(add_line(sheet, after, indent, :fixed, sheets.show_entry(entry)))
+    added.push(add_line(sheet, section.gaps.entries, :fixed, sheets.show_entry(entry)))
   }
 
   open_text = amounts.show_tonnes(shipment.open)
   if section.open is not some(field) {
-    added.push(add_line(sheet, section.end, section.indent, :open, open_text))
+    added.push(add_line(sheet, section.gaps.figures, :open, open_text))
   } else if sheets.is_unfilled(field) or shipment.open != section.shipment.open {
     changed.push(set_value(sheet, field, open_text))
   }
 
   average_text = amounts.show_cents(average)
   if section.average is not some(stated) {
-    added.push(add_line(sheet, section.end, section.indent, :average, average_text))
+    added.push(add_line(sheet, section.gaps.figures, :average, average_text))
   } else if sheets.is_unfilled(stated) or amounts.read_price(stated.value) != average {
     changed.push(set_value(sheet, stated, average_text))
   }
@@ -345,7 +344,12 @@ pub fn fill(sheet: Sheet, now: [Shipment], per_tonne: Bushels) -> Text {
   text
 }
 
+// A new fixing may have had to go above the earlier ones, so their order doesn't count.
+fn in_any_order(shipment: Shipment) -> (Terms, List<Entry>) {
+  (shipment.terms, shipment.entries.sorted_by(entry => entry.id))
+}
+
 fn reads_as(text: Str, expected: [Shipment]) -> Bool {
   sheet = sheets.read(text) catch _ { return false }
-  sheet.sections.map(section => section.shipment) == expected
+  sheet.sections.map(section => in_any_order(section.shipment)) == expected.map(in_any_order)
 }

@@ -1,6 +1,5 @@
 import random
 import ./samples { entry }
-import ./shipments { Entry }
 
 // Adds each list of entries to the shipment in the same position.
 fn filled(text: Str, added: [List<Entry>]) -> Text {
@@ -337,4 +336,26 @@ test "new lines follow a last line that has a label, or no colon at its end" {
     "{bare}\n{each("Price: as follows:", "Loading: 8,000 a day", "Average price: -\nNote: none")}"
   expect filled(start, [[entry("F-1", 60, 1000)]])
     .contains("{start.lines().last() else ""}\n{first_line}")
+}
+
+test "new lines go above a deadline that the opening is indented under" {
+  deadline = "\nFix by: 2027-01-20"
+  added = "\n{first_line}\nOpen tonnage: 40.000 MT\nAverage price: 1000 c/bu"
+  start = "{bare}\n  or later, as follows:\n\n(a) by notice."
+  expect filled(start, [[entry("F-1", 60, 1000)]]) == start.replace(deadline, added + deadline)
+}
+
+test "new lines don't change how a shipment reads, however it's indented" (laid: Arrangement) {
+  lines = laid.arrange("{terms}\nPrice: [to be fixed]{each("", "\n{first_line}")}")
+  ending = "\n{each("", "  ", "      ")}as follows:\n\n(a) half"
+  start = "{heading}Shipment: A\n{lines.join("\n")}{ending}"
+  done = filled(filled(start, [[entry("F-2", 1)]]), [[entry("F-3", 1)]])
+  expect without_own_lines(done) == start and done.ends_with(ending)
+  expect sheets.read(done).sections[0].price_clauses == sheets.read(start).sections[0].price_clauses
+}
+
+test "a fixing's own clause isn't cut at a labelled line" {
+  start = "{bare}\n{first_line}{Rider.labelled.lines}"
+  expect filled("{start}\nLoading: 8,000 a day", [[entry("F-2", 1, 1000)]])
+    .starts_with("{start}\n{second_line}\nLoading")
 }

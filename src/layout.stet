@@ -32,8 +32,18 @@ pub data Field {
   clause_end: Size,
 }
 
-// A shipment's lines, from its heading to the next blank line or heading.
-pub data Block { heading: Field, fields: List<Field>, end: Size }
+// The point just above a line, where the one before it ends, and how far in the line is.
+pub data Break { at: Size, line: Int, depth: Size }
+
+// A shipment's lines, from its heading to the next blank line or heading. An opening is a line
+// that has no label and ends in a colon, so its clause goes on below.
+pub data Block {
+  heading: Field,
+  fields: List<Field> = [],
+  breaks: List<Break> = [],
+  end: Size,
+  ends_with_opening: Bool = false,
+}
 
 pub data Layout { blocks: List<Block> = [], outside: List<Field> = [] }
 
@@ -50,7 +60,9 @@ pub spec fn Field.is_in(self, text: [u8]) -> Bool {
 }
 
 pub spec fn Block.is_in(self, text: [u8]) -> Bool {
-  is_line_end(text, @end) and every field in @fields { field.is_in(text) }
+  is_line_end(text, @end)
+    and (every field in @fields { field.is_in(text) })
+    and every each in @breaks { is_line_end(text, each.at) }
 }
 
 // Whether the span is one pair of square brackets, with none inside, that begins "to be fixed".
@@ -125,12 +137,18 @@ pub fn scan(text: Str) -> Layout {
       found?.label == :shipment or (found?.label == :contract and layout.blocks.is_empty())
     margin = if is_heading { Int.max_value() } else { min(margin, depth) }
     if found is some(heading) and heading.label == :shipment {
-      layout.blocks.push(Block { heading, fields: [], end })
+      layout.blocks.push(Block { heading, end })
       (is_in_block, is_in_clause) = (true, false)
       continue
     }
 
-    if is_in_block { layout.blocks[layout.blocks.size - 1].end = end }
+    if is_in_block {
+      edit block = layout.blocks[layout.blocks.size - 1]
+      block.breaks.push(Break { at: block.end, line: index + 1, depth })
+      block.end = end
+      block.ends_with_opening = found is none and unicode.trim(line).ends_with(":")
+    }
+
     edit fields = if is_in_block {
       layout.blocks[layout.blocks.size - 1].fields
     } else {

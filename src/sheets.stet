@@ -3,6 +3,7 @@ import ./amounts { Tonnes }
 import ./dates
 import ./fixings
 import ./flat
+import ./gaps { Gaps }
 import ./layout { Block, Field, Label, Layout, Span, is_line_end, is_provisional }
 import ./names { Name }
 import ./problem { Problem, expected }
@@ -14,11 +15,9 @@ pub data Section {
   shipment: Shipment,
   open: Field?,
   average: Field?,
-  last_entry: Field?,
   price_clauses: List<Text>,
   wording: Span?,
-  indent: Text,
-  end: Size,
+  gaps: Gaps,
 }
 
 // Whether a figure's place holds only a blank for the program to fill, or a number with its unit.
@@ -32,8 +31,8 @@ pub spec fn is_figure(text: Str, field: Field) -> Bool {
 
 // Whether each place that the program may write in is what it's taken for.
 spec fn Section.is_in(self, text: Str) -> Bool {
-  is_line_end(text, @end)
-    and (if @last_entry is some(field) { is_line_end(text, field.clause_end) } else { true })
+  is_line_end(text, @gaps.entries.at)
+    and is_line_end(text, @gaps.figures.at)
     and (if @open is some(field) { is_figure(text, field) } else { true })
     and (if @average is some(field) { is_figure(text, field) } else { true })
     and (if @wording is some(span) { is_provisional(text, span) } else { true })
@@ -190,11 +189,6 @@ fn check_figures_line_up(block: Block, quantity: Field) {
   }
 }
 
-// The indentation for new lines that go with this one. It's never further in than the quantity.
-fn indent_like(field: Field, quantity: Field) -> Text {
-  if field.indent.size > quantity.indent.size { quantity.indent } else { field.indent }
-}
-
 fn read_section(text: Str, block: Block, contract: Name, buyer: Name) -> Section {
   proved require block.is_in(text)
   claim if succeeds {
@@ -229,16 +223,13 @@ fn read_section(text: Str, block: Block, contract: Name, buyer: Name) -> Section
     }
   }
 
-  first = block.fields.first_where(field => not field.is_nested) else block.heading
   Section {
     shipment,
     open,
     average,
-    last_entry: block.fields.last_where(field => field.label == :fixed),
     price_clauses,
     wording,
-    indent: indent_like(first, quantity),
-    end: block.end,
+    gaps: gaps.find(block, quantity, required_field(block, :deadline)),
   }
 }
 
