@@ -121,3 +121,52 @@ test "several days' runs match the model" (cargoes: List<Cargo>, days: List<List
       == unassigned
   }
 }
+
+// A line that the desk wrote by hand.
+data Jotting { id: Small, contract: Small, shipment: Small, tonnes: Few }
+
+type Event = file_away(Small) | bring_back(Small) | list(Small)
+
+fn jotted_sheet(contract: Int, jottings: [Jotting]) -> SheetFile {
+  var text = "Contract: S{contract}\nBuyer: Golden Mills\n"
+  for shipment in 1..=3 {
+    text.add("Shipment: {shipment}\nQuantity: 900 MT\nMarket month: Mar 2027\n")
+    text.add("Premium: 50 c/bu\nFix by: 20 Jan 2027\n")
+    for jotting in jottings {
+      if jotting.contract == contract and jotting.shipment == shipment {
+        text.add("Fixed: H{jotting.id}; 2027-01-07; {jotting.tonnes} MT; Mar 2027; 1025.25 c/bu\n")
+      }
+    }
+  }
+
+  SheetFile { name: "{contract}", sheet: sheets.read(text) }
+}
+
+test "each hand-written tonne is counted once, however its sheet comes and goes" (
+  drawn: List<Jotting>,
+  events: List<Event>,
+) {
+  jottings = Map.of(drawn, line => ((line.id, line.contract, line.shipment), line)).values()
+  var in_folder = Set.of([1, 2, 3]), register_text = register.write([], [])
+
+  // The first run sees every sheet, and the last three list every id.
+  opening: List<Event> = [:bring_back(1)]
+  for event in opening + copy events.first_items(6) + [:list(1), :list(2), :list(3)] {
+    var given = List<Fixing>(), jotted = 0
+    match event {
+      :file_away(contract) => _ = in_folder.swap_remove(contract)
+      :bring_back(contract) => _ = in_folder.add(contract)
+      :list(id) => {
+        jotted = jottings.filter(line => line.id == id).sum(line => line.tonnes)
+        if jotted > 0 { given.push(samples.fixing("H{id}", 100)) }
+      }
+    }
+
+    files = in_folder.map(contract => jotted_sheet(contract, jottings))
+    made = plan(files, register.read(register_text), given, 40)
+    register_text = register.write(made.book.records.values(), made.unlisted)
+    for outcome in made.outcomes {
+      expect outcome.was_recorded and outcome.record.unassigned.units == (100 - jotted) * 1000
+    }
+  }
+}

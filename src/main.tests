@@ -427,3 +427,39 @@ test "new lines don't come between a clause's opening and its paragraph" with sc
     expect text_of("a.txt") == golden_mills + completed + march + added + despatch + washout
   })
 }
+
+test "hand-written fixings are remembered in full once their sheet has gone" with scenarios {
+  first = cargo("Feb", "1,000 MT", "29 Jan 2027")
+    + "{provisional}Fixed: H-1; 2027-01-05; 1,000 MT; March 2027; 1000 c/bu\n"
+  second = cargo("Mar", "2,000 MT", "25 Feb 2027")
+    + "{provisional}Fixed: H-1; 2027-01-05; 500 MT; March 2027; 1000 c/bu\n"
+    + "Fixed: H-2; 2027-01-06; 1,500 MT; March 2027; 1000 c/bu\n"
+  with_sheet(golden_mills + first + second, "", () => {
+    write_file("today.csv", fixings_header)
+    expect run_command(today) == CommandResult {
+      stdout: "a.txt:\n  shipment Feb: fully fixed, average 1000 c/bu\n"
+        + "  shipment Mar: fully fixed, average 1000 c/bu\n",
+    }
+
+    next =
+      golden_mills.replace("S-1", "S-2") + cargo("Apr", "9,000 MT", "26 Feb 2027") + provisional
+    write_file("desk/a.txt", next)
+    write_file(
+      "today.csv",
+      "{fixings_header}H-1,2027-01-05,Golden Mills,March 2027,1500 MT,1000 c/bu\n"
+        + "H-2,2027-01-06,Golden Mills,March 2027,1500 MT,1000 c/bu\n",
+    )
+    expected = """
+      H-1 (already recorded): Golden Mills, 1500 MT of March 2027 at 1000 c/bu = 1,500.000 MT
+          1,000.000 MT  S-1 shipment Feb
+            500.000 MT  S-1 shipment Mar
+      H-2 (already recorded): Golden Mills, 1500 MT of March 2027 at 1000 c/bu = 1,500.000 MT
+          1,500.000 MT  S-1 shipment Mar
+
+      No sheet needed changing.
+
+      """
+    expect run_command(today) == CommandResult { stdout: expected }
+    expect text_of("a.txt") == next
+  })
+}

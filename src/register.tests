@@ -85,3 +85,24 @@ test "any hand-written line reads back the same" (entry: Entry) {
   line = records.line_on(samples.terms("S-1", 1), Entry { ..entry, id: "F-1" })
   expect read(write([], [line])) == Register { unlisted: [line] }
 }
+
+// There are few ids and places, so that lines often share them.
+type Few = Int where 1 <= it <= 3
+
+data Jotting { id: Few, contract: Few, shipment: Few, tonnes: Quantity, price: MarketPrice }
+
+test "any hand-written lines read back the same, beside any records" (jottings: List<Jotting>) {
+  var unlisted = List<Line>(), seen = Set<(Int, Int, Int)>()
+  for jotting in jottings {
+    if not seen.add((jotting.id, jotting.contract, jotting.shipment)) { continue }
+    unlisted.push(Line {
+      contract: samples.name("S-{jotting.contract}"),
+      shipment: samples.name("{jotting.shipment}"),
+      buyer: samples.name("Buyer {jotting.contract}"),
+      entry: samples.entry("H-{jotting.id}", jotting.tonnes, jotting.price),
+    })
+  }
+
+  all = read(each(saved, write([], []))).records
+  expect read(write(all, unlisted)) == Register { records: all, unlisted }
+}
