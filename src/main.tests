@@ -463,3 +463,10 @@ test "hand-written fixings are remembered in full once their sheet has gone" wit
     expect text_of("a.txt") == next
   })
 }
+
+test "a cargo whose heading and month are both mislabelled is refused" with scenarios {
+  hidden = february.replace("Shipment:", "Shipment 2:").replace("Market month", "Futures month")
+  with_sheet(golden_mills + march + provisional + hidden, "1000 MT,1000 c/bu", () => {
+    expect refusal().contains("a.txt: line 15: ")
+  })
+}

@@ -167,3 +167,42 @@ test "a flat shipment is refused for any fixing, or for a figure inside its clau
   expect refusal("[to be fixed], FOB Santos.", flat_price + "  average price: 990 c/bu")
     .starts_with(`line 10: "Average price:" is indented further`)
 }
+
+test "any one line that belongs to a shipment gives away a mistyped heading" {
+  (label, value) = each(
+    ("Market month", "March 2027"),
+    ("Market month", "2027-03"),
+    ("Fix by", "29 Jan 2027"),
+    ("Fix by", "2027-01-29"),
+    ("Open tonnage", "5 MT"),
+    ("Average price", "-"),
+    ("Fixed", "by phone"),
+  )
+  stray = "{each("", "  ")}{label}: {value}"
+  var parts: List<Text> = [
+    "Contract: S-1\nBuyer: X",
+    "Shipment: A\n{second_terms}",
+    "Shipment: B\n{second_terms}",
+  ]
+  parts.insert(each(1..=3), "Shipment 2: C\nQuantity: 5 MT\nFix by: noon\n{stray}\nPremium: 0 c/bu")
+  text = parts.join("\n\n")
+  number = text[..text.find_bytes(stray) else panic("it's there")].count("\n") + 1
+  expect read(text) fails Problem {
+    message: "line {number}: \"{label}:\" belongs to a shipment, with no blank line above it",
+  }
+}
+
+test "no slips hide a shipment while its month or its deadline is labelled" (slips: [Bool; 6]) {
+  meant = "Shipment: B\n{second_terms.replace("1 MT", "90 MT").replace("05", "03")}\n{entry_line}"
+  var lines = meant.lines().map(line => Text(line))
+  for at, is_slip in slips {
+    if is_slip { lines[at] = lines[at].replace(":", " 2:") }
+  }
+
+  // Half of the time there's no fixing's line to give it away.
+  size = each(5, 6)
+  if slips[2] and slips[4] { return }
+  above = "Contract: S-1\nBuyer: X\nShipment: A\n{second_terms}\n{each("", "\n")}"
+  found = shipments_in(above + lines[..size].join("\n")) catch _ { return }
+  expect found == shipments_in(above + meant.lines()[..size].join("\n"))
+}
