@@ -1,20 +1,7 @@
 # Notes
 
 ## Open questions
-SPEC.md is a brief, so these were decided without the desk.
-
-- **What do the desk's sheets look like?** No sample was given. They're taken to be plain text, one
-  contract to a file, with a few labelled lines among free wording.
-- **Which words of a price clause are provisional?** Only those in square brackets that begin
-  `[to be fixed`. Guessing where unmarked wording ends could delete a negotiated term.
-- **Which shipments are eligible?** The buyer's own, against the fixing's market month, whose
-  deadline is on or after the fixing's date. A late fixing is left unassigned for a person to judge.
-- **In which unit does a fixing add up exactly?** In tonnes. It's converted once, to the nearest
-  kilogram, and nothing is rounded when it's divided.
-- **May a later run place the rest of a partly assigned fixing?** No, since that would enter it
-  again. A fixing of which nothing was assigned isn't recorded, so it can be given again.
-- **Does a `Price:` clause that follows a blank line belong to the shipment above?** It's taken to
-  cover the whole contract, so it waits for every shipment, and gets the price of each.
+None.
 
 ## Rules that must always hold
 1. No shipment is fixed beyond its quantity.
@@ -30,6 +17,14 @@ SPEC.md is a brief, so these were decided without the desk.
 9. Every fixing that a run has seen is remembered in full, and no tonne of it is counted twice.
 
 ## Other rules
+- A shipment is eligible if it's the buyer's own, against the fixing's market month, and its
+  deadline is on or after the fixing's date. A late fixing is left unassigned for a person to judge.
+- A fixing adds up exactly in tonnes. It's converted once, to the nearest kilogram, and nothing is
+  rounded when it's divided.
+- A later run never places the rest of a partly assigned fixing, since that would enter it again. A
+  fixing of which nothing was assigned isn't recorded, so it can be given again.
+- A price clause that follows a blank line doesn't belong to the shipment above. It covers the whole
+  contract, so it waits for every shipment.
 - Fixings are taken oldest first, and in the file's order within a day.
 - Equal deadlines go by contract number, compared as text, and then by order in the sheet.
 - Names, ids, labels and units match whatever their capitals. Names and labels also ignore extra
@@ -47,6 +42,7 @@ SPEC.md is a brief, so these were decided without the desk.
   shipment has several `Price:` clauses, one flat one is enough, unless another is provisional.
 - A clause such as `400 USD/MT flat for any excess, and otherwise [to be fixed]` isn't flat, and
   doesn't become so when the program completes it.
+- A figure that's indented further than `Quantity:` is refused on a flat shipment too.
 - A price clause with no provisional wording is left alone. Every run reports a fully fixed shipment
   whose clause lacks its final price, or has one that a correction has made wrong. A later change of
   factor doesn't make the program's own wording wrong.
