@@ -293,6 +293,7 @@ fn edits_for(sheet: Sheet, now: [Shipment], per_tonne: Bushels) -> List<Edit> {
 
   var edits = List<Edit>()
   for at, section in sheet.sections {
+    // So far, no edit strays into negotiated wording.
     invariant every change in edits { may_change(sheet, now, change.span) }
     invariant every i in 0..at {
       is_completed(edits, sheet.sections[i].wording, now[i..i + 1], per_tonne)
