@@ -4,7 +4,8 @@
 None.
 
 ## Rules that must always hold
-1. No shipment is fixed beyond its quantity.
+1. No shipment is fixed beyond its quantity. Once it's loaded, that's its loaded weight, and tonnes
+   that were released don't count as fixed.
 2. No shipment is fixed against the wrong market month, or with another buyer's fixing.
 3. The earliest deadline is served first, and nothing is left unassigned that could be placed.
 4. Assigned and unassigned amounts add up exactly to each fixing.
@@ -15,10 +16,16 @@ None.
    premium.
 8. No fixing goes to a shipment that's priced flat.
 9. Every fixing that a run has seen is remembered in full, and no tonne of it is counted twice.
+10. A loaded shipment's fixed tonnes less those released, its odd balance and its open tonnage add
+    up exactly to its loaded weight.
+11. No released tonne is lost, counted twice or entered again by a run, even once its sheet is filed
+    away.
+12. No clause gets the price of a shipment with a tolerance before it's loaded.
 
 ## Other rules
-- A shipment is eligible if it's the buyer's own, against the fixing's market month, and its
-  deadline is on or after the fixing's date. A late fixing is left unassigned for a person to judge.
+- A shipment is eligible if it's the buyer's own, against the fixing's market month, and it's
+  loaded or its deadline is on or after the fixing's date. Any other late fixing is left unassigned
+  for a person to judge.
 - A fixing adds up exactly in tonnes. It's converted once, to the nearest kilogram, and nothing is
   rounded when it's divided.
 - A later run never places the rest of a partly assigned fixing, since that would enter it again. A
@@ -34,8 +41,21 @@ None.
 - So that the arithmetic fits, tonnages go up to a billion, and prices, premiums and factors up to
   a million. A number with too many decimals is refused: tonnes on a sheet have 3, cents 4, dollars
   per tonne 2, and factors and a fixing's quantity 8.
-- A shipment's quantity is exact. No tolerance is applied, so one open kilogram keeps the clause
-  provisional.
+- Until a shipment is loaded, its quantity is exact, so one open kilogram keeps the clause
+  provisional. One with a tolerance, even of 0%, also waits for its loaded weight.
+- A weight has to be within the tolerance, ends included, and nothing is rounded in its favor. In
+  the weights file, a number with no unit is in MT.
+- Tonnes fixed beyond the weight are released, latest fixing first: by date, and within a date from
+  the bottom line up. A sheet's `Released fixing:` lines have to be just those, in any order.
+- A loaded shipment with something fixed, and half a lot or less open, gets an odd balance. That's
+  looked at before the day's fixings and after each one, so a hand-written line or a new factor can
+  bring it about too. An `Odd balance:` on a sheet has to add up, but isn't compared with a lot.
+- A `Loaded weight:` or `Odd balance:` that doesn't begin with a digit is negotiated wording. So is
+  a `Released fixing:` that doesn't begin with one word, a semicolon and a digit.
+- A `Loaded weight:` that's written by hand counts. The three lines are refused on a flat shipment,
+  outside the shipments, or if they're indented further than `Quantity:`.
+- The register remembers each weight, so one that's given again is reported as recorded even after
+  its sheet is filed away. Its releases still give exit code 1.
 - The final price uses the factor that's supplied on the run that completes the clause. A completed
   clause is never rewritten, even if the shipment is reopened by hand.
 - "Flat" has to be the next word after `USD/MT`, though a comma or a `(` may come between. If a
