@@ -1,10 +1,15 @@
 // Tonnages and prices, as the desk writes them. The upper limits are far beyond any trade, and are
 // there so that the arithmetic can't overflow.
+import unicode
 import ./problem { expected }
 
 pub type Weight = Decimal(3)
 pub type Tonnes = Weight where 0 <= it <= 1_000_000_000
 pub type Quantity = Weight where 0 < it <= 1_000_000_000
+
+// How far a cargo may load above or below its quantity, as a percentage.
+type Percent = Decimal(2)
+pub type Tolerance = Percent where 0 <= it < 100
 
 // US cents per bushel, which is how the market is quoted.
 pub type Cents = Decimal(4)
@@ -64,6 +69,22 @@ pub fn read_tonnes(text: Str) -> Tonnes {
 
 pub fn read_quantity(text: Str) -> Quantity {
   Quantity.of(read_tonnes(text)) else fail expected("more than 0 MT", text)
+}
+
+// Reads "60,000 MT", or "60,000 MT, 10% more or less" with any wording after it.
+pub fn read_sold_quantity(text: Str) -> (Quantity, Tolerance?) {
+  (figures, some(wording)) = text.cut('%') else return (read_quantity(text), none)
+  mistake = expected(
+    "a tolerance such as 5,000 MT, 10% more or less, below 100% and with at most 2 decimals",
+    text,
+  )
+  (tonnes, some(percentage)) = figures.cut_last(',') else fail mistake
+  digits = unicode.trim(percentage)
+  number = read_number<Percent>(digits) else fail mistake
+  tolerance = Tolerance.of(number) else fail mistake
+  words = unicode.words(wording).join(" ").lower_ascii()
+  if not digits[0].is_digit() or not words.starts_with("more or less") { fail mistake }
+  (read_quantity(tonnes), tolerance)
 }
 
 fn read_cents(text: Str) -> Cents? {

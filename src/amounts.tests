@@ -38,3 +38,25 @@ test "a shipment's quantity is at least a kilogram" {
   expect read_quantity("0.001 MT") == 0.001
   expect read_quantity("0 MT") fails Problem { .. }
 }
+
+test "a quantity may have a tolerance, with any wording after it" {
+  expect read_sold_quantity("60,000 MT") == (60_000, none)
+  wording = each("", ".", " at buyer's option", ", or 5% in winter, 2,000 MT at most")
+  expect read_sold_quantity("60,000 MT, 10% more or less{wording}") == (60_000, 10)
+  expect read_sold_quantity("5000mt,99.99 %  More or\u{a0}Less") == (5000, 99.99)
+  expect read_sold_quantity("5,000 MT, 0% more or less") == (5000, 0)
+}
+
+test "a tolerance that's out of range or worded another way is refused" {
+  tolerance = each(
+    ", 100% more or less",
+    ", 2.125% more or less",
+    ", -0% more or less",
+    ", 2,5% more or less",
+    ", % more or less",
+    " 10% more or less",
+    ", 10% more",
+    ", 10 more or less",
+  )
+  expect read_sold_quantity("60,000 MT{tolerance}") fails _
+}

@@ -97,15 +97,15 @@ spec fn is_new_line(change: Edit) -> Bool {
   change.text.starts_with("\n") or change.text.starts_with("\r\n")
 }
 
-// The only places where a sheet may change. Provisional wording is one when nothing under it is
-// open, and a shipment that's priced flat has none.
+// The only places where a sheet may change. Provisional wording is one when all under it is
+// settled, and a shipment that's priced flat has none.
 spec fn may_change(sheet: Sheet, now: [Shipment], span: Span) -> Bool {
   (sheet.wording == span and is_all_fixed(now)) or any i, section in sheet.sections {
     now.get(i) is some(shipment)
       and not shipment.terms.is_flat
       and (is_figure_of(section, span)
         or is_gap_in(section, span)
-        or (section.wording == span and shipment.open == 0))
+        or (section.wording == span and shipment.is_settled()))
   }
 }
 
@@ -211,9 +211,9 @@ pub fn lacks_price(sheet: Sheet, section: Section, shipment: Shipment, final: Fi
     )
 }
 
-// Whether nothing is open, and not just because every shipment is priced flat.
+// Whether every shipment is settled, and not just because they're all priced flat.
 spec fn is_all_fixed(covered: [Shipment]) -> Bool {
-  (every shipment in covered { shipment.open == 0 })
+  (every shipment in covered { shipment.is_settled() })
     and any shipment in covered { not shipment.terms.is_flat }
 }
 
@@ -226,7 +226,7 @@ spec fn gives_prices(words: Text, covered: [Shipment], per_tonne: Bushels) -> Bo
   }
 }
 
-// Completes a clause that covers these shipments, if none of them has anything open.
+// Completes a clause that covers these shipments, if all of them are settled.
 fn completion(wording: Span?, covered: [Shipment], per_tonne: Bushels) -> Edit? {
   claim if succeeds {
     (result is not none) == (wording is not none and is_all_fixed(covered))
@@ -249,8 +249,8 @@ fn completion(wording: Span?, covered: [Shipment], per_tonne: Bushels) -> Edit? 
   Edit { span, text: prices }
 }
 
-// Whether a clause's wording is replaced with its prices, if it has any and nothing under it is
-// open.
+// Whether a clause's wording is replaced with its prices, if it has any and all under it is
+// settled.
 spec fn is_completed(
   edits: [Edit],
   wording: Span?,
@@ -283,7 +283,7 @@ fn edits_for(sheet: Sheet, now: [Shipment], per_tonne: Bushels) -> List<Edit> {
     }
   }
 
-  // No clause is left provisional when nothing under it is open.
+  // No clause is left provisional when all under it is settled.
   claim if succeeds { is_completed(result, sheet.wording, now, per_tonne) }
   claim if succeeds {
     every i, section in sheet.sections {
@@ -331,7 +331,7 @@ pub fn fill(sheet: Sheet, now: [Shipment], per_tonne: Bushels) -> Text {
 
   claim if succeeds {
     every i, section in sheet.sections {
-      if section.wording is not none and now[i].open == 0 {
+      if section.wording is not none and now[i].is_settled() {
         gives_prices(result, now[i..i + 1], per_tonne)
       }
     }

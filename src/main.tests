@@ -470,3 +470,35 @@ test "a cargo whose heading and month are both mislabelled is refused" with scen
     expect refusal().contains("a.txt: line 15: ")
   })
 }
+
+const more_or_less = cargo("Feb", "5,000 MT, 10% more or less at buyer's option", "29 Jan 2027")
+const unloaded = golden_mills + more_or_less + provisional + march + provisional
+
+const three_fixings = """
+  id,date,buyer,month,quantity,price
+  F-1,2027-01-05,Golden Mills,March 2027,4000 MT,1000 c/bu
+  F-2,2027-01-06,Golden Mills,March 2027,700 MT,1100 c/bu
+  F-3,2027-01-06,Golden Mills,March 2027,300 MT,1200 c/bu
+
+  """
+
+test "a cargo that's sold more or less waits for its loaded weight" with scenarios {
+  with_sheet(unloaded, "", () => {
+    write_file("today.csv", three_fixings)
+    expected = """
+      F-1: Golden Mills, 4000 MT of March 2027 at 1000 c/bu = 4,000.000 MT
+          4,000.000 MT  S-1 shipment Feb
+      F-2: Golden Mills, 700 MT of March 2027 at 1100 c/bu = 700.000 MT
+            700.000 MT  S-1 shipment Feb
+      F-3: Golden Mills, 300 MT of March 2027 at 1200 c/bu = 300.000 MT
+            300.000 MT  S-1 shipment Feb
+
+      a.txt:
+        shipment Feb: awaiting its loaded weight, average 1026 c/bu
+        shipment Mar: 3,000.000 MT open
+
+      """
+    expect run_command(today) == CommandResult { stdout: expected }
+    expect text_of("a.txt").contains(more_or_less + provisional)
+  })
+}

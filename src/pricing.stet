@@ -57,11 +57,12 @@ fn price_of_a_tonne(market: MarketPrice, premium: Premium, per_tonne: Bushels) -
 
 pub data FinalPrice { average: MarketPrice, premium: Premium, per_tonne: Bushels, price: Dollars }
 
-// Returns none while anything is open, or if the shipment is priced flat. It starts from the
-// average as the sheet shows it, so that the buyer can check the clause from its own figures.
+// Returns none while anything is open or the weight is awaited, or if the shipment is priced flat.
+// It starts from the average as the sheet shows it, so that the buyer can check the clause from its
+// own figures.
 pub fn final_price(shipment: Shipment, per_tonne: Bushels) -> FinalPrice? {
-  claim if shipment.open > 0 or shipment.terms.is_flat { succeeds and result is none }
-  claim if succeeds and shipment.open == 0 and not shipment.terms.is_flat { result is not none }
+  claim if not shipment.is_settled() or shipment.terms.is_flat { succeeds and result is none }
+  claim if succeeds and shipment.is_settled() and not shipment.terms.is_flat { result is not none }
   claim if succeeds and result is some(final) {
     is_nearest(final.average.units, worth(shipment.entries), shipment.terms.quantity.units)
       and is_nearest(
@@ -84,7 +85,7 @@ pub fn final_price(shipment: Shipment, per_tonne: Bushels) -> FinalPrice? {
   // The exporter never gives the cargo away, however large a discount the sheet has.
   claim if succeeds and result is some(final) { final.price > 0 }
 
-  if shipment.open > 0 { return none }
+  if shipment.open > 0 or shipment.awaits_weight() { return none }
   market = try average(shipment)
   premium = shipment.terms.premium
   price = price_of_a_tonne(market, premium, per_tonne)

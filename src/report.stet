@@ -65,7 +65,7 @@ fn describe(position: Position) -> Text {
   state = if position.final is some(final) {
     "fully fixed at {show_dollars(final.price)}"
   } else if shipment.open == 0 {
-    "fully fixed"
+    if shipment.awaits_weight() { "awaiting its loaded weight" } else { "fully fixed" }
   } else {
     "{show_tonnes(shipment.open)} open"
   }

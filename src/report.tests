@@ -215,3 +215,24 @@ test "completing a clause never makes its shipment flat" {
   expect done.contains("407.95 USD/MT (")
   expect report(done, []) == Report { text: "No sheet needed changing.\n" }
 }
+
+const tolerant = terms.replace("100 MT", "100 MT, 10% more or less")
+
+test "no clause is completed, or missed, while a cargo awaits its weight" (
+  overall: Clause,
+  own: Clause,
+) {
+  text = "{contract}{overall.line}Shipment: A\n{tolerant}{own.line}"
+    + "Shipment: B\n{terms}Price: 407.95 USD/MT\n{by_hand}"
+  given = [fixing("F-1", 100)]
+  made = report(text, given)
+  expect made.text.contains("shipment A: awaiting its loaded weight, average 1025.25 c/bu\n")
+  expect not made.needs_attention and not after_run(text, given).contains("bu/MT")
+  expect report(text, [fixing("F-1", 101)]).text.contains(" 1.000 MT  UNASSIGNED")
+}
+
+test "a flat cargo's tolerance doesn't hold up the contract's clause" {
+  text =
+    "{contract}Price: [to be fixed]\nShipment: A\n{tolerant}{flat}Shipment: B\n{terms}{by_hand}"
+  expect after_run(text, []).contains("Price: 407.95 USD/MT for shipment B (")
+}

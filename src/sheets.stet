@@ -101,11 +101,14 @@ fn read_shipment_name(text: Str) -> Name {
 fn read_terms(block: Block, contract: Name, buyer: Name) -> Terms {
   claim if succeeds { result.contract == contract }
 
+  name = parse(block.heading, read_shipment_name)
+  (quantity, tolerance) = required(block, :quantity, amounts.read_sold_quantity)
   Terms {
     contract,
-    name: parse(block.heading, read_shipment_name),
+    name,
     buyer,
-    quantity: required(block, :quantity, amounts.read_quantity),
+    quantity,
+    tolerance,
     month: required(block, :month, dates.read_month),
     premium: required(block, :premium, amounts.read_premium),
     deadline: required(block, :deadline, dates.read_date),

@@ -1,6 +1,6 @@
 // A shipment, and the parts of fixings that have been entered against it.
 import time { Date, YearMonth }
-import ./amounts { MarketPrice, Premium, Quantity, Tonnes }
+import ./amounts { MarketPrice, Premium, Quantity, Tolerance, Tonnes }
 import ./fixings { Fixing }
 import ./names { Name }
 
@@ -11,6 +11,7 @@ pub data Terms {
   month: YearMonth,
   deadline: Date,
   quantity: Quantity,
+  tolerance: Tolerance? = none,
   premium: Premium,
   is_flat: Bool = false,  // whether its price was agreed outright, and so needs no fixing
 }
@@ -59,6 +60,14 @@ pub fn Shipment.has(self, id: Str) -> Bool {
   claim result == any entry in @entries { entry.id == id }
 
   @entries.any(entry => entry.id == id)
+}
+
+// Whether its price has to wait, since its weight may still change.
+pub fn Shipment.awaits_weight(self) -> Bool { @terms.tolerance is not none and not @terms.is_flat }
+
+// Whether nothing is open, and nothing more can become open.
+pub spec fn Shipment.is_settled(self) -> Bool {
+  @open == 0 and (@terms.is_flat or @terms.tolerance is none)
 }
 
 pub fn Shipment.misfit(self, entry: Entry) -> Misfit? {
