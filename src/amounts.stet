@@ -8,7 +8,7 @@ pub type Tonnes = Weight where 0 <= it <= 1_000_000_000
 pub type Quantity = Weight where 0 < it <= 1_000_000_000
 
 // How far a cargo may load above or below its quantity, as a percentage.
-type Percent = Decimal(2)
+pub type Percent = Decimal(2)
 pub type Tolerance = Percent where 0 <= it < 100
 
 // US cents per bushel, which is how the market is quoted.

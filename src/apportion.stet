@@ -2,22 +2,23 @@
 import ./amounts { Tonnes }
 import ./fixings { Fixing }
 import ./records { Record, part_for, parts_among, parts_on }
-import ./shipments { Shipment, Terms, entry_for }
+import ./shipments { Shipment, entry_for }
 
 // What each shipment gets, in the shipments' order, and what's left over.
 pub data Shares { taken: List<Tonnes>, unassigned: Tonnes }
 
-pub fn is_eligible(terms: Terms, fixing: Fixing) -> Bool {
+pub fn is_eligible(shipment: Shipment, fixing: Fixing) -> Bool {
+  terms = shipment.terms
   terms.month == fixing.month
-    and fixing.date <= terms.deadline
+    and (fixing.date <= terms.deadline or shipment.loaded is not none)
     and terms.buyer.key == fixing.buyer.key
 }
 
 // This is `is_eligible` for the claims, which mustn't share a slip with it.
-pub spec fn may_take(terms: Terms, fixing: Fixing) -> Bool {
-  terms.buyer.key == fixing.buyer.key
-    and terms.month == fixing.month
-    and not (terms.deadline < fixing.date)
+pub spec fn may_take(shipment: Shipment, fixing: Fixing) -> Bool {
+  shipment.terms.buyer.key == fixing.buyer.key
+    and shipment.terms.month == fixing.month
+    and not (shipment.loaded is none and shipment.terms.deadline < fixing.date)
 }
 
 pub spec fn is_by_deadline(queue: [Shipment]) -> Bool {
@@ -45,14 +46,14 @@ pub fn shares(queue: [Shipment], fixing: Fixing) -> Shares {
 
   // A share goes only to an eligible shipment that has room for it.
   claim every i in 0..queue.size {
-    result.taken[i] <= queue[i].open and (result.taken[i] == 0 or may_take(queue[i].terms, fixing))
+    result.taken[i] <= queue[i].open and (result.taken[i] == 0 or may_take(queue[i], fixing))
   }
 
   // No shipment gets anything while an eligible one with an earlier deadline is left open.
   claim every i in 0..queue.size {
     every j in 0..queue.size {
       if result.taken[i] > 0
-          and may_take(queue[j].terms, fixing)
+          and may_take(queue[j], fixing)
           and queue[j].terms.deadline < queue[i].terms.deadline {
         result.taken[j] == queue[j].open
       }
@@ -61,9 +62,7 @@ pub fn shares(queue: [Shipment], fixing: Fixing) -> Shares {
 
   // Nothing is unassigned while an eligible shipment is left open.
   claim every i in 0..queue.size {
-    if result.unassigned > 0 and may_take(queue[i].terms, fixing) {
-      result.taken[i] == queue[i].open
-    }
+    if result.unassigned > 0 and may_take(queue[i], fixing) { result.taken[i] == queue[i].open }
   }
 
   var taken = List<Tonnes>(), left = fixing.tonnes
@@ -73,20 +72,20 @@ pub fn shares(queue: [Shipment], fixing: Fixing) -> Shares {
     // Every kilogram is either in a share or still left.
     invariant taken.sum(share => share.units) + left.units == fixing.tonnes.units
     invariant every i in 0..at {
-      taken[i] <= queue[i].open and (taken[i] == 0 or may_take(queue[i].terms, fixing))
+      taken[i] <= queue[i].open and (taken[i] == 0 or may_take(queue[i], fixing))
     }
 
     invariant every i in 0..at {
-      if left > 0 and may_take(queue[i].terms, fixing) { taken[i] == queue[i].open }
+      if left > 0 and may_take(queue[i], fixing) { taken[i] == queue[i].open }
     }
 
     invariant every i in 0..at {
       every j in 0..i {
-        if taken[i] > 0 and may_take(queue[j].terms, fixing) { taken[j] == queue[j].open }
+        if taken[i] > 0 and may_take(queue[j], fixing) { taken[j] == queue[j].open }
       }
     }
 
-    share: Tonnes = if is_eligible(shipment.terms, fixing) { min(left, shipment.open) } else { 0 }
+    share: Tonnes = if is_eligible(shipment, fixing) { min(left, shipment.open) } else { 0 }
     taken.push(share)
     left -= share
   }
@@ -131,6 +130,7 @@ pub fn assign(edit queue: List<Shipment>, fixing: Fixing) -> Record {
 // Whether a shipment has gained just this share of the fixing, and is otherwise as it was.
 pub spec fn is_given(was: Shipment, now: Shipment, fixing: Fixing, share: Tonnes) -> Bool {
   now.terms == was.terms
+    and now.loaded == was.loaded
     and now.open.units == was.open.units - share.units
     and now.entries
       == if share == 0 { was.entries } else { was.entries + [entry_for(fixing, share)] }

@@ -1,5 +1,6 @@
 import time { Date, YearMonth }
 import ./samples { fixing, terms }
+import ./shipments { Terms }
 
 // Returns each share with its contract, and last what's unassigned.
 fn divide(all: [Terms], given: Fixing) -> Text {
@@ -47,4 +48,11 @@ test "each part is recorded under the shipment that got it" {
   record = assign(edit queue, fixing("F-1", 10))
   expect record.parts.map(part => "{part.title()}: {part.tonnes}")
     == ["S-3 shipment A: 4.000", "S-2 shipment A: 6.000"]
+}
+
+test "a loaded shipment takes a late fixing, and its deadline still sets its place" {
+  var late = Shipment(Terms { ..terms("S-3", 10, 6), tolerance: 10 })
+  late.load(11)
+  queue = by_deadline([Shipment(terms("S-1", 9, 5)), Shipment(terms("S-2", 9, 7)), late])
+  expect shares(queue, fixing("F", 12)) == Shares { taken: [0, 11, 1], unassigned: 0 }
 }

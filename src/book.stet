@@ -140,7 +140,7 @@ pub spec fn is_apportioned(queue: [Shipment], fixing: Fixing, record: Record) ->
   record.fixing == fixing
     and record.parts == parts_among(queue, fixing.id, is_pending: true)
     and every passed in queue {
-      if passed.open > 0 and may_take(passed.terms, fixing) {
+      if passed.open > 0 and may_take(passed, fixing) {
         record.unassigned == 0 and every served in queue {
           if has_id(served, fixing.id) { served.terms.deadline <= passed.terms.deadline }
         }
@@ -157,10 +157,10 @@ pub spec fn is_accounted_for(book: Book, fixing: Fixing, outcome: Outcome) -> Bo
 
 // Whether all that a shipment has gained is from given fixings that were new, and that it may take.
 pub spec fn gains_only(book: Book, given: [Fixing], was: Shipment, now: Shipment) -> Bool {
-  was.grew_into(now) and every entry in now.entries {
+  was.grew_into(now) and now.loaded == was.loaded and every entry in now.entries {
     was.entries.has(entry) or any fixing in given {
       not is_recorded(book, fixing.id)
-        and may_take(was.terms, fixing)
+        and may_take(was, fixing)
         and entry == entry_for(fixing, entry.tonnes)
     }
   }

@@ -11,7 +11,7 @@ import ./records { Line, line_on }
 import ./register { Register }
 import ./renumbering { is_renumbered }
 import ./sheets { Sheet }
-import ./shipments { Entry, Shipment, Terms, entry_for, has_distinct_places }
+import ./shipments { Entry, Shipment, entry_for, has_distinct_places }
 import ./unlisted { is_filed_away }
 
 pub data SheetFile { name: Text, sheet: Sheet }
@@ -131,17 +131,17 @@ spec fn is_known(files: [SheetFile], register: Register, id: Text) -> Bool {
     or any shipment in on_sheets(files) { has_id(shipment, id) }
 }
 
-// Whether an entry is part of a given fixing that's new, and for these terms' buyer, month and
+// Whether an entry is part of a given fixing that's new, and for this shipment's buyer, month and
 // time.
 spec fn is_new(
   files: [SheetFile],
   register: Register,
   given: [Fixing],
-  terms: Terms,
+  shipment: Shipment,
   entry: Entry,
 ) -> Bool {
   not is_known(files, register, entry.id) and any fixing in given {
-    may_take(terms, fixing) and entry == entry_for(fixing, entry.tonnes)
+    may_take(shipment, fixing) and entry == entry_for(fixing, entry.tonnes)
   }
 }
 
@@ -172,7 +172,7 @@ pub fn plan(files: [SheetFile], register: Register, given: [Fixing], per_tonne: 
         was.grew_into(now) and every entry in now.entries {
           was.entries.has(entry)
             or is_owed(register.records, now.terms, entry)
-            or is_new(files, register, given, now.terms, entry)
+            or is_new(files, register, given, now, entry)
         }
       }
     }

@@ -1,6 +1,6 @@
 // Writes into a sheet. It changes only the places that the sheet's reader marked, and copies every
 // other byte.
-import ./amounts { Dollars, Premium }
+import ./amounts { Dollars, Premium, Quantity }
 import ./dates
 import ./factors { Bushels }
 import ./gaps { Gap }
@@ -346,8 +346,8 @@ pub fn fill(sheet: Sheet, now: [Shipment], per_tonne: Bushels) -> Text {
 }
 
 // A new fixing may have had to go above the earlier ones, so their order doesn't count.
-fn in_any_order(shipment: Shipment) -> (Terms, List<Entry>) {
-  (shipment.terms, shipment.entries.sorted_by(entry => entry.id))
+fn in_any_order(shipment: Shipment) -> (Terms, Quantity?, List<Entry>) {
+  (shipment.terms, shipment.loaded, shipment.entries.sorted_by(entry => entry.id))
 }
 
 fn reads_as(text: Str, expected: [Shipment]) -> Bool {

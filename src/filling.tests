@@ -136,6 +136,7 @@ const lookalikes: List<Text> = [
   "Average: -",
   "Average price of freight: 30 c/bu",
   "Fixed costs: 5 USD/MT",
+  "Loaded weight: final at load port, by the surveyor's certificate.",
   "7. ;2027-01-07;0MT;Mar 2027",
   "Sample lot; 2027-01-07; 5 MT; Mar 2027; free of charge",
   "Price: less 1% [net] if it's still to be fixed on the 20th",
@@ -358,4 +359,12 @@ test "a fixing's own clause isn't cut at a labelled line" {
   start = "{bare}\n{first_line}{Rider.labelled.lines}"
   expect filled("{start}\nLoading: 8,000 a day", [[entry("F-2", 1, 1000)]])
     .starts_with("{start}\n{second_line}\nLoading")
+}
+
+test "wording that has one of the weights' labels is a clause like any other" {
+  label = "Loaded weight"
+  opening = "\n{label}: as follows:\n\n(a) by the surveyor."
+  expect filled(bare + opening, [[entry("F-1", 60)]]).ends_with(opening)
+  expect filled("{bare}\nPrice: on the\n  {label}: [to be fixed]", [[entry("F-1", 100, 1000)]])
+    .contains("  {label}: 365.60 USD/MT (")
 }

@@ -14,6 +14,7 @@ pub table Label | text: Str {
   open          | "Open tonnage"
   average       | "Average price"
   fixed         | "Fixed"
+  loaded        | "Loaded weight"
 }
 
 // A range of the sheet's bytes.
@@ -83,6 +84,16 @@ fn indent_of(line: Str) -> Str { unicode.split_prefix_where(line, c => c.is_spac
 
 fn plain_words(text: Str) -> Text { unicode.words(text).join(" ").lower_ascii() }
 
+// Whether a line is a negotiated clause, though it begins with one of the labels.
+fn is_wording(label: Label, value: Str) -> Bool {
+  label == :loaded and not is_meant_as_tonnes(value)
+}
+
+// Provisional wording begins with a digit too, once the program has completed it with a price.
+fn is_meant_as_tonnes(text: Str) -> Bool {
+  unicode.trim(text).get(0)?.is_digit() == true and text.words().get(1) != "USD/MT"
+}
+
 // `line` has no line ending, and begins at the byte `start` of the sheet.
 fn field_on(line: Str, number: Int, start: Size, is_nested: Bool) -> Field? {
   claim if result is some(field) {
@@ -95,6 +106,7 @@ fn field_on(line: Str, number: Int, start: Size, is_nested: Bool) -> Field? {
   words = plain_words(before)
   position = try Label.all.find_where(label => label.text.equals_no_case_ascii(words))
   value = after.trim()
+  if is_wording(Label.all[position], value) { return none }
   end = start + line.size
   value_start = end - after.trim_start().size
   Field {

@@ -19,13 +19,13 @@ fn nearest(numerator: i128, denominator: Int) -> Int {
 
 // Returns the average of the fixed prices, weighted by tonnage, or none if nothing is fixed.
 pub fn average(shipment: Shipment) -> MarketPrice? {
-  claim (result is none) == (shipment.terms.is_flat or shipment.open == shipment.terms.quantity)
+  claim (result is none) == (weight(shipment.entries) == 0)
   claim if result is some(price) {
     is_nearest(price.units, worth(shipment.entries), weight(shipment.entries))
   }
 
-  fixed = shipment.terms.quantity - shipment.open
-  if shipment.terms.is_flat or fixed == 0 { return none }
+  fixed = shipment.fixed()
+  if fixed == 0 { return none }
 
   var total: i128 = 0
   for entry in shipment.entries { total += i128(entry.tonnes.units) * entry.price.units }
@@ -64,7 +64,7 @@ pub fn final_price(shipment: Shipment, per_tonne: Bushels) -> FinalPrice? {
   claim if not shipment.is_settled() or shipment.terms.is_flat { succeeds and result is none }
   claim if succeeds and shipment.is_settled() and not shipment.terms.is_flat { result is not none }
   claim if succeeds and result is some(final) {
-    is_nearest(final.average.units, worth(shipment.entries), shipment.terms.quantity.units)
+    is_nearest(final.average.units, worth(shipment.entries), weight(shipment.entries))
       and is_nearest(
         final.price.units,
         exact_price(final.average, shipment.terms.premium, per_tonne),

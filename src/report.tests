@@ -236,3 +236,9 @@ test "a flat cargo's tolerance doesn't hold up the contract's clause" {
     "{contract}Price: [to be fixed]\nShipment: A\n{tolerant}{flat}Shipment: B\n{terms}{by_hand}"
   expect after_run(text, []).contains("Price: 407.95 USD/MT for shipment B (")
 }
+
+test "a loaded cargo is completed once its weight is fixed" {
+  text = "{contract}Shipment: A\n{tolerant}Price: [to be fixed]\n{by_hand}Loaded weight: 105 MT\n"
+  expect report(text, []).text.contains("shipment A: 5.000 MT open")
+  expect after_run(text, [fixing("F-1", 5)]).contains("Price: 407.95 USD/MT (")
+}

@@ -119,6 +119,12 @@ fn read_shipment(block: Block, terms: Terms) -> Shipment {
   claim if succeeds { result.terms == terms }
 
   var shipment = Shipment(terms)
+  if optional(block.fields, :loaded) is some(field) {
+    weight = parse(field, amounts.read_tonnes)
+    if terms.objection_to(weight) is some(reason) { fail field.problem(reason) }
+    shipment.load(weight)
+  }
+
   for field in block.fields {
     if field.label is :contract | :buyer {
       fail field.problem("\"{field.label.text}:\" belongs above the shipments")
@@ -183,7 +189,7 @@ spec fn Section.is_explained(self) -> Bool {
 // A figure that's further in than the quantity may be a negotiated term, such as a floor.
 fn check_figures_line_up(block: Block, quantity: Field) {
   for field in block.fields {
-    if field.label is :open | :average and field.indent.size > quantity.indent.size {
+    if field.label is :open | :average | :loaded and field.indent.size > quantity.indent.size {
       fail field.problem(
         "\"{field.label.text}:\" is indented further than \"Quantity:\", so it may be part of a "
           + "clause; line it up, or reword it"
@@ -251,6 +257,7 @@ fn can_read<T: Owned>(value: Str, read_value: fn(Str) -> T fails Problem) -> Boo
 fn needs_shipment(field: Field) -> Bool {
   match field.label {
     :fixed | :open | :average => true
+    :loaded => can_read(field.value, amounts.read_tonnes)
     :month => can_read(field.value, dates.read_month)
     :deadline => can_read(field.value, dates.read_date)
     :contract | :buyer | :shipment | :quantity | :premium | :price => false

@@ -206,3 +206,40 @@ test "no slips hide a shipment while its month or its deadline is labelled" (sli
   found = shipments_in(above + lines[..size].join("\n")) catch _ { return }
   expect found == shipments_in(above + meant.lines()[..size].join("\n"))
 }
+
+// A sheet for 100 MT, 10% more or less, whose shipment has these lines from line 10 on.
+fn tolerant(lines: Str) -> Text {
+  samples.sheet
+    .replace("{open_line}\nAverage price: -", lines)
+    .replace("100 MT\nMarket", "100 MT, 10% more or less\nMarket")
+}
+
+fn tolerant_refusal(lines: Str) -> Text {
+  _ = read(tolerant(lines)) catch e { return e.message }
+  "accepted"
+}
+
+test "a loaded weight is the shipment's quantity" {
+  lines = "{entry_line.replace("60", "105")}\nLoaded weight: 110 MT\nOpen tonnage: 5 MT"
+  [shipment] = shipments_in(tolerant(lines)) else panic("there's one")
+  expect shipment.loaded == 110 and shipment.open == 5
+  expect tolerant_refusal("Loaded weight: 110 MT\n{open_line}")
+    .starts_with("line 11: the open tonnage is 100 MT, but")
+}
+
+test "a loaded weight that doesn't fit its shipment is refused" {
+  expect tolerant_refusal("Loaded weight: 110.001 MT")
+    == "line 10: 110.001 MT is outside the tolerance, which is from 90.000 MT to 110.000 MT"
+  expect refusal(open_line, "Loaded weight: 99 MT")
+    == "line 10: the shipment has no tolerance, so it has to load 100.000 MT"
+  expect refusal("[to be fixed], FOB Santos.", "400 USD/MT flat\nLoaded weight: 100 MT")
+    == "line 10: a shipment that's priced flat can't have a loaded weight"
+  expect tolerant_refusal("Loaded weight: 95 MT\nLoaded weight: 95 MT")
+    == `line 11: there's a second "Loaded weight:" line`
+  expect tolerant_refusal("Loaded weight: 95 MT at least").starts_with("line 10: expected tonnes")
+}
+
+test "a loaded weight is refused outside a shipment, or where it may be part of a clause" {
+  expect tolerant_refusal("\nLoaded weight: 95 MT").contains("belongs to a shipment")
+  expect tolerant_refusal("  loaded weight: 95 MT").contains("is indented further")
+}

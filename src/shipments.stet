@@ -1,6 +1,6 @@
 // A shipment, and the parts of fixings that have been entered against it.
 import time { Date, YearMonth }
-import ./amounts { MarketPrice, Premium, Quantity, Tolerance, Tonnes }
+import ./amounts { MarketPrice, Premium, Quantity, Tolerance, Tonnes, Weight, show_tonnes }
 import ./fixings { Fixing }
 import ./names { Name }
 
@@ -14,6 +14,37 @@ pub data Terms {
   tolerance: Tolerance? = none,
   premium: Premium,
   is_flat: Bool = false,  // whether its price was agreed outright, and so needs no fixing
+}
+
+// The most that the loaded weight may differ from the quantity, in whole kilograms.
+fn Terms.margin(self) -> Weight {
+  Weight.units(@quantity.units * (@tolerance else 0).units / 10_000)
+}
+
+pub fn Terms.allows(self, weight: Tonnes) -> Bool {
+  // Both ends are inside, and neither is rounded outward. A percentage has two places.
+  spec limit = @quantity.units * (@tolerance else 0).units
+  claim result == (-limit <= 10_000 * (weight.units - @quantity.units) <= limit)
+  claim if result { weight > 0 }
+
+  @quantity - @margin() <= weight <= @quantity + @margin()
+}
+
+// Returns why the shipment can't have this loaded weight, or none if it can.
+pub fn Terms.objection_to(self, weight: Tonnes) -> Text? {
+  claim (result is none) == (not @is_flat and @allows(weight))
+
+  if @is_flat {
+    return "a shipment that's priced flat can't have a loaded weight"
+  }
+
+  if @allows(weight) { return none }
+  if @tolerance is none {
+    return "the shipment has no tolerance, so it has to load {show_tonnes(@quantity)}"
+  }
+
+  "{show_tonnes(weight)} is outside the tolerance, which is from "
+    + "{show_tonnes(@quantity - @margin())} to {show_tonnes(@quantity + @margin())}"
 }
 
 // The part of one fixing that went to one shipment.
@@ -30,14 +61,18 @@ pub fn entry_for(fixing: Fixing, tonnes: Tonnes) -> Entry {
 pub type Shipment {
   pub readonly terms: Terms,
   pub readonly entries: List<Entry>,
+  pub readonly loaded: Quantity? = none,
   pub readonly open: Tonnes,
 }
   // No shipment is fixed beyond its quantity, and what isn't fixed is open.
-  claim @entries.sum(entry => entry.tonnes.units) <= @terms.quantity.units
+  claim @entries.sum(entry => entry.tonnes.units) <= (@loaded else @terms.quantity).units
   claim @terms.is_flat
-    or @entries.sum(entry => entry.tonnes.units) + @open.units == @terms.quantity.units
+    or @entries.sum(entry => entry.tonnes.units) + @open.units
+      == (@loaded else @terms.quantity).units
+  // A loaded weight is within the tolerance.
+  claim if @loaded is some(weight) { @terms.allows(weight) }
   // No fixing goes to a shipment that's priced flat.
-  claim if @terms.is_flat { @entries.is_empty() and @open == 0 }
+  claim if @terms.is_flat { @entries.is_empty() and @open == 0 and @loaded is none }
   // No shipment is fixed against the wrong market month.
   claim every entry in @entries { entry.month == @terms.month }
   // No fixing is entered twice on a shipment.
@@ -62,12 +97,21 @@ pub fn Shipment.has(self, id: Str) -> Bool {
   @entries.any(entry => entry.id == id)
 }
 
+// The tonnes that count as fixed.
+pub fn Shipment.fixed(self) -> Tonnes {
+  claim result.units == @entries.sum(entry => entry.tonnes.units)
+
+  if @terms.is_flat { 0 } else { (@loaded else @terms.quantity) - @open }
+}
+
 // Whether its price has to wait, since its weight may still change.
-pub fn Shipment.awaits_weight(self) -> Bool { @terms.tolerance is not none and not @terms.is_flat }
+pub fn Shipment.awaits_weight(self) -> Bool {
+  @terms.tolerance is not none and @loaded is none and not @terms.is_flat
+}
 
 // Whether nothing is open, and nothing more can become open.
 pub spec fn Shipment.is_settled(self) -> Bool {
-  @open == 0 and (@terms.is_flat or @terms.tolerance is none)
+  @open == 0 and (@terms.is_flat or @terms.tolerance is none or @loaded is not none)
 }
 
 pub fn Shipment.misfit(self, entry: Entry) -> Misfit? {
@@ -80,12 +124,21 @@ pub fn Shipment.misfit(self, entry: Entry) -> Misfit? {
 
 pub fn Shipment.add(edit self, entry: Entry) {
   proved require @misfit(entry) is none
-  claim @terms == old @terms
+  claim @terms == old @terms and @loaded == old @loaded
   claim @entries == old @entries + [entry]
   claim @open == old @open - entry.tonnes
 
   @entries.push(entry)
   @open -= entry.tonnes
+}
+
+// Makes this weight the shipment's quantity.
+pub fn Shipment.load(edit self, weight: Tonnes) {
+  proved require not @terms.is_flat and @terms.allows(weight) and @fixed() <= weight
+  claim @terms == old @terms and @entries == old @entries and @loaded == weight
+
+  @open = weight - @fixed()
+  @loaded = weight
 }
 
 // Whether `now` is this shipment, with its terms and its entries, and perhaps with more after them.

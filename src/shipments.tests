@@ -8,3 +8,15 @@ test "an entry has to fit the shipment" {
   expect shipment.misfit(entry("F-1", 1)) == :repeated
   expect shipment.misfit(Entry { ..entry("F-2", 1), month: samples.may }) == :wrong_month
 }
+
+test "both ends of a tolerance are inside, and neither is rounded outward" {
+  (tolerance, least, most): (Tolerance?, Tonnes, Tonnes) = each(
+    (none, 100.019, 100.019),
+    (0, 100.019, 100.019),
+    (10, 90.018, 110.02),  // 90.0171 to 110.0209
+    (99.99, 0.011, 200.027),
+  )
+  terms = Terms { ..samples.terms("S-1", 100.019), tolerance }
+  expect terms.objection_to(least) is none and terms.objection_to(most) is none
+  expect terms.objection_to(each(0, least - 0.001, most + 0.001))?.contains("tolerance") == true
+}
