@@ -131,6 +131,7 @@ pub fn assign(edit queue: List<Shipment>, fixing: Fixing) -> Record {
 pub spec fn is_given(was: Shipment, now: Shipment, fixing: Fixing, share: Tonnes) -> Bool {
   now.terms == was.terms
     and now.loaded == was.loaded
+    and now.releases == was.releases
     and now.open.units == was.open.units - share.units
     and now.entries
       == if share == 0 { was.entries } else { was.entries + [entry_for(fixing, share)] }

@@ -2,12 +2,19 @@
 import ./amounts { Cents, Dollars, MarketPrice, Premium, is_nearest }
 import ./factors { Bushels }
 import ./problem { Problem }
-import ./shipments { Entry, Shipment }
-
-spec fn weight(entries: [Entry]) -> Int { entries.sum(entry => entry.tonnes.units) }
+import ./shipments { Entry, Shipment, kilograms }
 
 spec fn worth(entries: [Entry]) -> Int {
   entries.sum(entry => entry.tonnes.units * entry.price.units)
+}
+
+// Whether it's the weighted average of the tonnes that are fixed and weren't released.
+spec fn is_average(price: MarketPrice, shipment: Shipment) -> Bool {
+  is_nearest(
+    price.units,
+    worth(shipment.entries) - worth(shipment.releases),
+    kilograms(shipment.entries) - kilograms(shipment.releases),
+  )
 }
 
 fn nearest(numerator: i128, denominator: Int) -> Int {
@@ -19,16 +26,15 @@ fn nearest(numerator: i128, denominator: Int) -> Int {
 
 // Returns the average of the fixed prices, weighted by tonnage, or none if nothing is fixed.
 pub fn average(shipment: Shipment) -> MarketPrice? {
-  claim (result is none) == (weight(shipment.entries) == 0)
-  claim if result is some(price) {
-    is_nearest(price.units, worth(shipment.entries), weight(shipment.entries))
-  }
+  claim (result is none) == (kilograms(shipment.entries) == 0)
+  claim if result is some(price) { is_average(price, shipment) }
 
   fixed = shipment.fixed()
   if fixed == 0 { return none }
 
   var total: i128 = 0
   for entry in shipment.entries { total += i128(entry.tonnes.units) * entry.price.units }
+  for release in shipment.releases { total -= i128(release.tonnes.units) * release.price.units }
 
   Cents.units(nearest(total, fixed.units))
 }
@@ -64,7 +70,7 @@ pub fn final_price(shipment: Shipment, per_tonne: Bushels) -> FinalPrice? {
   claim if not shipment.is_settled() or shipment.terms.is_flat { succeeds and result is none }
   claim if succeeds and shipment.is_settled() and not shipment.terms.is_flat { result is not none }
   claim if succeeds and result is some(final) {
-    is_nearest(final.average.units, worth(shipment.entries), weight(shipment.entries))
+    is_average(final.average, shipment)
       and is_nearest(
         final.price.units,
         exact_price(final.average, shipment.terms.premium, per_tonne),

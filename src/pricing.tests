@@ -35,3 +35,11 @@ test "there's no final price while a kilogram is open" {
 test "a discount as large as the price is refused" {
   expect priced(1000, each(Premium.per_bushel(-1000), :per_tonne(-400))) fails Problem { .. }
 }
+
+test "released tonnes don't count in the average" {
+  entries = [entry("F-1", 4000, 1000), entry("F-2", 700, 1100), entry("F-3", 300, 1200)]
+  var short = shipment(Terms { ..terms("S-1", 5000), tolerance: 10 }, entries)
+  expect final_price(short, 36.7437) is none
+  short.load(4600)
+  expect average(short) == 1013.0435 and final_price(short, 36.7437)?.price == 403.46
+}

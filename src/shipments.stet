@@ -58,17 +58,33 @@ pub fn entry_for(fixing: Fixing, tonnes: Tonnes) -> Entry {
   Entry { id: fixing.id, date: fixing.date, month: fixing.month, tonnes, price: fixing.price }
 }
 
+pub spec fn kilograms(entries: [Entry]) -> Int { entries.sum(entry => entry.tonnes.units) }
+
+// Whether this is some or all of the entry's tonnes.
+pub spec fn Entry.is_part_of(self, whole: Entry) -> Bool {
+  self == Entry { ..whole, tonnes: @tonnes } and 0 < @tonnes <= whole.tonnes
+}
+
+// `entries` stay as they were written. `releases` has the part of each that a short loading took
+// back, latest first.
 pub type Shipment {
   pub readonly terms: Terms,
   pub readonly entries: List<Entry>,
   pub readonly loaded: Quantity? = none,
+  pub readonly releases: List<Entry> = [],
   pub readonly open: Tonnes,
 }
   // No shipment is fixed beyond its quantity, and what isn't fixed is open.
-  claim @entries.sum(entry => entry.tonnes.units) <= (@loaded else @terms.quantity).units
+  claim 0 <= kilograms(@entries) - kilograms(@releases) <= (@loaded else @terms.quantity).units
   claim @terms.is_flat
-    or @entries.sum(entry => entry.tonnes.units) + @open.units
+    or kilograms(@entries) - kilograms(@releases) + @open.units
       == (@loaded else @terms.quantity).units
+  // Only tonnes that were fixed beyond a loaded weight are released, and none twice.
+  claim @releases.is_empty() or (@loaded is not none and @open == 0)
+  claim every release in @releases {
+    any entry in @entries { release.is_part_of(entry) }
+  }
+  claim @releases.all_distinct(release => release.id)
   // A loaded weight is within the tolerance.
   claim if @loaded is some(weight) { @terms.allows(weight) }
   // No fixing goes to a shipment that's priced flat.
@@ -99,7 +115,7 @@ pub fn Shipment.has(self, id: Str) -> Bool {
 
 // The tonnes that count as fixed.
 pub fn Shipment.fixed(self) -> Tonnes {
-  claim result.units == @entries.sum(entry => entry.tonnes.units)
+  claim result.units == kilograms(@entries) - kilograms(@releases)
 
   if @terms.is_flat { 0 } else { (@loaded else @terms.quantity) - @open }
 }
@@ -124,7 +140,7 @@ pub fn Shipment.misfit(self, entry: Entry) -> Misfit? {
 
 pub fn Shipment.add(edit self, entry: Entry) {
   proved require @misfit(entry) is none
-  claim @terms == old @terms and @loaded == old @loaded
+  claim @terms == old @terms and @loaded == old @loaded and @releases == old @releases
   claim @entries == old @entries + [entry]
   claim @open == old @open - entry.tonnes
 
@@ -132,13 +148,54 @@ pub fn Shipment.add(edit self, entry: Entry) {
   @open -= entry.tonnes
 }
 
-// Makes this weight the shipment's quantity.
-pub fn Shipment.load(edit self, weight: Tonnes) {
-  proved require not @terms.is_flat and @terms.allows(weight) and @fixed() <= weight
-  claim @terms == old @terms and @entries == old @entries and @loaded == weight
+// Returns the tonnes that are fixed beyond the weight, from the latest fixing back.
+fn releases_for(entries: [Entry], weight: Tonnes) -> List<Entry> {
+  proved require entries.all_distinct(entry => entry.id)
+  claim kilograms(result) == max(kilograms(entries) - weight.units, 0)
+  claim every release in result {
+    any entry in entries { release.is_part_of(entry) }
+  }
 
-  @open = weight - @fixed()
+  claim result.all_distinct(release => release.id)
+
+  // No fixing loses anything while one with a later date keeps some.
+  claim every release in result {
+    every entry in entries {
+      if release.date < entry.date and entry.tonnes > 0 { result.has(entry) }
+    }
+  }
+
+  var releases = List<Entry>(), excess = entries.sum(entry => entry.tonnes.units) - weight.units
+  for entry in entries.sorted_by(entry => entry.date).reversed() {
+    released = min(excess, entry.tonnes.units)
+    if released <= 0 { continue }
+    releases.push(Entry { ..entry, tonnes: Weight.units(released) })
+    excess -= released
+  }
+
+  releases
+}
+
+// Makes this weight the shipment's quantity, in place of any that it had, and releases the excess.
+pub fn Shipment.load(edit self, weight: Tonnes) {
+  proved require not @terms.is_flat and @terms.allows(weight)
+  claim @terms == old @terms and @entries == old @entries and @loaded == weight
+  claim @releases == releases_for(@entries, weight)
+
+  @releases = releases_for(@entries, weight)
+  @open = Weight.units(max(weight.units - @entries.sum(entry => entry.tonnes.units), 0))
   @loaded = weight
+}
+
+// The tonnes of this fixing that were released.
+pub fn Shipment.released(self, id: Str) -> Tonnes {
+  claim every release in @releases {
+    if release.id == id { result == release.tonnes }
+  }
+
+  claim result == 0 or any release in @releases { release.id == id }
+
+  @releases.first_where(release => release.id == id)?.tonnes else 0
 }
 
 // Whether `now` is this shipment, with its terms and its entries, and perhaps with more after them.

@@ -20,3 +20,24 @@ test "both ends of a tolerance are inside, and neither is rounded outward" {
   expect terms.objection_to(least) is none and terms.objection_to(most) is none
   expect terms.objection_to(each(0, least - 0.001, most + 0.001))?.contains("tolerance") == true
 }
+
+fn dated(id: Str, day: Int, tonnes: Tonnes) -> Entry {
+  Entry { ..entry(id, tonnes), date: samples.january(day) }
+}
+
+test "the latest fixing is released first: by date, and then from the bottom line up" {
+  lines = [dated("A", 6, 10), dated("B", 7, 5), dated("C", 6, 10), dated("D", 5, 75)]
+  var shipment = samples.shipment(Terms { ..samples.terms("S-1", 100), tolerance: 50 }, lines)
+  (weight, expected): (Tonnes, Text) = each(
+    (100.001, ""),
+    (100, ""),
+    (99.999, "B=0.001"),
+    (95, "B=5.000"),
+    (80, "B=5.000 C=10.000 A=5.000"),
+    (50, "B=5.000 C=10.000 A=10.000 D=25.000"),
+  )
+  shipment.load(weight)
+  expect shipment.releases.map(release => "{release.id}={release.tonnes}").join(" ") == expected
+  expect shipment.entries == lines and shipment.fixed() == min(weight, 100)
+  expect shipment.fixed() + shipment.open == weight
+}
