@@ -67,7 +67,7 @@ fn entered_by_hand(queue: [Shipment], fixing: Fixing) -> Record {
   var record = Record(fixing)
   for shipment in queue {
     for entry in shipment.entries {
-      if entry.id == fixing.id { record.adopt(line_on(shipment.terms, entry)) }
+      if entry.id == fixing.id { record.adopt(line_on(shipment, entry)) }
     }
   }
 

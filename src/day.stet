@@ -193,7 +193,7 @@ pub fn plan(files: [SheetFile], register: Register, given: [Fixing], per_tonne: 
   claim if succeeds {
     every shipment in result.book.queue {
       every entry in shipment.entries {
-        result.book.records.has(entry.id) or result.unlisted.has(line_on(shipment.terms, entry))
+        result.book.records.has(entry.id) or result.unlisted.has(line_on(shipment, entry))
       }
     }
   }
@@ -210,7 +210,7 @@ pub fn plan(files: [SheetFile], register: Register, given: [Fixing], per_tonne: 
   claim if succeeds {
     every shipment in on_sheets(files) {
       every entry in shipment.entries {
-        not is_renumbered(line_on(shipment.terms, entry), register, on_sheets(files))
+        not is_renumbered(line_on(shipment, entry), register, on_sheets(files))
       }
     }
   }

@@ -45,11 +45,12 @@ pub spec fn is_in_place(all: [Shipment], fixing: Fixing, part: Part) -> Bool {
       and every shipment in all { shipment.terms.contract.key != part.contract.key })
 }
 
-// Whether the record is still there, with all its parts.
+// Whether the record is still there, with all its parts. Only what they've released may differ.
 pub spec fn keeps(by_id: Map<Text, Record>, record: Record) -> Bool {
   by_id.get(record.fixing.id) is some(kept)
     and kept.fixing == record.fixing
-    and record.parts.is_prefix_of(kept.parts)
+    and record.parts.size <= kept.parts.size
+    and every i, part in record.parts { Part { ..kept.parts[i], released: part.released } == part }
 }
 
 // Whether the entry's fixing has a part for this shipment, if it's in the register at all.
@@ -123,6 +124,39 @@ fn check_parts(edit all: List<Shipment>, register: [Record]) {
   }
 }
 
+// Returns the record with what the shipments in the folder have released, which the desk may have
+// corrected. A part that has been filed away keeps its own.
+fn with_releases(record: Record, by_place: Map<(Text, Text), Shipment>) -> Record {
+  claim if succeeds {
+    result.fixing == record.fixing and result.parts.size == record.parts.size
+  }
+
+  claim if succeeds {
+    every i, part in record.parts {
+      result.parts[i] == Part {
+        ..part,
+        released: by_place.get(part.place())?.released(record.fixing.id) else part.released,
+      }
+    }
+  }
+
+  id = record.fixing.id
+  var now = Record(record.fixing)
+  for was in record.parts {
+    part = Part { ..was, released: by_place.get(was.place())?.released(id) else was.released }
+    if not now.has_room_for(part) {
+      fail Problem {
+        message: "the parts of {id} come to more than the fixing, since tonnes that were placed "
+          + "by hand are no longer released",
+      }
+    }
+
+    now.add(part)
+  }
+
+  now
+}
+
 // Returns the register by id, with any parts that the desk has placed by hand.
 fn with_placed_parts(all: [Shipment], register: [Record]) -> Map<Text, Record> {
   proved require has_distinct_ids(register)
@@ -148,7 +182,7 @@ fn with_placed_parts(all: [Shipment], register: [Record]) -> Map<Text, Record> {
     for entry in shipment.entries {
       edit record = by_id.get(entry.id) else continue
       if not record.parts.any(part => part.place() == place) {
-        record.adopt(line_on(shipment.terms, entry))
+        record.adopt(line_on(shipment, entry))
       }
     }
   }
@@ -188,5 +222,6 @@ pub fn reconcile(edit all: List<Shipment>, register: [Record]) -> Map<Text, Reco
   }
 
   check_parts(edit all, register)
-  with_placed_parts(all, register)
+  by_place = Map.of(all, shipment => (shipment.terms.place(), shipment))
+  with_placed_parts(all, register.map(record => with_releases(record, by_place)))
 }

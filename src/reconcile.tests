@@ -1,3 +1,4 @@
+import ./amounts { Tonnes }
 import ./samples { entry, shipment, terms }
 import ./shipments { Terms }
 
@@ -49,4 +50,35 @@ test "a remainder that's placed by hand is counted, up to the fixing's size" {
   expect reconcile(edit all, register(false)).get("F-1")?.unassigned == 10
   expect refusal([entered(), shipment(terms("S-2", 80), [entry("F-1", 60)])], false)
     == "F-1 on S-2 shipment A makes the fixing's parts come to more than the fixing"
+}
+
+// S-1 has 60 MT of F-1, and loads this weight.
+fn loaded(weight: Tonnes) -> Shipment {
+  var made = shipment(Terms { ..terms("S-1", 80), tolerance: 50 }, [entry("F-1", 60)])
+  made.load(weight)
+  made
+}
+
+fn reconciled(take all: List<Shipment>, known: [Record]) -> List<Record> {
+  reconcile(edit all, known).values()
+}
+
+test "released tonnes join the remainder once, and stay there when their sheet has gone" {
+  first = reconciled([loaded(45)], register(false))
+  expect first[0].unassigned == 55
+  expect reconciled([loaded(45)], first) == first and reconciled([], first) == first
+}
+
+test "released tonnes can be placed by hand, and then can't be taken back" {
+  placed = shipment(terms("S-2", 80), [entry("F-1", 50)])
+  first = reconciled([loaded(45), placed], register(false))
+  expect first[0].unassigned == 5
+  expect reconciled([loaded(50), placed], first)[0].unassigned == 0
+  expect reconciled([loaded(50.001), placed], first) fails Problem { .. }
+}
+
+test "a release doesn't make room for a line that's larger than its fixing" {
+  var other = shipment(Terms { ..terms("S-2", 200), tolerance: 99 }, [entry("F-1", 101)])
+  other.load(10)
+  expect refusal([entered(), other], false).ends_with("come to more than the fixing")
 }

@@ -1,12 +1,21 @@
 // Where the tonnes of one fixing went.
-import ./amounts { Tonnes }
+import ./amounts { Tonnes, Weight }
 import ./fixings { Fixing }
 import ./names { Name }
 import ./problem { Problem }
 import ./shipments { Entry, Shipment, Terms, entry_for }
 
-// A part is pending from when it's assigned until its sheet is known to have been saved.
-pub data Part { contract: Name, shipment: Name, tonnes: Tonnes, is_pending: Bool }
+// A part is pending from when it's assigned until its sheet is known to have been saved. `tonnes`
+// are as its line has them, though a short loading may have released some or all of them since.
+pub data Part {
+  contract: Name,
+  shipment: Name,
+  tonnes: Tonnes,
+  released: Tonnes = 0,
+  is_pending: Bool,
+}
+
+pub fn Part.kept(self) -> Weight { @tonnes - @released }
 
 pub fn part_for(terms: Terms, tonnes: Tonnes, is_pending: Bool) -> Part {
   claim result.place() == terms.place()
@@ -21,6 +30,7 @@ pub spec fn parts_on(shipment: Shipment, id: Text, is_pending: Bool) -> [Part] {
     contract: shipment.terms.contract,
     shipment: shipment.terms.name,
     tonnes: entry.tonnes,
+    released: shipment.released(id),
     is_pending,
   })
 }
@@ -35,19 +45,28 @@ pub fn Part.place(self) -> (Text, Text) { (@contract.key, @shipment.key) }
 pub fn Part.title(self) -> Text { "{@contract.text} shipment {@shipment.text}" }
 
 // A "Fixed:" line, with what its sheet says of it.
-pub data Line { contract: Name, shipment: Name, buyer: Name, entry: Entry }
+pub data Line { contract: Name, shipment: Name, buyer: Name, entry: Entry, released: Tonnes = 0 }
 
-pub fn line_on(terms: Terms, entry: Entry) -> Line {
+pub fn line_on(shipment: Shipment, entry: Entry) -> Line {
   // Other claims name this function, so it has one of its own.
-  claim result.part().place() == terms.place()
-    and result.buyer == terms.buyer
+  claim result.part().place() == shipment.terms.place()
+    and result.buyer == shipment.terms.buyer
     and result.entry == entry
+    and result.part().released == shipment.released(entry.id)
 
-  Line { contract: terms.contract, shipment: terms.name, buyer: terms.buyer, entry }
+  terms = shipment.terms
+  released = shipment.released(entry.id)
+  Line { contract: terms.contract, shipment: terms.name, buyer: terms.buyer, entry, released }
 }
 
 pub fn Line.part(self) -> Part {
-  Part { contract: @contract, shipment: @shipment, tonnes: @entry.tonnes, is_pending: false }
+  Part {
+    contract: @contract,
+    shipment: @shipment,
+    tonnes: @entry.tonnes,
+    released: @released,
+    is_pending: false,
+  }
 }
 
 pub type Record {
@@ -55,21 +74,27 @@ pub type Record {
   pub readonly parts: List<Part>,
   pub readonly unassigned: Tonnes,
 }
-  // Assigned and unassigned amounts add up exactly to the fixing.
-  claim @parts.sum(part => part.tonnes.units) + @unassigned.units == @fixing.tonnes.units
+  // Assigned and unassigned amounts add up exactly to the fixing. Released tonnes are unassigned.
+  claim @parts.sum(part => part.tonnes.units - part.released.units) + @unassigned.units
+    == @fixing.tonnes.units
+  claim every part in @parts { part.released <= part.tonnes <= @fixing.tonnes }
 
 pub fn Record.new(fixing: Fixing) -> Record {
   Record { fixing, parts: [], unassigned: fixing.tonnes }
 }
 
+pub fn Record.has_room_for(self, part: Part) -> Bool {
+  part.released <= part.tonnes <= @fixing.tonnes and part.kept() <= @unassigned
+}
+
 pub fn Record.add(edit self, part: Part) {
-  proved require part.tonnes <= @unassigned
+  proved require @has_room_for(part)
   claim @fixing == old @fixing
   claim @parts == old @parts + [part]
-  claim @unassigned == old @unassigned - part.tonnes
+  claim @unassigned == old @unassigned - (part.tonnes - part.released)
 
   @parts.push(part)
-  @unassigned -= part.tonnes
+  @unassigned -= part.kept()
 }
 
 // Counts a line that the desk wrote by hand as one of the fixing's parts.
@@ -82,7 +107,8 @@ pub fn Record.adopt(edit self, line: Line) {
     == ((line.entry.id, line.entry.date, line.entry.month, line.entry.price)
         == (@fixing.id, @fixing.date, @fixing.month, @fixing.price)
       and line.buyer.key == @fixing.buyer.key
-      and line.entry.tonnes <= old @unassigned)
+      and line.released <= line.entry.tonnes <= @fixing.tonnes
+      and line.entry.tonnes - line.released <= old @unassigned)
 
   part = line.part()
   title = "{line.entry.id} on {part.title()}"
@@ -90,7 +116,7 @@ pub fn Record.adopt(edit self, line: Line) {
     fail Problem { message: "{title} differs from that fixing in its buyer, date, month or price" }
   }
 
-  if part.tonnes > @unassigned {
+  if not @has_room_for(part) {
     fail Problem { message: "{title} makes the fixing's parts come to more than the fixing" }
   }
 

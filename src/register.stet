@@ -1,7 +1,8 @@
 // The register lists every recorded fixing, with a row for each part and one for any remainder.
-// It outlasts the sheets, so a fixing is still known after its contract has been filed away.
+// A part that has lost tonnes to a short loading has a second row, for those. The register outlasts
+// the sheets, so a fixing is still known after its contract has been filed away.
 import csv
-import ./amounts
+import ./amounts { Tonnes }
 import ./dates
 import ./fixings
 import ./names
@@ -15,6 +16,8 @@ import ./shipments { Entry }
 pub data Register { records: List<Record> = [], unlisted: List<Line> = [] }
 
 type Status = entered | pending | unassigned | unlisted
+
+const released_status = "released"
 
 const columns: [Str] = [
   "id", "date", "buyer", "month", "quantity", "price", "tonnes", "contract", "shipment", "part",
@@ -60,23 +63,72 @@ fn unlisted_cells(line: Line) -> List<Text> {
   ]
 }
 
+fn write_release(edit out: csv.Writer, id: Str, part: Part) {
+  if part.released == 0 { return }
+  (contract, shipment) = (part.contract.text, part.shipment.text)
+  cells: List<Text> = [
+    id,
+    "",
+    "",
+    "",
+    "",
+    "",
+    "",
+    contract,
+    shipment,
+    "{part.released} MT",
+    released_status,
+  ]
+  out.write_row(cells)
+}
+
 pub fn write(all: [Record], unlisted: [Line]) -> Text {
   var out = csv.Writer.for_programs(',', line_ending: :lf)
   out.write_row(columns.map(name => Text(name)))
   for record in all {
-    for part in record.parts { out.write_row(cells(record, part)) }
+    for part in record.parts {
+      out.write_row(cells(record, part))
+      write_release(edit out, record.fixing.id, part)
+    }
+
     if record.unassigned > 0 { out.write_row(cells(record, none)) }
   }
 
-  for line in unlisted { out.write_row(unlisted_cells(line)) }
+  for line in unlisted {
+    out.write_row(unlisted_cells(line))
+    write_release(edit out, line.entry.id, line.part())
+  }
 
   out.take_text()
 }
 
+// The released tonnes of each part, by its fixing's id and its shipment's place.
+type Releases = Map<(Text, (Text, Text)), Tonnes>
+
+fn is_release(row: Row) -> Bool { row.cell("status") == released_status }
+
+fn key_of(row: Row) -> (Text, (Text, Text)) {
+  contract = names.read(row.cell("contract"), "a contract")
+  shipment = names.read(row.cell("shipment"), "a shipment")
+  (row.cell("id").upper_ascii(), (contract.key, shipment.key))
+}
+
+fn add_release(edit releases: Releases, row: Row) {
+  key = key_of(row)
+  if releases.has(key) {
+    fail Problem { message: "{key.0} is released twice from one shipment" }
+  }
+
+  releases[key] = amounts.read_quantity(row.cell("part"))
+}
+
+// Returns how much was released of the part that this row has.
+fn released_of(row: Row, releases: Releases) -> Tonnes { releases.get(key_of(row)) else 0 }
+
 // A record, and how much its rows have called unassigned.
 data Draft { record: Record, stated_unassigned: i128 = 0 }
 
-fn add_row(edit drafts: Map<Text, Draft>, row: Row) {
+fn add_row(edit drafts: Map<Text, Draft>, row: Row, releases: Releases) {
   claim if is_keyed_by_id(old drafts) { is_keyed_by_id(drafts) }
   claim every id, _ in old drafts { drafts.has(id) }
   claim if succeeds { drafts.has(row.cell("id").upper_ascii()) }
@@ -97,6 +149,7 @@ fn add_row(edit drafts: Map<Text, Draft>, row: Row) {
     contract: names.read(row.cell("contract"), "a contract"),
     shipment: names.read(row.cell("shipment"), "a shipment"),
     tonnes,
+    released: released_of(row, releases),
     is_pending: status == :pending,
   }
 
@@ -104,7 +157,7 @@ fn add_row(edit drafts: Map<Text, Draft>, row: Row) {
     fail Problem { message: "{fixing.id} has two rows for {part.title()}" }
   }
 
-  if tonnes > draft.record.unassigned { fail unbalanced(fixing.id) }
+  if not draft.record.has_room_for(part) { fail unbalanced(fixing.id) }
   draft.record.add(part)
 }
 
@@ -112,7 +165,7 @@ fn unbalanced(id: Str) -> Problem { Problem { message: "the parts of {id} don't 
 
 fn is_unlisted(row: Row) -> Bool { row.cell("status") == Status.unlisted.name }
 
-fn read_line(row: Row) -> Line {
+fn read_line(row: Row, releases: Releases) -> Line {
   claim if succeeds { result.entry.id == row.cell("id").upper_ascii() }
 
   Line {
@@ -126,10 +179,11 @@ fn read_line(row: Row) -> Line {
       tonnes: amounts.read_quantity(row.cell("part")),
       price: amounts.read_price(row.cell("price")),
     },
+    released: released_of(row, releases),
   }
 }
 
-fn unlisted_from_rows(listed: [Row], all: [Record]) -> List<Line> {
+fn unlisted_from_rows(listed: [Row], all: [Record], releases: Releases) -> List<Line> {
   claim if succeeds {
     every row in listed {
       any line in result { line.entry.id == row.cell("id").upper_ascii() }
@@ -139,7 +193,7 @@ fn unlisted_from_rows(listed: [Row], all: [Record]) -> List<Line> {
   recorded = Set.of(all.map(record => record.fixing.id))
   var lines = List<Line>(), seen = Set<(Text, (Text, Text))>()
   for row in listed {
-    line = read_line(row) catch e { fail e.at_line(row.line) }
+    line = read_line(row, releases) catch e { fail e.at_line(row.line) }
     if recorded.has(line.entry.id) or not seen.add((line.entry.id, line.part().place())) {
       fail Problem { message: "the rows of {line.entry.id} disagree" }.at_line(row.line)
     }
@@ -153,6 +207,25 @@ fn unlisted_from_rows(listed: [Row], all: [Record]) -> List<Line> {
 pub spec fn Register.has(self, id: Text) -> Bool {
   (any record in @records { record.fixing.id == id })
     or any line in @unlisted { line.entry.id == id }
+}
+
+// Whether the register has this part of a fixing, in its record or as an unlisted line.
+pub spec fn Register.has_part(self, id: Text, part: Part) -> Bool {
+  (any record in @records { record.fixing.id == id and record.parts.has(part) })
+    or any line in @unlisted { line.entry.id == id and line.part() == part }
+}
+
+// Returns each part that the register has, with its fixing's id.
+pub fn Register.parts(self) -> List<(Text, Part)> {
+  claim every row in result { @has_part(row.0, row.1) }
+  claim every id: Text {
+    every part: Part {
+      if @has_part(id, part) { result.has((id, part)) }
+    }
+  }
+
+  @records.flat_map(record => record.parts.map(part => (record.fixing.id, part)))
+    + @unlisted.map(line => (line.entry.id, line.part()))
 }
 
 pub fn read(text: Str) -> Register {
@@ -171,15 +244,45 @@ fn from_rows(listed: [Row]) -> Register {
     every row in listed { result.has(row.cell("id").upper_ascii()) }
   }
 
-  all = records_from_rows(listed.filter(row => not is_unlisted(row)))
-  Register { unlisted: unlisted_from_rows(listed.filter(is_unlisted), all), records: all }
+  var releases = Releases()
+  for row in listed {
+    if is_release(row) {
+      add_release(edit releases, row) catch e { fail e.at_line(row.line) }
+    }
+  }
+
+  all = records_from_rows(
+    listed.filter(row => not is_unlisted(row) and not is_release(row)),
+    releases,
+  )
+  found = Register {
+    unlisted: unlisted_from_rows(listed.filter(is_unlisted), all, releases),
+    records: all,
+  }
+
+  check_releases(listed.filter(is_release), found)
+  found
+}
+
+fn check_releases(listed: [Row], found: Register) {
+  claim if succeeds {
+    every row in listed { found.has(row.cell("id").upper_ascii()) }
+  }
+
+  fitting = found.parts().filter(((_, part)) => 0 < part.released <= part.tonnes)
+  keys = Set.of(fitting.map(((id, part)) => (id, part.place())))
+  for row in listed {
+    if not keys.has(key_of(row)) {
+      fail Problem { message: "that shipment has no such tonnes to release" }.at_line(row.line)
+    }
+  }
 }
 
 spec fn is_keyed_by_id(drafts: Map<Text, Draft>) -> Bool {
   every id, draft in drafts { draft.record.fixing.id == id }
 }
 
-fn records_from_rows(listed: [Row]) -> List<Record> {
+fn records_from_rows(listed: [Row], releases: Releases) -> List<Record> {
   // Every id that a row has gets one record.
   claim if succeeds { has_distinct_ids(result) }
   claim if succeeds {
@@ -193,7 +296,7 @@ fn records_from_rows(listed: [Row]) -> List<Record> {
     invariant is_keyed_by_id(drafts)
     invariant every i in 0..at { drafts.has(listed[i].cell("id").upper_ascii()) }
 
-    add_row(edit drafts, row) catch e { fail e.at_line(row.line) }
+    add_row(edit drafts, row, releases) catch e { fail e.at_line(row.line) }
   }
 
   for id, draft in drafts {

@@ -82,7 +82,7 @@ test "an unlisted row is refused if it's repeated, or its fixing has a record" {
 
 test "any hand-written line reads back the same" (entry: Entry) {
   if entry.tonnes == 0 { return }
-  line = records.line_on(samples.terms("S-1", 1), Entry { ..entry, id: "F-1" })
+  line = records.line_on(samples.shipment(samples.terms("S-1", 1)), Entry { ..entry, id: "F-1" })
   expect read(write([], [line])) == Register { unlisted: [line] }
 }
 
@@ -105,4 +105,30 @@ test "any hand-written lines read back the same, beside any records" (jottings: 
 
   all = read(each(saved, write([], []))).records
   expect read(write(all, unlisted)) == Register { records: all, unlisted }
+}
+
+fn release_row(id: Str, contract: Str, tonnes: Str) -> Text {
+  "{id},,,,,,,{contract},A,{tonnes} MT,released\n"
+}
+
+test "released tonnes have a row below their part, and count as unassigned" {
+  text = saved
+      .replace("entered\n", "entered\n{release_row("F-1", "S-1", "100.000")}")
+      .replace(",30.000", ",130.000")
+    + unlisted_row
+    + release_row("F-2", "S-3", "0.001")
+  found = read(text)
+  expect found.records[0].unassigned == 6.078 and found.unlisted[0].released == 0.001
+  expect write(found.records, found.unlisted) == text
+}
+
+test "a release is refused if it's repeated, or no part has its tonnes" {
+  rows = each(
+    release_row("F-1", "S-1", "1"),
+    release_row("F-1", "S-3", "1"),
+    release_row("F-9", "S-3", "1"),
+    release_row("F-2", "S-3", "40.001"),
+    release_row("F-2", "S-3", "1").repeat(2),
+  )
+  expect read(saved + unlisted_row + rows) fails Problem { .. }
 }

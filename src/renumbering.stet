@@ -6,12 +6,6 @@ import ./records { Line, Part, line_on }
 import ./register { Register }
 import ./shipments { Shipment }
 
-// Whether the register has this part of a fixing, in its record or as an unlisted line.
-spec fn is_registered(register: Register, id: Text, part: Part) -> Bool {
-  (any record in register.records { record.fixing.id == id and record.parts.has(part) })
-    or any line in register.unlisted { line.entry.id == id and line.part() == part }
-}
-
 spec fn has_no_sheet(part: Part, all: [Shipment]) -> Bool {
   every shipment in all { shipment.terms.contract.key != part.contract.key }
 }
@@ -19,36 +13,25 @@ spec fn has_no_sheet(part: Part, all: [Shipment]) -> Bool {
 // Whether the register lacks a line for its own contract, but has it under one that has no sheet.
 pub spec fn is_renumbered(line: Line, register: Register, all: [Shipment]) -> Bool {
   (every own: Part {
-    if is_registered(register, line.entry.id, own) { own.place() != line.part().place() }
+    if register.has_part(line.entry.id, own) { own.place() != line.part().place() }
   })
     and any other: Part {
-      is_registered(register, line.entry.id, other)
+      register.has_part(line.entry.id, other)
         and other.shipment.key == line.shipment.key
         and other.tonnes == line.entry.tonnes
+        and other.released == line.released
         and has_no_sheet(other, all)
     }
 }
 
-// Returns each part that the register has, with its fixing's id.
-fn registered_parts(register: Register) -> List<(Text, Part)> {
-  claim every row in result { is_registered(register, row.0, row.1) }
-  claim every id: Text {
-    every part: Part {
-      if is_registered(register, id, part) { result.has((id, part)) }
-    }
-  }
-
-  register.records.flat_map(record => record.parts.map(part => (record.fixing.id, part)))
-    + register.unlisted.map(line => (line.entry.id, line.part()))
-}
-
-// What a line keeps when its contract is renumbered.
-fn likeness(id: Text, part: Part) -> (Text, Text, Int) {
-  (id, part.shipment.key, part.tonnes.units)
+// What a line keeps when its contract is renumbered. A line that places released tonnes again may
+// differ from the first one only in having no release.
+fn likeness(id: Text, part: Part) -> (Text, Text, Int, Int) {
+  (id, part.shipment.key, part.tonnes.units, part.released.units)
 }
 
 // Returns the contract of each part whose sheet isn't in the folder, by the part's likeness.
-fn filed_contracts(rows: [(Text, Part)], all: [Shipment]) -> Map<(Text, Text, Int), Name> {
+fn filed_contracts(rows: [(Text, Part)], all: [Shipment]) -> Map<(Text, Text, Int, Int), Name> {
   claim every (id, part) in rows {
     if has_no_sheet(part, all) { result.has(likeness(id, part)) }
   }
@@ -64,17 +47,15 @@ fn filed_contracts(rows: [(Text, Part)], all: [Shipment]) -> Map<(Text, Text, In
 
 pub fn check(register: Register, all: [Shipment]) {
   claim succeeds == every shipment in all {
-    every entry in shipment.entries {
-      not is_renumbered(line_on(shipment.terms, entry), register, all)
-    }
+    every entry in shipment.entries { not is_renumbered(line_on(shipment, entry), register, all) }
   }
 
-  rows = registered_parts(register)
+  rows = register.parts()
   known = Set.of(rows.map(((id, part)) => (id, part.place())))
   filed = filed_contracts(rows, all)
   for shipment in all {
     for entry in shipment.entries {
-      line = line_on(shipment.terms, entry)
+      line = line_on(shipment, entry)
       part = line.part()
       former = if known.has((entry.id, part.place())) {
         none

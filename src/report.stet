@@ -45,7 +45,8 @@ fn Report.add_fixing(edit self, outcome: Outcome, queue: [Shipment]) {
   )
 
   for part in record.parts {
-    @add("{show_tonnes(part.tonnes).pad_start(16)}  {part.title()}")
+    if part.kept() == 0 { continue }
+    @add("{show_tonnes(part.kept()).pad_start(16)}  {part.title()}")
   }
 
   if record.unassigned > 0 {

@@ -78,11 +78,10 @@ pub fn remaining(filed: [Line], book: Book) -> List<Line> {
   claim every line in filed { book.records.has(line.entry.id) or result.has(line) }
   claim every shipment in book.queue {
     every entry in shipment.entries {
-      book.records.has(entry.id) or result.has(line_on(shipment.terms, entry))
+      book.records.has(entry.id) or result.has(line_on(shipment, entry))
     }
   }
 
-  current =
-    book.queue.flat_map(shipment => shipment.entries.map(entry => line_on(shipment.terms, entry)))
+  current = book.queue.flat_map(shipment => shipment.entries.map(entry => line_on(shipment, entry)))
   (filed + current).filter(line => not book.records.has(line.entry.id))
 }
