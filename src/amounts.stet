@@ -4,8 +4,9 @@ import unicode
 import ./problem { expected }
 
 pub type Weight = Decimal(3)
-pub type Tonnes = Weight where 0 <= it <= 1_000_000_000
-pub type Quantity = Weight where 0 < it <= 1_000_000_000
+pub const max_tonnes: Weight = 1_000_000_000
+pub type Tonnes = Weight where 0 <= it <= max_tonnes
+pub type Quantity = Weight where 0 < it <= max_tonnes
 
 // How far a cargo may load above or below its quantity, as a percentage.
 pub type Percent = Decimal(2)

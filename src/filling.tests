@@ -137,6 +137,7 @@ const lookalikes: List<Text> = [
   "Average price of freight: 30 c/bu",
   "Fixed costs: 5 USD/MT",
   "Loaded weight: final at load port, by the surveyor's certificate.",
+  "Released fixing: see clause 7; 5 days' notice",
   "7. ;2027-01-07;0MT;Mar 2027",
   "Sample lot; 2027-01-07; 5 MT; Mar 2027; free of charge",
   "Price: less 1% [net] if it's still to be fixed on the 20th",
@@ -362,7 +363,7 @@ test "a fixing's own clause isn't cut at a labelled line" {
 }
 
 test "wording that has one of the weights' labels is a clause like any other" {
-  label = "Loaded weight"
+  label = each("Loaded weight", "Released fixing")
   opening = "\n{label}: as follows:\n\n(a) by the surveyor."
   expect filled(bare + opening, [[entry("F-1", 60)]]).ends_with(opening)
   expect filled("{bare}\nPrice: on the\n  {label}: [to be fixed]", [[entry("F-1", 100, 1000)]])

@@ -15,6 +15,7 @@ pub table Label | text: Str {
   average       | "Average price"
   fixed         | "Fixed"
   loaded        | "Loaded weight"
+  released      | "Released fixing"
 }
 
 // A range of the sheet's bytes.
@@ -86,6 +87,11 @@ fn plain_words(text: Str) -> Text { unicode.words(text).join(" ").lower_ascii() 
 
 // Whether a line is a negotiated clause, though it begins with one of the labels.
 fn is_wording(label: Label, value: Str) -> Bool {
+  if label == :released {
+    (id, some(tonnes)) = value.cut(';') else return true
+    return id.words().count() != 1 or not is_meant_as_tonnes(tonnes)
+  }
+
   label == :loaded and not is_meant_as_tonnes(value)
 }
 

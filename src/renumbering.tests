@@ -44,3 +44,18 @@ test "a like line can be placed by hand beside the first sheet, and outlasts it"
   register = run([sheet("S-9")], register, each(true, false))
   expect run([sheet("S-9")], register, true).records[0].unassigned == 20
 }
+
+// S-1 has released all 40 MT of F-1.
+fn short_sheet(contract: Str) -> SheetFile {
+  text = sheet(contract).sheet.text.replace("100 MT", "100 MT, 50% more or less")
+    + "Fixed: F-0; 2027-01-06; 60 MT; Mar 2027; 1000 c/bu\n"
+    + "Loaded weight: 60 MT\nReleased fixing: F-1; 40 MT\n"
+  SheetFile { name: contract, sheet: sheets.read(text) }
+}
+
+test "released tonnes can go to a shipment of the same name, once their sheet has gone" {
+  register = run([short_sheet("S-1")], Register {}, each(true, false), 40)
+  expect run([], register, true, 40).records[0].unassigned == 40
+  expect run([sheet("S-9")], register, true, 40).records[0].unassigned == 0
+  expect run([short_sheet("S-9")], register, each(true, false), 40) fails Problem { .. }
+}

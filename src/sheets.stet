@@ -115,15 +115,50 @@ fn read_terms(block: Block, contract: Name, buyer: Name) -> Terms {
   }
 }
 
+fn read_weight(block: Block, terms: Terms) -> Tonnes? {
+  claim if succeeds and result is some(weight) { not terms.is_flat and terms.allows(weight) }
+
+  field = try optional(block.fields, :loaded)
+  weight = parse(field, amounts.read_tonnes)
+  if terms.objection_to(weight) is some(reason) { fail field.problem(reason) }
+  weight
+}
+
+pub fn show_release(release: Entry) -> Text {
+  "{release.id}; {amounts.show_tonnes(release.tonnes)}"
+}
+
+fn read_release(text: Str) -> (Text, Tonnes) {
+  [id, tonnes] = text.split(';').map(part => part.trim()) else fail expected("id; tonnes", text)
+  (fixings.read_id(id), amounts.read_tonnes(tonnes))
+}
+
+// The releases follow from the weight and the "Fixed:" lines, so their own lines have to agree.
+fn check_releases(block: Block, shipment: Shipment) {
+  fields = block.fields.filter(field => field.label == :released)
+  stated = fields.map(field => parse(field, read_release))
+  due = shipment.releases.map(release => (release.id, release.tonnes))
+  if stated.sorted_by(release => release.0) == due.sorted_by(release => release.0) { return }
+
+  field = fields.first() else required_field(block, :loaded)
+  if due.is_empty() {
+    fail field.problem("nothing is fixed beyond a loaded weight, so nothing can be released")
+  }
+
+  lines = shipment.releases.map(release => "\"Released fixing: {show_release(release)}\"")
+  fail field.problem(
+    "the \"Fixed:\" lines go beyond the loaded weight, and call for just {lines.join(" and ")}"
+  )
+}
+
 fn read_shipment(block: Block, terms: Terms) -> Shipment {
   claim if succeeds { result.terms == terms }
 
   var shipment = Shipment(terms)
-  if optional(block.fields, :loaded) is some(field) {
-    weight = parse(field, amounts.read_tonnes)
-    if terms.objection_to(weight) is some(reason) { fail field.problem(reason) }
-    shipment.load(weight)
-  }
+  loaded = read_weight(block, terms)
+
+  // The lines may come to more than the quantity or the weight, until the excess is released.
+  if loaded is not none { shipment.load(terms.heaviest()) }
 
   for field in block.fields {
     if field.label is :contract | :buyer {
@@ -140,6 +175,8 @@ fn read_shipment(block: Block, terms: Terms) -> Shipment {
     shipment.add(entry)
   }
 
+  if loaded is some(weight) { shipment.load(weight) }
+  check_releases(block, shipment)
   shipment
 }
 
@@ -189,7 +226,8 @@ spec fn Section.is_explained(self) -> Bool {
 // A figure that's further in than the quantity may be a negotiated term, such as a floor.
 fn check_figures_line_up(block: Block, quantity: Field) {
   for field in block.fields {
-    if field.label is :open | :average | :loaded and field.indent.size > quantity.indent.size {
+    if field.label is :open | :average | :loaded | :released
+        and field.indent.size > quantity.indent.size {
       fail field.problem(
         "\"{field.label.text}:\" is indented further than \"Quantity:\", so it may be part of a "
           + "clause; line it up, or reword it"
@@ -258,6 +296,7 @@ fn needs_shipment(field: Field) -> Bool {
   match field.label {
     :fixed | :open | :average => true
     :loaded => can_read(field.value, amounts.read_tonnes)
+    :released => can_read(field.value, read_release)
     :month => can_read(field.value, dates.read_month)
     :deadline => can_read(field.value, dates.read_date)
     :contract | :buyer | :shipment | :quantity | :premium | :price => false

@@ -243,3 +243,34 @@ test "a loaded weight is refused outside a shipment, or where it may be part of 
   expect tolerant_refusal("\nLoaded weight: 95 MT").contains("belongs to a shipment")
   expect tolerant_refusal("  loaded weight: 95 MT").contains("is indented further")
 }
+
+const overfixed = "Loaded weight: 95 MT\n{entry_line.replace("60", "98")}\n"
+  + entry_line.replace("F-1", "F-2").replace("60", "7")
+
+test "a short cargo's releases are read in any order" {
+  (first, second) = ("Released fixing: F-2; 7.000 MT", "released fixing: f-1;3mt")
+  lines = each("{first}\n{second}", "{second}\n{first}")
+  [shipment] = shipments_in(tolerant("{lines}\n{overfixed}")) else panic("there's one")
+  expect shipment.releases == [samples.entry("F-2", 7), samples.entry("F-1", 3)]
+}
+
+test "releases that aren't just those that are due are refused" {
+  lines =
+    each("", "F-2; 7 MT", "F-1; 10 MT", "F-2; 7 MT\nF-9; 3 MT", "F-2; 7 MT\nF-1; 3 MT\nF-1; 3 MT")
+  stated = lines.lines().map(line => "Released fixing: {line}\n").join("")
+  expect tolerant_refusal(stated + overfixed)
+    == `line 10: the "Fixed:" lines go beyond the loaded weight, and call for just `
+      + `"Released fixing: F-2; 7.000 MT" and "Released fixing: F-1; 3.000 MT"`
+}
+
+test "a release is refused unless the cargo loaded short" {
+  line = "Released fixing: F-1; 1 MT"
+  expect tolerant_refusal("{line}\n{entry_line}{each("", "\nLoaded weight: 90 MT")}")
+    == "line 10: nothing is fixed beyond a loaded weight, so nothing can be released"
+  expect tolerant_refusal("\n{line}").contains("belongs to a shipment")
+}
+
+test "no release lets a cargo be fixed beyond its tolerance" {
+  lines = "{entry_line.replace("60", "111")}\nLoaded weight: 110 MT\nReleased fixing: F-1; 1 MT"
+  expect tolerant_refusal(lines) == "line 10: F-1 takes the shipment beyond its quantity"
+}

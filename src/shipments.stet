@@ -30,6 +30,12 @@ pub fn Terms.allows(self, weight: Tonnes) -> Bool {
   @quantity - @margin() <= weight <= @quantity + @margin()
 }
 
+pub fn Terms.heaviest(self) -> Tonnes {
+  claim @allows(result)
+
+  min(@quantity + @margin(), amounts.max_tonnes)
+}
+
 // Returns why the shipment can't have this loaded weight, or none if it can.
 pub fn Terms.objection_to(self, weight: Tonnes) -> Text? {
   claim (result is none) == (not @is_flat and @allows(weight))
