@@ -1,5 +1,5 @@
 // Divides a fixing among shipments.
-import ./amounts { Tonnes }
+import ./amounts { Tonnes, Weight }
 import ./fixings { Fixing }
 import ./records { Record, part_for, parts_among, parts_on }
 import ./shipments { Shipment, entry_for }
@@ -94,12 +94,12 @@ pub fn shares(queue: [Shipment], fixing: Fixing) -> Shares {
 }
 
 // Enters each share on its shipment, and returns the record of them.
-pub fn assign(edit queue: List<Shipment>, fixing: Fixing) -> Record {
+pub fn assign(edit queue: List<Shipment>, fixing: Fixing, half_lot: Weight = 0) -> Record {
   proved require is_by_deadline(queue)
   proved require every shipment in queue { not shipment.has(fixing.id) }
   claim queue.size == (old queue).size and result.fixing == fixing
   claim every i in 0..queue.size {
-    is_given((old queue)[i], queue[i], fixing, shares(old queue, fixing).taken[i])
+    is_given((old queue)[i], queue[i], fixing, shares(old queue, fixing).taken[i], half_lot)
   }
 
   claim result.unassigned == shares(old queue, fixing).unassigned
@@ -120,6 +120,7 @@ pub fn assign(edit queue: List<Shipment>, fixing: Fixing) -> Record {
     prove parts_on(queue[at], fixing.id, true) == []
     if share == 0 { continue }
     queue[at].add(entry_for(fixing, share))
+    queue[at].close_odd_balance(half_lot)
     prove parts_on(queue[at], fixing.id, true) == [part_for(queue[at].terms, share, true)]
     record.add(part_for(queue[at].terms, share, is_pending: true))
   }
@@ -127,12 +128,22 @@ pub fn assign(edit queue: List<Shipment>, fixing: Fixing) -> Record {
   record
 }
 
-// Whether a shipment has gained just this share of the fixing, and is otherwise as it was.
-pub spec fn is_given(was: Shipment, now: Shipment, fixing: Fixing, share: Tonnes) -> Bool {
+// Whether a shipment has gained just this share of the fixing, and any odd balance that the share
+// leaves, and is otherwise as it was.
+pub spec fn is_given(
+  was: Shipment,
+  now: Shipment,
+  fixing: Fixing,
+  share: Tonnes,
+  half_lot: Weight,
+) -> Bool {
+  rest = was.open.units - share.units
+  is_odd = share > 0 and was.loaded is not none and rest <= half_lot.units
   now.terms == was.terms
     and now.loaded == was.loaded
     and now.releases == was.releases
-    and now.open.units == was.open.units - share.units
+    and now.open.units == (if is_odd { 0 } else { rest })
+    and now.odd.units == (if is_odd { rest } else { was.odd.units })
     and now.entries
       == if share == 0 { was.entries } else { was.entries + [entry_for(fixing, share)] }
 }

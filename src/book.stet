@@ -1,5 +1,5 @@
 // All the shipments, and all the fixings that have been recorded against them.
-import ./amounts { Tonnes }
+import ./amounts { Tonnes, Weight }
 import ./apportion { is_by_deadline, is_given, may_take, shares }
 import ./fixings { Fixing }
 import ./problem { Problem }
@@ -7,14 +7,20 @@ import ./reconcile { has_distinct_ids, is_in_place, is_restored, keeps, reconcil
 import ./records { Record, line_on, parts_among, parts_on }
 import ./shipments { Entry, Shipment, entry_for, has_distinct_places }
 
-pub type Book { pub readonly queue: List<Shipment>, pub readonly records: Map<Text, Record> }
+pub type Book {
+  pub readonly queue: List<Shipment>,
+  pub readonly records: Map<Text, Record>,
+  pub readonly half_lot: Weight,
+}
   claim is_by_deadline(@queue) and has_distinct_places(@queue)
   claim every id, record in @records { record.fixing.id == id }
+  // An odd balance is closed as soon as it arises.
+  claim every shipment in @queue { not shipment.is_nearly_fixed(@half_lot) }
 
 pub data Outcome { record: Record, was_recorded: Bool }
 
 // Fails if the sheets and the register contradict each other.
-pub fn Book.new(take all: List<Shipment>, register: [Record] = []) -> Book {
+pub fn Book.new(take all: List<Shipment>, register: [Record] = [], half_lot: Weight = 0) -> Book {
   proved require has_distinct_ids(register) and has_distinct_places(all)
 
   // The queue has just the shipments given, once each, with all that they had or were owed.
@@ -49,7 +55,8 @@ pub fn Book.new(take all: List<Shipment>, register: [Record] = []) -> Book {
   }
 
   by_id = reconcile(edit all, register)
-  Book { queue: apportion.by_deadline(all), records: by_id }
+  for edit shipment in all { shipment.close_odd_balance(half_lot) }
+  Book { queue: apportion.by_deadline(all), records: by_id, half_lot }
 }
 
 pub spec fn is_recorded(book: Book, id: Text) -> Bool {
@@ -85,7 +92,7 @@ pub fn Book.enter(edit self, fixing: Fixing) -> Outcome {
       and result.record.unassigned == shares(old @queue, fixing).unassigned
       and @queue.size == (old @queue).size
       and every i in 0..@queue.size {
-        is_given((old @queue)[i], @queue[i], fixing, shares(old @queue, fixing).taken[i])
+        is_given((old @queue)[i], @queue[i], fixing, shares(old @queue, fixing).taken[i], @half_lot)
       }
   }
 
@@ -122,7 +129,7 @@ pub fn Book.enter(edit self, fixing: Fixing) -> Outcome {
   record = if was_recorded {
     entered_by_hand(@queue, fixing)
   } else {
-    apportion.assign(edit @queue, fixing)
+    apportion.assign(edit @queue, fixing, @half_lot)
   }
 
   // A fixing that found no shipment stays unrecorded, so that it can be given again.
@@ -216,7 +223,7 @@ pub fn Book.enter_all(edit self, given: [Fixing]) -> List<Outcome> {
     prove if not outcome.was_recorded { is_apportioned(@queue, fixing, outcome.record) }
     prove every i in 0..at { is_accounted_for(self, given[i], outcomes[i]) } by {
       if not outcomes[i].was_recorded and not outcome.was_recorded {
-        stays_apportioned(before.queue, @queue, fixing, given[i], outcomes[i].record)
+        stays_apportioned(before.queue, @queue, fixing, given[i], outcomes[i].record, @half_lot)
       }
     }
 
@@ -233,10 +240,11 @@ proof fn stays_apportioned(
   entered: Fixing,
   other: Fixing,
   record: Record,
+  half_lot: Weight,
 ) {
   require entered.id != other.id and now.size == was.size
   require every i in 0..now.size {
-    any share: Tonnes { is_given(was[i], now[i], entered, share) }
+    any share: Tonnes { is_given(was[i], now[i], entered, share, half_lot) }
   }
 
   require is_apportioned(was, other, record)

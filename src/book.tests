@@ -54,3 +54,20 @@ test "every fixing in the register is known, though its sheet has been filed awa
   for id in ids { expect book.enter(fixing(id, 40)).was_recorded }
   expect open_tonnages(book) == "100.000" and book.records.keys() == ids
 }
+
+test "an odd balance closes a loaded shipment, so that the next fixing passes it by" {
+  var loaded = shipment(terms("S-1", 100))
+  loaded.load(100)
+  var book = Book([loaded, shipment(terms("S-2", 100))], half_lot: 5)
+  _ = book.enter(fixing("F-1", 94.999))
+  expect open_tonnages(book) == "5.001 100.000"
+  _ = book.enter(fixing("F-2", 0.001))
+  _ = book.enter(fixing("F-3", 97))
+  expect open_tonnages(book) == "0.000 3.000" and book.queue[0].odd == 5
+}
+
+test "a shipment with nothing fixed has no odd balance, however small it is" {
+  var loaded = shipment(terms("S-1", 4))
+  loaded.load(4)
+  expect open_tonnages(Book([loaded], half_lot: 5)) == "4.000"
+}

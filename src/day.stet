@@ -1,4 +1,5 @@
 // Works out all that a run will do, before anything is saved.
+import ./amounts { Weight }
 import ./apportion { may_take }
 import ./book { Book, Outcome, gains_only, has_id, is_accounted_for, is_recorded }
 import ./factors { Bushels }
@@ -110,7 +111,7 @@ fn updates(files: [SheetFile], book: Book, per_tonne: Bushels) -> List<Update> {
       shipment = by_place.get(place) else panic("the book has every sheet's shipments")
       final = pricing.final_price(shipment, per_tonne)
       lacks_price = final is some(due) and filling.lacks_price(file.sheet, section, shipment, due)
-      is_news = lacks_price or pending.has(place)
+      is_news = lacks_price or pending.has(place) or shipment.odd != section.shipment.odd
       if is_news { is_reported = true }
       positions.push(Position { shipment, final: if is_news { final } else { none }, lacks_price })
     }
@@ -145,7 +146,13 @@ spec fn is_new(
   }
 }
 
-pub fn plan(files: [SheetFile], register: Register, given: [Fixing], per_tonne: Bushels) -> Plan {
+pub fn plan(
+  files: [SheetFile],
+  register: Register,
+  given: [Fixing],
+  per_tonne: Bushels,
+  half_lot: Weight = 0,
+) -> Plan {
   proved require has_distinct_ids(register.records) and given.all_distinct(fixing => fixing.id)
 
   // The book has just the sheets' shipments, with their terms and the lines that they had.
@@ -154,6 +161,11 @@ pub fn plan(files: [SheetFile], register: Register, given: [Fixing], per_tonne: 
     every was in on_sheets(files) {
       any now in result.book.queue { was.grew_into(now) }
     }
+  }
+
+  // None is left open over half a lot or less, if it's loaded and has something fixed.
+  claim if succeeds {
+    every now in result.book.queue { not now.is_nearly_fixed(half_lot) }
   }
 
   // Each of the day's fixings is either known already, or apportioned among those shipments.
@@ -236,7 +248,7 @@ pub fn plan(files: [SheetFile], register: Register, given: [Fixing], per_tonne: 
   all = all_shipments(files)
   renumbering.check(register, all)
   filed = unlisted.filed_away(register.unlisted, all)
-  var book = Book(all, unlisted.recall(register.records, filed, given))
+  var book = Book(all, unlisted.recall(register.records, filed, given), half_lot)
   spec opened = book
   prove every fixing in given {
     is_recorded(opened, fixing.id) == is_known(files, register, fixing.id)

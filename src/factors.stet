@@ -1,5 +1,5 @@
 // The supplied conversion factors, which give the size of each unit in bushels.
-import ./amounts { Tonnes, Weight, is_nearest }
+import ./amounts { Quantity, Tonnes, Weight, is_nearest }
 import ./problem { Problem, expected }
 import ./rows
 
@@ -58,6 +58,19 @@ fn from_rows(listed: [rows.Row]) -> Factors {
   sizes["bu"] = 1
   per_tonne = sizes.get("mt") else fail Problem { message: "there's no factor for MT" }
   Factors { per_tonne, sizes }
+}
+
+// Returns the most kilograms that are within half a lot, or 0 if there's no factor for lots.
+pub fn Factors.half_lot(self) -> Weight {
+  // So comparing a tonnage with it is the same as comparing it with the unrounded half lot.
+  claim every tonnes: Quantity {
+    (tonnes <= result)
+      == (@sizes.get("lots") is some(lot)
+        and 2 * tonnes.units * @per_tonne.units <= 1000 * lot.units)
+  }
+
+  lot = @sizes.get("lots") else return 0
+  Weight.units(500 * lot.units / @per_tonne.units)
 }
 
 // Returns the weight of `count` units of `size` bushels each, or none if it's out of range.

@@ -38,3 +38,10 @@ test "half a kilogram goes up, and a billion tonnes is the most" {
   extreme = read("unit,bushels\nMT,0.00000001\nship,1000000")
   expect extreme.to_tonnes("90,000,000,000 ship") fails Problem { .. }
 }
+
+test "half a lot is never rounded up, and comes only from the factor for lots" {
+  expect samples.factors().half_lot() == 68.038  // 68.03887…
+  expect read("unit,bushels\nMT,40\nLots,5000").half_lot() == 62.5
+  expect read("unit,bushels\nMT,40\nlot,5000").half_lot() == 0
+  expect read("unit,bushels\nMT,0.00000001\nlots,1000000").half_lot() == 50_000_000_000_000
+}

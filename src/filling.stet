@@ -1,6 +1,6 @@
 // Writes into a sheet. It changes only the places that the sheet's reader marked, and copies every
 // other byte.
-import ./amounts { Dollars, Premium, Quantity }
+import ./amounts { Dollars, Premium, Quantity, Tonnes }
 import ./dates
 import ./factors { Bushels }
 import ./gaps { Gap }
@@ -139,6 +139,10 @@ fn figure_edits(sheet: Sheet, section: Section, shipment: Shipment) -> List<Edit
 
   for entry in shipment.entries[section.shipment.entries.size..] {
     added.push(add_line(sheet, section.gaps.entries, :fixed, sheets.show_entry(entry)))
+  }
+
+  if shipment.odd != section.shipment.odd {
+    added.push(add_line(sheet, section.gaps.figures, :odd, amounts.show_tonnes(shipment.odd)))
   }
 
   open_text = amounts.show_tonnes(shipment.open)
@@ -346,8 +350,8 @@ pub fn fill(sheet: Sheet, now: [Shipment], per_tonne: Bushels) -> Text {
 }
 
 // A new fixing may have had to go above the earlier ones, so their order doesn't count.
-fn in_any_order(shipment: Shipment) -> (Terms, Quantity?, List<Entry>) {
-  (shipment.terms, shipment.loaded, shipment.entries.sorted_by(entry => entry.id))
+fn in_any_order(shipment: Shipment) -> (Terms, Quantity?, Tonnes, List<Entry>) {
+  (shipment.terms, shipment.loaded, shipment.odd, shipment.entries.sorted_by(entry => entry.id))
 }
 
 fn reads_as(text: Str, expected: [Shipment]) -> Bool {

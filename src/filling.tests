@@ -138,6 +138,7 @@ const lookalikes: List<Text> = [
   "Fixed costs: 5 USD/MT",
   "Loaded weight: final at load port, by the surveyor's certificate.",
   "Released fixing: see clause 7; 5 days' notice",
+  "Odd balance: at the average, if it's below 70 MT",
   "7. ;2027-01-07;0MT;Mar 2027",
   "Sample lot; 2027-01-07; 5 MT; Mar 2027; free of charge",
   "Price: less 1% [net] if it's still to be fixed on the 20th",
@@ -363,7 +364,7 @@ test "a fixing's own clause isn't cut at a labelled line" {
 }
 
 test "wording that has one of the weights' labels is a clause like any other" {
-  label = each("Loaded weight", "Released fixing")
+  label = each("Loaded weight", "Released fixing", "Odd balance")
   opening = "\n{label}: as follows:\n\n(a) by the surveyor."
   expect filled(bare + opening, [[entry("F-1", 60)]]).ends_with(opening)
   expect filled("{bare}\nPrice: on the\n  {label}: [to be fixed]", [[entry("F-1", 100, 1000)]])

@@ -16,6 +16,7 @@ pub table Label | text: Str {
   fixed         | "Fixed"
   loaded        | "Loaded weight"
   released      | "Released fixing"
+  odd           | "Odd balance"
 }
 
 // A range of the sheet's bytes.
@@ -92,7 +93,7 @@ fn is_wording(label: Label, value: Str) -> Bool {
     return id.words().count() != 1 or not is_meant_as_tonnes(tonnes)
   }
 
-  label == :loaded and not is_meant_as_tonnes(value)
+  label is :loaded | :odd and not is_meant_as_tonnes(value)
 }
 
 // Provisional wording begins with a digit too, once the program has completed it with a price.

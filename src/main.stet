@@ -39,7 +39,7 @@ fn plan_day(options: Options, found: Desk) -> Plan {
     fail e.at("{options.fixings}")
   }
 
-  day.plan(found.files, found.register, given, units.per_tonne)
+  day.plan(found.files, found.register, given, units.per_tonne, units.half_lot())
 }
 
 fn run(options: Options) -> Exit {
@@ -49,12 +49,13 @@ fn run(options: Options) -> Exit {
 
   // The plan is made from all that was read under the lock, and it's what is saved and reported.
   claim before desk.read(_) { io.lock returned _ }
-  claim before day.plan(files, register, given, per_tonne) {
+  claim before day.plan(files, register, given, per_tonne, half_lot) {
     last desk.read returned found
       and files == found.files
       and register == found.register
       and last factors.read returned units
       and per_tonne == units.per_tonne
+      and half_lot == units.half_lot()
       and last fixings.read(_, units) returned given
   }
 

@@ -72,7 +72,8 @@ fn describe(position: Position) -> Text {
   }
 
   average = pricing.average(shipment) else return state
-  "{state}, average {show_cents(average)}"
+  odd = if shipment.odd > 0 { ", odd balance {show_tonnes(shipment.odd)}" } else { "" }
+  "{state}, average {show_cents(average)}{odd}"
 }
 
 fn Report.add_update(edit self, update: Update) {

@@ -242,3 +242,14 @@ test "a loaded cargo is completed once its weight is fixed" {
   expect report(text, []).text.contains("shipment A: 5.000 MT open")
   expect after_run(text, [fixing("F-1", 5)]).contains("Price: 407.95 USD/MT (")
 }
+
+test "a hand-written line may leave an odd balance, which no later factor reopens" {
+  text = "{contract}Shipment: A\n{tolerant}Price: [to be fixed]\n{by_hand}Loaded weight: 105 MT\n"
+  made = day.plan([file("a.txt", text)], Register {}, [], 36.7437, half_lot: 5)
+  expect of(made).text
+    .ends_with("A: fully fixed at 407.95 USD/MT, average 1025.25 c/bu, odd balance 5.000 MT\n")
+
+  done = made.updates[0].text
+  expect done.contains("105 MT\nOdd balance: 5.000 MT\nOpen tonnage: 0.000 MT\n")
+  expect after_run(done, [fixing("F-1", 5)]) == done
+}

@@ -151,6 +151,25 @@ fn check_releases(block: Block, shipment: Shipment) {
   )
 }
 
+// It isn't compared with a lot, since the factor may have changed since it was written.
+fn read_odd_balance(edit shipment: Shipment, field: Field) {
+  claim shipment.terms == (old shipment).terms
+
+  stated = parse(field, amounts.read_tonnes)
+  if shipment.loaded is none or shipment.fixed() == 0 {
+    fail field.problem("an odd balance needs a loaded weight and a \"Fixed:\" line")
+  }
+
+  if stated != shipment.open {
+    fail field.problem(
+      "the odd balance is {field.value}, but the loaded weight less what's fixed is "
+        + amounts.show_tonnes(shipment.open)
+    )
+  }
+
+  shipment.close_odd_balance(stated)
+}
+
 fn read_shipment(block: Block, terms: Terms) -> Shipment {
   claim if succeeds { result.terms == terms }
 
@@ -177,6 +196,7 @@ fn read_shipment(block: Block, terms: Terms) -> Shipment {
 
   if loaded is some(weight) { shipment.load(weight) }
   check_releases(block, shipment)
+  if optional(block.fields, :odd) is some(field) { read_odd_balance(edit shipment, field) }
   shipment
 }
 
@@ -226,7 +246,7 @@ spec fn Section.is_explained(self) -> Bool {
 // A figure that's further in than the quantity may be a negotiated term, such as a floor.
 fn check_figures_line_up(block: Block, quantity: Field) {
   for field in block.fields {
-    if field.label is :open | :average | :loaded | :released
+    if field.label is :open | :average | :loaded | :released | :odd
         and field.indent.size > quantity.indent.size {
       fail field.problem(
         "\"{field.label.text}:\" is indented further than \"Quantity:\", so it may be part of a "
@@ -295,7 +315,7 @@ fn can_read<T: Owned>(value: Str, read_value: fn(Str) -> T fails Problem) -> Boo
 fn needs_shipment(field: Field) -> Bool {
   match field.label {
     :fixed | :open | :average => true
-    :loaded => can_read(field.value, amounts.read_tonnes)
+    :loaded | :odd => can_read(field.value, amounts.read_tonnes)
     :released => can_read(field.value, read_release)
     :month => can_read(field.value, dates.read_month)
     :deadline => can_read(field.value, dates.read_date)

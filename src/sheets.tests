@@ -274,3 +274,15 @@ test "no release lets a cargo be fixed beyond its tolerance" {
   lines = "{entry_line.replace("60", "111")}\nLoaded weight: 110 MT\nReleased fixing: F-1; 1 MT"
   expect tolerant_refusal(lines) == "line 10: F-1 takes the shipment beyond its quantity"
 }
+
+test "an odd balance has to be all that's left of a loaded shipment" {
+  loaded = "\nLoaded weight: 95 MT\n{entry_line}"
+  expect tolerant_refusal("Odd balance: 35 MT{loaded}\nOpen tonnage: 0 MT") == "accepted"
+  expect tolerant_refusal("Open tonnage: 35 MT{loaded}\nOdd balance: 35 MT") != "accepted"
+  expect tolerant_refusal("Odd balance: {each("0", "34.999", "35.001")} MT{loaded}")
+    .ends_with("but the loaded weight less what's fixed is 35.000 MT")
+  expect tolerant_refusal(
+    each("Odd balance: 40 MT\n{entry_line}", "Odd balance: 95 MT\nLoaded weight: 95 MT")
+  ) == `line 10: an odd balance needs a loaded weight and a "Fixed:" line`
+  expect tolerant_refusal("\nOdd balance: 35 MT").contains("belongs to a shipment")
+}

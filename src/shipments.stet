@@ -72,21 +72,24 @@ pub spec fn Entry.is_part_of(self, whole: Entry) -> Bool {
 }
 
 // `entries` stay as they were written. `releases` has the part of each that a short loading took
-// back, latest first.
+// back, latest first. `odd` is a balance that's too small to fix, and so is priced at the average.
 pub type Shipment {
   pub readonly terms: Terms,
   pub readonly entries: List<Entry>,
   pub readonly loaded: Quantity? = none,
   pub readonly releases: List<Entry> = [],
+  pub readonly odd: Tonnes = 0,
   pub readonly open: Tonnes,
 }
-  // No shipment is fixed beyond its quantity, and what isn't fixed is open.
+  // No shipment is fixed beyond its quantity, and what isn't fixed is open or an odd balance.
   claim 0 <= kilograms(@entries) - kilograms(@releases) <= (@loaded else @terms.quantity).units
   claim @terms.is_flat
-    or kilograms(@entries) - kilograms(@releases) + @open.units
+    or kilograms(@entries) - kilograms(@releases) + @odd.units + @open.units
       == (@loaded else @terms.quantity).units
+  // An odd balance is the last of a loaded shipment, and has an average to be priced at.
+  claim @odd == 0 or (@loaded is not none and @open == 0 and kilograms(@entries) > 0)
   // Only tonnes that were fixed beyond a loaded weight are released, and none twice.
-  claim @releases.is_empty() or (@loaded is not none and @open == 0)
+  claim @releases.is_empty() or (@loaded is not none and @open == 0 and @odd == 0)
   claim every release in @releases {
     any entry in @entries { release.is_part_of(entry) }
   }
@@ -123,7 +126,7 @@ pub fn Shipment.has(self, id: Str) -> Bool {
 pub fn Shipment.fixed(self) -> Tonnes {
   claim result.units == kilograms(@entries) - kilograms(@releases)
 
-  if @terms.is_flat { 0 } else { (@loaded else @terms.quantity) - @open }
+  if @terms.is_flat { 0 } else { (@loaded else @terms.quantity) - @open - @odd }
 }
 
 // Whether its price has to wait, since its weight may still change.
@@ -148,7 +151,7 @@ pub fn Shipment.add(edit self, entry: Entry) {
   proved require @misfit(entry) is none
   claim @terms == old @terms and @loaded == old @loaded and @releases == old @releases
   claim @entries == old @entries + [entry]
-  claim @open == old @open - entry.tonnes
+  claim @open == old @open - entry.tonnes and @odd == old @odd
 
   @entries.push(entry)
   @open -= entry.tonnes
@@ -186,11 +189,30 @@ fn releases_for(entries: [Entry], weight: Tonnes) -> List<Entry> {
 pub fn Shipment.load(edit self, weight: Tonnes) {
   proved require not @terms.is_flat and @terms.allows(weight)
   claim @terms == old @terms and @entries == old @entries and @loaded == weight
-  claim @releases == releases_for(@entries, weight)
+  claim @releases == releases_for(@entries, weight) and @odd == 0
 
   @releases = releases_for(@entries, weight)
   @open = Weight.units(max(weight.units - @entries.sum(entry => entry.tonnes.units), 0))
+  @odd = 0
   @loaded = weight
+}
+
+// Whether what's open should be an odd balance.
+pub spec fn Shipment.is_nearly_fixed(self, half_lot: Weight) -> Bool {
+  @loaded is not none and kilograms(@entries) > 0 and 0 < @open <= half_lot
+}
+
+pub fn Shipment.close_odd_balance(edit self, half_lot: Weight) {
+  claim if (old self).is_nearly_fixed(half_lot) {
+    @odd == old @open and @open == 0
+  } else {
+    self == old self
+  }
+
+  claim @terms == old @terms and @entries == old @entries
+  claim @loaded == old @loaded and @releases == old @releases
+
+  if @loaded is not none and @fixed() > 0 and 0 < @open <= half_lot { (@odd, @open) = (@open, 0) }
 }
 
 // The tonnes of this fixing that were released.
@@ -205,8 +227,12 @@ pub fn Shipment.released(self, id: Str) -> Tonnes {
 }
 
 // Whether `now` is this shipment, with its terms and its entries, and perhaps with more after them.
+// Once it has a weight or an odd balance, those stay too.
 pub spec fn Shipment.grew_into(self, now: Shipment) -> Bool {
-  now.terms == @terms and @entries.is_prefix_of(now.entries)
+  now.terms == @terms
+    and @entries.is_prefix_of(now.entries)
+    and (@loaded is none or (now.loaded == @loaded and now.releases == @releases))
+    and (@odd == 0 or now.odd == @odd)
 }
 
 pub fn Terms.title(self) -> Text { "{@contract.text} shipment {@name.text}" }
