@@ -2,6 +2,7 @@
 import ./amounts { Tonnes, Weight }
 import ./apportion { is_by_deadline, is_given, may_take, shares }
 import ./fixings { Fixing }
+import ./loadings { Loading }
 import ./problem { Problem }
 import ./reconcile { has_distinct_ids, is_in_place, is_restored, keeps, reconcile }
 import ./records { Record, line_on, parts_among, parts_on }
@@ -20,7 +21,12 @@ pub type Book {
 pub data Outcome { record: Record, was_recorded: Bool }
 
 // Fails if the sheets and the register contradict each other.
-pub fn Book.new(take all: List<Shipment>, register: [Record] = [], half_lot: Weight = 0) -> Book {
+pub fn Book.new(
+  take all: List<Shipment>,
+  register: [Record] = [],
+  weights: [Loading] = [],
+  half_lot: Weight = 0,
+) -> Book {
   proved require has_distinct_ids(register) and has_distinct_places(all)
 
   // The queue has just the shipments given, once each, with all that they had or were owed.
@@ -54,7 +60,7 @@ pub fn Book.new(take all: List<Shipment>, register: [Record] = [], half_lot: Wei
     }
   }
 
-  by_id = reconcile(edit all, register)
+  by_id = reconcile(edit all, register, weights)
   for edit shipment in all { shipment.close_odd_balance(half_lot) }
   Book { queue: apportion.by_deadline(all), records: by_id, half_lot }
 }

@@ -5,6 +5,7 @@ import ./book { Book, Outcome, gains_only, has_id, is_accounted_for, is_recorded
 import ./factors { Bushels }
 import ./filling
 import ./fixings { Fixing }
+import ./loadings { Loading, Weighing }
 import ./pricing { FinalPrice }
 import ./problem { Problem }
 import ./reconcile { has_distinct_ids, is_in_place, is_owed, is_restored, keeps }
@@ -23,7 +24,13 @@ pub data Position { shipment: Shipment, final: FinalPrice?, lacks_price: Bool }
 
 pub data Update { file: SheetFile, text: Text, positions: List<Position> }
 
-pub data Plan { book: Book, unlisted: List<Line>, outcomes: List<Outcome>, updates: List<Update> }
+pub data Plan {
+  book: Book,
+  unlisted: List<Line>,
+  weighings: List<Weighing>,
+  outcomes: List<Outcome>,
+  updates: List<Update>,
+}
 
 spec fn on_sheets(files: [SheetFile]) -> [Shipment] {
   files.flat_map(file => file.sheet.sections.map(section => section.shipment))
@@ -82,7 +89,7 @@ spec fn is_seen_to(file: SheetFile, found: [Update], book: Book, per_tonne: Bush
 
 // A sheet that an interrupted run has already saved is included, since that run reported nothing.
 // So is one that lacks a final price, on every run until the desk has seen to it.
-fn updates(files: [SheetFile], book: Book, per_tonne: Bushels) -> List<Update> {
+fn updates(files: [SheetFile], book: Book, loaded: [Loading], per_tonne: Bushels) -> List<Update> {
   claim if succeeds {
     every update in result {
       files.has(update.file) and is_filled_from(book, update, per_tonne)
@@ -95,6 +102,7 @@ fn updates(files: [SheetFile], book: Book, per_tonne: Bushels) -> List<Update> {
 
   by_place = Map.of(book.queue, shipment => (shipment.terms.place(), shipment))
   pending = pending_places(book)
+  weighed = Set.of(loaded.filter(loading => loading.is_pending).map(loading => loading.place()))
   var found = List<Update>()
   for done, file in files {
     invariant every i in 0..done { is_seen_to(files[i], found, book, per_tonne) }
@@ -111,8 +119,13 @@ fn updates(files: [SheetFile], book: Book, per_tonne: Bushels) -> List<Update> {
       shipment = by_place.get(place) else panic("the book has every sheet's shipments")
       final = pricing.final_price(shipment, per_tonne)
       lacks_price = final is some(due) and filling.lacks_price(file.sheet, section, shipment, due)
-      is_news = lacks_price or pending.has(place) or shipment.odd != section.shipment.odd
-      if is_news { is_reported = true }
+
+      // A weight completes nothing that was already fixed to its exact quantity.
+      is_news = lacks_price
+        or pending.has(place)
+        or shipment.odd != section.shipment.odd
+        or (weighed.has(place) and (shipment.terms.tolerance is not none or shipment.odd > 0))
+      if is_news or weighed.has(place) { is_reported = true }
       positions.push(Position { shipment, final: if is_news { final } else { none }, lacks_price })
     }
 
@@ -151,6 +164,7 @@ pub fn plan(
   register: Register,
   given: [Fixing],
   per_tonne: Bushels,
+  weights: [Loading] = [],
   half_lot: Weight = 0,
 ) -> Plan {
   proved require has_distinct_ids(register.records) and given.all_distinct(fixing => fixing.id)
@@ -248,7 +262,9 @@ pub fn plan(
   all = all_shipments(files)
   renumbering.check(register, all)
   filed = unlisted.filed_away(register.unlisted, all)
-  var book = Book(all, unlisted.recall(register.records, filed, given), half_lot)
+  weighings = loadings.weigh_all(weights, all)
+  loaded = weighings.map(weighing => weighing.loading)
+  var book = Book(all, unlisted.recall(register.records, filed, given), loaded, half_lot)
   spec opened = book
   prove every fixing in given {
     is_recorded(opened, fixing.id) == is_known(files, register, fixing.id)
@@ -257,9 +273,10 @@ pub fn plan(
   outcomes = book.enter_all(given)
   prove every i, was in opened.queue { was.grew_into(book.queue[i]) }
   Plan {
-    updates: updates(files, book, per_tonne),
+    updates: updates(files, book, loaded, per_tonne),
     unlisted: unlisted.remaining(filed, book),
     book,
+    weighings,
     outcomes,
   }
 }

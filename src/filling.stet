@@ -123,6 +123,26 @@ fn add_line(sheet: Sheet, gap: Gap, label: Label, value: Str) -> Edit {
   }
 }
 
+// The lines for a weight that the sheet doesn't have yet, its releases, and a new odd balance.
+fn loading_lines(sheet: Sheet, section: Section, shipment: Shipment) -> List<Edit> {
+  claim every change in result { is_gap_in(section, change.span) and is_new_line(change) }
+
+  gap = section.gaps.figures
+  var added = List<Edit>()
+  if section.shipment.loaded is none and shipment.loaded is some(weight) {
+    added.push(add_line(sheet, gap, :loaded, amounts.show_tonnes(weight)))
+    for release in shipment.releases {
+      added.push(add_line(sheet, gap, :released, sheets.show_release(release)))
+    }
+  }
+
+  if shipment.odd != section.shipment.odd {
+    added.push(add_line(sheet, gap, :odd, amounts.show_tonnes(shipment.odd)))
+  }
+
+  added
+}
+
 fn figure_edits(sheet: Sheet, section: Section, shipment: Shipment) -> List<Edit> {
   // It rewrites the two figures, and otherwise only adds whole lines.
   claim if succeeds {
@@ -134,16 +154,17 @@ fn figure_edits(sheet: Sheet, section: Section, shipment: Shipment) -> List<Edit
 
   claim if succeeds and shipment.terms.is_flat { result.is_empty() }
 
-  average = pricing.average(shipment) else return []
+  if shipment.terms.is_flat or (shipment.entries.is_empty() and shipment == section.shipment) {
+    return []
+  }
+
   var changed = List<Edit>(), added = List<Edit>()
 
   for entry in shipment.entries[section.shipment.entries.size..] {
     added.push(add_line(sheet, section.gaps.entries, :fixed, sheets.show_entry(entry)))
   }
 
-  if shipment.odd != section.shipment.odd {
-    added.push(add_line(sheet, section.gaps.figures, :odd, amounts.show_tonnes(shipment.odd)))
-  }
+  added.append(loading_lines(sheet, section, shipment))
 
   open_text = amounts.show_tonnes(shipment.open)
   if section.open is not some(field) {
@@ -152,6 +173,7 @@ fn figure_edits(sheet: Sheet, section: Section, shipment: Shipment) -> List<Edit
     changed.push(set_value(sheet, field, open_text))
   }
 
+  average = pricing.average(shipment) else return changed + added
   average_text = amounts.show_cents(average)
   if section.average is not some(stated) {
     added.push(add_line(sheet, section.gaps.figures, :average, average_text))
@@ -350,8 +372,10 @@ pub fn fill(sheet: Sheet, now: [Shipment], per_tonne: Bushels) -> Text {
 }
 
 // A new fixing may have had to go above the earlier ones, so their order doesn't count.
-fn in_any_order(shipment: Shipment) -> (Terms, Quantity?, Tonnes, List<Entry>) {
-  (shipment.terms, shipment.loaded, shipment.odd, shipment.entries.sorted_by(entry => entry.id))
+fn in_any_order(shipment: Shipment) -> (Terms, Quantity?, Tonnes, List<Entry>, List<Entry>) {
+  entries = shipment.entries.sorted_by(entry => entry.id)
+  releases = shipment.releases.sorted_by(release => release.id)
+  (shipment.terms, shipment.loaded, shipment.odd, entries, releases)
 }
 
 fn reads_as(text: Str, expected: [Shipment]) -> Bool {

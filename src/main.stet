@@ -1,10 +1,11 @@
-// pricefill SHEETS FIXINGS --factors FILE [--dry-run]
+// pricefill SHEETS FIXINGS --factors FILE [--loaded FILE] [--dry-run]
 import cli
 import io
 import ./day { Plan }
 import ./desk { Desk }
 import ./factors
 import ./fixings
+import ./loadings { Loading }
 import ./problem { Problem }
 import ./report
 
@@ -13,6 +14,7 @@ data Options {
   sheets: cli.File,   // the folder of contract sheets (*.txt)
   fixings: cli.File,  // the day's fixings (CSV)
   factors: cli.File,  // the bushels in each unit (CSV)
+  loaded: cli.File?,  // the loaded weights (CSV)
   dry_run: Bool,      // report what would be done, and change nothing
 }
 
@@ -30,6 +32,15 @@ table Exit        | code: u8 {
 // Why a run ended early.
 type Stop = refused(Text) | unsaved(Text) | unreported(Text)
 
+fn read_weights(loaded: cli.File?) -> List<Loading> {
+  claim if succeeds {
+    if loaded is none { result.is_empty() } else { last loadings.read returned result }
+  }
+
+  file = loaded else return []
+  loadings.read(io.read_text(file.path())) catch Problem(e) { fail e.at("{file}") }
+}
+
 fn plan_day(options: Options, found: Desk) -> Plan {
   units = factors.read(io.read_text(options.factors.path())) catch Problem(e) {
     fail e.at("{options.factors}")
@@ -39,7 +50,8 @@ fn plan_day(options: Options, found: Desk) -> Plan {
     fail e.at("{options.fixings}")
   }
 
-  day.plan(found.files, found.register, given, units.per_tonne, units.half_lot())
+  weights = read_weights(options.loaded)
+  day.plan(found.files, found.register, given, units.per_tonne, weights, units.half_lot())
 }
 
 fn run(options: Options) -> Exit {
@@ -49,7 +61,7 @@ fn run(options: Options) -> Exit {
 
   // The plan is made from all that was read under the lock, and it's what is saved and reported.
   claim before desk.read(_) { io.lock returned _ }
-  claim before day.plan(files, register, given, per_tonne, half_lot) {
+  claim before day.plan(files, register, given, per_tonne, weights, half_lot) {
     last desk.read returned found
       and files == found.files
       and register == found.register
@@ -57,6 +69,7 @@ fn run(options: Options) -> Exit {
       and per_tonne == units.per_tonne
       and half_lot == units.half_lot()
       and last fixings.read(_, units) returned given
+      and last read_weights(options.loaded) returned weights
   }
 
   claim before desk.save(_, _, plan) { last day.plan returned made and identical(made, plan) }

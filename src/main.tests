@@ -502,3 +502,84 @@ test "a cargo that's sold more or less waits for its loaded weight" with scenari
     expect text_of("a.txt").contains(more_or_less + provisional)
   })
 }
+
+const weighed = "{today} --loaded loaded.csv"
+
+fn write_weights(rows: Str) {
+  write_file("loaded.csv", "contract,shipment,weight\n{rows}\n")
+}
+
+// Starts with February fixed to its 5,000 MT, no more fixings, and a weight of 4,600 MT.
+fn with_short_cargo(scene: fn()) {
+  with_sheet(unloaded, "", () => {
+    write_file("today.csv", three_fixings)
+    expect run_command(today).exit_code == 0
+    write_file("today.csv", fixings_header)
+    write_weights("S-1,Feb,4600 MT")
+    scene()
+  })
+}
+
+const short_weighing = """
+  S-1 shipment Feb: loaded 4,600.000 MT
+        300.000 MT  RELEASED from F-3
+        100.000 MT  RELEASED from F-2
+
+  """
+
+const short_report = short_weighing
+  + "\na.txt:\n  shipment Feb: fully fixed at 403.46 USD/MT, average 1013.0435 c/bu\n"
+  + "  shipment Mar: 3,000.000 MT open\n"
+
+const short_again =
+  short_weighing.replace("Feb:", "Feb (already recorded):") + "\nNo sheet needed changing.\n"
+
+test "a short loading releases the latest fixings, once" with scenarios {
+  with_short_cargo(() => {
+    (before, sheet) = (saved(), text_of("a.txt"))
+    expect run_command("{weighed} --dry-run") == CommandResult {
+      exit_code: 1,
+      stdout: short_report + "This was a dry run, so nothing was saved.\n",
+    }
+
+    expect saved() == before
+    expect run_command(weighed) == CommandResult { exit_code: 1, stdout: short_report }
+    price = "Price: 403.46 USD/MT (March 2027 fixed at 1013.0435 c/bu plus 85 c/bu, at 36.7437 bu/MT), FOB Santos.\n"
+    lines = "Average price: 1013.0435 c/bu\nLoaded weight: 4,600.000 MT\n"
+      + "Released fixing: F-3; 300.000 MT\nReleased fixing: F-2; 100.000 MT\n"
+    expect text_of("a.txt")
+      == sheet
+        .replace(more_or_less + provisional, more_or_less + price)
+        .replace("Average price: 1026 c/bu\n", lines)
+
+    after = saved()
+    expect run_command(weighed) == CommandResult { exit_code: 1, stdout: short_again }
+    expect saved() == after
+  })
+}
+
+test "released tonnes outlast their sheet, and are placed only by hand" with scenarios {
+  with_short_cargo(() => {
+    expect run_command(weighed).exit_code == 1
+    write_file(
+      "desk/a.txt",
+      golden_mills.replace("S-1", "S-2")
+        + cargo("Apr", "9,000 MT", "26 Feb 2027")
+        + provisional
+        + "Fixed: F-2; 2027-01-06; 100 MT; March 2027; 1100 c/bu\n",
+    )
+    write_file("today.csv", fixings_header + three_fixings.lines()[2..].join("\n"))
+    expected = """
+      F-2 (already recorded): Golden Mills, 700 MT of March 2027 at 1100 c/bu = 700.000 MT
+            600.000 MT  S-1 shipment Feb
+            100.000 MT  S-2 shipment Apr
+      F-3 (already recorded): Golden Mills, 300 MT of March 2027 at 1200 c/bu = 300.000 MT
+            300.000 MT  UNASSIGNED: the rest has to be placed by hand
+
+      a.txt:
+        shipment Apr: 8,900.000 MT open, average 1100 c/bu
+
+      """
+    expect run_command(today) == CommandResult { exit_code: 1, stdout: expected }
+  })
+}

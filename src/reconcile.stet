@@ -1,5 +1,7 @@
 // Compares the register with the sheets, which people edit between runs.
+import ./amounts { Tonnes }
 import ./fixings { Fixing }
+import ./loadings { Loading }
 import ./problem { Problem }
 import ./records { Part, Record, line_on }
 import ./sheets
@@ -124,6 +126,43 @@ fn check_parts(edit all: List<Shipment>, register: [Record]) {
   }
 }
 
+// Loads each shipment that has a weight in the same position.
+fn load_each(edit all: List<Shipment>, weights: [Tonnes?]) {
+  require weights.size == all.size
+  claim all.size == (old all).size
+  claim every i, was in old all { all[i].terms == was.terms and all[i].entries == was.entries }
+  claim every i, was in old all { weights[i] is not none or all[i] == was }
+  claim if succeeds {
+    every i in 0..all.size { weights[i] is none or all[i].loaded == weights[i] }
+  }
+
+  for at, due in weights {
+    weight = due else continue
+    terms = all[at].terms
+    if terms.objection_to(weight) is some(reason) {
+      fail Problem { message: reason }.at(terms.title())
+    }
+
+    all[at].load(weight)
+  }
+}
+
+// Gives the shipments the weights and the parts that their sheets don't have yet.
+fn catch_up(edit all: List<Shipment>, register: [Record], weights: [Loading]) {
+  by_place = Map.of(weights, loading => (loading.place(), loading.weight))
+  due = all.map(shipment => if shipment.loaded is none {
+    by_place.get(shipment.terms.place())
+  } else {
+    none
+  })
+
+  // A pending part may have been assigned before its shipment's weight came, or after. So each
+  // shipment has all the room that its tolerance gives, until its parts are in.
+  load_each(edit all, List.filled_by(all.size, at => due[at].map(_ => all[at].terms.heaviest())))
+  check_parts(edit all, register)
+  load_each(edit all, due)
+}
+
 // Returns the record with what the shipments in the folder have released, which the desk may have
 // corrected. A part that has been filed away keeps its own.
 fn with_releases(record: Record, by_place: Map<(Text, Text), Shipment>) -> Record {
@@ -191,7 +230,11 @@ fn with_placed_parts(all: [Shipment], register: [Record]) -> Map<Text, Record> {
 }
 
 // Brings each up to date with the other, or fails if they contradict each other.
-pub fn reconcile(edit all: List<Shipment>, register: [Record]) -> Map<Text, Record> {
+pub fn reconcile(
+  edit all: List<Shipment>,
+  register: [Record],
+  weights: [Loading] = [],
+) -> Map<Text, Record> {
   proved require has_distinct_ids(register)
 
   // No record is dropped or made up, and none loses a part.
@@ -221,7 +264,7 @@ pub fn reconcile(edit all: List<Shipment>, register: [Record]) -> Map<Text, Reco
     }
   }
 
-  check_parts(edit all, register)
+  catch_up(edit all, register, weights)
   by_place = Map.of(all, shipment => (shipment.terms.place(), shipment))
   with_placed_parts(all, register.map(record => with_releases(record, by_place)))
 }

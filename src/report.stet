@@ -5,8 +5,9 @@ import ./book { Outcome }
 import ./dates
 import ./day { Plan, Position, Update }
 import ./fixings { Fixing }
+import ./loadings { Weighing }
 import ./pricing
-import ./shipments { Shipment }
+import ./shipments { Entry, Shipment }
 
 pub data Report { text: Text = "", needs_attention: Bool = false }
 
@@ -60,6 +61,15 @@ fn Report.add_fixing(edit self, outcome: Outcome, queue: [Shipment]) {
   }
 }
 
+fn Report.add_weighing(edit self, weighing: Weighing, releases: [Entry]) {
+  loading = weighing.loading
+  remark = if weighing.was_recorded { " (already recorded)" } else { "" }
+  @add("{loading.title()}{remark}: loaded {show_tonnes(loading.weight)}")
+  for release in releases {
+    @flag("{show_tonnes(release.tonnes).pad_start(16)}  RELEASED from {release.id}")
+  }
+}
+
 fn describe(position: Position) -> Text {
   shipment = position.shipment
   if shipment.terms.is_flat { return "priced flat" }
@@ -100,9 +110,14 @@ fn left_over(plan: Plan) -> List<Outcome> {
 
 pub fn of(plan: Plan) -> Report {
   var report = Report {}
+  releases = Map.of(plan.book.queue, shipment => (shipment.terms.place(), shipment.releases))
+  for weighing in plan.weighings {
+    report.add_weighing(weighing, releases.get(weighing.loading.place()) else [])
+  }
+
   outcomes = left_over(plan) + plan.outcomes
   for outcome in outcomes { report.add_fixing(outcome, plan.book.queue) }
-  if not outcomes.is_empty() { report.add("") }
+  if not report.text.is_empty() { report.add("") }
   for update in plan.updates { report.add_update(update) }
   if plan.updates.is_empty() { report.add("No sheet needed changing.") }
   report
