@@ -358,9 +358,9 @@ test "a washout's price stays as written, and the real clauses are completed" wi
 }
 
 // Returns the complaint of a run that has to be refused with nothing changed.
-fn refusal() -> Text {
+fn refusal(command: Str = today) -> Text {
   before = saved()
-  refused = run_command(today)
+  refused = run_command(command)
   expect refused.exit_code == 2 and refused.stdout == "" and saved() == before
   refused.stderr
 }
@@ -581,5 +581,135 @@ test "released tonnes outlast their sheet, and are placed only by hand" with sce
 
       """
     expect run_command(today) == CommandResult { exit_code: 1, stdout: expected }
+  })
+}
+
+const sixty_thousand = "60,000 MT, 10% more or less"
+
+// Starts with February fixed to its 60,000 MT, a weight of 61,250 MT, and two late fixings.
+fn with_long_cargo(scene: fn()) {
+  sheet = golden_mills
+    + cargo("Feb", sixty_thousand, "29 Jan 2027")
+    + provisional
+    + "Loaded weight: final at load port, by the surveyor's certificate.\n"
+    + "Fixed: F-1; 2027-01-05; 60,000 MT; March 2027; 1000 c/bu\n"
+    + cargo("Mar", sixty_thousand, "25 Feb 2027")
+    + provisional
+  with_sheet(sheet, "", () => {
+    write_file(
+      "today.csv",
+      "{fixings_header}F-2,2027-02-10,Golden Mills,March 2027,9 lots,1100 c/bu\n"
+        + "F-3,2027-02-10,Golden Mills,March 2027,10 lots,1110 c/bu\n",
+    )
+    write_weights("S-1,Feb,61250 MT")
+    scene()
+  })
+}
+
+test "a long loading takes a late fixing, and its odd balance completes it" with scenarios {
+  with_long_cargo(() => {
+    expected = """
+      S-1 shipment Feb: loaded 61,250.000 MT
+      F-2: Golden Mills, 9 lots of March 2027 at 1100 c/bu = 1,224.700 MT
+          1,224.700 MT  S-1 shipment Feb
+      F-3: Golden Mills, 10 lots of March 2027 at 1110 c/bu = 1,360.777 MT
+          1,360.777 MT  S-1 shipment Mar
+
+      a.txt:
+        shipment Feb: fully fixed at 399.40 USD/MT, average 1002.0003 c/bu, odd balance 25.300 MT
+        shipment Mar: 58,639.223 MT open, average 1110 c/bu
+
+      """
+    expect run_command(weighed) == CommandResult { stdout: expected }
+    expect text_of("a.txt").contains("Price: 399.40 USD/MT (")
+    expect text_of("a.txt").contains("Loaded weight: final at load port, by the surveyor's")
+    expect text_of("a.txt").contains("Loaded weight: 61,250.000 MT\nOdd balance: 25.300 MT\n")
+  })
+}
+
+test "a loaded cargo isn't changed by a smaller lot, or by another weight" with scenarios {
+  with_long_cargo(() => {
+    expect run_command(weighed).exit_code == 0
+    write_file(
+      "today.csv",
+      "{fixings_header}F-4,2027-02-11,Golden Mills,March 2027,20 MT,1110 c/bu",
+    )
+    write_file("factors.csv", "unit,bushels\nMT,36.7437\nlots,1000\n")
+    write_weights(`s-1,feb,"61,250.000 MT"`)
+    expected = """
+      S-1 shipment Feb (already recorded): loaded 61,250.000 MT
+      F-4: Golden Mills, 20 MT of March 2027 at 1110 c/bu = 20.000 MT
+             20.000 MT  S-1 shipment Mar
+
+      a.txt:
+        shipment Feb: fully fixed, average 1002.0003 c/bu, odd balance 25.300 MT
+        shipment Mar: 58,619.223 MT open, average 1110 c/bu
+
+      """
+    expect run_command(weighed) == CommandResult { stdout: expected }
+
+    write_file("today.csv", fixings_header)
+    write_weights("S-1,Feb,61300 MT")
+    expect refusal(weighed).contains("S-1 shipment Feb: it's already loaded, with 61,250.000 MT")
+  })
+}
+
+fn fixed_cargo(name: Str, quantity: Str, deadline: Str, id: Str, tonnes: Str) -> Text {
+  cargo(name, quantity, deadline)
+    + "{provisional}Fixed: {id}; 2027-01-05; {tonnes} MT; March 2027; 1000 c/bu\n"
+}
+
+test "a tolerance and half a lot are both exact to the kilogram" with scenarios {
+  sheet = golden_mills
+    + fixed_cargo("Feb", "5,000 MT, 10% more or less", "29 Jan 2027", "H-1", "4,431.962")
+    + fixed_cargo("Mar", "2,000 MT, 2.5% more or less", "25 Feb 2027", "H-2", "1,981.961")
+    + fixed_cargo("Apr", "3,000 MT", "26 Feb 2027", "H-3", "2,993.710")
+  with_sheet(sheet, "", () => {
+    write_file("today.csv", fixings_header)
+    write_weights("S-1,Feb,4500 MT\nS-1,Mar,2050.001 MT")
+    expect refusal(weighed).contains("S-1 shipment Mar: 2,050.001 MT is outside the tolerance")
+
+    write_weights("S-1,Mar,2050 MT\nS-1,Feb,4500 MT\nS-1,Apr,3000 MT")
+    expected = """
+      S-1 shipment Mar: loaded 2,050.000 MT
+      S-1 shipment Feb: loaded 4,500.000 MT
+      S-1 shipment Apr: loaded 3,000.000 MT
+
+      a.txt:
+        shipment Feb: fully fixed at 398.67 USD/MT, average 1000 c/bu, odd balance 68.038 MT
+        shipment Mar: 68.039 MT open, average 1000 c/bu
+        shipment Apr: fully fixed at 398.67 USD/MT, average 1000 c/bu, odd balance 6.290 MT
+
+      """
+    expect run_command(weighed) == CommandResult { stdout: expected }
+  })
+}
+
+test "one bad weight refuses the whole run" with scenarios {
+  with_sheet(unloaded + cargo("Apr", "100 MT", "26 Feb 2027") + flat, "10 MT,1000 c/bu", () => {
+    (rows, complaint) = each(
+      ("S-1,Feb,0 MT", "outside the tolerance"),
+      ("S-1,Mar,2999.999 MT", "has no tolerance, so it has to load 3,000.000 MT"),
+      ("S-1,Apr,100 MT", "priced flat"),
+      ("S-1,May,100 MT", "S-1 shipment May: no sheet has that shipment"),
+      ("S-2,Feb,5000 MT", "S-2 shipment Feb: no sheet has that shipment"),
+      ("S-1,Feb,5000 MT\ns-1,FEB,5000 MT", "loaded.csv: line 3: s-1 shipment FEB is listed twice"),
+      ("S-1,Feb,5000 bu", "loaded.csv: line 2: expected tonnes"),
+      ("S-1,Feb,", "loaded.csv: line 2: expected tonnes"),
+      ("S-1,Feb,5000,5 MT", "loaded.csv: line 2: "),
+    )
+    write_weights(rows)
+    expect refusal(weighed).contains(complaint)
+    expect refusal("{today} --loaded nowhere.csv").contains("nowhere.csv")
+  })
+}
+
+test "a cargo can be loaded before anything is fixed" with scenarios {
+  with_sheet(golden_mills + more_or_less + "Open tonnage: 5,000 MT\n" + despatch, "", () => {
+    write_file("today.csv", fixings_header)
+    write_weights("S-1,Feb,{each("5500 MT", "5500")}")
+    expect run_command(weighed).stdout.ends_with("a.txt:\n  shipment Feb: 5,500.000 MT open\n")
+    lines = "Loaded weight: 5,500.000 MT\nOpen tonnage: 5,500.000 MT\n"
+    expect text_of("a.txt") == golden_mills + more_or_less + lines + despatch
   })
 }
