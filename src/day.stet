@@ -5,7 +5,7 @@ import ./book { Book, Outcome, gains_only, has_id, is_accounted_for, is_recorded
 import ./factors { Bushels }
 import ./filling
 import ./fixings { Fixing }
-import ./loadings { Loading, Weighing }
+import ./loadings { Loading, Weights }
 import ./pricing { FinalPrice }
 import ./problem { Problem }
 import ./reconcile { has_distinct_ids, is_in_place, is_owed, is_restored, keeps }
@@ -27,7 +27,7 @@ pub data Update { file: SheetFile, text: Text, positions: List<Position> }
 pub data Plan {
   book: Book,
   unlisted: List<Line>,
-  weighings: List<Weighing>,
+  weights: Weights,
   outcomes: List<Outcome>,
   updates: List<Update>,
 }
@@ -164,7 +164,7 @@ pub fn plan(
   register: Register,
   given: [Fixing],
   per_tonne: Bushels,
-  weights: [Loading] = [],
+  weighed: [Loading] = [],
   half_lot: Weight = 0,
 ) -> Plan {
   proved require has_distinct_ids(register.records) and given.all_distinct(fixing => fixing.id)
@@ -262,9 +262,8 @@ pub fn plan(
   all = all_shipments(files)
   renumbering.check(register, all)
   filed = unlisted.filed_away(register.unlisted, all)
-  weighings = loadings.weigh_all(weights, all)
-  loaded = weighings.map(weighing => weighing.loading)
-  var book = Book(all, unlisted.recall(register.records, filed, given), loaded, half_lot)
+  weights = loadings.gather(register.weights, all, weighed)
+  var book = Book(all, unlisted.recall(register.records, filed, given), weights.known, half_lot)
   spec opened = book
   prove every fixing in given {
     is_recorded(opened, fixing.id) == is_known(files, register, fixing.id)
@@ -273,10 +272,10 @@ pub fn plan(
   outcomes = book.enter_all(given)
   prove every i, was in opened.queue { was.grew_into(book.queue[i]) }
   Plan {
-    updates: updates(files, book, loaded, per_tonne),
+    updates: updates(files, book, weights.known, per_tonne),
     unlisted: unlisted.remaining(filed, book),
     book,
-    weighings,
+    weights,
     outcomes,
   }
 }

@@ -2,6 +2,7 @@
 import file_changes { Snapshot }
 import io
 import ./day { Plan, SheetFile, Update }
+import ./loadings { Loading }
 import ./problem { Problem }
 import ./reconcile { has_distinct_ids }
 import ./records { Line, Record }
@@ -10,7 +11,7 @@ import ./sheets
 
 const register_name = "register.csv"
 
-// `register_text` is none until a first fixing has been recorded.
+// `register_text` is none until a first fixing or weight has been recorded.
 pub type Desk {
   pub readonly files: List<SheetFile>,
   pub readonly register: Register,
@@ -105,14 +106,23 @@ fn replace(folder: Path, name: Str, was: Text?, now: Str) {
   snapshot.replace_if_unchanged("{folder}/{name}", now, mode: 0o666)
 }
 
-fn save_register(folder: Path, edit saved: Text?, all: [Record], unlisted: [Line]) {
+fn save_register(
+  folder: Path,
+  edit saved: Text?,
+  all: [Record],
+  unlisted: [Line],
+  weights: [Loading],
+) {
   claim if succeeds {
-    any register.write(listed, lines) returned text {
-      listed == all and lines == unlisted and replace(name: register_name, now: text) returned _
+    any register.write(listed, lines, loaded) returned text {
+      listed == all
+        and lines == unlisted
+        and loaded == weights
+        and replace(name: register_name, now: text) returned _
     }
   }
 
-  text = register.write(all, unlisted)
+  text = register.write(all, unlisted, weights)
   replace(folder, register_name, saved, text)
   saved = text
 }
@@ -128,24 +138,31 @@ fn save_sheet(folder: Path, update: Update) {
   if update.text != was { replace(folder, update.file.name, was, update.text) }
 }
 
-// Several files can't be replaced at once. So the register first lists the new parts as pending,
-// and if this run stops before it has marked them as entered, the next one finishes the work.
+// Several files can't be replaced at once. So the register first lists the new parts and weights
+// as pending, and if this run stops before it has marked them as entered, the next one finishes the
+// work.
 pub fn save(folder: Path, desk: Desk, plan: Plan) {
   spec planned = plan.book.records.values()
   spec settled = planned.map(record => record.settled())
+  spec loaded = plan.weights.known
+  spec entered = loaded.map(loading => loading.settled())
   claim never uses files except [save_sheet, save_register, io.sync]
 
-  // A sheet is replaced only with its planned text, and after the register has any pending parts.
+  // A sheet is replaced only with its planned text, and after the register has all that's pending.
   claim before save_sheet(_, update) {
     plan.updates.has(update)
-      and (not planned.any(record => record.is_pending()) or save_register(all: planned) returned _)
+      and (not (planned.any(record => record.is_pending())
+          or loaded.any(loading => loading.is_pending))
+        or save_register(all: planned, weights: loaded) returned _)
   }
 
   // The register always gets every record, and calls none entered until all the sheets are saved.
   claim before save_register(_, _, _, unlisted) { unlisted == plan.unlisted }
-  claim before save_register(_, _, all) {
-    all == planned
-      or (all == settled and every update in plan.updates { save_sheet(_, update) returned _ })
+  claim before save_register(_, _, all, _, weights) {
+    (all == planned and weights == loaded)
+      or (all == settled
+        and weights == entered
+        and every update in plan.updates { save_sheet(_, update) returned _ })
   }
 
   claim if succeeds {
@@ -153,19 +170,33 @@ pub fn save(folder: Path, desk: Desk, plan: Plan) {
   }
 
   claim if succeeds {
-    (planned == desk.register.records and plan.unlisted == desk.register.unlisted)
-      or last save_register(all: settled) returned _
+    (planned == desk.register.records
+        and plan.unlisted == desk.register.unlisted
+        and loaded == desk.register.weights)
+      or last save_register(all: settled, weights: entered) returned _
   }
 
   var saved = desk.register_text
   all = plan.book.records.values()
-  has_pending = all.any(record => record.is_pending())
-  if has_pending { save_register(folder, edit saved, all, plan.unlisted) }
+  weights = plan.weights.known
+  has_pending = all.any(record => record.is_pending()) or weights.any(loading => loading.is_pending)
+  if has_pending {
+    save_register(folder, edit saved, all, plan.unlisted, weights)
+  }
 
   for update in plan.updates { save_sheet(folder, update) }
 
-  if has_pending or all != desk.register.records or plan.unlisted != desk.register.unlisted {
-    save_register(folder, edit saved, all.map(record => record.settled()), plan.unlisted)
+  if has_pending
+      or all != desk.register.records
+      or plan.unlisted != desk.register.unlisted
+      or weights != desk.register.weights {
+    save_register(
+      folder,
+      edit saved,
+      all.map(record => record.settled()),
+      plan.unlisted,
+      weights.map(loading => loading.settled()),
+    )
   } else {
     // An earlier run may have stopped after its last rename, but before that was made durable.
     io.sync(folder)

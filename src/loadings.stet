@@ -3,7 +3,7 @@ import ./amounts { Tonnes, show_tonnes }
 import ./names { Name }
 import ./problem { Problem }
 import ./rows { Row }
-import ./shipments { Shipment }
+import ./shipments { Shipment, Terms }
 
 // A loading is pending from when it's given until its sheet is known to have been saved.
 pub data Loading { contract: Name, shipment: Name, weight: Tonnes, is_pending: Bool = false }
@@ -11,6 +11,8 @@ pub data Loading { contract: Name, shipment: Name, weight: Tonnes, is_pending: B
 pub fn Loading.place(self) -> (Text, Text) { (@contract.key, @shipment.key) }
 
 pub fn Loading.title(self) -> Text { "{@contract.text} shipment {@shipment.text}" }
+
+pub fn Loading.settled(self) -> Loading { Loading { ..self, is_pending: false } }
 
 pub fn from_row(row: Row, weight: Str) -> Loading {
   (_, unit) = amounts.split_unit(weight)
@@ -21,47 +23,110 @@ pub fn from_row(row: Row, weight: Str) -> Loading {
   }
 }
 
-// Returns the weights in the file's order.
-pub fn read(text: Str) -> List<Loading> {
-  claim if succeeds { result.all_distinct(loading => loading.place()) }
+pub fn from_rows(listed: [Row], read_row: fn(Row) -> Loading fails Problem) -> List<Loading> {
+  claim if succeeds {
+    result.size == listed.size and result.all_distinct(loading => loading.place())
+  }
 
-  var given = List<Loading>(), places = Set<(Text, Text)>()
-  for row in rows.read(text, ["contract", "shipment", "weight"]) {
-    loading = from_row(row, row.cell("weight")) catch e { fail e.at_line(row.line) }
+  var found = List<Loading>(), places = Set<(Text, Text)>()
+  for row in listed {
+    loading = read_row(row) catch e { fail e.at_line(row.line) }
     if not places.add(loading.place()) {
       fail Problem { message: "{loading.title()} is listed twice" }.at_line(row.line)
     }
 
-    given.push(loading)
+    found.push(loading)
   }
 
-  given
+  found
+}
+
+// Returns the weights in the file's order.
+pub fn read(text: Str) -> List<Loading> {
+  claim if succeeds { result.all_distinct(loading => loading.place()) }
+
+  listed = rows.read(text, ["contract", "shipment", "weight"])
+  from_rows(listed, row => from_row(row, row.cell("weight")))
 }
 
 // What became of one of the day's weights.
 pub data Weighing { loading: Loading, was_recorded: Bool }
 
-fn weigh(given: Loading, shipment: Shipment?) -> Weighing {
-  terms = shipment?.terms else fail Problem { message: "no sheet has that shipment" }
-  recorded = shipment?.loaded
-  if recorded is some(weight) and weight != given.weight {
+fn loading_for(terms: Terms, weight: Tonnes, is_pending: Bool) -> Loading {
+  Loading { contract: terms.contract, shipment: terms.name, weight, is_pending }
+}
+
+// The register's weight gives way to a sheet that no longer has it, so that the desk can correct a
+// weight by editing the sheet and giving the right one.
+fn weigh(given: Loading, shipment: Shipment?, registered: Loading?) -> Weighing {
+  on_sheet = shipment?.loaded
+  is_pending = registered?.is_pending == true
+  standing: Tonnes? = if on_sheet is none and (shipment is none or is_pending) {
+    registered?.weight
+  } else {
+    on_sheet
+  }
+
+  if standing is some(weight) and weight != given.weight {
     fail Problem { message: "it's already loaded, with {show_tonnes(weight)}" }
   }
 
-  Weighing {
-    loading: Loading {
-      contract: terms.contract,
-      shipment: terms.name,
-      weight: given.weight,
-      is_pending: recorded is none,
-    },
-    was_recorded: recorded is not none,
+  loading = match shipment {
+    some(found) => loading_for(found.terms, given.weight, is_pending or on_sheet is none)
+    none => registered else fail Problem { message: "no sheet has that shipment" }
+  }
+
+  Weighing { loading, was_recorded: on_sheet is not none or registered?.weight == given.weight }
+}
+
+// A weight that has gone from its sheet, as when an older copy is saved over it, would let released
+// tonnes count as fixed again. Only the desk knows whether it was meant to go.
+fn check_on_sheet(loading: Loading, shipment: Shipment?, is_filed_away: Bool) {
+  is_sound = match shipment {
+    some(found) => found.loaded == loading.weight or (found.loaded is none and loading.is_pending)
+    none => is_filed_away and not loading.is_pending
+  }
+
+  if is_sound { return }
+  trouble = if shipment is none {
+    "no sheet has that shipment"
+  } else {
+    "that line is missing or differs; give the right weight with --loaded"
+  }
+
+  fail Problem {
+    message: "{loading.title()} should have \"Loaded weight: {show_tonnes(loading.weight)}\", but {trouble}",
   }
 }
 
-pub fn weigh_all(given: [Loading], all: [Shipment]) -> List<Weighing> {
+// `known` is for the register, and `weighings` has one for each of the day's weights.
+pub data Weights { known: List<Loading>, weighings: List<Weighing> }
+
+// Puts together the weights in the register, on the sheets and in the day's file, or fails if they
+// contradict each other.
+pub fn gather(registered: [Loading], all: [Shipment], given: [Loading]) -> Weights {
   by_place = Map.of(all, shipment => (shipment.terms.place(), shipment))
-  given.map(loading => weigh(loading, by_place.get(loading.place())) catch e {
-    fail e.at(loading.title())
-  })
+  var known = Map.of(registered, loading => (loading.place(), loading))
+  for shipment in all {
+    weight = shipment.loaded else continue
+    _ = known.get_or_insert(shipment.terms.place(), loading_for(shipment.terms, weight, false))
+  }
+
+  var weighings = List<Weighing>()
+  for loading in given {
+    place = loading.place()
+    weighing = weigh(loading, by_place.get(place), known.get(place)) catch e {
+      fail e.at(loading.title())
+    }
+
+    known[place] = weighing.loading
+    weighings.push(weighing)
+  }
+
+  contracts = Set.of(all.map(shipment => shipment.terms.contract.key))
+  for place, loading in known {
+    check_on_sheet(loading, by_place.get(place), not contracts.has(loading.contract.key))
+  }
+
+  Weights { known: known.values(), weighings }
 }

@@ -713,3 +713,113 @@ test "a cargo can be loaded before anything is fixed" with scenarios {
     expect text_of("a.txt") == golden_mills + more_or_less + lines + despatch
   })
 }
+
+// Interrupts a run that has weights, and checks that the next one leaves the files as it would
+// have.
+fn check_weights_are_finished() {
+  (before, fixings) = (saved(), read_file("today.csv") else panic("that file is there"))
+  planned = run_command(weighed)
+  finished = saved()
+  write_file("desk/a.txt", before[0] else panic("there was a sheet"))
+  if before[2] is some(text) {
+    write_file("desk/register.csv", text)
+  } else {
+    remove_file("desk/register.csv")
+  }
+
+  _ = simulate(() => run_command(weighed))
+
+  // Once the register has the work, the next day's run finishes it and gives its whole report.
+  if read_file("desk/register.csv")?.contains("pending") == true and each(true, false) {
+    write_file("today.csv", fixings_header)
+    expect run_command(today).stdout.replace(" (already recorded)", "") == planned.stdout
+    expect saved() == finished
+    write_file("today.csv", fixings)
+  }
+
+  expect run_command(weighed).exit_code == planned.exit_code
+  expect saved() == finished
+}
+
+test "a short loading is finished after a kill, a power cut or a failing disk" with scenarios {
+  with_short_cargo(check_weights_are_finished)
+}
+
+test "a long loading is finished after a kill, a power cut or a failing disk" with scenarios {
+  with_long_cargo(check_weights_are_finished)
+}
+
+test "a weight releases fixings that an interrupted run left pending" with scenarios {
+  with_short_cargo(() => {
+    write_file("desk/a.txt", unloaded)
+    write_file("desk/register.csv", text_of("register.csv").replace("entered", "pending"))
+    finished = run_command(weighed)
+    expect finished.stdout.starts_with(short_weighing) and finished.stdout.count("UNASSIGNED") == 2
+    expect text_of("a.txt").contains("Price: 403.46 USD/MT (")
+  })
+}
+
+test "two runs with weights act as if one ran after the other" with scenarios {
+  with_short_cargo(() => {
+    write_file("other.csv", "contract,shipment,weight\nS-1,Feb,4700 MT\n")
+    check_concurrent(weighed, each(weighed, "{today} --loaded other.csv"))
+  })
+}
+
+test "a weight is still known once its sheet is filed away" with scenarios {
+  with_short_cargo(() => {
+    // Without its register, the desk's three lines are as good as hand-written.
+    if each(true, false) { remove_file("desk/register.csv") }
+    expect run_command(weighed).exit_code == 1
+    remove_file("desk/a.txt")
+    expect run_command(weighed) == CommandResult { exit_code: 1, stdout: short_again }
+    write_weights("S-1,Feb,4700 MT")
+    expect refusal(weighed).contains("already")
+
+    write_file("today.csv", three_fixings)
+    listed = run_command(today).stdout
+    expect listed.contains("100.000 MT  UNASSIGNED") and listed.contains("300.000 MT  UNASSIGNED")
+  })
+}
+
+test "a sheet that has lost its weight is refused, until it's given one" with scenarios {
+  with_short_cargo(() => {
+    old_copy = text_of("a.txt")
+    expect run_command(weighed).exit_code == 1
+    finished = saved()
+    write_file("desk/a.txt", old_copy)
+    expect refusal().contains(`S-1 shipment Feb should have "Loaded weight: 4,600.000 MT", but`)
+    expect run_command(weighed).stdout
+      == short_report.replace("Feb: l", "Feb (already recorded): l")
+    expect saved() == finished
+
+    write_file("desk/a.txt", old_copy)
+    write_weights("S-1,Feb,4900 MT")
+    expect run_command(weighed).stdout.contains(" 100.000 MT  RELEASED from F-3\n\n")
+    expect text_of("register.csv").count("released") == 1
+    expect text_of("register.csv").count("100.000 MT,unassigned") == 1
+  })
+}
+
+test "a wrong weight is corrected as the README says, even one that took fixings" with scenarios {
+  with_long_cargo(() => {
+    expect run_command(weighed).exit_code == 0
+    completed_line =
+      text_of("a.txt").lines().first_where(line => line.contains("399.40")) else panic("it's there")
+    edited = text_of("a.txt")
+      .replace("61,250.000", "61,000")
+      .replace("Odd balance: 25.300 MT\n", "")
+      .replace("Open tonnage: 0.000 MT", "Open tonnage:")
+      .replace("{completed_line}\n", provisional)
+    write_file("desk/a.txt", edited)
+    write_weights("S-1,Feb,61000 MT")
+    release = "Released fixing: F-2; 224.700 MT"
+    expect refusal(weighed).contains(release)
+
+    write_file("desk/a.txt", edited.replace("61,000 MT\n", "61,000 MT\n{release}\n"))
+    expect refusal().contains("give the right weight with --loaded")
+    corrected = run_command(weighed)
+    expect corrected.exit_code == 1 and corrected.stdout.contains("224.700 MT  UNASSIGNED")
+    expect text_of("a.txt").contains("Price: 399.27 USD/MT (March 2027 fixed at 1001.6393 c/bu")
+  })
+}

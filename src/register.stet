@@ -1,10 +1,12 @@
 // The register lists every recorded fixing, with a row for each part and one for any remainder.
-// A part that has lost tonnes to a short loading has a second row, for those. The register outlasts
-// the sheets, so a fixing is still known after its contract has been filed away.
+// A part that has lost tonnes to a short loading has a second row, for those, and each loaded
+// weight has a row too. The register outlasts the sheets, so all this is still known after a
+// contract has been filed away.
 import csv
 import ./amounts { Tonnes }
 import ./dates
 import ./fixings
+import ./loadings { Loading }
 import ./names
 import ./problem { Problem, expected }
 import ./reconcile { has_distinct_ids }
@@ -13,11 +15,16 @@ import ./rows { Row }
 import ./shipments { Entry }
 
 // `unlisted` has the hand-written lines whose fixings have no record yet.
-pub data Register { records: List<Record> = [], unlisted: List<Line> = [] }
+pub data Register {
+  records: List<Record> = [],
+  unlisted: List<Line> = [],
+  weights: List<Loading> = [],
+}
 
 type Status = entered | pending | unassigned | unlisted
 
 const released_status = "released"
+const weight_mark = "loaded weight"  // stands in the quantity's column, in a row with no id
 
 const columns: [Str] = [
   "id", "date", "buyer", "month", "quantity", "price", "tonnes", "contract", "shipment", "part",
@@ -82,7 +89,13 @@ fn write_release(edit out: csv.Writer, id: Str, part: Part) {
   out.write_row(cells)
 }
 
-pub fn write(all: [Record], unlisted: [Line]) -> Text {
+fn weight_cells(loading: Loading) -> List<Text> {
+  status: Status = if loading.is_pending { :pending } else { :entered }
+  (contract, shipment) = (loading.contract.text, loading.shipment.text)
+  ["", "", "", "", weight_mark, "", "", contract, shipment, "{loading.weight} MT", status.name]
+}
+
+pub fn write(all: [Record], unlisted: [Line], weights: [Loading] = []) -> Text {
   var out = csv.Writer.for_programs(',', line_ending: :lf)
   out.write_row(columns.map(name => Text(name)))
   for record in all {
@@ -98,6 +111,8 @@ pub fn write(all: [Record], unlisted: [Line]) -> Text {
     out.write_row(unlisted_cells(line))
     write_release(edit out, line.entry.id, line.part())
   }
+
+  for loading in weights { out.write_row(weight_cells(loading)) }
 
   out.take_text()
 }
@@ -204,6 +219,19 @@ fn unlisted_from_rows(listed: [Row], all: [Record], releases: Releases) -> List<
   lines
 }
 
+fn is_weight(row: Row) -> Bool {
+  row.cell("id").is_empty() and row.cell("quantity") == weight_mark
+}
+
+fn read_weight(row: Row) -> Loading {
+  status = Status.from_name(row.cell("status"))
+  if status != :entered and status != :pending {
+    fail expected("entered or pending", row.cell("status"))
+  }
+
+  Loading { ..loadings.from_row(row, row.cell("part")), is_pending: status == :pending }
+}
+
 pub spec fn Register.has(self, id: Text) -> Bool {
   (any record in @records { record.fixing.id == id })
     or any line in @unlisted { line.entry.id == id }
@@ -241,7 +269,7 @@ fn from_rows(listed: [Row]) -> Register {
   // Every id that a row has is remembered.
   claim if succeeds { has_distinct_ids(result.records) }
   claim if succeeds {
-    every row in listed { result.has(row.cell("id").upper_ascii()) }
+    every row in listed { is_weight(row) or result.has(row.cell("id").upper_ascii()) }
   }
 
   var releases = Releases()
@@ -252,12 +280,13 @@ fn from_rows(listed: [Row]) -> Register {
   }
 
   all = records_from_rows(
-    listed.filter(row => not is_unlisted(row) and not is_release(row)),
+    listed.filter(row => not (is_unlisted(row) or is_release(row) or is_weight(row))),
     releases,
   )
   found = Register {
     unlisted: unlisted_from_rows(listed.filter(is_unlisted), all, releases),
     records: all,
+    weights: loadings.from_rows(listed.filter(is_weight), read_weight),
   }
 
   check_releases(listed.filter(is_release), found)

@@ -132,3 +132,16 @@ test "a release is refused if it's repeated, or no part has its tonnes" {
   )
   expect read(saved + unlisted_row + rows) fails Problem { .. }
 }
+
+const weight_row = ",,,,loaded weight,,,S-1,A,100.500 MT,pending\n"
+
+test "a loaded weight has one row, which is pending or entered" {
+  text = saved + weight_row + weight_row.replace("A", "B").replace("pending", "entered")
+  found = read(text)
+  expect found.weights.map(loading => loading.is_pending) == [true, false]
+  expect write(found.records, found.unlisted, found.weights) == text
+  expect read(saved + weight_row.repeat(2)) fails Problem { .. }
+  expect read(
+    saved + weight_row.replace("pending", each("unassigned", "unlisted", "released", ""))
+  ) fails Problem { .. }
+}

@@ -5,9 +5,9 @@ import ./book { Outcome }
 import ./dates
 import ./day { Plan, Position, Update }
 import ./fixings { Fixing }
-import ./loadings { Weighing }
+import ./loadings { Weighing, Weights }
 import ./pricing
-import ./shipments { Entry, Shipment }
+import ./shipments { Entry, Shipment, entry_for }
 
 pub data Report { text: Text = "", needs_attention: Bool = false }
 
@@ -108,10 +108,41 @@ fn left_over(plan: Plan) -> List<Outcome> {
   })
 }
 
+// The same for weights.
+fn weights_left_over(weights: Weights) -> List<Weighing> {
+  listed = Set.of(weights.weighings.map(weighing => weighing.loading.place()))
+  weights.known
+    .filter(loading => loading.is_pending and not listed.has(loading.place()))
+    .map(loading => Weighing { loading, was_recorded: true })
+}
+
+// Each shipment's releases, latest first. Those of one that's filed away are only in the register.
+fn releases_by_place(plan: Plan) -> Map<(Text, Text), List<Entry>> {
+  var found = Map<(Text, Text), List<Entry>>()
+  for _, record in plan.book.records {
+    for part in record.parts {
+      if part.released == 0 { continue }
+      found.get_or_insert(part.place(), []).push(entry_for(record.fixing, part.released))
+    }
+  }
+
+  for line in plan.unlisted {
+    if line.released == 0 { continue }
+    found.get_or_insert(line.part().place(), []).push(Entry { ..line.entry, tonnes: line.released })
+  }
+
+  for _, edit releases in found { releases = shipments.latest_first(releases) }
+  for shipment in plan.book.queue {
+    if not shipment.releases.is_empty() { found[shipment.terms.place()] = shipment.releases }
+  }
+
+  found
+}
+
 pub fn of(plan: Plan) -> Report {
   var report = Report {}
-  releases = Map.of(plan.book.queue, shipment => (shipment.terms.place(), shipment.releases))
-  for weighing in plan.weighings {
+  releases = releases_by_place(plan)
+  for weighing in weights_left_over(plan.weights) + plan.weights.weighings {
     report.add_weighing(weighing, releases.get(weighing.loading.place()) else [])
   }
 

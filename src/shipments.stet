@@ -157,6 +157,11 @@ pub fn Shipment.add(edit self, entry: Entry) {
   @open -= entry.tonnes
 }
 
+// Orders them by date, and within a date from the bottom line up.
+pub fn latest_first(entries: [Entry]) -> List<Entry> {
+  entries.sorted_by(entry => entry.date).reversed()
+}
+
 // Returns the tonnes that are fixed beyond the weight, from the latest fixing back.
 fn releases_for(entries: [Entry], weight: Tonnes) -> List<Entry> {
   proved require entries.all_distinct(entry => entry.id)
@@ -175,7 +180,7 @@ fn releases_for(entries: [Entry], weight: Tonnes) -> List<Entry> {
   }
 
   var releases = List<Entry>(), excess = entries.sum(entry => entry.tonnes.units) - weight.units
-  for entry in entries.sorted_by(entry => entry.date).reversed() {
+  for entry in latest_first(entries) {
     released = min(excess, entry.tonnes.units)
     if released <= 0 { continue }
     releases.push(Entry { ..entry, tonnes: Weight.units(released) })
