@@ -6,6 +6,7 @@ import ./factors { Bushels }
 import ./gaps { Gap }
 import ./layout { Field, Label, Span }
 import ./pricing { FinalPrice }
+import ./problem { Problem }
 import ./sheets { Section, Sheet }
 import ./shipments { Entry, Shipment, Terms }
 
@@ -367,8 +368,19 @@ pub fn fill(sheet: Sheet, now: [Shipment], per_tonne: Bushels) -> Text {
   claim if succeeds { reads_as(result, now) }
 
   text = apply(sheet.text, edits_for(sheet, now, per_tonne))
-  if not reads_as(text, now) { panic("a filled sheet reads back as what was written") }
-  text
+  if reads_as(text, now) { return text }
+
+  // Releases go by the order of the lines, and a pending line may have had to go above the others.
+  for at, shipment in now {
+    if not shipment.releases.is_empty()
+        and shipment.entries != sheet.sections[at].shipment.entries {
+      fail Problem {
+        message: "{shipment.terms.title()} has pending lines; run once without its weight first",
+      }
+    }
+  }
+
+  panic("a filled sheet reads back as what was written")
 }
 
 // A new fixing may have had to go above the earlier ones, so their order doesn't count.

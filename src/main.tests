@@ -823,3 +823,17 @@ test "a wrong weight is corrected as the README says, even one that took fixings
     expect text_of("a.txt").contains("Price: 399.27 USD/MT (March 2027 fixed at 1001.6393 c/bu")
   })
 }
+
+test "a weight waits for a pending line that has to go above the one it ties with" with scenarios {
+  line = "Fixed: H-1; 2027-01-07; 4,700 MT; March 2027; 1000 c/bu\n  payable as follows:\n"
+  sheet = golden_mills + more_or_less + provisional + line
+  with_sheet(sheet, "300 MT,1200 c/bu", () => {
+    expect run_command(today).exit_code == 0
+    write_file("desk/a.txt", sheet)
+    write_file("desk/register.csv", text_of("register.csv").replace("entered", "pending"))
+    write_weights("S-1,Feb,4600 MT")
+    expect refusal(weighed).contains("run once without its weight")
+    expect run_command(today).exit_code == 0
+    expect run_command(weighed).stdout.contains(" 400.000 MT  RELEASED from H-1\n")
+  })
+}
