@@ -1,5 +1,6 @@
 #!/usr/bin/env python3
 # Runs a desk far larger than a real one through the built program, twice, and checks the totals.
+# Then it gives every shipment a tolerance and a loaded weight, and does so again.
 import csv
 import os
 import re
@@ -22,7 +23,7 @@ for n in range(SHEETS):
     (desk / f"{n}.txt").write_text(text + "\n" + "A negotiated clause.\n" * 200)
 
 lots = [1 + n % 7 for n in range(FIXINGS)]
-Path("factors.csv").write_text("unit,bushels\nMT,36.7437\nlot,5000\n")
+Path("factors.csv").write_text("unit,bushels\nMT,36.7437\nlot,5000\nlots,5000\n")
 Path("today.csv").write_text(
     "id,date,buyer,month,quantity,price\n"
     + "".join(
@@ -32,10 +33,10 @@ Path("today.csv").write_text(
 )
 
 
-def run():
+def run(*options):
     start = time.monotonic()
     command = [os.environ["PROGRAM"], "desk", "today.csv", "--factors", "factors.csv"]
-    done = subprocess.run(command, capture_output=True, text=True)
+    done = subprocess.run(command + list(options), capture_output=True, text=True)
     print(f"{time.monotonic() - start:.1f} s")
     assert done.returncode == 1, done.stderr  # There are more tonnes than the sheets can take.
     return done.stdout, {path.name: path.read_text() for path in desk.iterdir()}
@@ -58,3 +59,24 @@ assert "[to be fixed]" not in sheets and sheets.count("A negotiated clause.\n") 
 rows = csv.DictReader(files["register.csv"].splitlines())
 assert assigned == sum(Decimal(row["part"][:-3]) for row in rows if row["status"] == "entered")
 assert run()[1] == files
+
+for path in desk.glob("*.txt"):
+    text = re.sub(r"Price: .*", "Price: [to be fixed]", path.read_text())
+    path.write_text(text.replace("Quantity: 1,000 MT", "Quantity: 1,000 MT, 10% more or less"))
+
+# None is over by more than half a lot, so each is completed without another fixing.
+weights = [900 + n % 169 for n in range(SHEETS * SHIPMENTS)]
+Path("loaded.csv").write_text(
+    "contract,shipment,weight\n"
+    + "".join(f"S-{n // SHIPMENTS},{n % SHIPMENTS},{mt} MT\n" for n, mt in enumerate(weights))
+)
+
+report, files = run("--loaded", "loaded.csv")
+sheets = "".join(text for name, text in files.items() if name.endswith(".txt"))
+released = sum(max(1000 - weight, 0) for weight in weights)
+assert total(r"Released fixing: .*; ([\d,.]+) MT", sheets) == released
+assert total(r"([\d,.]+) MT  RELEASED", report) == released
+assert assigned - released + total(r"Odd balance: ([\d,.]+) MT", sheets) == sum(weights)
+assert assigned - released + total(r"([\d,.]+) MT  UNASSIGNED", report) == given
+assert "[to be fixed]" not in sheets
+assert run("--loaded", "loaded.csv")[1] == files
