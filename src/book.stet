@@ -2,9 +2,9 @@
 import ./amounts { Tonnes, Weight }
 import ./apportion { is_by_deadline, is_given, may_take, shares }
 import ./fixings { Fixing }
-import ./loadings { Loading }
+import ./loadings { Loading, can_be_weighed, is_weighed }
 import ./problem { Problem }
-import ./reconcile { has_distinct_ids, is_in_place, is_restored, keeps, reconcile }
+import ./reconcile { counts_releases, has_distinct_ids, is_in_place, is_restored, keeps, reconcile }
 import ./records { Record, line_on, parts_among, parts_on }
 import ./shipments { Entry, Shipment, entry_for, has_distinct_places }
 
@@ -15,6 +15,8 @@ pub type Book {
 }
   claim is_by_deadline(@queue) and has_distinct_places(@queue)
   claim every id, record in @records { record.fixing.id == id }
+  // No released tonne is missing from its fixing's record.
+  claim every shipment in @queue { counts_releases(@records, shipment) }
   // An odd balance is closed as soon as it arises.
   claim every shipment in @queue { not shipment.is_nearly_fixed(@half_lot) }
 
@@ -28,6 +30,11 @@ pub fn Book.new(
   half_lot: Weight = 0,
 ) -> Book {
   proved require has_distinct_ids(register) and has_distinct_places(all)
+  proved require weights.all_distinct(loading => loading.place())
+  proved require every shipment in all { can_be_weighed(shipment, weights) }
+  claim if succeeds {
+    result.half_lot == half_lot and every now in result.queue { is_weighed(now, weights) }
+  }
 
   // The queue has just the shipments given, once each, with all that they had or were owed.
   claim if succeeds { result.queue.size == (old all).size }
@@ -51,7 +58,7 @@ pub fn Book.new(
 
   // The book knows all that the register did, and nothing else.
   claim if succeeds {
-    every record in register { keeps(result.records, record) }
+    every record in register { keeps(result.records, record, old all) }
   }
 
   claim if succeeds {
@@ -75,6 +82,14 @@ pub spec fn is_recorded(book: Book, id: Text) -> Bool {
 fn entered_by_hand(queue: [Shipment], fixing: Fixing) -> Record {
   claim if succeeds {
     result.fixing == fixing and result.parts == parts_among(queue, fixing.id, is_pending: false)
+  }
+
+  claim if succeeds {
+    every shipment in queue {
+      every entry in shipment.entries {
+        if entry.id == fixing.id { result.parts.has(line_on(shipment, entry).part()) }
+      }
+    }
   }
 
   var record = Record(fixing)

@@ -5,7 +5,7 @@ import ./book { Book, Outcome, gains_only, has_id, is_accounted_for, is_recorded
 import ./factors { Bushels }
 import ./filling
 import ./fixings { Fixing }
-import ./loadings { Loading, Weights }
+import ./loadings { Loading, Weights, is_on_a_sheet, is_weighed }
 import ./pricing { FinalPrice }
 import ./problem { Problem }
 import ./reconcile { has_distinct_ids, is_in_place, is_owed, is_restored, keeps }
@@ -168,12 +168,32 @@ pub fn plan(
   half_lot: Weight = 0,
 ) -> Plan {
   proved require has_distinct_ids(register.records) and given.all_distinct(fixing => fixing.id)
+  proved require weighed.all_distinct(loading => loading.place())
 
   // The book has just the sheets' shipments, with their terms and the lines that they had.
   claim if succeeds { result.book.queue.size == on_sheets(files).size }
   claim if succeeds {
     every was in on_sheets(files) {
       any now in result.book.queue { was.grew_into(now) }
+    }
+  }
+
+  // Each of the day's weights is on its shipment, and none has a weight that nobody gave.
+  claim if succeeds {
+    every now in result.book.queue { is_weighed(now, result.weights.known) }
+  }
+
+  claim if succeeds {
+    every loading in weighed {
+      any kept in result.weights.known { kept.is_like(loading) }
+    }
+  }
+
+  claim if succeeds {
+    every kept in result.weights.known {
+      register.weights.has(kept)
+        or is_on_a_sheet(kept, on_sheets(files))
+        or any loading in weighed { kept.is_like(loading) }
     }
   }
 
@@ -206,7 +226,7 @@ pub fn plan(
 
   // The register forgets nothing, and each of its parts is on its shipment or has been filed away.
   claim if succeeds {
-    every record in register.records { keeps(result.book.records, record) }
+    every record in register.records { keeps(result.book.records, record, on_sheets(files)) }
   }
 
   claim if succeeds {

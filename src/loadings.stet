@@ -3,7 +3,7 @@ import ./amounts { Tonnes, show_tonnes }
 import ./names { Name }
 import ./problem { Problem }
 import ./rows { Row }
-import ./shipments { Shipment, Terms }
+import ./shipments { Shipment, Terms, has_distinct_places }
 
 // A loading is pending from when it's given until its sheet is known to have been saved.
 pub data Loading { contract: Name, shipment: Name, weight: Tonnes, is_pending: Bool = false }
@@ -13,6 +13,31 @@ pub fn Loading.place(self) -> (Text, Text) { (@contract.key, @shipment.key) }
 pub fn Loading.title(self) -> Text { "{@contract.text} shipment {@shipment.text}" }
 
 pub fn Loading.settled(self) -> Loading { Loading { ..self, is_pending: false } }
+
+pub spec fn Loading.is_like(self, other: Loading) -> Bool {
+  @place() == other.place() and @weight == other.weight
+}
+
+// Whether the shipment is loaded with the weight that these have for it, and otherwise isn't
+// loaded.
+pub spec fn is_weighed(shipment: Shipment, weights: [Loading]) -> Bool {
+  (every loading in weights {
+    if loading.place() == shipment.terms.place() { shipment.loaded == loading.weight }
+  })
+    and (shipment.loaded is none
+      or any loading in weights { loading.place() == shipment.terms.place() })
+}
+
+// Whether the shipment has yet to be loaded, or has the weight that these have for it.
+pub spec fn can_be_weighed(shipment: Shipment, weights: [Loading]) -> Bool {
+  shipment.loaded is none or is_weighed(shipment, weights)
+}
+
+pub spec fn is_on_a_sheet(loading: Loading, all: [Shipment]) -> Bool {
+  any shipment in all {
+    shipment.terms.place() == loading.place() and shipment.loaded == loading.weight
+  }
+}
 
 pub fn from_row(row: Row, weight: Str) -> Loading {
   (_, unit) = amounts.split_unit(weight)
@@ -59,6 +84,10 @@ fn loading_for(terms: Terms, weight: Tonnes, is_pending: Bool) -> Loading {
 // The register's weight gives way to a sheet that no longer has it, so that the desk can correct a
 // weight by editing the sheet and giving the right one.
 fn weigh(given: Loading, shipment: Shipment?, registered: Loading?) -> Weighing {
+  proved require shipment is none or shipment?.terms.place() == given.place()
+  proved require registered is none or registered?.place() == given.place()
+  claim if succeeds { result.loading.is_like(given) }
+
   on_sheet = shipment?.loaded
   is_pending = registered?.is_pending == true
   standing: Tonnes? = if on_sheet is none and (shipment is none or is_pending) {
@@ -99,21 +128,69 @@ fn check_on_sheet(loading: Loading, shipment: Shipment?, is_filed_away: Bool) {
   }
 }
 
+// Returns the register's weights by place, and any others that the desk has written by hand.
+fn with_sheets(registered: [Loading], all: [Shipment]) -> Map<(Text, Text), Loading> {
+  claim every place, kept in result {
+    kept.place() == place and (registered.has(kept) or is_on_a_sheet(kept, all))
+  }
+
+  claim every shipment in all {
+    shipment.loaded is none or result.has(shipment.terms.place())
+  }
+
+  var known = Map.of(registered, loading => (loading.place(), loading))
+  for shipment in all {
+    weight = shipment.loaded else continue
+    place = shipment.terms.place()
+    if not known.has(place) {
+      known[place] = loading_for(shipment.terms, weight, is_pending: false)
+    }
+  }
+
+  known
+}
+
 // `known` is for the register, and `weighings` has one for each of the day's weights.
 pub data Weights { known: List<Loading>, weighings: List<Weighing> }
 
 // Puts together the weights in the register, on the sheets and in the day's file, or fails if they
 // contradict each other.
 pub fn gather(registered: [Loading], all: [Shipment], given: [Loading]) -> Weights {
-  by_place = Map.of(all, shipment => (shipment.terms.place(), shipment))
-  var known = Map.of(registered, loading => (loading.place(), loading))
-  for shipment in all {
-    weight = shipment.loaded else continue
-    _ = known.get_or_insert(shipment.terms.place(), loading_for(shipment.terms, weight, false))
+  proved require has_distinct_places(all) and given.all_distinct(loading => loading.place())
+  claim if succeeds { result.known.all_distinct(loading => loading.place()) }
+  claim if succeeds {
+    every shipment in all { can_be_weighed(shipment, result.known) }
   }
 
-  var weighings = List<Weighing>()
-  for loading in given {
+  // No weight is skipped or made up.
+  claim if succeeds {
+    every loading in given {
+      any kept in result.known { kept.is_like(loading) }
+    }
+  }
+
+  claim if succeeds {
+    every kept in result.known {
+      registered.has(kept)
+        or is_on_a_sheet(kept, all)
+        or any loading in given { kept.is_like(loading) }
+    }
+  }
+
+  by_place = Map.of(all, shipment => (shipment.terms.place(), shipment))
+  var known = with_sheets(registered, all), weighings = List<Weighing>()
+  spec before = known
+  for at, loading in given {
+    invariant every place, kept in known { kept.place() == place }
+    invariant every place, _ in before { known.has(place) }
+    invariant every i in 0..at {
+      known.get(given[i].place()) is some(kept) and kept.is_like(given[i])
+    }
+
+    invariant every place, kept in known {
+      before.get(place) == kept or any i in 0..at { kept.is_like(given[i]) }
+    }
+
     place = loading.place()
     weighing = weigh(loading, by_place.get(place), known.get(place)) catch e {
       fail e.at(loading.title())
@@ -124,9 +201,16 @@ pub fn gather(registered: [Loading], all: [Shipment], given: [Loading]) -> Weigh
   }
 
   contracts = Set.of(all.map(shipment => shipment.terms.contract.key))
-  for place, loading in known {
-    check_on_sheet(loading, by_place.get(place), not contracts.has(loading.contract.key))
+  listed = known.values()
+  for at, loading in listed {
+    invariant every i in 0..at {
+      if by_place.get(listed[i].place()) is some(shipment) {
+        shipment.loaded is none or shipment.loaded == listed[i].weight
+      }
+    }
+
+    check_on_sheet(loading, by_place.get(loading.place()), not contracts.has(loading.contract.key))
   }
 
-  Weights { known: known.values(), weighings }
+  Weights { known: listed, weighings }
 }

@@ -88,6 +88,11 @@ pub fn final_price(shipment: Shipment, per_tonne: Bushels) -> FinalPrice? {
       and 2 * exact_price(market, shipment.terms.premium, per_tonne) < 1_000_000_000_000
   }
 
+  // The buyer is never given a price that the cargo's weight could still change.
+  claim if succeeds and result is not none {
+    shipment.terms.tolerance is none or shipment.loaded is not none
+  }
+
   // The exporter never gives the cargo away, however large a discount the sheet has.
   claim if succeeds and result is some(final) { final.price > 0 }
 

@@ -1,11 +1,11 @@
 // Compares the register with the sheets, which people edit between runs.
 import ./amounts { Tonnes }
 import ./fixings { Fixing }
-import ./loadings { Loading }
+import ./loadings { Loading, can_be_weighed, is_weighed }
 import ./problem { Problem }
 import ./records { Part, Record, line_on }
 import ./sheets
-import ./shipments { Entry, Shipment, Terms, entry_for }
+import ./shipments { Entry, Shipment, Terms, entry_for, has_distinct_places }
 
 fn mismatch(fixing: Fixing, part: Part, trouble: Str) -> Problem {
   line = sheets.show_entry(entry_for(fixing, part.tonnes))
@@ -47,12 +47,46 @@ pub spec fn is_in_place(all: [Shipment], fixing: Fixing, part: Part) -> Bool {
       and every shipment in all { shipment.terms.contract.key != part.contract.key })
 }
 
-// Whether the record is still there, with all its parts. Only what they've released may differ.
-pub spec fn keeps(by_id: Map<Text, Record>, record: Record) -> Bool {
+// Whether the record is still there, with all its parts. Only what a part has released may differ,
+// and only if its shipment is among these.
+pub spec fn keeps(by_id: Map<Text, Record>, record: Record, all: [Shipment]) -> Bool {
   by_id.get(record.fixing.id) is some(kept)
     and kept.fixing == record.fixing
     and record.parts.size <= kept.parts.size
-    and every i, part in record.parts { Part { ..kept.parts[i], released: part.released } == part }
+    and every i, part in record.parts { is_same_part(part, kept.parts[i], all) }
+}
+
+spec fn is_same_part(was: Part, now: Part, all: [Shipment]) -> Bool {
+  now == was
+    or (Part { ..now, released: was.released } == was
+      and any shipment in all { shipment.terms.place() == was.place() })
+}
+
+// Whether the record is still there, with all its parts just as they were.
+spec fn extends(by_id: Map<Text, Record>, record: Record) -> Bool {
+  by_id.get(record.fixing.id) is some(kept)
+    and kept.fixing == record.fixing
+    and record.parts.is_prefix_of(kept.parts)
+}
+
+// Whether each of the record's parts on this shipment has released just what the shipment has.
+pub spec fn has_releases(record: Record, shipment: Shipment) -> Bool {
+  every part in record.parts {
+    if part.place() == shipment.terms.place() {
+      part.released == shipment.released(record.fixing.id)
+    }
+  }
+}
+
+// Whether the released tonnes of each fixing that has a record are counted in that record.
+pub spec fn counts_releases(by_id: Map<Text, Record>, shipment: Shipment) -> Bool {
+  every release in shipment.releases {
+    if by_id.get(release.id) is some(record) {
+      any part in record.parts {
+        part.place() == shipment.terms.place() and part.released == release.tonnes
+      }
+    }
+  }
 }
 
 // Whether the entry's fixing has a part for this shipment, if it's in the register at all.
@@ -66,6 +100,7 @@ spec fn is_counted(by_id: Map<Text, Record>, shipment: Shipment, entry: Entry) -
 fn check_part(edit shipment: Shipment, fixing: Fixing, part: Part) {
   // Only a part that an interrupted run left pending is ever entered from the register.
   claim part.is_pending or shipment == old shipment
+  claim (old shipment).grew_into(shipment) and shipment.loaded == (old shipment).loaded
   claim shipment == old shipment
     or (shipment.terms == (old shipment).terms
       and shipment.terms.buyer.key == fixing.buyer.key
@@ -87,6 +122,7 @@ fn check_part(edit shipment: Shipment, fixing: Fixing, part: Part) {
 // Enters the parts that an interrupted run left pending, and checks that the rest are there.
 fn check_parts(edit all: List<Shipment>, register: [Record]) {
   claim all.size == (old all).size
+  claim every i in 0..all.size { all[i].loaded == (old all)[i].loaded }
   claim every i in 0..all.size { is_restored((old all)[i], all[i], register) }
   claim if succeeds {
     every record in register {
@@ -149,6 +185,20 @@ fn load_each(edit all: List<Shipment>, weights: [Tonnes?]) {
 
 // Gives the shipments the weights and the parts that their sheets don't have yet.
 fn catch_up(edit all: List<Shipment>, register: [Record], weights: [Loading]) {
+  proved require weights.all_distinct(loading => loading.place())
+  proved require every shipment in all { can_be_weighed(shipment, weights) }
+  claim all.size == (old all).size
+  claim every i in 0..all.size { is_restored((old all)[i], all[i], register) }
+  claim if succeeds {
+    every shipment in all { is_weighed(shipment, weights) }
+  }
+
+  claim if succeeds {
+    every record in register {
+      every part in record.parts { is_in_place(all, record.fixing, part) }
+    }
+  }
+
   by_place = Map.of(weights, loading => (loading.place(), loading.weight))
   due = all.map(shipment => if shipment.loaded is none {
     by_place.get(shipment.terms.place())
@@ -198,9 +248,19 @@ fn with_releases(record: Record, by_place: Map<(Text, Text), Shipment>) -> Recor
 
 // Returns the register by id, with any parts that the desk has placed by hand.
 fn with_placed_parts(all: [Shipment], register: [Record]) -> Map<Text, Record> {
-  proved require has_distinct_ids(register)
+  proved require has_distinct_ids(register) and has_distinct_places(all)
+  proved require every record in register {
+    every shipment in all { has_releases(record, shipment) }
+  }
+
   claim if succeeds {
-    every record in register { keeps(result, record) }
+    every record in register { extends(result, record) }
+  }
+
+  claim if succeeds {
+    every _, kept in result {
+      every shipment in all { has_releases(kept, shipment) }
+    }
   }
 
   claim if succeeds {
@@ -216,9 +276,27 @@ fn with_placed_parts(all: [Shipment], register: [Record]) -> Map<Text, Record> {
   }
 
   var by_id = Map.of(register, record => (record.fixing.id, record))
-  for shipment in all {
+  for done, shipment in all {
+    invariant every id, kept in by_id {
+      kept.fixing.id == id and every other in all { has_releases(kept, other) }
+    }
+
+    invariant every i in 0..done {
+      every entry in all[i].entries { is_counted(by_id, all[i], entry) }
+    }
+
     place = shipment.terms.place()
-    for entry in shipment.entries {
+    for at, entry in shipment.entries {
+      invariant every id, kept in by_id {
+        kept.fixing.id == id and every other in all { has_releases(kept, other) }
+      }
+
+      invariant every i in 0..done {
+        every other in all[i].entries { is_counted(by_id, all[i], other) }
+      }
+
+      invariant every j in 0..at { is_counted(by_id, shipment, shipment.entries[j]) }
+
       edit record = by_id.get(entry.id) else continue
       if not record.parts.any(part => part.place() == place) {
         record.adopt(line_on(shipment, entry))
@@ -235,11 +313,20 @@ pub fn reconcile(
   register: [Record],
   weights: [Loading] = [],
 ) -> Map<Text, Record> {
-  proved require has_distinct_ids(register)
+  proved require has_distinct_ids(register) and has_distinct_places(all)
+  proved require weights.all_distinct(loading => loading.place())
+  proved require every shipment in all { can_be_weighed(shipment, weights) }
+
+  // Each shipment has its weight, and each record has what its shipments have released.
+  claim if succeeds {
+    every shipment in all {
+      is_weighed(shipment, weights) and counts_releases(result, shipment)
+    }
+  }
 
   // No record is dropped or made up, and none loses a part.
   claim if succeeds {
-    every record in register { keeps(result, record) }
+    every record in register { keeps(result, record, old all) }
   }
 
   claim if succeeds {

@@ -159,6 +159,11 @@ pub fn Shipment.add(edit self, entry: Entry) {
 
 // Orders them by date, and within a date from the bottom line up.
 pub fn latest_first(entries: [Entry]) -> List<Entry> {
+  claim is_permutation(result, entries) and kilograms(result) == kilograms(entries)
+  claim every i in 0..result.size {
+    every j in 0..i { result[i].date <= result[j].date }
+  }
+
   entries.sorted_by(entry => entry.date).reversed()
 }
 
@@ -180,7 +185,29 @@ fn releases_for(entries: [Entry], weight: Tonnes) -> List<Entry> {
   }
 
   var releases = List<Entry>(), excess = entries.sum(entry => entry.tonnes.units) - weight.units
-  for entry in latest_first(entries) {
+  queue = latest_first(entries)
+  prove queue.all_distinct(entry => entry.id)
+  for at, entry in queue {
+    invariant kilograms(releases) + excess == kilograms(entries) - weight.units
+    invariant excess >= 0 or releases.is_empty()
+    invariant every release in releases {
+      any i in 0..at { release.is_part_of(queue[i]) }
+    }
+
+    invariant releases.all_distinct(release => release.id)
+
+    // While there's an excess, every fixing so far has been released in full.
+    invariant excess <= 0 or excess == kilograms(queue[at..]) - weight.units
+    invariant every i in 0..at {
+      excess <= 0 or queue[i].tonnes == 0 or releases.has(queue[i])
+    }
+
+    invariant every release in releases {
+      every later in queue {
+        if release.date < later.date and later.tonnes > 0 { releases.has(later) }
+      }
+    }
+
     released = min(excess, entry.tonnes.units)
     if released <= 0 { continue }
     releases.push(Entry { ..entry, tonnes: Weight.units(released) })
