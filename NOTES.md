@@ -50,9 +50,9 @@ None.
 - A loaded shipment with something fixed, and half a lot or less open, gets an odd balance. That's
   looked at before the day's fixings and after each one, so a hand-written line or a new factor can
   bring it about too. An `Odd balance:` on a sheet has to add up, but isn't compared with a lot.
-- A `Loaded weight:` or `Odd balance:` that doesn't begin with a digit is negotiated wording. So is
-  one that begins with a price in `USD/MT`, as a completed clause may. The same goes for what follows
-  the id in a `Released fixing:`, which is also wording if it has no `id;`.
+- A `Loaded weight:` that begins with a price in `USD/MT`, as a completed clause may, is negotiated
+  wording, like one that doesn't begin with a digit. So is an `Odd balance:` that isn't just a
+  tonnage, and a `Released fixing:` that hasn't just a tonnage after its semicolon.
 - A `Loaded weight:` that's written by hand counts. The three lines are refused on a flat shipment,
   outside the shipments, or if they're indented further than `Quantity:`.
 - The register remembers each weight, so one that's given again is reported as recorded even after

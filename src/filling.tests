@@ -139,6 +139,8 @@ const lookalikes: List<Text> = [
   "Loaded weight: final at load port, by the surveyor's certificate.",
   "Released fixing: see clause 7; 5 days' notice",
   "Odd balance: at the average, if it's below 70 MT",
+  "Odd balance: 70 MT or less is priced at the average",
+  "Released fixing: resold; 5 days' notice",
   "7. ;2027-01-07;0MT;Mar 2027",
   "Sample lot; 2027-01-07; 5 MT; Mar 2027; free of charge",
   "Price: less 1% [net] if it's still to be fixed on the 20th",

@@ -1,5 +1,6 @@
 // Finds the labelled lines among a sheet's free wording, and where each one is.
 import unicode
+import ./amounts
 import ./problem { Problem }
 
 pub table Label | text: Str {
@@ -88,17 +89,18 @@ fn plain_words(text: Str) -> Text { unicode.words(text).join(" ").lower_ascii() 
 
 // Whether a line is a negotiated clause, though it begins with one of the labels.
 fn is_wording(label: Label, value: Str) -> Bool {
-  if label == :released {
-    (id, some(tonnes)) = value.cut(';') else return true
-    return id.words().count() != 1 or not is_meant_as_tonnes(tonnes)
+  match label {
+    // Provisional wording begins with a digit too, once the program has completed it with a price.
+    :loaded => unicode.trim(value).get(0)?.is_digit() != true or value.words().get(1) == "USD/MT"
+    :released => not is_tonnage(value.cut(';').1 else "")
+    :odd => not is_tonnage(value)
+    else => false
   }
-
-  label is :loaded | :odd and not is_meant_as_tonnes(value)
 }
 
-// Provisional wording begins with a digit too, once the program has completed it with a price.
-fn is_meant_as_tonnes(text: Str) -> Bool {
-  unicode.trim(text).get(0)?.is_digit() == true and text.words().get(1) != "USD/MT"
+fn is_tonnage(text: Str) -> Bool {
+  _ = amounts.read_tonnes(text) catch _ { return false }
+  true
 }
 
 // `line` has no line ending, and begins at the byte `start` of the sheet.

@@ -286,3 +286,11 @@ test "an odd balance has to be all that's left of a loaded shipment" {
   ) == `line 10: an odd balance needs a loaded weight and a "Fixed:" line`
   expect tolerant_refusal("\nOdd balance: 35 MT").contains("belongs to a shipment")
 }
+
+test "a garbled release or odd balance doesn't go unnoticed" {
+  lines = each(
+    "Released fixing: F-2; 7 MT\nReleased fixing: F-1; 3 tons\n{overfixed}",
+    "Loaded weight: 95 MT\n{entry_line}\nOdd balance: 35 tons\nOpen tonnage: 0 MT",
+  )
+  expect tolerant_refusal(lines) != "accepted"
+}
