@@ -58,8 +58,8 @@ None.
 - The register remembers each weight, so one that's given again is reported as recorded even after
   its sheet is filed away. Its releases still give exit code 1, even if they've been placed since.
 - A run finishes and reports an interrupted run's weights, whether or not it's given them. But if a
-  pending `Fixed:` line has to go above the others, and that would change what a new weight releases,
-  the weight is refused until a run without it has written the line.
+  pending `Fixed:` line has to go above the others, and that would change what a new weight
+  releases, the weight is refused until a run without it has written the line.
 - The final price uses the factor that's supplied on the run that completes the clause. A completed
   clause is never rewritten, even if the shipment is reopened by hand.
 - "Flat" has to be the next word after `USD/MT`, though a comma or a `(` may come between. If a

@@ -123,9 +123,8 @@ fn check_on_sheet(loading: Loading, shipment: Shipment?, is_filed_away: Bool) {
     "that line is missing or differs; give the right weight with --loaded"
   }
 
-  fail Problem {
-    message: "{loading.title()} should have \"Loaded weight: {show_tonnes(loading.weight)}\", but {trouble}",
-  }
+  line = "Loaded weight: {show_tonnes(loading.weight)}"
+  fail Problem { message: "{loading.title()} should have \"{line}\", but {trouble}" }
 }
 
 // Returns the register's weights by place, and any others that the desk has written by hand.

@@ -837,3 +837,34 @@ test "a weight waits for a pending line that has to go above the one it ties wit
     expect run_command(weighed).stdout.contains(" 400.000 MT  RELEASED from H-1\n")
   })
 }
+
+test "a weight is corrected or withdrawn once the tonnes placed by hand are taken back"
+    with scenarios {
+  with_short_cargo(() => {
+    old_copy = text_of("a.txt")
+    expect run_command(weighed).exit_code == 1
+    placed = "Fixed: F-3; 2027-01-06; 300 MT; March 2027; 1200 c/bu\n"
+    write_file("desk/a.txt", text_of("a.txt") + placed)
+    expect run_command(today).exit_code == 0
+
+    write_weights("S-1,Feb,5000 MT")
+    write_file("desk/a.txt", old_copy + placed)
+    expect refusal(weighed).contains("the parts of F-3 come to more than the fixing")
+
+    write_file("desk/a.txt", old_copy)
+    register =
+      text_of("register.csv").replace("S-1,Mar,300.000 MT,entered", ",,300.000 MT,unassigned")
+    write_file("desk/register.csv", register)
+    if each(true, false) {
+      expect run_command(weighed).stdout.contains("average 1026 c/bu")
+    } else {
+      write_file(
+        "desk/register.csv",
+        register.lines().filter(row => not row.contains("loaded weight")).join("\n"),
+      )
+      expect run_command(today).exit_code == 0
+    }
+
+    expect not text_of("register.csv").contains(each("released", "unassigned"))
+  })
+}
