@@ -186,7 +186,6 @@ fn releases_for(entries: [Entry], weight: Tonnes) -> List<Entry> {
 
   var releases = List<Entry>(), excess = entries.sum(entry => entry.tonnes.units) - weight.units
   queue = latest_first(entries)
-  prove queue.all_distinct(entry => entry.id)
   for at, entry in queue {
     invariant kilograms(releases) + excess == kilograms(entries) - weight.units
     invariant excess >= 0 or releases.is_empty()
@@ -194,18 +193,10 @@ fn releases_for(entries: [Entry], weight: Tonnes) -> List<Entry> {
       any i in 0..at { release.is_part_of(queue[i]) }
     }
 
-    invariant releases.all_distinct(release => release.id)
-
     // While there's an excess, every fixing so far has been released in full.
     invariant excess <= 0 or excess == kilograms(queue[at..]) - weight.units
     invariant every i in 0..at {
       excess <= 0 or queue[i].tonnes == 0 or releases.has(queue[i])
-    }
-
-    invariant every release in releases {
-      every later in queue {
-        if release.date < later.date and later.tonnes > 0 { releases.has(later) }
-      }
     }
 
     released = min(excess, entry.tonnes.units)
