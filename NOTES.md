@@ -1,13 +1,16 @@
 # Notes
 
 ## Open questions
-None.
+- What should happen when a fixing names a shipment that's another buyer's, or against another
+  market month? Rule 2 keeps it off that shipment, and rule 13 off any other. For now it's wholly
+  unassigned, with that reason, like one whose shipment isn't found. It could refuse the run instead.
 
 ## Rules that must always hold
 1. No shipment is fixed beyond its quantity. Once it's loaded, that's its loaded weight, and tonnes
    that were released don't count as fixed.
 2. No shipment is fixed against the wrong market month, or with another buyer's fixing.
-3. The earliest deadline is served first, and nothing is left unassigned that could be placed.
+3. The earliest deadline is served first, unless the fixing names a shipment. Nothing is left
+   unassigned that an eligible shipment has room for.
 4. Assigned and unassigned amounts add up exactly to each fixing.
 5. A fixing already recorded is never entered again, even after a crash or once its sheet is filed
    away.
@@ -21,11 +24,20 @@ None.
 11. No released tonne is lost, counted twice or entered again by a run, even once its sheet is filed
     away.
 12. No clause gets the price of a shipment with a tolerance before it's loaded.
+13. No run assigns a tonne of a fixing that names a shipment to any other shipment.
+14. A fixing that names none goes by deadline alone. No room is kept for a later one that names a
+    shipment.
 
 ## Other rules
-- A shipment is eligible if it's the buyer's own, against the fixing's market month, and it's
-  loaded or its deadline is on or after the fixing's date. Any other late fixing is left unassigned
-  for a person to judge.
+- A shipment is eligible only if it's the buyer's own, and against the fixing's market month. If the
+  fixing names a shipment, it has to be that one, whatever its deadline. If not, it has to be loaded
+  or have its deadline on or after the fixing's date. Any other late fixing is left unassigned for a
+  person to judge.
+- The shipment that a fixing names isn't one of its details, and the register doesn't keep it. A
+  recorded fixing that's given again with another name, or none, stays where it is and is reported
+  as already recorded.
+- A named shipment that's priced flat has nothing more open, and one that's filed away counts as
+  not in the folder.
 - A fixing adds up exactly in tonnes. It's converted once, to the nearest kilogram, and nothing is
   rounded when it's divided.
 - A later run never places the rest of a partly assigned fixing, since that would enter it again. A
