@@ -7,6 +7,9 @@ import ./names { Name }
 import ./problem { Problem, expected }
 import ./rows { Row }
 
+// The shipment that the buyer called a fixing for. No sheet need have it.
+pub data Target { contract: Name, shipment: Name }
+
 pub data Fixing {
   id: Text,
   date: Date,
@@ -15,6 +18,7 @@ pub data Fixing {
   quantity: Text,  // as it was given, such as "20 lots"
   tonnes: Tonnes,
   price: MarketPrice,
+  target: Target? = none,  // only steers a new fixing, so the register doesn't keep it
 }
 
 // An id is put in capitals, so that retyping one can't make it look new.
@@ -39,6 +43,19 @@ pub fn from_row(row: Row, tonnes: Tonnes) -> Fixing {
     quantity: row.cell("quantity"),
     tonnes,
     price: amounts.read_price(row.cell("price")),
+  }
+}
+
+fn read_target(row: Row) -> Target? {
+  (contract, shipment) = (row.optional_cell("for contract"), row.optional_cell("for shipment"))
+  if contract.is_empty() and shipment.is_empty() { return none }
+  if contract.is_empty() or shipment.is_empty() {
+    fail Problem { message: "fill in both \"for contract\" and \"for shipment\", or neither" }
+  }
+
+  Target {
+    contract: names.read(contract, "a contract"),
+    shipment: names.read(shipment, "a shipment"),
   }
 }
 
@@ -75,7 +92,10 @@ fn from_rows(listed: [Row], factors: Factors) -> List<Fixing> {
     invariant every fixing in fixings { ids.has(fixing.id) }
     invariant every i in 0..at { is_from(fixings[i], listed[i], factors) }
 
-    fixing = from_row(row, factors.to_tonnes(row.cell("quantity"))) catch e {
+    fixing = {
+      trade = from_row(row, factors.to_tonnes(row.cell("quantity")))
+      Fixing { ..trade, target: read_target(row) }
+    } catch e {
       fail e.at_line(row.line)
     }
 

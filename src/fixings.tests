@@ -38,3 +38,35 @@ test "a trade is the same in another unit, but not under another id" {
   expect given.is_same_trade(Fixing { ..given, quantity: "36,743.7 bu" })
   expect not given.is_same_trade(Fixing { ..given, id: "F-2" })
 }
+
+// Reads one fixing, with these further columns and their cells.
+fn target_in(columns: Str, cells: Str) -> Target? {
+  text = "{fixings_header.trim()},{columns}\nF-1,2027-01-07,X,2027-03,1 lot,1000 c/bu,{cells}\n"
+  read(text, samples.factors())[0].target
+}
+
+const both_columns = "for contract,for shipment"
+
+test "a row may name a shipment" {
+  expect target_in(both_columns, "S-1,Mar") == samples.target("S-1", "Mar")
+  expect target_in("For Shipment, FOR CONTRACT", " Late  Mar ,S-1")
+    == samples.target("S-1", "Late Mar")
+}
+
+test "blank cells and missing columns name no shipment" {
+  expect target_in(both_columns, each(",", " ,\u{a0}")) is none
+  expect target_in(each("for contract", "for shipment"), "") is none
+  expect target_in("contract,shipment", "S-1,Mar") is none
+}
+
+test "a row that has just one of the two names is refused" {
+  (columns, cells) = each(
+    (both_columns, "S-1,"),
+    (both_columns, " ,Mar"),
+    ("for contract", "S-1"),
+    ("for shipment", "Mar"),
+  )
+  expect target_in(columns, cells) fails Problem {
+    message: `line 2: fill in both "for contract" and "for shipment", or neither`,
+  }
+}

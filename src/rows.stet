@@ -10,6 +10,9 @@ pub fn Row.cell(self, column: Str) -> Str {
   @cells.get(column) else panic("the header was checked for this column")
 }
 
+// A column that the file doesn't have counts as blank.
+pub fn Row.optional_cell(self, column: Str) -> Str { @cells.get(column) else "" }
+
 // Returns the rows that aren't blank, with their cells trimmed. Other columns are ignored.
 pub fn read(text: Str, columns: [Str]) -> List<Row> {
   parse(text, columns) catch csv.ParseError(e) {

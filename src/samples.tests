@@ -2,12 +2,13 @@
 import time { Date, YearMonth }
 import ./amounts { MarketPrice, Quantity, Tonnes }
 import ./factors as conversion { Factors }
-import ./fixings { Fixing }
+import ./fixings { Fixing, Target }
 import ./names { Name }
 import ./shipments { Entry, Shipment, Terms }
 
 pub const factors_file = "unit,bushels\nMT,36.7437\nlot,5000\nlots,5000\n"
 pub const fixings_header = "id,date,buyer,month,quantity,price\n"
+pub const targets_header = "id,date,buyer,month,quantity,price,for contract,for shipment\n"
 pub const march = YearMonth { year: 2027, month: 3 }
 pub const may = YearMonth { year: 2027, month: 5 }
 
@@ -27,6 +28,10 @@ pub fn fixing(id: Str, tonnes: Tonnes) -> Fixing {
     tonnes,
     price: 1025.25,
   }
+}
+
+pub fn target(contract: Str, shipment: Str = "A") -> Target {
+  Target { contract: name(contract), shipment: name(shipment) }
 }
 
 pub fn terms(contract: Str, quantity: Quantity, deadline: Int = 20) -> Terms {
