@@ -7,18 +7,25 @@ import ./shipments { Shipment, entry_for }
 // What each shipment gets, in the shipments' order, and what's left over.
 pub data Shares { taken: List<Tonnes>, unassigned: Tonnes }
 
+// A fixing that names a shipment goes only there, however late it is. Naming one doesn't make up
+// for the wrong buyer or month.
 pub fn is_eligible(shipment: Shipment, fixing: Fixing) -> Bool {
   terms = shipment.terms
-  terms.month == fixing.month
-    and (fixing.date <= terms.deadline or shipment.loaded is not none)
-    and terms.buyer.key == fixing.buyer.key
+  terms.month == fixing.month and terms.buyer.key == fixing.buyer.key and match fixing.target {
+    some(target) => terms.is_named_by(target)
+    none => fixing.date <= terms.deadline or shipment.loaded is not none
+  }
 }
 
 // This is `is_eligible` for the claims, which mustn't share a slip with it.
 pub spec fn may_take(shipment: Shipment, fixing: Fixing) -> Bool {
   shipment.terms.buyer.key == fixing.buyer.key
     and shipment.terms.month == fixing.month
-    and not (shipment.loaded is none and shipment.terms.deadline < fixing.date)
+    and if fixing.target is some(target) {
+      shipment.terms.place() == (target.contract.key, target.shipment.key)
+    } else {
+      not (shipment.loaded is none and shipment.terms.deadline < fixing.date)
+    }
 }
 
 pub spec fn is_by_deadline(queue: [Shipment]) -> Bool {

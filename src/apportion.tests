@@ -56,3 +56,24 @@ test "a loaded shipment takes a late fixing, and its deadline still sets its pla
   queue = by_deadline([Shipment(terms("S-1", 9, 5)), Shipment(terms("S-2", 9, 7)), late])
   expect shares(queue, fixing("F", 12)) == Shares { taken: [0, 11, 1], unassigned: 0 }
 }
+
+fn fixing_for(contract: Str, tonnes: Tonnes) -> Fixing {
+  Fixing { ..fixing("F", tonnes), target: samples.target(contract) }
+}
+
+test "a fixing that names a shipment goes there, even late, and nothing spills" {
+  all = [terms("S-1", 9, 10), terms("S-2", 9, each(6, 7, 15)), terms("S-3", 9, 20)]
+  expect divide(all, fixing_for("s-2", 5)) == "S-2=5.000 left=0.000"
+  expect divide(all, fixing_for("S-2", 9.001)) == "S-2=9.000 left=0.001"
+  expect divide(all, fixing_for("S-4", 5)) == "left=5.000"
+}
+
+test "naming a shipment doesn't open it to another buyer or month, or if it's priced flat" {
+  usual = terms("S-1", 9)
+  named = each(
+    Terms { ..usual, buyer: samples.name("Golden Mills II") },
+    Terms { ..usual, month: samples.may },
+    Terms { ..usual, is_flat: true },
+  )
+  expect divide([named, terms("S-2", 9)], fixing_for("S-1", 1)) == "left=1.000"
+}

@@ -4,7 +4,7 @@ import server/scenarios {
   check_concurrent, power_loss, CommandResult, read_file, remove_file, run_command, start_command,
   write_file,
 }
-import ./samples { fixings_header }
+import ./samples { fixings_header, targets_header }
 
 const today = "desk today.csv --factors factors.csv"
 const first_sheet = samples.sheet
@@ -866,5 +866,152 @@ test "a weight is corrected or withdrawn once the tonnes placed by hand are take
     }
 
     expect not text_of("register.csv").contains(each("released", "unassigned"))
+  })
+}
+
+const two_cargoes = golden_mills
+  + february
+  + provisional
+  + cargo("Mar", "5,000 MT", "25 Feb 2027").replace("+85", "+60")
+  + provisional
+
+fn write_targeted(rows: [Str]) { write_file("today.csv", targets_header + rows.join("\n")) }
+
+test "each fixing goes to the cargo that it names" with scenarios {
+  with_sheet(two_cargoes, "", () => {
+    write_targeted([
+      "F-1,2027-01-05,Golden Mills,March 2027,5000 MT,1000 c/bu,S-1,Mar",
+      "F-2,2027-01-20,Golden Mills,March 2027,5000 MT,1100 c/bu,S-1,Feb",
+    ])
+    expected = """
+      F-1: Golden Mills, 5000 MT of March 2027 at 1000 c/bu = 5,000.000 MT
+          5,000.000 MT  S-1 shipment Mar
+      F-2: Golden Mills, 5000 MT of March 2027 at 1100 c/bu = 5,000.000 MT
+          5,000.000 MT  S-1 shipment Feb
+
+      a.txt:
+        shipment Feb: fully fixed at 435.41 USD/MT, average 1100 c/bu
+        shipment Mar: fully fixed at 389.48 USD/MT, average 1000 c/bu
+
+      """
+    expect run_command(today) == CommandResult { stdout: expected }
+    expect text_of("a.txt").contains("Fix by: 29 Jan 2027\nPrice: 435.41 USD/MT (")
+    expect text_of("a.txt").contains("Fix by: 25 Feb 2027\nPrice: 389.48 USD/MT (")
+  })
+}
+
+test "an earlier fixing may have filled the named cargo" with scenarios {
+  with_sheet(two_cargoes, "", () => {
+    second = golden_mills.replace("S-1", "S-2") + cargo("Mar", "4,000 MT", "26 Feb 2027")
+    write_file("desk/b.txt", second + provisional)
+    write_targeted([
+      "F-1,2027-01-07,Golden Mills,March 2027,500 MT,1030 c/bu,S-1,Feb",
+      "F-2,2027-01-06,Golden Mills,March 2027,1000 MT,1010 c/bu,s-2,MAR",
+      "F-3,2027-01-06,Golden Mills,March 2027,6000 MT,1020 c/bu,,",
+    ])
+    expected = """
+      F-2: Golden Mills, 1000 MT of March 2027 at 1010 c/bu = 1,000.000 MT
+          1,000.000 MT  S-2 shipment Mar
+      F-3: Golden Mills, 6000 MT of March 2027 at 1020 c/bu = 6,000.000 MT
+          5,000.000 MT  S-1 shipment Feb
+          1,000.000 MT  S-1 shipment Mar
+      F-1: Golden Mills, 500 MT of March 2027 at 1030 c/bu = 500.000 MT
+            500.000 MT  UNASSIGNED: the named shipment has nothing more open
+
+      a.txt:
+        shipment Feb: fully fixed at 406.02 USD/MT, average 1020 c/bu
+        shipment Mar: 4,000.000 MT open, average 1020 c/bu
+      b.txt:
+        shipment Mar: 3,000.000 MT open, average 1010 c/bu
+
+      """
+    expect run_command(today) == CommandResult { exit_code: 1, stdout: expected }
+  })
+}
+
+test "a named cargo takes its quantity, and more once it's loaded" with scenarios {
+  sheet = golden_mills
+    + cargo("Feb", sixty_thousand, "29 Jan 2027")
+    + provisional
+    + cargo("Mar", sixty_thousand, "25 Feb 2027")
+    + provisional
+  with_sheet(sheet, "", () => {
+    write_targeted(["F-1,2027-01-05,Golden Mills,March 2027,441 lots,1000 c/bu,S-1,Mar"])
+    before_loading = """
+      F-1: Golden Mills, 441 lots of March 2027 at 1000 c/bu = 60,010.287 MT
+         60,000.000 MT  S-1 shipment Mar
+             10.287 MT  UNASSIGNED: the named shipment has nothing more open
+
+      a.txt:
+        shipment Feb: 60,000.000 MT open
+        shipment Mar: awaiting its loaded weight, average 1000 c/bu
+
+      """
+    expect run_command(today) == CommandResult { exit_code: 1, stdout: before_loading }
+
+    write_targeted(["F-2,2027-01-25,Golden Mills,March 2027,9 lots,1100 c/bu,S-1,Mar"])
+    write_weights("S-1,Mar,61250 MT")
+    after_loading = """
+      S-1 shipment Mar: loaded 61,250.000 MT
+      F-2: Golden Mills, 9 lots of March 2027 at 1100 c/bu = 1,224.700 MT
+          1,224.700 MT  S-1 shipment Mar
+
+      a.txt:
+        shipment Feb: 60,000.000 MT open
+        shipment Mar: fully fixed at 399.40 USD/MT, average 1002.0003 c/bu, odd balance 25.300 MT
+
+      """
+    expect run_command(weighed) == CommandResult { stdout: after_loading }
+  })
+}
+
+test "a late fixing goes to a cargo only if it names it" with scenarios {
+  with_sheet(two_cargoes, "", () => {
+    write_targeted([
+      "F-1,2027-02-01,Golden Mills,March 2027,2000 MT,1000 c/bu,S-1,Feb",
+      "F-2,2027-02-01,Golden Mills,March 2027,1500 MT,1010 c/bu,,",
+    ])
+    expected = """
+      F-1: Golden Mills, 2000 MT of March 2027 at 1000 c/bu = 2,000.000 MT
+          2,000.000 MT  S-1 shipment Feb
+      F-2: Golden Mills, 1500 MT of March 2027 at 1010 c/bu = 1,500.000 MT
+          1,500.000 MT  S-1 shipment Mar
+
+      a.txt:
+        shipment Feb: 3,000.000 MT open, average 1000 c/bu
+        shipment Mar: 3,500.000 MT open, average 1010 c/bu
+
+      """
+    expect run_command(today) == CommandResult { stdout: expected }
+  })
+}
+
+test "a fixing whose cargo is misspelled can be given again with the right name" with scenarios {
+  with_sheet(two_cargoes, "", () => {
+    row = "F-1,2027-01-05,Golden Mills,March 2027,1000 MT,1000 c/bu"
+    write_targeted(["{row},S-1,Mrach"])
+    misspelled = """
+      F-1: Golden Mills, 1000 MT of March 2027 at 1000 c/bu = 1,000.000 MT
+          1,000.000 MT  UNASSIGNED: no sheet has the named shipment
+
+      No sheet needed changing.
+
+      """
+    expect run_command(today) == CommandResult { exit_code: 1, stdout: misspelled }
+
+    write_file("today.csv", "{fixings_header.trim()},for shipment\n{row},Mar\n")
+    expect refusal().contains("both")
+
+    write_targeted(["{row},S-1,Mar"])
+    corrected = """
+      F-1: Golden Mills, 1000 MT of March 2027 at 1000 c/bu = 1,000.000 MT
+          1,000.000 MT  S-1 shipment Mar
+
+      a.txt:
+        shipment Feb: 5,000.000 MT open
+        shipment Mar: 4,000.000 MT open, average 1000 c/bu
+
+      """
+    expect run_command(today) == CommandResult { stdout: corrected }
   })
 }

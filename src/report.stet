@@ -4,7 +4,7 @@ import ./amounts { show_cents, show_dollars, show_tonnes }
 import ./book { Outcome }
 import ./dates
 import ./day { Plan, Position, Update }
-import ./fixings { Fixing }
+import ./fixings { Fixing, Target }
 import ./loadings { Weighing, Weights }
 import ./pricing
 import ./shipments { Entry, Shipment, entry_for }
@@ -18,7 +18,20 @@ fn Report.flag(edit self, line: Str) {
   @needs_attention = true
 }
 
+fn why_not_on_target(queue: [Shipment], fixing: Fixing, target: Target) -> Str {
+  named = queue.first_where(shipment => shipment.terms.is_named_by(target))
+    else return "no sheet has the named shipment"
+  if named.terms.buyer.key != fixing.buyer.key { return "the named shipment is another buyer's" }
+  if named.terms.month != fixing.month {
+    return "the named shipment is against another market month"
+  }
+
+  "the named shipment has nothing more open"
+}
+
 fn why_unassigned(queue: [Shipment], fixing: Fixing) -> Str {
+  if fixing.target is some(target) { return why_not_on_target(queue, fixing, target) }
+
   var is_buyer_known = false, is_month_known = false
   for shipment in queue {
     if shipment.terms.buyer.key != fixing.buyer.key { continue }

@@ -38,6 +38,22 @@ test "what's unassigned needs attention, and has its reason" {
   expect made.needs_attention and made.text.contains(" 5.000 MT  UNASSIGNED: {reason}\n")
 }
 
+test "what a named shipment doesn't take needs attention, and has its reason" {
+  usual = Fixing { ..fixing("F-1", 5), target: samples.target("S-1") }
+  (given, reason) = each(
+    (Fixing { ..usual, tonnes: 105 }, "the named shipment has nothing more open"),
+    (Fixing { ..usual, target: samples.target("S-2") }, "no sheet has the named shipment"),
+    (Fixing { ..usual, target: samples.target("S-1", "B") }, "no sheet has the named shipment"),
+    (Fixing { ..usual, month: samples.may }, "the named shipment is against another market month"),
+    (
+      Fixing { ..usual, buyer: samples.name("Golden Mill") },
+      "the named shipment is another buyer's",
+    ),
+  )
+  made = report(samples.sheet, [given])
+  expect made.needs_attention and made.text.contains(" 5.000 MT  UNASSIGNED: {reason}\n")
+}
+
 test "a final price with nowhere to go needs attention" {
   expect not report(samples.sheet, [fixing("F-1", 100)]).needs_attention
   made = report(samples.sheet.replace("[to be fixed]", "to be fixed"), [fixing("F-1", 100)])

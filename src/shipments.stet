@@ -1,7 +1,7 @@
 // A shipment, and the parts of fixings that have been entered against it.
 import time { Date, YearMonth }
 import ./amounts { MarketPrice, Premium, Quantity, Tolerance, Tonnes, Weight, show_tonnes }
-import ./fixings { Fixing }
+import ./fixings { Fixing, Target }
 import ./names { Name }
 
 pub data Terms {
@@ -262,6 +262,10 @@ pub fn Terms.title(self) -> Text { "{@contract.text} shipment {@name.text}" }
 
 // What tells this shipment from every other.
 pub fn Terms.place(self) -> (Text, Text) { (@contract.key, @name.key) }
+
+pub fn Terms.is_named_by(self, target: Target) -> Bool {
+  @contract.key == target.contract.key and @name.key == target.shipment.key
+}
 
 pub spec fn has_distinct_places(all: [Shipment]) -> Bool {
   all.all_distinct(shipment => shipment.terms.place())
