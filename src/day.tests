@@ -1,13 +1,28 @@
 // Compares several days' runs, from text to text, with a model that's written from the spec. The
 // model places one tonne at a time, and writes each sheet afresh.
 import ./factors
-import ./samples { fixings_header }
+import ./samples { targets_header }
 
 type Small = Int where 1 <= it <= 3
 type Few = Int where 1 <= it <= 6
 
 data Cargo { contract: Small, is_may: Bool, deadline: Small, tonnes: Few, pricing: Few }
-data Trade { is_beta: Bool, is_may: Bool, date: Small, tonnes: Few, cents: Few, in_bushels: Bool }
+
+data Trade {
+  is_beta: Bool,
+  is_may: Bool,
+  date: Small,
+  tonnes: Few,
+  cents: Few,
+  in_bushels: Bool,
+  naming: Small,
+  cargo: Few,
+}
+
+// One in three names a cargo, by a position that may be past the last.
+fn Trade.named(self) -> Int? {
+  if @naming == 2 { @cargo - 1 } else { none }
+}
 
 // Only one in six is, so that most fixings have several cargoes to choose from.
 fn Cargo.is_flat(self) -> Bool { @pricing == 2 }
@@ -32,7 +47,7 @@ fn model_enter(edit model: List<Filled>, number: Int, trade: Trade) -> Int {
       (cargo.contract == 2) == trade.is_beta
         and not cargo.is_flat()
         and cargo.is_may == trade.is_may
-        and cargo.deadline >= trade.date
+        and (trade.named() == at or (trade.named() is none and cargo.deadline >= trade.date))
         and model[at].fixed_by.size < cargo.tonnes
     })
 
@@ -86,10 +101,11 @@ fn model_sheets(model: [Filled], trades: [Trade]) -> List<Text> {
   texts
 }
 
-fn trade_row(number: Int, trade: Trade) -> Text {
+fn trade_row(number: Int, trade: Trade, model: [Filled]) -> Text {
+  target = trade.named().map(at => "s{model.get(at)?.cargo.contract else 1},{at}") else ","
   quantity = if trade.in_bushels { "{trade.tonnes * 40} bu" } else { "{trade.tonnes} MT" }
   "F{number},2027-01-0{trade.date},{buyer(trade.is_beta)},{month(trade.is_may)},{quantity},"
-    + "{1000 + trade.cents} c/bu\n"
+    + "{1000 + trade.cents} c/bu,{target}\n"
 }
 
 test "several days' runs match the model" (cargoes: List<Cargo>, days: List<List<Trade>>) {
@@ -105,7 +121,7 @@ test "several days' runs match the model" (cargoes: List<Cargo>, days: List<List
       .sorted_by(number => trades[number].date)
       .map(number => "F{number}={model_enter(edit model, number, trades[number])}.000")
 
-    file = fixings_header + numbers.map(number => trade_row(number, trades[number])).join("")
+    file = targets_header + numbers.map(number => trade_row(number, trades[number], model)).join("")
     files =
       List.filled_by(texts.size, at => SheetFile { name: "{at}", sheet: sheets.read(texts[at]) })
     made = plan(files, register.read(register_text), fixings.read(file, units), units.per_tonne)

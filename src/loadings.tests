@@ -5,7 +5,7 @@ import ./factors
 import ./fixings
 import ./register
 import ./report
-import ./samples { fixings_header }
+import ./samples { targets_header }
 import ./sheets
 
 type Small = Int where 1 <= it <= 3
@@ -13,8 +13,13 @@ type Few = Int where 1 <= it <= 6
 
 // A cargo is sold as 6 MT, and its tolerance is 50% unless it's exact.
 data Cargo { deadline: Small, is_exact: Bool }
-data Trade { date: Small, tonnes: Few, cents: Few }
+data Trade { date: Small, tonnes: Few, cents: Few, naming: Small, cargo: Small }
 data Survey { cargo: Small, weight: Int where 3 <= it <= 9 }
+
+// One trade in three names a cargo.
+fn Trade.named(self) -> Int? {
+  if @naming == 2 { @cargo - 1 } else { none }
+}
 
 // A lot is `lot` tonnes that day, and then the sheet of the cargo `filed` is moved out or back.
 data Day { surveys: List<Survey>, trades: List<Trade>, lot: Few, filed: Few }
@@ -54,9 +59,10 @@ fn model_enter(edit model: List<Hold>, number: Int, trade: Trade) {
   for _ in 0..trade.tonnes {
     candidates = List.filled_by(model.size, at => at).filter(at => {
       hold = model[at]
+      is_in_time = hold.weight is not none or hold.cargo.deadline >= trade.date
       not hold.is_filed
         and hold.open() > 0
-        and (hold.weight is not none or hold.cargo.deadline >= trade.date)
+        and (trade.named() == at or (trade.named() is none and is_in_time))
     })
 
     best: Int = candidates.min_by(at => (model[at].cargo.deadline, at)) else return
@@ -113,7 +119,7 @@ test "several days of weights and fixings match the model" (cargoes: [Cargo; 3],
   // Each day's files repeat all the earlier weights and fixings.
   var surveyed = List<Int>()
   var weights_file = "contract,shipment,weight\n"
-  var file = copy fixings_header
+  var file = copy targets_header
   for today in days.first_items(6) {
     for survey in today.surveys.first_items(1) {
       at = survey.cargo - 1
@@ -125,9 +131,9 @@ test "several days of weights and fixings match the model" (cargoes: [Cargo; 3],
     }
 
     for trade in today.trades.first_items(3) {
-      file.add(
-        "F{trades.size},2027-01-0{trade.date},X,March 2027,{trade.tonnes} MT,{1000 + trade.cents} c/bu\n"
-      )
+      target = trade.named().map(at => "S{at},a") else ","
+      file.add("F{trades.size},2027-01-0{trade.date},X,March 2027,{trade.tonnes} MT,")
+      file.add("{1000 + trade.cents} c/bu,{target}\n")
       trades.push(trade)
     }
 
