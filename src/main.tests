@@ -1015,3 +1015,65 @@ test "a fixing whose cargo is misspelled can be given again with the right name"
     expect run_command(today) == CommandResult { stdout: corrected }
   })
 }
+
+// It's too large for the second sheet, and the first has the earlier deadline.
+const lot_for_second = "F-1,2027-01-07,Golden Mills,Mar 2027,1 lot,1025.25 c/bu,S-2,A"
+
+test "a recorded fixing stays where it is, whatever it names when it's given again" with scenarios {
+  with_desk(() => {
+    write_targeted([lot_for_second])
+    expect run_command(today).exit_code == 1
+    finished = saved()
+
+    write_targeted([lot_for_second.replace("S-2,A", each("S-2,A", "S-1,A", "S-9,A", ","))])
+    expected = """
+      F-1 (already recorded): Golden Mills, 1 lot of March 2027 at 1025.25 c/bu = 136.078 MT
+            100.000 MT  S-2 shipment A
+             36.078 MT  UNASSIGNED: the rest has to be placed by hand
+
+      No sheet needed changing.
+
+      """
+    expect run_command(today) == CommandResult { exit_code: 1, stdout: expected }
+    expect saved() == finished and text_of("a.txt") == first_sheet
+  })
+}
+
+test "what a named cargo doesn't take can be placed on another by hand" with scenarios {
+  with_desk(() => {
+    (shipment, rest) = each(("A", "36.078 MT"), ("Unknown", "100.000 MT"))
+    write_targeted([lot_for_second.replace(",A", ",{shipment}")])
+    expect run_command(today).exit_code == 1
+
+    line = "Fixed: F-1; 2027-01-07; {rest}; Mar 2027; 1025.25 c/bu"
+    write_file("desk/a.txt", first_sheet.replace("Open tonnage: 100 MT", line))
+    placed = run_command(today)
+    expect placed.exit_code == (if shipment == "A" { 0 } else { 1 })
+    expect placed.stdout.contains(" {rest}  S-1 shipment A\n")
+    expect text_of("register.csv").contains(",S-1,A,{rest},entered\n")
+  })
+}
+
+test "a late fixing that names its cargo doesn't spill after an interruption" with scenarios {
+  with_desk(() => {
+    write_file("desk/a.txt", first_sheet.replace("20 Jan", "31 Jan"))
+    write_targeted([lot_for_second.replace("2027-01-07", "2027-01-26")])
+    expect run_command(today).exit_code == 1
+    finished = saved()
+    expect not text_of("a.txt").contains("F-1") and text_of("b.txt").contains("Fixed: F-1")
+    write_file("desk/b.txt", second_sheet)
+    remove_file("desk/register.csv")
+
+    _ = simulate(() => run_command(today))
+    expect run_command(today).exit_code == 1
+    expect saved() == finished
+  })
+}
+
+test "two runs that want one cargo act as if one ran after the other" with scenarios {
+  with_desk(() => {
+    write_file("more.csv", one_lot.replace("F-1", "F-2"))
+    write_targeted([lot_for_second])
+    check_concurrent(today, today.replace("today", "more"))
+  })
+}

@@ -1,6 +1,7 @@
 #!/usr/bin/env python3
 # Runs a desk far larger than a real one through the built program, twice, and checks the totals.
-# Then it gives every shipment a tolerance and a loaded weight, and does so again.
+# Then it gives every shipment a tolerance and a loaded weight, and does so again. Last, it starts
+# afresh with each fixing naming a shipment.
 import csv
 import os
 import re
@@ -21,6 +22,8 @@ for n in range(SHEETS):
             f"Fix by: 2027-02-{1 + (n + s) % 28:02}\nPrice: [to be fixed]\n"
         )
     (desk / f"{n}.txt").write_text(text + "\n" + "A negotiated clause.\n" * 200)
+
+unfixed = {path: path.read_text() for path in desk.iterdir()}
 
 lots = [1 + n % 7 for n in range(FIXINGS)]
 Path("factors.csv").write_text("unit,bushels\nMT,36.7437\nlot,5000\nlots,5000\n")
@@ -80,3 +83,24 @@ assert assigned - released + total(r"Odd balance: ([\d,.]+) MT", sheets) == sum(
 assert assigned - released + total(r"([\d,.]+) MT  UNASSIGNED", report) == given
 assert "[to be fixed]" not in sheets
 assert run("--loaded", "loaded.csv")[1] == files
+
+(desk / "register.csv").unlink()
+for path, text in unfixed.items():
+    path.write_text(text)
+
+# Every fixing is late, and each shipment is named twice.
+targets = {f"F-{n}": (f"S-{n % SHEETS}", f"{n // SHEETS % SHIPMENTS}") for n in range(FIXINGS)}
+header, *lines = Path("today.csv").read_text().replace("2027-01-07", "2027-03-01").splitlines()
+Path("today.csv").write_text(
+    f"{header},for contract,for shipment\n"
+    + "".join(f"{line},{','.join(target)}\n" for line, target in zip(lines, targets.values()))
+)
+
+report, files = run()
+rows = csv.DictReader(files["register.csv"].splitlines())
+entered = [row for row in rows if row["status"] == "entered"]
+assert [(row["id"], (row["contract"], row["shipment"])) for row in entered] == list(targets.items())
+assigned = total(r"Fixed: .*; ([\d,.]+) MT;", "".join(files.values()))
+unassigned = total(r"([\d,.]+) MT  UNASSIGNED: the named shipment has nothing more open", report)
+assert assigned + unassigned == given
+assert run()[1] == files
