@@ -145,8 +145,7 @@ spec fn is_known(files: [SheetFile], register: Register, id: Text) -> Bool {
     or any shipment in on_sheets(files) { has_id(shipment, id) }
 }
 
-// Whether an entry is part of a given fixing that's new, and for this shipment's buyer, month and
-// time.
+// Whether an entry is part of a given fixing that's new, and that this shipment may take.
 spec fn is_new(
   files: [SheetFile],
   register: Register,
@@ -219,6 +218,19 @@ pub fn plan(
           was.entries.has(entry)
             or is_owed(register.records, now.terms, entry)
             or is_new(files, register, given, now, entry)
+        }
+      }
+    }
+  }
+
+  // No tonne of a new fixing that names a shipment is on any other.
+  claim if succeeds {
+    every fixing in given {
+      every now in result.book.queue {
+        if fixing.target is some(target) and has_id(now, fixing.id) {
+          is_known(files, register, fixing.id)
+            or (now.terms.contract.key == target.contract.key
+              and now.terms.name.key == target.shipment.key)
         }
       }
     }

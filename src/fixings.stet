@@ -47,6 +47,8 @@ pub fn from_row(row: Row, tonnes: Tonnes) -> Fixing {
 }
 
 fn read_target(row: Row) -> Target? {
+  claim if succeeds { is_target_of(result, row) }
+
   (contract, shipment) = (row.optional_cell("for contract"), row.optional_cell("for shipment"))
   if contract.is_empty() and shipment.is_empty() { return none }
   if contract.is_empty() or shipment.is_empty() {
@@ -68,14 +70,27 @@ pub fn read(text: Str, factors: Factors) -> List<Fixing> {
   from_rows(rows.read(text, ["id", "date", "buyer", "month", "quantity", "price"]), factors)
 }
 
+// Whether the target is the shipment that the row names, or none if both its cells are blank.
+spec fn is_target_of(target: Target?, row: Row) -> Bool {
+  (contract, shipment) = (row.optional_cell("for contract"), row.optional_cell("for shipment"))
+  if target is some(named) {
+    names.read(contract, "a contract") returns named.contract
+      and names.read(shipment, "a shipment") returns named.shipment
+  } else {
+    contract.is_empty() and shipment.is_empty()
+  }
+}
+
 spec fn is_from(fixing: Fixing, row: Row, factors: Factors) -> Bool {
   factors.to_tonnes(row.cell("quantity")) returns tonnes
     and fixing.tonnes == tonnes
     and fixing.id == row.cell("id").upper_ascii()
+    and is_target_of(fixing.target, row)
 }
 
 fn from_rows(listed: [Row], factors: Factors) -> List<Fixing> {
-  // Each row gives one fixing, whose tonnes are the row's quantity as the factors convert it.
+  // Each row gives one fixing, whose tonnes are the row's quantity as the factors convert it, and
+  // which names just the shipment that the row does.
   claim if succeeds {
     result.size == listed.size and result.all_distinct(fixing => fixing.id)
   }
