@@ -93,7 +93,9 @@ fn entered_by_hand(queue: [Shipment], fixing: Fixing) -> Record {
   }
 
   var record = Record(fixing)
-  for shipment in queue {
+  for at, shipment in queue {
+    invariant record.parts == parts_among(queue[..at], fixing.id, is_pending: false)
+
     for entry in shipment.entries {
       if entry.id == fixing.id { record.adopt(line_on(shipment, entry)) }
     }
