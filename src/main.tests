@@ -1077,3 +1077,40 @@ test "two runs that want one cargo act as if one ran after the other" with scena
     check_concurrent(today, today.replace("today", "more"))
   })
 }
+
+test "a contract's clause doesn't excuse a wrong price in a cargo's own" with scenarios {
+  sheet = "{golden_mills}Price: [to be fixed for each shipment]\n{february}{provisional}"
+    + cargo("Mar", "5,000 MT", "25 Feb 2027")
+    + provisional
+  with_sheet(sheet, "5000 MT,1000 c/bu", () => {
+    expect run_command(today).exit_code == 0
+    corrected = february.replace("+85", "+60")
+    write_file("desk/a.txt", text_of("a.txt").replace(february, corrected))
+    write_file("today.csv", fixings_header)
+    warning = """
+      a.txt:
+        shipment Feb: fully fixed at 389.48 USD/MT, average 1000 c/bu
+          PRICE NOT WRITTEN: there's no [to be fixed] wording, so the clause is as it was
+
+      """
+    expect run_command(today)
+      == CommandResult { exit_code: 1, stdout: "{warning}  shipment Mar: 5,000.000 MT open\n" }
+
+    write_file(
+      "today.csv",
+      "{fixings_header}F-2,2027-01-07,Golden Mills,March 2027,5000 MT,1000 c/bu\n",
+    )
+    expect run_command(today) == CommandResult {
+      exit_code: 1,
+      stdout: "F-2: Golden Mills, 5000 MT of March 2027 at 1000 c/bu = 5,000.000 MT\n"
+        + "    5,000.000 MT  S-1 shipment Mar\n\n{warning}"
+        + "  shipment Mar: fully fixed at 398.67 USD/MT, average 1000 c/bu\n",
+    }
+
+    expect text_of("a.txt").contains(corrected + completed)
+    write_file("today.csv", fixings_header)
+    mended = each(provisional, completed.replace("398.67", "389.48"), "Price: USD 389.48\n")
+    write_file("desk/a.txt", text_of("a.txt").replace(corrected + completed, corrected + mended))
+    expect run_command(today).exit_code == 0
+  })
+}

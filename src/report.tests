@@ -1,4 +1,5 @@
 import ./day { SheetFile }
+import ./factors { Bushels }
 import ./problem { Problem }
 import ./register { Register }
 import ./samples { fixing }
@@ -268,4 +269,29 @@ test "a hand-written line may leave an odd balance, which no later factor reopen
   done = made.updates[0].text
   expect done.contains("105 MT\nOdd balance: 5.000 MT\nOpen tonnage: 0.000 MT\n")
   expect after_run(done, [fixing("F-1", 5)]) == done
+}
+
+// A shipment that's fixed by hand. It comes to 407.95 USD/MT, or 398.76 at the lower premium.
+fn fixed_cargo(name: Str, is_lower: Bool = false) -> Text {
+  "Shipment: {name}\n{terms.replace("85", if is_lower { "60" } else { "85" })}{by_hand}"
+}
+
+// The names of the shipments that a run warns of.
+fn warned(text: Str, per_tonne: Bushels = 36.7437) -> List<Text> {
+  made = day.plan([file("a.txt", text)], Register {}, [], per_tonne)
+  made.updates
+    .flat_map(update => update.positions.filter(position => position.lacks_price))
+    .map(position => position.shipment.terms.name.text)
+}
+
+test "a shipment's wrong price isn't excused by that of one whose name begins with its own" {
+  start = "{contract}Price: [to be fixed]\n{fixed_cargo("Cargo I")}{fixed_cargo("Cargo II", true)}"
+  expect warned(after_run(start, []).replace("Premium: 85", "Premium: 60")) == ["Cargo I"]
+}
+
+test "a price that was typed over the program's is reported once it's wrong again" {
+  done = after_run("{contract}{fixed_cargo("A")}Price: [to be fixed]\n", [])
+  retyped = done.replace("407.95", "398.76")
+  expect warned(retyped.replace("Premium: 85", "Premium: 60")).is_empty()
+  expect warned(retyped) == ["A"]
 }
