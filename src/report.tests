@@ -295,3 +295,48 @@ test "a price that was typed over the program's is reported once it's wrong agai
   expect warned(retyped.replace("Premium: 85", "Premium: 60")).is_empty()
   expect warned(retyped) == ["A"]
 }
+
+// What a completed clause says of one shipment. Its figure may have been typed over, and so needn't
+// follow from its basis.
+data Quoted { is_figure_lower: Bool, is_basis_lower: Bool }
+
+fn Quoted.words(self, subject: Str) -> Text {
+  "{if @is_figure_lower { "398.76" } else { "407.95" }} USD/MT{subject} (March 2027 fixed at "
+    + "1025.25 c/bu plus {if @is_basis_lower { 60 } else { 85 }} c/bu, at 36.7437 bu/MT)"
+}
+
+type Stage = absent | provisional | completed
+
+data Priced { is_lower: Bool, stage: Stage, own: Quoted, overall: Quoted }
+
+fn Stage.line(self, words: Str) -> Text {
+  match self {
+    :absent => ""
+    :provisional => "Price: [to be fixed], FOB.\n"
+    :completed => "Price: {words}, FOB.\n"
+  }
+}
+
+const alike: List<Text> = ["Cargo II", "Cargo I", "Cargo I (late)", "Cargo"]
+
+test "a shipment is reported just if a completed clause has it wrong, or it has no clause" (
+  overall: Stage,
+  first: Priced,
+  others: List<Priced>,
+) {
+  all = [first] + others.first_items(3)
+  subjects = alike.map(name => if all.size > 1 { " for shipment {name}" } else { "" })
+  prices = List.filled_by(all.size, at => all[at].overall.words(subjects[at]))
+  var text = contract + overall.line(prices.join(" and ")), due = List<Text>()
+  for at, cargo in all {
+    text.add(fixed_cargo(alike[at], cargo.is_lower) + cargo.stage.line(cargo.own.words("")))
+    if (overall == :absent and cargo.stage == :absent)
+        or (overall == :completed and cargo.overall.is_figure_lower != cargo.is_lower)
+        or (cargo.stage == :completed and cargo.own.is_figure_lower != cargo.is_lower) {
+      due.push(alike[at])
+    }
+  }
+
+  per_tonne: Bushels = if each(true, false) { 36.7437 } else { 39.368 }
+  expect warned(text, per_tonne) == due and warned(after_run(text, []), per_tonne) == due
+}
