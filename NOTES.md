@@ -27,6 +27,8 @@
 13. No run assigns a tonne of a fixing that names a shipment to any other shipment.
 14. A fixing that names none goes by deadline alone. No room is kept for a later one that names a
     shipment.
+15. Each clause that the program completed has to be right by itself. If it's wrong for a fully
+    fixed shipment, every run says so. No other clause or shipment's price excuses it.
 
 ## Other rules
 - A shipment is eligible only if it's the buyer's own, and against the fixing's market month. If the
@@ -79,9 +81,10 @@
 - A clause such as `400 USD/MT flat for any excess, and otherwise [to be fixed]` isn't flat, and
   doesn't become so when the program completes it.
 - A figure that's indented further than `Quantity:` is refused on a flat shipment too.
-- A price clause with no provisional wording is left alone. Every run reports a fully fixed shipment
-  whose clause lacks its final price, or has one that a correction has made wrong. A later change of
-  factor doesn't make the program's own wording wrong.
+- A price clause with no provisional wording is left alone. The program's wording is judged by its
+  figure, which is right at today's factor or at the one in its own brackets.
+- A contract's completed clause that names no shipment is the price of them all, even of one that's
+  added later with a clause of its own. One that names its shipments says nothing of a later one.
 - Any mistake in any input refuses the whole run. That includes an id that's listed twice or is
   recorded with other details, two sheets for one contract, a final price that isn't above zero,
   an open tonnage that isn't the quantity less the `Fixed:` lines, and an average price with no

@@ -118,7 +118,7 @@ fn updates(files: [SheetFile], book: Book, loaded: [Loading], per_tonne: Bushels
       place = section.shipment.terms.place()
       shipment = by_place.get(place) else panic("the book has every sheet's shipments")
       final = pricing.final_price(shipment, per_tonne)
-      lacks_price = final is some(due) and filling.lacks_price(file.sheet, section, shipment, due)
+      lacks_price = final is some(due) and filling.lacks_price(file.sheet, section, due)
 
       // A weight completes nothing that was already fixed to its exact quantity.
       is_news = lacks_price

@@ -1,6 +1,6 @@
 // Writes into a sheet. It changes only the places that the sheet's reader marked, and copies every
 // other byte.
-import ./amounts { Dollars, Premium, Quantity, Tonnes }
+import ./amounts { Premium, Quantity, Tonnes }
 import ./dates
 import ./factors { Bushels }
 import ./gaps { Gap }
@@ -200,42 +200,23 @@ fn basis(shipment: Shipment, final: FinalPrice) -> Text {
   "{month} fixed at {amounts.show_cents(final.average)} {show_premium(final.premium)}"
 }
 
-fn subject(shipment: Shipment) -> Text { " for shipment {shipment.terms.name.text}" }
-
+// clauses.stet reads these words back on later runs.
 fn final_wording(shipment: Shipment, final: FinalPrice, is_named: Bool) -> Text {
   claim result.starts_with("{final.price} USD/MT")
 
-  named = if is_named { subject(shipment) } else { "" }
+  named = if is_named { " for shipment {shipment.terms.name.text}" } else { "" }
   factor = final.per_tonne.text().without_trailing_zeros()
   "{amounts.show_dollars(final.price)}{named} ({basis(shipment, final)}, at {factor} bu/MT)"
 }
 
-const not_in_numbers = ascii_set_where(c => c is not '0'..='9' | '.' | ',')
-
-// Whether a clause gives this final price, either as a figure or by its basis. The basis still
-// agrees once the supplied factor has changed.
-fn states(clause: Str, shipment: Shipment, final: FinalPrice) -> Bool {
-  for named in ["", subject(shipment)] {
-    if clause.contains(" USD/MT{named} ({basis(shipment, final)},") { return true }
-  }
-
-  // In wording that was written for named shipments, a figure may be another's.
-  if clause.cut_text(" USD/MT for shipment ").1?.contains(" bu/MT)") == true {
-    return clause.contains("{amounts.show_dollars(final.price)}{subject(shipment)}")
-  }
-
-  clause.split_in(not_in_numbers).any(word => {
-    amounts.read_number<Dollars>(word.trim_chars(ascii_set(".,"))) == final.price
-  })
-}
-
-// Whether no clause has this shipment's final price, or has provisional wording that will get it.
-pub fn lacks_price(sheet: Sheet, section: Section, shipment: Shipment, final: FinalPrice) -> Bool {
-  section.wording is none
-    and sheet.wording is none
-    and not (section.price_clauses + sheet.price_clauses).any(
-      clause => states(clause, shipment, final)
-    )
+// Whether a completed clause has this shipment's final price wrong, or else no clause has it or has
+// provisional wording that will get it.
+pub fn lacks_price(sheet: Sheet, section: Section, final: FinalPrice) -> Bool {
+  name = section.shipment.terms.name
+  verdicts = section.price_clauses.map(clause => clause.verdict(name, final))
+    + sheet.price_clauses.map(clause => clause.verdict(name, final))
+  verdicts.has(:wrong)
+    or (section.wording is none and sheet.wording is none and not verdicts.has(:right))
 }
 
 // Whether every shipment is settled, and not just because they're all priced flat.

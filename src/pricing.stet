@@ -63,6 +63,11 @@ fn price_of_a_tonne(market: MarketPrice, premium: Premium, per_tonne: Bushels) -
 
 pub data FinalPrice { average: MarketPrice, premium: Premium, per_tonne: Bushels, price: Dollars }
 
+// What the price would have been at another factor.
+pub fn FinalPrice.price_at(self, per_tonne: Bushels) -> Dollars {
+  price_of_a_tonne(@average, @premium, per_tonne)
+}
+
 // Returns none while anything is open or the weight is awaited, or if the shipment is priced flat.
 // It starts from the average as the sheet shows it, so that the buyer can check the clause from its
 // own figures.

@@ -340,3 +340,78 @@ test "a shipment is reported just if a completed clause has it wrong, or it has 
   per_tonne: Bushels = if each(true, false) { 36.7437 } else { 39.368 }
   expect warned(text, per_tonne) == due and warned(after_run(text, []), per_tonne) == due
 }
+
+test "either of the README's ways clears a warning on a shipment's own clause" {
+  done = after_run("{contract}{fixed_cargo("A")}Price: [to be fixed], FOB.\n", [])
+  wording = Quoted { is_figure_lower: false, is_basis_lower: false }.words("")
+  (was, now) = each(
+    (wording[..], "[to be fixed]"),
+    ("407.95 USD/MT", "[to be fixed]"),
+    ("407.95", "[to be fixed]"),
+    (wording[..], "USD 398.76"),
+    ("407.95 USD/MT", "USD 398.76"),
+    ("407.95", "398.76"),
+    ("FOB.", "FOB, and since corrected to 398.76."),
+  )
+  corrected = done.replace("Premium: 85", "Premium: 60")
+  expect warned(corrected) == ["A"]
+  mended = corrected.replace(was, now)
+  expect warned(mended).is_empty() and warned(after_run(mended, [])).is_empty()
+}
+
+test "either way clears a contract's clause, but only for the shipment that it's done for" {
+  cargoes = fixed_cargo("Feb") + fixed_cargo("Feb 2")
+  done = after_run("{contract}Price: [to be fixed], FOB.\n{cargoes}", [])
+  corrected = done.replace("Premium: 85", "Premium: 60")
+  wording = Quoted { is_figure_lower: false, is_basis_lower: false }.words(" for shipment Feb 2")
+  (was, now) = each(
+    (wording[..], "398.76 USD/MT for shipment FEB 2"),
+    ("407.95 USD/MT for shipment Feb 2", "398.76 USD/MT for shipment Feb 2"),
+    ("FOB.", "FOB, and since corrected to 398.76 USD/MT for shipment Feb 2."),
+  )
+  expect warned(corrected.replace(was, now)) == ["Feb"]
+  expect warned(corrected.replace("FOB.", "FOB, or 398.76.")) == ["Feb", "Feb 2"]
+  expect warned(after_run(corrected.replace(wording, "[to be fixed]"), [])) == ["Feb"]
+  expect warned(after_run(corrected.replace(done.lines()[2], "Price: [to be fixed]"), [])) == []
+}
+
+test "a clause that was completed rightly gets no warning, whatever is around its price" (
+  words: Text,
+) {
+  plain = words.char_list().filter(c => not c.is_unsafe_to_print() and c != '[')
+  name = "A{plain.map(c => "{c}").join("")}"
+  lead = each("", "Incoterms 2020,", "(net) USD", "less 2 USD/MT for shipment B, ", "{name} ")
+  cargoes = fixed_cargo(name) + each("", fixed_cargo("B", true))
+  done = after_run("{contract}Price: {lead}[to be fixed]\n{cargoes}", []) catch e {
+    // No line but a "Fixed:" may have all of a fixing's details.
+    expect e.message.contains("this looks like a fixing") and name.count(";") >= 4
+    return
+  }
+
+  expect done.contains("407.95 USD/MT") and warned(done, 39.368).is_empty()
+}
+
+test "a shipment's name matches its clause whatever its capitals and spacing" {
+  cargoes = fixed_cargo("Early\u{2003}Feb") + fixed_cargo("Mar", true)
+  done = after_run("{contract}Price: [to be fixed]\n{cargoes}", [])
+  expect warned(done.replace("Shipment: Mar", each("Shipment: Mar", "Shipment:  MAR"))).is_empty()
+}
+
+test "a contract's one price is reported for a later shipment whose own price differs" {
+  done = after_run("{contract}Price: [to be fixed]\n{fixed_cargo("A")}", [])
+  expect warned("{done}{fixed_cargo("B")}Price: [to be fixed]\n").is_empty()
+  expect warned("{done}{fixed_cargo("B", true)}Price: [to be fixed]\n") == ["B"]
+}
+
+test "a shipment's name may have some of a price's wording in it" {
+  name = each("A USD/MT for shipment a", "At 5 USD/MT", "A (B, at 1 bu/MT)")
+  done = after_run("{contract}Price: [to be fixed]\n{fixed_cargo(name)}{fixed_cargo("B")}", [])
+  expect warned(done).is_empty()
+  expect warned(done.replace("Premium: 85", "Premium: 60")) == [name, "B"]
+}
+
+test "the price of a shipment that has been renamed is no other's" {
+  start = "{contract}Price: [to be fixed]\n{fixed_cargo("Feb")}{fixed_cargo("Feb 2", true)}"
+  renamed = after_run(start, []).replace("Shipment: Feb 2", "Shipment: Mar")
+  expect warned(renamed.replace("Premium: 85", "Premium: 60")) == ["Feb", "Mar"]
+}

@@ -1,5 +1,6 @@
 // Reads a contract sheet. Anything doubtful is refused, since a misread sheet gets the wrong price.
 import ./amounts { Tonnes }
+import ./clauses { Clause }
 import ./dates
 import ./fixings
 import ./flat
@@ -15,7 +16,7 @@ pub data Section {
   shipment: Shipment,
   open: Field?,
   average: Field?,
-  price_clauses: List<Text>,
+  price_clauses: List<Clause>,
   wording: Span?,
   gaps: Gaps,
 }
@@ -43,7 +44,7 @@ pub type Sheet {
   pub readonly text: Text,
   pub readonly contract: Name,
   pub readonly sections: List<Section>,
-  pub readonly price_clauses: List<Text>,
+  pub readonly price_clauses: List<Clause>,
   pub readonly wording: Span?,
 }
   claim every section in @sections { section.shipment.terms.contract == @contract }
@@ -200,12 +201,11 @@ fn read_shipment(block: Block, terms: Terms) -> Shipment {
   shipment
 }
 
-// `clauses` are the shipment's own, and have no provisional wording. They may have had some, as in
+// `prices` are the shipment's own, and have no provisional wording. They may have had some, as in
 // "400 USD/MT flat for any excess, and otherwise [to be fixed]". Completing that isn't repricing.
-fn is_priced_flat(block: Block, terms: Terms, clauses: [Text]) -> Bool {
-  if not clauses.any(clause => flat.begins_flat(clause)) { return false }
-  was_completed =
-    clauses.any(clause => clause.contains(" fixed at ") and clause.contains(" bu/MT)"))
+fn is_priced_flat(block: Block, terms: Terms, prices: [Text]) -> Bool {
+  if not prices.any(clause => flat.begins_flat(clause)) { return false }
+  was_completed = prices.any(clause => clause.contains(" fixed at ") and clause.contains(" bu/MT)"))
   not (was_completed and read_shipment(block, terms).open == 0)
 }
 
@@ -294,7 +294,7 @@ fn read_section(text: Str, block: Block, contract: Name, buyer: Name) -> Section
     shipment,
     open,
     average,
-    price_clauses,
+    price_clauses: price_clauses.map(words => clauses.read(words, [terms.name])),
     wording,
     gaps: gaps.find(block, quantity, required_field(block, :deadline)),
   }
@@ -379,11 +379,12 @@ pub fn read(text: Str) -> Sheet {
   }
 
   prices = found.contract_prices()
+  covered = sections.map(section => section.shipment.terms.name)
   Sheet {
     text,
     contract,
     sections,
-    price_clauses: layout.price_clauses(prices),
+    price_clauses: layout.price_clauses(prices).map(words => clauses.read(words, covered)),
     wording: layout.provisional_wording(text, prices),
   }
 }
