@@ -1114,3 +1114,25 @@ test "a contract's clause doesn't excuse a wrong price in a cargo's own" with sc
     expect run_command(today).exit_code == 0
   })
 }
+
+const whole_by_hand = "Fixed: H-1; 2027-01-05; 5,000 MT; March 2027; 1000 c/bu\n"
+const listing = fixings_header + "H-1,2027-01-05,Golden Mills,March 2027,5000 MT,1000 c/bu\n"
+const extra_cargo = cargo("Mar", "5,000 MT", "25 Feb 2027") + provisional
+
+// Starts after a run that has seen H-1 on February. Its sheet has then given way to one with March.
+fn with_replaced_sheet(is_listed: Bool, is_loaded: Bool, scene: fn()) {
+  weight = if is_loaded { "Loaded weight: 5,000 MT\n" } else { "" }
+  with_sheet(golden_mills + february + provisional + whole_by_hand + weight, "", () => {
+    write_file("today.csv", if is_listed { listing } else { fixings_header })
+    expect run_command(today).exit_code == 0
+    write_file("desk/a.txt", golden_mills + extra_cargo)
+    scene()
+  })
+}
+
+test "a fixing whose shipment has gone from its contract's sheet is refused" with scenarios {
+  with_replaced_sheet(each(false, true), each(false, true), () => {
+    write_file("today.csv", each(listing, fixings_header))
+    expect refusal().contains(`S-1 shipment Feb should have "Fixed: H-1; `)
+  })
+}
