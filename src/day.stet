@@ -264,6 +264,14 @@ pub fn plan(
     }
   }
 
+  // A hand-written fixing can be forgotten only by deleting its line from a shipment that stays.
+  claim if succeeds {
+    every line in register.unlisted {
+      is_known(files, register, line.entry.id)
+        or any shipment in on_sheets(files) { shipment.terms.place() == line.part().place() }
+    }
+  }
+
   // No line is counted both on its sheet and under a number that the sheet used to have.
   claim if succeeds {
     every shipment in on_sheets(files) {

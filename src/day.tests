@@ -186,3 +186,51 @@ test "each hand-written tonne is counted once, however its sheet comes and goes"
     }
   }
 }
+
+// What the desk does to a shipment between two runs.
+type Fate = kept | corrected(Small) | cleared | renamed | gone
+
+// A shipment with a hand-written line for this much of H1, if any.
+fn jotted_shipment(name: Str, tonnes: Int?) -> Text {
+  line = tonnes.map(some_mt => "Fixed: H1; 2027-01-07; {some_mt} MT; Mar 2027; 1025.25 c/bu\n")
+  "Shipment: {name}\nQuantity: 900 MT\nMarket month: Mar 2027\nPremium: 50 c/bu\n"
+    + "Fix by: 20 Jan 2027\n{line else ""}"
+}
+
+fn one_sheet(shipments: [Text]) -> List<SheetFile> {
+  text = "Contract: S1\nBuyer: Golden Mills\n{shipments.join("")}{jotted_shipment("Spare", none)}"
+  [SheetFile { name: "1", sheet: sheets.read(text) }]
+}
+
+test "a run is refused just if a hand-written line has gone along with its shipment" (
+  drawn: List<(Small?, Fate)>,
+) {
+  cargoes = drawn.first_items(4)
+  var before = List<Text>(), after = List<Text>(), left = 100
+  for at, (jotted, fate) in cargoes {
+    was: Int? = jotted.map(tonnes => Int(tonnes))
+    before.push(jotted_shipment("{at}", was))
+    now: Int? = match fate {
+      :kept | :renamed => was
+      :corrected(tonnes) => was.map(_ => Int(tonnes))
+      :cleared | :gone => none
+    }
+
+    left -= now else 0
+    if fate != :gone {
+      after.push(jotted_shipment(if fate == :renamed { "new {at}" } else { "{at}" }, now))
+    }
+  }
+
+  known = Register { unlisted: plan(one_sheet(before), Register {}, [], 40).unlisted }
+  is_lost = cargoes.any(((jotted, fate)) => jotted is not none and fate == :gone)
+  made = plan(one_sheet(after), known, [samples.fixing("H1", 100)], 40) catch e {
+    expect is_lost and e.message.contains("H1")
+    return
+  }
+
+  expect not is_lost and made.outcomes[0].was_recorded == (left < 100)
+  if left < 100 {
+    expect made.outcomes[0].record.unassigned.units == left * 1000
+  }
+}
