@@ -12,8 +12,8 @@
 3. The earliest deadline is served first, unless the fixing names a shipment. Nothing is left
    unassigned that an eligible shipment has room for.
 4. Assigned and unassigned amounts add up exactly to each fixing.
-5. A fixing already recorded is never entered again, even after a crash or once its sheet is filed
-   away.
+5. A fixing already recorded is never entered again, even after a crash, once its sheet is filed
+   away, or if it was only written by hand.
 6. Negotiated clauses stay as written.
 7. A price clause is completed only when nothing remains open, at the weighted average plus the
    premium.
@@ -98,6 +98,8 @@
   is a blank average, but as an open tonnage it means 0 MT.
 - A `Fixed:` line that's written by hand counts, even if it's dated after the deadline. Until a
   fixings file lists its id, the register has it as `unlisted`, and follows any correction to it.
+  If its shipment's name has gone, it counts as renamed only if the same line is new to another
+  shipment on that sheet. One line can't stand for two.
 - A fixing that's given again is reported again, and its remainder still gives exit code 1. So is
   one that a run finishes for an interrupted one. Otherwise a remainder is only in the register.
 - Subfolders, and files whose names begin with `.` or `~`, are ignored. A sheet that's a link is

@@ -15,6 +15,7 @@ import ./renumbering { is_renumbered }
 import ./sheets { Sheet }
 import ./shipments { Entry, Shipment, entry_for, has_distinct_places }
 import ./unlisted { is_filed_away }
+import ./vanished
 
 pub data SheetFile { name: Text, sheet: Sheet }
 
@@ -301,6 +302,7 @@ pub fn plan(
 
   all = all_shipments(files)
   renumbering.check(register, all)
+  vanished.check(register, all)
   filed = unlisted.filed_away(register.unlisted, all)
   weights = loadings.gather(register.weights, all, weighed)
   var book = Book(all, unlisted.recall(register.records, filed, given), weights.known, half_lot)

@@ -1,6 +1,7 @@
 // Compares several days' runs, from text to text, with a model that's written from the spec. The
 // model places one tonne at a time, and writes each sheet afresh.
 import ./factors
+import ./problem { Problem }
 import ./samples { targets_header }
 
 type Small = Int where 1 <= it <= 3
@@ -233,4 +234,20 @@ test "a run is refused just if a hand-written line has gone along with its shipm
   if left < 100 {
     expect made.outcomes[0].record.unassigned.units == left * 1000
   }
+}
+
+test "shipments with hand-written lines can take each other's names, if no line is lost" {
+  (first, second) = each((5, 5), (5, 3))
+  before = one_sheet([jotted_shipment("Feb", first), jotted_shipment("Mar", second)])
+  known = Register { unlisted: plan(before, Register {}, [], 40).unlisted }
+  moved =
+    plan(one_sheet([jotted_shipment("Mar", first), jotted_shipment("Apr", second)]), known, [], 40)
+  expect moved.unlisted.map(line => line.shipment.text) == ["Mar", "Apr"]
+  expect plan(one_sheet([jotted_shipment("Mar", first)]), known, [], 40) fails Problem { .. }
+  expect plan(
+    one_sheet([jotted_shipment("Jan", first + 1), jotted_shipment("Mar", second)]),
+    known,
+    [],
+    40,
+  ) fails Problem { .. }
 }

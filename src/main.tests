@@ -1136,3 +1136,24 @@ test "a fixing whose shipment has gone from its contract's sheet is refused" wit
     expect refusal().contains(`S-1 shipment Feb should have "Fixed: H-1; `)
   })
 }
+
+test "the README's ways to go on from a shipment that has gone keep its fixing" with scenarios {
+  with_replaced_sheet(each(false, true), each(false, true), () => {
+    if each(true, false) {
+      write_file("desk/register.csv", text_of("register.csv").replace("S-1", "S-1 filed"))
+    } else {
+      weight = if text_of("register.csv").contains("loaded") {
+        "Loaded weight: 5,000 MT\n"
+      } else {
+        ""
+      }
+
+      write_file("desk/a.txt", text_of("a.txt") + february + completed + whole_by_hand + weight)
+    }
+
+    write_file("today.csv", listing)
+    listed = run_command(today)
+    expect listed.exit_code == 0 and listed.stdout.starts_with("H-1 (already recorded)")
+    expect not text_of("register.csv").contains(",Mar,")
+  })
+}

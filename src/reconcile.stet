@@ -7,8 +7,8 @@ import ./records { Part, Record, line_on }
 import ./sheets
 import ./shipments { Entry, Shipment, Terms, entry_for, has_distinct_places }
 
-fn mismatch(fixing: Fixing, part: Part, trouble: Str) -> Problem {
-  line = sheets.show_entry(entry_for(fixing, part.tonnes))
+pub fn mismatch(entry: Entry, part: Part, trouble: Str) -> Problem {
+  line = sheets.show_entry(entry)
   Problem { message: "{part.title()} should have \"Fixed: {line}\", but {trouble}" }
 }
 
@@ -109,13 +109,13 @@ fn check_part(edit shipment: Shipment, fixing: Fixing, part: Part) {
 
   entry = entry_for(fixing, part.tonnes)
   if shipment.entries.has(entry) { return }
-  if shipment.has(fixing.id) { fail mismatch(fixing, part, "its line differs") }
-  if not part.is_pending { fail mismatch(fixing, part, "that line is missing") }
+  if shipment.has(fixing.id) { fail mismatch(entry, part, "its line differs") }
+  if not part.is_pending { fail mismatch(entry, part, "that line is missing") }
   if shipment.terms.buyer.key != fixing.buyer.key {
-    fail mismatch(fixing, part, "it now has another buyer")
+    fail mismatch(entry, part, "it now has another buyer")
   }
 
-  if shipment.misfit(entry) is some(misfit) { fail mismatch(fixing, part, "that {misfit.reason}") }
+  if shipment.misfit(entry) is some(misfit) { fail mismatch(entry, part, "that {misfit.reason}") }
   shipment.add(entry)
 }
 
@@ -156,7 +156,7 @@ fn check_parts(edit all: List<Shipment>, register: [Record]) {
       if positions.get(part.place()) is some(at) {
         check_part(edit all[at], record.fixing, part)
       } else if part.is_pending or contracts.has(part.contract.key) {
-        fail mismatch(record.fixing, part, "no sheet has that shipment")
+        fail mismatch(entry_for(record.fixing, part.tonnes), part, "no sheet has that shipment")
       }  // Otherwise the contract has been filed away.
     }
   }
