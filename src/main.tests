@@ -1157,3 +1157,24 @@ test "the README's ways to go on from a shipment that has gone keep its fixing" 
     expect not text_of("register.csv").contains(",Mar,")
   })
 }
+
+test "a cargo that's named under the wrong headings is refused" with scenarios {
+  with_sheet(golden_mills + february + provisional + extra_cargo, "", () => {
+    row = "F-1,2027-01-07,Golden Mills,March 2027,1000 MT,1000 c/bu"
+    headings = each("contract,shipment", "for_contract,for_shipment")
+    write_file("today.csv", "{fixings_header.trim()},{headings}\n{row},S-1,Mar\n")
+    expect refusal().contains("for shipment")
+
+    write_file("today.csv", "{fixings_header.trim()},contract\n{row},ZSH27\n")
+    expected = """
+      F-1: Golden Mills, 1000 MT of March 2027 at 1000 c/bu = 1,000.000 MT
+          1,000.000 MT  S-1 shipment Feb
+
+      a.txt:
+        shipment Feb: 4,000.000 MT open, average 1000 c/bu
+        shipment Mar: 5,000.000 MT open
+
+      """
+    expect run_command(today) == CommandResult { stdout: expected }
+  })
+}
