@@ -70,3 +70,42 @@ test "a row that has just one of the two names is refused" {
     message: `line 2: fill in both "for contract" and "for shipment", or neither`,
   }
 }
+
+const fillers: List<Text> = ["", "", "", " ", "_", "-", ".", "\u{a0}", "\u{feff}", "2", "#"]
+
+// Spells the word in any capitals, with anything but letters before, between and after them.
+fn misspelled(word: Str, slips: [(u8, Bool)]) -> Text {
+  var heading = ""
+  for at in 0..=word.size {
+    (filler, is_capital) = slips.get(at) else (0, false)
+    letter = word[at..min(at + 1, word.size)]
+    heading.add(fillers[Int(filler) % fillers.size])
+    heading.add(if is_capital { letter.upper_ascii() } else { Text(letter) })
+  }
+
+  heading
+}
+
+test "no spelling of the shipment's heading lets its cargo be ignored" (slips: List<(u8, Bool)>) {
+  heading = misspelled(each("shipment", "forshipment"), slips)
+  contract = each("for contract", "contract")
+  if heading.trim().equals_no_case_ascii("for shipment") {
+    expect target_in("for contract,{heading}", "S-1,Mar") == samples.target("S-1", "Mar")
+    return
+  }
+
+  for rows in ["", "F-1,2027-01-07,X,2027-03,1 lot,1000 c/bu,,Mar\n"] {
+    outcome = {
+      _ = read("{fixings_header.trim()},{contract},{heading}\n{rows}", samples.factors())
+      Text("accepted")
+    } catch e {
+      e.message
+    }
+
+    expect outcome.contains(`"for shipment"`)
+  }
+
+  // Beside the right heading it's just another column, as is one with any other letter.
+  expect target_in("{both_columns},{heading}", "S-1,Mar,Feb") == samples.target("S-1", "Mar")
+  expect target_in("{contract},{heading}{each("s", " no", "é")}", ",Mar") is none
+}
