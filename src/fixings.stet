@@ -1,5 +1,6 @@
 // A fixing, and the file that lists the day's.
 import time { Date, YearMonth }
+import unicode
 import ./amounts { MarketPrice, Tonnes }
 import ./dates
 import ./factors { Factors }
@@ -61,13 +62,30 @@ fn read_target(row: Row) -> Target? {
   }
 }
 
+// Other columns are ignored, so one that was meant to name the cargo would send its fixings to
+// another.
+fn check_headings(headings: [Text]) {
+  if headings.has("for shipment") { return }
+  for heading in headings {
+    letters = unicode.split_where(heading, c => not unicode.is_letter(c)).join("")
+    if letters == "shipment" or letters == "forshipment" {
+      fail Problem {
+        message: "the column \"{heading}\" would be ignored; to name a cargo, use the headings "
+          + "\"for contract\" and \"for shipment\"",
+      }
+    }
+  }
+}
+
 // Returns the fixings oldest first, and those of one day in the file's order.
 pub fn read(text: Str, factors: Factors) -> List<Fixing> {
   claim if succeeds {
     last rows.read(text, _) returned listed and last from_rows(listed, factors) returned result
   }
 
-  from_rows(rows.read(text, ["id", "date", "buyer", "month", "quantity", "price"]), factors)
+  listed = rows.read(text, ["id", "date", "buyer", "month", "quantity", "price"])
+  check_headings(rows.headings(text))
+  from_rows(listed, factors)
 }
 
 // Whether the target is the shipment that the row names, or none if both its cells are blank.

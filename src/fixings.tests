@@ -56,7 +56,7 @@ test "a row may name a shipment" {
 test "blank cells and missing columns name no shipment" {
   expect target_in(both_columns, each(",", " ,\u{a0}")) is none
   expect target_in(each("for contract", "for shipment"), "") is none
-  expect target_in("contract,shipment", "S-1,Mar") is none
+  expect target_in("contract,cargo", "S-1,Mar") is none
 }
 
 test "a row that has just one of the two names is refused" {

@@ -15,14 +15,27 @@ pub fn Row.optional_cell(self, column: Str) -> Str { @cells.get(column) else "" 
 
 // Returns the rows that aren't blank, with their cells trimmed. Other columns are ignored.
 pub fn read(text: Str, columns: [Str]) -> List<Row> {
-  parse(text, columns) catch csv.ParseError(e) {
-    fail Problem { message: "{e.kind.message()}" }.at_line(e.line)
-  }
+  parse(text, columns) catch csv.ParseError(e) { fail malformed(e) }
+}
+
+// Returns the names of all the file's columns, trimmed and in lower case.
+pub fn headings(text: Str) -> List<Text> {
+  reader = open(text) catch e { fail malformed(e) }
+  reader.names
+}
+
+fn malformed(error: csv.ParseError) -> Problem {
+  Problem { message: "{error.kind.message()}" }.at_line(error.line)
+}
+
+fn open(text: Str) -> csv.Reader {
+  var reader = csv.named_reader(text, ',')
+  reader.rename_columns(name => name.trim().lower_ascii())
+  reader
 }
 
 fn parse(text: Str, columns: [Str]) -> List<Row> {
-  var reader = csv.named_reader(text, ','), rows = List<Row>()
-  reader.rename_columns(name => name.trim().lower_ascii())
+  var reader = open(text), rows = List<Row>()
   for column in columns {
     if not reader.names.has(column) {
       fail Problem { message: "the first line has no column named \"{column}\"" }
