@@ -1178,3 +1178,41 @@ test "a cargo that's named under the wrong headings is refused" with scenarios {
     expect run_command(today) == CommandResult { stdout: expected }
   })
 }
+
+test "released tonnes that are placed at another price are refused" with scenarios {
+  short = more_or_less + provisional + whole_by_hand
+  with_sheet(golden_mills + short + extra_cargo, "", () => {
+    write_file("today.csv", fixings_header)
+    write_weights("S-1,Feb,4600 MT")
+    expect run_command(weighed).exit_code == 1
+
+    placed = "Fixed: H-1; 2027-01-05; 400 MT; March 2027; 1100 c/bu\n"
+    write_file("desk/a.txt", text_of("a.txt") + placed)
+    write_file(
+      "today.csv",
+      "{fixings_header}F-2,2027-01-07,Golden Mills,March 2027,4600 MT,1000 c/bu\n",
+    )
+    expect refusal().contains("H-1")
+
+    write_file("desk/a.txt", text_of("a.txt").replace("1100 c/bu", "1000 c/bu"))
+    expect run_command(today).stdout.contains("shipment Mar: fully fixed at 398.67 USD/MT")
+  })
+}
+
+test "a listed fixing can't end up with two buyers either" with scenarios {
+  with_desk(() => {
+    expect run_command(today).exit_code == 0
+    write_file("today.csv", fixings_header)
+    write_file("desk/b.txt", text_of("b.txt").replace("Golden Mills", "Other Mills"))
+    expect refusal().contains("F-1")
+
+    write_file("desk/a.txt", text_of("a.txt").replace("Golden Mills", "Other Mills"))
+    expect run_command(today).exit_code == 0
+
+    // The register is all that's left of a filed-away line.
+    remove_file("desk/a.txt")
+    expect refusal().contains("F-1")
+    write_file("desk/register.csv", text_of("register.csv").replace("golden mills", "Other Mills"))
+    expect run_command(today).exit_code == 0
+  })
+}
