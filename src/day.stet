@@ -159,6 +159,17 @@ spec fn is_new(
   }
 }
 
+// Whether the line is on one of the book's shipments, or in the register for a filed-away sheet.
+spec fn Plan.has_line(self, line: Line) -> Bool {
+  (any shipment in @book.queue {
+    any entry in shipment.entries { line == line_on(shipment, entry) }
+  })
+    or @unlisted.has(line)
+    or (is_filed_away(line, @book.queue) and any _, record in @book.records {
+      any part in record.parts { line == record.line(part) }
+    })
+}
+
 pub fn plan(
   files: [SheetFile],
   register: Register,
@@ -278,6 +289,19 @@ pub fn plan(
     every shipment in on_sheets(files) {
       every entry in shipment.entries {
         not is_renumbered(line_on(shipment, entry), register, on_sheets(files))
+      }
+    }
+  }
+
+  // Every line of one fixing has the same buyer, date, month and price.
+  claim if succeeds {
+    every a: Line {
+      every b: Line {
+        if result.has_line(a) and result.has_line(b) and a.entry.id == b.entry.id {
+          a.buyer.key == b.buyer.key
+            and (a.entry.date, a.entry.month, a.entry.price)
+              == (b.entry.date, b.entry.month, b.entry.price)
+        }
       }
     }
   }

@@ -123,6 +123,20 @@ pub fn Record.adopt(edit self, line: Line) {
   @add(part)
 }
 
+// The line of one of its parts, as the register has it.
+pub fn Record.line(self, part: Part) -> Line {
+  claim result.buyer == @fixing.buyer and result.entry == entry_for(@fixing, part.tonnes)
+  claim result.part() == Part { ..part, is_pending: false }
+
+  Line {
+    contract: part.contract,
+    shipment: part.shipment,
+    buyer: @fixing.buyer,
+    entry: entry_for(@fixing, part.tonnes),
+    released: part.released,
+  }
+}
+
 pub fn Record.is_pending(self) -> Bool {
   claim result == any part in @parts { part.is_pending }
 
