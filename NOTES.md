@@ -29,6 +29,8 @@
     shipment.
 15. Each clause that the program completed has to be right by itself. If it's wrong for a fully
     fixed shipment, every run says so. No other clause or shipment's price excuses it.
+16. Every line of one fixing has the same buyer, date, month and price, even on a sheet that's filed
+    away.
 
 ## Other rules
 - A shipment is eligible only if it's the buyer's own, and against the fixing's market month. If the
@@ -100,6 +102,8 @@
   fixings file lists its id, the register has it as `unlisted`, and follows any correction to it.
   If its shipment's name has gone, it counts as renamed only if the same line is new to another
   shipment on that sheet. One line can't stand for two.
+- A line's buyer is its sheet's `Buyer:`, or the register's once the sheet is filed away. Changing
+  `Buyer:` is refused if it leaves one fixing's lines with two buyers, whether or not it's listed.
 - A fixing that's given again is reported again, and its remainder still gives exit code 1. So is
   one that a run finishes for an interrupted one. Otherwise a remainder is only in the register.
 - Subfolders, and files whose names begin with `.` or `~`, are ignored. A sheet that's a link is

@@ -1,4 +1,5 @@
 // Works out all that a run will do, before anything is saved.
+import ./agreement { has_line }
 import ./amounts { Weight }
 import ./apportion { may_take }
 import ./book { Book, Outcome, gains_only, has_id, is_accounted_for, is_recorded }
@@ -159,17 +160,6 @@ spec fn is_new(
   }
 }
 
-// Whether the line is on one of the book's shipments, or in the register for a filed-away sheet.
-spec fn Plan.has_line(self, line: Line) -> Bool {
-  (any shipment in @book.queue {
-    any entry in shipment.entries { line == line_on(shipment, entry) }
-  })
-    or @unlisted.has(line)
-    or (is_filed_away(line, @book.queue) and any _, record in @book.records {
-      any part in record.parts { line == record.line(part) }
-    })
-}
-
 pub fn plan(
   files: [SheetFile],
   register: Register,
@@ -297,7 +287,9 @@ pub fn plan(
   claim if succeeds {
     every a: Line {
       every b: Line {
-        if result.has_line(a) and result.has_line(b) and a.entry.id == b.entry.id {
+        if has_line(result.book, result.unlisted, a)
+            and has_line(result.book, result.unlisted, b)
+            and a.entry.id == b.entry.id {
           a.buyer.key == b.buyer.key
             and (a.entry.date, a.entry.month, a.entry.price)
               == (b.entry.date, b.entry.month, b.entry.price)
@@ -337,9 +329,11 @@ pub fn plan(
 
   outcomes = book.enter_all(given)
   prove every i, was in opened.queue { was.grew_into(book.queue[i]) }
+  remaining = unlisted.remaining(filed, book)
+  agreement.check(book, remaining)
   Plan {
     updates: updates(files, book, weights.known, per_tonne),
-    unlisted: unlisted.remaining(filed, book),
+    unlisted: remaining,
     book,
     weights,
     outcomes,
