@@ -1216,3 +1216,63 @@ test "a listed fixing can't end up with two buyers either" with scenarios {
     expect run_command(today).exit_code == 0
   })
 }
+
+// Starts with 5,000 MT of F-1 on February, which has released 400, and 1,000 MT on March.
+fn with_spilled_release(scene: fn()) {
+  with_sheet(golden_mills + more_or_less + provisional + extra_cargo, "6000 MT,1000 c/bu", () => {
+    expect run_command(today).exit_code == 0
+    write_weights("S-1,Feb,4600 MT")
+    expect run_command(weighed).exit_code == 1
+    scene()
+  })
+}
+
+// Retypes a line's tonnes, and clears the open tonnage that it changes.
+fn retype(was: Str, now: Str, open: Str) {
+  text = text_of("a.txt").replace("; {was} MT; March", "; {now} MT; March")
+  write_file("desk/a.txt", text.replace("Open tonnage: {open} MT", "Open tonnage:"))
+}
+
+test "released tonnes are placed by raising their fixing's line, once" with scenarios {
+  with_spilled_release(() => {
+    retype("1,000.000", "1,400.001", "4,000.000")
+    expect refusal().contains("F-1")
+
+    retype("1,400.001", "1,400", "4,000.000")
+    placed = """
+      F-1 (already recorded): Golden Mills, 6000 MT of March 2027 at 1000 c/bu = 6,000.000 MT
+          4,600.000 MT  S-1 shipment Feb
+          1,400.000 MT  S-1 shipment Mar
+
+
+      """
+    sheet = "a.txt:\n  shipment Feb: fully fixed, average 1000 c/bu\n"
+      + "  shipment Mar: 3,600.000 MT open, average 1000 c/bu\n"
+    expect run_command(today) == CommandResult { stdout: placed + sheet }
+
+    if each(true, false) { remove_file("desk/a.txt") }
+    finished = saved()
+    expect run_command(today) == CommandResult { stdout: "{placed}No sheet needed changing.\n" }
+    expect saved() == finished
+  })
+}
+
+test "a second line of a fixing is refused, with the advice to raise the first" with scenarios {
+  with_spilled_release(() => {
+    second = "Fixed: F-1; 2027-01-07; 400 MT; March 2027; 1000 c/bu\n"
+    write_file("desk/a.txt", text_of("a.txt") + second)
+    expect refusal().contains("F-1 is on the shipment twice; raise the first line's tonnes instead")
+  })
+}
+
+test "a named fixing's remainder goes on its own cargo once that loads heavy" with scenarios {
+  with_sheet(golden_mills + more_or_less + provisional + extra_cargo, "", () => {
+    write_targeted(["F-1,2027-01-07,Golden Mills,March 2027,5400 MT,1000 c/bu,S-1,Feb"])
+    write_weights("S-1,Feb,5400 MT")
+    expect run_command(today).exit_code == 1 and run_command(weighed).exit_code == 1
+    retype("5,000.000", "5,400", "400.000")
+    expect run_command(today).exit_code == 0
+    expect text_of("a.txt").contains(more_or_less + completed)
+    expect text_of("register.csv").contains(",S-1,Feb,5400.000 MT,entered\n")
+  })
+}
