@@ -11,7 +11,7 @@
 2. No shipment is fixed against the wrong market month, or with another buyer's fixing.
 3. The earliest deadline is served first, unless the fixing names a shipment. Nothing is left
    unassigned that an eligible shipment has room for.
-4. Assigned and unassigned amounts add up exactly to each fixing.
+4. Assigned and unassigned amounts add up exactly to each fixing, even after a line is raised.
 5. A fixing already recorded is never entered again, even after a crash, once its sheet is filed
    away, or if it was only written by hand.
 6. Negotiated clauses stay as written.
@@ -46,6 +46,9 @@
   rounded when it's divided.
 - A later run never places the rest of a partly assigned fixing, since that would enter it again. A
   fixing of which nothing was assigned isn't recorded, so it can be given again.
+- A raised line needs room on its sheet as that stands, before the day's weights. It may use tonnes
+  that those release from the fixing's other lines, but not from a raised one. It's refused if the
+  sheet's `Buyer:` is no longer the one that the register has for the fixing.
 - A price clause that follows a blank line doesn't belong to the shipment above. It covers the whole
   contract, so it waits for every shipment.
 - Fixings are taken oldest first, and in the file's order within a day.

@@ -51,7 +51,7 @@ pub fn Book.new(
   }
 
   claim if succeeds {
-    every record in register {
+    every _, record in result.records {
       every part in record.parts { is_in_place(result.queue, record.fixing, part) }
     }
   }

@@ -245,7 +245,8 @@ pub fn plan(
 
   claim if succeeds {
     every record in register.records {
-      every part in record.parts { is_in_place(result.book.queue, record.fixing, part) }
+      result.book.records.get(record.fixing.id) is some(kept)
+        and every part in kept.parts { is_in_place(result.book.queue, kept.fixing, part) }
     }
   }
 

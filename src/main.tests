@@ -1276,3 +1276,49 @@ test "a named fixing's remainder goes on its own cargo once that loads heavy" wi
     expect text_of("register.csv").contains(",S-1,Feb,5400.000 MT,entered\n")
   })
 }
+
+test "a weight that comes with a rise releases from it, but doesn't pay for it" with scenarios {
+  sheet =
+    golden_mills + more_or_less + provisional + more_or_less.replace("Feb\n", "Mar\n") + provisional
+  with_sheet(sheet, "9700 MT,1000 c/bu", () => {
+    expect run_command(today).exit_code == 0
+    write_weights("S-1,Feb,4800 MT\nS-1,Mar,4750 MT")
+    retype("4,700.000", "4,900.001", "300.000")
+    expect refusal(weighed).contains("F-1 on S-1 shipment Mar is raised by more than")
+
+    retype("4,900.001", "4,900", "300.000")
+    expect run_command(weighed).stdout
+      .contains("4,750.000 MT  S-1 shipment Mar\n      150.000 MT  UNASSIGNED")
+    finished = saved()
+    expect run_command(weighed).exit_code == 1 and saved() == finished
+  })
+}
+
+test "a raised line takes the place of an odd balance" with scenarios {
+  with_sheet(golden_mills + more_or_less + provisional, "5050 MT,1000 c/bu", () => {
+    write_weights("S-1,Feb,5050 MT")
+    expect run_command(today).exit_code == 1 and run_command(weighed).exit_code == 1
+    retype("5,000.000", "5,050", "0.000")
+    expect refusal().contains("the odd balance is 50.000 MT")
+
+    edited =
+      text_of("a.txt").replace("Odd balance: 50.000 MT\n", "").replace(completed, provisional)
+    write_file("desk/a.txt", edited)
+    expect run_command(today).exit_code == 0 and text_of("a.txt").contains(completed)
+  })
+}
+
+test "a rise is counted once after a kill, a power cut or a failing disk" with scenarios {
+  with_spilled_release(() => {
+    retype("1,000.000", "1,400", "4,000.000")
+    if each(true, false) { write_file("today.csv", one_lot.replace("F-1", "F-2")) }
+    (sheet, register) = (text_of("a.txt"), text_of("register.csv"))
+    expect run_command(today).exit_code == 0
+    finished = saved()
+    write_file("desk/a.txt", sheet)
+    write_file("desk/register.csv", register)
+
+    _ = simulate(() => run_command(today))
+    expect run_command(today).exit_code == 0 and saved() == finished
+  })
+}

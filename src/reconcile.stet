@@ -40,15 +40,31 @@ pub spec fn has_part(all: [Shipment], fixing: Fixing, part: Part) -> Bool {
   }
 }
 
-// Whether a part is on its shipment, or else was entered and its contract has been filed away.
-pub spec fn is_in_place(all: [Shipment], fixing: Fixing, part: Part) -> Bool {
-  has_part(all, fixing, part)
-    or (not part.is_pending
-      and every shipment in all { shipment.terms.contract.key != part.contract.key })
+spec fn is_filed_away(all: [Shipment], part: Part) -> Bool {
+  not part.is_pending and every shipment in all { shipment.terms.contract.key != part.contract.key }
 }
 
-// Whether the record is still there, with all its parts. Only what a part has released may differ,
-// and only if its shipment is among these.
+// Whether a part is on its shipment, or else was entered and its contract has been filed away.
+pub spec fn is_in_place(all: [Shipment], fixing: Fixing, part: Part) -> Bool {
+  has_part(all, fixing, part) or is_filed_away(all, part)
+}
+
+// Whether the shipment has the part's line, whose tonnes the desk may have raised.
+spec fn has_line_for(shipment: Shipment, fixing: Fixing, part: Part) -> Bool {
+  any entry in shipment.entries {
+    entry == entry_for(fixing, entry.tonnes) and part.tonnes <= entry.tonnes
+  }
+}
+
+// The same as `is_in_place`, but the line may have been raised.
+spec fn is_covered(all: [Shipment], fixing: Fixing, part: Part) -> Bool {
+  is_filed_away(all, part) or any shipment in all {
+    shipment.terms.place() == part.place() and has_line_for(shipment, fixing, part)
+  }
+}
+
+// Whether the record is still there, with all its parts. A part's tonnes may have risen, and what
+// it has released may differ, but only if its shipment is among these.
 pub spec fn keeps(by_id: Map<Text, Record>, record: Record, all: [Shipment]) -> Bool {
   by_id.get(record.fixing.id) is some(kept)
     and kept.fixing == record.fixing
@@ -58,7 +74,8 @@ pub spec fn keeps(by_id: Map<Text, Record>, record: Record, all: [Shipment]) -> 
 
 spec fn is_same_part(was: Part, now: Part, all: [Shipment]) -> Bool {
   now == was
-    or (Part { ..now, released: was.released } == was
+    or (Part { ..now, tonnes: was.tonnes, released: was.released } == was
+      and was.tonnes <= now.tonnes
       and any shipment in all { shipment.terms.place() == was.place() })
 }
 
@@ -95,6 +112,23 @@ spec fn is_counted(by_id: Map<Text, Record>, shipment: Shipment, entry: Entry) -
   any part in record.parts { part.place() == shipment.terms.place() }
 }
 
+// The one change that the desk may make to a recorded line is to raise its tonnes.
+fn check_raised(shipment: Shipment, line: Entry, fixing: Fixing, part: Part) {
+  entry = entry_for(fixing, part.tonnes)
+  if line != entry_for(fixing, line.tonnes) or line.tonnes < part.tonnes {
+    fail mismatch(entry, part, "its line differs")
+  }
+
+  if shipment.terms.buyer.key != fixing.buyer.key {
+    fail mismatch(entry, part, "it's raised on what's now another buyer's shipment")
+  }
+
+  // A sheet may go beyond its loaded weight if it releases the excess, but a rise needs room.
+  if not shipment.releases.is_empty() {
+    fail mismatch(entry, part, "it's raised beyond the loaded weight")
+  }
+}
+
 // A line that has gone from its sheet, as when an older copy is saved over it, would let the same
 // tonnes be fixed twice. Only the desk knows whether it was meant to go.
 fn check_part(edit shipment: Shipment, fixing: Fixing, part: Part) {
@@ -105,11 +139,15 @@ fn check_part(edit shipment: Shipment, fixing: Fixing, part: Part) {
     or (shipment.terms == (old shipment).terms
       and shipment.terms.buyer.key == fixing.buyer.key
       and shipment.entries == (old shipment).entries + [entry_for(fixing, part.tonnes)])
-  claim if succeeds { shipment.entries.has(entry_for(fixing, part.tonnes)) }
+  claim if succeeds { has_line_for(shipment, fixing, part) }
 
   entry = entry_for(fixing, part.tonnes)
   if shipment.entries.has(entry) { return }
-  if shipment.has(fixing.id) { fail mismatch(entry, part, "its line differs") }
+  if shipment.entries.first_where(line => line.id == fixing.id) is some(line) {
+    check_raised(shipment, line, fixing, part)
+    return
+  }
+
   if not part.is_pending { fail mismatch(entry, part, "that line is missing") }
   if shipment.terms.buyer.key != fixing.buyer.key {
     fail mismatch(entry, part, "it now has another buyer")
@@ -126,7 +164,7 @@ fn check_parts(edit all: List<Shipment>, register: [Record]) {
   claim every i in 0..all.size { is_restored((old all)[i], all[i], register) }
   claim if succeeds {
     every record in register {
-      every part in record.parts { is_in_place(all, record.fixing, part) }
+      every part in record.parts { is_covered(all, record.fixing, part) }
     }
   }
 
@@ -142,16 +180,16 @@ fn check_parts(edit all: List<Shipment>, register: [Record]) {
   for done, record in register {
     invariant every i in 0..all.size { is_restored((old all)[i], all[i], register) }
     invariant every r in 0..done {
-      every part in register[r].parts { is_in_place(all, register[r].fixing, part) }
+      every part in register[r].parts { is_covered(all, register[r].fixing, part) }
     }
 
     for checked, part in record.parts {
       invariant every i in 0..all.size { is_restored((old all)[i], all[i], register) }
       invariant every r in 0..done {
-        every other in register[r].parts { is_in_place(all, register[r].fixing, other) }
+        every other in register[r].parts { is_covered(all, register[r].fixing, other) }
       }
 
-      invariant every p in 0..checked { is_in_place(all, record.fixing, record.parts[p]) }
+      invariant every p in 0..checked { is_covered(all, record.fixing, record.parts[p]) }
 
       if positions.get(part.place()) is some(at) {
         check_part(edit all[at], record.fixing, part)
@@ -195,7 +233,7 @@ fn catch_up(edit all: List<Shipment>, register: [Record], weights: [Loading]) {
 
   claim if succeeds {
     every record in register {
-      every part in record.parts { is_in_place(all, record.fixing, part) }
+      every part in record.parts { is_covered(all, record.fixing, part) }
     }
   }
 
@@ -213,26 +251,50 @@ fn catch_up(edit all: List<Shipment>, register: [Record], weights: [Loading]) {
   load_each(edit all, due)
 }
 
-// Returns the record with what the shipments in the folder have released, which the desk may have
-// corrected. A part that has been filed away keeps its own.
-fn with_releases(record: Record, by_place: Map<(Text, Text), Shipment>) -> Record {
+// Returns the part with the tonnes and the release that its sheet now has. One that has been filed
+// away keeps its own.
+fn as_on_sheet(part: Part, id: Text, by_place: Map<(Text, Text), Shipment>) -> Part {
+  shipment = by_place.get(part.place()) else return part
+  line = shipment.entries.first_where(entry => entry.id == id)
+    else panic("each part was checked against its shipment")
+  Part { ..part, tonnes: line.tonnes, released: shipment.released(id) }
+}
+
+// A raised line counts in full, so that a new weight can't pay for a rise by releasing it again.
+fn check_rises(record: Record, parts: [Part]) {
+  var raised: Part? = none, total = 0
+  for at, part in parts {
+    is_raised = part.tonnes > record.parts[at].tonnes
+    if is_raised { raised = part }
+    total += (if is_raised { part.tonnes } else { part.kept() }).units
+  }
+
+  if raised is some(part) and total > record.fixing.tonnes.units {
+    fail Problem {
+      message: "{record.fixing.id} on {part.title()} is raised by more than the fixing's remainder",
+    }
+  }
+}
+
+// Returns the record as the shipments in the folder now have it, since the desk may have raised a
+// line or corrected a weight.
+fn with_sheets(record: Record, by_place: Map<(Text, Text), Shipment>) -> Record {
   claim if succeeds {
     result.fixing == record.fixing and result.parts.size == record.parts.size
   }
 
   claim if succeeds {
     every i, part in record.parts {
-      result.parts[i] == Part {
-        ..part,
-        released: by_place.get(part.place())?.released(record.fixing.id) else part.released,
-      }
+      result.parts[i] == as_on_sheet(part, record.fixing.id, by_place)
     }
   }
 
   id = record.fixing.id
+  parts = record.parts.map(part => as_on_sheet(part, id, by_place))
+  check_rises(record, parts)
+
   var now = Record(record.fixing)
-  for was in record.parts {
-    part = Part { ..was, released: by_place.get(was.place())?.released(id) else was.released }
+  for part in parts {
     if not now.has_room_for(part) {
       fail Problem {
         message: "the parts of {id} come to more than the fixing, since tonnes that were placed "
@@ -251,6 +313,16 @@ fn with_placed_parts(all: [Shipment], register: [Record]) -> Map<Text, Record> {
   proved require has_distinct_ids(register) and has_distinct_places(all)
   proved require every record in register {
     every shipment in all { has_releases(record, shipment) }
+  }
+
+  proved require every record in register {
+    every part in record.parts { is_in_place(all, record.fixing, part) }
+  }
+
+  claim if succeeds {
+    every _, kept in result {
+      every part in kept.parts { is_in_place(all, kept.fixing, part) }
+    }
   }
 
   claim if succeeds {
@@ -338,9 +410,11 @@ pub fn reconcile(
   // The shipments gain only what an interrupted run left pending, and they gain all of that.
   claim all.size == (old all).size
   claim every i in 0..all.size { is_restored((old all)[i], all[i], register) }
+
+  // Each part has just the tonnes of its line, so a rise comes out of the remainder, and only once.
   claim if succeeds {
-    every record in register {
-      every part in record.parts { is_in_place(all, record.fixing, part) }
+    every _, kept in result {
+      every part in kept.parts { is_in_place(all, kept.fixing, part) }
     }
   }
 
@@ -353,5 +427,5 @@ pub fn reconcile(
 
   catch_up(edit all, register, weights)
   by_place = Map.of(all, shipment => (shipment.terms.place(), shipment))
-  with_placed_parts(all, register.map(record => with_releases(record, by_place)))
+  with_placed_parts(all, register.map(record => with_sheets(record, by_place)))
 }

@@ -82,3 +82,22 @@ test "a release doesn't make room for a line that's larger than its fixing" {
   other.load(10)
   expect refusal([entered(), other], false).ends_with("come to more than the fixing")
 }
+
+test "a line may be raised, but not along with any other change" {
+  raised = entry("F-1", 70)
+  usual = terms("S-1", 80)
+  is_pending = each(true, false)
+  expect reconciled([shipment(usual, [raised])], register(is_pending))[0].unassigned == 30
+
+  other = each(Entry { ..raised, price: 1000 }, Entry { ..raised, date: samples.january(8) })
+  expect refusal([shipment(usual, [other])], is_pending).ends_with("its line differs")
+  expect refusal([shipment(Terms { ..usual, buyer: samples.name("Other") }, [raised])], is_pending)
+    .ends_with("another buyer's shipment")
+}
+
+test "a rise and a new line share one remainder" {
+  raised = shipment(terms("S-1", 80), [entry("F-1", 70)])
+  expect refusal([shipment(terms("S-2", 80), [entry("F-1", 30)]), raised], false) == "accepted"
+  expect refusal([shipment(terms("S-2", 80), [entry("F-1", 30.001)]), raised], false)
+    .ends_with("come to more than the fixing")
+}

@@ -30,7 +30,8 @@ test "an entry reads back the same" (entry: Entry) {
 test "fixings that break the rules are refused" {
   expect refusal(open_line, "{entry_line}\n{entry_line.replace("F-1", "F-2")}")
     == "line 11: F-2 takes the shipment beyond its quantity"
-  expect refusal(open_line, "{entry_line}\n{entry_line}") == "line 11: F-1 is on the shipment twice"
+  expect refusal(open_line, "{entry_line}\n{entry_line}")
+    == "line 11: F-1 is on the shipment twice; raise the first line's tonnes instead"
   expect refusal(open_line, entry_line.replace("March", "May"))
     == "line 10: F-1 is against another market month than the shipment"
 }

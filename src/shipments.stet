@@ -108,7 +108,7 @@ pub type Shipment {
 pub table Misfit | reason: Str {
   flat           | "is for a shipment that's priced flat"
   wrong_month    | "is against another market month than the shipment"
-  repeated       | "is on the shipment twice"
+  repeated       | "is on the shipment twice; raise the first line's tonnes instead"
   too_much       | "takes the shipment beyond its quantity"
 }
 
