@@ -1,7 +1,7 @@
 // A fixing is one trade, so its lines have to agree, wherever they are and whoever wrote them.
 import ./book { Book }
 import ./problem { Problem }
-import ./records { Line, line_on }
+import ./records { Line, line_on, lines_on }
 import ./unlisted { is_filed_away }
 
 // Whether the line is on one of the book's shipments, or in the register for a filed-away sheet.
@@ -15,18 +15,22 @@ pub spec fn has_line(book: Book, unlisted: [Line], line: Line) -> Bool {
     })
 }
 
-fn all_lines(book: Book, unlisted: [Line]) -> List<Line> {
-  claim every line: Line {
-    if has_line(book, unlisted, line) { result.has(line) }
+fn filed_lines(book: Book) -> List<Line> {
+  claim every _, record in book.records {
+    every part in record.parts {
+      if is_filed_away(record.line(part), book.queue) { result.has(record.line(part)) }
+    }
   }
 
   contracts = Set.of(book.queue.map(shipment => shipment.terms.contract.key))
-  current = book.queue.flat_map(shipment => shipment.entries.map(entry => line_on(shipment, entry)))
-  filed = book.records.values().flat_map(record => {
-    record.parts.filter(part => not contracts.has(part.contract.key)).map(part => record.line(part))
-  })
+  var lines = List<Line>()
+  for _, record in book.records {
+    for part in record.parts {
+      if not contracts.has(part.contract.key) { lines.push(record.line(part)) }
+    }
+  }
 
-  current + filed + copy unlisted
+  lines
 }
 
 fn is_same_trade(a: Line, b: Line) -> Bool {
@@ -47,7 +51,11 @@ pub fn check(book: Book, unlisted: [Line]) {
     }
   }
 
-  lines = all_lines(book, unlisted)
+  lines = lines_on(book.queue) + filed_lines(book) + copy unlisted
+  prove every line: Line {
+    if has_line(book, unlisted, line) { lines.has(line) }
+  }
+
   var first = Map<Text, Line>()
   for at, line in lines {
     invariant every i in 0..at {

@@ -4,7 +4,9 @@ import ./apportion { is_by_deadline, is_given, may_take, shares }
 import ./fixings { Fixing }
 import ./loadings { Loading, can_be_weighed, is_weighed }
 import ./problem { Problem }
-import ./reconcile { counts_releases, has_distinct_ids, is_in_place, is_restored, keeps, reconcile }
+import ./reconcile {
+  counts_releases, has_distinct_ids, is_in_place, is_restored, keeps, mirrors, reconcile,
+}
 import ./records { Record, line_on, parts_among, parts_on }
 import ./shipments { Entry, Shipment, entry_for, has_distinct_places }
 
@@ -51,8 +53,14 @@ pub fn Book.new(
   }
 
   claim if succeeds {
-    every _, record in result.records {
+    every record in register {
       every part in record.parts { is_in_place(result.queue, record.fixing, part) }
+    }
+  }
+
+  claim if succeeds {
+    every _, kept in result.records {
+      every shipment in result.queue { mirrors(kept, shipment) }
     }
   }
 

@@ -9,7 +9,9 @@ import ./fixings { Fixing }
 import ./loadings { Loading, Weights, is_on_a_sheet, is_weighed }
 import ./pricing { FinalPrice }
 import ./problem { Problem }
-import ./reconcile { has_distinct_ids, is_in_place, is_owed, is_restored, keeps }
+import ./reconcile {
+  has_distinct_ids, is_in_place, is_owed, is_restored, keeps, mirrors, stays_mirrored,
+}
 import ./records { Line, line_on }
 import ./register { Register }
 import ./renumbering { is_renumbered }
@@ -245,8 +247,16 @@ pub fn plan(
 
   claim if succeeds {
     every record in register.records {
-      result.book.records.get(record.fixing.id) is some(kept)
-        and every part in kept.parts { is_in_place(result.book.queue, kept.fixing, part) }
+      every part in record.parts { is_in_place(result.book.queue, record.fixing, part) }
+    }
+  }
+
+  // A raised line raises its part to the same tonnes, so the rise comes out of the remainder.
+  claim if succeeds {
+    every record in register.records {
+      if result.book.records.get(record.fixing.id) is some(kept) {
+        every shipment in result.book.queue { mirrors(kept, shipment) }
+      }
     }
   }
 
@@ -330,6 +340,18 @@ pub fn plan(
 
   outcomes = book.enter_all(given)
   prove every i, was in opened.queue { was.grew_into(book.queue[i]) }
+  prove every i, was in opened.queue { book.queue[i].releases == was.releases }
+  prove every _, kept in opened.records {
+    every i, now in book.queue { mirrors(kept, now) }
+  } by {
+    stays_mirrored(kept, opened.queue[i], now)
+  }
+
+  prove every record in register.records {
+    opened.records.get(record.fixing.id) is some(kept)
+      and book.records.get(record.fixing.id) == kept
+  }
+
   remaining = unlisted.remaining(filed, book)
   agreement.check(book, remaining)
   Plan {

@@ -34,21 +34,6 @@ pub spec fn is_restored(was: Shipment, now: Shipment, register: [Record]) -> Boo
   }
 }
 
-pub spec fn has_part(all: [Shipment], fixing: Fixing, part: Part) -> Bool {
-  any shipment in all {
-    shipment.terms.place() == part.place() and shipment.entries.has(entry_for(fixing, part.tonnes))
-  }
-}
-
-spec fn is_filed_away(all: [Shipment], part: Part) -> Bool {
-  not part.is_pending and every shipment in all { shipment.terms.contract.key != part.contract.key }
-}
-
-// Whether a part is on its shipment, or else was entered and its contract has been filed away.
-pub spec fn is_in_place(all: [Shipment], fixing: Fixing, part: Part) -> Bool {
-  has_part(all, fixing, part) or is_filed_away(all, part)
-}
-
 // Whether the shipment has the part's line, whose tonnes the desk may have raised.
 spec fn has_line_for(shipment: Shipment, fixing: Fixing, part: Part) -> Bool {
   any entry in shipment.entries {
@@ -56,11 +41,17 @@ spec fn has_line_for(shipment: Shipment, fixing: Fixing, part: Part) -> Bool {
   }
 }
 
-// The same as `is_in_place`, but the line may have been raised.
-spec fn is_covered(all: [Shipment], fixing: Fixing, part: Part) -> Bool {
-  is_filed_away(all, part) or any shipment in all {
+pub spec fn has_part(all: [Shipment], fixing: Fixing, part: Part) -> Bool {
+  any shipment in all {
     shipment.terms.place() == part.place() and has_line_for(shipment, fixing, part)
   }
+}
+
+// Whether a part is on its shipment, or else was entered and its contract has been filed away.
+pub spec fn is_in_place(all: [Shipment], fixing: Fixing, part: Part) -> Bool {
+  has_part(all, fixing, part)
+    or (not part.is_pending
+      and every shipment in all { shipment.terms.contract.key != part.contract.key })
 }
 
 // Whether the record is still there, with all its parts. A part's tonnes may have risen, and what
@@ -86,13 +77,20 @@ spec fn extends(by_id: Map<Text, Record>, record: Record) -> Bool {
     and record.parts.is_prefix_of(kept.parts)
 }
 
-// Whether each of the record's parts on this shipment has released just what the shipment has.
-pub spec fn has_releases(record: Record, shipment: Shipment) -> Bool {
+// Whether each of the record's parts on this shipment has just its line's tonnes and release.
+pub spec fn mirrors(record: Record, shipment: Shipment) -> Bool {
   every part in record.parts {
     if part.place() == shipment.terms.place() {
       part.released == shipment.released(record.fixing.id)
+        and shipment.entries.has(entry_for(record.fixing, part.tonnes))
     }
   }
+}
+
+// New lines on a shipment don't disturb the parts that are there.
+pub proof fn stays_mirrored(record: Record, was: Shipment, now: Shipment) {
+  require mirrors(record, was) and was.grew_into(now) and now.releases == was.releases
+  claim mirrors(record, now)
 }
 
 // Whether the released tonnes of each fixing that has a record are counted in that record.
@@ -164,7 +162,7 @@ fn check_parts(edit all: List<Shipment>, register: [Record]) {
   claim every i in 0..all.size { is_restored((old all)[i], all[i], register) }
   claim if succeeds {
     every record in register {
-      every part in record.parts { is_covered(all, record.fixing, part) }
+      every part in record.parts { is_in_place(all, record.fixing, part) }
     }
   }
 
@@ -180,16 +178,16 @@ fn check_parts(edit all: List<Shipment>, register: [Record]) {
   for done, record in register {
     invariant every i in 0..all.size { is_restored((old all)[i], all[i], register) }
     invariant every r in 0..done {
-      every part in register[r].parts { is_covered(all, register[r].fixing, part) }
+      every part in register[r].parts { is_in_place(all, register[r].fixing, part) }
     }
 
     for checked, part in record.parts {
       invariant every i in 0..all.size { is_restored((old all)[i], all[i], register) }
       invariant every r in 0..done {
-        every other in register[r].parts { is_covered(all, register[r].fixing, other) }
+        every other in register[r].parts { is_in_place(all, register[r].fixing, other) }
       }
 
-      invariant every p in 0..checked { is_covered(all, record.fixing, record.parts[p]) }
+      invariant every p in 0..checked { is_in_place(all, record.fixing, record.parts[p]) }
 
       if positions.get(part.place()) is some(at) {
         check_part(edit all[at], record.fixing, part)
@@ -233,7 +231,7 @@ fn catch_up(edit all: List<Shipment>, register: [Record], weights: [Loading]) {
 
   claim if succeeds {
     every record in register {
-      every part in record.parts { is_covered(all, record.fixing, part) }
+      every part in record.parts { is_in_place(all, record.fixing, part) }
     }
   }
 
@@ -312,17 +310,7 @@ fn with_sheets(record: Record, by_place: Map<(Text, Text), Shipment>) -> Record 
 fn with_placed_parts(all: [Shipment], register: [Record]) -> Map<Text, Record> {
   proved require has_distinct_ids(register) and has_distinct_places(all)
   proved require every record in register {
-    every shipment in all { has_releases(record, shipment) }
-  }
-
-  proved require every record in register {
-    every part in record.parts { is_in_place(all, record.fixing, part) }
-  }
-
-  claim if succeeds {
-    every _, kept in result {
-      every part in kept.parts { is_in_place(all, kept.fixing, part) }
-    }
+    every shipment in all { mirrors(record, shipment) }
   }
 
   claim if succeeds {
@@ -331,7 +319,7 @@ fn with_placed_parts(all: [Shipment], register: [Record]) -> Map<Text, Record> {
 
   claim if succeeds {
     every _, kept in result {
-      every shipment in all { has_releases(kept, shipment) }
+      every shipment in all { mirrors(kept, shipment) }
     }
   }
 
@@ -350,7 +338,7 @@ fn with_placed_parts(all: [Shipment], register: [Record]) -> Map<Text, Record> {
   var by_id = Map.of(register, record => (record.fixing.id, record))
   for done, shipment in all {
     invariant every id, kept in by_id {
-      kept.fixing.id == id and every other in all { has_releases(kept, other) }
+      kept.fixing.id == id and every other in all { mirrors(kept, other) }
     }
 
     invariant every i in 0..done {
@@ -360,7 +348,7 @@ fn with_placed_parts(all: [Shipment], register: [Record]) -> Map<Text, Record> {
     place = shipment.terms.place()
     for at, entry in shipment.entries {
       invariant every id, kept in by_id {
-        kept.fixing.id == id and every other in all { has_releases(kept, other) }
+        kept.fixing.id == id and every other in all { mirrors(kept, other) }
       }
 
       invariant every i in 0..done {
@@ -410,11 +398,16 @@ pub fn reconcile(
   // The shipments gain only what an interrupted run left pending, and they gain all of that.
   claim all.size == (old all).size
   claim every i in 0..all.size { is_restored((old all)[i], all[i], register) }
+  claim if succeeds {
+    every record in register {
+      every part in record.parts { is_in_place(all, record.fixing, part) }
+    }
+  }
 
   // Each part has just the tonnes of its line, so a rise comes out of the remainder, and only once.
   claim if succeeds {
     every _, kept in result {
-      every part in kept.parts { is_in_place(all, kept.fixing, part) }
+      every shipment in all { mirrors(kept, shipment) }
     }
   }
 
@@ -427,5 +420,10 @@ pub fn reconcile(
 
   catch_up(edit all, register, weights)
   by_place = Map.of(all, shipment => (shipment.terms.place(), shipment))
-  with_placed_parts(all, register.map(record => with_sheets(record, by_place)))
+  by_id = with_placed_parts(all, register.map(record => with_sheets(record, by_place)))
+  prove every shipment in all {
+    every release in shipment.releases { is_counted(by_id, shipment, release) }
+  }
+
+  by_id
 }

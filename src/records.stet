@@ -59,6 +59,14 @@ pub fn line_on(shipment: Shipment, entry: Entry) -> Line {
   Line { contract: terms.contract, shipment: terms.name, buyer: terms.buyer, entry, released }
 }
 
+pub fn lines_on(all: [Shipment]) -> List<Line> {
+  claim every shipment in all {
+    every entry in shipment.entries { result.has(line_on(shipment, entry)) }
+  }
+
+  all.flat_map(shipment => shipment.entries.map(entry => line_on(shipment, entry)))
+}
+
 pub fn Line.part(self) -> Part {
   Part {
     contract: @contract,

@@ -4,7 +4,7 @@
 import ./book { Book }
 import ./fixings { Fixing }
 import ./reconcile { has_distinct_ids }
-import ./records { Line, Record, line_on }
+import ./records { Line, Record, line_on, lines_on }
 import ./shipments { Shipment }
 
 pub spec fn is_filed_away(line: Line, all: [Shipment]) -> Bool {
@@ -82,6 +82,5 @@ pub fn remaining(filed: [Line], book: Book) -> List<Line> {
     }
   }
 
-  current = book.queue.flat_map(shipment => shipment.entries.map(entry => line_on(shipment, entry)))
-  (filed + current).filter(line => not book.records.has(line.entry.id))
+  (filed + lines_on(book.queue)).filter(line => not book.records.has(line.entry.id))
 }
