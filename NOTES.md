@@ -1,9 +1,7 @@
 # Notes
 
 ## Open questions
-- What should happen when a fixing names a shipment that's another buyer's, or against another
-  market month? Rule 2 keeps it off that shipment, and rule 13 off any other. For now it's wholly
-  unassigned, with that reason, like one whose shipment isn't found. It could refuse the run instead.
+None.
 
 ## Rules that must always hold
 1. No shipment is fixed beyond its quantity. Once it's loaded, that's its loaded weight, and tonnes
@@ -40,6 +38,8 @@
 - The shipment that a fixing names isn't one of its details, and the register doesn't keep it. A
   recorded fixing that's given again with another name, or none, stays where it is and is reported
   as already recorded.
+- A fixing that names another buyer's shipment, or one against another market month, stays wholly
+  unassigned with that reason. It doesn't refuse the run.
 - A named shipment that's priced flat has nothing more open, and one that's filed away counts as
   not in the folder.
 - A fixing adds up exactly in tonnes. It's converted once, to the nearest kilogram, and nothing is

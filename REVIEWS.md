@@ -1,4 +1,6 @@
 # Reviews
+Each review is as it was written. Of their bugs, only the second review's 3 and 5 are still open.
+README.md gives the limit on typed prices that remains of its bug 4.
 
 ## 2027-01-07, at 7f967d7
 Three bugs were seen in the built program. No code was changed.
