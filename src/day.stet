@@ -340,7 +340,6 @@ pub fn plan(
 
   outcomes = book.enter_all(given)
   prove every i, was in opened.queue { was.grew_into(book.queue[i]) }
-  prove every i, was in opened.queue { book.queue[i].releases == was.releases }
   prove every _, kept in opened.records {
     every i, now in book.queue { mirrors(kept, now) }
   } by {

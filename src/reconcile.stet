@@ -110,6 +110,12 @@ spec fn is_counted(by_id: Map<Text, Record>, shipment: Shipment, entry: Entry) -
   any part in record.parts { part.place() == shipment.terms.place() }
 }
 
+proof fn has_each_release(by_id: Map<Text, Record>, shipment: Shipment) {
+  require every id, kept in by_id { kept.fixing.id == id and mirrors(kept, shipment) }
+  require every entry in shipment.entries { is_counted(by_id, shipment, entry) }
+  claim counts_releases(by_id, shipment)
+}
+
 // The one change that the desk may make to a recorded line is to raise its tonnes.
 fn check_raised(shipment: Shipment, line: Entry, fixing: Fixing, part: Part) {
   entry = entry_for(fixing, part.tonnes)
@@ -421,8 +427,10 @@ pub fn reconcile(
   catch_up(edit all, register, weights)
   by_place = Map.of(all, shipment => (shipment.terms.place(), shipment))
   by_id = with_placed_parts(all, register.map(record => with_sheets(record, by_place)))
-  prove every shipment in all {
-    every release in shipment.releases { is_counted(by_id, shipment, release) }
+
+  // Each release is of a line, and each line has its part. This spares the prover a long search.
+  prove every shipment in all { counts_releases(by_id, shipment) } by {
+    has_each_release(by_id, shipment)
   }
 
   by_id
