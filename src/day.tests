@@ -3,7 +3,7 @@
 import ./amounts
 import ./factors
 import ./problem { Problem }
-import ./samples { targets_header }
+import ./samples { saved_register, sheet_file, targets_header }
 
 type Small = Int where 1 <= it <= 3
 type Few = Int where 1 <= it <= 6
@@ -113,7 +113,7 @@ fn trade_row(number: Int, trade: Trade, model: [Filled]) -> Text {
 test "several days' runs match the model" (cargoes: List<Cargo>, days: List<List<Trade>>) {
   units = factors.read("unit,bushels\nMT,40\n")
   var model = cargoes.first_items(12).map(cargo => Filled { cargo }), trades = List<Trade>()
-  var texts = model_sheets(model, trades), register_text = register.write([], [])
+  var texts = model_sheets(model, trades), known = Register {}
 
   // Each day's file repeats all the earlier fixings.
   for new_trades in days.first_items(4) {
@@ -124,15 +124,13 @@ test "several days' runs match the model" (cargoes: List<Cargo>, days: List<List
       .map(number => "F{number}={model_enter(edit model, number, trades[number])}.000")
 
     file = targets_header + numbers.map(number => trade_row(number, trades[number], model)).join("")
-    files =
-      List.filled_by(texts.size, at => SheetFile { name: "{at}", sheet: sheets.read(texts[at]) })
-    made = plan(files, register.read(register_text), fixings.read(file, units), units.per_tonne)
+    files = List.filled_by(texts.size, at => sheet_file("{at}", texts[at]))
+    made = plan(files, known, fixings.read(file, units), units.per_tonne)
     for update in made.updates {
       texts[update.file.name.to_int() else panic("it's a number")] = update.text
     }
 
-    register_text =
-      register.write(made.book.records.values().map(record => record.settled()), made.unlisted)
+    known = saved_register(made)
 
     expect texts == model_sheets(model, trades)
     expect made.outcomes.map(done => "{done.record.fixing.id}={done.record.unassigned}")
@@ -157,7 +155,7 @@ fn jotted_sheet(contract: Int, jottings: [Jotting]) -> SheetFile {
     }
   }
 
-  SheetFile { name: "{contract}", sheet: sheets.read(text) }
+  sheet_file("{contract}", text)
 }
 
 test "each hand-written tonne is counted once, however its sheet comes and goes" (
@@ -165,7 +163,7 @@ test "each hand-written tonne is counted once, however its sheet comes and goes"
   events: List<Event>,
 ) {
   jottings = Map.of(drawn, line => ((line.id, line.contract, line.shipment), line)).values()
-  var in_folder = Set.of([1, 2, 3]), register_text = register.write([], [])
+  var in_folder = Set.of([1, 2, 3]), known = Register {}
 
   // The first run sees every sheet, and the last three list every id.
   opening: List<Event> = [:bring_back(1)]
@@ -181,8 +179,8 @@ test "each hand-written tonne is counted once, however its sheet comes and goes"
     }
 
     files = in_folder.map(contract => jotted_sheet(contract, jottings))
-    made = plan(files, register.read(register_text), given, 40)
-    register_text = register.write(made.book.records.values(), made.unlisted)
+    made = plan(files, known, given, 40)
+    known = saved_register(made)
     for outcome in made.outcomes {
       expect outcome.was_recorded and outcome.record.unassigned.units == (100 - jotted) * 1000
     }
@@ -201,7 +199,7 @@ fn jotted_shipment(name: Str, tonnes: Int?) -> Text {
 
 fn one_sheet(shipments: [Text]) -> List<SheetFile> {
   text = "Contract: S1\nBuyer: Golden Mills\n{shipments.join("")}{jotted_shipment("Spare", none)}"
-  [SheetFile { name: "1", sheet: sheets.read(text) }]
+  [sheet_file("1", text)]
 }
 
 test "a run is refused just if a hand-written line has gone along with its shipment" (
@@ -266,7 +264,7 @@ fn slipped_sheet(contract: Int, slip: Slip) -> SheetFile {
     :price => text.replace("1025.25", "1025.2501")
   }
 
-  SheetFile { name: "{contract}", sheet: sheets.read(changed) }
+  sheet_file("{contract}", changed)
 }
 
 test "an unlisted fixing is refused just if its lines disagree, wherever they are" (
@@ -305,10 +303,6 @@ fn Raising.shipment(self, name: Int, tonnes: Int) -> Text {
   "{text}Loaded weight: {weight} MT\n{release}"
 }
 
-fn kept_by(made: Plan) -> Register {
-  register.read(register.write(made.book.records.values(), made.unlisted, made.weights.known))
-}
-
 test "lines can be raised just as far as the remainder and their shipments' room allow" (
   first: Raising,
   others: List<Raising>,
@@ -318,7 +312,7 @@ test "lines can be raised just as far as the remainder and their shipments' room
   traded = 95 * cargoes.size + spare - 1
   given = [samples.fixing("H1", amounts.read_tonnes("{traded} MT"))]
   before = one_sheet(List.filled_by(cargoes.size, at => cargoes[at].shipment(at, 95)))
-  known = kept_by(plan(before, Register {}, given, 40))
+  known = saved_register(plan(before, Register {}, given, 40))
 
   remainder = traded - cargoes.sum(cargo => min(95, cargo.limit()))
   rise = cargoes.sum(cargo => cargo.change)
@@ -327,7 +321,7 @@ test "lines can be raised just as far as the remainder and their shipments' room
   lines = cargoes.map(cargo => 95 + cargo.change)
   (after, raised) = {
     files = one_sheet(List.filled_by(cargoes.size, at => cargoes[at].shipment(at, lines[at])))
-    (files, kept_by(plan(files, known, given[..each(0, 1)], 40)))
+    (files, saved_register(plan(files, known, given[..each(0, 1)], 40)))
   } catch e {
     expect not is_allowed and e.message.contains("H1")
     return
@@ -335,5 +329,5 @@ test "lines can be raised just as far as the remainder and their shipments' room
 
   expect is_allowed and raised.records[0].unassigned.units == (remainder - rise) * 1000
   expect raised.records[0].parts.map(part => part.tonnes.units) == lines.map(line => line * 1000)
-  expect kept_by(plan(after[..each(0, 1)], raised, given, 40)) == raised
+  expect saved_register(plan(after[..each(0, 1)], raised, given, 40)) == raised
 }

@@ -1,12 +1,12 @@
 // Compares several days of weights and fixings, from text to text, with a model that's written from
-// the ticket. The model places and releases one tonne at a time, and writes each sheet afresh.
-import ./day { SheetFile }
+// the rules in README.md and NOTES.md. The model places and releases one tonne at a time, and
+// writes each sheet afresh.
+import ./day
 import ./factors
 import ./fixings
-import ./register
+import ./register { Register }
 import ./report
-import ./samples { targets_header }
-import ./sheets
+import ./samples { saved_register, sheet_file, targets_header }
 
 type Small = Int where 1 <= it <= 3
 type Few = Int where 1 <= it <= 6
@@ -114,7 +114,7 @@ fn with_fixings_last(text: Str) -> Text {
 test "several days of weights and fixings match the model" (cargoes: [Cargo; 3], days: List<Day>) {
   var model = cargoes[..].map(cargo => Hold { cargo }), trades = List<Trade>()
   var texts = List.filled_by(3, at => model_sheet(at, model[at], trades))
-  var register_text = register.write([], [])
+  var known = Register {}
 
   // Each day's files repeat all the earlier weights and fixings.
   var surveyed = List<Int>()
@@ -148,10 +148,10 @@ test "several days of weights and fixings match the model" (cargoes: [Cargo; 3],
     files = List
       .filled_by(3, at => at)
       .filter(at => not model[at].is_filed)
-      .map(at => SheetFile { name: "{at}", sheet: sheets.read(texts[at]) })
+      .map(at => sheet_file("{at}", texts[at]))
     made = day.plan(
       files,
-      register.read(register_text),
+      known,
       fixings.read(file, units),
       units.per_tonne,
       read(weights_file),
@@ -161,11 +161,7 @@ test "several days of weights and fixings match the model" (cargoes: [Cargo; 3],
       texts[update.file.name.to_int() else panic("it's a number")] = update.text
     }
 
-    register_text = register.write(
-      made.book.records.values().map(record => record.settled()),
-      made.unlisted,
-      made.weights.known.map(loading => loading.settled()),
-    )
+    known = saved_register(made)
 
     for at, hold in model {
       expect with_fixings_last(texts[at]) == with_fixings_last(model_sheet(at, hold, trades))

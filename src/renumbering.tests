@@ -1,23 +1,20 @@
 import ./amounts { Tonnes }
 import ./day { SheetFile }
 import ./fixings { Fixing }
-import ./register as saved
-import ./samples { fixing }
-import ./sheets
+import ./samples { fixing, saved_register, sheet_file }
 
 // A sheet with one shipment, and a line for this much of a fixing.
 fn sheet(contract: Str, name: Str = "Feb", id: Str = "F-1", tonnes: Int = 40) -> SheetFile {
   text = "Contract: {contract}\nBuyer: Golden Mills\nShipment: {name}\nQuantity: 100 MT\n"
     + "Market month: Mar 2027\nPremium: 85 c/bu\nFix by: 2027-01-20\n"
     + "Fixed: {id}; 2027-01-07; {tonnes} MT; Mar 2027; 1025.25 c/bu\n"
-  SheetFile { name: contract, sheet: sheets.read(text) }
+  sheet_file(contract, text)
 }
 
 // Returns the register as a run leaves it. If F-1 isn't listed, its lines get unlisted rows.
 fn run(files: [SheetFile], register: Register, is_listed: Bool, traded: Tonnes = 100) -> Register {
   given: List<Fixing> = if is_listed { [fixing("F-1", traded)] } else { [] }
-  made = day.plan(files, register, given, 36.7437)
-  saved.read(saved.write(made.book.records.values(), made.unlisted))
+  saved_register(day.plan(files, register, given, 36.7437))
 }
 
 test "a renumbered sheet is refused, whether its fixing is listed before, now or never" {
@@ -50,7 +47,7 @@ fn short_sheet(contract: Str) -> SheetFile {
   text = sheet(contract).sheet.text.replace("100 MT", "100 MT, 50% more or less")
     + "Fixed: F-0; 2027-01-06; 60 MT; Mar 2027; 1000 c/bu\n"
     + "Loaded weight: 60 MT\nReleased fixing: F-1; 40 MT\n"
-  SheetFile { name: contract, sheet: sheets.read(text) }
+  sheet_file(contract, text)
 }
 
 test "released tonnes can go to a shipment of the same name, once their sheet has gone" {

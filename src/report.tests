@@ -1,14 +1,11 @@
-import ./day { SheetFile }
+import ./day
 import ./factors { Bushels }
 import ./problem { Problem }
 import ./register { Register }
-import ./samples { fixing }
-import ./sheets
-
-fn file(name: Str, text: Str) -> SheetFile { SheetFile { name, sheet: sheets.read(text) } }
+import ./samples { fixing, sheet_file }
 
 fn report(text: Str, given: [Fixing]) -> Report {
-  of(day.plan([file("a.txt", text)], Register {}, given, 36.7437))
+  of(day.plan([sheet_file("a.txt", text)], Register {}, given, 36.7437))
 }
 
 test "the report shows where each fixing went, and how each changed sheet stands" {
@@ -84,7 +81,7 @@ test "a final price that waits for the contract's own clause needs no attention"
 
 test "two sheets for one contract are refused" {
   expect day.plan(
-    [file("a.txt", samples.sheet), file("b.txt", samples.sheet)],
+    [sheet_file("a.txt", samples.sheet), sheet_file("b.txt", samples.sheet)],
     Register {},
     [],
     36.7437,
@@ -98,7 +95,7 @@ const not_written = "fully fixed at 407.95 USD/MT, average 1025.25 c/bu\n    PRI
 
 // The sheet as a run leaves it.
 fn after_run(text: Str, given: [Fixing]) -> Text {
-  day.plan([file("a.txt", text)], Register {}, given, 36.7437).updates.first()?.text else text
+  day.plan([sheet_file("a.txt", text)], Register {}, given, 36.7437).updates.first()?.text else text
 }
 
 test "one shipment's completed clause doesn't stand in for another's at the same price" {
@@ -166,7 +163,7 @@ test "a completed clause stays right if the factor changes, or its lines are wra
     "{contract}Price: [to be fixed]\nShipment: A\n{terms}{by_hand}Shipment: B\n{terms}{by_hand}",
   )
   text = after_run(start, []).replace("fixed at", each("fixed at", "fixed\n  at"))
-  expect of(day.plan([file("a.txt", text)], Register {}, [], 36.744))
+  expect of(day.plan([sheet_file("a.txt", text)], Register {}, [], 36.744))
     == Report { text: "No sheet needed changing.\n" }
 }
 
@@ -262,7 +259,7 @@ test "a loaded cargo is completed once its weight is fixed" {
 
 test "a hand-written line may leave an odd balance, which no later factor reopens" {
   text = "{contract}Shipment: A\n{tolerant}Price: [to be fixed]\n{by_hand}Loaded weight: 105 MT\n"
-  made = day.plan([file("a.txt", text)], Register {}, [], 36.7437, half_lot: 5)
+  made = day.plan([sheet_file("a.txt", text)], Register {}, [], 36.7437, half_lot: 5)
   expect of(made).text
     .ends_with("A: fully fixed at 407.95 USD/MT, average 1025.25 c/bu, odd balance 5.000 MT\n")
 
@@ -278,7 +275,7 @@ fn fixed_cargo(name: Str, is_lower: Bool = false) -> Text {
 
 // The names of the shipments that a run warns of.
 fn warned(text: Str, per_tonne: Bushels = 36.7437) -> List<Text> {
-  made = day.plan([file("a.txt", text)], Register {}, [], per_tonne)
+  made = day.plan([sheet_file("a.txt", text)], Register {}, [], per_tonne)
   made.updates
     .flat_map(update => update.positions.filter(position => position.lacks_price))
     .map(position => position.shipment.terms.name.text)

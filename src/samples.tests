@@ -1,9 +1,12 @@
 // Values that several modules' tests share.
 import time { Date, YearMonth }
 import ./amounts { MarketPrice, Quantity, Tonnes }
+import ./day { Plan, SheetFile }
 import ./factors as conversion { Factors }
 import ./fixings { Fixing, Target }
 import ./names { Name }
+import ./register { Register }
+import ./sheets
 import ./shipments { Entry, Shipment, Terms }
 
 pub const factors_file = "unit,bushels\nMT,36.7437\nlot,5000\nlots,5000\n"
@@ -58,6 +61,17 @@ pub fn shipment(agreed: Terms, entries: [Entry] = []) -> Shipment {
   }
 
   made
+}
+
+pub fn sheet_file(file_name: Str, text: Str) -> SheetFile {
+  SheetFile { name: file_name, sheet: sheets.read(text) }
+}
+
+// The register that the next run reads, once this plan has been saved.
+pub fn saved_register(plan: Plan) -> Register {
+  records = plan.book.records.values().map(record => record.settled())
+  weights = plan.weights.known.map(loading => loading.settled())
+  register.read(register.write(records, plan.unlisted, weights))
 }
 
 pub const sheet = """
