@@ -3,7 +3,7 @@
 import ./amounts
 import ./factors
 import ./problem { Problem }
-import ./samples { saved_register, sheet_file, targets_header }
+import ./samples { fixed_line, heading, saved_register, sheet_file, targets_header }
 
 type Small = Int where 1 <= it <= 3
 type Few = Int where 1 <= it <= 6
@@ -144,13 +144,12 @@ data Jotting { id: Small, contract: Small, shipment: Small, tonnes: Few }
 type Event = file_away(Small) | bring_back(Small) | list(Small)
 
 fn jotted_sheet(contract: Int, jottings: [Jotting]) -> SheetFile {
-  var text = "Contract: S{contract}\nBuyer: Golden Mills\n"
+  var text = heading("S{contract}")
   for shipment in 1..=3 {
-    text.add("Shipment: {shipment}\nQuantity: 900 MT\nMarket month: Mar 2027\n")
-    text.add("Premium: 50 c/bu\nFix by: 20 Jan 2027\n")
+    text.add(samples.cargo("{shipment}", "900 MT"))
     for jotting in jottings {
       if jotting.contract == contract and jotting.shipment == shipment {
-        text.add("Fixed: H{jotting.id}; 2027-01-07; {jotting.tonnes} MT; Mar 2027; 1025.25 c/bu\n")
+        text.add(fixed_line("H{jotting.id}", "{jotting.tonnes}"))
       }
     }
   }
@@ -192,13 +191,11 @@ type Fate = kept | corrected(Small) | cleared | renamed | gone
 
 // A shipment with a hand-written line for this much of H1, if any.
 fn jotted_shipment(name: Str, tonnes: Int?) -> Text {
-  line = tonnes.map(some_mt => "Fixed: H1; 2027-01-07; {some_mt} MT; Mar 2027; 1025.25 c/bu\n")
-  "Shipment: {name}\nQuantity: 900 MT\nMarket month: Mar 2027\nPremium: 50 c/bu\n"
-    + "Fix by: 20 Jan 2027\n{line else ""}"
+  samples.cargo(name, "900 MT") + (tonnes.map(jotted => fixed_line("H1", "{jotted}")) else "")
 }
 
 fn one_sheet(shipments: [Text]) -> List<SheetFile> {
-  text = "Contract: S1\nBuyer: Golden Mills\n{shipments.join("")}{jotted_shipment("Spare", none)}"
+  text = heading("S1") + shipments.join("") + jotted_shipment("Spare", none)
   [sheet_file("1", text)]
 }
 
@@ -255,12 +252,12 @@ type Slip = nothing | buyer | date | month | price
 
 // A sheet whose one shipment has a line of H1, with this detail changed.
 fn slipped_sheet(contract: Int, slip: Slip) -> SheetFile {
-  text = "Contract: S{contract}\nBuyer: Golden Mills\n{jotted_shipment("A", contract + 1)}"
+  text = heading("S{contract}") + samples.cargo("A", "900 MT") + fixed_line("H1", "{contract + 1}")
   changed = match slip {
     :nothing => text.replace("Golden Mills", "GOLDEN  mills")
     :buyer => text.replace("Golden", "Other")
     :date => text.replace("2027-01-07", "2027-01-08")
-    :month => text.replace("Mar 2027", "May 2027")
+    :month => text.replace("March 2027", "May 2027")
     :price => text.replace("1025.25", "1025.2501")
   }
 
@@ -297,7 +294,7 @@ fn Raising.limit(self) -> Int { @weight else 100 }
 
 // It has the releases that its line calls for, so that the sheet makes sense by itself.
 fn Raising.shipment(self, name: Int, tonnes: Int) -> Text {
-  text = jotted_shipment("{name}", tonnes).replace("900 MT", "100 MT, 10% more or less")
+  text = samples.cargo("{name}", "100 MT, 10% more or less") + fixed_line("H1", "{tonnes}")
   weight = @weight else return text
   release = if tonnes > weight { "Released fixing: H1; {tonnes - weight} MT\n" } else { "" }
   "{text}Loaded weight: {weight} MT\n{release}"

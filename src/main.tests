@@ -4,7 +4,7 @@ import server/scenarios {
   check_concurrent, power_loss, CommandResult, read_file, remove_file, run_command, start_command,
   write_file,
 }
-import ./samples { fixings_header, targets_header }
+import ./samples { cargo, fixed_line, fixings_header, heading, targets_header }
 
 const today = "desk today.csv --factors factors.csv"
 const first_sheet = samples.sheet
@@ -310,13 +310,7 @@ test "a clause that's added while a run saves other files is kept" with scenario
   })
 }
 
-const golden_mills = "Contract: S-1\nBuyer: Golden Mills\n"
 const provisional = "Price: [to be fixed], FOB Santos.\n"
-
-fn cargo(name: Str, quantity: Str, deadline: Str) -> Text {
-  "\nShipment: {name}\nQuantity: {quantity}\nMarket month: March 2027\nPremium: +85 c/bu\n"
-    + "Fix by: {deadline}\n"
-}
 
 const february = cargo("Feb", "5,000 MT", "29 Jan 2027")
 const march = cargo("Mar", "3,000 MT", "25 Feb 2027")
@@ -336,8 +330,8 @@ const despatch = "Despatch is payable as follows:\n\n(a) half the demurrage rate
 const completed = "Price: 398.67 USD/MT (March 2027 fixed at 1000 c/bu plus 85 c/bu, at 36.7437 bu/MT), FOB Santos.\n"
 
 test "a washout's price stays as written, and the real clauses are completed" with scenarios {
-  with_sheet(golden_mills + february + provisional + washout, "8000 MT,1000 c/bu", () => {
-    second = golden_mills.replace("S-1", "S-2")
+  with_sheet(heading() + february + provisional + washout, "8000 MT,1000 c/bu", () => {
+    second = heading("S-2")
     write_file("desk/b.txt", second + provisional + march + despatch + washout)
     expected = """
       F-1: Golden Mills, 8000 MT of March 2027 at 1000 c/bu = 8,000.000 MT
@@ -369,7 +363,7 @@ const by_hand = "Fixed: H-1; 2027-01-05; 1,000 MT; March 2027; 1020 c/bu\n"
 
 test "a floor that's written as an indented average price is refused" with scenarios {
   clause = "Price: [to be fixed], with a floor of\n    average price: 990 c/bu\n"
-  with_sheet(golden_mills + february + clause + by_hand, "100 MT,1000 c/bu", () => {
+  with_sheet(heading() + february + clause + by_hand, "100 MT,1000 c/bu", () => {
     expect refusal().contains("a.txt: line 10: ")
   })
 }
@@ -378,7 +372,7 @@ const flat = "Price: 400.00 USD/MT flat, FOB Santos.\n"
 
 test "a cargo that's priced flat doesn't take the next cargo's fixing" with scenarios {
   clause = "Price: [to be fixed for each shipment], FOB Santos.\n"
-  with_sheet(golden_mills + clause + february + flat + march, "4000 MT,1010 c/bu", () => {
+  with_sheet(heading() + clause + february + flat + march, "4000 MT,1010 c/bu", () => {
     expected = """
       F-1: Golden Mills, 4000 MT of March 2027 at 1010 c/bu = 4,000.000 MT
           3,000.000 MT  S-1 shipment Mar
@@ -401,13 +395,13 @@ test "a cargo that's priced flat doesn't take the next cargo's fixing" with scen
 }
 
 test "a cargo that's priced flat and has a fixing is refused" with scenarios {
-  with_sheet(golden_mills + february + flat + by_hand, "100 MT,1000 c/bu", () => {
+  with_sheet(heading() + february + flat + by_hand, "100 MT,1000 c/bu", () => {
     expect refusal().contains("a.txt: line 10: a shipment that's priced flat can't have a fixing\n")
   })
 }
 
 test "a contract that's renumbered on its sheet alone is refused" with scenarios {
-  with_sheet(golden_mills + february + provisional, "10000 MT,1000 c/bu", () => {
+  with_sheet(heading() + february + provisional, "10000 MT,1000 c/bu", () => {
     expect run_command(today).exit_code == 1
     write_file("desk/a.txt", text_of("a.txt").replace("S-1", "S-9"))
     complaint = refusal()
@@ -420,11 +414,11 @@ test "a contract that's renumbered on its sheet alone is refused" with scenarios
 }
 
 test "new lines don't come between a clause's opening and its paragraph" with scenarios {
-  with_sheet(golden_mills + provisional + march + despatch + washout, "3000 MT,1000 c/bu", () => {
+  with_sheet(heading() + provisional + march + despatch + washout, "3000 MT,1000 c/bu", () => {
     expect run_command(today).exit_code == 0
     added = "Fixed: F-1; 2027-01-07; 3,000.000 MT; March 2027; 1000 c/bu\n"
       + "Open tonnage: 0.000 MT\nAverage price: 1000 c/bu\n"
-    expect text_of("a.txt") == golden_mills + completed + march + added + despatch + washout
+    expect text_of("a.txt") == heading() + completed + march + added + despatch + washout
   })
 }
 
@@ -434,15 +428,14 @@ test "hand-written fixings are remembered in full once their sheet has gone" wit
   second = cargo("Mar", "2,000 MT", "25 Feb 2027")
     + "{provisional}Fixed: H-1; 2027-01-05; 500 MT; March 2027; 1000 c/bu\n"
     + "Fixed: H-2; 2027-01-06; 1,500 MT; March 2027; 1000 c/bu\n"
-  with_sheet(golden_mills + first + second, "", () => {
+  with_sheet(heading() + first + second, "", () => {
     write_file("today.csv", fixings_header)
     expect run_command(today) == CommandResult {
       stdout: "a.txt:\n  shipment Feb: fully fixed, average 1000 c/bu\n"
         + "  shipment Mar: fully fixed, average 1000 c/bu\n",
     }
 
-    next =
-      golden_mills.replace("S-1", "S-2") + cargo("Apr", "9,000 MT", "26 Feb 2027") + provisional
+    next = heading("S-2") + cargo("Apr", "9,000 MT", "26 Feb 2027") + provisional
     write_file("desk/a.txt", next)
     write_file(
       "today.csv",
@@ -466,13 +459,13 @@ test "hand-written fixings are remembered in full once their sheet has gone" wit
 
 test "a cargo whose heading and month are both mislabelled is refused" with scenarios {
   hidden = february.replace("Shipment:", "Shipment 2:").replace("Market month", "Futures month")
-  with_sheet(golden_mills + march + provisional + hidden, "1000 MT,1000 c/bu", () => {
+  with_sheet(heading() + march + provisional + hidden, "1000 MT,1000 c/bu", () => {
     expect refusal().contains("a.txt: line 15: ")
   })
 }
 
 const more_or_less = cargo("Feb", "5,000 MT, 10% more or less at buyer's option", "29 Jan 2027")
-const unloaded = golden_mills + more_or_less + provisional + march + provisional
+const unloaded = heading() + more_or_less + provisional + march + provisional
 
 const three_fixings = """
   id,date,buyer,month,quantity,price
@@ -563,7 +556,7 @@ test "released tonnes outlast their sheet, and are placed only by hand" with sce
     expect run_command(weighed).exit_code == 1
     write_file(
       "desk/a.txt",
-      golden_mills.replace("S-1", "S-2")
+      heading("S-2")
         + cargo("Apr", "9,000 MT", "26 Feb 2027")
         + provisional
         + "Fixed: F-2; 2027-01-06; 100 MT; March 2027; 1100 c/bu\n",
@@ -588,7 +581,7 @@ const sixty_thousand = "60,000 MT, 10% more or less"
 
 // Starts with February fixed to its 60,000 MT, a weight of 61,250 MT, and two late fixings.
 fn with_long_cargo(scene: fn()) {
-  sheet = golden_mills
+  sheet = heading()
     + cargo("Feb", sixty_thousand, "29 Jan 2027")
     + provisional
     + "Loaded weight: final at load port, by the surveyor's certificate.\n"
@@ -654,16 +647,17 @@ test "a loaded cargo isn't changed by a smaller lot, or by another weight" with 
   })
 }
 
-fn fixed_cargo(name: Str, quantity: Str, deadline: Str, id: Str, tonnes: Str) -> Text {
-  cargo(name, quantity, deadline)
-    + "{provisional}Fixed: {id}; 2027-01-05; {tonnes} MT; March 2027; 1000 c/bu\n"
-}
-
 test "a tolerance and half a lot are both exact to the kilogram" with scenarios {
-  sheet = golden_mills
-    + fixed_cargo("Feb", "5,000 MT, 10% more or less", "29 Jan 2027", "H-1", "4,431.962")
-    + fixed_cargo("Mar", "2,000 MT, 2.5% more or less", "25 Feb 2027", "H-2", "1,981.961")
-    + fixed_cargo("Apr", "3,000 MT", "26 Feb 2027", "H-3", "2,993.710")
+  sheet = heading()
+    + cargo("Feb", "5,000 MT, 10% more or less", "29 Jan 2027")
+    + provisional
+    + fixed_line("H-1", "4,431.962", "2027-01-05", "1000")
+    + cargo("Mar", "2,000 MT, 2.5% more or less", "25 Feb 2027")
+    + provisional
+    + fixed_line("H-2", "1,981.961", "2027-01-05", "1000")
+    + cargo("Apr", "3,000 MT", "26 Feb 2027")
+    + provisional
+    + fixed_line("H-3", "2,993.710", "2027-01-05", "1000")
   with_sheet(sheet, "", () => {
     write_file("today.csv", fixings_header)
     write_weights("S-1,Feb,4500 MT\nS-1,Mar,2050.001 MT")
@@ -705,12 +699,12 @@ test "one bad weight refuses the whole run" with scenarios {
 }
 
 test "a cargo can be loaded before anything is fixed" with scenarios {
-  with_sheet(golden_mills + more_or_less + "Open tonnage: 5,000 MT\n" + despatch, "", () => {
+  with_sheet(heading() + more_or_less + "Open tonnage: 5,000 MT\n" + despatch, "", () => {
     write_file("today.csv", fixings_header)
     write_weights("S-1,Feb,{each("5500 MT", "5500")}")
     expect run_command(weighed).stdout.ends_with("a.txt:\n  shipment Feb: 5,500.000 MT open\n")
     lines = "Loaded weight: 5,500.000 MT\nOpen tonnage: 5,500.000 MT\n"
-    expect text_of("a.txt") == golden_mills + more_or_less + lines + despatch
+    expect text_of("a.txt") == heading() + more_or_less + lines + despatch
   })
 }
 
@@ -826,7 +820,7 @@ test "a wrong weight is corrected as the README says, even one that took fixings
 
 test "a weight waits for a pending line that has to go above the one it ties with" with scenarios {
   line = "Fixed: H-1; 2027-01-07; 4,700 MT; March 2027; 1000 c/bu\n  payable as follows:\n"
-  sheet = golden_mills + more_or_less + provisional + line
+  sheet = heading() + more_or_less + provisional + line
   with_sheet(sheet, "300 MT,1200 c/bu", () => {
     expect run_command(today).exit_code == 0
     write_file("desk/a.txt", sheet)
@@ -869,10 +863,10 @@ test "a weight is corrected or withdrawn once the tonnes placed by hand are take
   })
 }
 
-const two_cargoes = golden_mills
+const two_cargoes = heading()
   + february
   + provisional
-  + cargo("Mar", "5,000 MT", "25 Feb 2027").replace("+85", "+60")
+  + cargo("Mar", "5,000 MT", "25 Feb 2027", premium: "+60 c/bu")
   + provisional
 
 fn write_targeted(rows: [Str]) { write_file("today.csv", targets_header + rows.join("\n")) }
@@ -902,7 +896,7 @@ test "each fixing goes to the cargo that it names" with scenarios {
 
 test "an earlier fixing may have filled the named cargo" with scenarios {
   with_sheet(two_cargoes, "", () => {
-    second = golden_mills.replace("S-1", "S-2") + cargo("Mar", "4,000 MT", "26 Feb 2027")
+    second = heading("S-2") + cargo("Mar", "4,000 MT", "26 Feb 2027")
     write_file("desk/b.txt", second + provisional)
     write_targeted([
       "F-1,2027-01-07,Golden Mills,March 2027,500 MT,1030 c/bu,S-1,Feb",
@@ -930,7 +924,7 @@ test "an earlier fixing may have filled the named cargo" with scenarios {
 }
 
 test "a named cargo takes its quantity, and more once it's loaded" with scenarios {
-  sheet = golden_mills
+  sheet = heading()
     + cargo("Feb", sixty_thousand, "29 Jan 2027")
     + provisional
     + cargo("Mar", sixty_thousand, "25 Feb 2027")
@@ -1079,7 +1073,7 @@ test "two runs that want one cargo act as if one ran after the other" with scena
 }
 
 test "a contract's clause doesn't excuse a wrong price in a cargo's own" with scenarios {
-  sheet = "{golden_mills}Price: [to be fixed for each shipment]\n{february}{provisional}"
+  sheet = "{heading()}Price: [to be fixed for each shipment]\n{february}{provisional}"
     + cargo("Mar", "5,000 MT", "25 Feb 2027")
     + provisional
   with_sheet(sheet, "5000 MT,1000 c/bu", () => {
@@ -1122,10 +1116,10 @@ const extra_cargo = cargo("Mar", "5,000 MT", "25 Feb 2027") + provisional
 // Starts after a run that has seen H-1 on February. Its sheet has then given way to one with March.
 fn with_replaced_sheet(is_listed: Bool, is_loaded: Bool, scene: fn()) {
   weight = if is_loaded { "Loaded weight: 5,000 MT\n" } else { "" }
-  with_sheet(golden_mills + february + provisional + whole_by_hand + weight, "", () => {
+  with_sheet(heading() + february + provisional + whole_by_hand + weight, "", () => {
     write_file("today.csv", if is_listed { listing } else { fixings_header })
     expect run_command(today).exit_code == 0
-    write_file("desk/a.txt", golden_mills + extra_cargo)
+    write_file("desk/a.txt", heading() + extra_cargo)
     scene()
   })
 }
@@ -1159,7 +1153,7 @@ test "the README's ways to go on from a shipment that has gone keep its fixing" 
 }
 
 test "a cargo that's named under the wrong headings is refused" with scenarios {
-  with_sheet(golden_mills + february + provisional + extra_cargo, "", () => {
+  with_sheet(heading() + february + provisional + extra_cargo, "", () => {
     row = "F-1,2027-01-07,Golden Mills,March 2027,1000 MT,1000 c/bu"
     headings = each("contract,shipment", "for_contract,for_shipment")
     write_file("today.csv", "{fixings_header.trim()},{headings}\n{row},S-1,Mar\n")
@@ -1181,7 +1175,7 @@ test "a cargo that's named under the wrong headings is refused" with scenarios {
 
 test "released tonnes that are placed at another price are refused" with scenarios {
   short = more_or_less + provisional + whole_by_hand
-  with_sheet(golden_mills + short + extra_cargo, "", () => {
+  with_sheet(heading() + short + extra_cargo, "", () => {
     write_file("today.csv", fixings_header)
     write_weights("S-1,Feb,4600 MT")
     expect run_command(weighed).exit_code == 1
@@ -1219,7 +1213,7 @@ test "a listed fixing can't end up with two buyers either" with scenarios {
 
 // Starts with 5,000 MT of F-1 on February, which has released 400, and 1,000 MT on March.
 fn with_spilled_release(scene: fn()) {
-  with_sheet(golden_mills + more_or_less + provisional + extra_cargo, "6000 MT,1000 c/bu", () => {
+  with_sheet(heading() + more_or_less + provisional + extra_cargo, "6000 MT,1000 c/bu", () => {
     expect run_command(today).exit_code == 0
     write_weights("S-1,Feb,4600 MT")
     expect run_command(weighed).exit_code == 1
@@ -1266,7 +1260,7 @@ test "a second line of a fixing is refused, with the advice to raise the first" 
 }
 
 test "a named fixing's remainder goes on its own cargo once that loads heavy" with scenarios {
-  with_sheet(golden_mills + more_or_less + provisional + extra_cargo, "", () => {
+  with_sheet(heading() + more_or_less + provisional + extra_cargo, "", () => {
     write_targeted(["F-1,2027-01-07,Golden Mills,March 2027,5400 MT,1000 c/bu,S-1,Feb"])
     write_weights("S-1,Feb,5400 MT")
     expect run_command(today).exit_code == 1 and run_command(weighed).exit_code == 1
@@ -1279,7 +1273,7 @@ test "a named fixing's remainder goes on its own cargo once that loads heavy" wi
 
 test "a weight that comes with a rise releases from it, but doesn't pay for it" with scenarios {
   sheet =
-    golden_mills + more_or_less + provisional + more_or_less.replace("Feb\n", "Mar\n") + provisional
+    heading() + more_or_less + provisional + more_or_less.replace("Feb\n", "Mar\n") + provisional
   with_sheet(sheet, "9700 MT,1000 c/bu", () => {
     expect run_command(today).exit_code == 0
     write_weights("S-1,Feb,4800 MT\nS-1,Mar,4750 MT")
@@ -1295,7 +1289,7 @@ test "a weight that comes with a rise releases from it, but doesn't pay for it" 
 }
 
 test "a raised line takes the place of an odd balance" with scenarios {
-  with_sheet(golden_mills + more_or_less + provisional, "5050 MT,1000 c/bu", () => {
+  with_sheet(heading() + more_or_less + provisional, "5050 MT,1000 c/bu", () => {
     write_weights("S-1,Feb,5050 MT")
     expect run_command(today).exit_code == 1 and run_command(weighed).exit_code == 1
     retype("5,000.000", "5,050", "0.000")

@@ -1,14 +1,11 @@
 import ./amounts { Tonnes }
 import ./day { SheetFile }
 import ./fixings { Fixing }
-import ./samples { fixing, saved_register, sheet_file }
+import ./samples { cargo, fixed_line, fixing, heading, saved_register, sheet_file }
 
 // A sheet with one shipment, and a line for this much of a fixing.
 fn sheet(contract: Str, name: Str = "Feb", id: Str = "F-1", tonnes: Int = 40) -> SheetFile {
-  text = "Contract: {contract}\nBuyer: Golden Mills\nShipment: {name}\nQuantity: 100 MT\n"
-    + "Market month: Mar 2027\nPremium: 85 c/bu\nFix by: 2027-01-20\n"
-    + "Fixed: {id}; 2027-01-07; {tonnes} MT; Mar 2027; 1025.25 c/bu\n"
-  sheet_file(contract, text)
+  sheet_file(contract, heading(contract) + cargo(name, "100 MT") + fixed_line(id, "{tonnes}"))
 }
 
 // Returns the register as a run leaves it. If F-1 isn't listed, its lines get unlisted rows.
@@ -44,8 +41,10 @@ test "a like line can be placed by hand beside the first sheet, and outlasts it"
 
 // S-1 has released all 40 MT of F-1.
 fn short_sheet(contract: Str) -> SheetFile {
-  text = sheet(contract).sheet.text.replace("100 MT", "100 MT, 50% more or less")
-    + "Fixed: F-0; 2027-01-06; 60 MT; Mar 2027; 1000 c/bu\n"
+  text = heading(contract)
+    + cargo("Feb", "100 MT, 50% more or less")
+    + fixed_line("F-1", "40")
+    + fixed_line("F-0", "60", "2027-01-06", "1000")
     + "Loaded weight: 60 MT\nReleased fixing: F-1; 40 MT\n"
   sheet_file(contract, text)
 }

@@ -2,7 +2,7 @@ import ./day
 import ./factors { Bushels }
 import ./problem { Problem }
 import ./register { Register }
-import ./samples { fixing, sheet_file }
+import ./samples { cargo, fixing, sheet_file }
 
 fn report(text: Str, given: [Fixing]) -> Report {
   of(day.plan([sheet_file("a.txt", text)], Register {}, given, 36.7437))
@@ -88,7 +88,7 @@ test "two sheets for one contract are refused" {
   ) fails Problem { message: "b.txt: contract S-1 is also in a.txt" }
 }
 
-const contract = "Contract: S-1\nBuyer: Golden Mills\n"
+const contract = samples.heading()
 const terms = "Quantity: 100 MT\nMarket month: Mar 2027\nPremium: 85 c/bu\nFix by: 2027-01-20\n"
 const by_hand = "Fixed: F-0; 2027-01-06; 100 MT; Mar 2027; 1025.25 c/bu\n"
 const not_written = "fully fixed at 407.95 USD/MT, average 1025.25 c/bu\n    PRICE NOT WRITTEN"
@@ -139,15 +139,15 @@ test "each run flags just the fixed shipments that no clause prices" (
 ) {
   all = [first] + cargoes.first_items(3)
   var text = contract + overall.line, given = List<Fixing>()
-  for at, cargo in all {
-    agreed = if cargo.fixer == :nobody { terms.replace("Mar 2027", "May 2027") } else { terms }
-    text.add("Shipment: {at}\n{agreed}{cargo.clause.line}")
-    if cargo.fixer == :desk { text.add(by_hand) }
-    if cargo.fixer == :program { given.push(fixing("F-{at + 1}", 100)) }
+  for at, drawn in all {
+    agreed = if drawn.fixer == :nobody { terms.replace("Mar 2027", "May 2027") } else { terms }
+    text.add("Shipment: {at}\n{agreed}{drawn.clause.line}")
+    if drawn.fixer == :desk { text.add(by_hand) }
+    if drawn.fixer == :program { given.push(fixing("F-{at + 1}", 100)) }
   }
 
-  due = all.map(cargo => {
-    cargo.fixer != :nobody and not cargo.clause.gets_price and not overall.gets_price
+  due = all.map(drawn => {
+    drawn.fixer != :nobody and not drawn.clause.gets_price and not overall.gets_price
   })
 
   for made in [report(text, given), report(after_run(text, given), [])] {
@@ -270,7 +270,7 @@ test "a hand-written line may leave an odd balance, which no later factor reopen
 
 // A shipment that's fixed by hand. It comes to 407.95 USD/MT, or 398.76 at the lower premium.
 fn fixed_cargo(name: Str, is_lower: Bool = false) -> Text {
-  "Shipment: {name}\n{terms.replace("85", if is_lower { "60" } else { "85" })}{by_hand}"
+  cargo(name, "100 MT", premium: if is_lower { "+60 c/bu" } else { "+85 c/bu" }) + by_hand
 }
 
 // The names of the shipments that a run warns of.
@@ -283,13 +283,13 @@ fn warned(text: Str, per_tonne: Bushels = 36.7437) -> List<Text> {
 
 test "a shipment's wrong price isn't excused by that of one whose name begins with its own" {
   start = "{contract}Price: [to be fixed]\n{fixed_cargo("Cargo I")}{fixed_cargo("Cargo II", true)}"
-  expect warned(after_run(start, []).replace("Premium: 85", "Premium: 60")) == ["Cargo I"]
+  expect warned(after_run(start, []).replace("Premium: +85", "Premium: +60")) == ["Cargo I"]
 }
 
 test "a price that was typed over the program's is reported once it's wrong again" {
   done = after_run("{contract}{fixed_cargo("A")}Price: [to be fixed]\n", [])
   retyped = done.replace("407.95", "398.76")
-  expect warned(retyped.replace("Premium: 85", "Premium: 60")).is_empty()
+  expect warned(retyped.replace("Premium: +85", "Premium: +60")).is_empty()
   expect warned(retyped) == ["A"]
 }
 
@@ -325,11 +325,11 @@ test "a shipment is reported just if a completed clause has it wrong, or it has 
   subjects = alike.map(name => if all.size > 1 { " for shipment {name}" } else { "" })
   prices = List.filled_by(all.size, at => all[at].overall.words(subjects[at]))
   var text = contract + overall.line(prices.join(" and ")), due = List<Text>()
-  for at, cargo in all {
-    text.add(fixed_cargo(alike[at], cargo.is_lower) + cargo.stage.line(cargo.own.words("")))
-    if (overall == :absent and cargo.stage == :absent)
-        or (overall == :completed and cargo.overall.is_figure_lower != cargo.is_lower)
-        or (cargo.stage == :completed and cargo.own.is_figure_lower != cargo.is_lower) {
+  for at, priced in all {
+    text.add(fixed_cargo(alike[at], priced.is_lower) + priced.stage.line(priced.own.words("")))
+    if (overall == :absent and priced.stage == :absent)
+        or (overall == :completed and priced.overall.is_figure_lower != priced.is_lower)
+        or (priced.stage == :completed and priced.own.is_figure_lower != priced.is_lower) {
       due.push(alike[at])
     }
   }
@@ -350,7 +350,7 @@ test "either of the README's ways clears a warning on a shipment's own clause" {
     ("407.95", "398.76"),
     ("FOB.", "FOB, and since corrected to 398.76."),
   )
-  corrected = done.replace("Premium: 85", "Premium: 60")
+  corrected = done.replace("Premium: +85", "Premium: +60")
   expect warned(corrected) == ["A"]
   mended = corrected.replace(was, now)
   expect warned(mended).is_empty() and warned(after_run(mended, [])).is_empty()
@@ -359,7 +359,7 @@ test "either of the README's ways clears a warning on a shipment's own clause" {
 test "either way clears a contract's clause, but only for the shipment that it's done for" {
   cargoes = fixed_cargo("Feb") + fixed_cargo("Feb 2")
   done = after_run("{contract}Price: [to be fixed], FOB.\n{cargoes}", [])
-  corrected = done.replace("Premium: 85", "Premium: 60")
+  corrected = done.replace("Premium: +85", "Premium: +60")
   wording = Quoted { is_figure_lower: false, is_basis_lower: false }.words(" for shipment Feb 2")
   (was, now) = each(
     (wording[..], "398.76 USD/MT for shipment FEB 2"),
@@ -404,11 +404,11 @@ test "a shipment's name may have some of a price's wording in it" {
   name = each("A USD/MT for shipment a", "At 5 USD/MT", "A (B, at 1 bu/MT)")
   done = after_run("{contract}Price: [to be fixed]\n{fixed_cargo(name)}{fixed_cargo("B")}", [])
   expect warned(done).is_empty()
-  expect warned(done.replace("Premium: 85", "Premium: 60")) == [name, "B"]
+  expect warned(done.replace("Premium: +85", "Premium: +60")) == [name, "B"]
 }
 
 test "the price of a shipment that has been renamed is no other's" {
   start = "{contract}Price: [to be fixed]\n{fixed_cargo("Feb")}{fixed_cargo("Feb 2", true)}"
   renamed = after_run(start, []).replace("Shipment: Feb 2", "Shipment: Mar")
-  expect warned(renamed.replace("Premium: 85", "Premium: 60")) == ["Feb", "Mar"]
+  expect warned(renamed.replace("Premium: +85", "Premium: +60")) == ["Feb", "Mar"]
 }

@@ -74,6 +74,24 @@ pub fn saved_register(plan: Plan) -> Register {
   register.read(register.write(records, plan.unlisted, weights))
 }
 
+// A sheet's text is a heading and its cargoes. A cargo's further lines follow it directly.
+pub fn heading(contract: Str = "S-1") -> Text { "Contract: {contract}\nBuyer: Golden Mills\n" }
+
+pub fn cargo(
+  called: Str,
+  quantity: Str,
+  deadline: Str = "20 Jan 2027",
+  premium: Str = "+85 c/bu",
+) -> Text {
+  "\nShipment: {called}\nQuantity: {quantity}\nMarket month: March 2027\nPremium: {premium}\n"
+    + "Fix by: {deadline}\n"
+}
+
+// Unless it's given a date and a price, the line is of the same trade as `fixing`.
+pub fn fixed_line(id: Str, tonnes: Str, date: Str = "2027-01-07", price: Str = "1025.25") -> Text {
+  "Fixed: {id}; {date}; {tonnes} MT; March 2027; {price} c/bu\n"
+}
+
 pub const sheet = """
   Contract: S-1
   Buyer: Golden Mills
