@@ -315,11 +315,19 @@ const provisional = "Price: [to be fixed], FOB Santos.\n"
 const february = cargo("Feb", "5,000 MT", "29 Jan 2027")
 const march = cargo("Mar", "3,000 MT", "25 Feb 2027")
 
-// Starts with one sheet, and a fixing of this quantity and price.
-fn with_sheet(sheet: Str, traded: Str, scene: fn()) {
+// Starts with one sheet, and a fixings file that has no rows.
+fn with_sheet(sheet: Str, scene: fn()) {
   with_desk(() => {
     write_file("desk/a.txt", sheet)
     remove_file("desk/b.txt")
+    write_file("today.csv", fixings_header)
+    scene()
+  })
+}
+
+// Starts with one sheet, and a fixing of this quantity and price.
+fn with_fixing(sheet: Str, traded: Str, scene: fn()) {
+  with_sheet(sheet, () => {
     write_file("today.csv", "{fixings_header}F-1,2027-01-07,Golden Mills,March 2027,{traded}\n")
     scene()
   })
@@ -330,7 +338,7 @@ const despatch = "Despatch is payable as follows:\n\n(a) half the demurrage rate
 const completed = "Price: 398.67 USD/MT (March 2027 fixed at 1000 c/bu plus 85 c/bu, at 36.7437 bu/MT), FOB Santos.\n"
 
 test "a washout's price stays as written, and the real clauses are completed" with scenarios {
-  with_sheet(heading() + february + provisional + washout, "8000 MT,1000 c/bu", () => {
+  with_fixing(heading() + february + provisional + washout, "8000 MT,1000 c/bu", () => {
     second = heading("S-2")
     write_file("desk/b.txt", second + provisional + march + despatch + washout)
     expected = """
@@ -363,7 +371,7 @@ const by_hand = "Fixed: H-1; 2027-01-05; 1,000 MT; March 2027; 1020 c/bu\n"
 
 test "a floor that's written as an indented average price is refused" with scenarios {
   clause = "Price: [to be fixed], with a floor of\n    average price: 990 c/bu\n"
-  with_sheet(heading() + february + clause + by_hand, "100 MT,1000 c/bu", () => {
+  with_fixing(heading() + february + clause + by_hand, "100 MT,1000 c/bu", () => {
     expect refusal().contains("a.txt: line 10: ")
   })
 }
@@ -372,7 +380,7 @@ const flat = "Price: 400.00 USD/MT flat, FOB Santos.\n"
 
 test "a cargo that's priced flat doesn't take the next cargo's fixing" with scenarios {
   clause = "Price: [to be fixed for each shipment], FOB Santos.\n"
-  with_sheet(heading() + clause + february + flat + march, "4000 MT,1010 c/bu", () => {
+  with_fixing(heading() + clause + february + flat + march, "4000 MT,1010 c/bu", () => {
     expected = """
       F-1: Golden Mills, 4000 MT of March 2027 at 1010 c/bu = 4,000.000 MT
           3,000.000 MT  S-1 shipment Mar
@@ -395,13 +403,13 @@ test "a cargo that's priced flat doesn't take the next cargo's fixing" with scen
 }
 
 test "a cargo that's priced flat and has a fixing is refused" with scenarios {
-  with_sheet(heading() + february + flat + by_hand, "100 MT,1000 c/bu", () => {
+  with_fixing(heading() + february + flat + by_hand, "100 MT,1000 c/bu", () => {
     expect refusal().contains("a.txt: line 10: a shipment that's priced flat can't have a fixing\n")
   })
 }
 
 test "a contract that's renumbered on its sheet alone is refused" with scenarios {
-  with_sheet(heading() + february + provisional, "10000 MT,1000 c/bu", () => {
+  with_fixing(heading() + february + provisional, "10000 MT,1000 c/bu", () => {
     expect run_command(today).exit_code == 1
     write_file("desk/a.txt", text_of("a.txt").replace("S-1", "S-9"))
     complaint = refusal()
@@ -414,7 +422,7 @@ test "a contract that's renumbered on its sheet alone is refused" with scenarios
 }
 
 test "new lines don't come between a clause's opening and its paragraph" with scenarios {
-  with_sheet(heading() + provisional + march + despatch + washout, "3000 MT,1000 c/bu", () => {
+  with_fixing(heading() + provisional + march + despatch + washout, "3000 MT,1000 c/bu", () => {
     expect run_command(today).exit_code == 0
     added = "Fixed: F-1; 2027-01-07; 3,000.000 MT; March 2027; 1000 c/bu\n"
       + "Open tonnage: 0.000 MT\nAverage price: 1000 c/bu\n"
@@ -428,8 +436,7 @@ test "hand-written fixings are remembered in full once their sheet has gone" wit
   second = cargo("Mar", "2,000 MT", "25 Feb 2027")
     + "{provisional}Fixed: H-1; 2027-01-05; 500 MT; March 2027; 1000 c/bu\n"
     + "Fixed: H-2; 2027-01-06; 1,500 MT; March 2027; 1000 c/bu\n"
-  with_sheet(heading() + first + second, "", () => {
-    write_file("today.csv", fixings_header)
+  with_sheet(heading() + first + second, () => {
     expect run_command(today) == CommandResult {
       stdout: "a.txt:\n  shipment Feb: fully fixed, average 1000 c/bu\n"
         + "  shipment Mar: fully fixed, average 1000 c/bu\n",
@@ -459,7 +466,7 @@ test "hand-written fixings are remembered in full once their sheet has gone" wit
 
 test "a cargo whose heading and month are both mislabelled is refused" with scenarios {
   hidden = february.replace("Shipment:", "Shipment 2:").replace("Market month", "Futures month")
-  with_sheet(heading() + march + provisional + hidden, "1000 MT,1000 c/bu", () => {
+  with_fixing(heading() + march + provisional + hidden, "1000 MT,1000 c/bu", () => {
     expect refusal().contains("a.txt: line 15: ")
   })
 }
@@ -476,7 +483,7 @@ const three_fixings = """
   """
 
 test "a cargo that's sold more or less waits for its loaded weight" with scenarios {
-  with_sheet(unloaded, "", () => {
+  with_sheet(unloaded, () => {
     write_file("today.csv", three_fixings)
     expected = """
       F-1: Golden Mills, 4000 MT of March 2027 at 1000 c/bu = 4,000.000 MT
@@ -504,7 +511,7 @@ fn write_weights(rows: Str) {
 
 // Starts with February fixed to its 5,000 MT, no more fixings, and a weight of 4,600 MT.
 fn with_short_cargo(scene: fn()) {
-  with_sheet(unloaded, "", () => {
+  with_sheet(unloaded, () => {
     write_file("today.csv", three_fixings)
     expect run_command(today).exit_code == 0
     write_file("today.csv", fixings_header)
@@ -588,7 +595,7 @@ fn with_long_cargo(scene: fn()) {
     + "Fixed: F-1; 2027-01-05; 60,000 MT; March 2027; 1000 c/bu\n"
     + cargo("Mar", sixty_thousand, "25 Feb 2027")
     + provisional
-  with_sheet(sheet, "", () => {
+  with_sheet(sheet, () => {
     write_file(
       "today.csv",
       "{fixings_header}F-2,2027-02-10,Golden Mills,March 2027,9 lots,1100 c/bu\n"
@@ -658,8 +665,7 @@ test "a tolerance and half a lot are both exact to the kilogram" with scenarios 
     + cargo("Apr", "3,000 MT", "26 Feb 2027")
     + provisional
     + fixed_line("H-3", "2,993.710", "2027-01-05", "1000")
-  with_sheet(sheet, "", () => {
-    write_file("today.csv", fixings_header)
+  with_sheet(sheet, () => {
     write_weights("S-1,Feb,4500 MT\nS-1,Mar,2050.001 MT")
     expect refusal(weighed).contains("S-1 shipment Mar: 2,050.001 MT is outside the tolerance")
 
@@ -680,7 +686,7 @@ test "a tolerance and half a lot are both exact to the kilogram" with scenarios 
 }
 
 test "one bad weight refuses the whole run" with scenarios {
-  with_sheet(unloaded + cargo("Apr", "100 MT", "26 Feb 2027") + flat, "10 MT,1000 c/bu", () => {
+  with_fixing(unloaded + cargo("Apr", "100 MT", "26 Feb 2027") + flat, "10 MT,1000 c/bu", () => {
     (rows, complaint) = each(
       ("S-1,Feb,0 MT", "outside the tolerance"),
       ("S-1,Mar,2999.999 MT", "has no tolerance, so it has to load 3,000.000 MT"),
@@ -699,8 +705,7 @@ test "one bad weight refuses the whole run" with scenarios {
 }
 
 test "a cargo can be loaded before anything is fixed" with scenarios {
-  with_sheet(heading() + more_or_less + "Open tonnage: 5,000 MT\n" + despatch, "", () => {
-    write_file("today.csv", fixings_header)
+  with_sheet(heading() + more_or_less + "Open tonnage: 5,000 MT\n" + despatch, () => {
     write_weights("S-1,Feb,{each("5500 MT", "5500")}")
     expect run_command(weighed).stdout.ends_with("a.txt:\n  shipment Feb: 5,500.000 MT open\n")
     lines = "Loaded weight: 5,500.000 MT\nOpen tonnage: 5,500.000 MT\n"
@@ -821,7 +826,7 @@ test "a wrong weight is corrected as the README says, even one that took fixings
 test "a weight waits for a pending line that has to go above the one it ties with" with scenarios {
   line = "Fixed: H-1; 2027-01-07; 4,700 MT; March 2027; 1000 c/bu\n  payable as follows:\n"
   sheet = heading() + more_or_less + provisional + line
-  with_sheet(sheet, "300 MT,1200 c/bu", () => {
+  with_fixing(sheet, "300 MT,1200 c/bu", () => {
     expect run_command(today).exit_code == 0
     write_file("desk/a.txt", sheet)
     write_file("desk/register.csv", text_of("register.csv").replace("entered", "pending"))
@@ -872,7 +877,7 @@ const two_cargoes = heading()
 fn write_targeted(rows: [Str]) { write_file("today.csv", targets_header + rows.join("\n")) }
 
 test "each fixing goes to the cargo that it names" with scenarios {
-  with_sheet(two_cargoes, "", () => {
+  with_sheet(two_cargoes, () => {
     write_targeted([
       "F-1,2027-01-05,Golden Mills,March 2027,5000 MT,1000 c/bu,S-1,Mar",
       "F-2,2027-01-20,Golden Mills,March 2027,5000 MT,1100 c/bu,S-1,Feb",
@@ -895,7 +900,7 @@ test "each fixing goes to the cargo that it names" with scenarios {
 }
 
 test "an earlier fixing may have filled the named cargo" with scenarios {
-  with_sheet(two_cargoes, "", () => {
+  with_sheet(two_cargoes, () => {
     second = heading("S-2") + cargo("Mar", "4,000 MT", "26 Feb 2027")
     write_file("desk/b.txt", second + provisional)
     write_targeted([
@@ -929,7 +934,7 @@ test "a named cargo takes its quantity, and more once it's loaded" with scenario
     + provisional
     + cargo("Mar", sixty_thousand, "25 Feb 2027")
     + provisional
-  with_sheet(sheet, "", () => {
+  with_sheet(sheet, () => {
     write_targeted(["F-1,2027-01-05,Golden Mills,March 2027,441 lots,1000 c/bu,S-1,Mar"])
     before_loading = """
       F-1: Golden Mills, 441 lots of March 2027 at 1000 c/bu = 60,010.287 MT
@@ -960,7 +965,7 @@ test "a named cargo takes its quantity, and more once it's loaded" with scenario
 }
 
 test "a late fixing goes to a cargo only if it names it" with scenarios {
-  with_sheet(two_cargoes, "", () => {
+  with_sheet(two_cargoes, () => {
     write_targeted([
       "F-1,2027-02-01,Golden Mills,March 2027,2000 MT,1000 c/bu,S-1,Feb",
       "F-2,2027-02-01,Golden Mills,March 2027,1500 MT,1010 c/bu,,",
@@ -981,7 +986,7 @@ test "a late fixing goes to a cargo only if it names it" with scenarios {
 }
 
 test "a fixing whose cargo is misspelled can be given again with the right name" with scenarios {
-  with_sheet(two_cargoes, "", () => {
+  with_sheet(two_cargoes, () => {
     row = "F-1,2027-01-05,Golden Mills,March 2027,1000 MT,1000 c/bu"
     write_targeted(["{row},S-1,Mrach"])
     misspelled = """
@@ -1076,7 +1081,7 @@ test "a contract's clause doesn't excuse a wrong price in a cargo's own" with sc
   sheet = "{heading()}Price: [to be fixed for each shipment]\n{february}{provisional}"
     + cargo("Mar", "5,000 MT", "25 Feb 2027")
     + provisional
-  with_sheet(sheet, "5000 MT,1000 c/bu", () => {
+  with_fixing(sheet, "5000 MT,1000 c/bu", () => {
     expect run_command(today).exit_code == 0
     corrected = february.replace("+85", "+60")
     write_file("desk/a.txt", text_of("a.txt").replace(february, corrected))
@@ -1116,7 +1121,7 @@ const extra_cargo = cargo("Mar", "5,000 MT", "25 Feb 2027") + provisional
 // Starts after a run that has seen H-1 on February. Its sheet has then given way to one with March.
 fn with_replaced_sheet(is_listed: Bool, is_loaded: Bool, scene: fn()) {
   weight = if is_loaded { "Loaded weight: 5,000 MT\n" } else { "" }
-  with_sheet(heading() + february + provisional + whole_by_hand + weight, "", () => {
+  with_sheet(heading() + february + provisional + whole_by_hand + weight, () => {
     write_file("today.csv", if is_listed { listing } else { fixings_header })
     expect run_command(today).exit_code == 0
     write_file("desk/a.txt", heading() + extra_cargo)
@@ -1153,7 +1158,7 @@ test "the README's ways to go on from a shipment that has gone keep its fixing" 
 }
 
 test "a cargo that's named under the wrong headings is refused" with scenarios {
-  with_sheet(heading() + february + provisional + extra_cargo, "", () => {
+  with_sheet(heading() + february + provisional + extra_cargo, () => {
     row = "F-1,2027-01-07,Golden Mills,March 2027,1000 MT,1000 c/bu"
     headings = each("contract,shipment", "for_contract,for_shipment")
     write_file("today.csv", "{fixings_header.trim()},{headings}\n{row},S-1,Mar\n")
@@ -1175,8 +1180,7 @@ test "a cargo that's named under the wrong headings is refused" with scenarios {
 
 test "released tonnes that are placed at another price are refused" with scenarios {
   short = more_or_less + provisional + whole_by_hand
-  with_sheet(heading() + short + extra_cargo, "", () => {
-    write_file("today.csv", fixings_header)
+  with_sheet(heading() + short + extra_cargo, () => {
     write_weights("S-1,Feb,4600 MT")
     expect run_command(weighed).exit_code == 1
 
@@ -1213,7 +1217,7 @@ test "a listed fixing can't end up with two buyers either" with scenarios {
 
 // Starts with 5,000 MT of F-1 on February, which has released 400, and 1,000 MT on March.
 fn with_spilled_release(scene: fn()) {
-  with_sheet(heading() + more_or_less + provisional + extra_cargo, "6000 MT,1000 c/bu", () => {
+  with_fixing(heading() + more_or_less + provisional + extra_cargo, "6000 MT,1000 c/bu", () => {
     expect run_command(today).exit_code == 0
     write_weights("S-1,Feb,4600 MT")
     expect run_command(weighed).exit_code == 1
@@ -1260,7 +1264,7 @@ test "a second line of a fixing is refused, with the advice to raise the first" 
 }
 
 test "a named fixing's remainder goes on its own cargo once that loads heavy" with scenarios {
-  with_sheet(heading() + more_or_less + provisional + extra_cargo, "", () => {
+  with_sheet(heading() + more_or_less + provisional + extra_cargo, () => {
     write_targeted(["F-1,2027-01-07,Golden Mills,March 2027,5400 MT,1000 c/bu,S-1,Feb"])
     write_weights("S-1,Feb,5400 MT")
     expect run_command(today).exit_code == 1 and run_command(weighed).exit_code == 1
@@ -1274,7 +1278,7 @@ test "a named fixing's remainder goes on its own cargo once that loads heavy" wi
 test "a weight that comes with a rise releases from it, but doesn't pay for it" with scenarios {
   sheet =
     heading() + more_or_less + provisional + more_or_less.replace("Feb\n", "Mar\n") + provisional
-  with_sheet(sheet, "9700 MT,1000 c/bu", () => {
+  with_fixing(sheet, "9700 MT,1000 c/bu", () => {
     expect run_command(today).exit_code == 0
     write_weights("S-1,Feb,4800 MT\nS-1,Mar,4750 MT")
     retype("4,700.000", "4,900.001", "300.000")
@@ -1289,7 +1293,7 @@ test "a weight that comes with a rise releases from it, but doesn't pay for it" 
 }
 
 test "a raised line takes the place of an odd balance" with scenarios {
-  with_sheet(heading() + more_or_less + provisional, "5050 MT,1000 c/bu", () => {
+  with_fixing(heading() + more_or_less + provisional, "5050 MT,1000 c/bu", () => {
     write_weights("S-1,Feb,5050 MT")
     expect run_command(today).exit_code == 1 and run_command(weighed).exit_code == 1
     retype("5,000.000", "5,050", "0.000")
