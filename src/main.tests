@@ -1,7 +1,7 @@
 // These tests run the real main on a simulated machine.
 import sim
 import server/scenarios {
-  check_concurrent, power_loss, CommandResult, read_file, remove_file, run_command, start_command,
+  CommandResult, check_concurrent, power_loss, read_file, remove_file, run_command, start_command,
   write_file,
 }
 import ./samples { cargo, fixed_line, fixings_header, heading, targets_header }
@@ -10,6 +10,30 @@ const today = "desk today.csv --factors factors.csv"
 const first_sheet = samples.sheet
 const second_sheet = samples.sheet.replace("S-1", "S-2").replace("20 Jan", "25 Jan")
 const one_lot = fixings_header + "F-1,2027-01-07,golden mills,Mar 2027,1 lot,1025.25 c/bu\n"
+
+const usual_report = """
+  F-1: golden mills, 1 lot of March 2027 at 1025.25 c/bu = 136.078 MT
+        100.000 MT  S-1 shipment A
+         36.078 MT  S-2 shipment A
+
+  a.txt:
+    shipment A: fully fixed at 407.95 USD/MT, average 1025.25 c/bu
+  b.txt:
+    shipment A: 63.922 MT open, average 1025.25 c/bu
+
+  """
+
+const provisional = "Price: [to be fixed], FOB Santos.\n"
+const february = cargo("Feb", "5,000 MT", "29 Jan 2027")
+const march = cargo("Mar", "3,000 MT", "25 Feb 2027")
+const despatch = "Despatch is payable as follows:\n\n(a) half the demurrage rate.\n"
+const completed = "Price: 398.67 USD/MT (March 2027 fixed at 1000 c/bu plus 85 c/bu, at 36.7437 bu/MT), FOB Santos.\n"
+const flat = "Price: 400.00 USD/MT flat, FOB Santos.\n"
+const more_or_less = cargo("Feb", "5,000 MT, 10% more or less at buyer's option", "29 Jan 2027")
+const weighed = "{today} --loaded loaded.csv"
+const sixty_thousand = "60,000 MT, 10% more or less"
+const whole_by_hand = "Fixed: H-1; 2027-01-05; 5,000 MT; March 2027; 1000 c/bu\n"
+const extra_cargo = cargo("Mar", "5,000 MT", "25 Feb 2027") + provisional
 
 // Starts with two sheets of 100 MT each, and a fixing that needs both.
 fn with_desk(scene: fn()) {
@@ -32,17 +56,37 @@ fn saved() -> List<Text?> {
 
 fn text_of(name: Str) -> Text { read_file("desk/{name}") else panic("that file is there") }
 
-const usual_report = """
-  F-1: golden mills, 1 lot of March 2027 at 1025.25 c/bu = 136.078 MT
-        100.000 MT  S-1 shipment A
-         36.078 MT  S-2 shipment A
+// Starts with one sheet, and a fixings file that has no rows.
+fn with_sheet(sheet: Str, scene: fn()) {
+  with_desk(() => {
+    write_file("desk/a.txt", sheet)
+    remove_file("desk/b.txt")
+    write_file("today.csv", fixings_header)
+    scene()
+  })
+}
 
-  a.txt:
-    shipment A: fully fixed at 407.95 USD/MT, average 1025.25 c/bu
-  b.txt:
-    shipment A: 63.922 MT open, average 1025.25 c/bu
+// Starts with one sheet, and a fixing of this quantity and price.
+fn with_fixing(sheet: Str, traded: Str, scene: fn()) {
+  with_sheet(sheet, () => {
+    write_file("today.csv", "{fixings_header}F-1,2027-01-07,Golden Mills,March 2027,{traded}\n")
+    scene()
+  })
+}
 
-  """
+// Returns the complaint of a run that has to be refused with nothing changed.
+fn refusal(command: Str = today) -> Text {
+  before = saved()
+  refused = run_command(command)
+  expect refused.exit_code == 2 and refused.stdout == "" and saved() == before
+  refused.stderr
+}
+
+fn write_weights(rows: Str) {
+  write_file("loaded.csv", "contract,shipment,weight\n{rows}\n")
+}
+
+fn write_targeted(rows: [Str]) { write_file("today.csv", targets_header + rows.join("\n")) }
 
 test "a fixing is written into the sheets and the register" with scenarios {
   with_desk(() => {
@@ -73,50 +117,6 @@ test "a second run changes nothing, even if a sheet or the register has gone" wi
     again = run_command(today)
     expect again.exit_code == 0 and again.stdout.starts_with("F-1 (already recorded)")
     expect saved() == expected
-  })
-}
-
-test "a hand-written fixing isn't entered again once its sheet is filed away" with scenarios {
-  with_desk(() => {
-    line = "Fixed: F-1; 2027-01-07; 100 MT; Mar 2027; 1025.25 c/bu"
-    write_file("desk/a.txt", first_sheet.replace("Open tonnage: 100 MT", line))
-    write_file("today.csv", fixings_header)
-    expect run_command(today).exit_code == 0
-
-    remove_file("desk/a.txt")
-    write_file("today.csv", one_lot)
-    late = run_command(today)
-    expect text_of("b.txt") == second_sheet
-    expect late.exit_code == 1 and late.stdout.starts_with("F-1 (already recorded)")
-    expect late.stdout.contains("100.000 MT  S-1 shipment A\n       36.078 MT  UNASSIGNED")
-  })
-}
-
-test "an unlisted line can be corrected, and its sheet can come and go" with scenarios {
-  with_desk(() => {
-    line = "Fixed: F-1; 2027-01-07; 100 MT; Mar 2027; 1025.25 c/bu"
-    write_file("today.csv", fixings_header)
-    for typed in [line.replace("F-1", "F-7"), line.replace("100 MT", "10 MT"), line] {
-      write_file("desk/a.txt", first_sheet.replace("Open tonnage: 100 MT", typed))
-      expect run_command(today).exit_code == 0
-    }
-
-    (sheet, register) = (text_of("a.txt"), text_of("register.csv"))
-    expect register.lines().size == 2 and register.ends_with(",S-1,A,100.000 MT,unlisted\n")
-    remove_file("desk/a.txt")
-    expect run_command(today).exit_code == 0
-    write_file("today.csv", one_lot.replace("1025.25", "1000"))
-    expect run_command(today).exit_code == 2 and text_of("register.csv") == register
-
-    // The rest of the fixing is on a sheet that's still in the folder.
-    rest = line.replace("100 MT", "36.078 MT")
-    write_file("desk/b.txt", second_sheet.replace("Open tonnage: 100 MT", rest))
-    write_file("today.csv", one_lot)
-    if each(true, false) { expect run_command(today).exit_code == 0 }
-    write_file("desk/a.txt", sheet)
-    expect run_command(today).exit_code == 0
-    expect text_of("register.csv").count(",entered\n") == 2
-    expect text_of("register.csv").lines().size == 3
   })
 }
 
@@ -189,6 +189,15 @@ fn undisturbed_result() -> List<Text?> {
   finished
 }
 
+test "what a run reports as done survives a power cut" with scenarios {
+  with_desk(() => {
+    expect run_command(today).exit_code == 0
+    finished = saved()
+    power_loss()
+    expect saved() == finished
+  })
+}
+
 test "after a kill, a power cut or a failing disk, a second run finishes the work" with scenarios {
   with_desk(() => {
     finished = undisturbed_result()
@@ -257,29 +266,6 @@ test "whichever run finishes a fixing gives its whole report" with scenarios {
   })
 }
 
-test "a lost line is refused, and is written again once its row is pending" with scenarios {
-  with_desk(() => {
-    expect run_command(today).exit_code == 0
-    finished = saved()
-    write_file("desk/b.txt", second_sheet)
-    expect run_command(today).exit_code == 2
-
-    register = text_of("register.csv")
-    write_file("desk/register.csv", register.replace("36.078 MT,entered", "36.078 MT,pending"))
-    expect run_command(today).exit_code == 0
-    expect saved() == finished
-  })
-}
-
-test "what a run reports as done survives a power cut" with scenarios {
-  with_desk(() => {
-    expect run_command(today).exit_code == 0
-    finished = saved()
-    power_loss()
-    expect saved() == finished
-  })
-}
-
 test "two runs at once act as if one ran after the other" with scenarios {
   with_desk(() => {
     write_file("more.csv", one_lot.replace("F-1", "F-2"))
@@ -310,32 +296,8 @@ test "a clause that's added while a run saves other files is kept" with scenario
   })
 }
 
-const provisional = "Price: [to be fixed], FOB Santos.\n"
-
-const february = cargo("Feb", "5,000 MT", "29 Jan 2027")
-const march = cargo("Mar", "3,000 MT", "25 Feb 2027")
-
-// Starts with one sheet, and a fixings file that has no rows.
-fn with_sheet(sheet: Str, scene: fn()) {
-  with_desk(() => {
-    write_file("desk/a.txt", sheet)
-    remove_file("desk/b.txt")
-    write_file("today.csv", fixings_header)
-    scene()
-  })
-}
-
-// Starts with one sheet, and a fixing of this quantity and price.
-fn with_fixing(sheet: Str, traded: Str, scene: fn()) {
-  with_sheet(sheet, () => {
-    write_file("today.csv", "{fixings_header}F-1,2027-01-07,Golden Mills,March 2027,{traded}\n")
-    scene()
-  })
-}
-
 const washout = "\nWashout:\nPrice: [to be fixed by arbitration]\n"
-const despatch = "Despatch is payable as follows:\n\n(a) half the demurrage rate.\n"
-const completed = "Price: 398.67 USD/MT (March 2027 fixed at 1000 c/bu plus 85 c/bu, at 36.7437 bu/MT), FOB Santos.\n"
+const by_hand = "Fixed: H-1; 2027-01-05; 1,000 MT; March 2027; 1020 c/bu\n"
 
 test "a washout's price stays as written, and the real clauses are completed" with scenarios {
   with_fixing(heading() + february + provisional + washout, "8000 MT,1000 c/bu", () => {
@@ -359,15 +321,14 @@ test "a washout's price stays as written, and the real clauses are completed" wi
   })
 }
 
-// Returns the complaint of a run that has to be refused with nothing changed.
-fn refusal(command: Str = today) -> Text {
-  before = saved()
-  refused = run_command(command)
-  expect refused.exit_code == 2 and refused.stdout == "" and saved() == before
-  refused.stderr
+test "new lines don't come between a clause's opening and its paragraph" with scenarios {
+  with_fixing(heading() + provisional + march + despatch + washout, "3000 MT,1000 c/bu", () => {
+    expect run_command(today).exit_code == 0
+    added = "Fixed: F-1; 2027-01-07; 3,000.000 MT; March 2027; 1000 c/bu\n"
+      + "Open tonnage: 0.000 MT\nAverage price: 1000 c/bu\n"
+    expect text_of("a.txt") == heading() + completed + march + added + despatch + washout
+  })
 }
-
-const by_hand = "Fixed: H-1; 2027-01-05; 1,000 MT; March 2027; 1020 c/bu\n"
 
 test "a floor that's written as an indented average price is refused" with scenarios {
   clause = "Price: [to be fixed], with a floor of\n    average price: 990 c/bu\n"
@@ -376,7 +337,12 @@ test "a floor that's written as an indented average price is refused" with scena
   })
 }
 
-const flat = "Price: 400.00 USD/MT flat, FOB Santos.\n"
+test "a cargo whose heading and month are both mislabelled is refused" with scenarios {
+  hidden = february.replace("Shipment:", "Shipment 2:").replace("Market month", "Futures month")
+  with_fixing(heading() + march + provisional + hidden, "1000 MT,1000 c/bu", () => {
+    expect refusal().contains("a.txt: line 15: ")
+  })
+}
 
 test "a cargo that's priced flat doesn't take the next cargo's fixing" with scenarios {
   clause = "Price: [to be fixed for each shipment], FOB Santos.\n"
@@ -408,463 +374,40 @@ test "a cargo that's priced flat and has a fixing is refused" with scenarios {
   })
 }
 
-test "a contract that's renumbered on its sheet alone is refused" with scenarios {
-  with_fixing(heading() + february + provisional, "10000 MT,1000 c/bu", () => {
-    expect run_command(today).exit_code == 1
-    write_file("desk/a.txt", text_of("a.txt").replace("S-1", "S-9"))
-    complaint = refusal()
-    for word in ["S-1", "S-9", "renumbered"] { expect complaint.contains(word) }
-
-    write_file("desk/register.csv", text_of("register.csv").replace("S-1", "S-9"))
-    mended = run_command(today)
-    expect mended.exit_code == 1 and mended.stdout.contains("5,000.000 MT  UNASSIGNED")
-  })
-}
-
-test "new lines don't come between a clause's opening and its paragraph" with scenarios {
-  with_fixing(heading() + provisional + march + despatch + washout, "3000 MT,1000 c/bu", () => {
+test "a contract's clause doesn't excuse a wrong price in a cargo's own" with scenarios {
+  sheet = "{heading()}Price: [to be fixed for each shipment]\n{february}{provisional}"
+    + cargo("Mar", "5,000 MT", "25 Feb 2027")
+    + provisional
+  with_fixing(sheet, "5000 MT,1000 c/bu", () => {
     expect run_command(today).exit_code == 0
-    added = "Fixed: F-1; 2027-01-07; 3,000.000 MT; March 2027; 1000 c/bu\n"
-      + "Open tonnage: 0.000 MT\nAverage price: 1000 c/bu\n"
-    expect text_of("a.txt") == heading() + completed + march + added + despatch + washout
-  })
-}
+    corrected = february.replace("+85", "+60")
+    write_file("desk/a.txt", text_of("a.txt").replace(february, corrected))
+    write_file("today.csv", fixings_header)
+    warning = """
+      a.txt:
+        shipment Feb: fully fixed at 389.48 USD/MT, average 1000 c/bu
+          PRICE NOT WRITTEN: there's no [to be fixed] wording, so the clause is as it was
 
-test "hand-written fixings are remembered in full once their sheet has gone" with scenarios {
-  first = cargo("Feb", "1,000 MT", "29 Jan 2027")
-    + "{provisional}Fixed: H-1; 2027-01-05; 1,000 MT; March 2027; 1000 c/bu\n"
-  second = cargo("Mar", "2,000 MT", "25 Feb 2027")
-    + "{provisional}Fixed: H-1; 2027-01-05; 500 MT; March 2027; 1000 c/bu\n"
-    + "Fixed: H-2; 2027-01-06; 1,500 MT; March 2027; 1000 c/bu\n"
-  with_sheet(heading() + first + second, () => {
+      """
+    expect run_command(today)
+      == CommandResult { exit_code: 1, stdout: "{warning}  shipment Mar: 5,000.000 MT open\n" }
+
+    write_file(
+      "today.csv",
+      "{fixings_header}F-2,2027-01-07,Golden Mills,March 2027,5000 MT,1000 c/bu\n",
+    )
     expect run_command(today) == CommandResult {
-      stdout: "a.txt:\n  shipment Feb: fully fixed, average 1000 c/bu\n"
-        + "  shipment Mar: fully fixed, average 1000 c/bu\n",
-    }
-
-    next = heading("S-2") + cargo("Apr", "9,000 MT", "26 Feb 2027") + provisional
-    write_file("desk/a.txt", next)
-    write_file(
-      "today.csv",
-      "{fixings_header}H-1,2027-01-05,Golden Mills,March 2027,1500 MT,1000 c/bu\n"
-        + "H-2,2027-01-06,Golden Mills,March 2027,1500 MT,1000 c/bu\n",
-    )
-    expected = """
-      H-1 (already recorded): Golden Mills, 1500 MT of March 2027 at 1000 c/bu = 1,500.000 MT
-          1,000.000 MT  S-1 shipment Feb
-            500.000 MT  S-1 shipment Mar
-      H-2 (already recorded): Golden Mills, 1500 MT of March 2027 at 1000 c/bu = 1,500.000 MT
-          1,500.000 MT  S-1 shipment Mar
-
-      No sheet needed changing.
-
-      """
-    expect run_command(today) == CommandResult { stdout: expected }
-    expect text_of("a.txt") == next
-  })
-}
-
-test "a cargo whose heading and month are both mislabelled is refused" with scenarios {
-  hidden = february.replace("Shipment:", "Shipment 2:").replace("Market month", "Futures month")
-  with_fixing(heading() + march + provisional + hidden, "1000 MT,1000 c/bu", () => {
-    expect refusal().contains("a.txt: line 15: ")
-  })
-}
-
-const more_or_less = cargo("Feb", "5,000 MT, 10% more or less at buyer's option", "29 Jan 2027")
-const unloaded = heading() + more_or_less + provisional + march + provisional
-
-const three_fixings = """
-  id,date,buyer,month,quantity,price
-  F-1,2027-01-05,Golden Mills,March 2027,4000 MT,1000 c/bu
-  F-2,2027-01-06,Golden Mills,March 2027,700 MT,1100 c/bu
-  F-3,2027-01-06,Golden Mills,March 2027,300 MT,1200 c/bu
-
-  """
-
-test "a cargo that's sold more or less waits for its loaded weight" with scenarios {
-  with_sheet(unloaded, () => {
-    write_file("today.csv", three_fixings)
-    expected = """
-      F-1: Golden Mills, 4000 MT of March 2027 at 1000 c/bu = 4,000.000 MT
-          4,000.000 MT  S-1 shipment Feb
-      F-2: Golden Mills, 700 MT of March 2027 at 1100 c/bu = 700.000 MT
-            700.000 MT  S-1 shipment Feb
-      F-3: Golden Mills, 300 MT of March 2027 at 1200 c/bu = 300.000 MT
-            300.000 MT  S-1 shipment Feb
-
-      a.txt:
-        shipment Feb: awaiting its loaded weight, average 1026 c/bu
-        shipment Mar: 3,000.000 MT open
-
-      """
-    expect run_command(today) == CommandResult { stdout: expected }
-    expect text_of("a.txt").contains(more_or_less + provisional)
-  })
-}
-
-const weighed = "{today} --loaded loaded.csv"
-
-fn write_weights(rows: Str) {
-  write_file("loaded.csv", "contract,shipment,weight\n{rows}\n")
-}
-
-// Starts with February fixed to its 5,000 MT, no more fixings, and a weight of 4,600 MT.
-fn with_short_cargo(scene: fn()) {
-  with_sheet(unloaded, () => {
-    write_file("today.csv", three_fixings)
-    expect run_command(today).exit_code == 0
-    write_file("today.csv", fixings_header)
-    write_weights("S-1,Feb,4600 MT")
-    scene()
-  })
-}
-
-const short_weighing = """
-  S-1 shipment Feb: loaded 4,600.000 MT
-        300.000 MT  RELEASED from F-3
-        100.000 MT  RELEASED from F-2
-
-  """
-
-const short_report = short_weighing
-  + "\na.txt:\n  shipment Feb: fully fixed at 403.46 USD/MT, average 1013.0435 c/bu\n"
-  + "  shipment Mar: 3,000.000 MT open\n"
-
-const short_again =
-  short_weighing.replace("Feb:", "Feb (already recorded):") + "\nNo sheet needed changing.\n"
-
-test "a short loading releases the latest fixings, once" with scenarios {
-  with_short_cargo(() => {
-    (before, sheet) = (saved(), text_of("a.txt"))
-    expect run_command("{weighed} --dry-run") == CommandResult {
       exit_code: 1,
-      stdout: short_report + "This was a dry run, so nothing was saved.\n",
+      stdout: "F-2: Golden Mills, 5000 MT of March 2027 at 1000 c/bu = 5,000.000 MT\n"
+        + "    5,000.000 MT  S-1 shipment Mar\n\n{warning}"
+        + "  shipment Mar: fully fixed at 398.67 USD/MT, average 1000 c/bu\n",
     }
 
-    expect saved() == before
-    expect run_command(weighed) == CommandResult { exit_code: 1, stdout: short_report }
-    price = "Price: 403.46 USD/MT (March 2027 fixed at 1013.0435 c/bu plus 85 c/bu, at 36.7437 bu/MT), FOB Santos.\n"
-    lines = "Average price: 1013.0435 c/bu\nLoaded weight: 4,600.000 MT\n"
-      + "Released fixing: F-3; 300.000 MT\nReleased fixing: F-2; 100.000 MT\n"
-    expect text_of("a.txt")
-      == sheet
-        .replace(more_or_less + provisional, more_or_less + price)
-        .replace("Average price: 1026 c/bu\n", lines)
-
-    after = saved()
-    expect run_command(weighed) == CommandResult { exit_code: 1, stdout: short_again }
-    expect saved() == after
-  })
-}
-
-test "released tonnes outlast their sheet, and are placed only by hand" with scenarios {
-  with_short_cargo(() => {
-    expect run_command(weighed).exit_code == 1
-    write_file(
-      "desk/a.txt",
-      heading("S-2")
-        + cargo("Apr", "9,000 MT", "26 Feb 2027")
-        + provisional
-        + "Fixed: F-2; 2027-01-06; 100 MT; March 2027; 1100 c/bu\n",
-    )
-    write_file("today.csv", fixings_header + three_fixings.lines()[2..].join("\n"))
-    expected = """
-      F-2 (already recorded): Golden Mills, 700 MT of March 2027 at 1100 c/bu = 700.000 MT
-            600.000 MT  S-1 shipment Feb
-            100.000 MT  S-2 shipment Apr
-      F-3 (already recorded): Golden Mills, 300 MT of March 2027 at 1200 c/bu = 300.000 MT
-            300.000 MT  UNASSIGNED: the rest has to be placed by hand
-
-      a.txt:
-        shipment Apr: 8,900.000 MT open, average 1100 c/bu
-
-      """
-    expect run_command(today) == CommandResult { exit_code: 1, stdout: expected }
-  })
-}
-
-const sixty_thousand = "60,000 MT, 10% more or less"
-
-// Starts with February fixed to its 60,000 MT, a weight of 61,250 MT, and two late fixings.
-fn with_long_cargo(scene: fn()) {
-  sheet = heading()
-    + cargo("Feb", sixty_thousand, "29 Jan 2027")
-    + provisional
-    + "Loaded weight: final at load port, by the surveyor's certificate.\n"
-    + "Fixed: F-1; 2027-01-05; 60,000 MT; March 2027; 1000 c/bu\n"
-    + cargo("Mar", sixty_thousand, "25 Feb 2027")
-    + provisional
-  with_sheet(sheet, () => {
-    write_file(
-      "today.csv",
-      "{fixings_header}F-2,2027-02-10,Golden Mills,March 2027,9 lots,1100 c/bu\n"
-        + "F-3,2027-02-10,Golden Mills,March 2027,10 lots,1110 c/bu\n",
-    )
-    write_weights("S-1,Feb,61250 MT")
-    scene()
-  })
-}
-
-test "a long loading takes a late fixing, and its odd balance completes it" with scenarios {
-  with_long_cargo(() => {
-    expected = """
-      S-1 shipment Feb: loaded 61,250.000 MT
-      F-2: Golden Mills, 9 lots of March 2027 at 1100 c/bu = 1,224.700 MT
-          1,224.700 MT  S-1 shipment Feb
-      F-3: Golden Mills, 10 lots of March 2027 at 1110 c/bu = 1,360.777 MT
-          1,360.777 MT  S-1 shipment Mar
-
-      a.txt:
-        shipment Feb: fully fixed at 399.40 USD/MT, average 1002.0003 c/bu, odd balance 25.300 MT
-        shipment Mar: 58,639.223 MT open, average 1110 c/bu
-
-      """
-    expect run_command(weighed) == CommandResult { stdout: expected }
-    expect text_of("a.txt").contains("Price: 399.40 USD/MT (")
-    expect text_of("a.txt").contains("Loaded weight: final at load port, by the surveyor's")
-    expect text_of("a.txt").contains("Loaded weight: 61,250.000 MT\nOdd balance: 25.300 MT\n")
-  })
-}
-
-test "a loaded cargo isn't changed by a smaller lot, or by another weight" with scenarios {
-  with_long_cargo(() => {
-    expect run_command(weighed).exit_code == 0
-    write_file(
-      "today.csv",
-      "{fixings_header}F-4,2027-02-11,Golden Mills,March 2027,20 MT,1110 c/bu",
-    )
-    write_file("factors.csv", "unit,bushels\nMT,36.7437\nlots,1000\n")
-    write_weights(`s-1,feb,"61,250.000 MT"`)
-    expected = """
-      S-1 shipment Feb (already recorded): loaded 61,250.000 MT
-      F-4: Golden Mills, 20 MT of March 2027 at 1110 c/bu = 20.000 MT
-             20.000 MT  S-1 shipment Mar
-
-      a.txt:
-        shipment Feb: fully fixed, average 1002.0003 c/bu, odd balance 25.300 MT
-        shipment Mar: 58,619.223 MT open, average 1110 c/bu
-
-      """
-    expect run_command(weighed) == CommandResult { stdout: expected }
-
+    expect text_of("a.txt").contains(corrected + completed)
     write_file("today.csv", fixings_header)
-    write_weights("S-1,Feb,61300 MT")
-    expect refusal(weighed).contains("S-1 shipment Feb: it's already loaded, with 61,250.000 MT")
-  })
-}
-
-test "a tolerance and half a lot are both exact to the kilogram" with scenarios {
-  sheet = heading()
-    + cargo("Feb", "5,000 MT, 10% more or less", "29 Jan 2027")
-    + provisional
-    + fixed_line("H-1", "4,431.962", "2027-01-05", "1000")
-    + cargo("Mar", "2,000 MT, 2.5% more or less", "25 Feb 2027")
-    + provisional
-    + fixed_line("H-2", "1,981.961", "2027-01-05", "1000")
-    + cargo("Apr", "3,000 MT", "26 Feb 2027")
-    + provisional
-    + fixed_line("H-3", "2,993.710", "2027-01-05", "1000")
-  with_sheet(sheet, () => {
-    write_weights("S-1,Feb,4500 MT\nS-1,Mar,2050.001 MT")
-    expect refusal(weighed).contains("S-1 shipment Mar: 2,050.001 MT is outside the tolerance")
-
-    write_weights("S-1,Mar,2050 MT\nS-1,Feb,4500 MT\nS-1,Apr,3000 MT")
-    expected = """
-      S-1 shipment Mar: loaded 2,050.000 MT
-      S-1 shipment Feb: loaded 4,500.000 MT
-      S-1 shipment Apr: loaded 3,000.000 MT
-
-      a.txt:
-        shipment Feb: fully fixed at 398.67 USD/MT, average 1000 c/bu, odd balance 68.038 MT
-        shipment Mar: 68.039 MT open, average 1000 c/bu
-        shipment Apr: fully fixed at 398.67 USD/MT, average 1000 c/bu, odd balance 6.290 MT
-
-      """
-    expect run_command(weighed) == CommandResult { stdout: expected }
-  })
-}
-
-test "one bad weight refuses the whole run" with scenarios {
-  with_fixing(unloaded + cargo("Apr", "100 MT", "26 Feb 2027") + flat, "10 MT,1000 c/bu", () => {
-    (rows, complaint) = each(
-      ("S-1,Feb,0 MT", "outside the tolerance"),
-      ("S-1,Mar,2999.999 MT", "has no tolerance, so it has to load 3,000.000 MT"),
-      ("S-1,Apr,100 MT", "priced flat"),
-      ("S-1,May,100 MT", "S-1 shipment May: no sheet has that shipment"),
-      ("S-2,Feb,5000 MT", "S-2 shipment Feb: no sheet has that shipment"),
-      ("S-1,Feb,5000 MT\ns-1,FEB,5000 MT", "loaded.csv: line 3: s-1 shipment FEB is listed twice"),
-      ("S-1,Feb,5000 bu", "loaded.csv: line 2: expected tonnes"),
-      ("S-1,Feb,", "loaded.csv: line 2: expected tonnes"),
-      ("S-1,Feb,5000,5 MT", "loaded.csv: line 2: "),
-    )
-    write_weights(rows)
-    expect refusal(weighed).contains(complaint)
-    expect refusal("{today} --loaded nowhere.csv").contains("nowhere.csv")
-  })
-}
-
-test "a cargo can be loaded before anything is fixed" with scenarios {
-  with_sheet(heading() + more_or_less + "Open tonnage: 5,000 MT\n" + despatch, () => {
-    write_weights("S-1,Feb,{each("5500 MT", "5500")}")
-    expect run_command(weighed).stdout.ends_with("a.txt:\n  shipment Feb: 5,500.000 MT open\n")
-    lines = "Loaded weight: 5,500.000 MT\nOpen tonnage: 5,500.000 MT\n"
-    expect text_of("a.txt") == heading() + more_or_less + lines + despatch
-  })
-}
-
-// Interrupts a run that has weights, and checks that the next one leaves the files as it would
-// have.
-fn check_weights_are_finished() {
-  (before, fixings) = (saved(), read_file("today.csv") else panic("that file is there"))
-  planned = run_command(weighed)
-  finished = saved()
-  write_file("desk/a.txt", before[0] else panic("there was a sheet"))
-  if before[2] is some(text) {
-    write_file("desk/register.csv", text)
-  } else {
-    remove_file("desk/register.csv")
-  }
-
-  _ = simulate(() => run_command(weighed))
-
-  // Once the register has the work, the next day's run finishes it and gives its whole report.
-  if read_file("desk/register.csv")?.contains("pending") == true and each(true, false) {
-    write_file("today.csv", fixings_header)
-    expect run_command(today).stdout.replace(" (already recorded)", "") == planned.stdout
-    expect saved() == finished
-    write_file("today.csv", fixings)
-  }
-
-  expect run_command(weighed).exit_code == planned.exit_code
-  expect saved() == finished
-}
-
-test "a short loading is finished after a kill, a power cut or a failing disk" with scenarios {
-  with_short_cargo(check_weights_are_finished)
-}
-
-test "a long loading is finished after a kill, a power cut or a failing disk" with scenarios {
-  with_long_cargo(check_weights_are_finished)
-}
-
-test "a weight releases fixings that an interrupted run left pending" with scenarios {
-  with_short_cargo(() => {
-    write_file("desk/a.txt", unloaded)
-    write_file("desk/register.csv", text_of("register.csv").replace("entered", "pending"))
-    finished = run_command(weighed)
-    expect finished.stdout.starts_with(short_weighing) and finished.stdout.count("UNASSIGNED") == 2
-    expect text_of("a.txt").contains("Price: 403.46 USD/MT (")
-  })
-}
-
-test "two runs with weights act as if one ran after the other" with scenarios {
-  with_short_cargo(() => {
-    write_file("other.csv", "contract,shipment,weight\nS-1,Feb,4700 MT\n")
-    check_concurrent(weighed, each(weighed, "{today} --loaded other.csv"))
-  })
-}
-
-test "a weight is still known once its sheet is filed away" with scenarios {
-  with_short_cargo(() => {
-    // Without its register, the desk's three lines are as good as hand-written.
-    if each(true, false) { remove_file("desk/register.csv") }
-    expect run_command(weighed).exit_code == 1
-    remove_file("desk/a.txt")
-    expect run_command(weighed) == CommandResult { exit_code: 1, stdout: short_again }
-    write_weights("S-1,Feb,4700 MT")
-    expect refusal(weighed).contains("already")
-
-    write_file("today.csv", three_fixings)
-    listed = run_command(today).stdout
-    expect listed.contains("100.000 MT  UNASSIGNED") and listed.contains("300.000 MT  UNASSIGNED")
-  })
-}
-
-test "a sheet that has lost its weight is refused, until it's given one" with scenarios {
-  with_short_cargo(() => {
-    old_copy = text_of("a.txt")
-    expect run_command(weighed).exit_code == 1
-    finished = saved()
-    write_file("desk/a.txt", old_copy)
-    expect refusal().contains(`S-1 shipment Feb should have "Loaded weight: 4,600.000 MT", but`)
-    expect run_command(weighed).stdout
-      == short_report.replace("Feb: l", "Feb (already recorded): l")
-    expect saved() == finished
-
-    write_file("desk/a.txt", old_copy)
-    write_weights("S-1,Feb,4900 MT")
-    expect run_command(weighed).stdout.contains(" 100.000 MT  RELEASED from F-3\n\n")
-    expect text_of("register.csv").count("released") == 1
-    expect text_of("register.csv").count("100.000 MT,unassigned") == 1
-  })
-}
-
-test "a wrong weight is corrected as the README says, even one that took fixings" with scenarios {
-  with_long_cargo(() => {
-    expect run_command(weighed).exit_code == 0
-    completed_line =
-      text_of("a.txt").lines().first_where(line => line.contains("399.40")) else panic("it's there")
-    edited = text_of("a.txt")
-      .replace("61,250.000", "61,000")
-      .replace("Odd balance: 25.300 MT\n", "")
-      .replace("Open tonnage: 0.000 MT", "Open tonnage:")
-      .replace("{completed_line}\n", provisional)
-    write_file("desk/a.txt", edited)
-    write_weights("S-1,Feb,61000 MT")
-    release = "Released fixing: F-2; 224.700 MT"
-    expect refusal(weighed).contains(release)
-
-    write_file("desk/a.txt", edited.replace("61,000 MT\n", "61,000 MT\n{release}\n"))
-    expect refusal().contains("give the right weight with --loaded")
-    corrected = run_command(weighed)
-    expect corrected.exit_code == 1 and corrected.stdout.contains("224.700 MT  UNASSIGNED")
-    expect text_of("a.txt").contains("Price: 399.27 USD/MT (March 2027 fixed at 1001.6393 c/bu")
-  })
-}
-
-test "a weight waits for a pending line that has to go above the one it ties with" with scenarios {
-  line = "Fixed: H-1; 2027-01-07; 4,700 MT; March 2027; 1000 c/bu\n  payable as follows:\n"
-  sheet = heading() + more_or_less + provisional + line
-  with_fixing(sheet, "300 MT,1200 c/bu", () => {
+    mended = each(provisional, completed.replace("398.67", "389.48"), "Price: USD 389.48\n")
+    write_file("desk/a.txt", text_of("a.txt").replace(corrected + completed, corrected + mended))
     expect run_command(today).exit_code == 0
-    write_file("desk/a.txt", sheet)
-    write_file("desk/register.csv", text_of("register.csv").replace("entered", "pending"))
-    write_weights("S-1,Feb,4600 MT")
-    expect refusal(weighed).contains("run once without its weight")
-    expect run_command(today).exit_code == 0
-    expect run_command(weighed).stdout.contains(" 400.000 MT  RELEASED from H-1\n")
-  })
-}
-
-test "a weight is corrected or withdrawn once the tonnes placed by hand are taken back"
-    with scenarios {
-  with_short_cargo(() => {
-    old_copy = text_of("a.txt")
-    expect run_command(weighed).exit_code == 1
-    placed = "Fixed: F-3; 2027-01-06; 300 MT; March 2027; 1200 c/bu\n"
-    write_file("desk/a.txt", text_of("a.txt") + placed)
-    expect run_command(today).exit_code == 0
-
-    write_weights("S-1,Feb,5000 MT")
-    write_file("desk/a.txt", old_copy + placed)
-    expect refusal(weighed).contains("the parts of F-3 come to more than the fixing")
-
-    write_file("desk/a.txt", old_copy)
-    register =
-      text_of("register.csv").replace("S-1,Mar,300.000 MT,entered", ",,300.000 MT,unassigned")
-    write_file("desk/register.csv", register)
-    if each(true, false) {
-      expect run_command(weighed).stdout.contains("average 1026 c/bu")
-    } else {
-      write_file(
-        "desk/register.csv",
-        register.lines().filter(row => not row.contains("loaded weight")).join("\n"),
-      )
-      expect run_command(today).exit_code == 0
-    }
-
-    expect not text_of("register.csv").contains(each("released", "unassigned"))
   })
 }
 
@@ -874,7 +417,8 @@ const two_cargoes = heading()
   + cargo("Mar", "5,000 MT", "25 Feb 2027", premium: "+60 c/bu")
   + provisional
 
-fn write_targeted(rows: [Str]) { write_file("today.csv", targets_header + rows.join("\n")) }
+// It's too large for the second sheet, and the first has the earlier deadline.
+const lot_for_second = "F-1,2027-01-07,Golden Mills,Mar 2027,1 lot,1025.25 c/bu,S-2,A"
 
 test "each fixing goes to the cargo that it names" with scenarios {
   with_sheet(two_cargoes, () => {
@@ -1015,8 +559,26 @@ test "a fixing whose cargo is misspelled can be given again with the right name"
   })
 }
 
-// It's too large for the second sheet, and the first has the earlier deadline.
-const lot_for_second = "F-1,2027-01-07,Golden Mills,Mar 2027,1 lot,1025.25 c/bu,S-2,A"
+test "a cargo that's named under the wrong headings is refused" with scenarios {
+  with_sheet(heading() + february + provisional + extra_cargo, () => {
+    row = "F-1,2027-01-07,Golden Mills,March 2027,1000 MT,1000 c/bu"
+    headings = each("contract,shipment", "for_contract,for_shipment")
+    write_file("today.csv", "{fixings_header.trim()},{headings}\n{row},S-1,Mar\n")
+    expect refusal().contains("for shipment")
+
+    write_file("today.csv", "{fixings_header.trim()},contract\n{row},ZSH27\n")
+    expected = """
+      F-1: Golden Mills, 1000 MT of March 2027 at 1000 c/bu = 1,000.000 MT
+          1,000.000 MT  S-1 shipment Feb
+
+      a.txt:
+        shipment Feb: 4,000.000 MT open, average 1000 c/bu
+        shipment Mar: 5,000.000 MT open
+
+      """
+    expect run_command(today) == CommandResult { stdout: expected }
+  })
+}
 
 test "a recorded fixing stays where it is, whatever it names when it's given again" with scenarios {
   with_desk(() => {
@@ -1077,104 +639,412 @@ test "two runs that want one cargo act as if one ran after the other" with scena
   })
 }
 
-test "a contract's clause doesn't excuse a wrong price in a cargo's own" with scenarios {
-  sheet = "{heading()}Price: [to be fixed for each shipment]\n{february}{provisional}"
-    + cargo("Mar", "5,000 MT", "25 Feb 2027")
-    + provisional
-  with_fixing(sheet, "5000 MT,1000 c/bu", () => {
+const unloaded = heading() + more_or_less + provisional + march + provisional
+
+const three_fixings = """
+  id,date,buyer,month,quantity,price
+  F-1,2027-01-05,Golden Mills,March 2027,4000 MT,1000 c/bu
+  F-2,2027-01-06,Golden Mills,March 2027,700 MT,1100 c/bu
+  F-3,2027-01-06,Golden Mills,March 2027,300 MT,1200 c/bu
+
+  """
+
+const short_weighing = """
+  S-1 shipment Feb: loaded 4,600.000 MT
+        300.000 MT  RELEASED from F-3
+        100.000 MT  RELEASED from F-2
+
+  """
+
+const short_report = short_weighing
+  + "\na.txt:\n  shipment Feb: fully fixed at 403.46 USD/MT, average 1013.0435 c/bu\n"
+  + "  shipment Mar: 3,000.000 MT open\n"
+
+const short_again =
+  short_weighing.replace("Feb:", "Feb (already recorded):") + "\nNo sheet needed changing.\n"
+
+// Starts with February fixed to its 5,000 MT, no more fixings, and a weight of 4,600 MT.
+fn with_short_cargo(scene: fn()) {
+  with_sheet(unloaded, () => {
+    write_file("today.csv", three_fixings)
     expect run_command(today).exit_code == 0
-    corrected = february.replace("+85", "+60")
-    write_file("desk/a.txt", text_of("a.txt").replace(february, corrected))
     write_file("today.csv", fixings_header)
-    warning = """
-      a.txt:
-        shipment Feb: fully fixed at 389.48 USD/MT, average 1000 c/bu
-          PRICE NOT WRITTEN: there's no [to be fixed] wording, so the clause is as it was
-
-      """
-    expect run_command(today)
-      == CommandResult { exit_code: 1, stdout: "{warning}  shipment Mar: 5,000.000 MT open\n" }
-
-    write_file(
-      "today.csv",
-      "{fixings_header}F-2,2027-01-07,Golden Mills,March 2027,5000 MT,1000 c/bu\n",
-    )
-    expect run_command(today) == CommandResult {
-      exit_code: 1,
-      stdout: "F-2: Golden Mills, 5000 MT of March 2027 at 1000 c/bu = 5,000.000 MT\n"
-        + "    5,000.000 MT  S-1 shipment Mar\n\n{warning}"
-        + "  shipment Mar: fully fixed at 398.67 USD/MT, average 1000 c/bu\n",
-    }
-
-    expect text_of("a.txt").contains(corrected + completed)
-    write_file("today.csv", fixings_header)
-    mended = each(provisional, completed.replace("398.67", "389.48"), "Price: USD 389.48\n")
-    write_file("desk/a.txt", text_of("a.txt").replace(corrected + completed, corrected + mended))
-    expect run_command(today).exit_code == 0
-  })
-}
-
-const whole_by_hand = "Fixed: H-1; 2027-01-05; 5,000 MT; March 2027; 1000 c/bu\n"
-const listing = fixings_header + "H-1,2027-01-05,Golden Mills,March 2027,5000 MT,1000 c/bu\n"
-const extra_cargo = cargo("Mar", "5,000 MT", "25 Feb 2027") + provisional
-
-// Starts after a run that has seen H-1 on February. Its sheet has then given way to one with March.
-fn with_replaced_sheet(is_listed: Bool, is_loaded: Bool, scene: fn()) {
-  weight = if is_loaded { "Loaded weight: 5,000 MT\n" } else { "" }
-  with_sheet(heading() + february + provisional + whole_by_hand + weight, () => {
-    write_file("today.csv", if is_listed { listing } else { fixings_header })
-    expect run_command(today).exit_code == 0
-    write_file("desk/a.txt", heading() + extra_cargo)
+    write_weights("S-1,Feb,4600 MT")
     scene()
   })
 }
 
-test "a fixing whose shipment has gone from its contract's sheet is refused" with scenarios {
-  with_replaced_sheet(each(false, true), each(false, true), () => {
-    write_file("today.csv", each(listing, fixings_header))
-    expect refusal().contains(`S-1 shipment Feb should have "Fixed: H-1; `)
+// Starts with February fixed to its 60,000 MT, a weight of 61,250 MT, and two late fixings.
+fn with_long_cargo(scene: fn()) {
+  sheet = heading()
+    + cargo("Feb", sixty_thousand, "29 Jan 2027")
+    + provisional
+    + "Loaded weight: final at load port, by the surveyor's certificate.\n"
+    + "Fixed: F-1; 2027-01-05; 60,000 MT; March 2027; 1000 c/bu\n"
+    + cargo("Mar", sixty_thousand, "25 Feb 2027")
+    + provisional
+  with_sheet(sheet, () => {
+    write_file(
+      "today.csv",
+      "{fixings_header}F-2,2027-02-10,Golden Mills,March 2027,9 lots,1100 c/bu\n"
+        + "F-3,2027-02-10,Golden Mills,March 2027,10 lots,1110 c/bu\n",
+    )
+    write_weights("S-1,Feb,61250 MT")
+    scene()
   })
 }
 
-test "the README's ways to go on from a shipment that has gone keep its fixing" with scenarios {
-  with_replaced_sheet(each(false, true), each(false, true), () => {
-    if each(true, false) {
-      write_file("desk/register.csv", text_of("register.csv").replace("S-1", "S-1 filed"))
-    } else {
-      weight = if text_of("register.csv").contains("loaded") {
-        "Loaded weight: 5,000 MT\n"
-      } else {
-        ""
-      }
+// Interrupts a run that has weights, and checks that the next one leaves the files as it would
+// have.
+fn check_weights_are_finished() {
+  (before, fixings) = (saved(), read_file("today.csv") else panic("that file is there"))
+  planned = run_command(weighed)
+  finished = saved()
+  write_file("desk/a.txt", before[0] else panic("there was a sheet"))
+  if before[2] is some(text) {
+    write_file("desk/register.csv", text)
+  } else {
+    remove_file("desk/register.csv")
+  }
 
-      write_file("desk/a.txt", text_of("a.txt") + february + completed + whole_by_hand + weight)
-    }
+  _ = simulate(() => run_command(weighed))
 
-    write_file("today.csv", listing)
-    listed = run_command(today)
-    expect listed.exit_code == 0 and listed.stdout.starts_with("H-1 (already recorded)")
-    expect not text_of("register.csv").contains(",Mar,")
-  })
+  // Once the register has the work, the next day's run finishes it and gives its whole report.
+  if read_file("desk/register.csv")?.contains("pending") == true and each(true, false) {
+    write_file("today.csv", fixings_header)
+    expect run_command(today).stdout.replace(" (already recorded)", "") == planned.stdout
+    expect saved() == finished
+    write_file("today.csv", fixings)
+  }
+
+  expect run_command(weighed).exit_code == planned.exit_code
+  expect saved() == finished
 }
 
-test "a cargo that's named under the wrong headings is refused" with scenarios {
-  with_sheet(heading() + february + provisional + extra_cargo, () => {
-    row = "F-1,2027-01-07,Golden Mills,March 2027,1000 MT,1000 c/bu"
-    headings = each("contract,shipment", "for_contract,for_shipment")
-    write_file("today.csv", "{fixings_header.trim()},{headings}\n{row},S-1,Mar\n")
-    expect refusal().contains("for shipment")
-
-    write_file("today.csv", "{fixings_header.trim()},contract\n{row},ZSH27\n")
+test "a cargo that's sold more or less waits for its loaded weight" with scenarios {
+  with_sheet(unloaded, () => {
+    write_file("today.csv", three_fixings)
     expected = """
-      F-1: Golden Mills, 1000 MT of March 2027 at 1000 c/bu = 1,000.000 MT
-          1,000.000 MT  S-1 shipment Feb
+      F-1: Golden Mills, 4000 MT of March 2027 at 1000 c/bu = 4,000.000 MT
+          4,000.000 MT  S-1 shipment Feb
+      F-2: Golden Mills, 700 MT of March 2027 at 1100 c/bu = 700.000 MT
+            700.000 MT  S-1 shipment Feb
+      F-3: Golden Mills, 300 MT of March 2027 at 1200 c/bu = 300.000 MT
+            300.000 MT  S-1 shipment Feb
 
       a.txt:
-        shipment Feb: 4,000.000 MT open, average 1000 c/bu
-        shipment Mar: 5,000.000 MT open
+        shipment Feb: awaiting its loaded weight, average 1026 c/bu
+        shipment Mar: 3,000.000 MT open
 
       """
     expect run_command(today) == CommandResult { stdout: expected }
+    expect text_of("a.txt").contains(more_or_less + provisional)
+  })
+}
+
+test "a cargo can be loaded before anything is fixed" with scenarios {
+  with_sheet(heading() + more_or_less + "Open tonnage: 5,000 MT\n" + despatch, () => {
+    write_weights("S-1,Feb,{each("5500 MT", "5500")}")
+    expect run_command(weighed).stdout.ends_with("a.txt:\n  shipment Feb: 5,500.000 MT open\n")
+    lines = "Loaded weight: 5,500.000 MT\nOpen tonnage: 5,500.000 MT\n"
+    expect text_of("a.txt") == heading() + more_or_less + lines + despatch
+  })
+}
+
+test "a short loading releases the latest fixings, once" with scenarios {
+  with_short_cargo(() => {
+    (before, sheet) = (saved(), text_of("a.txt"))
+    expect run_command("{weighed} --dry-run") == CommandResult {
+      exit_code: 1,
+      stdout: short_report + "This was a dry run, so nothing was saved.\n",
+    }
+
+    expect saved() == before
+    expect run_command(weighed) == CommandResult { exit_code: 1, stdout: short_report }
+    price = "Price: 403.46 USD/MT (March 2027 fixed at 1013.0435 c/bu plus 85 c/bu, at 36.7437 bu/MT), FOB Santos.\n"
+    lines = "Average price: 1013.0435 c/bu\nLoaded weight: 4,600.000 MT\n"
+      + "Released fixing: F-3; 300.000 MT\nReleased fixing: F-2; 100.000 MT\n"
+    expect text_of("a.txt")
+      == sheet
+        .replace(more_or_less + provisional, more_or_less + price)
+        .replace("Average price: 1026 c/bu\n", lines)
+
+    after = saved()
+    expect run_command(weighed) == CommandResult { exit_code: 1, stdout: short_again }
+    expect saved() == after
+  })
+}
+
+test "released tonnes outlast their sheet, and are placed only by hand" with scenarios {
+  with_short_cargo(() => {
+    expect run_command(weighed).exit_code == 1
+    write_file(
+      "desk/a.txt",
+      heading("S-2")
+        + cargo("Apr", "9,000 MT", "26 Feb 2027")
+        + provisional
+        + "Fixed: F-2; 2027-01-06; 100 MT; March 2027; 1100 c/bu\n",
+    )
+    write_file("today.csv", fixings_header + three_fixings.lines()[2..].join("\n"))
+    expected = """
+      F-2 (already recorded): Golden Mills, 700 MT of March 2027 at 1100 c/bu = 700.000 MT
+            600.000 MT  S-1 shipment Feb
+            100.000 MT  S-2 shipment Apr
+      F-3 (already recorded): Golden Mills, 300 MT of March 2027 at 1200 c/bu = 300.000 MT
+            300.000 MT  UNASSIGNED: the rest has to be placed by hand
+
+      a.txt:
+        shipment Apr: 8,900.000 MT open, average 1100 c/bu
+
+      """
+    expect run_command(today) == CommandResult { exit_code: 1, stdout: expected }
+  })
+}
+
+test "a long loading takes a late fixing, and its odd balance completes it" with scenarios {
+  with_long_cargo(() => {
+    expected = """
+      S-1 shipment Feb: loaded 61,250.000 MT
+      F-2: Golden Mills, 9 lots of March 2027 at 1100 c/bu = 1,224.700 MT
+          1,224.700 MT  S-1 shipment Feb
+      F-3: Golden Mills, 10 lots of March 2027 at 1110 c/bu = 1,360.777 MT
+          1,360.777 MT  S-1 shipment Mar
+
+      a.txt:
+        shipment Feb: fully fixed at 399.40 USD/MT, average 1002.0003 c/bu, odd balance 25.300 MT
+        shipment Mar: 58,639.223 MT open, average 1110 c/bu
+
+      """
+    expect run_command(weighed) == CommandResult { stdout: expected }
+    expect text_of("a.txt").contains("Price: 399.40 USD/MT (")
+    expect text_of("a.txt").contains("Loaded weight: final at load port, by the surveyor's")
+    expect text_of("a.txt").contains("Loaded weight: 61,250.000 MT\nOdd balance: 25.300 MT\n")
+  })
+}
+
+test "a loaded cargo isn't changed by a smaller lot, or by another weight" with scenarios {
+  with_long_cargo(() => {
+    expect run_command(weighed).exit_code == 0
+    write_file(
+      "today.csv",
+      "{fixings_header}F-4,2027-02-11,Golden Mills,March 2027,20 MT,1110 c/bu",
+    )
+    write_file("factors.csv", "unit,bushels\nMT,36.7437\nlots,1000\n")
+    write_weights(`s-1,feb,"61,250.000 MT"`)
+    expected = """
+      S-1 shipment Feb (already recorded): loaded 61,250.000 MT
+      F-4: Golden Mills, 20 MT of March 2027 at 1110 c/bu = 20.000 MT
+             20.000 MT  S-1 shipment Mar
+
+      a.txt:
+        shipment Feb: fully fixed, average 1002.0003 c/bu, odd balance 25.300 MT
+        shipment Mar: 58,619.223 MT open, average 1110 c/bu
+
+      """
+    expect run_command(weighed) == CommandResult { stdout: expected }
+
+    write_file("today.csv", fixings_header)
+    write_weights("S-1,Feb,61300 MT")
+    expect refusal(weighed).contains("S-1 shipment Feb: it's already loaded, with 61,250.000 MT")
+  })
+}
+
+test "a tolerance and half a lot are both exact to the kilogram" with scenarios {
+  sheet = heading()
+    + cargo("Feb", "5,000 MT, 10% more or less", "29 Jan 2027")
+    + provisional
+    + fixed_line("H-1", "4,431.962", "2027-01-05", "1000")
+    + cargo("Mar", "2,000 MT, 2.5% more or less", "25 Feb 2027")
+    + provisional
+    + fixed_line("H-2", "1,981.961", "2027-01-05", "1000")
+    + cargo("Apr", "3,000 MT", "26 Feb 2027")
+    + provisional
+    + fixed_line("H-3", "2,993.710", "2027-01-05", "1000")
+  with_sheet(sheet, () => {
+    write_weights("S-1,Feb,4500 MT\nS-1,Mar,2050.001 MT")
+    expect refusal(weighed).contains("S-1 shipment Mar: 2,050.001 MT is outside the tolerance")
+
+    write_weights("S-1,Mar,2050 MT\nS-1,Feb,4500 MT\nS-1,Apr,3000 MT")
+    expected = """
+      S-1 shipment Mar: loaded 2,050.000 MT
+      S-1 shipment Feb: loaded 4,500.000 MT
+      S-1 shipment Apr: loaded 3,000.000 MT
+
+      a.txt:
+        shipment Feb: fully fixed at 398.67 USD/MT, average 1000 c/bu, odd balance 68.038 MT
+        shipment Mar: 68.039 MT open, average 1000 c/bu
+        shipment Apr: fully fixed at 398.67 USD/MT, average 1000 c/bu, odd balance 6.290 MT
+
+      """
+    expect run_command(weighed) == CommandResult { stdout: expected }
+  })
+}
+
+test "one bad weight refuses the whole run" with scenarios {
+  with_fixing(unloaded + cargo("Apr", "100 MT", "26 Feb 2027") + flat, "10 MT,1000 c/bu", () => {
+    (rows, complaint) = each(
+      ("S-1,Feb,0 MT", "outside the tolerance"),
+      ("S-1,Mar,2999.999 MT", "has no tolerance, so it has to load 3,000.000 MT"),
+      ("S-1,Apr,100 MT", "priced flat"),
+      ("S-1,May,100 MT", "S-1 shipment May: no sheet has that shipment"),
+      ("S-2,Feb,5000 MT", "S-2 shipment Feb: no sheet has that shipment"),
+      ("S-1,Feb,5000 MT\ns-1,FEB,5000 MT", "loaded.csv: line 3: s-1 shipment FEB is listed twice"),
+      ("S-1,Feb,5000 bu", "loaded.csv: line 2: expected tonnes"),
+      ("S-1,Feb,", "loaded.csv: line 2: expected tonnes"),
+      ("S-1,Feb,5000,5 MT", "loaded.csv: line 2: "),
+    )
+    write_weights(rows)
+    expect refusal(weighed).contains(complaint)
+    expect refusal("{today} --loaded nowhere.csv").contains("nowhere.csv")
+  })
+}
+
+test "a weight is still known once its sheet is filed away" with scenarios {
+  with_short_cargo(() => {
+    // Without its register, the desk's three lines are as good as hand-written.
+    if each(true, false) { remove_file("desk/register.csv") }
+    expect run_command(weighed).exit_code == 1
+    remove_file("desk/a.txt")
+    expect run_command(weighed) == CommandResult { exit_code: 1, stdout: short_again }
+    write_weights("S-1,Feb,4700 MT")
+    expect refusal(weighed).contains("already")
+
+    write_file("today.csv", three_fixings)
+    listed = run_command(today).stdout
+    expect listed.contains("100.000 MT  UNASSIGNED") and listed.contains("300.000 MT  UNASSIGNED")
+  })
+}
+
+test "a short loading is finished after a kill, a power cut or a failing disk" with scenarios {
+  with_short_cargo(check_weights_are_finished)
+}
+
+test "a long loading is finished after a kill, a power cut or a failing disk" with scenarios {
+  with_long_cargo(check_weights_are_finished)
+}
+
+test "a weight releases fixings that an interrupted run left pending" with scenarios {
+  with_short_cargo(() => {
+    write_file("desk/a.txt", unloaded)
+    write_file("desk/register.csv", text_of("register.csv").replace("entered", "pending"))
+    finished = run_command(weighed)
+    expect finished.stdout.starts_with(short_weighing) and finished.stdout.count("UNASSIGNED") == 2
+    expect text_of("a.txt").contains("Price: 403.46 USD/MT (")
+  })
+}
+
+test "a weight waits for a pending line that has to go above the one it ties with" with scenarios {
+  line = "Fixed: H-1; 2027-01-07; 4,700 MT; March 2027; 1000 c/bu\n  payable as follows:\n"
+  sheet = heading() + more_or_less + provisional + line
+  with_fixing(sheet, "300 MT,1200 c/bu", () => {
+    expect run_command(today).exit_code == 0
+    write_file("desk/a.txt", sheet)
+    write_file("desk/register.csv", text_of("register.csv").replace("entered", "pending"))
+    write_weights("S-1,Feb,4600 MT")
+    expect refusal(weighed).contains("run once without its weight")
+    expect run_command(today).exit_code == 0
+    expect run_command(weighed).stdout.contains(" 400.000 MT  RELEASED from H-1\n")
+  })
+}
+
+test "two runs with weights act as if one ran after the other" with scenarios {
+  with_short_cargo(() => {
+    write_file("other.csv", "contract,shipment,weight\nS-1,Feb,4700 MT\n")
+    check_concurrent(weighed, each(weighed, "{today} --loaded other.csv"))
+  })
+}
+
+// Starts with 5,000 MT of F-1 on February, which has released 400, and 1,000 MT on March.
+fn with_spilled_release(scene: fn()) {
+  with_fixing(heading() + more_or_less + provisional + extra_cargo, "6000 MT,1000 c/bu", () => {
+    expect run_command(today).exit_code == 0
+    write_weights("S-1,Feb,4600 MT")
+    expect run_command(weighed).exit_code == 1
+    scene()
+  })
+}
+
+// Retypes a line's tonnes, and clears the open tonnage that it changes.
+fn retype(was: Str, now: Str, open: Str) {
+  text = text_of("a.txt").replace("; {was} MT; March", "; {now} MT; March")
+  write_file("desk/a.txt", text.replace("Open tonnage: {open} MT", "Open tonnage:"))
+}
+
+test "a hand-written fixing isn't entered again once its sheet is filed away" with scenarios {
+  with_desk(() => {
+    line = "Fixed: F-1; 2027-01-07; 100 MT; Mar 2027; 1025.25 c/bu"
+    write_file("desk/a.txt", first_sheet.replace("Open tonnage: 100 MT", line))
+    write_file("today.csv", fixings_header)
+    expect run_command(today).exit_code == 0
+
+    remove_file("desk/a.txt")
+    write_file("today.csv", one_lot)
+    late = run_command(today)
+    expect text_of("b.txt") == second_sheet
+    expect late.exit_code == 1 and late.stdout.starts_with("F-1 (already recorded)")
+    expect late.stdout.contains("100.000 MT  S-1 shipment A\n       36.078 MT  UNASSIGNED")
+  })
+}
+
+test "an unlisted line can be corrected, and its sheet can come and go" with scenarios {
+  with_desk(() => {
+    line = "Fixed: F-1; 2027-01-07; 100 MT; Mar 2027; 1025.25 c/bu"
+    write_file("today.csv", fixings_header)
+    for typed in [line.replace("F-1", "F-7"), line.replace("100 MT", "10 MT"), line] {
+      write_file("desk/a.txt", first_sheet.replace("Open tonnage: 100 MT", typed))
+      expect run_command(today).exit_code == 0
+    }
+
+    (sheet, register) = (text_of("a.txt"), text_of("register.csv"))
+    expect register.lines().size == 2 and register.ends_with(",S-1,A,100.000 MT,unlisted\n")
+    remove_file("desk/a.txt")
+    expect run_command(today).exit_code == 0
+    write_file("today.csv", one_lot.replace("1025.25", "1000"))
+    expect run_command(today).exit_code == 2 and text_of("register.csv") == register
+
+    // The rest of the fixing is on a sheet that's still in the folder.
+    rest = line.replace("100 MT", "36.078 MT")
+    write_file("desk/b.txt", second_sheet.replace("Open tonnage: 100 MT", rest))
+    write_file("today.csv", one_lot)
+    if each(true, false) { expect run_command(today).exit_code == 0 }
+    write_file("desk/a.txt", sheet)
+    expect run_command(today).exit_code == 0
+    expect text_of("register.csv").count(",entered\n") == 2
+    expect text_of("register.csv").lines().size == 3
+  })
+}
+
+test "hand-written fixings are remembered in full once their sheet has gone" with scenarios {
+  first = cargo("Feb", "1,000 MT", "29 Jan 2027")
+    + "{provisional}Fixed: H-1; 2027-01-05; 1,000 MT; March 2027; 1000 c/bu\n"
+  second = cargo("Mar", "2,000 MT", "25 Feb 2027")
+    + "{provisional}Fixed: H-1; 2027-01-05; 500 MT; March 2027; 1000 c/bu\n"
+    + "Fixed: H-2; 2027-01-06; 1,500 MT; March 2027; 1000 c/bu\n"
+  with_sheet(heading() + first + second, () => {
+    expect run_command(today) == CommandResult {
+      stdout: "a.txt:\n  shipment Feb: fully fixed, average 1000 c/bu\n"
+        + "  shipment Mar: fully fixed, average 1000 c/bu\n",
+    }
+
+    next = heading("S-2") + cargo("Apr", "9,000 MT", "26 Feb 2027") + provisional
+    write_file("desk/a.txt", next)
+    write_file(
+      "today.csv",
+      "{fixings_header}H-1,2027-01-05,Golden Mills,March 2027,1500 MT,1000 c/bu\n"
+        + "H-2,2027-01-06,Golden Mills,March 2027,1500 MT,1000 c/bu\n",
+    )
+    expected = """
+      H-1 (already recorded): Golden Mills, 1500 MT of March 2027 at 1000 c/bu = 1,500.000 MT
+          1,000.000 MT  S-1 shipment Feb
+            500.000 MT  S-1 shipment Mar
+      H-2 (already recorded): Golden Mills, 1500 MT of March 2027 at 1000 c/bu = 1,500.000 MT
+          1,500.000 MT  S-1 shipment Mar
+
+      No sheet needed changing.
+
+      """
+    expect run_command(today) == CommandResult { stdout: expected }
+    expect text_of("a.txt") == next
   })
 }
 
@@ -1195,40 +1065,6 @@ test "released tonnes that are placed at another price are refused" with scenari
     write_file("desk/a.txt", text_of("a.txt").replace("1100 c/bu", "1000 c/bu"))
     expect run_command(today).stdout.contains("shipment Mar: fully fixed at 398.67 USD/MT")
   })
-}
-
-test "a listed fixing can't end up with two buyers either" with scenarios {
-  with_desk(() => {
-    expect run_command(today).exit_code == 0
-    write_file("today.csv", fixings_header)
-    write_file("desk/b.txt", text_of("b.txt").replace("Golden Mills", "Other Mills"))
-    expect refusal().contains("F-1")
-
-    write_file("desk/a.txt", text_of("a.txt").replace("Golden Mills", "Other Mills"))
-    expect run_command(today).exit_code == 0
-
-    // The register is all that's left of a filed-away line.
-    remove_file("desk/a.txt")
-    expect refusal().contains("F-1")
-    write_file("desk/register.csv", text_of("register.csv").replace("golden mills", "Other Mills"))
-    expect run_command(today).exit_code == 0
-  })
-}
-
-// Starts with 5,000 MT of F-1 on February, which has released 400, and 1,000 MT on March.
-fn with_spilled_release(scene: fn()) {
-  with_fixing(heading() + more_or_less + provisional + extra_cargo, "6000 MT,1000 c/bu", () => {
-    expect run_command(today).exit_code == 0
-    write_weights("S-1,Feb,4600 MT")
-    expect run_command(weighed).exit_code == 1
-    scene()
-  })
-}
-
-// Retypes a line's tonnes, and clears the open tonnage that it changes.
-fn retype(was: Str, now: Str, open: Str) {
-  text = text_of("a.txt").replace("; {was} MT; March", "; {now} MT; March")
-  write_file("desk/a.txt", text.replace("Open tonnage: {open} MT", "Open tonnage:"))
 }
 
 test "released tonnes are placed by raising their fixing's line, once" with scenarios {
@@ -1318,5 +1154,164 @@ test "a rise is counted once after a kill, a power cut or a failing disk" with s
 
     _ = simulate(() => run_command(today))
     expect run_command(today).exit_code == 0 and saved() == finished
+  })
+}
+
+const listing = fixings_header + "H-1,2027-01-05,Golden Mills,March 2027,5000 MT,1000 c/bu\n"
+
+// Starts after a run that has seen H-1 on February. Its sheet has then given way to one with March.
+fn with_replaced_sheet(is_listed: Bool, is_loaded: Bool, scene: fn()) {
+  weight = if is_loaded { "Loaded weight: 5,000 MT\n" } else { "" }
+  with_sheet(heading() + february + provisional + whole_by_hand + weight, () => {
+    write_file("today.csv", if is_listed { listing } else { fixings_header })
+    expect run_command(today).exit_code == 0
+    write_file("desk/a.txt", heading() + extra_cargo)
+    scene()
+  })
+}
+
+test "a lost line is refused, and is written again once its row is pending" with scenarios {
+  with_desk(() => {
+    expect run_command(today).exit_code == 0
+    finished = saved()
+    write_file("desk/b.txt", second_sheet)
+    expect run_command(today).exit_code == 2
+
+    register = text_of("register.csv")
+    write_file("desk/register.csv", register.replace("36.078 MT,entered", "36.078 MT,pending"))
+    expect run_command(today).exit_code == 0
+    expect saved() == finished
+  })
+}
+
+test "a contract that's renumbered on its sheet alone is refused" with scenarios {
+  with_fixing(heading() + february + provisional, "10000 MT,1000 c/bu", () => {
+    expect run_command(today).exit_code == 1
+    write_file("desk/a.txt", text_of("a.txt").replace("S-1", "S-9"))
+    complaint = refusal()
+    for word in ["S-1", "S-9", "renumbered"] { expect complaint.contains(word) }
+
+    write_file("desk/register.csv", text_of("register.csv").replace("S-1", "S-9"))
+    mended = run_command(today)
+    expect mended.exit_code == 1 and mended.stdout.contains("5,000.000 MT  UNASSIGNED")
+  })
+}
+
+test "a listed fixing can't end up with two buyers either" with scenarios {
+  with_desk(() => {
+    expect run_command(today).exit_code == 0
+    write_file("today.csv", fixings_header)
+    write_file("desk/b.txt", text_of("b.txt").replace("Golden Mills", "Other Mills"))
+    expect refusal().contains("F-1")
+
+    write_file("desk/a.txt", text_of("a.txt").replace("Golden Mills", "Other Mills"))
+    expect run_command(today).exit_code == 0
+
+    // The register is all that's left of a filed-away line.
+    remove_file("desk/a.txt")
+    expect refusal().contains("F-1")
+    write_file("desk/register.csv", text_of("register.csv").replace("golden mills", "Other Mills"))
+    expect run_command(today).exit_code == 0
+  })
+}
+
+test "a fixing whose shipment has gone from its contract's sheet is refused" with scenarios {
+  with_replaced_sheet(each(false, true), each(false, true), () => {
+    write_file("today.csv", each(listing, fixings_header))
+    expect refusal().contains(`S-1 shipment Feb should have "Fixed: H-1; `)
+  })
+}
+
+test "the README's ways to go on from a shipment that has gone keep its fixing" with scenarios {
+  with_replaced_sheet(each(false, true), each(false, true), () => {
+    if each(true, false) {
+      write_file("desk/register.csv", text_of("register.csv").replace("S-1", "S-1 filed"))
+    } else {
+      weight = if text_of("register.csv").contains("loaded") {
+        "Loaded weight: 5,000 MT\n"
+      } else {
+        ""
+      }
+
+      write_file("desk/a.txt", text_of("a.txt") + february + completed + whole_by_hand + weight)
+    }
+
+    write_file("today.csv", listing)
+    listed = run_command(today)
+    expect listed.exit_code == 0 and listed.stdout.starts_with("H-1 (already recorded)")
+    expect not text_of("register.csv").contains(",Mar,")
+  })
+}
+
+test "a sheet that has lost its weight is refused, until it's given one" with scenarios {
+  with_short_cargo(() => {
+    old_copy = text_of("a.txt")
+    expect run_command(weighed).exit_code == 1
+    finished = saved()
+    write_file("desk/a.txt", old_copy)
+    expect refusal().contains(`S-1 shipment Feb should have "Loaded weight: 4,600.000 MT", but`)
+    expect run_command(weighed).stdout
+      == short_report.replace("Feb: l", "Feb (already recorded): l")
+    expect saved() == finished
+
+    write_file("desk/a.txt", old_copy)
+    write_weights("S-1,Feb,4900 MT")
+    expect run_command(weighed).stdout.contains(" 100.000 MT  RELEASED from F-3\n\n")
+    expect text_of("register.csv").count("released") == 1
+    expect text_of("register.csv").count("100.000 MT,unassigned") == 1
+  })
+}
+
+test "a wrong weight is corrected as the README says, even one that took fixings" with scenarios {
+  with_long_cargo(() => {
+    expect run_command(weighed).exit_code == 0
+    completed_line =
+      text_of("a.txt").lines().first_where(line => line.contains("399.40")) else panic("it's there")
+    edited = text_of("a.txt")
+      .replace("61,250.000", "61,000")
+      .replace("Odd balance: 25.300 MT\n", "")
+      .replace("Open tonnage: 0.000 MT", "Open tonnage:")
+      .replace("{completed_line}\n", provisional)
+    write_file("desk/a.txt", edited)
+    write_weights("S-1,Feb,61000 MT")
+    release = "Released fixing: F-2; 224.700 MT"
+    expect refusal(weighed).contains(release)
+
+    write_file("desk/a.txt", edited.replace("61,000 MT\n", "61,000 MT\n{release}\n"))
+    expect refusal().contains("give the right weight with --loaded")
+    corrected = run_command(weighed)
+    expect corrected.exit_code == 1 and corrected.stdout.contains("224.700 MT  UNASSIGNED")
+    expect text_of("a.txt").contains("Price: 399.27 USD/MT (March 2027 fixed at 1001.6393 c/bu")
+  })
+}
+
+test "a weight is corrected or withdrawn once the tonnes placed by hand are taken back"
+    with scenarios {
+  with_short_cargo(() => {
+    old_copy = text_of("a.txt")
+    expect run_command(weighed).exit_code == 1
+    placed = "Fixed: F-3; 2027-01-06; 300 MT; March 2027; 1200 c/bu\n"
+    write_file("desk/a.txt", text_of("a.txt") + placed)
+    expect run_command(today).exit_code == 0
+
+    write_weights("S-1,Feb,5000 MT")
+    write_file("desk/a.txt", old_copy + placed)
+    expect refusal(weighed).contains("the parts of F-3 come to more than the fixing")
+
+    write_file("desk/a.txt", old_copy)
+    register =
+      text_of("register.csv").replace("S-1,Mar,300.000 MT,entered", ",,300.000 MT,unassigned")
+    write_file("desk/register.csv", register)
+    if each(true, false) {
+      expect run_command(weighed).stdout.contains("average 1026 c/bu")
+    } else {
+      write_file(
+        "desk/register.csv",
+        register.lines().filter(row => not row.contains("loaded weight")).join("\n"),
+      )
+      expect run_command(today).exit_code == 0
+    }
+
+    expect not text_of("register.csv").contains(each("released", "unassigned"))
   })
 }
