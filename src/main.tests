@@ -1,17 +1,16 @@
-// These tests run the real main on a simulated machine.
-import sim
+// These tests run the real main on a simulated machine. The ordinary day is here, along with the
+// helpers that are shared with runs/, which has a file for each other subject.
 import server/scenarios {
-  CommandResult, check_concurrent, power_loss, read_file, remove_file, run_command, start_command,
-  write_file,
+  CommandResult, check_concurrent, read_file, remove_file, run_command, start_command, write_file,
 }
 import ./samples { cargo, fixed_line, fixings_header, heading, targets_header }
 
-const today = "desk today.csv --factors factors.csv"
-const first_sheet = samples.sheet
-const second_sheet = samples.sheet.replace("S-1", "S-2").replace("20 Jan", "25 Jan")
-const one_lot = fixings_header + "F-1,2027-01-07,golden mills,Mar 2027,1 lot,1025.25 c/bu\n"
+pub const today = "desk today.csv --factors factors.csv"
+pub const first_sheet = samples.sheet
+pub const second_sheet = samples.sheet.replace("S-1", "S-2").replace("20 Jan", "25 Jan")
+pub const one_lot = fixings_header + "F-1,2027-01-07,golden mills,Mar 2027,1 lot,1025.25 c/bu\n"
 
-const usual_report = """
+pub const usual_report = """
   F-1: golden mills, 1 lot of March 2027 at 1025.25 c/bu = 136.078 MT
         100.000 MT  S-1 shipment A
          36.078 MT  S-2 shipment A
@@ -36,7 +35,7 @@ const whole_by_hand = "Fixed: H-1; 2027-01-05; 5,000 MT; March 2027; 1000 c/bu\n
 const extra_cargo = cargo("Mar", "5,000 MT", "25 Feb 2027") + provisional
 
 // Starts with two sheets of 100 MT each, and a fixing that needs both.
-fn with_desk(scene: fn()) {
+pub fn with_desk(scene: fn()) {
   scenarios.run(
     main,
     autostart: false,
@@ -50,11 +49,11 @@ fn with_desk(scene: fn()) {
   )
 }
 
-fn saved() -> List<Text?> {
+pub fn saved() -> List<Text?> {
   ["a.txt", "b.txt", "register.csv"].map(name => read_file("desk/{name}"))
 }
 
-fn text_of(name: Str) -> Text { read_file("desk/{name}") else panic("that file is there") }
+pub fn text_of(name: Str) -> Text { read_file("desk/{name}") else panic("that file is there") }
 
 // Starts with one sheet, and a fixings file that has no rows.
 fn with_sheet(sheet: Str, scene: fn()) {
@@ -176,123 +175,6 @@ test "a report that can't be printed is an error" with scenarios {
     process.close_output()
     expect process.wait_for_exit(1m) == 3
     expect text_of("a.txt").contains("Open tonnage: 0.000 MT")
-  })
-}
-
-// Returns the files as a run leaves them when nothing goes wrong, and then puts the old ones back.
-fn undisturbed_result() -> List<Text?> {
-  expect run_command(today).exit_code == 0
-  finished = saved()
-  write_file("desk/a.txt", first_sheet)
-  write_file("desk/b.txt", second_sheet)
-  remove_file("desk/register.csv")
-  finished
-}
-
-test "what a run reports as done survives a power cut" with scenarios {
-  with_desk(() => {
-    expect run_command(today).exit_code == 0
-    finished = saved()
-    power_loss()
-    expect saved() == finished
-  })
-}
-
-test "after a kill, a power cut or a failing disk, a second run finishes the work" with scenarios {
-  with_desk(() => {
-    finished = undisturbed_result()
-    first = simulate(() => run_command(today))
-    if first.exit_code == 0 { expect saved() == finished }
-    if first.exit_code == 2 { expect saved() == [first_sheet, second_sheet, none] }
-    expect text_of("a.txt") == first_sheet or text_of("a.txt") == finished[0]
-    expect text_of("b.txt") == second_sheet or text_of("b.txt") == finished[1]
-
-    expect run_command(today).exit_code == 0
-    expect saved() == finished
-  })
-}
-
-test "a run that finishes interrupted work may be interrupted too" with scenarios {
-  with_desk(() => {
-    expect run_command(today).exit_code == 0
-    finished = saved()
-    write_file("desk/b.txt", second_sheet)
-    write_file("desk/register.csv", text_of("register.csv").replace("entered", "pending"))
-
-    // The work is finished from the register, even if the next day's file doesn't list the fixing.
-    write_file("today.csv", fixings_header)
-    _ = simulate(() => run_command(today))
-    expect run_command(today).exit_code == 0
-    expect saved() == finished
-  })
-}
-
-test "the sheets that an interrupted run had saved are reported by the next" with scenarios {
-  with_desk(() => {
-    expect run_command(today).exit_code == 0
-    finished = saved()
-    write_file("desk/register.csv", text_of("register.csv").replace("entered", "pending"))
-    expect run_command(today)
-      == CommandResult { stdout: usual_report.replace("F-1:", "F-1 (already recorded):") }
-    expect saved() == finished
-  })
-}
-
-test "the remainder that an interrupted run left is reported by the next" with scenarios {
-  with_desk(() => {
-    remove_file("desk/b.txt")
-    expect run_command(today).exit_code == 1
-    write_file("desk/register.csv", text_of("register.csv").replace("entered", "pending"))
-    write_file("today.csv", fixings_header)
-    next = run_command(today)
-    expect next.exit_code == 1 and next.stdout.contains("36.078 MT  UNASSIGNED")
-  })
-}
-
-test "whichever run finishes a fixing gives its whole report" with scenarios {
-  with_desk(() => {
-    write_file("today.csv", one_lot.replace("1 lot", each("1 lot", "2 lots")))
-    planned = run_command("{today} --dry-run")
-    _ = simulate(() => run_command(today))
-    if read_file("desk/register.csv")?.contains("pending") != true { return }
-
-    write_file("today.csv", fixings_header)
-    next = run_command(today)
-    expect next.exit_code == planned.exit_code
-    expect next.stdout
-      == planned.stdout.trim_suffix("This was a dry run, so nothing was saved.\n")
-        .replace("F-1:", "F-1 (already recorded):")
-        .replace("nothing more is open against that month", "the rest has to be placed by hand")
-  })
-}
-
-test "two runs at once act as if one ran after the other" with scenarios {
-  with_desk(() => {
-    write_file("more.csv", one_lot.replace("F-1", "F-2"))
-    check_concurrent(today, each(today, "{today} --dry-run", today.replace("today", "more")))
-  })
-}
-
-test "a clause that's added while a run saves other files is kept" with scenarios {
-  with_desk(() => {
-    clause = "Demurrage: as agreed today.\n"
-    operation = each(1..=120)
-    (_, edited) = sim.pause_at_file_operation(
-      operation,
-      1m,
-      () => run_command(today),
-      _ => {
-        // The sheet's own save checks it just before the rename, and can't see an edit after that.
-        is_early = text_of("a.txt") == first_sheet
-        if is_early { write_file("desk/b.txt", second_sheet + clause) }
-        is_early
-      },
-    )
-
-    if operation == 120 { expect edited is none }  // So no operation was left out.
-    expect run_command(today).exit_code == 0
-    expect text_of("b.txt").count("Fixed: F-1") == 1
-    expect text_of("b.txt").ends_with(clause) == (edited == true)
   })
 }
 
