@@ -22,12 +22,12 @@ pub const usual_report = """
 
   """
 
-const provisional = "Price: [to be fixed], FOB Santos.\n"
-const february = cargo("Feb", "5,000 MT", "29 Jan 2027")
-const march = cargo("Mar", "3,000 MT", "25 Feb 2027")
-const despatch = "Despatch is payable as follows:\n\n(a) half the demurrage rate.\n"
-const completed = "Price: 398.67 USD/MT (March 2027 fixed at 1000 c/bu plus 85 c/bu, at 36.7437 bu/MT), FOB Santos.\n"
-const flat = "Price: 400.00 USD/MT flat, FOB Santos.\n"
+pub const provisional = "Price: [to be fixed], FOB Santos.\n"
+pub const february = cargo("Feb", "5,000 MT", "29 Jan 2027")
+pub const march = cargo("Mar", "3,000 MT", "25 Feb 2027")
+pub const despatch = "Despatch is payable as follows:\n\n(a) half the demurrage rate.\n"
+pub const completed = "Price: 398.67 USD/MT (March 2027 fixed at 1000 c/bu plus 85 c/bu, at 36.7437 bu/MT), FOB Santos.\n"
+pub const flat = "Price: 400.00 USD/MT flat, FOB Santos.\n"
 const more_or_less = cargo("Feb", "5,000 MT, 10% more or less at buyer's option", "29 Jan 2027")
 const weighed = "{today} --loaded loaded.csv"
 const sixty_thousand = "60,000 MT, 10% more or less"
@@ -66,7 +66,7 @@ fn with_sheet(sheet: Str, scene: fn()) {
 }
 
 // Starts with one sheet, and a fixing of this quantity and price.
-fn with_fixing(sheet: Str, traded: Str, scene: fn()) {
+pub fn with_fixing(sheet: Str, traded: Str, scene: fn()) {
   with_sheet(sheet, () => {
     write_file("today.csv", "{fixings_header}F-1,2027-01-07,Golden Mills,March 2027,{traded}\n")
     scene()
@@ -74,7 +74,7 @@ fn with_fixing(sheet: Str, traded: Str, scene: fn()) {
 }
 
 // Returns the complaint of a run that has to be refused with nothing changed.
-fn refusal(command: Str = today) -> Text {
+pub fn refusal(command: Str = today) -> Text {
   before = saved()
   refused = run_command(command)
   expect refused.exit_code == 2 and refused.stdout == "" and saved() == before
@@ -175,121 +175,6 @@ test "a report that can't be printed is an error" with scenarios {
     process.close_output()
     expect process.wait_for_exit(1m) == 3
     expect text_of("a.txt").contains("Open tonnage: 0.000 MT")
-  })
-}
-
-const washout = "\nWashout:\nPrice: [to be fixed by arbitration]\n"
-const by_hand = "Fixed: H-1; 2027-01-05; 1,000 MT; March 2027; 1020 c/bu\n"
-
-test "a washout's price stays as written, and the real clauses are completed" with scenarios {
-  with_fixing(heading() + february + provisional + washout, "8000 MT,1000 c/bu", () => {
-    second = heading("S-2")
-    write_file("desk/b.txt", second + provisional + march + despatch + washout)
-    expected = """
-      F-1: Golden Mills, 8000 MT of March 2027 at 1000 c/bu = 8,000.000 MT
-          5,000.000 MT  S-1 shipment Feb
-          3,000.000 MT  S-2 shipment Mar
-
-      a.txt:
-        shipment Feb: fully fixed at 398.67 USD/MT, average 1000 c/bu
-      b.txt:
-        shipment Mar: fully fixed at 398.67 USD/MT, average 1000 c/bu
-
-      """
-    expect run_command(today) == CommandResult { stdout: expected }
-    for name in ["a.txt", "b.txt"] {
-      expect text_of(name).contains(completed) and text_of(name).ends_with(washout)
-    }
-  })
-}
-
-test "new lines don't come between a clause's opening and its paragraph" with scenarios {
-  with_fixing(heading() + provisional + march + despatch + washout, "3000 MT,1000 c/bu", () => {
-    expect run_command(today).exit_code == 0
-    added = "Fixed: F-1; 2027-01-07; 3,000.000 MT; March 2027; 1000 c/bu\n"
-      + "Open tonnage: 0.000 MT\nAverage price: 1000 c/bu\n"
-    expect text_of("a.txt") == heading() + completed + march + added + despatch + washout
-  })
-}
-
-test "a floor that's written as an indented average price is refused" with scenarios {
-  clause = "Price: [to be fixed], with a floor of\n    average price: 990 c/bu\n"
-  with_fixing(heading() + february + clause + by_hand, "100 MT,1000 c/bu", () => {
-    expect refusal().contains("a.txt: line 10: ")
-  })
-}
-
-test "a cargo whose heading and month are both mislabelled is refused" with scenarios {
-  hidden = february.replace("Shipment:", "Shipment 2:").replace("Market month", "Futures month")
-  with_fixing(heading() + march + provisional + hidden, "1000 MT,1000 c/bu", () => {
-    expect refusal().contains("a.txt: line 15: ")
-  })
-}
-
-test "a cargo that's priced flat doesn't take the next cargo's fixing" with scenarios {
-  clause = "Price: [to be fixed for each shipment], FOB Santos.\n"
-  with_fixing(heading() + clause + february + flat + march, "4000 MT,1010 c/bu", () => {
-    expected = """
-      F-1: Golden Mills, 4000 MT of March 2027 at 1010 c/bu = 4,000.000 MT
-          3,000.000 MT  S-1 shipment Mar
-          1,000.000 MT  UNASSIGNED: nothing more is open against that month
-
-      a.txt:
-        shipment Feb: priced flat
-        shipment Mar: fully fixed at 402.34 USD/MT, average 1010 c/bu
-
-      """
-    expect run_command(today) == CommandResult { exit_code: 1, stdout: expected }
-    expect text_of("a.txt").contains(
-      "Price: 402.34 USD/MT for shipment Mar (March 2027 fixed at 1010 c/bu plus 85 c/bu, "
-        + "at 36.7437 bu/MT), FOB Santos.\n{february}{flat}{march}"
-    )
-
-    write_file("today.csv", fixings_header)
-    expect run_command(today) == CommandResult { stdout: "No sheet needed changing.\n" }
-  })
-}
-
-test "a cargo that's priced flat and has a fixing is refused" with scenarios {
-  with_fixing(heading() + february + flat + by_hand, "100 MT,1000 c/bu", () => {
-    expect refusal().contains("a.txt: line 10: a shipment that's priced flat can't have a fixing\n")
-  })
-}
-
-test "a contract's clause doesn't excuse a wrong price in a cargo's own" with scenarios {
-  sheet = "{heading()}Price: [to be fixed for each shipment]\n{february}{provisional}"
-    + cargo("Mar", "5,000 MT", "25 Feb 2027")
-    + provisional
-  with_fixing(sheet, "5000 MT,1000 c/bu", () => {
-    expect run_command(today).exit_code == 0
-    corrected = february.replace("+85", "+60")
-    write_file("desk/a.txt", text_of("a.txt").replace(february, corrected))
-    write_file("today.csv", fixings_header)
-    warning = """
-      a.txt:
-        shipment Feb: fully fixed at 389.48 USD/MT, average 1000 c/bu
-          PRICE NOT WRITTEN: there's no [to be fixed] wording, so the clause is as it was
-
-      """
-    expect run_command(today)
-      == CommandResult { exit_code: 1, stdout: "{warning}  shipment Mar: 5,000.000 MT open\n" }
-
-    write_file(
-      "today.csv",
-      "{fixings_header}F-2,2027-01-07,Golden Mills,March 2027,5000 MT,1000 c/bu\n",
-    )
-    expect run_command(today) == CommandResult {
-      exit_code: 1,
-      stdout: "F-2: Golden Mills, 5000 MT of March 2027 at 1000 c/bu = 5,000.000 MT\n"
-        + "    5,000.000 MT  S-1 shipment Mar\n\n{warning}"
-        + "  shipment Mar: fully fixed at 398.67 USD/MT, average 1000 c/bu\n",
-    }
-
-    expect text_of("a.txt").contains(corrected + completed)
-    write_file("today.csv", fixings_header)
-    mended = each(provisional, completed.replace("398.67", "389.48"), "Price: USD 389.48\n")
-    write_file("desk/a.txt", text_of("a.txt").replace(corrected + completed, corrected + mended))
-    expect run_command(today).exit_code == 0
   })
 }
 
