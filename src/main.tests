@@ -28,10 +28,10 @@ pub const march = cargo("Mar", "3,000 MT", "25 Feb 2027")
 pub const despatch = "Despatch is payable as follows:\n\n(a) half the demurrage rate.\n"
 pub const completed = "Price: 398.67 USD/MT (March 2027 fixed at 1000 c/bu plus 85 c/bu, at 36.7437 bu/MT), FOB Santos.\n"
 pub const flat = "Price: 400.00 USD/MT flat, FOB Santos.\n"
-const more_or_less = cargo("Feb", "5,000 MT, 10% more or less at buyer's option", "29 Jan 2027")
+pub const more_or_less = cargo("Feb", "5,000 MT, 10% more or less at buyer's option", "29 Jan 2027")
 pub const weighed = "{today} --loaded loaded.csv"
 pub const sixty_thousand = "60,000 MT, 10% more or less"
-const whole_by_hand = "Fixed: H-1; 2027-01-05; 5,000 MT; March 2027; 1000 c/bu\n"
+pub const whole_by_hand = "Fixed: H-1; 2027-01-05; 5,000 MT; March 2027; 1000 c/bu\n"
 pub const extra_cargo = cargo("Mar", "5,000 MT", "25 Feb 2027") + provisional
 
 // Starts with two sheets of 100 MT each, and a fixing that needs both.
@@ -175,6 +175,165 @@ test "a report that can't be printed is an error" with scenarios {
     process.close_output()
     expect process.wait_for_exit(1m) == 3
     expect text_of("a.txt").contains("Open tonnage: 0.000 MT")
+  })
+}
+
+const listing = fixings_header + "H-1,2027-01-05,Golden Mills,March 2027,5000 MT,1000 c/bu\n"
+
+// Starts after a run that has seen H-1 on February. Its sheet has then given way to one with March.
+fn with_replaced_sheet(is_listed: Bool, is_loaded: Bool, scene: fn()) {
+  weight = if is_loaded { "Loaded weight: 5,000 MT\n" } else { "" }
+  with_sheet(heading() + february + provisional + whole_by_hand + weight, () => {
+    write_file("today.csv", if is_listed { listing } else { fixings_header })
+    expect run_command(today).exit_code == 0
+    write_file("desk/a.txt", heading() + extra_cargo)
+    scene()
+  })
+}
+
+test "a lost line is refused, and is written again once its row is pending" with scenarios {
+  with_desk(() => {
+    expect run_command(today).exit_code == 0
+    finished = saved()
+    write_file("desk/b.txt", second_sheet)
+    expect run_command(today).exit_code == 2
+
+    register = text_of("register.csv")
+    write_file("desk/register.csv", register.replace("36.078 MT,entered", "36.078 MT,pending"))
+    expect run_command(today).exit_code == 0
+    expect saved() == finished
+  })
+}
+
+test "a contract that's renumbered on its sheet alone is refused" with scenarios {
+  with_fixing(heading() + february + provisional, "10000 MT,1000 c/bu", () => {
+    expect run_command(today).exit_code == 1
+    write_file("desk/a.txt", text_of("a.txt").replace("S-1", "S-9"))
+    complaint = refusal()
+    for word in ["S-1", "S-9", "renumbered"] { expect complaint.contains(word) }
+
+    write_file("desk/register.csv", text_of("register.csv").replace("S-1", "S-9"))
+    mended = run_command(today)
+    expect mended.exit_code == 1 and mended.stdout.contains("5,000.000 MT  UNASSIGNED")
+  })
+}
+
+test "a listed fixing can't end up with two buyers either" with scenarios {
+  with_desk(() => {
+    expect run_command(today).exit_code == 0
+    write_file("today.csv", fixings_header)
+    write_file("desk/b.txt", text_of("b.txt").replace("Golden Mills", "Other Mills"))
+    expect refusal().contains("F-1")
+
+    write_file("desk/a.txt", text_of("a.txt").replace("Golden Mills", "Other Mills"))
+    expect run_command(today).exit_code == 0
+
+    // The register is all that's left of a filed-away line.
+    remove_file("desk/a.txt")
+    expect refusal().contains("F-1")
+    write_file("desk/register.csv", text_of("register.csv").replace("golden mills", "Other Mills"))
+    expect run_command(today).exit_code == 0
+  })
+}
+
+test "a fixing whose shipment has gone from its contract's sheet is refused" with scenarios {
+  with_replaced_sheet(each(false, true), each(false, true), () => {
+    write_file("today.csv", each(listing, fixings_header))
+    expect refusal().contains(`S-1 shipment Feb should have "Fixed: H-1; `)
+  })
+}
+
+test "the README's ways to go on from a shipment that has gone keep its fixing" with scenarios {
+  with_replaced_sheet(each(false, true), each(false, true), () => {
+    if each(true, false) {
+      write_file("desk/register.csv", text_of("register.csv").replace("S-1", "S-1 filed"))
+    } else {
+      weight = if text_of("register.csv").contains("loaded") {
+        "Loaded weight: 5,000 MT\n"
+      } else {
+        ""
+      }
+
+      write_file("desk/a.txt", text_of("a.txt") + february + completed + whole_by_hand + weight)
+    }
+
+    write_file("today.csv", listing)
+    listed = run_command(today)
+    expect listed.exit_code == 0 and listed.stdout.starts_with("H-1 (already recorded)")
+    expect not text_of("register.csv").contains(",Mar,")
+  })
+}
+
+test "a sheet that has lost its weight is refused, until it's given one" with scenarios {
+  with_short_cargo(() => {
+    old_copy = text_of("a.txt")
+    expect run_command(weighed).exit_code == 1
+    finished = saved()
+    write_file("desk/a.txt", old_copy)
+    expect refusal().contains(`S-1 shipment Feb should have "Loaded weight: 4,600.000 MT", but`)
+    expect run_command(weighed).stdout
+      == short_report.replace("Feb: l", "Feb (already recorded): l")
+    expect saved() == finished
+
+    write_file("desk/a.txt", old_copy)
+    write_weights("S-1,Feb,4900 MT")
+    expect run_command(weighed).stdout.contains(" 100.000 MT  RELEASED from F-3\n\n")
+    expect text_of("register.csv").count("released") == 1
+    expect text_of("register.csv").count("100.000 MT,unassigned") == 1
+  })
+}
+
+test "a wrong weight is corrected as the README says, even one that took fixings" with scenarios {
+  with_long_cargo(() => {
+    expect run_command(weighed).exit_code == 0
+    completed_line =
+      text_of("a.txt").lines().first_where(line => line.contains("399.40")) else panic("it's there")
+    edited = text_of("a.txt")
+      .replace("61,250.000", "61,000")
+      .replace("Odd balance: 25.300 MT\n", "")
+      .replace("Open tonnage: 0.000 MT", "Open tonnage:")
+      .replace("{completed_line}\n", provisional)
+    write_file("desk/a.txt", edited)
+    write_weights("S-1,Feb,61000 MT")
+    release = "Released fixing: F-2; 224.700 MT"
+    expect refusal(weighed).contains(release)
+
+    write_file("desk/a.txt", edited.replace("61,000 MT\n", "61,000 MT\n{release}\n"))
+    expect refusal().contains("give the right weight with --loaded")
+    corrected = run_command(weighed)
+    expect corrected.exit_code == 1 and corrected.stdout.contains("224.700 MT  UNASSIGNED")
+    expect text_of("a.txt").contains("Price: 399.27 USD/MT (March 2027 fixed at 1001.6393 c/bu")
+  })
+}
+
+test "a weight is corrected or withdrawn once the tonnes placed by hand are taken back"
+    with scenarios {
+  with_short_cargo(() => {
+    old_copy = text_of("a.txt")
+    expect run_command(weighed).exit_code == 1
+    placed = "Fixed: F-3; 2027-01-06; 300 MT; March 2027; 1200 c/bu\n"
+    write_file("desk/a.txt", text_of("a.txt") + placed)
+    expect run_command(today).exit_code == 0
+
+    write_weights("S-1,Feb,5000 MT")
+    write_file("desk/a.txt", old_copy + placed)
+    expect refusal(weighed).contains("the parts of F-3 come to more than the fixing")
+
+    write_file("desk/a.txt", old_copy)
+    register =
+      text_of("register.csv").replace("S-1,Mar,300.000 MT,entered", ",,300.000 MT,unassigned")
+    write_file("desk/register.csv", register)
+    if each(true, false) {
+      expect run_command(weighed).stdout.contains("average 1026 c/bu")
+    } else {
+      write_file(
+        "desk/register.csv",
+        register.lines().filter(row => not row.contains("loaded weight")).join("\n"),
+      )
+      expect run_command(today).exit_code == 0
+    }
+
+    expect not text_of("register.csv").contains(each("released", "unassigned"))
   })
 }
 
@@ -490,367 +649,5 @@ test "two runs with weights act as if one ran after the other" with scenarios {
   with_short_cargo(() => {
     write_file("other.csv", "contract,shipment,weight\nS-1,Feb,4700 MT\n")
     check_concurrent(weighed, each(weighed, "{today} --loaded other.csv"))
-  })
-}
-
-// Starts with 5,000 MT of F-1 on February, which has released 400, and 1,000 MT on March.
-fn with_spilled_release(scene: fn()) {
-  with_fixing(heading() + more_or_less + provisional + extra_cargo, "6000 MT,1000 c/bu", () => {
-    expect run_command(today).exit_code == 0
-    write_weights("S-1,Feb,4600 MT")
-    expect run_command(weighed).exit_code == 1
-    scene()
-  })
-}
-
-// Retypes a line's tonnes, and clears the open tonnage that it changes.
-fn retype(was: Str, now: Str, open: Str) {
-  text = text_of("a.txt").replace("; {was} MT; March", "; {now} MT; March")
-  write_file("desk/a.txt", text.replace("Open tonnage: {open} MT", "Open tonnage:"))
-}
-
-test "a hand-written fixing isn't entered again once its sheet is filed away" with scenarios {
-  with_desk(() => {
-    line = "Fixed: F-1; 2027-01-07; 100 MT; Mar 2027; 1025.25 c/bu"
-    write_file("desk/a.txt", first_sheet.replace("Open tonnage: 100 MT", line))
-    write_file("today.csv", fixings_header)
-    expect run_command(today).exit_code == 0
-
-    remove_file("desk/a.txt")
-    write_file("today.csv", one_lot)
-    late = run_command(today)
-    expect text_of("b.txt") == second_sheet
-    expect late.exit_code == 1 and late.stdout.starts_with("F-1 (already recorded)")
-    expect late.stdout.contains("100.000 MT  S-1 shipment A\n       36.078 MT  UNASSIGNED")
-  })
-}
-
-test "an unlisted line can be corrected, and its sheet can come and go" with scenarios {
-  with_desk(() => {
-    line = "Fixed: F-1; 2027-01-07; 100 MT; Mar 2027; 1025.25 c/bu"
-    write_file("today.csv", fixings_header)
-    for typed in [line.replace("F-1", "F-7"), line.replace("100 MT", "10 MT"), line] {
-      write_file("desk/a.txt", first_sheet.replace("Open tonnage: 100 MT", typed))
-      expect run_command(today).exit_code == 0
-    }
-
-    (sheet, register) = (text_of("a.txt"), text_of("register.csv"))
-    expect register.lines().size == 2 and register.ends_with(",S-1,A,100.000 MT,unlisted\n")
-    remove_file("desk/a.txt")
-    expect run_command(today).exit_code == 0
-    write_file("today.csv", one_lot.replace("1025.25", "1000"))
-    expect run_command(today).exit_code == 2 and text_of("register.csv") == register
-
-    // The rest of the fixing is on a sheet that's still in the folder.
-    rest = line.replace("100 MT", "36.078 MT")
-    write_file("desk/b.txt", second_sheet.replace("Open tonnage: 100 MT", rest))
-    write_file("today.csv", one_lot)
-    if each(true, false) { expect run_command(today).exit_code == 0 }
-    write_file("desk/a.txt", sheet)
-    expect run_command(today).exit_code == 0
-    expect text_of("register.csv").count(",entered\n") == 2
-    expect text_of("register.csv").lines().size == 3
-  })
-}
-
-test "hand-written fixings are remembered in full once their sheet has gone" with scenarios {
-  first = cargo("Feb", "1,000 MT", "29 Jan 2027")
-    + "{provisional}Fixed: H-1; 2027-01-05; 1,000 MT; March 2027; 1000 c/bu\n"
-  second = cargo("Mar", "2,000 MT", "25 Feb 2027")
-    + "{provisional}Fixed: H-1; 2027-01-05; 500 MT; March 2027; 1000 c/bu\n"
-    + "Fixed: H-2; 2027-01-06; 1,500 MT; March 2027; 1000 c/bu\n"
-  with_sheet(heading() + first + second, () => {
-    expect run_command(today) == CommandResult {
-      stdout: "a.txt:\n  shipment Feb: fully fixed, average 1000 c/bu\n"
-        + "  shipment Mar: fully fixed, average 1000 c/bu\n",
-    }
-
-    next = heading("S-2") + cargo("Apr", "9,000 MT", "26 Feb 2027") + provisional
-    write_file("desk/a.txt", next)
-    write_file(
-      "today.csv",
-      "{fixings_header}H-1,2027-01-05,Golden Mills,March 2027,1500 MT,1000 c/bu\n"
-        + "H-2,2027-01-06,Golden Mills,March 2027,1500 MT,1000 c/bu\n",
-    )
-    expected = """
-      H-1 (already recorded): Golden Mills, 1500 MT of March 2027 at 1000 c/bu = 1,500.000 MT
-          1,000.000 MT  S-1 shipment Feb
-            500.000 MT  S-1 shipment Mar
-      H-2 (already recorded): Golden Mills, 1500 MT of March 2027 at 1000 c/bu = 1,500.000 MT
-          1,500.000 MT  S-1 shipment Mar
-
-      No sheet needed changing.
-
-      """
-    expect run_command(today) == CommandResult { stdout: expected }
-    expect text_of("a.txt") == next
-  })
-}
-
-test "released tonnes that are placed at another price are refused" with scenarios {
-  short = more_or_less + provisional + whole_by_hand
-  with_sheet(heading() + short + extra_cargo, () => {
-    write_weights("S-1,Feb,4600 MT")
-    expect run_command(weighed).exit_code == 1
-
-    placed = "Fixed: H-1; 2027-01-05; 400 MT; March 2027; 1100 c/bu\n"
-    write_file("desk/a.txt", text_of("a.txt") + placed)
-    write_file(
-      "today.csv",
-      "{fixings_header}F-2,2027-01-07,Golden Mills,March 2027,4600 MT,1000 c/bu\n",
-    )
-    expect refusal().contains("H-1")
-
-    write_file("desk/a.txt", text_of("a.txt").replace("1100 c/bu", "1000 c/bu"))
-    expect run_command(today).stdout.contains("shipment Mar: fully fixed at 398.67 USD/MT")
-  })
-}
-
-test "released tonnes are placed by raising their fixing's line, once" with scenarios {
-  with_spilled_release(() => {
-    retype("1,000.000", "1,400.001", "4,000.000")
-    expect refusal().contains("F-1")
-
-    retype("1,400.001", "1,400", "4,000.000")
-    placed = """
-      F-1 (already recorded): Golden Mills, 6000 MT of March 2027 at 1000 c/bu = 6,000.000 MT
-          4,600.000 MT  S-1 shipment Feb
-          1,400.000 MT  S-1 shipment Mar
-
-
-      """
-    sheet = "a.txt:\n  shipment Feb: fully fixed, average 1000 c/bu\n"
-      + "  shipment Mar: 3,600.000 MT open, average 1000 c/bu\n"
-    expect run_command(today) == CommandResult { stdout: placed + sheet }
-
-    if each(true, false) { remove_file("desk/a.txt") }
-    finished = saved()
-    expect run_command(today) == CommandResult { stdout: "{placed}No sheet needed changing.\n" }
-    expect saved() == finished
-  })
-}
-
-test "a second line of a fixing is refused, with the advice to raise the first" with scenarios {
-  with_spilled_release(() => {
-    second = "Fixed: F-1; 2027-01-07; 400 MT; March 2027; 1000 c/bu\n"
-    write_file("desk/a.txt", text_of("a.txt") + second)
-    expect refusal().contains("F-1 is on the shipment twice; raise the first line's tonnes instead")
-  })
-}
-
-test "a named fixing's remainder goes on its own cargo once that loads heavy" with scenarios {
-  with_sheet(heading() + more_or_less + provisional + extra_cargo, () => {
-    write_targeted(["F-1,2027-01-07,Golden Mills,March 2027,5400 MT,1000 c/bu,S-1,Feb"])
-    write_weights("S-1,Feb,5400 MT")
-    expect run_command(today).exit_code == 1 and run_command(weighed).exit_code == 1
-    retype("5,000.000", "5,400", "400.000")
-    expect run_command(today).exit_code == 0
-    expect text_of("a.txt").contains(more_or_less + completed)
-    expect text_of("register.csv").contains(",S-1,Feb,5400.000 MT,entered\n")
-  })
-}
-
-test "a weight that comes with a rise releases from it, but doesn't pay for it" with scenarios {
-  sheet =
-    heading() + more_or_less + provisional + more_or_less.replace("Feb\n", "Mar\n") + provisional
-  with_fixing(sheet, "9700 MT,1000 c/bu", () => {
-    expect run_command(today).exit_code == 0
-    write_weights("S-1,Feb,4800 MT\nS-1,Mar,4750 MT")
-    retype("4,700.000", "4,900.001", "300.000")
-    expect refusal(weighed).contains("F-1 on S-1 shipment Mar is raised by more than")
-
-    retype("4,900.001", "4,900", "300.000")
-    expect run_command(weighed).stdout
-      .contains("4,750.000 MT  S-1 shipment Mar\n      150.000 MT  UNASSIGNED")
-    finished = saved()
-    expect run_command(weighed).exit_code == 1 and saved() == finished
-  })
-}
-
-test "a raised line takes the place of an odd balance" with scenarios {
-  with_fixing(heading() + more_or_less + provisional, "5050 MT,1000 c/bu", () => {
-    write_weights("S-1,Feb,5050 MT")
-    expect run_command(today).exit_code == 1 and run_command(weighed).exit_code == 1
-    retype("5,000.000", "5,050", "0.000")
-    expect refusal().contains("the odd balance is 50.000 MT")
-
-    edited =
-      text_of("a.txt").replace("Odd balance: 50.000 MT\n", "").replace(completed, provisional)
-    write_file("desk/a.txt", edited)
-    expect run_command(today).exit_code == 0 and text_of("a.txt").contains(completed)
-  })
-}
-
-test "a rise is counted once after a kill, a power cut or a failing disk" with scenarios {
-  with_spilled_release(() => {
-    retype("1,000.000", "1,400", "4,000.000")
-    if each(true, false) { write_file("today.csv", one_lot.replace("F-1", "F-2")) }
-    (sheet, register) = (text_of("a.txt"), text_of("register.csv"))
-    expect run_command(today).exit_code == 0
-    finished = saved()
-    write_file("desk/a.txt", sheet)
-    write_file("desk/register.csv", register)
-
-    _ = simulate(() => run_command(today))
-    expect run_command(today).exit_code == 0 and saved() == finished
-  })
-}
-
-const listing = fixings_header + "H-1,2027-01-05,Golden Mills,March 2027,5000 MT,1000 c/bu\n"
-
-// Starts after a run that has seen H-1 on February. Its sheet has then given way to one with March.
-fn with_replaced_sheet(is_listed: Bool, is_loaded: Bool, scene: fn()) {
-  weight = if is_loaded { "Loaded weight: 5,000 MT\n" } else { "" }
-  with_sheet(heading() + february + provisional + whole_by_hand + weight, () => {
-    write_file("today.csv", if is_listed { listing } else { fixings_header })
-    expect run_command(today).exit_code == 0
-    write_file("desk/a.txt", heading() + extra_cargo)
-    scene()
-  })
-}
-
-test "a lost line is refused, and is written again once its row is pending" with scenarios {
-  with_desk(() => {
-    expect run_command(today).exit_code == 0
-    finished = saved()
-    write_file("desk/b.txt", second_sheet)
-    expect run_command(today).exit_code == 2
-
-    register = text_of("register.csv")
-    write_file("desk/register.csv", register.replace("36.078 MT,entered", "36.078 MT,pending"))
-    expect run_command(today).exit_code == 0
-    expect saved() == finished
-  })
-}
-
-test "a contract that's renumbered on its sheet alone is refused" with scenarios {
-  with_fixing(heading() + february + provisional, "10000 MT,1000 c/bu", () => {
-    expect run_command(today).exit_code == 1
-    write_file("desk/a.txt", text_of("a.txt").replace("S-1", "S-9"))
-    complaint = refusal()
-    for word in ["S-1", "S-9", "renumbered"] { expect complaint.contains(word) }
-
-    write_file("desk/register.csv", text_of("register.csv").replace("S-1", "S-9"))
-    mended = run_command(today)
-    expect mended.exit_code == 1 and mended.stdout.contains("5,000.000 MT  UNASSIGNED")
-  })
-}
-
-test "a listed fixing can't end up with two buyers either" with scenarios {
-  with_desk(() => {
-    expect run_command(today).exit_code == 0
-    write_file("today.csv", fixings_header)
-    write_file("desk/b.txt", text_of("b.txt").replace("Golden Mills", "Other Mills"))
-    expect refusal().contains("F-1")
-
-    write_file("desk/a.txt", text_of("a.txt").replace("Golden Mills", "Other Mills"))
-    expect run_command(today).exit_code == 0
-
-    // The register is all that's left of a filed-away line.
-    remove_file("desk/a.txt")
-    expect refusal().contains("F-1")
-    write_file("desk/register.csv", text_of("register.csv").replace("golden mills", "Other Mills"))
-    expect run_command(today).exit_code == 0
-  })
-}
-
-test "a fixing whose shipment has gone from its contract's sheet is refused" with scenarios {
-  with_replaced_sheet(each(false, true), each(false, true), () => {
-    write_file("today.csv", each(listing, fixings_header))
-    expect refusal().contains(`S-1 shipment Feb should have "Fixed: H-1; `)
-  })
-}
-
-test "the README's ways to go on from a shipment that has gone keep its fixing" with scenarios {
-  with_replaced_sheet(each(false, true), each(false, true), () => {
-    if each(true, false) {
-      write_file("desk/register.csv", text_of("register.csv").replace("S-1", "S-1 filed"))
-    } else {
-      weight = if text_of("register.csv").contains("loaded") {
-        "Loaded weight: 5,000 MT\n"
-      } else {
-        ""
-      }
-
-      write_file("desk/a.txt", text_of("a.txt") + february + completed + whole_by_hand + weight)
-    }
-
-    write_file("today.csv", listing)
-    listed = run_command(today)
-    expect listed.exit_code == 0 and listed.stdout.starts_with("H-1 (already recorded)")
-    expect not text_of("register.csv").contains(",Mar,")
-  })
-}
-
-test "a sheet that has lost its weight is refused, until it's given one" with scenarios {
-  with_short_cargo(() => {
-    old_copy = text_of("a.txt")
-    expect run_command(weighed).exit_code == 1
-    finished = saved()
-    write_file("desk/a.txt", old_copy)
-    expect refusal().contains(`S-1 shipment Feb should have "Loaded weight: 4,600.000 MT", but`)
-    expect run_command(weighed).stdout
-      == short_report.replace("Feb: l", "Feb (already recorded): l")
-    expect saved() == finished
-
-    write_file("desk/a.txt", old_copy)
-    write_weights("S-1,Feb,4900 MT")
-    expect run_command(weighed).stdout.contains(" 100.000 MT  RELEASED from F-3\n\n")
-    expect text_of("register.csv").count("released") == 1
-    expect text_of("register.csv").count("100.000 MT,unassigned") == 1
-  })
-}
-
-test "a wrong weight is corrected as the README says, even one that took fixings" with scenarios {
-  with_long_cargo(() => {
-    expect run_command(weighed).exit_code == 0
-    completed_line =
-      text_of("a.txt").lines().first_where(line => line.contains("399.40")) else panic("it's there")
-    edited = text_of("a.txt")
-      .replace("61,250.000", "61,000")
-      .replace("Odd balance: 25.300 MT\n", "")
-      .replace("Open tonnage: 0.000 MT", "Open tonnage:")
-      .replace("{completed_line}\n", provisional)
-    write_file("desk/a.txt", edited)
-    write_weights("S-1,Feb,61000 MT")
-    release = "Released fixing: F-2; 224.700 MT"
-    expect refusal(weighed).contains(release)
-
-    write_file("desk/a.txt", edited.replace("61,000 MT\n", "61,000 MT\n{release}\n"))
-    expect refusal().contains("give the right weight with --loaded")
-    corrected = run_command(weighed)
-    expect corrected.exit_code == 1 and corrected.stdout.contains("224.700 MT  UNASSIGNED")
-    expect text_of("a.txt").contains("Price: 399.27 USD/MT (March 2027 fixed at 1001.6393 c/bu")
-  })
-}
-
-test "a weight is corrected or withdrawn once the tonnes placed by hand are taken back"
-    with scenarios {
-  with_short_cargo(() => {
-    old_copy = text_of("a.txt")
-    expect run_command(weighed).exit_code == 1
-    placed = "Fixed: F-3; 2027-01-06; 300 MT; March 2027; 1200 c/bu\n"
-    write_file("desk/a.txt", text_of("a.txt") + placed)
-    expect run_command(today).exit_code == 0
-
-    write_weights("S-1,Feb,5000 MT")
-    write_file("desk/a.txt", old_copy + placed)
-    expect refusal(weighed).contains("the parts of F-3 come to more than the fixing")
-
-    write_file("desk/a.txt", old_copy)
-    register =
-      text_of("register.csv").replace("S-1,Mar,300.000 MT,entered", ",,300.000 MT,unassigned")
-    write_file("desk/register.csv", register)
-    if each(true, false) {
-      expect run_command(weighed).stdout.contains("average 1026 c/bu")
-    } else {
-      write_file(
-        "desk/register.csv",
-        register.lines().filter(row => not row.contains("loaded weight")).join("\n"),
-      )
-      expect run_command(today).exit_code == 0
-    }
-
-    expect not text_of("register.csv").contains(each("released", "unassigned"))
   })
 }
