@@ -1,11 +1,11 @@
 // Sheets that no longer agree with the register, and README.md's ways to go on.
 import server/scenarios { remove_file, run_command, write_file }
 import ../main {
-  completed, extra_cargo, february, provisional, refusal, saved, second_sheet, short_report,
-  text_of, today, weighed, whole_by_hand, with_desk, with_fixing, with_long_cargo, with_sheet,
-  with_short_cargo, write_weights,
+  completed, extra_cargo, february, provisional, refusal, saved, second_sheet, text_of, today,
+  weighed, whole_by_hand, with_desk, with_fixing, with_sheet, write_weights,
 }
 import ../samples { fixings_header, heading }
+import ./weights { short_report, with_long_cargo, with_short_cargo }
 
 const listing = fixings_header + "H-1,2027-01-05,Golden Mills,March 2027,5000 MT,1000 c/bu\n"
 
