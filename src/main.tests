@@ -3,7 +3,7 @@
 import server/scenarios {
   CommandResult, read_file, remove_file, run_command, start_command, write_file,
 }
-import ./samples { cargo, fixings_header, targets_header }
+import ./samples { cargo, fixings_header, heading, targets_header }
 
 pub const today = "desk today.csv --factors factors.csv"
 pub const first_sheet = samples.sheet
@@ -21,6 +21,9 @@ pub const usual_report = """
     shipment A: 63.922 MT open, average 1025.25 c/bu
 
   """
+
+pub const register_header =
+  "id,date,buyer,month,quantity,price,tonnes,contract,shipment,part,status\n"
 
 pub const provisional = "Price: [to be fixed], FOB Santos.\n"
 pub const february = cargo("Feb", "5,000 MT", "29 Jan 2027")
@@ -102,6 +105,68 @@ test "a dry run gives the same report, and saves nothing" with scenarios {
     expect run_command("{today} --dry-run")
       == CommandResult { stdout: usual_report + "This was a dry run, so nothing was saved.\n" }
     expect saved() == before
+  })
+}
+
+test "fixings and premiums may be in any unit, and a tie goes by contract number" with scenarios {
+  with_sheet(
+    heading("S-2") + cargo("Mar", "3,000 MT", premium: "-0.10 USD/bu") + provisional,
+    () => {
+      first = heading() + cargo("Feb", "2,000 MT", premium: "+31.25 USD/MT") + provisional
+      write_file("desk/b.txt", first)
+      write_file(
+        "today.csv",
+        "{fixings_header}F-1,2027-01-07,Golden Mills,March 2027,100000 bu,10.2525 USD/bu\n"
+          + "F-2,2027-01-07,Golden Mills,March 2027,2278.445 MT,1000 c/bu\n",
+      )
+      expected = """
+        F-1: Golden Mills, 100000 bu of March 2027 at 1025.25 c/bu = 2,721.555 MT
+            2,000.000 MT  S-1 shipment Feb
+              721.555 MT  S-2 shipment Mar
+        F-2: Golden Mills, 2278.445 MT of March 2027 at 1000 c/bu = 2,278.445 MT
+            2,278.445 MT  S-2 shipment Mar
+
+        a.txt:
+          shipment Mar: fully fixed at 365.99 USD/MT, average 1006.0731 c/bu
+        b.txt:
+          shipment Feb: fully fixed at 407.96 USD/MT, average 1025.25 c/bu
+
+        """
+      before = saved()
+      expect run_command("{today} --dry-run")
+        == CommandResult { stdout: expected + "This was a dry run, so nothing was saved.\n" }
+      expect saved() == before
+      expect run_command(today) == CommandResult { stdout: expected }
+    },
+  )
+}
+
+test "each fixing that finds no shipment is reported with its reason" with scenarios {
+  with_sheet(heading() + february + provisional, () => {
+    write_file("desk/b.txt", "Contract: S-2\nBuyer: Crushers\n{march}{provisional}")
+    write_targeted([
+      "F-1,2027-01-07,Golden Mills,March 2027,100 MT,1000 c/bu,S-2,Mar",
+      "F-2,2027-01-07,Golden Mills,May 2027,200 MT,1000 c/bu,S-1,Feb",
+      "F-3,2027-01-07,Golden Mills,May 2027,300 MT,1000 c/bu,,",
+      "F-4,2027-01-07,Golden Mill,March 2027,400 MT,1000 c/bu,,",
+      "F-5,2027-01-30,Golden Mills,March 2027,500 MT,1000 c/bu,,",
+    ])
+    expected = """
+      F-1: Golden Mills, 100 MT of March 2027 at 1000 c/bu = 100.000 MT
+            100.000 MT  UNASSIGNED: the named shipment is another buyer's
+      F-2: Golden Mills, 200 MT of May 2027 at 1000 c/bu = 200.000 MT
+            200.000 MT  UNASSIGNED: the named shipment is against another market month
+      F-3: Golden Mills, 300 MT of May 2027 at 1000 c/bu = 300.000 MT
+            300.000 MT  UNASSIGNED: the buyer has no shipment against that month
+      F-4: Golden Mill, 400 MT of March 2027 at 1000 c/bu = 400.000 MT
+            400.000 MT  UNASSIGNED: no sheet has that buyer
+      F-5: Golden Mills, 500 MT of March 2027 at 1000 c/bu = 500.000 MT
+            500.000 MT  UNASSIGNED: the deadline has passed for what's still open
+
+      No sheet needed changing.
+
+      """
+    expect run_command(today) == CommandResult { exit_code: 1, stdout: expected }
   })
 }
 

@@ -1,8 +1,8 @@
 // Sheets that no longer agree with the register, and README.md's ways to go on.
 import server/scenarios { remove_file, run_command, write_file }
 import ../main {
-  completed, extra_cargo, february, provisional, refusal, saved, second_sheet, text_of, today,
-  weighed, whole_by_hand, with_desk, with_fixing, with_sheet, write_weights,
+  completed, extra_cargo, february, provisional, refusal, register_header, saved, second_sheet,
+  text_of, today, weighed, whole_by_hand, with_desk, with_fixing, with_sheet, write_weights,
 }
 import ../samples { fixings_header, heading }
 import ./weights { short_report, with_long_cargo, with_short_cargo }
@@ -69,6 +69,18 @@ test "a fixing whose shipment has gone from its contract's sheet is refused" wit
   with_replaced_sheet(each(false, true), each(false, true), () => {
     write_file("today.csv", each(listing, fixings_header))
     expect refusal().contains(`S-1 shipment Feb should have "Fixed: H-1; `)
+  })
+}
+
+test "a shipment that has gone is refused for its fixing, before its weight" with scenarios {
+  with_sheet(heading() + extra_cargo, () => {
+    rows = """
+      F-1,2027-01-07,Golden Mills,2027-03,5000 MT,1000 c/bu,5000.000 MT,S-1,Feb,5000.000 MT,entered
+      ,,,,loaded weight,,,S-1,Feb,5000.000 MT,entered
+
+      """
+    write_file("desk/register.csv", register_header + rows)
+    expect refusal().contains(`S-1 shipment Feb should have "Fixed: F-1; `)
   })
 }
 

@@ -1,11 +1,11 @@
 // Runs on sheets whose "Fixed:" lines the desk has written or raised by hand.
 import server/scenarios { CommandResult, remove_file, run_command, write_file }
 import ../main {
-  completed, extra_cargo, first_sheet, more_or_less, one_lot, provisional, refusal, saved,
-  second_sheet, text_of, today, weighed, whole_by_hand, with_desk, with_fixing, with_sheet,
+  completed, extra_cargo, first_sheet, more_or_less, one_lot, provisional, refusal, register_header,
+  saved, second_sheet, text_of, today, weighed, whole_by_hand, with_desk, with_fixing, with_sheet,
   write_targeted, write_weights,
 }
-import ../samples { cargo, fixings_header, heading }
+import ../samples { cargo, fixed_line, fixings_header, heading }
 
 // Starts with 5,000 MT of F-1 on February, which has released 400, and 1,000 MT on March.
 fn with_spilled_release(scene: fn()) {
@@ -101,6 +101,40 @@ test "hand-written fixings are remembered in full once their sheet has gone" wit
   })
 }
 
+test "shipments that are renamed before their fixing is listed are renamed in its rows"
+    with scenarios {
+  sheet = heading()
+    + cargo("Mar", "5,000 MT", "29 Jan 2027")
+    + fixed_line("H-1", "2,000", "2027-01-05", "1000")
+    + "Open tonnage: 3,000 MT\nAverage price: 1000 c/bu\n"
+    + cargo("Apr", "5,000 MT", "25 Feb 2027")
+    + fixed_line("H-1", "500", "2027-01-05", "1000")
+    + "Open tonnage: 4,500 MT\nAverage price: 1000 c/bu\n"
+  with_sheet(sheet, () => {
+    unlisted = "H-1,2027-01-05,Golden Mills,2027-03,,1000 c/bu,,S-1"
+    write_file(
+      "desk/register.csv",
+      "{register_header}{unlisted},Feb,2000.000 MT,unlisted\n{unlisted},Mar,500.000 MT,unlisted\n",
+    )
+    write_file(
+      "today.csv",
+      "{fixings_header}H-1,2027-01-05,Golden Mills,March 2027,2500 MT,1000 c/bu\n",
+    )
+    expected = """
+      H-1 (already recorded): Golden Mills, 2500 MT of March 2027 at 1000 c/bu = 2,500.000 MT
+          2,000.000 MT  S-1 shipment Mar
+            500.000 MT  S-1 shipment Apr
+
+      No sheet needed changing.
+
+      """
+    expect run_command(today) == CommandResult { stdout: expected }
+    listed = "H-1,2027-01-05,Golden Mills,2027-03,2500 MT,1000 c/bu,2500.000 MT,S-1"
+    expect text_of("register.csv")
+      == "{register_header}{listed},Mar,2000.000 MT,entered\n{listed},Apr,500.000 MT,entered\n"
+  })
+}
+
 test "released tonnes that are placed at another price are refused" with scenarios {
   short = more_or_less + provisional + whole_by_hand
   with_sheet(heading() + short + extra_cargo, () => {
@@ -141,6 +175,18 @@ test "released tonnes are placed by raising their fixing's line, once" with scen
     finished = saved()
     expect run_command(today) == CommandResult { stdout: "{placed}No sheet needed changing.\n" }
     expect saved() == finished
+  })
+}
+
+test "a line can't be raised by a kilogram more than the remainder" with scenarios {
+  with_sheet(heading() + cargo("Feb", "5,000 MT") + fixed_line("F-1", "1,400.001"), () => {
+    trade = "F-1,2027-01-07,Golden Mills,2027-03,1400 MT,1025.25 c/bu,1400.000 MT"
+    write_file(
+      "desk/register.csv",
+      "{register_header}{trade},S-1,Feb,1000.000 MT,entered\n{trade},,,400.000 MT,unassigned\n",
+    )
+    expect refusal()
+      .contains("F-1 on S-1 shipment Feb is raised by more than the fixing's remainder")
   })
 }
 

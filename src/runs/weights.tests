@@ -3,8 +3,8 @@ import server/scenarios {
   CommandResult, check_concurrent, read_file, remove_file, run_command, write_file,
 }
 import ../main {
-  despatch, flat, march, more_or_less, provisional, refusal, saved, sixty_thousand, text_of, today,
-  weighed, with_fixing, with_sheet, write_weights,
+  despatch, extra_cargo, flat, march, more_or_less, provisional, refusal, register_header, saved,
+  sixty_thousand, text_of, today, weighed, with_fixing, with_sheet, write_weights,
 }
 import ../samples { cargo, fixed_line, fixings_header, heading }
 
@@ -281,6 +281,49 @@ test "a weight is still known once its sheet is filed away" with scenarios {
     write_file("today.csv", three_fixings)
     listed = run_command(today).stdout
     expect listed.contains("100.000 MT  UNASSIGNED") and listed.contains("300.000 MT  UNASSIGNED")
+  })
+}
+
+test "a register with every kind of row is carried on" with scenarios {
+  sheet = heading("S-2") + extra_cargo
+  with_sheet(sheet, () => {
+    rows = """
+      F-1,2027-01-07,Golden Mills,2027-03,5000 MT,1000 c/bu,5000.000 MT,S-1,Feb,4000.000 MT,entered
+      F-1,,,,,,,S-1,Feb,400.000 MT,released
+      F-1,2027-01-07,Golden Mills,2027-03,5000 MT,1000 c/bu,5000.000 MT,S-2,Mar,1000.000 MT,pending
+      F-1,2027-01-07,Golden Mills,2027-03,5000 MT,1000 c/bu,5000.000 MT,,,400.000 MT,unassigned
+      H-1,2027-01-05,Golden Mills,2027-03,,1020 c/bu,,S-1,Feb,1000.000 MT,unlisted
+      ,,,,loaded weight,,,S-1,Feb,4600.000 MT,entered
+
+      """
+    write_file("desk/register.csv", register_header + rows)
+    write_file(
+      "today.csv",
+      "{fixings_header}H-1,2027-01-05,Golden Mills,March 2027,1000 MT,1020 c/bu\n",
+    )
+    write_weights("S-1,Feb,4600 MT")
+    expected = """
+      S-1 shipment Feb (already recorded): loaded 4,600.000 MT
+            400.000 MT  RELEASED from F-1
+      F-1 (already recorded): Golden Mills, 5000 MT of March 2027 at 1000 c/bu = 5,000.000 MT
+          3,600.000 MT  S-1 shipment Feb
+          1,000.000 MT  S-2 shipment Mar
+            400.000 MT  UNASSIGNED: the rest has to be placed by hand
+      H-1 (already recorded): Golden Mills, 1000 MT of March 2027 at 1020 c/bu = 1,000.000 MT
+          1,000.000 MT  S-1 shipment Feb
+
+      a.txt:
+        shipment Mar: 4,000.000 MT open, average 1000 c/bu
+
+      """
+    expect run_command(weighed) == CommandResult { exit_code: 1, stdout: expected }
+    expect text_of("a.txt").starts_with(sheet + fixed_line("F-1", "1,000.000", price: "1000"))
+    expect text_of("register.csv")
+      == register_header
+        + rows
+          .replace("pending", "entered")
+          .replace(",,1020 c/bu,,", ",1000 MT,1020 c/bu,1000.000 MT,")
+          .replace("unlisted", "entered")
   })
 }
 

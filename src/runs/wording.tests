@@ -2,8 +2,9 @@
 import server/scenarios { CommandResult, run_command, write_file }
 import ../main {
   completed, despatch, february, flat, march, provisional, refusal, text_of, today, with_fixing,
+  with_sheet,
 }
-import ../samples { cargo, fixings_header, heading }
+import ../samples { cargo, fixed_line, fixings_header, heading }
 
 const washout = "\nWashout:\nPrice: [to be fixed by arbitration]\n"
 const by_hand = "Fixed: H-1; 2027-01-05; 1,000 MT; March 2027; 1020 c/bu\n"
@@ -117,5 +118,34 @@ test "a contract's clause doesn't excuse a wrong price in a cargo's own" with sc
     mended = each(provisional, completed.replace("398.67", "389.48"), "Price: USD 389.48\n")
     write_file("desk/a.txt", text_of("a.txt").replace(corrected + completed, corrected + mended))
     expect run_command(today).exit_code == 0
+  })
+}
+
+test "a completed clause is judged at its own factor, and isn't taken for a flat price"
+    with scenarios {
+  excess = "Price: 400 USD/MT flat for any excess, and otherwise "
+  clauses = [
+    ("Feb", completed.replace("398.67", "398.63").replace("36.7437", "36.74")),
+    ("Mar", completed.replace("398.67", "389.67")),
+    ("Apr", completed.replace("Price: ", excess)),
+  ]
+  var sheet = heading()
+  for at, (name, clause) in clauses {
+    sheet.add(cargo(name, "5,000 MT") + clause + fixed_line("H-{at + 1}", "5,000", price: "1000"))
+    sheet.add("Open tonnage: 0.000 MT\nAverage price: 1000 c/bu\n")
+  }
+
+  repriced = completed.replace("Price: ", "Price: 400 USD/MT flat, and was ")
+  with_sheet(sheet + cargo("May", "5,000 MT") + repriced, () => {
+    expected = """
+      a.txt:
+        shipment Feb: fully fixed, average 1000 c/bu
+        shipment Mar: fully fixed at 398.67 USD/MT, average 1000 c/bu
+          PRICE NOT WRITTEN: there's no [to be fixed] wording, so the clause is as it was
+        shipment Apr: fully fixed, average 1000 c/bu
+        shipment May: priced flat
+
+      """
+    expect run_command(today) == CommandResult { exit_code: 1, stdout: expected }
   })
 }
