@@ -138,6 +138,15 @@ test "several days' runs match the model" (cargoes: List<Cargo>, days: List<List
   }
 }
 
+test "two sheets for one contract are refused" {
+  expect plan(
+    [sheet_file("a.txt", samples.sheet), sheet_file("b.txt", samples.sheet)],
+    Register {},
+    [],
+    36.7437,
+  ) fails Problem { message: "b.txt: contract S-1 is also in a.txt" }
+}
+
 // A line that the desk wrote by hand.
 data Jotting { id: Small, contract: Small, shipment: Small, tonnes: Few }
 
