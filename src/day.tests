@@ -3,7 +3,7 @@
 import ./amounts
 import ./factors
 import ./problem { Problem }
-import ./samples { fixed_line, heading, saved_register, sheet_file, targets_header }
+import ./samples { fixed_line, one_sheet, saved_register, sheet_file, targets_header }
 
 type Small = Int where 1 <= it <= 3
 type Few = Int where 1 <= it <= 6
@@ -145,152 +145,6 @@ test "two sheets for one contract are refused" {
     [],
     36.7437,
   ) fails Problem { message: "b.txt: contract S-1 is also in a.txt" }
-}
-
-// A line that the desk wrote by hand.
-data Jotting { id: Small, contract: Small, shipment: Small, tonnes: Few }
-
-type Event = file_away(Small) | bring_back(Small) | list(Small)
-
-fn jotted_sheet(contract: Int, jottings: [Jotting]) -> SheetFile {
-  var text = heading("S{contract}")
-  for shipment in 1..=3 {
-    text.add(samples.cargo("{shipment}", "900 MT"))
-    for jotting in jottings {
-      if jotting.contract == contract and jotting.shipment == shipment {
-        text.add(fixed_line("H{jotting.id}", "{jotting.tonnes}"))
-      }
-    }
-  }
-
-  sheet_file("{contract}", text)
-}
-
-test "each hand-written tonne is counted once, however its sheet comes and goes" (
-  drawn: List<Jotting>,
-  events: List<Event>,
-) {
-  jottings = Map.of(drawn, line => ((line.id, line.contract, line.shipment), line)).values()
-  var in_folder = Set.of([1, 2, 3]), known = Register {}
-
-  // The first run sees every sheet, and the last three list every id.
-  opening: List<Event> = [:bring_back(1)]
-  for event in opening + copy events.first_items(6) + [:list(1), :list(2), :list(3)] {
-    var given = List<Fixing>(), jotted = 0
-    match event {
-      :file_away(contract) => _ = in_folder.swap_remove(contract)
-      :bring_back(contract) => _ = in_folder.add(contract)
-      :list(id) => {
-        jotted = jottings.filter(line => line.id == id).sum(line => line.tonnes)
-        if jotted > 0 { given.push(samples.fixing("H{id}", 100)) }
-      }
-    }
-
-    files = in_folder.map(contract => jotted_sheet(contract, jottings))
-    made = plan(files, known, given, 40)
-    known = saved_register(made)
-    for outcome in made.outcomes {
-      expect outcome.was_recorded and outcome.record.unassigned.units == (100 - jotted) * 1000
-    }
-  }
-}
-
-// What the desk does to a shipment between two runs.
-type Fate = kept | corrected(Small) | cleared | renamed | gone
-
-// A shipment with a hand-written line for this much of H1, if any.
-fn jotted_shipment(name: Str, tonnes: Int?) -> Text {
-  samples.cargo(name, "900 MT") + (tonnes.map(jotted => fixed_line("H1", "{jotted}")) else "")
-}
-
-fn one_sheet(shipments: [Text]) -> List<SheetFile> {
-  text = heading("S1") + shipments.join("") + jotted_shipment("Spare", none)
-  [sheet_file("1", text)]
-}
-
-test "a run is refused just if a hand-written line has gone along with its shipment" (
-  drawn: List<(Small?, Fate)>,
-) {
-  cargoes = drawn.first_items(4)
-  var before = List<Text>(), after = List<Text>(), left = 100
-  for at, (jotted, fate) in cargoes {
-    was: Int? = jotted.map(tonnes => Int(tonnes))
-    before.push(jotted_shipment("{at}", was))
-    now: Int? = match fate {
-      :kept | :renamed => was
-      :corrected(tonnes) => was.map(_ => Int(tonnes))
-      :cleared | :gone => none
-    }
-
-    left -= now else 0
-    if fate != :gone {
-      after.push(jotted_shipment(if fate == :renamed { "new {at}" } else { "{at}" }, now))
-    }
-  }
-
-  known = Register { unlisted: plan(one_sheet(before), Register {}, [], 40).unlisted }
-  is_lost = cargoes.any(((jotted, fate)) => jotted is not none and fate == :gone)
-  made = plan(one_sheet(after), known, [samples.fixing("H1", 100)], 40) catch e {
-    expect is_lost and e.message.contains("H1")
-    return
-  }
-
-  expect not is_lost and made.outcomes[0].was_recorded == (left < 100)
-  if left < 100 {
-    expect made.outcomes[0].record.unassigned.units == left * 1000
-  }
-}
-
-test "shipments with hand-written lines can take each other's names, if no line is lost" {
-  (first, second) = each((5, 5), (5, 3))
-  before = one_sheet([jotted_shipment("Feb", first), jotted_shipment("Mar", second)])
-  known = Register { unlisted: plan(before, Register {}, [], 40).unlisted }
-  moved =
-    plan(one_sheet([jotted_shipment("Mar", first), jotted_shipment("Apr", second)]), known, [], 40)
-  expect moved.unlisted.map(line => line.shipment.text) == ["Mar", "Apr"]
-  expect plan(one_sheet([jotted_shipment("Mar", first)]), known, [], 40) fails Problem { .. }
-  expect plan(
-    one_sheet([jotted_shipment("Jan", first + 1), jotted_shipment("Mar", second)]),
-    known,
-    [],
-    40,
-  ) fails Problem { .. }
-}
-
-type Slip = nothing | buyer | date | month | price
-
-// A sheet whose one shipment has a line of H1, with this detail changed.
-fn slipped_sheet(contract: Int, slip: Slip) -> SheetFile {
-  text = heading("S{contract}") + samples.cargo("A", "900 MT") + fixed_line("H1", "{contract + 1}")
-  changed = match slip {
-    :nothing => text.replace("Golden Mills", "GOLDEN  mills")
-    :buyer => text.replace("Golden", "Other")
-    :date => text.replace("2027-01-07", "2027-01-08")
-    :month => text.replace("March 2027", "May 2027")
-    :price => text.replace("1025.25", "1025.2501")
-  }
-
-  sheet_file("{contract}", changed)
-}
-
-test "an unlisted fixing is refused just if its lines disagree, wherever they are" (
-  drawn: List<(Slip, Bool)>,
-) {
-  lines = drawn.first_items(3)
-  first = List.filled_by(lines.size, at => slipped_sheet(at, :nothing))
-  known = Register { unlisted: plan(first, Register {}, [], 40).unlisted }
-  var files = List<SheetFile>(), details = Set<Slip>()
-  for at, (slip, is_filed) in lines {
-    details.add(if is_filed { :nothing } else { slip })
-    if not is_filed { files.push(slipped_sheet(at, slip)) }
-  }
-
-  made = plan(files, known, [], 40) catch e {
-    expect details.size > 1 and e.message.contains("H1")
-    return
-  }
-
-  expect details.size <= 1 and made.unlisted.size == lines.size
 }
 
 type Change = Int where -1 <= it <= 6

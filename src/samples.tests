@@ -67,6 +67,11 @@ pub fn sheet_file(file_name: Str, text: Str) -> SheetFile {
   SheetFile { name: file_name, sheet: sheets.read(text) }
 }
 
+// A folder whose one sheet has these cargoes, and a spare one so that it's never empty.
+pub fn one_sheet(cargoes: [Text]) -> List<SheetFile> {
+  [sheet_file("1", heading("S1") + cargoes.join("") + cargo("Spare", "900 MT"))]
+}
+
 // The register that the next run reads, once this plan has been saved.
 pub fn saved_register(plan: Plan) -> Register {
   records = plan.book.records.values().map(record => record.settled())
