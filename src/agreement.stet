@@ -22,11 +22,11 @@ fn filed_lines(book: Book) -> List<Line> {
     }
   }
 
-  contracts = Set.of(book.queue.map(shipment => shipment.terms.contract.key))
+  contracts = Set.of(book.queue.map(shipment => shipment.terms.place.contract.key))
   var lines = List<Line>()
   for _, record in book.records {
     for part in record.parts {
-      if not contracts.has(part.contract.key) { lines.push(record.line(part)) }
+      if not contracts.has(part.place.contract.key) { lines.push(record.line(part)) }
     }
   }
 
@@ -65,8 +65,8 @@ pub fn check(book: Book, unlisted: [Line]) {
     other = first.get_or_insert(line.entry.id, line)
     if not is_same_trade(line, other) {
       fail Problem {
-        message: "{line.entry.id} on {line.part().title()} differs from its line on "
-          + "{other.part().title()} in its buyer, date, month or price\n"
+        message: "{line.entry.id} on {line.place.title()} differs from its line on "
+          + "{other.place.title()} in its buyer, date, month or price\n"
           + "correct all its lines together; those of a filed-away sheet are in the register",
       }
     }

@@ -12,7 +12,7 @@ pub data Shares { taken: List<Tonnes>, unassigned: Tonnes }
 pub fn is_eligible(shipment: Shipment, fixing: Fixing) -> Bool {
   terms = shipment.terms
   terms.month == fixing.month and terms.buyer.key == fixing.buyer.key and match fixing.target {
-    some(target) => terms.is_named_by(target)
+    some(target) => terms.place.is_same(target)
     none => fixing.date <= terms.deadline or shipment.loaded is not none
   }
 }
@@ -22,7 +22,7 @@ pub spec fn may_take(shipment: Shipment, fixing: Fixing) -> Bool {
   shipment.terms.buyer.key == fixing.buyer.key
     and shipment.terms.month == fixing.month
     and if fixing.target is some(target) {
-      shipment.terms.place() == (target.contract.key, target.shipment.key)
+      shipment.terms.place.key() == target.key()
     } else {
       not (shipment.loaded is none and shipment.terms.deadline < fixing.date)
     }
@@ -40,7 +40,7 @@ pub fn by_deadline(all: [Shipment]) -> List<Shipment> {
   claim is_permutation(result, all)
 
   all
-    .sorted_by(shipment => shipment.terms.contract.key)
+    .sorted_by(shipment => shipment.terms.place.contract.key)
     .sorted_by(shipment => shipment.terms.deadline)
 }
 

@@ -8,7 +8,7 @@ fn divide(all: [Terms], given: Fixing) -> Text {
   divided = shares(queue, given)
   var out = ""
   for at, share in divided.taken {
-    if share > 0 { out.add("{queue[at].terms.contract.text}={share} ") }
+    if share > 0 { out.add("{queue[at].terms.place.contract.text}={share} ") }
   }
 
   "{out}left={divided.unassigned}"
@@ -46,7 +46,7 @@ test "each part is recorded under the shipment that got it" {
   full = samples.shipment(terms("S-1", 5, 10), [samples.entry("F-0", 5)])
   var queue = by_deadline([full, Shipment(terms("S-2", 9, 12)), Shipment(terms("S-3", 4, 11))])
   record = assign(edit queue, fixing("F-1", 10))
-  expect record.parts.map(part => "{part.title()}: {part.tonnes}")
+  expect record.parts.map(part => "{part.place.title()}: {part.tonnes}")
     == ["S-3 shipment A: 4.000", "S-2 shipment A: 6.000"]
 }
 
@@ -58,7 +58,7 @@ test "a loaded shipment takes a late fixing, and its deadline still sets its pla
 }
 
 fn fixing_for(contract: Str, tonnes: Tonnes) -> Fixing {
-  Fixing { ..fixing("F", tonnes), target: samples.target(contract) }
+  Fixing { ..fixing("F", tonnes), target: samples.place(contract) }
 }
 
 test "a fixing that names a shipment goes there, even late, and nothing spills" {

@@ -32,7 +32,7 @@ pub fn Book.new(
   half_lot: Weight = 0,
 ) -> Book {
   proved require has_distinct_ids(register) and has_distinct_places(all)
-  proved require weights.all_distinct(loading => loading.place())
+  proved require weights.all_distinct(loading => loading.place.key())
   proved require every shipment in all { can_be_weighed(shipment, weights) }
   claim if succeeds {
     result.half_lot == half_lot and every now in result.queue { is_weighed(now, weights) }

@@ -28,7 +28,7 @@ fn warned(text: Str, per_tonne: Bushels = 36.7437) -> List<Text> {
   made = day.plan([sheet_file("a.txt", text)], Register {}, [], per_tonne)
   made.updates
     .flat_map(update => update.positions.filter(position => position.lacks_price))
-    .map(position => position.shipment.terms.name.text)
+    .map(position => position.shipment.terms.place.shipment.text)
 }
 
 test "one shipment's completed clause doesn't stand in for another's at the same price" {

@@ -7,6 +7,7 @@ import ./factors { Bushels }
 import ./filling
 import ./fixings { Fixing }
 import ./loadings { Loading, Weights, is_on_a_sheet, is_weighed }
+import ./places { PlaceKey }
 import ./pricing { FinalPrice }
 import ./problem { Problem }
 import ./reconcile {
@@ -45,7 +46,7 @@ fn all_shipments(files: [SheetFile]) -> List<Shipment> {
 
   var all = List<Shipment>(), file_of = Map<Text, Text>()
   for file in files {
-    invariant every shipment in all { file_of.has(shipment.terms.contract.key) }
+    invariant every shipment in all { file_of.has(shipment.terms.place.contract.key) }
 
     contract = file.sheet.contract
     if file_of.get(contract.key) is some(other) {
@@ -59,15 +60,15 @@ fn all_shipments(files: [SheetFile]) -> List<Shipment> {
   all
 }
 
-fn pending_places(book: Book) -> Set<(Text, Text)> {
-  var places = Set<(Text, Text)>()
+fn pending_places(book: Book) -> Set<PlaceKey> {
+  var keys = Set<PlaceKey>()
   for _, record in book.records {
     for part in record.parts {
-      if part.is_pending { places.add(part.place()) }
+      if part.is_pending { keys.add(part.place.key()) }
     }
   }
 
-  places
+  keys
 }
 
 // Whether the update's text is its sheet, filled with the book's own shipments for that sheet.
@@ -76,7 +77,8 @@ spec fn is_filled_from(book: Book, update: Update, per_tonne: Bushels) -> Bool {
   now = update.positions.map(position => position.shipment)
   now.size == sections.size
     and (every i, shipment in now {
-      book.queue.has(shipment) and shipment.terms.place() == sections[i].shipment.terms.place()
+      book.queue.has(shipment)
+        and shipment.terms.place.key() == sections[i].shipment.terms.place.key()
     })
     and filling.fill(update.file.sheet, now, per_tonne) returns text
     and text == update.text
@@ -104,9 +106,9 @@ fn updates(files: [SheetFile], book: Book, loaded: [Loading], per_tonne: Bushels
     every file in files { is_seen_to(file, result, book, per_tonne) }
   }
 
-  by_place = Map.of(book.queue, shipment => (shipment.terms.place(), shipment))
+  by_place = Map.of(book.queue, shipment => (shipment.terms.place.key(), shipment))
   pending = pending_places(book)
-  weighed = Set.of(loaded.filter(loading => loading.is_pending).map(loading => loading.place()))
+  weighed = Set.of(loaded.filter(loading => loading.is_pending).map(loading => loading.place.key()))
   var found = List<Update>()
   for done, file in files {
     invariant every i in 0..done { is_seen_to(files[i], found, book, per_tonne) }
@@ -116,20 +118,21 @@ fn updates(files: [SheetFile], book: Book, loaded: [Loading], per_tonne: Bushels
       invariant positions.size == at
       invariant every i, position in positions {
         book.queue.has(position.shipment)
-          and position.shipment.terms.place() == file.sheet.sections[i].shipment.terms.place()
+          and position.shipment.terms.place.key()
+            == file.sheet.sections[i].shipment.terms.place.key()
       }
 
-      place = section.shipment.terms.place()
-      shipment = by_place.get(place) else panic("the book has every sheet's shipments")
+      key = section.shipment.terms.place.key()
+      shipment = by_place.get(key) else panic("the book has every sheet's shipments")
       final = pricing.final_price(shipment, per_tonne)
       lacks_price = final is some(due) and filling.lacks_price(file.sheet, section, due)
 
       // A weight completes nothing that was already fixed to its exact quantity.
       is_news = lacks_price
-        or pending.has(place)
+        or pending.has(key)
         or shipment.odd != section.shipment.odd
-        or (weighed.has(place) and (shipment.terms.tolerance is not none or shipment.odd > 0))
-      if is_news or weighed.has(place) { is_reported = true }
+        or (weighed.has(key) and (shipment.terms.tolerance is not none or shipment.odd > 0))
+      if is_news or weighed.has(key) { is_reported = true }
       positions.push(Position { shipment, final: if is_news { final } else { none }, lacks_price })
     }
 
@@ -171,7 +174,7 @@ pub fn plan(
   half_lot: Weight = 0,
 ) -> Plan {
   proved require has_distinct_ids(register.records) and given.all_distinct(fixing => fixing.id)
-  proved require weighed.all_distinct(loading => loading.place())
+  proved require weighed.all_distinct(loading => loading.place.key())
 
   // The book has just the sheets' shipments, with their terms and the lines that they had.
   claim if succeeds { result.book.queue.size == on_sheets(files).size }
@@ -232,9 +235,7 @@ pub fn plan(
     every fixing in given {
       every now in result.book.queue {
         if fixing.target is some(target) and has_id(now, fixing.id) {
-          is_known(files, register, fixing.id)
-            or (now.terms.contract.key == target.contract.key
-              and now.terms.name.key == target.shipment.key)
+          is_known(files, register, fixing.id) or now.terms.place.key() == target.key()
         }
       }
     }
@@ -281,7 +282,7 @@ pub fn plan(
   claim if succeeds {
     every line in register.unlisted {
       is_known(files, register, line.entry.id)
-        or any shipment in on_sheets(files) { shipment.terms.place() == line.part().place() }
+        or any shipment in on_sheets(files) { shipment.terms.place.key() == line.place.key() }
     }
   }
 

@@ -204,7 +204,7 @@ fn basis(shipment: Shipment, final: FinalPrice) -> Text {
 fn final_wording(shipment: Shipment, final: FinalPrice, is_named: Bool) -> Text {
   claim result.starts_with("{final.price} USD/MT")
 
-  named = if is_named { " for shipment {shipment.terms.name.text}" } else { "" }
+  named = if is_named { " for shipment {shipment.terms.place.shipment.text}" } else { "" }
   factor = final.per_tonne.text().without_trailing_zeros()
   "{amounts.show_dollars(final.price)}{named} ({basis(shipment, final)}, at {factor} bu/MT)"
 }
@@ -212,7 +212,7 @@ fn final_wording(shipment: Shipment, final: FinalPrice, is_named: Bool) -> Text 
 // Whether a completed clause has this shipment's final price wrong, or else no clause has it or has
 // provisional wording that will get it.
 pub fn lacks_price(sheet: Sheet, section: Section, final: FinalPrice) -> Bool {
-  name = section.shipment.terms.name
+  name = section.shipment.terms.place.shipment
   verdicts = section.price_clauses.map(clause => clause.verdict(name, final))
     + sheet.price_clauses.map(clause => clause.verdict(name, final))
   verdicts.has(:wrong)
@@ -356,7 +356,7 @@ pub fn fill(sheet: Sheet, now: [Shipment], per_tonne: Bushels) -> Text {
     if not shipment.releases.is_empty()
         and shipment.entries != sheet.sections[at].shipment.entries {
       fail Problem {
-        message: "{shipment.terms.title()} has pending lines; run once without its weight first",
+        message: "{shipment.terms.place.title()} has pending lines; run once without its weight first",
       }
     }
   }

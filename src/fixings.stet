@@ -5,11 +5,9 @@ import ./amounts { MarketPrice, Tonnes }
 import ./dates
 import ./factors { Factors }
 import ./names { Name }
+import ./places { Place }
 import ./problem { Problem, expected }
 import ./rows { Row }
-
-// The shipment that the buyer called a fixing for. No sheet need have it.
-pub data Target { contract: Name, shipment: Name }
 
 pub data Fixing {
   id: Text,
@@ -19,7 +17,7 @@ pub data Fixing {
   quantity: Text,  // as it was given, such as "20 lots"
   tonnes: Tonnes,
   price: MarketPrice,
-  target: Target? = none,  // only steers a new fixing, so the register doesn't keep it
+  target: Place? = none,  // the cargo it names, which the register doesn't keep
 }
 
 // An id is put in capitals, so that retyping one can't make it look new.
@@ -47,7 +45,7 @@ pub fn from_row(row: Row, tonnes: Tonnes) -> Fixing {
   }
 }
 
-fn read_target(row: Row) -> Target? {
+fn read_target(row: Row) -> Place? {
   claim if succeeds { is_target_of(result, row) }
 
   (contract, shipment) = (row.optional_cell("for contract"), row.optional_cell("for shipment"))
@@ -56,10 +54,7 @@ fn read_target(row: Row) -> Target? {
     fail Problem { message: "fill in both \"for contract\" and \"for shipment\", or neither" }
   }
 
-  Target {
-    contract: names.read(contract, "a contract"),
-    shipment: names.read(shipment, "a shipment"),
-  }
+  places.read(contract, shipment)
 }
 
 // Other columns are ignored, so one that was meant to name the cargo would send its fixings to
@@ -89,7 +84,7 @@ pub fn read(text: Str, factors: Factors) -> List<Fixing> {
 }
 
 // Whether the target is the shipment that the row names, or none if both its cells are blank.
-spec fn is_target_of(target: Target?, row: Row) -> Bool {
+spec fn is_target_of(target: Place?, row: Row) -> Bool {
   (contract, shipment) = (row.optional_cell("for contract"), row.optional_cell("for shipment"))
   if target is some(named) {
     names.read(contract, "a contract") returns named.contract

@@ -40,7 +40,7 @@ test "a trade is the same in another unit, but not under another id" {
 }
 
 // Reads one fixing, with these further columns and their cells.
-fn target_in(columns: Str, cells: Str) -> Target? {
+fn target_in(columns: Str, cells: Str) -> Place? {
   text = "{fixings_header.trim()},{columns}\nF-1,2027-01-07,X,2027-03,1 lot,1000 c/bu,{cells}\n"
   read(text, samples.factors())[0].target
 }
@@ -48,9 +48,9 @@ fn target_in(columns: Str, cells: Str) -> Target? {
 const both_columns = "for contract,for shipment"
 
 test "a row may name a shipment" {
-  expect target_in(both_columns, "S-1,Mar") == samples.target("S-1", "Mar")
+  expect target_in(both_columns, "S-1,Mar") == samples.place("S-1", "Mar")
   expect target_in("For Shipment, FOR CONTRACT", " Late  Mar ,S-1")
-    == samples.target("S-1", "Late Mar")
+    == samples.place("S-1", "Late Mar")
 }
 
 test "blank cells and missing columns name no shipment" {
@@ -90,7 +90,7 @@ test "no spelling of the shipment's heading lets its cargo be ignored" (slips: L
   heading = misspelled(each("shipment", "forshipment"), slips)
   contract = each("for contract", "contract")
   if heading.trim().equals_no_case_ascii("for shipment") {
-    expect target_in("for contract,{heading}", "S-1,Mar") == samples.target("S-1", "Mar")
+    expect target_in("for contract,{heading}", "S-1,Mar") == samples.place("S-1", "Mar")
     return
   }
 
@@ -106,6 +106,6 @@ test "no spelling of the shipment's heading lets its cargo be ignored" (slips: L
   }
 
   // Beside the right heading it's just another column, as is one with any other letter.
-  expect target_in("{both_columns},{heading}", "S-1,Mar,Feb") == samples.target("S-1", "Mar")
+  expect target_in("{both_columns},{heading}", "S-1,Mar,Feb") == samples.place("S-1", "Mar")
   expect target_in("{contract},{heading}{each("s", " no", "é")}", ",Mar") is none
 }

@@ -1,31 +1,27 @@
 // The weights that shipments were loaded with, and the file that lists the day's.
 import ./amounts { Tonnes, show_tonnes }
-import ./names { Name }
+import ./places { Place, PlaceKey }
 import ./problem { Problem }
 import ./rows { Row }
-import ./shipments { Shipment, Terms, has_distinct_places }
+import ./shipments { Shipment, has_distinct_places }
 
 // A loading is pending from when it's given until its sheet is known to have been saved.
-pub data Loading { contract: Name, shipment: Name, weight: Tonnes, is_pending: Bool = false }
-
-pub fn Loading.place(self) -> (Text, Text) { (@contract.key, @shipment.key) }
-
-pub fn Loading.title(self) -> Text { "{@contract.text} shipment {@shipment.text}" }
+pub data Loading { place: Place, weight: Tonnes, is_pending: Bool = false }
 
 pub fn Loading.settled(self) -> Loading { Loading { ..self, is_pending: false } }
 
 pub spec fn Loading.is_like(self, other: Loading) -> Bool {
-  @place() == other.place() and @weight == other.weight
+  @place.key() == other.place.key() and @weight == other.weight
 }
 
 // Whether the shipment is loaded with the weight that these have for it, and otherwise isn't
 // loaded.
 pub spec fn is_weighed(shipment: Shipment, weights: [Loading]) -> Bool {
   (every loading in weights {
-    if loading.place() == shipment.terms.place() { shipment.loaded == loading.weight }
+    if loading.place.key() == shipment.terms.place.key() { shipment.loaded == loading.weight }
   })
     and (shipment.loaded is none
-      or any loading in weights { loading.place() == shipment.terms.place() })
+      or any loading in weights { loading.place.key() == shipment.terms.place.key() })
 }
 
 // Whether the shipment has yet to be loaded, or has the weight that these have for it.
@@ -35,29 +31,28 @@ pub spec fn can_be_weighed(shipment: Shipment, weights: [Loading]) -> Bool {
 
 pub spec fn is_on_a_sheet(loading: Loading, all: [Shipment]) -> Bool {
   any shipment in all {
-    shipment.terms.place() == loading.place() and shipment.loaded == loading.weight
+    shipment.terms.place.key() == loading.place.key() and shipment.loaded == loading.weight
   }
 }
 
 pub fn from_row(row: Row, weight: Str) -> Loading {
   (_, unit) = amounts.split_unit(weight)
   Loading {
-    contract: names.read(row.cell("contract"), "a contract"),
-    shipment: names.read(row.cell("shipment"), "a shipment"),
+    place: places.read(row.cell("contract"), row.cell("shipment")),
     weight: amounts.read_tonnes(if unit.is_empty() { "{weight} MT" } else { weight }),
   }
 }
 
 pub fn from_rows(listed: [Row], read_row: fn(Row) -> Loading fails Problem) -> List<Loading> {
   claim if succeeds {
-    result.size == listed.size and result.all_distinct(loading => loading.place())
+    result.size == listed.size and result.all_distinct(loading => loading.place.key())
   }
 
-  var found = List<Loading>(), places = Set<(Text, Text)>()
+  var found = List<Loading>(), seen = Set<PlaceKey>()
   for row in listed {
     loading = read_row(row) catch e { fail e.at_line(row.line) }
-    if not places.add(loading.place()) {
-      fail Problem { message: "{loading.title()} is listed twice" }.at_line(row.line)
+    if not seen.add(loading.place.key()) {
+      fail Problem { message: "{loading.place.title()} is listed twice" }.at_line(row.line)
     }
 
     found.push(loading)
@@ -68,7 +63,7 @@ pub fn from_rows(listed: [Row], read_row: fn(Row) -> Loading fails Problem) -> L
 
 // Returns the weights in the file's order.
 pub fn read(text: Str) -> List<Loading> {
-  claim if succeeds { result.all_distinct(loading => loading.place()) }
+  claim if succeeds { result.all_distinct(loading => loading.place.key()) }
 
   listed = rows.read(text, ["contract", "shipment", "weight"])
   from_rows(listed, row => from_row(row, row.cell("weight")))
@@ -77,15 +72,11 @@ pub fn read(text: Str) -> List<Loading> {
 // What became of one of the day's weights.
 pub data Weighing { loading: Loading, was_recorded: Bool }
 
-fn loading_for(terms: Terms, weight: Tonnes, is_pending: Bool) -> Loading {
-  Loading { contract: terms.contract, shipment: terms.name, weight, is_pending }
-}
-
 // The register's weight gives way to a sheet that no longer has it, so that the desk can correct a
 // weight by editing the sheet and giving the right one.
 fn weigh(given: Loading, shipment: Shipment?, registered: Loading?) -> Weighing {
-  proved require shipment is none or shipment?.terms.place() == given.place()
-  proved require registered is none or registered?.place() == given.place()
+  proved require shipment is none or shipment?.terms.place.key() == given.place.key()
+  proved require registered is none or registered?.place.key() == given.place.key()
   claim if succeeds { result.loading.is_like(given) }
 
   on_sheet = shipment?.loaded
@@ -101,7 +92,11 @@ fn weigh(given: Loading, shipment: Shipment?, registered: Loading?) -> Weighing 
   }
 
   loading = match shipment {
-    some(found) => loading_for(found.terms, given.weight, is_pending or on_sheet is none)
+    some(found) => Loading {
+      place: found.terms.place,
+      weight: given.weight,
+      is_pending: is_pending or on_sheet is none,
+    }
     none => registered else fail Problem { message: "no sheet has that shipment" }
   }
 
@@ -124,26 +119,24 @@ fn check_on_sheet(loading: Loading, shipment: Shipment?, is_filed_away: Bool) {
   }
 
   line = "Loaded weight: {show_tonnes(loading.weight)}"
-  fail Problem { message: "{loading.title()} should have \"{line}\", but {trouble}" }
+  fail Problem { message: "{loading.place.title()} should have \"{line}\", but {trouble}" }
 }
 
 // Returns the register's weights by place, and any others that the desk has written by hand.
-fn with_sheets(registered: [Loading], all: [Shipment]) -> Map<(Text, Text), Loading> {
-  claim every place, kept in result {
-    kept.place() == place and (registered.has(kept) or is_on_a_sheet(kept, all))
+fn with_sheets(registered: [Loading], all: [Shipment]) -> Map<PlaceKey, Loading> {
+  claim every key, kept in result {
+    kept.place.key() == key and (registered.has(kept) or is_on_a_sheet(kept, all))
   }
 
   claim every shipment in all {
-    shipment.loaded is none or result.has(shipment.terms.place())
+    shipment.loaded is none or result.has(shipment.terms.place.key())
   }
 
-  var known = Map.of(registered, loading => (loading.place(), loading))
+  var known = Map.of(registered, loading => (loading.place.key(), loading))
   for shipment in all {
     weight = shipment.loaded else continue
-    place = shipment.terms.place()
-    if not known.has(place) {
-      known[place] = loading_for(shipment.terms, weight, is_pending: false)
-    }
+    key = shipment.terms.place.key()
+    if not known.has(key) { known[key] = Loading { place: shipment.terms.place, weight } }
   }
 
   known
@@ -155,8 +148,8 @@ pub data Weights { known: List<Loading>, weighings: List<Weighing> }
 // Puts together the weights in the register, on the sheets and in the day's file, or fails if they
 // contradict each other.
 pub fn gather(registered: [Loading], all: [Shipment], given: [Loading]) -> Weights {
-  proved require has_distinct_places(all) and given.all_distinct(loading => loading.place())
-  claim if succeeds { result.known.all_distinct(loading => loading.place()) }
+  proved require has_distinct_places(all) and given.all_distinct(loading => loading.place.key())
+  claim if succeeds { result.known.all_distinct(loading => loading.place.key()) }
   claim if succeeds {
     every shipment in all { can_be_weighed(shipment, result.known) }
   }
@@ -176,39 +169,43 @@ pub fn gather(registered: [Loading], all: [Shipment], given: [Loading]) -> Weigh
     }
   }
 
-  by_place = Map.of(all, shipment => (shipment.terms.place(), shipment))
+  by_place = Map.of(all, shipment => (shipment.terms.place.key(), shipment))
   var known = with_sheets(registered, all), weighings = List<Weighing>()
   spec before = known
   for at, loading in given {
-    invariant every place, kept in known { kept.place() == place }
-    invariant every place, _ in before { known.has(place) }
+    invariant every key, kept in known { kept.place.key() == key }
+    invariant every key, _ in before { known.has(key) }
     invariant every i in 0..at {
-      known.get(given[i].place()) is some(kept) and kept.is_like(given[i])
+      known.get(given[i].place.key()) is some(kept) and kept.is_like(given[i])
     }
 
-    invariant every place, kept in known {
-      before.get(place) == kept or any i in 0..at { kept.is_like(given[i]) }
+    invariant every key, kept in known {
+      before.get(key) == kept or any i in 0..at { kept.is_like(given[i]) }
     }
 
-    place = loading.place()
-    weighing = weigh(loading, by_place.get(place), known.get(place)) catch e {
-      fail e.at(loading.title())
+    key = loading.place.key()
+    weighing = weigh(loading, by_place.get(key), known.get(key)) catch e {
+      fail e.at(loading.place.title())
     }
 
-    known[place] = weighing.loading
+    known[key] = weighing.loading
     weighings.push(weighing)
   }
 
-  contracts = Set.of(all.map(shipment => shipment.terms.contract.key))
+  contracts = Set.of(all.map(shipment => shipment.terms.place.contract.key))
   listed = known.values()
   for at, loading in listed {
     invariant every i in 0..at {
-      if by_place.get(listed[i].place()) is some(shipment) {
+      if by_place.get(listed[i].place.key()) is some(shipment) {
         shipment.loaded is none or shipment.loaded == listed[i].weight
       }
     }
 
-    check_on_sheet(loading, by_place.get(loading.place()), not contracts.has(loading.contract.key))
+    check_on_sheet(
+      loading,
+      by_place.get(loading.place.key()),
+      not contracts.has(loading.place.contract.key),
+    )
   }
 
   Weights { known: listed, weighings }

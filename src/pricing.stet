@@ -107,7 +107,7 @@ pub fn final_price(shipment: Shipment, per_tonne: Bushels) -> FinalPrice? {
   price = price_of_a_tonne(market, premium, per_tonne)
   if price <= 0 {
     fail Problem {
-      message: "{shipment.terms.title()} would be priced at {amounts.show_dollars(price)}",
+      message: "{shipment.terms.place.title()} would be priced at {amounts.show_dollars(price)}",
     }
   }
 

@@ -2,6 +2,7 @@
 import ./amounts { Tonnes }
 import ./fixings { Fixing }
 import ./loadings { Loading, can_be_weighed, is_weighed }
+import ./places { PlaceKey }
 import ./problem { Problem }
 import ./records { Part, Record, line_on }
 import ./sheets
@@ -9,7 +10,7 @@ import ./shipments { Entry, Shipment, Terms, entry_for, has_distinct_places }
 
 pub fn mismatch(entry: Entry, part: Part, trouble: Str) -> Problem {
   line = sheets.show_entry(entry)
-  Problem { message: "{part.title()} should have \"Fixed: {line}\", but {trouble}" }
+  Problem { message: "{part.place.title()} should have \"Fixed: {line}\", but {trouble}" }
 }
 
 pub spec fn has_distinct_ids(register: [Record]) -> Bool {
@@ -21,7 +22,7 @@ pub spec fn is_owed(register: [Record], terms: Terms, entry: Entry) -> Bool {
   any record in register {
     record.fixing.buyer.key == terms.buyer.key and any part in record.parts {
       part.is_pending
-        and part.place() == terms.place()
+        and part.place.key() == terms.place.key()
         and entry == entry_for(record.fixing, part.tonnes)
     }
   }
@@ -43,7 +44,7 @@ spec fn has_line_for(shipment: Shipment, fixing: Fixing, part: Part) -> Bool {
 
 pub spec fn has_part(all: [Shipment], fixing: Fixing, part: Part) -> Bool {
   any shipment in all {
-    shipment.terms.place() == part.place() and has_line_for(shipment, fixing, part)
+    shipment.terms.place.key() == part.place.key() and has_line_for(shipment, fixing, part)
   }
 }
 
@@ -51,7 +52,7 @@ pub spec fn has_part(all: [Shipment], fixing: Fixing, part: Part) -> Bool {
 pub spec fn is_in_place(all: [Shipment], fixing: Fixing, part: Part) -> Bool {
   has_part(all, fixing, part)
     or (not part.is_pending
-      and every shipment in all { shipment.terms.contract.key != part.contract.key })
+      and every shipment in all { shipment.terms.place.contract.key != part.place.contract.key })
 }
 
 // Whether the record is still there, with all its parts. A part's tonnes may have risen, and what
@@ -67,7 +68,7 @@ spec fn is_same_part(was: Part, now: Part, all: [Shipment]) -> Bool {
   now == was
     or (Part { ..now, tonnes: was.tonnes, released: was.released } == was
       and was.tonnes <= now.tonnes
-      and any shipment in all { shipment.terms.place() == was.place() })
+      and any shipment in all { shipment.terms.place.key() == was.place.key() })
 }
 
 // Whether the record is still there, with all its parts just as they were.
@@ -80,7 +81,7 @@ spec fn extends(by_id: Map<Text, Record>, record: Record) -> Bool {
 // Whether each of the record's parts on this shipment has just its line's tonnes and release.
 pub spec fn mirrors(record: Record, shipment: Shipment) -> Bool {
   every part in record.parts {
-    if part.place() == shipment.terms.place() {
+    if part.place.key() == shipment.terms.place.key() {
       part.released == shipment.released(record.fixing.id)
         and shipment.entries.has(entry_for(record.fixing, part.tonnes))
     }
@@ -98,7 +99,7 @@ pub spec fn counts_releases(by_id: Map<Text, Record>, shipment: Shipment) -> Boo
   every release in shipment.releases {
     if by_id.get(release.id) is some(record) {
       any part in record.parts {
-        part.place() == shipment.terms.place() and part.released == release.tonnes
+        part.place.key() == shipment.terms.place.key() and part.released == release.tonnes
       }
     }
   }
@@ -107,7 +108,7 @@ pub spec fn counts_releases(by_id: Map<Text, Record>, shipment: Shipment) -> Boo
 // Whether the entry's fixing has a part for this shipment, if it's in the register at all.
 spec fn is_counted(by_id: Map<Text, Record>, shipment: Shipment, entry: Entry) -> Bool {
   record = by_id.get(entry.id) else return true
-  any part in record.parts { part.place() == shipment.terms.place() }
+  any part in record.parts { part.place.key() == shipment.terms.place.key() }
 }
 
 proof fn has_each_release(by_id: Map<Text, Record>, shipment: Shipment) {
@@ -172,13 +173,13 @@ fn check_parts(edit all: List<Shipment>, register: [Record]) {
     }
   }
 
-  var positions = Map<(Text, Text), Int>(), contracts = Set<Text>()
+  var positions = Map<PlaceKey, Int>(), contracts = Set<Text>()
   for at, shipment in all {
-    invariant every place, i in positions { 0 <= i < at and all[i].terms.place() == place }
-    invariant every i in 0..at { contracts.has(all[i].terms.contract.key) }
+    invariant every key, i in positions { 0 <= i < at and all[i].terms.place.key() == key }
+    invariant every i in 0..at { contracts.has(all[i].terms.place.contract.key) }
 
-    positions[shipment.terms.place()] = at
-    contracts.add(shipment.terms.contract.key)
+    positions[shipment.terms.place.key()] = at
+    contracts.add(shipment.terms.place.contract.key)
   }
 
   for done, record in register {
@@ -195,9 +196,9 @@ fn check_parts(edit all: List<Shipment>, register: [Record]) {
 
       invariant every p in 0..checked { is_in_place(all, record.fixing, record.parts[p]) }
 
-      if positions.get(part.place()) is some(at) {
+      if positions.get(part.place.key()) is some(at) {
         check_part(edit all[at], record.fixing, part)
-      } else if part.is_pending or contracts.has(part.contract.key) {
+      } else if part.is_pending or contracts.has(part.place.contract.key) {
         fail mismatch(entry_for(record.fixing, part.tonnes), part, "no sheet has that shipment")
       }  // Otherwise the contract has been filed away.
     }
@@ -218,7 +219,7 @@ fn load_each(edit all: List<Shipment>, weights: [Tonnes?]) {
     weight = due else continue
     terms = all[at].terms
     if terms.objection_to(weight) is some(reason) {
-      fail Problem { message: reason }.at(terms.title())
+      fail Problem { message: reason }.at(terms.place.title())
     }
 
     all[at].load(weight)
@@ -227,7 +228,7 @@ fn load_each(edit all: List<Shipment>, weights: [Tonnes?]) {
 
 // Gives the shipments the weights and the parts that their sheets don't have yet.
 fn catch_up(edit all: List<Shipment>, register: [Record], weights: [Loading]) {
-  proved require weights.all_distinct(loading => loading.place())
+  proved require weights.all_distinct(loading => loading.place.key())
   proved require every shipment in all { can_be_weighed(shipment, weights) }
   claim all.size == (old all).size
   claim every i in 0..all.size { is_restored((old all)[i], all[i], register) }
@@ -241,9 +242,9 @@ fn catch_up(edit all: List<Shipment>, register: [Record], weights: [Loading]) {
     }
   }
 
-  by_place = Map.of(weights, loading => (loading.place(), loading.weight))
+  by_place = Map.of(weights, loading => (loading.place.key(), loading.weight))
   due = all.map(shipment => if shipment.loaded is none {
-    by_place.get(shipment.terms.place())
+    by_place.get(shipment.terms.place.key())
   } else {
     none
   })
@@ -257,8 +258,8 @@ fn catch_up(edit all: List<Shipment>, register: [Record], weights: [Loading]) {
 
 // Returns the part with the tonnes and the release that its sheet now has. One that has been filed
 // away keeps its own.
-fn as_on_sheet(part: Part, id: Text, by_place: Map<(Text, Text), Shipment>) -> Part {
-  shipment = by_place.get(part.place()) else return part
+fn as_on_sheet(part: Part, id: Text, by_place: Map<PlaceKey, Shipment>) -> Part {
+  shipment = by_place.get(part.place.key()) else return part
   line = shipment.entries.first_where(entry => entry.id == id)
     else panic("each part was checked against its shipment")
   Part { ..part, tonnes: line.tonnes, released: shipment.released(id) }
@@ -275,14 +276,14 @@ fn check_rises(record: Record, parts: [Part]) {
 
   if raised is some(part) and total > record.fixing.tonnes.units {
     fail Problem {
-      message: "{record.fixing.id} on {part.title()} is raised by more than the fixing's remainder",
+      message: "{record.fixing.id} on {part.place.title()} is raised by more than the fixing's remainder",
     }
   }
 }
 
 // Returns the record as the shipments in the folder now have it, since the desk may have raised a
 // line or corrected a weight.
-fn with_sheets(record: Record, by_place: Map<(Text, Text), Shipment>) -> Record {
+fn with_sheets(record: Record, by_place: Map<PlaceKey, Shipment>) -> Record {
   claim if succeeds {
     result.fixing == record.fixing and result.parts.size == record.parts.size
   }
@@ -351,7 +352,6 @@ fn with_placed_parts(all: [Shipment], register: [Record]) -> Map<Text, Record> {
       every entry in all[i].entries { is_counted(by_id, all[i], entry) }
     }
 
-    place = shipment.terms.place()
     for at, entry in shipment.entries {
       invariant every id, kept in by_id {
         kept.fixing.id == id and every other in all { mirrors(kept, other) }
@@ -364,7 +364,7 @@ fn with_placed_parts(all: [Shipment], register: [Record]) -> Map<Text, Record> {
       invariant every j in 0..at { is_counted(by_id, shipment, shipment.entries[j]) }
 
       edit record = by_id.get(entry.id) else continue
-      if not record.parts.any(part => part.place() == place) {
+      if not record.parts.any(part => part.place.is_same(shipment.terms.place)) {
         record.adopt(line_on(shipment, entry))
       }
     }
@@ -380,7 +380,7 @@ pub fn reconcile(
   weights: [Loading] = [],
 ) -> Map<Text, Record> {
   proved require has_distinct_ids(register) and has_distinct_places(all)
-  proved require weights.all_distinct(loading => loading.place())
+  proved require weights.all_distinct(loading => loading.place.key())
   proved require every shipment in all { can_be_weighed(shipment, weights) }
 
   // Each shipment has its weight, and each record has what its shipments have released.
@@ -425,7 +425,7 @@ pub fn reconcile(
   }
 
   catch_up(edit all, register, weights)
-  by_place = Map.of(all, shipment => (shipment.terms.place(), shipment))
+  by_place = Map.of(all, shipment => (shipment.terms.place.key(), shipment))
   by_id = with_placed_parts(all, register.map(record => with_sheets(record, by_place)))
 
   // Each release is of a line, and each line has its part. This spares the prover a long search.

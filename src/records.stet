@@ -2,33 +2,27 @@
 import ./amounts { Tonnes, Weight }
 import ./fixings { Fixing }
 import ./names { Name }
+import ./places { Place }
 import ./problem { Problem }
 import ./shipments { Entry, Shipment, Terms, entry_for }
 
 // A part is pending from when it's assigned until its sheet is known to have been saved. `tonnes`
 // are as its line has them, though a short loading may have released some or all of them since.
-pub data Part {
-  contract: Name,
-  shipment: Name,
-  tonnes: Tonnes,
-  released: Tonnes = 0,
-  is_pending: Bool,
-}
+pub data Part { place: Place, tonnes: Tonnes, released: Tonnes = 0, is_pending: Bool }
 
 pub fn Part.kept(self) -> Weight { @tonnes - @released }
 
 pub fn part_for(terms: Terms, tonnes: Tonnes, is_pending: Bool) -> Part {
-  claim result.place() == terms.place()
+  claim result.place.key() == terms.place.key()
 
-  Part { contract: terms.contract, shipment: terms.name, tonnes, is_pending }
+  Part { place: terms.place, tonnes, is_pending }
 }
 
 // A part for each of the shipment's lines that has this id. It doesn't call `part_for`, so that it
 // can't share a slip with it.
 pub spec fn parts_on(shipment: Shipment, id: Text, is_pending: Bool) -> [Part] {
   shipment.entries.filter(entry => entry.id == id).map(entry => Part {
-    contract: shipment.terms.contract,
-    shipment: shipment.terms.name,
+    place: shipment.terms.place,
     tonnes: entry.tonnes,
     released: shipment.released(id),
     is_pending,
@@ -40,23 +34,19 @@ pub spec fn parts_among(all: [Shipment], id: Text, is_pending: Bool) -> [Part] {
   all.flat_map(shipment => parts_on(shipment, id, is_pending))
 }
 
-pub fn Part.place(self) -> (Text, Text) { (@contract.key, @shipment.key) }
-
-pub fn Part.title(self) -> Text { "{@contract.text} shipment {@shipment.text}" }
-
 // A "Fixed:" line, with what its sheet says of it.
-pub data Line { contract: Name, shipment: Name, buyer: Name, entry: Entry, released: Tonnes = 0 }
+pub data Line { place: Place, buyer: Name, entry: Entry, released: Tonnes = 0 }
 
 pub fn line_on(shipment: Shipment, entry: Entry) -> Line {
   // Other claims name this function, so it has one of its own.
-  claim result.part().place() == shipment.terms.place()
+  claim result.place.key() == shipment.terms.place.key()
     and result.buyer == shipment.terms.buyer
     and result.entry == entry
-    and result.part().released == shipment.released(entry.id)
+    and result.released == shipment.released(entry.id)
 
   terms = shipment.terms
   released = shipment.released(entry.id)
-  Line { contract: terms.contract, shipment: terms.name, buyer: terms.buyer, entry, released }
+  Line { place: terms.place, buyer: terms.buyer, entry, released }
 }
 
 pub fn lines_on(all: [Shipment]) -> List<Line> {
@@ -68,13 +58,7 @@ pub fn lines_on(all: [Shipment]) -> List<Line> {
 }
 
 pub fn Line.part(self) -> Part {
-  Part {
-    contract: @contract,
-    shipment: @shipment,
-    tonnes: @entry.tonnes,
-    released: @released,
-    is_pending: false,
-  }
+  Part { place: @place, tonnes: @entry.tonnes, released: @released, is_pending: false }
 }
 
 pub type Record {
@@ -119,7 +103,7 @@ pub fn Record.adopt(edit self, line: Line) {
       and line.entry.tonnes - line.released <= old @unassigned)
 
   part = line.part()
-  title = "{line.entry.id} on {part.title()}"
+  title = "{line.entry.id} on {part.place.title()}"
   if line.entry != entry_for(@fixing, part.tonnes) or line.buyer.key != @fixing.buyer.key {
     fail Problem { message: "{title} differs from that fixing in its buyer, date, month or price" }
   }
@@ -137,8 +121,7 @@ pub fn Record.line(self, part: Part) -> Line {
   claim result.part() == Part { ..part, is_pending: false }
 
   Line {
-    contract: part.contract,
-    shipment: part.shipment,
+    place: part.place,
     buyer: @fixing.buyer,
     entry: entry_for(@fixing, part.tonnes),
     released: part.released,

@@ -8,6 +8,7 @@ import ./dates
 import ./fixings
 import ./loadings { Loading }
 import ./names
+import ./places { PlaceKey }
 import ./problem { Problem, expected }
 import ./reconcile { has_distinct_ids }
 import ./records { Line, Part, Record }
@@ -46,8 +47,8 @@ fn cells(record: Record, part: Part?) -> List<Text> {
     fixing.quantity,
     amounts.show_cents(fixing.price),
     "{fixing.tonnes} MT",
-    part?.contract.text else "",
-    part?.shipment.text else "",
+    part?.place.contract.text else "",
+    part?.place.shipment.text else "",
     "{part?.tonnes else record.unassigned} MT",
     status.name,
   ]
@@ -63,8 +64,8 @@ fn unlisted_cells(line: Line) -> List<Text> {
     "",
     amounts.show_cents(entry.price),
     "",
-    line.contract.text,
-    line.shipment.text,
+    line.place.contract.text,
+    line.place.shipment.text,
     "{entry.tonnes} MT",
     Status.unlisted.name,
   ]
@@ -72,7 +73,7 @@ fn unlisted_cells(line: Line) -> List<Text> {
 
 fn write_release(edit out: csv.Writer, id: Str, part: Part) {
   if part.released == 0 { return }
-  (contract, shipment) = (part.contract.text, part.shipment.text)
+  (contract, shipment) = (part.place.contract.text, part.place.shipment.text)
   cells: List<Text> = [
     id,
     "",
@@ -91,7 +92,7 @@ fn write_release(edit out: csv.Writer, id: Str, part: Part) {
 
 fn weight_cells(loading: Loading) -> List<Text> {
   status: Status = if loading.is_pending { :pending } else { :entered }
-  (contract, shipment) = (loading.contract.text, loading.shipment.text)
+  (contract, shipment) = (loading.place.contract.text, loading.place.shipment.text)
   ["", "", "", "", weight_mark, "", "", contract, shipment, "{loading.weight} MT", status.name]
 }
 
@@ -118,14 +119,13 @@ pub fn write(all: [Record], unlisted: [Line], weights: [Loading] = []) -> Text {
 }
 
 // The released tonnes of each part, by its fixing's id and its shipment's place.
-type Releases = Map<(Text, (Text, Text)), Tonnes>
+type Releases = Map<(Text, PlaceKey), Tonnes>
 
 fn is_release(row: Row) -> Bool { row.cell("status") == released_status }
 
-fn key_of(row: Row) -> (Text, (Text, Text)) {
-  contract = names.read(row.cell("contract"), "a contract")
-  shipment = names.read(row.cell("shipment"), "a shipment")
-  (row.cell("id").upper_ascii(), (contract.key, shipment.key))
+fn key_of(row: Row) -> (Text, PlaceKey) {
+  place = places.read(row.cell("contract"), row.cell("shipment"))
+  (row.cell("id").upper_ascii(), place.key())
 }
 
 fn add_release(edit releases: Releases, row: Row) {
@@ -161,15 +161,14 @@ fn add_row(edit drafts: Map<Text, Draft>, row: Row, releases: Releases) {
   }
 
   part = Part {
-    contract: names.read(row.cell("contract"), "a contract"),
-    shipment: names.read(row.cell("shipment"), "a shipment"),
+    place: places.read(row.cell("contract"), row.cell("shipment")),
     tonnes,
     released: released_of(row, releases),
     is_pending: status == :pending,
   }
 
-  if draft.record.parts.any(other => other.place() == part.place()) {
-    fail Problem { message: "{fixing.id} has two rows for {part.title()}" }
+  if draft.record.parts.any(other => other.place.is_same(part.place)) {
+    fail Problem { message: "{fixing.id} has two rows for {part.place.title()}" }
   }
 
   if not draft.record.has_room_for(part) { fail unbalanced(fixing.id) }
@@ -184,8 +183,7 @@ fn read_line(row: Row, releases: Releases) -> Line {
   claim if succeeds { result.entry.id == row.cell("id").upper_ascii() }
 
   Line {
-    contract: names.read(row.cell("contract"), "a contract"),
-    shipment: names.read(row.cell("shipment"), "a shipment"),
+    place: places.read(row.cell("contract"), row.cell("shipment")),
     buyer: names.read(row.cell("buyer"), "a buyer's name"),
     entry: Entry {
       id: fixings.read_id(row.cell("id")),
@@ -206,10 +204,10 @@ fn unlisted_from_rows(listed: [Row], all: [Record], releases: Releases) -> List<
   }
 
   recorded = Set.of(all.map(record => record.fixing.id))
-  var lines = List<Line>(), seen = Set<(Text, (Text, Text))>()
+  var lines = List<Line>(), seen = Set<(Text, PlaceKey)>()
   for row in listed {
     line = read_line(row, releases) catch e { fail e.at_line(row.line) }
-    if recorded.has(line.entry.id) or not seen.add((line.entry.id, line.part().place())) {
+    if recorded.has(line.entry.id) or not seen.add((line.entry.id, line.place.key())) {
       fail Problem { message: "the rows of {line.entry.id} disagree" }.at_line(row.line)
     }
 
@@ -299,7 +297,7 @@ fn check_releases(listed: [Row], found: Register) {
   }
 
   fitting = found.parts().filter(((_, part)) => 0 < part.released <= part.tonnes)
-  keys = Set.of(fitting.map(((id, part)) => (id, part.place())))
+  keys = Set.of(fitting.map(((id, part)) => (id, part.place.key())))
   for row in listed {
     if not keys.has(key_of(row)) {
       fail Problem { message: "that shipment has no such tonnes to release" }.at_line(row.line)

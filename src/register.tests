@@ -24,9 +24,10 @@ test "a register is read, and written again the same" {
 
 test "any name that a sheet may have reads back the same" (typed: Text) {
   name = names.read(typed, "a name") catch _ { return }
+  place = places.Place { contract: name, shipment: name }
   var record = Record(fixings.Fixing { ..samples.fixing("F-1", 5), buyer: name })
-  record.add(Part { contract: name, shipment: name, tonnes: 2, is_pending: false })
-  line = Line { contract: name, shipment: name, buyer: name, entry: samples.entry("F-2", 3) }
+  record.add(Part { place, tonnes: 2, is_pending: false })
+  line = Line { place, buyer: name, entry: samples.entry("F-2", 3) }
   expect read(write([record], [line])) == Register { records: [record], unlisted: [line] }
 }
 
@@ -96,8 +97,7 @@ test "any hand-written lines read back the same, beside any records" (jottings: 
   for jotting in jottings {
     if not seen.add((jotting.id, jotting.contract, jotting.shipment)) { continue }
     unlisted.push(Line {
-      contract: samples.name("S-{jotting.contract}"),
-      shipment: samples.name("{jotting.shipment}"),
+      place: samples.place("S-{jotting.contract}", "{jotting.shipment}"),
       buyer: samples.name("Buyer {jotting.contract}"),
       entry: samples.entry("H-{jotting.id}", jotting.tonnes, jotting.price),
     })

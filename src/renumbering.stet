@@ -7,17 +7,17 @@ import ./register { Register }
 import ./shipments { Shipment }
 
 spec fn has_no_sheet(part: Part, all: [Shipment]) -> Bool {
-  every shipment in all { shipment.terms.contract.key != part.contract.key }
+  every shipment in all { shipment.terms.place.contract.key != part.place.contract.key }
 }
 
 // Whether the register lacks a line for its own contract, but has it under one that has no sheet.
 pub spec fn is_renumbered(line: Line, register: Register, all: [Shipment]) -> Bool {
   (every own: Part {
-    if register.has_part(line.entry.id, own) { own.place() != line.part().place() }
+    if register.has_part(line.entry.id, own) { own.place.key() != line.place.key() }
   })
     and any other: Part {
       register.has_part(line.entry.id, other)
-        and other.shipment.key == line.shipment.key
+        and other.place.shipment.key == line.place.shipment.key
         and other.tonnes == line.entry.tonnes
         and other.released == line.released
         and has_no_sheet(other, all)
@@ -27,7 +27,7 @@ pub spec fn is_renumbered(line: Line, register: Register, all: [Shipment]) -> Bo
 // What a line keeps when its contract is renumbered. A line that places released tonnes again may
 // differ from the first one only in having no release.
 fn likeness(id: Text, part: Part) -> (Text, Text, Int, Int) {
-  (id, part.shipment.key, part.tonnes.units, part.released.units)
+  (id, part.place.shipment.key, part.tonnes.units, part.released.units)
 }
 
 // Returns the contract of each part whose sheet isn't in the folder, by the part's likeness.
@@ -40,9 +40,9 @@ fn filed_contracts(rows: [(Text, Part)], all: [Shipment]) -> Map<(Text, Text, In
     any (id, part) in rows { has_no_sheet(part, all) and likeness(id, part) == key }
   }
 
-  contracts = Set.of(all.map(shipment => shipment.terms.contract.key))
-  filed = rows.filter(((_, part)) => not contracts.has(part.contract.key))
-  Map.of(filed, ((id, part)) => (likeness(id, part), part.contract))
+  contracts = Set.of(all.map(shipment => shipment.terms.place.contract.key))
+  filed = rows.filter(((_, part)) => not contracts.has(part.place.contract.key))
+  Map.of(filed, ((id, part)) => (likeness(id, part), part.place.contract))
 }
 
 pub fn check(register: Register, all: [Shipment]) {
@@ -51,13 +51,13 @@ pub fn check(register: Register, all: [Shipment]) {
   }
 
   rows = register.parts()
-  known = Set.of(rows.map(((id, part)) => (id, part.place())))
+  known = Set.of(rows.map(((id, part)) => (id, part.place.key())))
   filed = filed_contracts(rows, all)
   for shipment in all {
     for entry in shipment.entries {
       line = line_on(shipment, entry)
       part = line.part()
-      former = if known.has((entry.id, part.place())) {
+      former = if known.has((entry.id, part.place.key())) {
         none
       } else {
         filed.get(likeness(entry.id, part))
@@ -71,7 +71,7 @@ pub fn check(register: Register, all: [Shipment]) {
 
 fn renumbered(line: Line, former: Name) -> Problem {
   Problem {
-    message: "{line.entry.id} on {line.part().title()} is in the register under {former.text}, "
+    message: "{line.entry.id} on {line.place.title()} is in the register under {former.text}, "
       + "which isn't in the folder\nif {former.text} was renumbered, change its number in the "
       + "register too; if not, bring its sheet back for one run",
   }

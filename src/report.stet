@@ -4,8 +4,9 @@ import ./amounts { show_cents, show_dollars, show_tonnes }
 import ./book { Outcome }
 import ./dates
 import ./day { Plan, Position, Update }
-import ./fixings { Fixing, Target }
+import ./fixings { Fixing }
 import ./loadings { Weighing, Weights }
+import ./places { Place, PlaceKey }
 import ./pricing
 import ./shipments { Entry, Shipment, entry_for }
 
@@ -18,8 +19,8 @@ fn Report.flag(edit self, line: Str) {
   @needs_attention = true
 }
 
-fn why_not_on_target(queue: [Shipment], fixing: Fixing, target: Target) -> Str {
-  named = queue.first_where(shipment => shipment.terms.is_named_by(target))
+fn why_not_on_target(queue: [Shipment], fixing: Fixing, target: Place) -> Str {
+  named = queue.first_where(shipment => shipment.terms.place.is_same(target))
     else return "no sheet has the named shipment"
   if named.terms.buyer.key != fixing.buyer.key { return "the named shipment is another buyer's" }
   if named.terms.month != fixing.month {
@@ -60,7 +61,7 @@ fn Report.add_fixing(edit self, outcome: Outcome, queue: [Shipment]) {
 
   for part in record.parts {
     if part.kept() == 0 { continue }
-    @add("{show_tonnes(part.kept()).pad_start(16)}  {part.title()}")
+    @add("{show_tonnes(part.kept()).pad_start(16)}  {part.place.title()}")
   }
 
   if record.unassigned > 0 {
@@ -77,7 +78,7 @@ fn Report.add_fixing(edit self, outcome: Outcome, queue: [Shipment]) {
 fn Report.add_weighing(edit self, weighing: Weighing, releases: [Entry]) {
   loading = weighing.loading
   remark = if weighing.was_recorded { " (already recorded)" } else { "" }
-  @add("{loading.title()}{remark}: loaded {show_tonnes(loading.weight)}")
+  @add("{loading.place.title()}{remark}: loaded {show_tonnes(loading.weight)}")
   for release in releases {
     @flag("{show_tonnes(release.tonnes).pad_start(16)}  RELEASED from {release.id}")
   }
@@ -102,7 +103,7 @@ fn describe(position: Position) -> Text {
 fn Report.add_update(edit self, update: Update) {
   @add("{printf.replace_control_chars(update.file.name)}:")
   for position in update.positions {
-    @add("  shipment {position.shipment.terms.name.text}: {describe(position)}")
+    @add("  shipment {position.shipment.terms.place.shipment.text}: {describe(position)}")
     if position.lacks_price {
       @flag("    PRICE NOT WRITTEN: there's no [to be fixed] wording, so the clause is as it was")
     }
@@ -123,30 +124,30 @@ fn left_over(plan: Plan) -> List<Outcome> {
 
 // The same for weights.
 fn weights_left_over(weights: Weights) -> List<Weighing> {
-  listed = Set.of(weights.weighings.map(weighing => weighing.loading.place()))
+  listed = Set.of(weights.weighings.map(weighing => weighing.loading.place.key()))
   weights.known
-    .filter(loading => loading.is_pending and not listed.has(loading.place()))
+    .filter(loading => loading.is_pending and not listed.has(loading.place.key()))
     .map(loading => Weighing { loading, was_recorded: true })
 }
 
 // Each shipment's releases, latest first. Those of one that's filed away are only in the register.
-fn releases_by_place(plan: Plan) -> Map<(Text, Text), List<Entry>> {
-  var found = Map<(Text, Text), List<Entry>>()
+fn releases_by_place(plan: Plan) -> Map<PlaceKey, List<Entry>> {
+  var found = Map<PlaceKey, List<Entry>>()
   for _, record in plan.book.records {
     for part in record.parts {
       if part.released == 0 { continue }
-      found.get_or_insert(part.place(), []).push(entry_for(record.fixing, part.released))
+      found.get_or_insert(part.place.key(), []).push(entry_for(record.fixing, part.released))
     }
   }
 
   for line in plan.unlisted {
     if line.released == 0 { continue }
-    found.get_or_insert(line.part().place(), []).push(Entry { ..line.entry, tonnes: line.released })
+    found.get_or_insert(line.place.key(), []).push(Entry { ..line.entry, tonnes: line.released })
   }
 
   for _, edit releases in found { releases = shipments.latest_first(releases) }
   for shipment in plan.book.queue {
-    if not shipment.releases.is_empty() { found[shipment.terms.place()] = shipment.releases }
+    if not shipment.releases.is_empty() { found[shipment.terms.place.key()] = shipment.releases }
   }
 
   found
@@ -156,7 +157,7 @@ pub fn of(plan: Plan) -> Report {
   var report = Report {}
   releases = releases_by_place(plan)
   for weighing in weights_left_over(plan.weights) + plan.weights.weighings {
-    report.add_weighing(weighing, releases.get(weighing.loading.place()) else [])
+    report.add_weighing(weighing, releases.get(weighing.loading.place.key()) else [])
   }
 
   outcomes = left_over(plan) + plan.outcomes

@@ -45,11 +45,11 @@ test "what's unassigned needs attention, and has its reason" {
 }
 
 test "what a named shipment doesn't take needs attention, and has its reason" {
-  usual = Fixing { ..fixing("F-1", 5), target: samples.target("S-1") }
+  usual = Fixing { ..fixing("F-1", 5), target: samples.place("S-1") }
   (given, reason) = each(
     (Fixing { ..usual, tonnes: 105 }, "the named shipment has nothing more open"),
-    (Fixing { ..usual, target: samples.target("S-2") }, "no sheet has the named shipment"),
-    (Fixing { ..usual, target: samples.target("S-1", "B") }, "no sheet has the named shipment"),
+    (Fixing { ..usual, target: samples.place("S-2") }, "no sheet has the named shipment"),
+    (Fixing { ..usual, target: samples.place("S-1", "B") }, "no sheet has the named shipment"),
     (Fixing { ..usual, month: samples.may }, "the named shipment is against another market month"),
     (
       Fixing { ..usual, buyer: samples.name("Golden Mill") },

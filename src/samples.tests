@@ -3,8 +3,9 @@ import time { Date, YearMonth }
 import ./amounts { MarketPrice, Quantity, Tonnes }
 import ./day { Plan, SheetFile }
 import ./factors as conversion { Factors }
-import ./fixings { Fixing, Target }
+import ./fixings { Fixing }
 import ./names { Name }
+import ./places { Place }
 import ./register { Register }
 import ./sheets
 import ./shipments { Entry, Shipment, Terms }
@@ -33,14 +34,13 @@ pub fn fixing(id: Str, tonnes: Tonnes) -> Fixing {
   }
 }
 
-pub fn target(contract: Str, shipment: Str = "A") -> Target {
-  Target { contract: name(contract), shipment: name(shipment) }
+pub fn place(contract: Str, shipment: Str = "A") -> Place {
+  Place { contract: name(contract), shipment: name(shipment) }
 }
 
 pub fn terms(contract: Str, quantity: Quantity, deadline: Int = 20) -> Terms {
   Terms {
-    contract: name(contract),
-    name: name("A"),
+    place: place(contract),
     buyer: name("Golden Mills"),
     month: march,
     deadline: january(deadline),

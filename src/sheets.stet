@@ -7,6 +7,7 @@ import ./flat
 import ./gaps { Gaps }
 import ./layout { Block, Field, Label, Layout, Span, is_line_end, is_provisional }
 import ./names { Name }
+import ./places { Place }
 import ./problem { Problem, expected }
 import ./shipments { Entry, Shipment, Terms }
 
@@ -47,8 +48,8 @@ pub type Sheet {
   pub readonly price_clauses: List<Clause>,
   pub readonly wording: Span?,
 }
-  claim every section in @sections { section.shipment.terms.contract == @contract }
-  claim @sections.all_distinct(section => section.shipment.terms.name.key)
+  claim every section in @sections { section.shipment.terms.place.contract == @contract }
+  claim @sections.all_distinct(section => section.shipment.terms.place.shipment.key)
   claim every section in @sections { section.is_in(@text) and section.is_explained() }
   claim if @wording is some(span) { is_provisional(@text, span) }
 
@@ -100,13 +101,12 @@ fn read_shipment_name(text: Str) -> Name {
 }
 
 fn read_terms(block: Block, contract: Name, buyer: Name) -> Terms {
-  claim if succeeds { result.contract == contract }
+  claim if succeeds { result.place.contract == contract }
 
   name = parse(block.heading, read_shipment_name)
   (quantity, tolerance) = required(block, :quantity, amounts.read_sold_quantity)
   Terms {
-    contract,
-    name,
+    place: Place { contract, shipment: name },
     buyer,
     quantity,
     tolerance,
@@ -259,7 +259,9 @@ fn check_figures_line_up(block: Block, quantity: Field) {
 fn read_section(text: Str, block: Block, contract: Name, buyer: Name) -> Section {
   proved require block.is_in(text)
   claim if succeeds {
-    result.shipment.terms.contract == contract and result.is_in(text) and result.is_explained()
+    result.shipment.terms.place.contract == contract
+      and result.is_in(text)
+      and result.is_explained()
   }
 
   terms = read_terms(block, contract, buyer)
@@ -294,7 +296,7 @@ fn read_section(text: Str, block: Block, contract: Name, buyer: Name) -> Section
     shipment,
     open,
     average,
-    price_clauses: price_clauses.map(words => clauses.read(words, [terms.name])),
+    price_clauses: price_clauses.map(words => clauses.read(words, [terms.place.shipment])),
     wording,
     gaps: gaps.find(block, quantity, required_field(block, :deadline)),
   }
@@ -371,7 +373,7 @@ pub fn read(text: Str) -> Sheet {
   var sections = List<Section>(), seen = Set<Text>()
   for block in blocks {
     section = read_section(text, block, contract, buyer)
-    if not seen.add(section.shipment.terms.name.key) {
+    if not seen.add(section.shipment.terms.place.shipment.key) {
       fail block.heading.problem("another shipment has the same name")
     }
 
@@ -379,7 +381,7 @@ pub fn read(text: Str) -> Sheet {
   }
 
   prices = found.contract_prices()
-  covered = sections.map(section => section.shipment.terms.name)
+  covered = sections.map(section => section.shipment.terms.place.shipment)
   Sheet {
     text,
     contract,

@@ -1,12 +1,12 @@
 // A shipment, and the parts of fixings that have been entered against it.
 import time { Date, YearMonth }
 import ./amounts { MarketPrice, Premium, Quantity, Tolerance, Tonnes, Weight, show_tonnes }
-import ./fixings { Fixing, Target }
+import ./fixings { Fixing }
 import ./names { Name }
+import ./places { Place }
 
 pub data Terms {
-  contract: Name,
-  name: Name,
+  place: Place,
   buyer: Name,
   month: YearMonth,
   deadline: Date,
@@ -258,15 +258,6 @@ pub spec fn Shipment.grew_into(self, now: Shipment) -> Bool {
     and (@odd == 0 or now.odd == @odd)
 }
 
-pub fn Terms.title(self) -> Text { "{@contract.text} shipment {@name.text}" }
-
-// What tells this shipment from every other.
-pub fn Terms.place(self) -> (Text, Text) { (@contract.key, @name.key) }
-
-pub fn Terms.is_named_by(self, target: Target) -> Bool {
-  @contract.key == target.contract.key and @name.key == target.shipment.key
-}
-
 pub spec fn has_distinct_places(all: [Shipment]) -> Bool {
-  all.all_distinct(shipment => shipment.terms.place())
+  all.all_distinct(shipment => shipment.terms.place.key())
 }

@@ -8,7 +8,7 @@ import ./records { Line, Record, line_on, lines_on }
 import ./shipments { Shipment }
 
 pub spec fn is_filed_away(line: Line, all: [Shipment]) -> Bool {
-  every shipment in all { shipment.terms.contract.key != line.contract.key }
+  every shipment in all { shipment.terms.place.contract.key != line.place.contract.key }
 }
 
 // While a sheet is in the folder, its own lines are the ones that count, so the desk can correct
@@ -17,8 +17,8 @@ pub fn filed_away(lines: [Line], all: [Shipment]) -> List<Line> {
   claim every line in result { lines.has(line) and is_filed_away(line, all) }
   claim every line in lines { result.has(line) or not is_filed_away(line, all) }
 
-  contracts = Set.of(all.map(shipment => shipment.terms.contract.key))
-  lines.filter(line => not contracts.has(line.contract.key))
+  contracts = Set.of(all.map(shipment => shipment.terms.place.contract.key))
+  lines.filter(line => not contracts.has(line.place.contract.key))
 }
 
 fn record_of(fixing: Fixing, filed: [Line]) -> Record {

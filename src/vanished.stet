@@ -13,19 +13,19 @@ type Formers = Map<(Text, Entry), List<Entry?>>
 
 spec fn is_on_a_sheet(contract: Text, entry: Entry, all: [Shipment]) -> Bool {
   any shipment in all {
-    shipment.terms.contract.key == contract and shipment.entries.has(entry)
+    shipment.terms.place.contract.key == contract and shipment.entries.has(entry)
   }
 }
 
 fn formers_of(all: [Shipment], lines: [Line]) -> Formers {
   claim every key, _ in result { is_on_a_sheet(key.0, key.1, all) }
 
-  registered = Map.of(lines, line => ((line.entry.id, line.part().place()), line.entry))
+  registered = Map.of(lines, line => ((line.entry.id, line.place.key()), line.entry))
   var found = Formers()
   for shipment in all {
     for entry in shipment.entries {
-      former = registered.get((entry.id, shipment.terms.place()))
-      edit formers = found.get_or_insert((shipment.terms.contract.key, entry), [])
+      former = registered.get((entry.id, shipment.terms.place.key()))
+      edit formers = found.get_or_insert((shipment.terms.place.contract.key, entry), [])
       formers.insert(if former is none { formers.size } else { 0 }, former)
     }
   }
@@ -37,11 +37,11 @@ fn formers_of(all: [Shipment], lines: [Line]) -> Formers {
 // name had a line of this fixing too, as when every cargo moves up a month, that one is looked for.
 fn take_renamed(edit found: Formers, line: Line) -> Bool {
   claim every key, _ in found { (old found).has(key) }
-  claim if result { (old found).has((line.contract.key, line.entry)) }
+  claim if result { (old found).has((line.place.contract.key, line.entry)) }
 
   var entry = line.entry
   loop {
-    edit formers = found.get((line.contract.key, entry)) else return false
+    edit formers = found.get((line.place.contract.key, entry)) else return false
     former = formers.pop() else return false
     entry = former else return true
   }
@@ -60,16 +60,16 @@ pub fn check(register: Register, all: [Shipment]) {
   claim if succeeds {
     every line in register.unlisted {
       is_filed_away(line, all)
-        or (any shipment in all { shipment.terms.place() == line.part().place() })
-        or is_on_a_sheet(line.contract.key, line.entry, all)
+        or (any shipment in all { shipment.terms.place.key() == line.place.key() })
+        or is_on_a_sheet(line.place.contract.key, line.entry, all)
     }
   }
 
-  contracts = Set.of(all.map(shipment => shipment.terms.contract.key))
-  places = Set.of(all.map(shipment => shipment.terms.place()))
+  contracts = Set.of(all.map(shipment => shipment.terms.place.contract.key))
+  keys = Set.of(all.map(shipment => shipment.terms.place.key()))
   for record in register.records {
     for part in record.parts {
-      if contracts.has(part.contract.key) and not places.has(part.place()) {
+      if contracts.has(part.place.contract.key) and not keys.has(part.place.key()) {
         fail refusal(entry_for(record.fixing, part.tonnes), part)
       }
     }
@@ -77,7 +77,7 @@ pub fn check(register: Register, all: [Shipment]) {
 
   var found = formers_of(all, register.unlisted)
   for line in register.unlisted {
-    if not contracts.has(line.contract.key) or places.has(line.part().place()) { continue }
+    if not contracts.has(line.place.contract.key) or keys.has(line.place.key()) { continue }
     if not take_renamed(edit found, line) { fail refusal(line.entry, line.part()) }
   }
 }

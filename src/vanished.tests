@@ -50,7 +50,7 @@ test "shipments with hand-written lines can take each other's names, if no line 
   known = Register { unlisted: plan(before, Register {}, [], 40).unlisted }
   moved =
     plan(one_sheet([jotted_shipment("Mar", first), jotted_shipment("Apr", second)]), known, [], 40)
-  expect moved.unlisted.map(line => line.shipment.text) == ["Mar", "Apr"]
+  expect moved.unlisted.map(line => line.place.shipment.text) == ["Mar", "Apr"]
   expect plan(one_sheet([jotted_shipment("Mar", first)]), known, [], 40) fails Problem { .. }
   expect plan(
     one_sheet([jotted_shipment("Jan", first + 1), jotted_shipment("Mar", second)]),
