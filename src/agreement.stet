@@ -1,8 +1,8 @@
 // A fixing is one trade, so its lines have to agree, wherever they are and whoever wrote them.
 import ./book { Book }
+import ./folders { Folder, is_filed_away }
 import ./problem { Problem }
 import ./records { Line, line_on, lines_on }
-import ./unlisted { is_filed_away }
 
 // Whether the line is on one of the book's shipments, or in the register for a filed-away sheet.
 pub spec fn has_line(book: Book, unlisted: [Line], line: Line) -> Bool {
@@ -10,23 +10,22 @@ pub spec fn has_line(book: Book, unlisted: [Line], line: Line) -> Bool {
     any entry in shipment.entries { line == line_on(shipment, entry) }
   })
     or unlisted.has(line)
-    or (is_filed_away(line, book.queue) and any _, record in book.records {
+    or (is_filed_away(line.place, book.queue) and any _, record in book.records {
       any part in record.parts { line == record.line(part) }
     })
 }
 
-fn filed_lines(book: Book) -> List<Line> {
+fn filed_lines(book: Book, folder: Folder) -> List<Line> {
   claim every _, record in book.records {
     every part in record.parts {
-      if is_filed_away(record.line(part), book.queue) { result.has(record.line(part)) }
+      if is_filed_away(part.place, folder.shipments) { result.has(record.line(part)) }
     }
   }
 
-  contracts = Set.of(book.queue.map(shipment => shipment.terms.place.contract.key))
   var lines = List<Line>()
   for _, record in book.records {
     for part in record.parts {
-      if not contracts.has(part.place.contract.key) { lines.push(record.line(part)) }
+      if folder.has_filed_away(part.place) { lines.push(record.line(part)) }
     }
   }
 
@@ -38,7 +37,11 @@ fn is_same_trade(a: Line, b: Line) -> Bool {
     and (a.entry.date, a.entry.month, a.entry.price) == (b.entry.date, b.entry.month, b.entry.price)
 }
 
-pub fn check(book: Book, unlisted: [Line]) {
+pub fn check(book: Book, unlisted: [Line], folder: Folder) {
+  proved require every was in folder.shipments {
+    any now in book.queue { now.terms == was.terms }
+  }
+
   claim if succeeds {
     every a: Line {
       every b: Line {
@@ -51,7 +54,7 @@ pub fn check(book: Book, unlisted: [Line]) {
     }
   }
 
-  lines = lines_on(book.queue) + filed_lines(book) + copy unlisted
+  lines = lines_on(book.queue) + filed_lines(book, folder) + copy unlisted
   prove every line: Line {
     if has_line(book, unlisted, line) { lines.has(line) }
   }

@@ -6,6 +6,7 @@ import ./book { Book, Outcome, gains_only, has_id, is_accounted_for, is_recorded
 import ./factors { Bushels }
 import ./filling
 import ./fixings { Fixing }
+import ./folders { Folder, is_filed_away, is_in_folder }
 import ./loadings { Loading, Weights, is_on_a_sheet, is_weighed }
 import ./places { PlaceKey }
 import ./pricing { FinalPrice }
@@ -18,7 +19,7 @@ import ./register { Register }
 import ./renumbering { is_renumbered }
 import ./sheets { Sheet }
 import ./shipments { Entry, Shipment, entry_for, has_distinct_places }
-import ./unlisted { is_filed_away }
+import ./unlisted
 import ./vanished
 
 pub data SheetFile { name: Text, sheet: Sheet }
@@ -147,7 +148,7 @@ fn updates(files: [SheetFile], book: Book, loaded: [Loading], per_tonne: Bushels
 spec fn is_known(files: [SheetFile], register: Register, id: Text) -> Bool {
   (any record in register.records { record.fixing.id == id })
     or (any line in register.unlisted {
-      line.entry.id == id and is_filed_away(line, on_sheets(files))
+      line.entry.id == id and is_filed_away(line.place, on_sheets(files))
     })
     or any shipment in on_sheets(files) { has_id(shipment, id) }
 }
@@ -272,7 +273,7 @@ pub fn plan(
 
   claim if succeeds {
     every line in register.unlisted {
-      if is_filed_away(line, on_sheets(files)) {
+      if is_filed_away(line.place, on_sheets(files)) {
         result.book.records.has(line.entry.id) or result.unlisted.has(line)
       }
     }
@@ -281,8 +282,7 @@ pub fn plan(
   // A hand-written fixing can be forgotten only by deleting its line from a shipment that stays.
   claim if succeeds {
     every line in register.unlisted {
-      is_known(files, register, line.entry.id)
-        or any shipment in on_sheets(files) { shipment.terms.place.key() == line.place.key() }
+      is_known(files, register, line.entry.id) or is_in_folder(line.place, on_sheets(files))
     }
   }
 
@@ -328,12 +328,16 @@ pub fn plan(
     every file in files { is_seen_to(file, result.updates, result.book, per_tonne) }
   }
 
-  all = all_shipments(files)
-  renumbering.check(register, all)
-  vanished.check(register, all)
-  filed = unlisted.filed_away(register.unlisted, all)
-  weights = loadings.gather(register.weights, all, weighed)
-  var book = Book(all, unlisted.recall(register.records, filed, given), weights.known, half_lot)
+  // One mistake may fail several of these steps, and the first to fail gives the message, so keep
+  // them in order. For example, a shipment that has gone takes its weight with it, but it's
+  // `vanished.check` that says how to go on.
+  folder = Folder(all_shipments(files))
+  renumbering.check(register, folder)
+  vanished.check(register, folder)
+  weights = loadings.gather(register.weights, folder, weighed)
+  filed = unlisted.filed_away(register.unlisted, folder)
+  recalled = unlisted.recall(register.records, filed, given)
+  var book = Book(folder.shipments, recalled, weights.known, half_lot)
   spec opened = book
   prove every fixing in given {
     is_recorded(opened, fixing.id) == is_known(files, register, fixing.id)
@@ -353,7 +357,7 @@ pub fn plan(
   }
 
   remaining = unlisted.remaining(filed, book)
-  agreement.check(book, remaining)
+  agreement.check(book, remaining, folder)
   Plan {
     updates: updates(files, book, weights.known, per_tonne),
     unlisted: remaining,

@@ -1,9 +1,10 @@
 // The weights that shipments were loaded with, and the file that lists the day's.
 import ./amounts { Tonnes, show_tonnes }
+import ./folders { Folder }
 import ./places { Place, PlaceKey }
 import ./problem { Problem }
 import ./rows { Row }
-import ./shipments { Shipment, has_distinct_places }
+import ./shipments { Shipment }
 
 // A loading is pending from when it's given until its sheet is known to have been saved.
 pub data Loading { place: Place, weight: Tonnes, is_pending: Bool = false }
@@ -105,10 +106,11 @@ fn weigh(given: Loading, shipment: Shipment?, registered: Loading?) -> Weighing 
 
 // A weight that has gone from its sheet, as when an older copy is saved over it, would let released
 // tonnes count as fixed again. Only the desk knows whether it was meant to go.
-fn check_on_sheet(loading: Loading, shipment: Shipment?, is_filed_away: Bool) {
+fn check_on_sheet(loading: Loading, folder: Folder) {
+  shipment = folder.shipment_at(loading.place)
   is_sound = match shipment {
     some(found) => found.loaded == loading.weight or (found.loaded is none and loading.is_pending)
-    none => is_filed_away and not loading.is_pending
+    none => folder.has_filed_away(loading.place) and not loading.is_pending
   }
 
   if is_sound { return }
@@ -147,8 +149,9 @@ pub data Weights { known: List<Loading>, weighings: List<Weighing> }
 
 // Puts together the weights in the register, on the sheets and in the day's file, or fails if they
 // contradict each other.
-pub fn gather(registered: [Loading], all: [Shipment], given: [Loading]) -> Weights {
-  proved require has_distinct_places(all) and given.all_distinct(loading => loading.place.key())
+pub fn gather(registered: [Loading], folder: Folder, given: [Loading]) -> Weights {
+  proved require given.all_distinct(loading => loading.place.key())
+  spec all = folder.shipments
   claim if succeeds { result.known.all_distinct(loading => loading.place.key()) }
   claim if succeeds {
     every shipment in all { can_be_weighed(shipment, result.known) }
@@ -169,8 +172,7 @@ pub fn gather(registered: [Loading], all: [Shipment], given: [Loading]) -> Weigh
     }
   }
 
-  by_place = Map.of(all, shipment => (shipment.terms.place.key(), shipment))
-  var known = with_sheets(registered, all), weighings = List<Weighing>()
+  var known = with_sheets(registered, folder.shipments), weighings = List<Weighing>()
   spec before = known
   for at, loading in given {
     invariant every key, kept in known { kept.place.key() == key }
@@ -184,7 +186,7 @@ pub fn gather(registered: [Loading], all: [Shipment], given: [Loading]) -> Weigh
     }
 
     key = loading.place.key()
-    weighing = weigh(loading, by_place.get(key), known.get(key)) catch e {
+    weighing = weigh(loading, folder.shipment_at(loading.place), known.get(key)) catch e {
       fail e.at(loading.place.title())
     }
 
@@ -192,20 +194,17 @@ pub fn gather(registered: [Loading], all: [Shipment], given: [Loading]) -> Weigh
     weighings.push(weighing)
   }
 
-  contracts = Set.of(all.map(shipment => shipment.terms.place.contract.key))
   listed = known.values()
   for at, loading in listed {
     invariant every i in 0..at {
-      if by_place.get(listed[i].place.key()) is some(shipment) {
-        shipment.loaded is none or shipment.loaded == listed[i].weight
+      every shipment in all {
+        if shipment.terms.place.key() == listed[i].place.key() {
+          shipment.loaded is none or shipment.loaded == listed[i].weight
+        }
       }
     }
 
-    check_on_sheet(
-      loading,
-      by_place.get(loading.place.key()),
-      not contracts.has(loading.place.contract.key),
-    )
+    check_on_sheet(loading, folder)
   }
 
   Weights { known: listed, weighings }

@@ -1,6 +1,7 @@
 // Compares the register with the sheets, which people edit between runs.
 import ./amounts { Tonnes }
 import ./fixings { Fixing }
+import ./folders { is_filed_away, is_in_folder }
 import ./loadings { Loading, can_be_weighed, is_weighed }
 import ./places { PlaceKey }
 import ./problem { Problem }
@@ -50,9 +51,7 @@ pub spec fn has_part(all: [Shipment], fixing: Fixing, part: Part) -> Bool {
 
 // Whether a part is on its shipment, or else was entered and its contract has been filed away.
 pub spec fn is_in_place(all: [Shipment], fixing: Fixing, part: Part) -> Bool {
-  has_part(all, fixing, part)
-    or (not part.is_pending
-      and every shipment in all { shipment.terms.place.contract.key != part.place.contract.key })
+  has_part(all, fixing, part) or (not part.is_pending and is_filed_away(part.place, all))
 }
 
 // Whether the record is still there, with all its parts. A part's tonnes may have risen, and what
@@ -68,7 +67,7 @@ spec fn is_same_part(was: Part, now: Part, all: [Shipment]) -> Bool {
   now == was
     or (Part { ..now, tonnes: was.tonnes, released: was.released } == was
       and was.tonnes <= now.tonnes
-      and any shipment in all { shipment.terms.place.key() == was.place.key() })
+      and is_in_folder(was.place, all))
 }
 
 // Whether the record is still there, with all its parts just as they were.

@@ -1,14 +1,11 @@
 // A sheet with a new number looks like a new contract, and the old one looks filed away. Its
 // fixings would then count under both.
+import ./folders { Folder, is_filed_away }
 import ./names { Name }
 import ./problem { Problem }
 import ./records { Line, Part, line_on }
 import ./register { Register }
 import ./shipments { Shipment }
-
-spec fn has_no_sheet(part: Part, all: [Shipment]) -> Bool {
-  every shipment in all { shipment.terms.place.contract.key != part.place.contract.key }
-}
 
 // Whether the register lacks a line for its own contract, but has it under one that has no sheet.
 pub spec fn is_renumbered(line: Line, register: Register, all: [Shipment]) -> Bool {
@@ -20,7 +17,7 @@ pub spec fn is_renumbered(line: Line, register: Register, all: [Shipment]) -> Bo
         and other.place.shipment.key == line.place.shipment.key
         and other.tonnes == line.entry.tonnes
         and other.released == line.released
-        and has_no_sheet(other, all)
+        and is_filed_away(other.place, all)
     }
 }
 
@@ -31,29 +28,32 @@ fn likeness(id: Text, part: Part) -> (Text, Text, Int, Int) {
 }
 
 // Returns the contract of each part whose sheet isn't in the folder, by the part's likeness.
-fn filed_contracts(rows: [(Text, Part)], all: [Shipment]) -> Map<(Text, Text, Int, Int), Name> {
+fn filed_contracts(rows: [(Text, Part)], folder: Folder) -> Map<(Text, Text, Int, Int), Name> {
   claim every (id, part) in rows {
-    if has_no_sheet(part, all) { result.has(likeness(id, part)) }
+    if is_filed_away(part.place, folder.shipments) { result.has(likeness(id, part)) }
   }
 
   claim every key, _ in result {
-    any (id, part) in rows { has_no_sheet(part, all) and likeness(id, part) == key }
+    any (id, part) in rows {
+      is_filed_away(part.place, folder.shipments) and likeness(id, part) == key
+    }
   }
 
-  contracts = Set.of(all.map(shipment => shipment.terms.place.contract.key))
-  filed = rows.filter(((_, part)) => not contracts.has(part.place.contract.key))
+  filed = rows.filter(((_, part)) => folder.has_filed_away(part.place))
   Map.of(filed, ((id, part)) => (likeness(id, part), part.place.contract))
 }
 
-pub fn check(register: Register, all: [Shipment]) {
-  claim succeeds == every shipment in all {
-    every entry in shipment.entries { not is_renumbered(line_on(shipment, entry), register, all) }
+pub fn check(register: Register, folder: Folder) {
+  claim succeeds == every shipment in folder.shipments {
+    every entry in shipment.entries {
+      not is_renumbered(line_on(shipment, entry), register, folder.shipments)
+    }
   }
 
   rows = register.parts()
   known = Set.of(rows.map(((id, part)) => (id, part.place.key())))
-  filed = filed_contracts(rows, all)
-  for shipment in all {
+  filed = filed_contracts(rows, folder)
+  for shipment in folder.shipments {
     for entry in shipment.entries {
       line = line_on(shipment, entry)
       part = line.part()
@@ -63,7 +63,7 @@ pub fn check(register: Register, all: [Shipment]) {
         filed.get(likeness(entry.id, part))
       }
 
-      prove (former is not none) == is_renumbered(line, register, all)
+      prove (former is not none) == is_renumbered(line, register, folder.shipments)
       if former is some(contract) { fail renumbered(line, contract) }
     }
   }

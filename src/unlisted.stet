@@ -3,22 +3,22 @@
 // until then.
 import ./book { Book }
 import ./fixings { Fixing }
+import ./folders { Folder, is_filed_away }
 import ./reconcile { has_distinct_ids }
 import ./records { Line, Record, line_on, lines_on }
-import ./shipments { Shipment }
-
-pub spec fn is_filed_away(line: Line, all: [Shipment]) -> Bool {
-  every shipment in all { shipment.terms.place.contract.key != line.place.contract.key }
-}
 
 // While a sheet is in the folder, its own lines are the ones that count, so the desk can correct
 // them.
-pub fn filed_away(lines: [Line], all: [Shipment]) -> List<Line> {
-  claim every line in result { lines.has(line) and is_filed_away(line, all) }
-  claim every line in lines { result.has(line) or not is_filed_away(line, all) }
+pub fn filed_away(lines: [Line], folder: Folder) -> List<Line> {
+  claim every line in result {
+    lines.has(line) and is_filed_away(line.place, folder.shipments)
+  }
 
-  contracts = Set.of(all.map(shipment => shipment.terms.place.contract.key))
-  lines.filter(line => not contracts.has(line.place.contract.key))
+  claim every line in lines {
+    result.has(line) or not is_filed_away(line.place, folder.shipments)
+  }
+
+  lines.filter(line => folder.has_filed_away(line.place))
 }
 
 fn record_of(fixing: Fixing, filed: [Line]) -> Record {

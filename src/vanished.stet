@@ -1,11 +1,11 @@
 // A shipment that has gone from its contract's sheet, as when that's filed away and the contract
 // gets a new one. Its fixings were neither cancelled nor filed away, and would be entered again.
+import ./folders { Folder, is_filed_away, is_in_folder }
 import ./problem { Problem }
 import ./reconcile { mismatch }
 import ./records { Line, Part }
 import ./register { Register }
 import ./shipments { Entry, Shipment, entry_for }
-import ./unlisted { is_filed_away }
 
 // For each contract's key and each line on its sheet, what the register has in that line's place.
 // There's an item for every shipment with that line, and those that the register lacks come last.
@@ -56,28 +56,26 @@ fn refusal(entry: Entry, part: Part) -> Problem {
   )
 }
 
-pub fn check(register: Register, all: [Shipment]) {
+pub fn check(register: Register, folder: Folder) {
+  spec all = folder.shipments
   claim if succeeds {
     every line in register.unlisted {
-      is_filed_away(line, all)
-        or (any shipment in all { shipment.terms.place.key() == line.place.key() })
+      is_filed_away(line.place, all)
+        or is_in_folder(line.place, all)
         or is_on_a_sheet(line.place.contract.key, line.entry, all)
     }
   }
 
-  contracts = Set.of(all.map(shipment => shipment.terms.place.contract.key))
-  keys = Set.of(all.map(shipment => shipment.terms.place.key()))
   for record in register.records {
     for part in record.parts {
-      if contracts.has(part.place.contract.key) and not keys.has(part.place.key()) {
-        fail refusal(entry_for(record.fixing, part.tonnes), part)
-      }
+      if folder.has_lost(part.place) { fail refusal(entry_for(record.fixing, part.tonnes), part) }
     }
   }
 
-  var found = formers_of(all, register.unlisted)
+  var found = formers_of(folder.shipments, register.unlisted)
   for line in register.unlisted {
-    if not contracts.has(line.place.contract.key) or keys.has(line.place.key()) { continue }
-    if not take_renamed(edit found, line) { fail refusal(line.entry, line.part()) }
+    if folder.has_lost(line.place) and not take_renamed(edit found, line) {
+      fail refusal(line.entry, line.part())
+    }
   }
 }
