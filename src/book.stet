@@ -4,10 +4,8 @@ import ./apportion { is_by_deadline, is_given, may_take, shares }
 import ./fixings { Fixing }
 import ./loadings { Loading, can_be_weighed, is_weighed }
 import ./problem { Problem }
-import ./reconcile {
-  counts_releases, has_distinct_ids, is_in_place, is_restored, keeps, mirrors, reconcile,
-}
-import ./records { Record, line_on, parts_among, parts_on }
+import ./reconcile { counts_releases, is_in_place, is_restored, keeps, mirrors, reconcile }
+import ./records { Record, has_distinct_ids, has_no_lost_shipment, line_on, parts_among, parts_on }
 import ./shipments { Entry, Shipment, entry_for, has_distinct_places }
 
 pub type Book {
@@ -34,6 +32,7 @@ pub fn Book.new(
   proved require has_distinct_ids(register) and has_distinct_places(all)
   proved require weights.all_distinct(loading => loading.place.key())
   proved require every shipment in all { can_be_weighed(shipment, weights) }
+  proved require has_no_lost_shipment(register, all)
   claim if succeeds {
     result.half_lot == half_lot and every now in result.queue { is_weighed(now, weights) }
   }

@@ -11,10 +11,8 @@ import ./loadings { Loading, Weights, is_on_a_sheet, is_weighed }
 import ./places { PlaceKey }
 import ./pricing { FinalPrice }
 import ./problem { Problem }
-import ./reconcile {
-  has_distinct_ids, is_in_place, is_owed, is_restored, keeps, mirrors, stays_mirrored,
-}
-import ./records { Line, line_on }
+import ./reconcile { is_in_place, is_owed, is_restored, keeps, mirrors, stays_mirrored }
+import ./records { Line, has_distinct_ids, line_on }
 import ./register { Register }
 import ./renumbering { is_renumbered }
 import ./sheets { Sheet }

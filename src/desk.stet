@@ -4,8 +4,7 @@ import io
 import ./day { Plan, SheetFile, Update }
 import ./loadings { Loading }
 import ./problem { Problem }
-import ./reconcile { has_distinct_ids }
-import ./records { Line, Record }
+import ./records { Line, Record, has_distinct_ids }
 import ./register { Register }
 import ./sheets
 

@@ -5,17 +5,13 @@ import ./folders { is_filed_away, is_in_folder }
 import ./loadings { Loading, can_be_weighed, is_weighed }
 import ./places { PlaceKey }
 import ./problem { Problem }
-import ./records { Part, Record, line_on }
+import ./records { Part, Record, has_distinct_ids, has_no_lost_shipment, line_on }
 import ./sheets
 import ./shipments { Entry, Shipment, Terms, entry_for, has_distinct_places }
 
 pub fn mismatch(entry: Entry, part: Part, trouble: Str) -> Problem {
   line = sheets.show_entry(entry)
   Problem { message: "{part.place.title()} should have \"Fixed: {line}\", but {trouble}" }
-}
-
-pub spec fn has_distinct_ids(register: [Record]) -> Bool {
-  register.all_distinct(record => record.fixing.id)
 }
 
 // Whether an interrupted run had assigned this entry to the shipment, for the same buyer.
@@ -163,6 +159,7 @@ fn check_part(edit shipment: Shipment, fixing: Fixing, part: Part) {
 
 // Enters the parts that an interrupted run left pending, and checks that the rest are there.
 fn check_parts(edit all: List<Shipment>, register: [Record]) {
+  proved require has_no_lost_shipment(register, all)
   claim all.size == (old all).size
   claim every i in 0..all.size { all[i].loaded == (old all)[i].loaded }
   claim every i in 0..all.size { is_restored((old all)[i], all[i], register) }
@@ -172,13 +169,12 @@ fn check_parts(edit all: List<Shipment>, register: [Record]) {
     }
   }
 
-  var positions = Map<PlaceKey, Int>(), contracts = Set<Text>()
+  var positions = Map<PlaceKey, Int>()
   for at, shipment in all {
     invariant every key, i in positions { 0 <= i < at and all[i].terms.place.key() == key }
-    invariant every i in 0..at { contracts.has(all[i].terms.place.contract.key) }
+    invariant every i in 0..at { positions.has(all[i].terms.place.key()) }
 
     positions[shipment.terms.place.key()] = at
-    contracts.add(shipment.terms.place.contract.key)
   }
 
   for done, record in register {
@@ -197,7 +193,7 @@ fn check_parts(edit all: List<Shipment>, register: [Record]) {
 
       if positions.get(part.place.key()) is some(at) {
         check_part(edit all[at], record.fixing, part)
-      } else if part.is_pending or contracts.has(part.place.contract.key) {
+      } else if part.is_pending {
         fail mismatch(entry_for(record.fixing, part.tonnes), part, "no sheet has that shipment")
       }  // Otherwise the contract has been filed away.
     }
@@ -229,6 +225,7 @@ fn load_each(edit all: List<Shipment>, weights: [Tonnes?]) {
 fn catch_up(edit all: List<Shipment>, register: [Record], weights: [Loading]) {
   proved require weights.all_distinct(loading => loading.place.key())
   proved require every shipment in all { can_be_weighed(shipment, weights) }
+  proved require has_no_lost_shipment(register, all)
   claim all.size == (old all).size
   claim every i in 0..all.size { is_restored((old all)[i], all[i], register) }
   claim if succeeds {
@@ -381,6 +378,7 @@ pub fn reconcile(
   proved require has_distinct_ids(register) and has_distinct_places(all)
   proved require weights.all_distinct(loading => loading.place.key())
   proved require every shipment in all { can_be_weighed(shipment, weights) }
+  proved require has_no_lost_shipment(register, all)
 
   // Each shipment has its weight, and each record has what its shipments have released.
   claim if succeeds {

@@ -39,8 +39,6 @@ test "a sheet that has lost or changed an entered line is refused" {
       + "1025.25 c/bu\", but that line is missing"
   expect refusal([shipment(terms("S-1", 80), [entry("F-1", 50)])], each(true, false))
     .ends_with("its line differs")
-  expect refusal([shipment(Terms { ..terms("S-1", 80), place: samples.place("S-1", "B") })], false)
-    .ends_with("no sheet has that shipment")
 }
 
 test "a contract may be filed away" { expect refusal([], false) == "accepted" }

@@ -1,6 +1,7 @@
 // Where the tonnes of one fixing went.
 import ./amounts { Tonnes, Weight }
 import ./fixings { Fixing }
+import ./folders { is_filed_away, is_in_folder }
 import ./names { Name }
 import ./places { Place }
 import ./problem { Problem }
@@ -70,6 +71,19 @@ pub type Record {
   claim @parts.sum(part => part.tonnes.units - part.released.units) + @unassigned.units
     == @fixing.tonnes.units
   claim every part in @parts { part.released <= part.tonnes <= @fixing.tonnes }
+
+pub spec fn has_distinct_ids(register: [Record]) -> Bool {
+  register.all_distinct(record => record.fixing.id)
+}
+
+// Whether each part's shipment is among these, unless its whole contract is filed away.
+pub spec fn has_no_lost_shipment(register: [Record], all: [Shipment]) -> Bool {
+  every record in register {
+    every part in record.parts {
+      is_in_folder(part.place, all) or is_filed_away(part.place, all)
+    }
+  }
+}
 
 pub fn Record.new(fixing: Fixing) -> Record {
   Record { fixing, parts: [], unassigned: fixing.tonnes }

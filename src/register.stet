@@ -10,8 +10,7 @@ import ./loadings { Loading }
 import ./names
 import ./places { PlaceKey }
 import ./problem { Problem, expected }
-import ./reconcile { has_distinct_ids }
-import ./records { Line, Part, Record }
+import ./records { Line, Part, Record, has_distinct_ids }
 import ./rows { Row }
 import ./shipments { Entry }
 

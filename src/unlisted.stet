@@ -4,8 +4,7 @@
 import ./book { Book }
 import ./fixings { Fixing }
 import ./folders { Folder, is_filed_away }
-import ./reconcile { has_distinct_ids }
-import ./records { Line, Record, line_on, lines_on }
+import ./records { Line, Record, has_distinct_ids, line_on, lines_on }
 
 // While a sheet is in the folder, its own lines are the ones that count, so the desk can correct
 // them.
@@ -58,7 +57,9 @@ pub fn recall(register: [Record], filed: [Line], given: [Fixing]) -> List<Record
     every record in result {
       register.has(record)
         or ((any line in filed { line.entry.id == record.fixing.id })
-          and every part in record.parts { not part.is_pending })
+          and every part in record.parts {
+            not part.is_pending and any line in filed { line.place == part.place }
+          })
     }
   }
 

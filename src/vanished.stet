@@ -3,7 +3,7 @@
 import ./folders { Folder, is_filed_away, is_in_folder }
 import ./problem { Problem }
 import ./reconcile { mismatch }
-import ./records { Line, Part }
+import ./records { Line, Part, has_no_lost_shipment }
 import ./register { Register }
 import ./shipments { Entry, Shipment, entry_for }
 
@@ -58,6 +58,7 @@ fn refusal(entry: Entry, part: Part) -> Problem {
 
 pub fn check(register: Register, folder: Folder) {
   spec all = folder.shipments
+  claim if succeeds { has_no_lost_shipment(register.records, all) }
   claim if succeeds {
     every line in register.unlisted {
       is_filed_away(line.place, all)

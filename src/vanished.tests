@@ -1,5 +1,6 @@
 import ./day { plan }
 import ./samples { cargo, fixed_line, one_sheet }
+import ./shipments { Terms }
 
 type Small = Int where 1 <= it <= 3
 
@@ -9,6 +10,18 @@ type Fate = kept | corrected(Small) | cleared | renamed | gone
 // A shipment with a hand-written line for this much of H1, if any.
 fn jotted_shipment(name: Str, tonnes: Int?) -> Text {
   cargo(name, "900 MT") + (tonnes.map(jotted => fixed_line("H1", "{jotted}")) else "")
+}
+
+test "a recorded part is refused if its contract's sheet has no such shipment" {
+  var record = records.Record(samples.fixing("F-1", 100))
+  record.add(records.part_for(samples.terms("S-1", 80), 60, is_pending: each(true, false)))
+  renamed = Terms { ..samples.terms("S-1", 80), place: samples.place("S-1", "B") }
+  check(Register { records: [record] }, Folder([Shipment(renamed)])) catch e {
+    expect e.message.lines()[0].ends_with("no sheet has that shipment")
+    return
+  }
+
+  panic("the part should have been refused")
 }
 
 test "a run is refused just if a hand-written line has gone along with its shipment" (
