@@ -6,13 +6,9 @@ import ./loadings { Loading, can_be_weighed, is_weighed }
 import ./places { PlaceKey }
 import ./problem { Problem }
 import ./records { Part, Record, has_distinct_ids, has_no_lost_shipment, line_on }
-import ./sheets
+import ./rises
+import ./sheets { mismatch }
 import ./shipments { Entry, Shipment, Terms, entry_for, has_distinct_places }
-
-pub fn mismatch(entry: Entry, part: Part, trouble: Str) -> Problem {
-  line = sheets.show_entry(entry)
-  Problem { message: "{part.place.title()} should have \"Fixed: {line}\", but {trouble}" }
-}
 
 // Whether an interrupted run had assigned this entry to the shipment, for the same buyer.
 pub spec fn is_owed(register: [Record], terms: Terms, entry: Entry) -> Bool {
@@ -112,23 +108,6 @@ proof fn has_each_release(by_id: Map<Text, Record>, shipment: Shipment) {
   claim counts_releases(by_id, shipment)
 }
 
-// The one change that the desk may make to a recorded line is to raise its tonnes.
-fn check_raised(shipment: Shipment, line: Entry, fixing: Fixing, part: Part) {
-  entry = entry_for(fixing, part.tonnes)
-  if line != entry_for(fixing, line.tonnes) or line.tonnes < part.tonnes {
-    fail mismatch(entry, part, "its line differs")
-  }
-
-  if shipment.terms.buyer.key != fixing.buyer.key {
-    fail mismatch(entry, part, "it's raised on what's now another buyer's shipment")
-  }
-
-  // A sheet may go beyond its loaded weight if it releases the excess, but a rise needs room.
-  if not shipment.releases.is_empty() {
-    fail mismatch(entry, part, "it's raised beyond the loaded weight")
-  }
-}
-
 // A line that has gone from its sheet, as when an older copy is saved over it, would let the same
 // tonnes be fixed twice. Only the desk knows whether it was meant to go.
 fn check_part(edit shipment: Shipment, fixing: Fixing, part: Part) {
@@ -144,16 +123,19 @@ fn check_part(edit shipment: Shipment, fixing: Fixing, part: Part) {
   entry = entry_for(fixing, part.tonnes)
   if shipment.entries.has(entry) { return }
   if shipment.entries.first_where(line => line.id == fixing.id) is some(line) {
-    check_raised(shipment, line, fixing, part)
+    rises.check_line(shipment, line, fixing, part)
     return
   }
 
-  if not part.is_pending { fail mismatch(entry, part, "that line is missing") }
+  if not part.is_pending { fail mismatch(part.place, entry, "that line is missing") }
   if shipment.terms.buyer.key != fixing.buyer.key {
-    fail mismatch(entry, part, "it now has another buyer")
+    fail mismatch(part.place, entry, "it now has another buyer")
   }
 
-  if shipment.misfit(entry) is some(misfit) { fail mismatch(entry, part, "that {misfit.reason}") }
+  if shipment.misfit(entry) is some(misfit) {
+    fail mismatch(part.place, entry, "that {misfit.reason}")
+  }
+
   shipment.add(entry)
 }
 
@@ -194,7 +176,11 @@ fn check_parts(edit all: List<Shipment>, register: [Record]) {
       if positions.get(part.place.key()) is some(at) {
         check_part(edit all[at], record.fixing, part)
       } else if part.is_pending {
-        fail mismatch(entry_for(record.fixing, part.tonnes), part, "no sheet has that shipment")
+        fail mismatch(
+          part.place,
+          entry_for(record.fixing, part.tonnes),
+          "no sheet has that shipment",
+        )
       }  // Otherwise the contract has been filed away.
     }
   }
@@ -261,22 +247,6 @@ fn as_on_sheet(part: Part, id: Text, by_place: Map<PlaceKey, Shipment>) -> Part 
   Part { ..part, tonnes: line.tonnes, released: shipment.released(id) }
 }
 
-// A raised line counts in full, so that a new weight can't pay for a rise by releasing it again.
-fn check_rises(record: Record, parts: [Part]) {
-  var raised: Part? = none, total = 0
-  for at, part in parts {
-    is_raised = part.tonnes > record.parts[at].tonnes
-    if is_raised { raised = part }
-    total += (if is_raised { part.tonnes } else { part.kept() }).units
-  }
-
-  if raised is some(part) and total > record.fixing.tonnes.units {
-    fail Problem {
-      message: "{record.fixing.id} on {part.place.title()} is raised by more than the fixing's remainder",
-    }
-  }
-}
-
 // Returns the record as the shipments in the folder now have it, since the desk may have raised a
 // line or corrected a weight.
 fn with_sheets(record: Record, by_place: Map<PlaceKey, Shipment>) -> Record {
@@ -292,7 +262,7 @@ fn with_sheets(record: Record, by_place: Map<PlaceKey, Shipment>) -> Record {
 
   id = record.fixing.id
   parts = record.parts.map(part => as_on_sheet(part, id, by_place))
-  check_rises(record, parts)
+  rises.check_remainder(record, parts)
 
   var now = Record(record.fixing)
   for part in parts {

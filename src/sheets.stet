@@ -82,6 +82,11 @@ pub fn show_entry(entry: Entry) -> Text {
   "{entry.id}; {entry.date}; {tonnes}; {dates.show_month(entry.month)}; {price}"
 }
 
+// The refusal for a shipment that doesn't have a line as the register does.
+pub fn mismatch(place: Place, entry: Entry, trouble: Str) -> Problem {
+  Problem { message: "{place.title()} should have \"Fixed: {show_entry(entry)}\", but {trouble}" }
+}
+
 fn read_entry(text: Str) -> Entry {
   [id, date, tonnes, month, price] = text.split(';').map(part => part.trim())
     else fail expected("id; date; tonnes; market month; price", text)

@@ -1,10 +1,11 @@
 // A shipment that has gone from its contract's sheet, as when that's filed away and the contract
 // gets a new one. Its fixings were neither cancelled nor filed away, and would be entered again.
 import ./folders { Folder, is_filed_away, is_in_folder }
+import ./places { Place }
 import ./problem { Problem }
-import ./reconcile { mismatch }
-import ./records { Line, Part, has_no_lost_shipment }
+import ./records { Line, has_no_lost_shipment }
 import ./register { Register }
+import ./sheets { mismatch }
 import ./shipments { Entry, Shipment, entry_for }
 
 // For each contract's key and each line on its sheet, what the register has in that line's place.
@@ -47,10 +48,10 @@ fn take_renamed(edit found: Formers, line: Line) -> Bool {
   }
 }
 
-fn refusal(entry: Entry, part: Part) -> Problem {
+fn refusal(place: Place, entry: Entry) -> Problem {
   mismatch(
+    place,
     entry,
-    part,
     "no sheet has that shipment\nput the shipment back on its sheet; or, if it was filed away, "
       + "give its rows in the register another contract number",
   )
@@ -69,14 +70,16 @@ pub fn check(register: Register, folder: Folder) {
 
   for record in register.records {
     for part in record.parts {
-      if folder.has_lost(part.place) { fail refusal(entry_for(record.fixing, part.tonnes), part) }
+      if folder.has_lost(part.place) {
+        fail refusal(part.place, entry_for(record.fixing, part.tonnes))
+      }
     }
   }
 
   var found = formers_of(folder.shipments, register.unlisted)
   for line in register.unlisted {
     if folder.has_lost(line.place) and not take_renamed(edit found, line) {
-      fail refusal(line.entry, line.part())
+      fail refusal(line.place, line.entry)
     }
   }
 }
