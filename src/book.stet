@@ -4,8 +4,9 @@ import ./apportion { is_by_deadline, is_given, may_take, shares }
 import ./fixings { Fixing }
 import ./loadings { Loading, can_be_weighed, is_weighed }
 import ./problem { Problem }
-import ./reconcile { counts_releases, is_in_place, is_restored, keeps, mirrors, reconcile }
+import ./reconcile { counts_releases, keeps, mirrors, reconcile }
 import ./records { Record, has_distinct_ids, has_no_lost_shipment, line_on, parts_among, parts_on }
+import ./restoring { is_in_place, is_restored }
 import ./shipments { Entry, Shipment, entry_for, has_distinct_places }
 
 pub type Book {

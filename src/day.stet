@@ -11,10 +11,11 @@ import ./loadings { Loading, Weights, is_on_a_sheet, is_weighed }
 import ./places { PlaceKey }
 import ./pricing { FinalPrice }
 import ./problem { Problem }
-import ./reconcile { is_in_place, is_owed, is_restored, keeps, mirrors, stays_mirrored }
+import ./reconcile { keeps, mirrors, stays_mirrored }
 import ./records { Line, has_distinct_ids, line_on }
 import ./register { Register }
 import ./renumbering { is_renumbered }
+import ./restoring { is_in_place, is_owed }
 import ./sheets { Sheet }
 import ./shipments { Entry, Shipment, entry_for, has_distinct_places }
 import ./unlisted

@@ -209,3 +209,24 @@ pub fn gather(registered: [Loading], folder: Folder, given: [Loading]) -> Weight
 
   Weights { known: listed, weighings }
 }
+
+// Loads each shipment that has a weight in the same position.
+pub fn load_each(edit all: List<Shipment>, weights: [Tonnes?]) {
+  require weights.size == all.size
+  claim all.size == (old all).size
+  claim every i, was in old all { all[i].terms == was.terms and all[i].entries == was.entries }
+  claim every i, was in old all { weights[i] is not none or all[i] == was }
+  claim if succeeds {
+    every i in 0..all.size { weights[i] is none or all[i].loaded == weights[i] }
+  }
+
+  for at, due in weights {
+    weight = due else continue
+    terms = all[at].terms
+    if terms.objection_to(weight) is some(reason) {
+      fail Problem { message: reason }.at(terms.place.title())
+    }
+
+    all[at].load(weight)
+  }
+}
