@@ -4,8 +4,10 @@ import ./apportion { is_by_deadline, is_given, may_take, shares }
 import ./fixings { Fixing }
 import ./loadings { Loading, can_be_weighed, is_weighed }
 import ./problem { Problem }
-import ./reconcile { counts_releases, keeps, mirrors, reconcile }
-import ./records { Record, has_distinct_ids, has_no_lost_shipment, line_on, parts_among, parts_on }
+import ./reconcile { counts_releases, is_remembered, reconcile }
+import ./records {
+  Record, has_distinct_ids, has_no_lost_shipment, line_on, mirrors, parts_among, parts_on,
+}
 import ./restoring { is_in_place, is_restored }
 import ./shipments { Entry, Shipment, entry_for, has_distinct_places }
 
@@ -66,7 +68,7 @@ pub fn Book.new(
 
   // The book knows all that the register did, and nothing else.
   claim if succeeds {
-    every record in register { keeps(result.records, record, old all) }
+    every record in register { is_remembered(result.records, record, old all) }
   }
 
   claim if succeeds {

@@ -11,8 +11,8 @@ import ./loadings { Loading, Weights, is_on_a_sheet, is_weighed }
 import ./places { PlaceKey }
 import ./pricing { FinalPrice }
 import ./problem { Problem }
-import ./reconcile { keeps, mirrors, stays_mirrored }
-import ./records { Line, has_distinct_ids, line_on }
+import ./reconcile { is_remembered }
+import ./records { Line, has_distinct_ids, line_on, mirrors, stays_mirrored }
 import ./register { Register }
 import ./renumbering { is_renumbered }
 import ./restoring { is_in_place, is_owed }
@@ -243,7 +243,9 @@ pub fn plan(
 
   // The register forgets nothing, and each of its parts is on its shipment or has been filed away.
   claim if succeeds {
-    every record in register.records { keeps(result.book.records, record, on_sheets(files)) }
+    every record in register.records {
+      is_remembered(result.book.records, record, on_sheets(files))
+    }
   }
 
   claim if succeeds {

@@ -125,7 +125,7 @@ fn check_on_sheet(loading: Loading, folder: Folder) {
 }
 
 // Returns the register's weights by place, and any others that the desk has written by hand.
-fn with_sheets(registered: [Loading], all: [Shipment]) -> Map<PlaceKey, Loading> {
+fn with_hand_written(registered: [Loading], all: [Shipment]) -> Map<PlaceKey, Loading> {
   claim every key, kept in result {
     kept.place.key() == key and (registered.has(kept) or is_on_a_sheet(kept, all))
   }
@@ -172,7 +172,7 @@ pub fn gather(registered: [Loading], folder: Folder, given: [Loading]) -> Weight
     }
   }
 
-  var known = with_sheets(registered, folder.shipments), weighings = List<Weighing>()
+  var known = with_hand_written(registered, folder.shipments), weighings = List<Weighing>()
   spec before = known
   for at, loading in given {
     invariant every key, kept in known { kept.place.key() == key }

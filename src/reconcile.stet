@@ -1,16 +1,17 @@
 // Compares the register with the sheets, which people edit between runs.
+import ./adopting { is_counted }
 import ./folders { is_in_folder }
 import ./loadings { Loading, can_be_weighed, is_weighed }
 import ./places { PlaceKey }
 import ./problem { Problem }
-import ./records { Part, Record, has_distinct_ids, has_no_lost_shipment, line_on }
+import ./records { Part, Record, has_distinct_ids, has_no_lost_shipment, mirrors }
 import ./restoring { is_in_place, is_restored }
 import ./rises
-import ./shipments { Entry, Shipment, entry_for, has_distinct_places }
+import ./shipments { Shipment, has_distinct_places }
 
 // Whether the record is still there, with all its parts. A part's tonnes may have risen, and what
 // it has released may differ, but only if its shipment is among these.
-pub spec fn keeps(by_id: Map<Text, Record>, record: Record, all: [Shipment]) -> Bool {
+pub spec fn is_remembered(by_id: Map<Text, Record>, record: Record, all: [Shipment]) -> Bool {
   by_id.get(record.fixing.id) is some(kept)
     and kept.fixing == record.fixing
     and record.parts.size <= kept.parts.size
@@ -24,29 +25,6 @@ spec fn is_same_part(was: Part, now: Part, all: [Shipment]) -> Bool {
       and is_in_folder(was.place, all))
 }
 
-// Whether the record is still there, with all its parts just as they were.
-spec fn extends(by_id: Map<Text, Record>, record: Record) -> Bool {
-  by_id.get(record.fixing.id) is some(kept)
-    and kept.fixing == record.fixing
-    and record.parts.is_prefix_of(kept.parts)
-}
-
-// Whether each of the record's parts on this shipment has just its line's tonnes and release.
-pub spec fn mirrors(record: Record, shipment: Shipment) -> Bool {
-  every part in record.parts {
-    if part.place.key() == shipment.terms.place.key() {
-      part.released == shipment.released(record.fixing.id)
-        and shipment.entries.has(entry_for(record.fixing, part.tonnes))
-    }
-  }
-}
-
-// New lines on a shipment don't disturb the parts that are there.
-pub proof fn stays_mirrored(record: Record, was: Shipment, now: Shipment) {
-  require mirrors(record, was) and was.grew_into(now) and now.releases == was.releases
-  claim mirrors(record, now)
-}
-
 // Whether the released tonnes of each fixing that has a record are counted in that record.
 pub spec fn counts_releases(by_id: Map<Text, Record>, shipment: Shipment) -> Bool {
   every release in shipment.releases {
@@ -58,12 +36,6 @@ pub spec fn counts_releases(by_id: Map<Text, Record>, shipment: Shipment) -> Boo
   }
 }
 
-// Whether the entry's fixing has a part for this shipment, if it's in the register at all.
-spec fn is_counted(by_id: Map<Text, Record>, shipment: Shipment, entry: Entry) -> Bool {
-  record = by_id.get(entry.id) else return true
-  any part in record.parts { part.place.key() == shipment.terms.place.key() }
-}
-
 proof fn has_each_release(by_id: Map<Text, Record>, shipment: Shipment) {
   require every id, kept in by_id { kept.fixing.id == id and mirrors(kept, shipment) }
   require every entry in shipment.entries { is_counted(by_id, shipment, entry) }
@@ -72,7 +44,7 @@ proof fn has_each_release(by_id: Map<Text, Record>, shipment: Shipment) {
 
 // Returns the part with the tonnes and the release that its sheet now has. One that has been filed
 // away keeps its own.
-fn as_on_sheet(part: Part, id: Text, by_place: Map<PlaceKey, Shipment>) -> Part {
+fn part_as_on_sheet(part: Part, id: Text, by_place: Map<PlaceKey, Shipment>) -> Part {
   shipment = by_place.get(part.place.key()) else return part
   line = shipment.entries.first_where(entry => entry.id == id)
     else panic("each part was checked against its shipment")
@@ -81,19 +53,19 @@ fn as_on_sheet(part: Part, id: Text, by_place: Map<PlaceKey, Shipment>) -> Part 
 
 // Returns the record as the shipments in the folder now have it, since the desk may have raised a
 // line or corrected a weight.
-fn with_sheets(record: Record, by_place: Map<PlaceKey, Shipment>) -> Record {
+fn record_as_on_sheets(record: Record, by_place: Map<PlaceKey, Shipment>) -> Record {
   claim if succeeds {
     result.fixing == record.fixing and result.parts.size == record.parts.size
   }
 
   claim if succeeds {
     every i, part in record.parts {
-      result.parts[i] == as_on_sheet(part, record.fixing.id, by_place)
+      result.parts[i] == part_as_on_sheet(part, record.fixing.id, by_place)
     }
   }
 
   id = record.fixing.id
-  parts = record.parts.map(part => as_on_sheet(part, id, by_place))
+  parts = record.parts.map(part => part_as_on_sheet(part, id, by_place))
   rises.check_remainder(record, parts)
 
   var now = Record(record.fixing)
@@ -109,66 +81,6 @@ fn with_sheets(record: Record, by_place: Map<PlaceKey, Shipment>) -> Record {
   }
 
   now
-}
-
-// Returns the register by id, with any parts that the desk has placed by hand.
-fn with_placed_parts(all: [Shipment], register: [Record]) -> Map<Text, Record> {
-  proved require has_distinct_ids(register) and has_distinct_places(all)
-  proved require every record in register {
-    every shipment in all { mirrors(record, shipment) }
-  }
-
-  claim if succeeds {
-    every record in register { extends(result, record) }
-  }
-
-  claim if succeeds {
-    every _, kept in result {
-      every shipment in all { mirrors(kept, shipment) }
-    }
-  }
-
-  claim if succeeds {
-    every id, kept in result {
-      kept.fixing.id == id and any record in register { record.fixing.id == id }
-    }
-  }
-
-  claim if succeeds {
-    every shipment in all {
-      every entry in shipment.entries { is_counted(result, shipment, entry) }
-    }
-  }
-
-  var by_id = Map.of(register, record => (record.fixing.id, record))
-  for done, shipment in all {
-    invariant every id, kept in by_id {
-      kept.fixing.id == id and every other in all { mirrors(kept, other) }
-    }
-
-    invariant every i in 0..done {
-      every entry in all[i].entries { is_counted(by_id, all[i], entry) }
-    }
-
-    for at, entry in shipment.entries {
-      invariant every id, kept in by_id {
-        kept.fixing.id == id and every other in all { mirrors(kept, other) }
-      }
-
-      invariant every i in 0..done {
-        every other in all[i].entries { is_counted(by_id, all[i], other) }
-      }
-
-      invariant every j in 0..at { is_counted(by_id, shipment, shipment.entries[j]) }
-
-      edit record = by_id.get(entry.id) else continue
-      if not record.parts.any(part => part.place.is_same(shipment.terms.place)) {
-        record.adopt(line_on(shipment, entry))
-      }
-    }
-  }
-
-  by_id
 }
 
 // Brings each up to date with the other, or fails if they contradict each other.
@@ -191,7 +103,7 @@ pub fn reconcile(
 
   // No record is dropped or made up, and none loses a part.
   claim if succeeds {
-    every record in register { keeps(result, record, old all) }
+    every record in register { is_remembered(result, record, old all) }
   }
 
   claim if succeeds {
@@ -225,7 +137,8 @@ pub fn reconcile(
 
   restoring.catch_up(edit all, register, weights)
   by_place = Map.of(all, shipment => (shipment.terms.place.key(), shipment))
-  by_id = with_placed_parts(all, register.map(record => with_sheets(record, by_place)))
+  by_id =
+    adopting.with_placed_parts(all, register.map(record => record_as_on_sheets(record, by_place)))
 
   // Each release is of a line, and each line has its part. This spares the prover a long search.
   prove every shipment in all { counts_releases(by_id, shipment) } by {

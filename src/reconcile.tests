@@ -1,6 +1,6 @@
 import ./amounts { Tonnes }
 import ./samples { entry, shipment, terms }
-import ./shipments { Terms }
+import ./shipments { Entry, Terms }
 
 // F-1 is for 100 MT, of which 60 went to S-1.
 fn register(is_pending: Bool) -> List<Record> {

@@ -156,3 +156,19 @@ pub fn Record.settled(self) -> Record {
 
   Record { ..self, parts: @parts.map(part => Part { ..part, is_pending: false }) }
 }
+
+// Whether each of the record's parts on this shipment has just its line's tonnes and release.
+pub spec fn mirrors(record: Record, shipment: Shipment) -> Bool {
+  every part in record.parts {
+    if part.place.key() == shipment.terms.place.key() {
+      part.released == shipment.released(record.fixing.id)
+        and shipment.entries.has(entry_for(record.fixing, part.tonnes))
+    }
+  }
+}
+
+// New lines on a shipment don't disturb the parts that are there.
+pub proof fn stays_mirrored(record: Record, was: Shipment, now: Shipment) {
+  require mirrors(record, was) and was.grew_into(now) and now.releases == was.releases
+  claim mirrors(record, now)
+}
