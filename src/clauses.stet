@@ -1,9 +1,41 @@
-// Reads the prices that a clause gives, so that a correction can't leave one wrong unnoticed.
+// The wording that completes a price clause. It's written here, and read back on later runs along
+// with any typed prices, so that a correction can't leave one wrong unnoticed. It looks like this:
+//   398.67 USD/MT for shipment Feb (March 2027 fixed at 1000 c/bu plus 85 c/bu, at 36.7437 bu/MT)
 import unicode
-import ./amounts { Dollars }
+import ./amounts { Dollars, Premium, show_cents, show_dollars }
+import ./dates
 import ./factors { Amount, Bushels }
 import ./names { Name }
 import ./pricing { FinalPrice }
+import ./sheets { Section, Sheet }
+import ./shipments { Terms }
+
+const naming = " for shipment "
+const before_average = " fixed at "
+const before_factor = ", at "
+const factor_unit = " bu/MT"
+
+fn show_premium(premium: Premium) -> Text {
+  match premium {
+    :per_bushel(cents) => "{if cents < 0 { "less" } else { "plus" }} {show_cents(cents.abs())}"
+    :per_tonne(dollars) =>
+      "{if dollars < 0 { "less" } else { "plus" }} {show_dollars(dollars.abs())}"
+  }
+}
+
+pub fn write_wording(terms: Terms, final: FinalPrice, is_named: Bool) -> Text {
+  claim result.starts_with("{final.price} USD/MT")
+
+  named = if is_named { "{naming}{terms.place.shipment.text}" } else { "" }
+  average = "{dates.show_month(terms.month)}{before_average}{show_cents(final.average)}"
+  factor = "{before_factor}{final.per_tonne.text().without_trailing_zeros()}{factor_unit}"
+  "{show_dollars(final.price)}{named} ({average} {show_premium(final.premium)}{factor})"
+}
+
+// Whether the clause seems to have been completed, even if its price has been typed over since.
+pub fn has_wording(clause: Str) -> Bool {
+  clause.contains(before_average) and clause.contains("{factor_unit})")
+}
 
 // `shipment` is the key of the one that the price is named for. `per_tonne` is the factor in the
 // program's wording, so a price that has none was typed.
@@ -15,7 +47,7 @@ pub type Clause { quotes: List<Quote> }
 fn key_of(words: Str) -> Text { unicode.name_key(unicode.words(words).join(" ")) }
 
 const unit = " usd/mt"
-const naming = " for shipment "
+const factor_unit_key = factor_unit.lower_ascii()
 const not_in_numbers = ascii_set_where(c => c is not '0'..='9' | '.' | ',')
 const marks = ascii_set(".,")
 
@@ -36,8 +68,22 @@ fn last_figure(words: Str) -> (Str, Dollars)? {
 // Returns the factor in the program's brackets, if these words begin with them, and what follows.
 fn read_basis(words: Str) -> (Bushels, Str)? {
   (inside, some(rest)) = (try words.strip_prefix(" (")).cut(')') else return none
-  factor = try (try inside.strip_suffix(" bu/mt")).cut_last_text(", at ").1
+  factor = try (try inside.strip_suffix(factor_unit_key)).cut_last_text(before_factor).1
   (try Bushels.of(try amounts.read_number<Amount>(factor)), rest)
+}
+
+// Returns the shipment's name that these words begin with, up to the program's brackets.
+fn read_name(words: Str, keys: [Text]) -> Text? {
+  // A name on the sheet is matched whole, since it may have brackets or a price of its own.
+  on_sheet =
+    keys.first_where(key => words.strip_prefix(key) is some(rest) and read_basis(rest) is not none)
+  if on_sheet is some(key) { return key }
+
+  // Otherwise the shipment has been renamed or removed, and its name is all that's before the
+  // brackets. But if that has another price in it, the brackets go with that price.
+  before_brackets = words.cut_text(before_average).0.cut_last_text(" (").0
+  if before_brackets.contains(unit) { return none }
+  Text(before_brackets)
 }
 
 // Reads the rest of the program's wording, from just after its price, and returns what follows.
@@ -45,12 +91,7 @@ fn read_wording(price: Dollars, words: Str, keys: [Text]) -> (Quote, Str)? {
   named = words.strip_prefix(naming)
     else return read_basis(words).map(((per_tonne, rest)) => (Quote { price, per_tonne }, rest))
 
-  // The sheet may no longer have a shipment of that name.
-  former = named.cut_text(" fixed at ").0.cut_last_text(" (").0
-  known =
-    keys.first_where(key => named.strip_prefix(key) is some(rest) and read_basis(rest) is not none)
-  if known is none and former.contains(unit) { return none }
-  shipment: Text = known else former
+  shipment = try read_name(named, keys)
   (per_tonne, rest) = try read_basis(named.trim_prefix(shipment))
   (Quote { price, shipment, per_tonne }, rest)
 }
@@ -104,10 +145,10 @@ pub fn read(text: Str, covered: [Name]) -> Clause {
 }
 
 // A typed figure is never called wrong, since it needn't be meant as the shipment's price.
-pub type Verdict = right | wrong | silent
+type Verdict = right | wrong | silent
 
 // A price stays right at the factor that the clause was completed with, whatever today's is.
-pub fn Clause.verdict(self, name: Name, final: FinalPrice) -> Verdict {
+fn Clause.verdict(self, name: Name, final: FinalPrice) -> Verdict {
   key = key_of(name.text)
   own = @quotes.filter(quote => quote.shipment is none or quote.shipment == key)
   due = own.filter_map(quote => final.price_at(try quote.per_tonne)) + [final.price]
@@ -116,4 +157,14 @@ pub fn Clause.verdict(self, name: Name, final: FinalPrice) -> Verdict {
   written = own.filter(quote => quote.per_tonne is not none)
   if written.is_empty() { return :silent }
   if written.all(quote => due.has(quote.price)) { :right } else { :wrong }
+}
+
+// Whether a completed clause has this shipment's final price wrong, or else no clause has it or has
+// provisional wording that will get it.
+pub fn is_wrong_or_missing(final: FinalPrice, sheet: Sheet, section: Section) -> Bool {
+  name = section.shipment.terms.place.shipment
+  verdicts = section.price_clauses.map(clause => clause.verdict(name, final))
+    + sheet.price_clauses.map(clause => clause.verdict(name, final))
+  verdicts.has(:wrong)
+    or (section.wording is none and sheet.wording is none and not verdicts.has(:right))
 }

@@ -27,7 +27,7 @@ fn fixed_cargo(name: Str, is_lower: Bool = false) -> Text {
 fn warned(text: Str, per_tonne: Bushels = 36.7437) -> List<Text> {
   made = day.plan([sheet_file("a.txt", text)], Register {}, [], per_tonne)
   made.updates
-    .flat_map(update => update.positions.filter(position => position.lacks_price))
+    .flat_map(update => update.positions.filter(position => position.needs_mending))
     .map(position => position.shipment.terms.place.shipment.text)
 }
 

@@ -3,6 +3,7 @@ import ./agreement { has_line }
 import ./amounts { Weight }
 import ./apportion { may_take }
 import ./book { Book, Outcome, gains_only, has_id, is_accounted_for, is_recorded }
+import ./clauses
 import ./factors { Bushels }
 import ./filling
 import ./fixings { Fixing }
@@ -23,9 +24,9 @@ import ./vanished
 
 pub data SheetFile { name: Text, sheet: Sheet }
 
-// `final` is there if this run is the one that completes the shipment, or its sheet lacks that
-// price.
-pub data Position { shipment: Shipment, final: FinalPrice?, lacks_price: Bool }
+// `final` is there if this run is the one that completes the shipment. It's there too if the price
+// needs mending, because the sheet has it wrong or has nowhere to put it.
+pub data Position { shipment: Shipment, final: FinalPrice?, needs_mending: Bool }
 
 pub data Update { file: SheetFile, text: Text, positions: List<Position> }
 
@@ -94,7 +95,7 @@ spec fn is_seen_to(file: SheetFile, found: [Update], book: Book, per_tonne: Bush
 }
 
 // A sheet that an interrupted run has already saved is included, since that run reported nothing.
-// So is one that lacks a final price, on every run until the desk has seen to it.
+// So is one whose final price is wrong or missing, on every run until the desk has seen to it.
 fn updates(files: [SheetFile], book: Book, loaded: [Loading], per_tonne: Bushels) -> List<Update> {
   claim if succeeds {
     every update in result {
@@ -125,15 +126,19 @@ fn updates(files: [SheetFile], book: Book, loaded: [Loading], per_tonne: Bushels
       key = section.shipment.terms.place.key()
       shipment = by_place.get(key) else panic("the book has every sheet's shipments")
       final = pricing.final_price(shipment, per_tonne)
-      lacks_price = final is some(due) and filling.lacks_price(file.sheet, section, due)
+      needs_mending = final is some(due) and clauses.is_wrong_or_missing(due, file.sheet, section)
 
       // A weight completes nothing that was already fixed to its exact quantity.
-      is_news = lacks_price
+      is_news = needs_mending
         or pending.has(key)
         or shipment.odd != section.shipment.odd
         or (weighed.has(key) and (shipment.terms.tolerance is not none or shipment.odd > 0))
       if is_news or weighed.has(key) { is_reported = true }
-      positions.push(Position { shipment, final: if is_news { final } else { none }, lacks_price })
+      positions.push(Position {
+        shipment,
+        final: if is_news { final } else { none },
+        needs_mending,
+      })
     }
 
     text = filling.fill(file.sheet, positions.map(position => position.shipment), per_tonne)

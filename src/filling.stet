@@ -1,11 +1,11 @@
 // Writes into a sheet. It changes only the places that the sheet's reader marked, and copies every
 // other byte.
-import ./amounts { Premium, Quantity, Tonnes }
-import ./dates
+import ./amounts { Quantity, Tonnes }
+import ./clauses
 import ./factors { Bushels }
 import ./gaps { Gap }
 import ./layout { Field, Label, Span }
-import ./pricing { FinalPrice }
+import ./pricing
 import ./problem { Problem }
 import ./sheets { Section, Sheet }
 import ./shipments { Entry, Shipment, Terms }
@@ -185,40 +185,6 @@ fn figure_edits(sheet: Sheet, section: Section, shipment: Shipment) -> List<Edit
   changed + added
 }
 
-fn show_premium(premium: Premium) -> Text {
-  match premium {
-    :per_bushel(cents) =>
-      "{if cents < 0 { "less" } else { "plus" }} {amounts.show_cents(cents.abs())}"
-    :per_tonne(dollars) =>
-      "{if dollars < 0 { "less" } else { "plus" }} {amounts.show_dollars(dollars.abs())}"
-  }
-}
-
-// What a final price was worked out from, apart from the factor.
-fn basis(shipment: Shipment, final: FinalPrice) -> Text {
-  month = dates.show_month(shipment.terms.month)
-  "{month} fixed at {amounts.show_cents(final.average)} {show_premium(final.premium)}"
-}
-
-// clauses.stet reads these words back on later runs.
-fn final_wording(shipment: Shipment, final: FinalPrice, is_named: Bool) -> Text {
-  claim result.starts_with("{final.price} USD/MT")
-
-  named = if is_named { " for shipment {shipment.terms.place.shipment.text}" } else { "" }
-  factor = final.per_tonne.text().without_trailing_zeros()
-  "{amounts.show_dollars(final.price)}{named} ({basis(shipment, final)}, at {factor} bu/MT)"
-}
-
-// Whether a completed clause has this shipment's final price wrong, or else no clause has it or has
-// provisional wording that will get it.
-pub fn lacks_price(sheet: Sheet, section: Section, final: FinalPrice) -> Bool {
-  name = section.shipment.terms.place.shipment
-  verdicts = section.price_clauses.map(clause => clause.verdict(name, final))
-    + sheet.price_clauses.map(clause => clause.verdict(name, final))
-  verdicts.has(:wrong)
-    or (section.wording is none and sheet.wording is none and not verdicts.has(:right))
-}
-
 // Whether every shipment is settled, and not just because they're all priced flat.
 spec fn is_all_fixed(covered: [Shipment]) -> Bool {
   (every shipment in covered { shipment.is_settled() })
@@ -251,7 +217,7 @@ fn completion(wording: Span?, covered: [Shipment], per_tonne: Bushels) -> Edit? 
     if shipment.terms.is_flat { continue }
     final = try pricing.final_price(shipment, per_tonne)
     if not prices.is_empty() { prices.add(" and ") }
-    prices.add(final_wording(shipment, final, is_named: covered.size > 1))
+    prices.add(clauses.write_wording(shipment.terms, final, is_named: covered.size > 1))
   }
 
   Edit { span, text: prices }

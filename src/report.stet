@@ -104,7 +104,7 @@ fn Report.add_update(edit self, update: Update) {
   @add("{printf.replace_control_chars(update.file.name)}:")
   for position in update.positions {
     @add("  shipment {position.shipment.terms.place.shipment.text}: {describe(position)}")
-    if position.lacks_price {
+    if position.needs_mending {
       @flag("    PRICE NOT WRITTEN: there's no [to be fixed] wording, so the clause is as it was")
     }
   }

@@ -210,7 +210,7 @@ fn read_shipment(block: Block, terms: Terms) -> Shipment {
 // "400 USD/MT flat for any excess, and otherwise [to be fixed]". Completing that isn't repricing.
 fn is_priced_flat(block: Block, terms: Terms, prices: [Text]) -> Bool {
   if not prices.any(clause => flat.begins_flat(clause)) { return false }
-  was_completed = prices.any(clause => clause.contains(" fixed at ") and clause.contains(" bu/MT)"))
+  was_completed = prices.any(clause => clauses.has_wording(clause))
   not (was_completed and read_shipment(block, terms).open == 0)
 }
 
