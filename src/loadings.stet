@@ -39,7 +39,7 @@ pub spec fn is_on_a_sheet(loading: Loading, all: [Shipment]) -> Bool {
 pub fn from_row(row: Row, weight: Str) -> Loading {
   (_, unit) = amounts.split_unit(weight)
   Loading {
-    place: places.read(row.cell("contract"), row.cell("shipment")),
+    place: places.from_row(row),
     weight: amounts.read_tonnes(if unit.is_empty() { "{weight} MT" } else { weight }),
   }
 }

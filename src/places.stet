@@ -1,5 +1,6 @@
 // Which shipment something is about.
 import ./names { Name }
+import ./rows { Row }
 
 // No sheet need have it. `==` also compares how the names are spelled, so use `key` or `is_same` to
 // tell whether two places are one shipment.
@@ -14,6 +15,8 @@ pub fn read(contract: Str, shipment: Str) -> Place {
     shipment: names.read(shipment, "a shipment"),
   }
 }
+
+pub fn from_row(row: Row) -> Place { read(row.cell("contract"), row.cell("shipment")) }
 
 pub fn Place.key(self) -> PlaceKey {
   PlaceKey { contract: @contract.key, shipment: @shipment.key }

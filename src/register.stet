@@ -5,10 +5,10 @@
 import csv
 import ./amounts { Tonnes }
 import ./dates
-import ./fixings
+import ./fixings { Fixing }
 import ./loadings { Loading }
 import ./names
-import ./places { PlaceKey }
+import ./places { Place, PlaceKey }
 import ./problem { Problem, expected }
 import ./records { Line, Part, Record, has_distinct_ids }
 import ./rows { Row }
@@ -21,9 +21,8 @@ pub data Register {
   weights: List<Loading> = [],
 }
 
-type Status = entered | pending | unassigned | unlisted
+type Status = entered | pending | unassigned | unlisted | released
 
-const released_status = "released"
 const weight_mark = "loaded weight"  // stands in the quantity's column, in a row with no id
 
 const columns: [Str] = [
@@ -31,68 +30,71 @@ const columns: [Str] = [
   "status",
 ]
 
-fn cells(record: Record, part: Part?) -> List<Text> {
-  fixing = record.fixing
-  status: Status = match part {
-    some(assigned) => if assigned.is_pending { :pending } else { :entered }
-    none => :unassigned
+// One row, in which `amount` is for the column "part". Each kind of row leaves some cells blank.
+data Cells {
+  id: Text = "",
+  date: Text = "",
+  buyer: Text = "",
+  month: Text = "",
+  quantity: Text = "",
+  price: Text = "",
+  tonnes: Text = "",
+  place: Place? = none,
+  amount: Tonnes,
+  status: Status,
+}
+
+// The cells go in the order of `columns`.
+fn Cells.write(self, edit out: csv.Writer) {
+  for cell in [@id[..], @date, @buyer, @month, @quantity, @price, @tonnes] { out.write_cell(cell) }
+  out.write_cell(@place?.contract.text else "")
+  out.write_cell(@place?.shipment.text else "")
+  out.write_cell("{@amount} MT")
+  out.write_cell(@status.name)
+  out.end_row()
+}
+
+fn saving_status(is_pending: Bool) -> Status {
+  if is_pending { :pending } else { :entered }
+}
+
+fn fixing_cells(fixing: Fixing, place: Place?, amount: Tonnes, status: Status) -> Cells {
+  Cells {
+    id: fixing.id,
+    date: "{fixing.date}",
+    buyer: fixing.buyer.text,
+    month: "{fixing.month}",
+    quantity: fixing.quantity,
+    price: amounts.show_cents(fixing.price),
+    tonnes: "{fixing.tonnes} MT",
+    place,
+    amount,
+    status,
   }
-
-  [
-    fixing.id,
-    "{fixing.date}",
-    fixing.buyer.text,
-    "{fixing.month}",
-    fixing.quantity,
-    amounts.show_cents(fixing.price),
-    "{fixing.tonnes} MT",
-    part?.place.contract.text else "",
-    part?.place.shipment.text else "",
-    "{part?.tonnes else record.unassigned} MT",
-    status.name,
-  ]
 }
 
-fn unlisted_cells(line: Line) -> List<Text> {
-  entry = line.entry
-  [
-    entry.id,
-    "{entry.date}",
-    line.buyer.text,
-    "{entry.month}",
-    "",
-    amounts.show_cents(entry.price),
-    "",
-    line.place.contract.text,
-    line.place.shipment.text,
-    "{entry.tonnes} MT",
-    Status.unlisted.name,
-  ]
+fn unlisted_cells(line: Line) -> Cells {
+  Cells {
+    id: line.entry.id,
+    date: "{line.entry.date}",
+    buyer: line.buyer.text,
+    month: "{line.entry.month}",
+    price: amounts.show_cents(line.entry.price),
+    place: line.place,
+    amount: line.entry.tonnes,
+    status: :unlisted,
+  }
 }
 
-fn write_release(edit out: csv.Writer, id: Str, part: Part) {
-  if part.released == 0 { return }
-  (contract, shipment) = (part.place.contract.text, part.place.shipment.text)
-  cells: List<Text> = [
-    id,
-    "",
-    "",
-    "",
-    "",
-    "",
-    "",
-    contract,
-    shipment,
-    "{part.released} MT",
-    released_status,
-  ]
-  out.write_row(cells)
+fn weight_cells(loading: Loading) -> Cells {
+  status = saving_status(loading.is_pending)
+  Cells { quantity: weight_mark, place: loading.place, amount: loading.weight, status }
 }
 
-fn weight_cells(loading: Loading) -> List<Text> {
-  status: Status = if loading.is_pending { :pending } else { :entered }
-  (contract, shipment) = (loading.place.contract.text, loading.place.shipment.text)
-  ["", "", "", "", weight_mark, "", "", contract, shipment, "{loading.weight} MT", status.name]
+fn write_release(edit out: csv.Writer, id: Str, place: Place, amount: Tonnes) {
+  if amount > 0 {
+    Cells { id, place, amount, status: :released }.write(edit out)
+  }
 }
 
 pub fn write(all: [Record], unlisted: [Line], weights: [Loading] = []) -> Text {
@@ -100,19 +102,22 @@ pub fn write(all: [Record], unlisted: [Line], weights: [Loading] = []) -> Text {
   out.write_row(columns.map(name => Text(name)))
   for record in all {
     for part in record.parts {
-      out.write_row(cells(record, part))
-      write_release(edit out, record.fixing.id, part)
+      fixing_cells(record.fixing, part.place, part.tonnes, saving_status(part.is_pending))
+        .write(edit out)
+      write_release(edit out, record.fixing.id, part.place, part.released)
     }
 
-    if record.unassigned > 0 { out.write_row(cells(record, none)) }
+    if record.unassigned > 0 {
+      fixing_cells(record.fixing, none, record.unassigned, :unassigned).write(edit out)
+    }
   }
 
   for line in unlisted {
-    out.write_row(unlisted_cells(line))
-    write_release(edit out, line.entry.id, line.part())
+    unlisted_cells(line).write(edit out)
+    write_release(edit out, line.entry.id, line.place, line.released)
   }
 
-  for loading in weights { out.write_row(weight_cells(loading)) }
+  for loading in weights { weight_cells(loading).write(edit out) }
 
   out.take_text()
 }
@@ -120,15 +125,14 @@ pub fn write(all: [Record], unlisted: [Line], weights: [Loading] = []) -> Text {
 // The released tonnes of each part, by its fixing's id and its shipment's place.
 type Releases = Map<(Text, PlaceKey), Tonnes>
 
-fn is_release(row: Row) -> Bool { row.cell("status") == released_status }
+fn is_release(row: Row) -> Bool { row.cell("status") == Status.released.name }
 
-fn key_of(row: Row) -> (Text, PlaceKey) {
-  place = places.read(row.cell("contract"), row.cell("shipment"))
-  (row.cell("id").upper_ascii(), place.key())
+fn release_key(row: Row) -> (Text, PlaceKey) {
+  (row.cell("id").upper_ascii(), places.from_row(row).key())
 }
 
 fn add_release(edit releases: Releases, row: Row) {
-  key = key_of(row)
+  key = release_key(row)
   if releases.has(key) {
     fail Problem { message: "{key.0} is released twice from one shipment" }
   }
@@ -136,8 +140,9 @@ fn add_release(edit releases: Releases, row: Row) {
   releases[key] = amounts.read_quantity(row.cell("part"))
 }
 
-// Returns how much was released of the part that this row has.
-fn released_of(row: Row, releases: Releases) -> Tonnes { releases.get(key_of(row)) else 0 }
+fn released_of(releases: Releases, id: Text, place: Place) -> Tonnes {
+  releases.get((id, place.key())) else 0
+}
 
 // A record, and how much its rows have called unassigned.
 data Draft { record: Record, stated_unassigned: i128 = 0 }
@@ -159,15 +164,11 @@ fn add_row(edit drafts: Map<Text, Draft>, row: Row, releases: Releases) {
     return
   }
 
-  part = Part {
-    place: places.read(row.cell("contract"), row.cell("shipment")),
-    tonnes,
-    released: released_of(row, releases),
-    is_pending: status == :pending,
-  }
-
-  if draft.record.parts.any(other => other.place.is_same(part.place)) {
-    fail Problem { message: "{fixing.id} has two rows for {part.place.title()}" }
+  place = places.from_row(row)
+  released = released_of(releases, fixing.id, place)
+  part = Part { place, tonnes, released, is_pending: status == :pending }
+  if draft.record.parts.any(other => other.place.is_same(place)) {
+    fail Problem { message: "{fixing.id} has two rows for {place.title()}" }
   }
 
   if not draft.record.has_room_for(part) { fail unbalanced(fixing.id) }
@@ -181,18 +182,17 @@ fn is_unlisted(row: Row) -> Bool { row.cell("status") == Status.unlisted.name }
 fn read_line(row: Row, releases: Releases) -> Line {
   claim if succeeds { result.entry.id == row.cell("id").upper_ascii() }
 
-  Line {
-    place: places.read(row.cell("contract"), row.cell("shipment")),
-    buyer: names.read(row.cell("buyer"), "a buyer's name"),
-    entry: Entry {
-      id: fixings.read_id(row.cell("id")),
-      date: dates.read_date(row.cell("date")),
-      month: dates.read_month(row.cell("month")),
-      tonnes: amounts.read_quantity(row.cell("part")),
-      price: amounts.read_price(row.cell("price")),
-    },
-    released: released_of(row, releases),
+  place = places.from_row(row)
+  buyer = names.read(row.cell("buyer"), "a buyer's name")
+  entry = Entry {
+    id: fixings.read_id(row.cell("id")),
+    date: dates.read_date(row.cell("date")),
+    month: dates.read_month(row.cell("month")),
+    tonnes: amounts.read_quantity(row.cell("part")),
+    price: amounts.read_price(row.cell("price")),
   }
+
+  Line { place, buyer, entry, released: released_of(releases, entry.id, place) }
 }
 
 fn unlisted_from_rows(listed: [Row], all: [Record], releases: Releases) -> List<Line> {
@@ -298,7 +298,7 @@ fn check_releases(listed: [Row], found: Register) {
   fitting = found.parts().filter(((_, part)) => 0 < part.released <= part.tonnes)
   keys = Set.of(fitting.map(((id, part)) => (id, part.place.key())))
   for row in listed {
-    if not keys.has(key_of(row)) {
+    if not keys.has(release_key(row)) {
       fail Problem { message: "that shipment has no such tonnes to release" }.at_line(row.line)
     }
   }
