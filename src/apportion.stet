@@ -9,7 +9,7 @@ pub data Shares { taken: List<Tonnes>, unassigned: Tonnes }
 
 // A fixing that names a shipment goes only there, however late it is. Naming one doesn't make up
 // for the wrong buyer or month.
-pub fn is_eligible(shipment: Shipment, fixing: Fixing) -> Bool {
+fn is_eligible(shipment: Shipment, fixing: Fixing) -> Bool {
   terms = shipment.terms
   terms.month == fixing.month and terms.buyer.key == fixing.buyer.key and match fixing.target {
     some(target) => terms.place.is_same(target)

@@ -9,7 +9,7 @@ import ./records {
   Record, has_distinct_ids, has_no_lost_shipment, line_on, mirrors, parts_among, parts_on,
 }
 import ./restoring { is_in_place, is_restored }
-import ./shipments { Entry, Shipment, entry_for, has_distinct_places }
+import ./shipments { Shipment, entry_for, has_distinct_places }
 
 pub type Book {
   pub readonly queue: List<Shipment>,
@@ -176,7 +176,7 @@ pub spec fn has_id(shipment: Shipment, id: Text) -> Bool {
 
 // Whether the record says where a new fixing went, and no eligible shipment was passed over: none
 // is left open if one with a later deadline got a share, or if anything is unassigned.
-pub spec fn is_apportioned(queue: [Shipment], fixing: Fixing, record: Record) -> Bool {
+spec fn is_apportioned(queue: [Shipment], fixing: Fixing, record: Record) -> Bool {
   record.fixing == fixing
     and record.parts == parts_among(queue, fixing.id, is_pending: true)
     and every passed in queue {
@@ -196,7 +196,7 @@ pub spec fn is_accounted_for(book: Book, fixing: Fixing, outcome: Outcome) -> Bo
 }
 
 // Whether all that a shipment has gained is from given fixings that were new, and that it may take.
-pub spec fn gains_only(book: Book, given: [Fixing], was: Shipment, now: Shipment) -> Bool {
+spec fn gains_only(book: Book, given: [Fixing], was: Shipment, now: Shipment) -> Bool {
   was.grew_into(now) and now.loaded == was.loaded and every entry in now.entries {
     was.entries.has(entry) or any fixing in given {
       not is_recorded(book, fixing.id)

@@ -2,7 +2,7 @@
 import ./agreement { has_line }
 import ./amounts { Weight }
 import ./apportion { may_take }
-import ./book { Book, Outcome, gains_only, has_id, is_accounted_for, is_recorded }
+import ./book { Book, Outcome, has_id, is_accounted_for, is_recorded }
 import ./clauses
 import ./factors { Bushels }
 import ./filling

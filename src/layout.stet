@@ -81,7 +81,7 @@ pub spec fn is_provisional(text: Str, span: Span) -> Bool {
 pub fn Field.problem(self, message: Str) -> Problem { Problem { message }.at_line(@line) }
 
 // A nested "Price:" belongs to the clause above it, such as a washout.
-pub fn Field.is_price_clause(self) -> Bool { @label == :price and not @is_nested }
+fn Field.is_price_clause(self) -> Bool { @label == :price and not @is_nested }
 
 fn indent_of(line: Str) -> Str { unicode.split_prefix_where(line, c => c.is_space()).0 }
 

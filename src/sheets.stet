@@ -23,7 +23,7 @@ pub data Section {
 }
 
 // Whether a figure's place holds only a blank for the program to fill, or a number with its unit.
-pub spec fn is_figure(text: Str, field: Field) -> Bool {
+spec fn is_figure(text: Str, field: Field) -> Bool {
   field.is_in(text) and match field.label {
     :open => is_unfilled(field) or read_open_tonnage(field.value) succeeds
     :average => is_unfilled(field) or amounts.read_price(field.value) succeeds
