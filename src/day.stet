@@ -16,7 +16,7 @@ import ./reconcile { is_remembered }
 import ./records { Line, has_distinct_ids, line_on, mirrors, stays_mirrored }
 import ./register { Register }
 import ./renumbering { is_renumbered }
-import ./restoring { is_in_place, is_owed }
+import ./restoring { is_in_place, is_owed, stays_in_place }
 import ./sheets { Sheet }
 import ./shipments { Entry, Shipment, entry_for, has_distinct_places }
 import ./unlisted
@@ -355,6 +355,13 @@ pub fn plan(
     every i, now in book.queue { mirrors(kept, now) }
   } by {
     stays_mirrored(kept, opened.queue[i], now)
+  }
+
+  // This spares the prover a long search.
+  prove every record in register.records {
+    every part in record.parts { is_in_place(book.queue, record.fixing, part) }
+  } by {
+    stays_in_place(opened.queue, book.queue, record.fixing, part)
   }
 
   prove every record in register.records {

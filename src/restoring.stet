@@ -40,6 +40,13 @@ pub spec fn is_in_place(all: [Shipment], fixing: Fixing, part: Part) -> Bool {
   }) or (not part.is_pending and is_filed_away(part.place, all))
 }
 
+// New lines on the shipments leave each part in place.
+pub proof fn stays_in_place(was: [Shipment], now: [Shipment], fixing: Fixing, part: Part) {
+  require now.size == was.size and every i, shipment in was { shipment.grew_into(now[i]) }
+  require is_in_place(was, fixing, part)
+  claim is_in_place(now, fixing, part)
+}
+
 // Adds a pending part's line, if the shipment lacks it. Any other line has to be there. One that
 // has gone, as when an older copy is saved over its sheet, would let the same tonnes be fixed
 // twice, and only the desk knows whether it was meant to go.
