@@ -99,6 +99,25 @@ test "a fixing is written into the sheets and the register" with scenarios {
   })
 }
 
+const readme: Str = embed "../README.md"
+const example = embed "../example/"
+
+// Whether README.md has these lines as an indented block.
+fn is_in_readme(lines: [Str]) -> Bool {
+  readme.contains(lines.map(line => if line.is_empty() { "\n" } else { "    {line}\n" }).join(""))
+}
+
+test "the example runs as README.md shows" with scenarios {
+  scenarios.run(main, autostart: false, () => {
+    for (name, contents) in example { write_file(name, contents) }
+    shown = run_command("desk fixings.csv --factors factors.csv")
+    expect shown.exit_code == 1 and is_in_readme(shown.stdout.lines())
+
+    sheet = text_of("S-2701.txt")
+    expect sheet.contains("\nPrice: 408.99 USD/MT") and is_in_readme(sheet.lines()[10..14])
+  })
+}
+
 test "a dry run gives the same report, and saves nothing" with scenarios {
   with_desk(() => {
     before = saved()
