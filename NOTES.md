@@ -1,6 +1,8 @@
 # Notes
 
 ## Rules that must always hold
+README.md's limits say where the program is known to fall short of these.
+
 1. No shipment is fixed beyond its quantity, which is its loaded weight once it's loaded. Unless
    it's priced flat, its fixed tonnes less those released, its odd balance and its open tonnage add
    up exactly to that.
