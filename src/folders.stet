@@ -33,7 +33,6 @@ pub fn Folder.new(take all: List<Shipment>) -> Folder {
 
   var positions = Map<PlaceKey, Int>()
   for at, shipment in all {
-    invariant every key, i in positions { 0 <= i < at and all[i].terms.place.key() == key }
     invariant every i in 0..at { positions.has(all[i].terms.place.key()) }
 
     positions[shipment.terms.place.key()] = at

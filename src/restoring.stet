@@ -100,6 +100,7 @@ fn restore_parts(edit all: List<Shipment>, register: [Record]) {
   }
 
   for done, record in register {
+    // The shipments gain only what they're owed, and no line disturbs a part that's been seen to.
     invariant every i in 0..all.size { is_restored((old all)[i], all[i], register) }
     invariant every r in 0..done {
       every part in register[r].parts { is_in_place(all, register[r].fixing, part) }
